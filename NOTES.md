@@ -1,0 +1,30 @@
+# Notes
+
+## Open questions
+- **Does blocking work shut in a crew in the same space?** We say no. It blocks the way *through* its space, so it shuts in only the crews beyond it. Work that blocks a chamber's own door should be booked in the passage that leads to it.
+- **Does a crew need time to get in and out?** We assume that its booking includes that, so one booking may begin at the minute when another ends.
+- **What if a crew stays late?** The calendar knows what was booked, and not who is really underground. A crew that needs longer has to extend its booking before that ends.
+- **What if a limit has to drop below what's booked?** The change is refused, and names a booking that's in the way. Nothing is canceled unless someone decides to cancel it.
+
+## Rules that always hold
+1. A crew counts against its own space and every space between that and the entrance.
+2. No limit is ever exceeded, by a booking or by a change to the tomb's plan.
+3. Nobody is shut in: no crew is ever beyond another crew's blocking work, whichever booked first, and even if both book at once.
+4. A request that breaks neither rule isn't held up by them, and one that does is told which space prevents it.
+5. Every space has a way out.
+6. Today and every later day follow the tomb's current plan.
+7. Time that a crew has already spent inside is never added to, changed or erased.
+8. Only a director changes a tomb or its plan.
+9. Nobody books in someone else's name, or changes their booking. A deputy or a director may only cancel it or end it early.
+10. Only the mission's people see anything. Only deputies and directors see email addresses, and a notice is read only by the person that it's for.
+
+## Other rules
+- A **member** sees every tomb and booking, and books, changes, repeats, ends and cancels their own work. Each booking says whether it's conservation, survey or excavation, so one person can lead any of them.
+- A **deputy** also invites and disables members, and cancels or ends anyone's booking. Its leader gets a notice.
+- A **director** also lists the tombs and their spaces, and gives out roles.
+- Nobody joins without an invitation, since the calendar shows when a tomb is empty.
+- Every time is Egypt's, wherever the reader is. A booking lies within one day.
+- Work can be booked in a shaft, on stairs or in a passage, as well as in a chamber.
+- Two bookings are two crews, even if one person leads both.
+- A limit of 0 closes a space and everything beyond it.
+- A tomb may have several entrances, but each space is entered from just one place.
