@@ -1,0 +1,31 @@
+// The mission's tombs.
+import calls
+import unicode
+import server/backend { Tx, User }
+import ./access
+import ./state { State, Tomb }
+
+pub type TombName = state.TombName
+
+pub data ListedTomb { key id: Text, name: TombName }
+
+export query list(_user: User, db: State) -> List<ListedTomb> {
+  db.tombs.all().map(row => ListedTomb { id: row.key(), name: row.value().name })
+}
+
+// Returns the new tomb's id.
+export mutation add(edit db: State, edit tx: Tx, name: TombName) -> Text {
+  access.check_may_plan(tx)
+  id = tx.new_id()
+  check_name_is_free(db, id, name)
+  db.tombs.insert(id, Tomb { name })
+  id
+}
+
+fn check_name_is_free(db: State, id: Str, name: Str) {
+  for row in db.tombs.all() {
+    if row.key() != id and unicode.name_key(row.value().name) == unicode.name_key(name) {
+      fail calls.invalid("Another tomb has that name.", field: "name")
+    }
+  }
+}
