@@ -10,3 +10,9 @@
 .sign-in-again > .row { order: -1 }
 .sign-in-again::backdrop { background: var(--background) }
 fieldset[name=code] { display: contents }
+
+/* A screen's main part, with a panel beside it where there's room. */
+.with-panel { display: grid; grid-template-columns: minmax(0, 1fr); gap: 1.25rem; align-items: start }
+@media (min-width: 62rem) {
+  .with-panel { grid-template-columns: minmax(0, 1fr) 22rem }
+}

@@ -4,7 +4,7 @@ import calls
 import server/backend { Tx }
 import ./roles { Role }
 
-pub fn may_plan(rank: Int) -> Bool { rank >= Role.admin.rank() }
+pub fn may_plan(rank: Int) -> Bool { rank >= Role.director.rank() }
 
 pub fn check_may_plan(tx: Tx) {
   if not may_plan(tx.role) {

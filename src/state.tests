@@ -14,10 +14,10 @@ fn is_allowed(user_id: Str, role: Int = 0, make_edit: fn(edit State)) -> Bool {
 test "only staff can set someone else's name" {
   expect is_allowed("ann", current => current.names.put("ann", "Ann"))
   expect not is_allowed("bo", current => current.names.put("ann", "Ann"))
-  expect is_allowed("bo", Role.staff.rank(), current => current.names.put("ann", "Ann"))
+  expect is_allowed("bo", Role.deputy.rank(), current => current.names.put("ann", "Ann"))
 }
 
 test "only a director changes a tomb or its plan" {
   role = each(Role.all)
-  expect is_allowed("ann", role.rank(), db => db.tombs.remove("tomb")) == (role is :admin)
+  expect is_allowed("ann", role.rank(), db => db.tombs.remove("tomb")) == (role is :director)
 }

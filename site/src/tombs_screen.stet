@@ -7,7 +7,7 @@ import ./layout { Field, Shell }
 
 view TombsScreen() at "/" in Shell {
   live listed = await Server.tombs.list()
-  live may_plan = await Server.account.is_admin()
+  live may_plan = await Server.account.is_director()
   var is_adding = false
 
   <main class="flow">
