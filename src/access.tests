@@ -13,6 +13,7 @@ test "each route refuses those whom it isn't for" with scenarios {
     :shared("/_calls/account/join"),
     :shared("/_calls/reset/*"),
     :shared("/_calls/tombs/list"),
+    :shared("/_calls/tombs/one"),
   ])
 }
 
@@ -33,7 +34,7 @@ test "only staff can tell what a member's email address is" with scenarios {
 
 // List what a lower role may use after `except`, so that a route that's added later is refused too.
 const only_for_directors = """
-  /_calls/tombs/* /_calls/people/* except /_calls/tombs/list
+  /_calls/tombs/* /_calls/plans/* /_calls/people/* except /_calls/tombs/list /_calls/tombs/one
   /_calls/people/list /_calls/people/invite /_calls/people/withdraw
   /_calls/people/set_disabled
   """
@@ -48,7 +49,7 @@ fn set_up_users(name: Str) -> Customer {
   Customer {
     people: [user],
     staff: [copy admin, copy clerk],  // They may see every user's data.
-    staff_only: ["/_calls/people/*", "/_calls/tombs/add"],
+    staff_only: ["/_calls/people/*", "/_calls/plans/*", "/_calls/tombs/add"],
     refused: [(signed_out, "/_calls/account/my_name"), (clerk, only_for_directors)],
     leavers: [(leaver, admin.new_call(Server.people.set_disabled(leaver_id, true)))],
   }

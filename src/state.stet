@@ -3,6 +3,7 @@
 import server/members
 import server/saved_state
 import server/store
+import ../share/plan { Plan }
 import ./roles { Role }
 
 // A form shows the message that follows each `where`.
@@ -12,7 +13,7 @@ pub type UserName = Text
 pub type TombName = Text
   where not it.is_blank() and it.char_count() <= 60, "Enter a name of up to 60 characters."
 
-pub data Tomb { name: TombName }
+pub data Tomb { name: TombName, plan: Plan = Plan {} }
 
 pub type State {
   // By user id. Show these to others, and not email addresses.
@@ -56,5 +57,16 @@ pub State is saved_state.Stored {
       tombs_are_untouched or tx.role >= Role.director.rank(),
     )
     proved require kept_tombs
+  }
+
+  // These run after every change too, and a new release tests them on the rows that it starts with.
+  fn invariants(before: State, after: State, edit checks: saved_state.Checks) {
+    plans_are_sound = after.tombs.all_changes(before.tombs, (_, _, new_tomb) => {
+      tomb = new_tomb else return true
+      tomb.plan.is_sound()
+    })
+
+    kept_ways_out = checks.keeps_rule("every space has a way out", plans_are_sound)
+    proved require kept_ways_out
   }
 }

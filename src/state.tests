@@ -1,10 +1,11 @@
 // These tests break each rule in `State.rules` on purpose. The mutations never do, so nothing else
 // would notice if a rule were weakened or removed.
+import ../share/plan { altered, small_plan }
 
 // Returns whether the rules let `user_id` make this edit.
 fn is_allowed(user_id: Str, role: Int = 0, make_edit: fn(edit State)) -> Bool {
   var before = State {}
-  before.tombs.insert("tomb", Tomb { name: "TT 99" })
+  before.tombs.insert("tomb", Tomb { name: "TT 99", plan: small_plan() })
   var after = copy before, tx = saved_state.fake_tx(user_id, Moment.epoch(), role)
   make_edit(edit after)
   saved_state.run_rules(before, after, edit tx)
@@ -20,4 +21,11 @@ test "only staff can set someone else's name" {
 test "only a director changes a tomb or its plan" {
   role = each(Role.all)
   expect is_allowed("ann", role.rank(), db => db.tombs.remove("tomb")) == (role is :director)
+}
+
+test "every space has a way out" {
+  outer = each("stairs", "crypt")
+  tomb = Tomb { name: "KV 5", plan: altered("shaft", (edit space) => space.entered_from = outer) }
+  expect is_allowed("ann", Role.director.rank(), db => db.tombs.put("new", tomb))
+    == (outer == "stairs")
 }

@@ -2,6 +2,7 @@
 import calls
 import unicode
 import server/backend { Tx, User }
+import ../share/plan { Plan }
 import ./access
 import ./state { State, Tomb }
 
@@ -11,6 +12,13 @@ pub data ListedTomb { key id: Text, name: TombName }
 
 export query list(_user: User, db: State) -> List<ListedTomb> {
   db.tombs.all().map(row => ListedTomb { id: row.key(), name: row.value().name })
+}
+
+pub data TombDetails { id: Text, name: TombName, plan: Plan, may_plan: Bool }
+
+export query one(user: User, db: State, id: Text) -> TombDetails {
+  Tomb { name, plan } = access.tomb(db, id)
+  TombDetails { id, name, plan, may_plan: access.may_plan(user.role) }
 }
 
 // Returns the new tomb's id.
