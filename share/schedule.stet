@@ -1,0 +1,73 @@
+// One day's bookings in one tomb, and the load that they put on each space.
+import ./plan { Plan }
+import ./work { Booking, Minute, Work }
+
+// A day has its own copy of the plan, so that a past one still shows the tomb as it was. If the
+// plan was changed in the course of the day, `since` says when, and it binds only from then on.
+pub data Schedule { plan: Plan, since: Minute = 0, bookings: List<Booking> = [] }
+
+// How many people are in this space or beyond it.
+pub fn Schedule.load(self, space_id: Str, minute: Int) -> Int {
+  @bookings.sum(booking => counted(@plan, booking.work, space_id, minute))
+}
+
+fn counted(plan: Plan, work: Work, space_id: Str, minute: Int) -> Int {
+  if work.is_inside_at(minute) and plan.is_within(work.space_id, space_id) { work.crew } else { 0 }
+}
+
+// When a space's load first reaches its highest, from `from` until just before `to`. A load only
+// rises when a crew goes in, so no other minute has to be tried.
+pub fn Schedule.busiest_minute(self, space_id: Str, from: Minute, to: Minute) -> Minute {
+  claim if from < to { from <= result < to }
+  claim every minute in from..to { @load(space_id, minute) <= @load(space_id, result) }
+
+  var busiest = from, highest = @load(space_id, from)
+  for i, booking in @bookings {
+    invariant highest == @load(space_id, busiest) and highest >= @load(space_id, from)
+    invariant every earlier in @bookings[..i] {
+      if from < earlier.work.from < to { @load(space_id, earlier.work.from) <= highest }
+    }
+
+    start = booking.work.from
+    if start <= from or start >= to { continue }
+    load = @load(space_id, start)
+    if load > highest or (load == highest and start < busiest) {
+      (busiest, highest) = (start, load)
+    }
+  }
+
+  prove every minute in from..to { @load(space_id, minute) <= highest } by {
+    load_rises_only_at_starts(self, space_id, from, minute, highest)
+  }
+
+  busiest
+}
+
+pub fn Schedule.peak(self, space_id: Str, from: Minute, to: Minute) -> Int {
+  @load(space_id, @busiest_minute(space_id, from, to))
+}
+
+proof fn load_rises_only_at_starts(
+  day: Schedule,
+  space_id: Str,
+  from: Minute,
+  minute: Minute,
+  most: Int,
+) {
+  require from <= minute and day.load(space_id, from) <= most
+  require every booking in day.bookings {
+    if from < booking.work.from <= minute { day.load(space_id, booking.work.from) <= most }
+  }
+
+  claim day.load(space_id, minute) <= most
+  decreases minute
+
+  if minute > from and not day.bookings.any(booking => booking.work.from == minute) {
+    load_rises_only_at_starts(day, space_id, from, minute - 1, most)
+    sum_le(
+      day.bookings,
+      booking => counted(day.plan, booking.work, space_id, minute),
+      booking => counted(day.plan, booking.work, space_id, minute - 1),
+    )
+  }
+}
