@@ -1,0 +1,42 @@
+// The three ways in which a day's schedule changes. Each leaves a safe day safe.
+import ./obstacles { Obstacle, obstacle_to, obstacles_are_exact }
+import ./plan { Plan }
+import ./safety { is_safe }
+import ./schedule { Schedule }
+import ./work { Booking, Minute }
+
+// A booking that doesn't fit, and why.
+pub data Misfit { booking: Booking, obstacle: Obstacle }
+
+pub fn with_booking(day: Schedule, booking: Booking) -> Schedule {
+  claim if succeeds and is_safe(day) { is_safe(result) }
+
+  if obstacle_to(day, booking.work) is some(obstacle) { fail Misfit { booking, obstacle } }
+  var fuller = copy day
+  fuller.bookings.push(booking)
+  proof if is_safe(day) { obstacles_are_exact(day, booking, fuller) }
+  fuller
+}
+
+pub fn without_booking(day: Schedule, id: Str) -> Schedule {
+  claim if is_safe(day) { is_safe(result) }
+
+  var emptier = copy day
+  if day.bookings.find_where(booking => booking.id == id) is some(at) {
+    _ = emptier.bookings.remove(at)
+  }
+
+  emptier
+}
+
+// Books the day all over again, under a plan that binds from the minute `since`.
+pub fn with_plan(day: Schedule, plan: Plan, since: Minute) -> Schedule {
+  claim if succeeds { is_safe(result) }
+  claim if succeeds {
+    identical(result, Schedule { plan, since, bookings: day.bookings })
+  }
+
+  var rebooked = Schedule { plan, since }
+  for booking in day.bookings { rebooked = with_booking(rebooked, booking) }
+  rebooked
+}
