@@ -1,10 +1,14 @@
 // One day's bookings in one tomb, and the load that they put on each space.
+import json { Json }
 import ./plan { Plan }
 import ./work { Booking, Minute, Work }
 
 // A day has its own copy of the plan, so that a past one still shows the tomb as it was. If the
 // plan was changed in the course of the day, `since` says when, and it binds only from then on.
 pub data Schedule { plan: Plan, since: Minute = 0, bookings: List<Booking> = [] }
+
+// The page gets all of a day, so that it can try a request by the same rules as the server.
+pub Schedule is Json
 
 // How many people are in this space or beyond it.
 pub fn Schedule.load(self, space_id: Str, minute: Int) -> Int {

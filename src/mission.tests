@@ -1,8 +1,13 @@
 // Sets up the small tomb of share/plan.tests on a running server, for scenes to use.
-import calls { Edit }
+import calls { Edit, ExportCall }
+import time { Date }
 import server/scenarios { TestClient }
 import ../share/plan { Plan, Space, small_plan }
+import ../share/site_time { hours_of }
+import ../share/work { Work }
 import ./account { signed_in }
+import ./bookings
+import ./calendar { BookingKey, Day }
 import ./plans
 import ./tombs
 
@@ -34,4 +39,23 @@ pub fn Dig.alter(self, short_id: Str, alter: fn(edit Space)) {
   var changed = copy saved
   alter(edit changed)
   _ = @director.send(Server.plans.change_space(@tomb_id, @id(short_id), Edit.of(saved, changed)))
+}
+
+// The same work, in the server's copy of its space.
+pub fn Dig.placed(self, work: Work) -> Work { Work { ..work, space_id: @id(work.space_id) } }
+
+pub fn Dig.request(self, date: Date, work: Work) -> ExportCall<Text> {
+  Server.bookings.book(@tomb_id, date, @placed(work))
+}
+
+pub fn Dig.book(self, leader: TestClient, date: Date, work: Work) -> BookingKey {
+  BookingKey { tomb_id: @tomb_id, date, id: leader.send(@request(date, work)) }
+}
+
+pub fn Dig.day(self, date: Date) -> Day { @director.send(Server.calendar.day(@tomb_id, date)) }
+
+// A line for each of a day's bookings.
+pub fn Dig.listed(self, date: Date) -> List<Text> {
+  @day(date).entries
+    .map(it => "{it.leader}: {it.work.crew} in {it.space_name}, {hours_of(it.work)}")
 }

@@ -1,9 +1,12 @@
 // What the server saves, and the rules that it follows. Rows are held in memory, and each change is
 // synced to a log on disk before the reply is sent.
+import time { Date }
 import server/members
 import server/saved_state
 import server/store
 import ../share/plan { Plan }
+import ../share/safety { passes_inspection }
+import ../share/schedule { Schedule }
 import ./roles { Role }
 
 // A form shows the message that follows each `where`.
@@ -18,7 +21,8 @@ pub data Tomb { name: TombName, plan: Plan = Plan {} }
 pub type State {
   // By user id. Show these to others, and not email addresses.
   pub names: store.Table<Text, UserName> = store.Table(),
-  pub tombs: store.Table<Text, Tomb> = store.Table(),  // by id
+  pub tombs: store.Table<Text, Tomb> = store.Table(),             // by id
+  pub days: store.Table<(Text, Date), Schedule> = store.Table(),  // by tomb and date
 }
 
 pub State is store.Tables
@@ -43,7 +47,7 @@ pub State is saved_state.Stored {
   // This runs after every change, whichever mutation, job or sign-up made it. If a rule is broken,
   // nothing is saved.
   fn rules(before: State, after: State, edit tx: saved_state.Tx) {
-    State { names, tombs } = after
+    State { names, tombs, days: _ } = after
 
     only_own_name = names.all_changes(before.names, (member_id, _, _) => member_id == tx.user_id)
     tx.guard_rule(
@@ -68,5 +72,15 @@ pub State is saved_state.Stored {
 
     kept_ways_out = checks.keeps_rule("every space has a way out", plans_are_sound)
     proved require kept_ways_out
+
+    // A proof starts from any rows at all, so it can only show that a safe day stays safe. Every
+    // day is safe when it's first saved, and a release tests each as if it were new.
+    days_stay_safe = after.days.all_changes(before.days, (_, old_day, new_day) => {
+      day = new_day else return true
+      passes_inspection(day) or (old_day is some(earlier) and not passes_inspection(earlier))
+    })
+
+    kept_safe = checks.keeps_rule("no limit is exceeded, and nobody is shut in", days_stay_safe)
+    proved require kept_safe
   }
 }

@@ -1,6 +1,8 @@
 // These tests break each rule in `State.rules` on purpose. The mutations never do, so nothing else
 // would notice if a rule were weakened or removed.
 import ../share/plan { altered, small_plan }
+import ../share/schedule { crew, day_of }
+import ../share/site_time { march }
 
 // Returns whether the rules let `user_id` make this edit.
 fn is_allowed(user_id: Str, role: Int = 0, make_edit: fn(edit State)) -> Bool {
@@ -28,4 +30,10 @@ test "every space has a way out" {
   tomb = Tomb { name: "KV 5", plan: altered("shaft", (edit space) => space.entered_from = outer) }
   expect is_allowed("ann", Role.director.rank(), db => db.tombs.put("new", tomb))
     == (outer == "stairs")
+}
+
+test "no limit is exceeded, and nobody is shut in" {
+  (size, blocks) = (each(1, 2), each(false, true))
+  day = day_of([crew(3, "crypt", 8, 10), crew(size, "shaft", 9, 11, blocks: blocks)])
+  expect is_allowed("ann", db => db.days.put(("tomb", march(2)), day)) == (size == 1 and not blocks)
 }

@@ -1,0 +1,35 @@
+// Dates and times as they are at the excavation, wherever the server or the reader is.
+import time { Date }
+import tzdata
+import zone
+import ./work { Minute, Work, minutes_per_day }
+
+const egypt = tzdata.load("Africa/Cairo") else panic("the database has Egypt's zone")
+
+pub data SiteTime { date: Date, minute: Minute }
+
+pub fn SiteTime.new(moment: Moment) -> SiteTime {
+  local = egypt.to_local(moment)
+  SiteTime { date: local.date, minute: local.time.hour * 60 + local.time.minute }
+}
+
+// How much of a day has gone by.
+pub fn SiteTime.elapsed(self, date: Date) -> Minute {
+  if date < @date { minutes_per_day } else if date == @date { @minute } else { 0 }
+}
+
+pub type Stage = upcoming | under_way | finished
+
+// Work counts as upcoming through its first minute, so a booking for now can be taken back.
+pub fn SiteTime.stage(self, date: Date, work: Work) -> Stage {
+  elapsed = @elapsed(date)
+  if work.to <= elapsed { :finished } else if work.from < elapsed { :under_way } else { :upcoming }
+}
+
+pub fn clock(minute: Int) -> Text { "{(minute / 60).zero_pad(2)}:{(minute % 60).zero_pad(2)}" }
+
+pub fn hours_of(work: Work) -> Text { "{clock(work.from)}–{clock(work.to)}" }
+
+pub fn short_date(date: Date) -> Text { zone.format("%a %-d %b", date.start_of_day()) }
+
+pub fn long_date(date: Date) -> Text { zone.format("%A %-d %B %Y", date.start_of_day()) }

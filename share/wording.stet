@@ -1,0 +1,28 @@
+// Puts an obstacle into words, which are the same on the page and in the server's refusal.
+import ./obstacles { Bottleneck, Obstacle }
+import ./plan { Plan }
+import ./site_time { clock }
+import ./work { Work }
+
+pub fn people(count: Int) -> Text { count.with_noun("person", "people") }
+
+pub fn explain(plan: Plan, work: Work, obstacle: Obstacle) -> Text {
+  here = plan.name_of(work.space_id)
+  match obstacle {
+    :not_on_the_plan => "That space is no longer on the plan."
+    :blocked_by(other) => "{plan.name_of(other.work.space_id)} is blocked {when_and_why(other.work)}, so a crew in {here} would be shut in."
+    :would_shut_in(other) => "Blocking {here} would shut in the crew that's in {plan.name_of(other.work.space_id)} {when_and_why(other.work)}."
+    :too_full(full) => explain_limit(plan.name_of(full.space_id), full, work.crew)
+  }
+}
+
+fn when_and_why(work: Work) -> Text {
+  "from {clock(work.from)} to {clock(work.to)} for “{work.purpose}”"
+}
+
+fn explain_limit(name: Str, full: Bottleneck, crew: Int) -> Text {
+  if full.limit == 0 { return "{name} is closed, so nobody may be in or beyond it." }
+  rule: Text = "{name} allows {people(full.limit)} in or beyond it"
+  if crew > full.limit { return "{rule}, and this crew has {crew}." }
+  "{rule}. At {clock(full.minute)} it already has {full.load}, and this crew would make {full.load + crew}."
+}
