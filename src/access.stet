@@ -2,6 +2,7 @@
 // about changing it. Queries and mutations ask them, and don't test the user themselves.
 import calls
 import server/backend { Tx }
+import ../share/work { Booking }
 import ./roles { Role }
 import ./state { State, Tomb }
 
@@ -20,4 +21,34 @@ pub fn tomb(db: State, id: Str) -> Tomb {
 pub fn tomb_to_plan(db: State, tx: Tx, id: Str) -> Tomb {
   check_may_plan(tx)
   tomb(db, id)
+}
+
+// To stop a booking is to cancel it or to end it early.
+pub type BookingAction = change | stop
+
+// Returns why someone may not do this to a booking, or none if they may. The calendar asks this
+// too, so the page offers only what the server would allow.
+pub fn booking_refusal(user_id: Str, rank: Int, booking: Booking, action: BookingAction) -> Str? {
+  booking_rules(
+    action,
+    is_leader: booking.leader_id == user_id,
+    is_staff: rank >= Role.deputy.rank(),
+  )
+}
+
+table booking_rules(action: BookingAction, is_leader: Bool, is_staff: Bool) -> Str? {
+  _       | true  | _     => none
+  :change | false | _     => "Only the person who made a booking can change it."
+  :stop   | false | true  => none
+  :stop   | false | false => "Only a deputy or a director can cancel or end someone else's booking."
+}
+
+pub fn booking(bookings: [Booking], tx: Tx, id: Str, action: BookingAction) -> Booking {
+  found = bookings.first_where(it => it.id == id)
+    else fail calls.not_found("That booking has been canceled.")
+  if booking_refusal(tx.user_id, tx.role, found, action) is some(reason) {
+    fail calls.forbidden(reason)
+  }
+
+  found
 }

@@ -1,11 +1,14 @@
 // Booking work. Mutations take effect one at a time, so of two requests that can't both be met,
 // the second always finds the first in its way.
-import calls
+import calls { Edit, Seen }
 import time { Date }
 import server/backend { Tx }
+import ../share/changes { without_booking }
 import ../share/schedule { Schedule }
 import ../share/site_time { SiteTime, clock, short_date }
 import ../share/work { Booking, Work }
+import ./access
+import ./calendar { BookingKey }
 import ./days
 import ./state { State }
 
@@ -21,6 +24,65 @@ export mutation book(edit db: State, edit tx: Tx, tomb_id: Text, date: Date, wor
   booking.id
 }
 
+// If the changed work doesn't fit, the booking stays as it was.
+export mutation change(edit db: State, edit tx: Tx, key: BookingKey, edited: Edit<Work>) -> Work {
+  (day, now) = (days.schedule(db, key.tomb_id, key.date), SiteTime(tx.now))
+  saved = access.booking(day.bookings, tx, key.id, :change)
+  wanted = edited.over(saved.work)
+  work = match now.stage(key.date, saved.work) {
+    :upcoming => not_in_the_past(day, key.date, wanted, now)
+    :under_way => continuing(saved.work, wanted, now)
+    :finished => fail calls.invalid(is_over)
+  }
+
+  replace_booking(edit db, key, day, Booking { ..saved, work })
+  work
+}
+
+export mutation cancel(edit db: State, edit tx: Tx, key: BookingKey, seen: Seen<Work>) {
+  day = days.schedule(db, key.tomb_id, key.date)
+  saved = access.booking(day.bookings, tx, key.id, :stop)
+  seen.check_unchanged(saved.work)
+  match SiteTime(tx.now).stage(key.date, saved.work) {
+    :upcoming => days.save(edit db, key.tomb_id, key.date, without_booking(day, key.id))
+    :under_way => fail calls.invalid("That work has begun. If the crew is out, end it instead.")
+    :finished => fail calls.invalid(is_over)
+  }
+}
+
+// For a crew that has come out early, which frees the rest of its time.
+export mutation end_now(edit db: State, edit tx: Tx, key: BookingKey, seen: Seen<Work>) {
+  (day, now) = (days.schedule(db, key.tomb_id, key.date), SiteTime(tx.now))
+  saved = access.booking(day.bookings, tx, key.id, :stop)
+  seen.check_unchanged(saved.work)
+  work = match now.stage(key.date, saved.work) {
+    :upcoming => fail calls.invalid("That work hasn't begun. Cancel it instead.")
+    :under_way => Work { ..saved.work, to: now.minute }
+    :finished => fail calls.invalid(is_over)
+  }
+
+  replace_booking(edit db, key, day, Booking { ..saved, work })
+}
+
+const is_over = "That work is over, and stays in the logbook as it was."
+
+fn replace_booking(edit db: State, key: BookingKey, day: Schedule, booking: Booking) {
+  days.save(edit db, key.tomb_id, key.date, days.admit(without_booking(day, key.id), booking))
+}
+
+// Returns the wanted work, if a crew that's already inside can go on with it.
+fn continuing(begun: Work, wanted: Work, now: SiteTime) -> Work {
+  if (wanted.space_id, wanted.from, wanted.crew, wanted.blocks)
+      != (begun.space_id, begun.from, begun.crew, begun.blocks) {
+    fail calls.invalid(
+      "That work has begun, so only its end and its description can change. For anything else, end it and book again."
+    )
+  }
+
+  if wanted.to < now.minute { fail time_has_passed(now) }
+  wanted
+}
+
 // Returns the work, starting now if its start has only just passed.
 fn not_in_the_past(day: Schedule, date: Date, work: Work, now: SiteTime) -> Work {
   claim if succeeds {
@@ -29,11 +91,13 @@ fn not_in_the_past(day: Schedule, date: Date, work: Work, now: SiteTime) -> Work
 
   // `since` is later than now only if the clocks have gone back.
   from = max(work.from, max(now.elapsed(date), day.since))
-  if from >= work.to or from - work.from > minutes_of_grace {
-    fail calls.invalid(
-      "That time has passed. In Egypt it's {clock(now.minute)} on {short_date(now.date)}."
-    )
-  }
+  if from >= work.to or from - work.from > minutes_of_grace { fail time_has_passed(now) }
 
   Work { ..work, from }
+}
+
+fn time_has_passed(now: SiteTime) -> calls.CallError {
+  calls.invalid(
+    "That time has passed. In Egypt it's {clock(now.minute)} on {short_date(now.date)}."
+  )
 }

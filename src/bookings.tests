@@ -5,6 +5,7 @@ import ../share/site_time { march }
 import ./account { joined }
 import ./main { play }
 import ./mission { small_dig }
+import ./people { invited }
 
 with scenarios
 
@@ -80,5 +81,69 @@ test "a booking is saved once through crashes and lost replies, and holds after 
     start([])
     expect dig.book(ann, march(2), crew(3, "shaft", 8, 9)) fails e and e.kind is :invalid
     expect dig.listed(march(2)) == ["ann: 2 in Crypt, 08:00–09:00"]
+  })
+}
+
+// ## Changing, ending and canceling
+
+test "a changed booking isn't in its own way, and stays as it was if the change doesn't fit" {
+  play(() => {
+    (dig, ann) = (small_dig(), joined("ann"))
+    [three, four, five] = [3, 4, 5].map(size => dig.placed(crew(size, "crypt", 8, 10))) else never
+    key = dig.book(ann, march(2), three)
+    _ = ann.send(Server.bookings.change(key, Edit.of(three, four)))
+    expect ann.send(Server.bookings.change(key, Edit.of(four, five))) fails e and e.kind is :invalid
+    expect ann.send(Server.bookings.cancel(key, Seen.of(three))) fails e
+      and e.code == "changed_elsewhere"
+    expect dig.listed(march(2)) == ["ann: 4 in Crypt, 08:00–10:00"]
+  })
+}
+
+test "a crew that's inside can stay longer or come out early, but can't be moved or erased" {
+  play(() => {
+    (dig, ann) = (small_dig(), joined("ann"))
+    (work, longer) = (dig.placed(crew(4, "crypt", 11, 13)), dig.placed(crew(4, "crypt", 11, 15)))
+    key = dig.book(ann, march(1), work)
+    expect ann.send(Server.bookings.end_now(key, Seen.of(work))) fails e and e.kind is :invalid
+    wait(1h)
+    for refused in [Work { ..work, crew: 1 }, Work { ..work, to: 12 * 60 - 1 }] {
+      expect ann.send(Server.bookings.change(key, Edit.of(work, refused))) fails e
+        and e.kind is :invalid
+    }
+
+    expect ann.send(Server.bookings.cancel(key, Seen.of(work))) fails e and e.kind is :invalid
+    _ = ann.send(Server.bookings.change(key, Edit.of(work, longer)))
+    ann.send(Server.bookings.end_now(key, Seen.of(longer)))
+    _ = dig.book(ann, march(1), crew(2, "shaft", 12, 13, blocks: true))
+    expect dig.listed(march(1)) == ["ann: 4 in Crypt, 11:00–12:00", "ann: 2 in Shaft, 12:00–13:00"]
+  })
+}
+
+test "work that's over stays as it was" {
+  play(() => {
+    (dig, ann) = (small_dig(), joined("ann"))
+    work = dig.placed(crew(4, "crypt", 11, 12))
+    key = dig.book(ann, march(1), work)
+    wait(1h)
+    longer = Edit.of(work, Work { ..work, to: 14 * 60 })
+    expect ann.send(Server.bookings.change(key, longer)) fails e and e.message == is_over
+    expect ann.send(Server.bookings.cancel(key, Seen.of(work))) fails e and e.message == is_over
+    expect ann.send(Server.bookings.end_now(key, Seen.of(work))) fails e and e.message == is_over
+  })
+}
+
+test "another member can't touch a booking, and a deputy can only stop it" {
+  play(() => {
+    (dig, bo, (deputy, _)) = (small_dig(), joined("bo"), invited("dee", :deputy))
+    work = dig.placed(crew(2, "crypt", 8, 10))
+    key = dig.book(joined("ann"), march(2), work)
+    canceling = Server.bookings.cancel(key, Seen.of(work))
+    changing = Server.bookings.change(key, Edit.of(work, Work { ..work, crew: 1 }))
+    expect bo.send(canceling) fails e and e.kind is :forbidden
+    expect bo.send(Server.bookings.end_now(key, Seen.of(work))) fails e and e.kind is :forbidden
+    expect bo.send(changing) fails e and e.kind is :forbidden
+    expect deputy.send(changing) fails e and e.kind is :forbidden
+    deputy.send(canceling)
+    expect deputy.send(canceling) fails e and e.message == "That booking has been canceled."
   })
 }

@@ -3,6 +3,7 @@ import time { Date }
 import server/backend { User }
 import ../share/schedule { Schedule }
 import ../share/work { Work }
+import ./access
 import ./account
 import ./days
 import ./state { State }
@@ -11,18 +12,27 @@ import ./state { State }
 pub data BookingKey { tomb_id: Text, date: Date, id: Text }
 
 // A booking as it's listed.
-pub data Entry { key: BookingKey, work: Work, space_name: Text, leader: Text }
+pub data Entry {
+  key: BookingKey,
+  work: Work,
+  space_name: Text,
+  leader: Text,
+  may_change: Bool,
+  may_stop: Bool,
+}
 
 // `entries` has the schedule's bookings, earliest first.
 pub data Day { date: Date, schedule: Schedule, entries: List<Entry> }
 
-export query day(_user: User, db: State, tomb_id: Text, date: Date) -> Day {
+export query day(user: User, db: State, tomb_id: Text, date: Date) -> Day {
   schedule = days.schedule(db, tomb_id, date)
   entries = schedule.bookings.map(booking => Entry {
     key: BookingKey { tomb_id, date, id: booking.id },
     work: booking.work,
     space_name: schedule.plan.name_of(booking.work.space_id),
     leader: account.name_of(db, booking.leader_id),
+    may_change: access.booking_refusal(user.id, user.role, booking, :change) is none,
+    may_stop: access.booking_refusal(user.id, user.role, booking, :stop) is none,
   })
 
   Day { date, schedule, entries: entries.sorted_by(entry => (entry.work.from, entry.key.id[..])) }

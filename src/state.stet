@@ -7,6 +7,9 @@ import server/store
 import ../share/plan { Plan }
 import ../share/safety { passes_inspection }
 import ../share/schedule { Schedule }
+import ../share/site_time { SiteTime }
+import ../share/work { Booking }
+import ./day_rules
 import ./roles { Role }
 
 // A form shows the message that follows each `where`.
@@ -47,7 +50,7 @@ pub State is saved_state.Stored {
   // This runs after every change, whichever mutation, job or sign-up made it. If a rule is broken,
   // nothing is saved.
   fn rules(before: State, after: State, edit tx: saved_state.Tx) {
-    State { names, tombs, days: _ } = after
+    State { names, tombs, days } = after
 
     only_own_name = names.all_changes(before.names, (member_id, _, _) => member_id == tx.user_id)
     tx.guard_rule(
@@ -61,6 +64,20 @@ pub State is saved_state.Stored {
       tombs_are_untouched or tx.role >= Role.director.rank(),
     )
     proved require kept_tombs
+
+    is_staff = tx.role >= Role.deputy.rank()
+    only_own_bookings = days.all_changes(before.days, (_, was, now) => {
+      day_rules.respects_leaders(bookings_of(was), bookings_of(now), tx.user_id, is_staff)
+    })
+
+    tx.guard_rule("a booking is its leader's, though staff may cancel or end it", only_own_bookings)
+
+    site_time = SiteTime(tx.now)
+    past_is_kept = days.all_changes(before.days, ((_, date), was, now) => {
+      day_rules.keeps_the_past(bookings_of(was), bookings_of(now), site_time.elapsed(date))
+    })
+
+    tx.guard_rule("time that's been spent inside is never rewritten", past_is_kept)
   }
 
   // These run after every change too, and a new release tests them on the rows that it starts with.
@@ -84,3 +101,5 @@ pub State is saved_state.Stored {
     proved require kept_safe
   }
 }
+
+fn bookings_of(day: Schedule?) -> List<Booking> { day?.bookings else [] }

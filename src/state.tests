@@ -4,11 +4,15 @@ import ../share/plan { altered, small_plan }
 import ../share/schedule { crew, day_of }
 import ../share/site_time { march }
 
+// It's 11:00 on 1 March, and Ann has a crew inside and another still to come.
+fn today() -> Schedule { day_of([crew(2, "crypt", 10, 13), crew(2, "annex", 14, 15)]) }
+
 // Returns whether the rules let `user_id` make this edit.
 fn is_allowed(user_id: Str, role: Int = 0, make_edit: fn(edit State)) -> Bool {
   var before = State {}
   before.tombs.insert("tomb", Tomb { name: "TT 99", plan: small_plan() })
-  var after = copy before, tx = saved_state.fake_tx(user_id, Moment.epoch(), role)
+  before.days.insert(("tomb", march(1)), today())
+  var after = copy before, tx = saved_state.fake_tx(user_id, march(1).start_of_day() + 9h, role)
   make_edit(edit after)
   saved_state.run_rules(before, after, edit tx)
   tx.broken_rule is none  // It's an Error, whose text() is the rule's message, or else its name.
@@ -22,7 +26,8 @@ test "only staff can set someone else's name" {
 
 test "only a director changes a tomb or its plan" {
   role = each(Role.all)
-  expect is_allowed("ann", role.rank(), db => db.tombs.remove("tomb")) == (role is :director)
+  expect is_allowed("ann", role.rank(), db => db.tombs.put("new", Tomb { name: "KV 5" }))
+    == (role is :director)
 }
 
 test "every space has a way out" {
@@ -36,4 +41,28 @@ test "no limit is exceeded, and nobody is shut in" {
   (size, blocks) = (each(1, 2), each(false, true))
   day = day_of([crew(3, "crypt", 8, 10), crew(size, "shaft", 9, 11, blocks: blocks)])
   expect is_allowed("ann", db => db.days.put(("tomb", march(2)), day)) == (size == 1 and not blocks)
+}
+
+fn may_edit_today(user_id: Str, role: Role, make_edit: fn(edit List<Booking>)) -> Bool {
+  var day = today()
+  make_edit(edit day.bookings)
+  is_allowed(user_id, role.rank(), db => db.days.put(("tomb", march(1)), day))
+}
+
+test "a booking is its leader's, though staff may cancel or end it" {
+  role = each(Role.all)
+  expect may_edit_today("ann", role, (edit it) => it[1].work.crew = 3)
+  expect not may_edit_today("bo", role, (edit it) => it[1].work.crew = 3)
+  expect not may_edit_today("ann", role, (edit it) => it[1].leader_id = "bo")
+  expect not may_edit_today("bo", role, (edit it) => it[0].work.to = 14 * 60)
+  expect may_edit_today("bo", role, (edit it) => it[0].work.to = 11 * 60) == (role is not :member)
+  expect may_edit_today("bo", role, (edit it) => it.truncate(1)) == (role is not :member)
+}
+
+test "time that's been spent inside is never rewritten" {
+  expect not may_edit_today("ann", :director, (edit it) => it.clear())
+  expect not may_edit_today("ann", :director, (edit it) => it[0].work.crew = 1)
+  expect not may_edit_today("ann", :director, (edit it) => it[0].work.to = 11 * 60 - 1)
+  expect not may_edit_today("ann", :director, (edit it) => it[1].work.from = 11 * 60 - 1)
+  expect may_edit_today("ann", :member, (edit it) => it[1].work.from = 11 * 60)
 }
