@@ -1,16 +1,21 @@
 // How a director lists a tomb's spaces.
 import calls { Edit, Seen }
+import time { Date }
 import unicode
 import server/backend { Tx }
+import ../share/changes { Misfit }
 import ../share/plan { Plan, Space }
+import ../share/site_time { SiteTime, hours_of, short_date }
+import ../share/wording
 import ./access
+import ./days
 import ./state { State, Tomb }
 
 // Returns the new space's id.
 export mutation add_space(edit db: State, edit tx: Tx, tomb_id: Text, space: Space) -> Text {
   tomb = access.tomb_to_plan(db, tx, tomb_id)
   id = tx.new_id()
-  save(edit db, tomb_id, Tomb { ..tomb, plan: with_space(tomb.plan, id, space) })
+  save(edit db, SiteTime(tx.now), tomb_id, Tomb { ..tomb, plan: with_space(tomb.plan, id, space) })
   id
 }
 
@@ -23,7 +28,7 @@ export mutation change_space(
 ) -> Space {
   tomb = access.tomb_to_plan(db, tx, tomb_id)
   space = change.over(find_space(tomb.plan, id))
-  save(edit db, tomb_id, Tomb { ..tomb, plan: with_space(tomb.plan, id, space) })
+  save(edit db, SiteTime(tx.now), tomb_id, Tomb { ..tomb, plan: with_space(tomb.plan, id, space) })
   space
 }
 
@@ -43,7 +48,7 @@ export mutation remove_space(
   }
 
   tomb.plan.spaces.retain((other, _) => other != id)
-  save(edit db, tomb_id, tomb)
+  save(edit db, SiteTime(tx.now), tomb_id, tomb)
 }
 
 fn find_space(plan: Plan, id: Str) -> Space {
@@ -65,7 +70,8 @@ fn with_space(take plan: Plan, id: Str, space: Space) -> Plan {
   plan
 }
 
-fn save(edit db: State, tomb_id: Str, tomb: Tomb) {
+// Saves the plan, and applies it to the rest of today and to every later day.
+fn save(edit db: State, now: SiteTime, tomb_id: Str, tomb: Tomb) {
   if not tomb.plan.is_sound() {
     fail calls.invalid(
       "A space can't be entered from itself or from beyond itself, since it would have no way out.",
@@ -73,5 +79,25 @@ fn save(edit db: State, tomb_id: Str, tomb: Tomb) {
     )
   }
 
+  for (_, date) in db.days.all().under(tomb_id).keys() {
+    if date < now.date { continue }
+    day = days.schedule(db, tomb_id, date)
+    replanned = changes.with_plan(day, tomb.plan, now.elapsed(date)) catch misfit {
+      fail calls.invalid(objection(tomb.plan, date, misfit))
+    }
+
+    db.days.put((tomb_id, date), replanned)
+  }
+
   db.tombs.put(tomb_id, tomb)
+}
+
+fn objection(plan: Plan, date: Date, misfit: Misfit) -> Text {
+  work = misfit.booking.work
+  booking: Text = "“{work.purpose}” ({short_date(date)}, {hours_of(work)})"
+  if misfit.obstacle is :not_on_the_plan {
+    return "{booking} is booked here. A space can be removed once it has no work today or later."
+  }
+
+  "{booking} would no longer fit. {wording.explain(plan, work, misfit.obstacle)}"
 }

@@ -1,4 +1,7 @@
-import server/scenarios
+import tasks
+import server/scenarios { wait }
+import ../share/schedule { crew }
+import ../share/site_time { march }
 import ./main { play }
 import ./mission { small_dig }
 import ./people { invited }
@@ -55,5 +58,56 @@ test "not even a deputy can change the plan" {
       and e.kind is :forbidden
     expect deputy.send(Server.plans.remove_space(dig.tomb_id, id, Seen.of(annex))) fails e
       and e.kind is :forbidden
+  })
+}
+
+test "a limit can't drop below what's booked, and a lower one binds the days that have bookings" {
+  play(() => {
+    dig = small_dig()
+    _ = dig.book(dig.director, march(2), crew(1, "crypt", 8, 10))
+    _ = dig.book(dig.director, march(9), crew(3, "crypt", 8, 10))
+    expect dig.alter("shaft", (edit space) => space.limit = 2) fails e
+      and e.message
+        == "“Measuring” (Tue 9 Mar, 08:00–10:00) would no longer fit. Shaft allows 2 people in or beyond it, and this crew has 3."
+    expect dig.day(march(2)).schedule.plan.limit_of(dig.id("shaft")) == 4
+    dig.alter("shaft", (edit space) => space.limit = 3)
+    expect dig.book(dig.director, march(9), crew(1, "crypt", 8, 10)) fails e and e.kind is :invalid
+  })
+}
+
+test "a space can be closed as soon as its crew is out, and removed the next day" {
+  play(() => {
+    dig = small_dig()
+    _ = dig.book(dig.director, march(1), crew(3, "annex", 11, 12))
+    wait(59m)
+    expect dig.alter("annex", (edit space) => space.limit = 0) fails e and e.kind is :invalid
+    wait(1m)
+    dig.alter("annex", (edit space) => space.limit = 0)
+    expect dig.book(dig.director, march(1), crew(1, "annex", 12, 13)) fails e
+      and e.message.starts_with("Annex is closed")
+
+    removal = Server.plans.remove_space(dig.tomb_id, dig.id("annex"), Seen.of(dig.space("annex")))
+    expect dig.director.send(removal) fails e and e.message.contains("is booked here")
+    wait(24h)
+    dig.director.send(removal)
+    expect dig.listed(march(1)) == ["Director: 3 in Annex, 11:00–12:00"]
+  })
+}
+
+test "of a booking and a lower limit that arrive at once, exactly one succeeds" {
+  play(() => {
+    dig = small_dig()
+    narrowing = Edit.of(dig.space("shaft"), Space { ..dig.space("shaft"), limit: 2 })
+    simulate(only: [], () => {
+      replies = tasks.map_index(2, i => {
+        if i == 0 {
+          return dig.director.post_call(dig.request(march(2), crew(4, "crypt", 8, 10)))
+        }
+
+        dig.director.post_call(Server.plans.change_space(dig.tomb_id, dig.id("shaft"), narrowing))
+      })
+
+      expect replies.count(reply => reply.status() == 200) == 1
+    })
   })
 }

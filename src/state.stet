@@ -78,6 +78,21 @@ pub State is saved_state.Stored {
     })
 
     tx.guard_rule("time that's been spent inside is never rewritten", past_is_kept)
+
+    plans_are_current = tombs.all_changes(before.tombs, (id, _, _) => {
+      days.all().under(id).keys().all(((_, date)) => after.follows_its_plan(id, date, site_time))
+    })
+      and days.all_changes(
+        before.days,
+        ((id, date), _, _) => after.follows_its_plan(id, date, site_time),
+      )
+    tx.guard_rule("today and every later day follow the tomb's current plan", plans_are_current)
+
+    plans_bind_at_once = days.all_changes(before.days, ((_, date), was, now) => {
+      (now?.since else 0) <= max(was?.since else 0, site_time.elapsed(date))
+    })
+
+    tx.guard_rule("a new plan binds at once", plans_bind_at_once)
   }
 
   // These run after every change too, and a new release tests them on the rows that it starts with.
@@ -103,3 +118,8 @@ pub State is saved_state.Stored {
 }
 
 fn bookings_of(day: Schedule?) -> List<Booking> { day?.bookings else [] }
+
+fn State.follows_its_plan(self, tomb_id: Str, date: Date, now: SiteTime) -> Bool {
+  day = @days.get((tomb_id, date)) else return true
+  @tombs.get(tomb_id) is some(tomb) and (date < now.date or day.plan == tomb.plan)
+}

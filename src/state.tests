@@ -66,3 +66,18 @@ test "time that's been spent inside is never rewritten" {
   expect not may_edit_today("ann", :director, (edit it) => it[1].work.from = 11 * 60 - 1)
   expect may_edit_today("ann", :member, (edit it) => it[1].work.from = 11 * 60)
 }
+
+test "today and every later day follow the tomb's current plan, which binds at once" {
+  plan = altered("shaft", (edit space) => space.limit = 9)
+  (changes_tomb, changes_day, since) = (each(false, true), each(false, true), each(660, 661))
+  allowed = is_allowed("ann", Role.director.rank(), db => {
+    if changes_tomb { db.tombs.put("tomb", Tomb { name: "TT 99", plan }) }
+    if changes_day {
+      db.days.put(("tomb", march(1)), Schedule { ..today(), plan, since })
+    }
+  })
+
+  expect allowed == (changes_tomb == changes_day and not (changes_day and since > 660))
+}
+
+expect not is_allowed("ann", Role.director.rank(), db => db.tombs.remove("tomb"))
