@@ -5,6 +5,7 @@ import unicode
 import server/backend { Tx }
 import ../share/changes { Misfit }
 import ../share/plan { Plan, Space }
+import ../share/safety { is_safe }
 import ../share/site_time { SiteTime, hours_of, short_date }
 import ../share/wording
 import ./access
@@ -70,7 +71,6 @@ fn with_space(take plan: Plan, id: Str, space: Space) -> Plan {
   plan
 }
 
-// Saves the plan, and applies it to the rest of today and to every later day.
 fn save(edit db: State, now: SiteTime, tomb_id: Str, tomb: Tomb) {
   if not tomb.plan.is_sound() {
     fail calls.invalid(
@@ -79,17 +79,27 @@ fn save(edit db: State, now: SiteTime, tomb_id: Str, tomb: Tomb) {
     )
   }
 
+  replan_days(edit db, now, tomb_id, tomb.plan)
+  db.tombs.put(tomb_id, tomb)
+}
+
+// Applies a plan to the rest of today, and to every later day.
+fn replan_days(edit db: State, now: SiteTime, tomb_id: Str, plan: Plan) {
+  spec original = db.days
   for (_, date) in db.days.all().under(tomb_id).keys() {
+    invariant every key: (Text, Date) {
+      identical(db.days.row(key), original.row(key))
+        or (db.days.row(key) is some(saved) and is_safe(saved))
+    }
+
     if date < now.date { continue }
     day = days.schedule(db, tomb_id, date)
-    replanned = changes.with_plan(day, tomb.plan, now.elapsed(date)) catch misfit {
-      fail calls.invalid(objection(tomb.plan, date, misfit))
+    replanned = changes.with_plan(day, plan, now.elapsed(date)) catch misfit {
+      fail calls.invalid(objection(plan, date, misfit))
     }
 
     db.days.put((tomb_id, date), replanned)
   }
-
-  db.tombs.put(tomb_id, tomb)
 }
 
 fn objection(plan: Plan, date: Date, misfit: Misfit) -> Text {
