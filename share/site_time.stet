@@ -6,6 +6,9 @@ import ./work { Minute, Work, minutes_per_day }
 
 const egypt = tzdata.load("Africa/Cairo") else panic("the database has Egypt's zone")
 
+// The day of rest, as `Date.weekday` counts.
+pub const friday = 5
+
 pub data SiteTime { date: Date, minute: Minute }
 
 pub fn SiteTime.new(moment: Moment) -> SiteTime {

@@ -29,7 +29,8 @@ test "only staff can tell what a member's email address is" with scenarios {
 
 // List what a lower role may use after `except`, so that a route that's added later is refused too.
 const only_for_directors = """
-  /_calls/tombs/* /_calls/plans/* /_calls/people/* except /_calls/tombs/list /_calls/tombs/one
+  /_calls/tombs/* /_calls/plans/* /_calls/sample/* /_calls/people/*
+  except /_calls/tombs/list /_calls/tombs/one
   /_calls/people/list /_calls/people/invite /_calls/people/withdraw
   /_calls/people/set_disabled
   """
@@ -49,7 +50,7 @@ fn set_up_users(name: Str) -> Customer {
   Customer {
     people: [member],
     staff: [director, copy deputy],
-    staff_only: ["/_calls/people/*", "/_calls/plans/*", "/_calls/tombs/add"],
+    staff_only: ["/_calls/people/*", "/_calls/plans/*", "/_calls/sample/*", "/_calls/tombs/add"],
     refused: [
       (signed_out, only_for_the_mission),
       (leaver, only_for_the_mission),

@@ -5,7 +5,6 @@ import unicode
 import server/backend { Tx }
 import ../share/changes { Misfit }
 import ../share/plan { Plan, Space }
-import ../share/safety { is_safe }
 import ../share/site_time { SiteTime, hours_of, short_date }
 import ../share/wording
 import ./access
@@ -87,10 +86,7 @@ fn save(edit db: State, now: SiteTime, tomb_id: Str, tomb: Tomb) {
 fn replan_days(edit db: State, now: SiteTime, tomb_id: Str, plan: Plan) {
   spec original = db.days
   for (_, date) in db.days.all().under(tomb_id).keys() {
-    invariant every key: (Text, Date) {
-      identical(db.days.row(key), original.row(key))
-        or (db.days.row(key) is some(saved) and is_safe(saved))
-    }
+    invariant days.are_untouched_or_safe(original, db.days)
 
     if date < now.date { continue }
     day = days.schedule(db, tomb_id, date)

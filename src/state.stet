@@ -21,11 +21,13 @@ pub type TombName = Text
 
 pub data Tomb { name: TombName, plan: Plan = Plan {} }
 
+pub type Days = store.Table<(Text, Date), Schedule>  // by tomb and date
+
 pub type State {
   // By user id. Show these to others, and not email addresses.
   pub names: store.Table<Text, UserName> = store.Table(),
-  pub tombs: store.Table<Text, Tomb> = store.Table(),             // by id
-  pub days: store.Table<(Text, Date), Schedule> = store.Table(),  // by tomb and date
+  pub tombs: store.Table<Text, Tomb> = store.Table(),  // by id
+  pub days: Days = store.Table(),
 }
 
 pub State is store.Tables

@@ -2,6 +2,7 @@
 import icons { Icon }
 import widgets/dialog
 import ../../src/account
+import ../../src/sample
 import ../../src/tombs { ListedTomb }
 import ./layout { Field, Shell }
 
@@ -21,6 +22,9 @@ view TombsScreen() at "/" in Shell {
       <div class="empty">
         <h2>"No tombs yet"</h2>
         <p>"Work can be booked once a director has listed a tomb and its spaces."</p>
+        if @may_plan {
+          <button on.click={await Server.sample.load()}>"Load a sample excavation"</button>
+        }
       </div>
     }
     for tomb in @listed { <TombCard tomb={tomb}/> }
