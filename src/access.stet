@@ -1,7 +1,8 @@
 // Who may do what. Everyone who is signed in may read the whole calendar, so these functions are
 // about changing it. Queries and mutations ask them, and don't test the user themselves.
 import calls
-import server/backend { Tx }
+import server/backend { Tx, User }
+import server/private_rows { Private }
 import ../share/work { Booking }
 import ./roles { Role }
 import ./state { State, Tomb }
@@ -51,4 +52,13 @@ pub fn booking(bookings: [Booking], tx: Tx, id: Str, action: BookingAction) -> B
   }
 
   found
+}
+
+// Returns none if the row is someone else's.
+pub fn own<T>(user: User, stored: Private<T>) -> read T? {
+  from stored
+
+  claim if result is not none { stored.owner == user.id }
+
+  stored.read(private_rows.read_as(user.id))
 }

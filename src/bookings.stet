@@ -10,6 +10,7 @@ import ../share/work { Booking, Work }
 import ./access
 import ./calendar { BookingKey }
 import ./days
+import ./notices
 import ./state { State }
 
 // Someone who books "now" takes a while to fill in the form.
@@ -48,6 +49,8 @@ export mutation cancel(edit db: State, edit tx: Tx, key: BookingKey, seen: Seen<
     :under_way => fail calls.invalid("That work has begun. If the crew is out, end it instead.")
     :finished => fail calls.invalid(is_over)
   }
+
+  notices.tell_leader(edit db, edit tx, key, saved, "canceled")
 }
 
 // For a crew that has come out early, which frees the rest of its time.
@@ -62,6 +65,7 @@ export mutation end_now(edit db: State, edit tx: Tx, key: BookingKey, seen: Seen
   }
 
   replace_booking(edit db, key, day, Booking { ..saved, work })
+  notices.tell_leader(edit db, edit tx, key, saved, "cut short")
 }
 
 const is_over = "That work is over, and stays in the logbook as it was."

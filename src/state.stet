@@ -2,6 +2,7 @@
 // synced to a log on disk before the reply is sent.
 import time { Date }
 import server/members
+import server/private_rows { Private }
 import server/saved_state
 import server/store
 import ../share/plan { Plan }
@@ -23,11 +24,14 @@ pub data Tomb { name: TombName, plan: Plan = Plan {} }
 
 pub type Days = store.Table<(Text, Date), Schedule>  // by tomb and date
 
+pub data Notice { text: Text }
+
 pub type State {
   // By user id. Show these to others, and not email addresses.
   pub names: store.Table<Text, UserName> = store.Table(),
   pub tombs: store.Table<Text, Tomb> = store.Table(),  // by id
   pub days: Days = store.Table(),
+  pub notices: store.Table<(Text, Text), Private<Notice>> = store.Table(),  // by user and id
 }
 
 pub State is store.Tables
@@ -52,7 +56,7 @@ pub State is saved_state.Stored {
   // This runs after every change, whichever mutation, job or sign-up made it. If a rule is broken,
   // nothing is saved.
   fn rules(before: State, after: State, edit tx: saved_state.Tx) {
-    State { names, tombs, days } = after
+    State { names, tombs, days, notices } = after
 
     only_own_name = names.all_changes(before.names, (member_id, _, _) => member_id == tx.user_id)
     tx.guard_rule(
@@ -95,6 +99,9 @@ pub State is saved_state.Stored {
     })
 
     tx.guard_rule("a new plan binds at once", plans_bind_at_once)
+
+    only_own_notices = notices.all_old_rows(before.notices, notice => notice.owner == tx.user_id)
+    tx.guard_rule("only its reader can dismiss a notice", only_own_notices)
   }
 
   // These run after every change too, and a new release tests them on the rows that it starts with.

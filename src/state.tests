@@ -12,6 +12,7 @@ fn is_allowed(user_id: Str, role: Int = 0, make_edit: fn(edit State)) -> Bool {
   var before = State {}
   before.tombs.insert("tomb", Tomb { name: "TT 99", plan: small_plan() })
   before.days.insert(("tomb", march(1)), today())
+  before.notices.insert(("ann", "1"), Private("ann", Notice { text: "Canceled" }))
   var after = copy before, tx = saved_state.fake_tx(user_id, march(1).start_of_day() + 9h, role)
   make_edit(edit after)
   saved_state.run_rules(before, after, edit tx)
@@ -81,3 +82,9 @@ test "today and every later day follow the tomb's current plan, which binds at o
 }
 
 expect not is_allowed("ann", Role.director.rank(), db => db.tombs.remove("tomb"))
+
+test "only its reader can dismiss a notice" {
+  user_id = each("ann", "bo")
+  expect is_allowed(user_id, Role.director.rank(), db => db.notices.remove(("ann", "1")))
+    == (user_id == "ann")
+}

@@ -6,6 +6,7 @@ import widgets/dialog
 import widgets/toasts
 import widgets/tooltips
 import ../../src/account
+import ../../src/notices
 import ./sign_in { SignInAgain }
 
 // Goes around every screen, including those for visitors.
@@ -24,6 +25,7 @@ pub view Layout(children: view()) {
 pub view Shell(children: view()) in Layout {
   live name = await Server.account.my_name()
   live is_staff = await Server.account.is_staff()
+  live my_notices = await Server.notices.mine()
   live section = router.segments().first() else "tombs"
 
   task live { await Server.follow_changes() }
@@ -55,6 +57,14 @@ pub view Shell(children: view()) in Layout {
         </button>
       </div>
     </header>
+    for notice in @my_notices {
+      <div class="alert warning row notice" role="status">
+        <p>{notice.text}</p>
+        <button class="small end" on.click={await Server.notices.dismiss(notice.id)}>
+          "Dismiss"
+        </button>
+      </div>
+    }
     children()
   </div>
   <dialog.ConfirmDialog/>
