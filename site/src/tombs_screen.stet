@@ -33,7 +33,7 @@ view TombsScreen() at "/" in Shell {
 }
 
 view TombCard(tomb: ListedTomb) {
-  <article class="card tomb-card"><h2>{tomb.name}</h2></article>
+  <article class="card tomb-card"><h2><a href="/tombs/{tomb.id}/plan">{tomb.name}</a></h2></article>
 }
 
 view NewTombDialog(on.close) {
