@@ -31,3 +31,6 @@ fieldset[name=code] { display: contents }
 @media (min-width: 62rem) {
   .with-panel { grid-template-columns: minmax(0, 1fr) 22rem }
 }
+
+.shell > main.flow:not(.narrow) { max-width: 100rem }
+.pair { display: grid; grid-template-columns: repeat(2, minmax(0, 1fr)); gap: 0.75rem; align-items: start }

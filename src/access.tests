@@ -50,7 +50,10 @@ fn set_up_users(name: Str) -> Customer {
   Customer {
     people: [member],
     staff: [director, copy deputy],
-    staff_only: ["/_calls/people/*", "/_calls/plans/*", "/_calls/sample/*", "/_calls/tombs/add"],
+    staff_only: [
+      "/_calls/people/*", "/_calls/plans/*", "/_calls/sample/*", "/_calls/tombs/add",
+      "/_calls/tombs/rename", "/_calls/tombs/remove",
+    ],
     refused: [
       (signed_out, only_for_the_mission),
       (leaver, only_for_the_mission),

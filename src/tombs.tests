@@ -2,6 +2,7 @@ import test_tabs { css }
 import server/scenarios
 import ./account { joined, signed_in }
 import ./main { play }
+import ./mission { small_dig }
 
 test "the director adds a tomb, but not a second of the same name" with scenarios, test_tabs {
   play(() => {
@@ -20,10 +21,15 @@ test "the director adds a tomb, but not a second of the same name" with scenario
   })
 }
 
-test "a member can't add a tomb" with scenarios, test_tabs {
+test "a member can't add, rename or remove a tomb" with scenarios, test_tabs {
   play(() => {
     ann = joined("ann")
     expect not ann.open_tab("/").is_visible("Add a tomb")
     expect ann.send(Server.tombs.add("TT 99")) fails e and e.kind is :forbidden
+    dig = small_dig()
+    expect ann.send(Server.tombs.rename(dig.tomb_id, Edit.of("TT 99", "Mine"))) fails e
+      and e.kind is :forbidden
+    expect ann.send(Server.tombs.remove(dig.tomb_id, Seen.of(dig.plan()))) fails e
+      and e.kind is :forbidden
   })
 }

@@ -1,22 +1,95 @@
 // A tomb's plan. Everyone can read it, and a director changes it here.
+import icons { Icon }
+import extra/tree_view
+import extra/viewers/trees
 import ../../share/plan { Plan }
+import ../../share/wording { people }
 import ../../src/tombs
 import ./diagram { Diagram, Reading }
 import ./layout { Shell }
+import ./space_forms { NewSpaceDialog, SpaceEditor }
 import ./tomb_header { TombHeader }
+import ./tomb_settings { TombSettings }
 
 view PlanScreen(id: Text) at "/tombs/{id}/plan" in Shell {
   live tomb = await Server.tombs.one(id)
   var selected = ""
+  var is_adding = false
+  var is_renaming = false
+  live space = @tomb.plan.spaces.get(@selected)
 
   <main class="flow">
-    <TombHeader tomb={@tomb} subtitle="Spaces and their limits"/>
-    <Diagram
-      plan={@tomb.plan}
-      readings={route_to(@tomb.plan, @selected)}
-      on.pick={@selected = value}
-    />
+    <TombHeader tomb={@tomb} subtitle="Spaces and their limits">
+      if @tomb.may_plan {
+        <button class="ghost" on.click={@is_renaming = true}>"Rename or remove"</button>
+        <button on.click={@is_adding = true}><Icon name={icons.plus}/>"Add a space"</button>
+      }
+    </TombHeader>
+    if @tomb.plan.spaces.size == 0 {
+      <div class="empty">
+        <h2>"No spaces yet"</h2>
+        <p>"A director lists the entrance first, and then each space that's reached from it."</p>
+      </div>
+    } else {
+      <div class="with-panel">
+        <div class="stack">
+          <Diagram
+            plan={@tomb.plan}
+            readings={route_to(@tomb.plan, @selected)}
+            on.pick={@selected = value}
+          />
+          <p class="muted" role="status">{largest_crew(@tomb.plan, @selected)}</p>
+        </div>
+        <div class="stack">
+          if @tomb.may_plan and not @is_adding and @space is some(space) {
+            <SpaceEditor key={@selected} tomb={@tomb} id={@selected} space={space}/>
+          }
+          <Outline plan={@tomb.plan} selected={edit @selected}/>
+        </div>
+      </div>
+    }
   </main>
+  if @is_adding {
+    <NewSpaceDialog
+      tomb={@tomb}
+      outer={if @space is none { @tomb.plan.tour().first() } else { @selected }}
+      on.add={(@selected, @is_adding) = (value, false)}
+      on.close={@is_adding = false}
+    />
+  }
+  if @is_renaming {
+    <TombSettings tomb={@tomb} on.close={@is_renaming = false}/>
+  }
+}
+
+view Outline(plan: Plan, edit selected: Text) {
+  live outline = trees.from_records(
+    plan.tour(),
+    id => trees.Item { id, label: plan.name_of(id), detail: "max {plan.limit_of(id)}" },
+    id => plan.spaces.get(id)?.entered_from,
+  )
+  var closed = List<Text>()
+  live tree = tree_view.tree(
+    @outline,
+    selected: @selected,
+    open: plan.tour().filter(id => not @closed.has(id)),
+    selects_branches: true,
+    on.select: @selected = value,
+    on.open: @closed = plan.tour().filter(id => not value.has(id)),
+  )
+
+  <div class="card">
+    <tree_view.Rows tree={@tree} label="List of spaces" style.max-height="26rem"/>
+  </div>
+}
+
+fn largest_crew(plan: Plan, id: Str) -> Text {
+  way = plan.way_out(id)
+  tightest =
+    way.min_by(step => plan.limit_of(step)) else return "Pick a space to see the way to it."
+  (name, most) = (plan.name_of(id), people(plan.limit_of(tightest)))
+  if tightest == id { return "At most {most} can work in {name}." }
+  "At most {most} can work in {name}, because of {plan.name_of(tightest)}."
 }
 
 fn route_to(plan: Plan, id: Str) -> Map<Text, Reading> {
