@@ -34,3 +34,39 @@ fieldset[name=code] { display: contents }
 
 .shell > main.flow:not(.narrow) { max-width: 100rem }
 .pair { display: grid; grid-template-columns: repeat(2, minmax(0, 1fr)); gap: 0.75rem; align-items: start }
+.shell > header { padding-inline: max(clamp(1rem, 3vw, 2.5rem), 50% - 47.5rem) }
+.notice { margin: 0.75rem clamp(1rem, 3vw, 2.5rem) 0 }
+h1, h2 { overflow-wrap: anywhere }
+
+.tomb-header { flex-wrap: wrap; gap: 0.75rem 1.5rem }
+.tomb-header .row { --gap: 0.375rem }
+.tomb-header input { width: 9.5rem; flex: none }
+.sections { display: flex; border-bottom: 1px solid var(--border) }
+.sections a { padding: 0.5rem 1rem; color: var(--muted-foreground); font-weight: 600; text-decoration: none }
+.sections a:hover { color: var(--foreground) }
+.sections a[aria-current] { color: var(--primary-text); box-shadow: 0 2px currentColor }
+
+.toolbar { min-height: 2.25rem }
+.toolbar h2 { min-width: 12.5rem }
+.toolbar input[type=range] { flex: 1 1 8rem; width: auto }
+
+/* Each trade has one of the painters' pigments: malachite, Egyptian blue and red ochre. */
+.conservation { --trade: light-dark(#25705a, #6cc5a6) }
+.survey { --trade: light-dark(#2b5aa3, #8db4f2) }
+.excavation { --trade: light-dark(#a14a22, #ee9d76) }
+
+.crew {
+  display: grid;
+  gap: 0.125rem;
+  padding: 0.5rem 0.625rem;
+  border-inline-start: 4px solid var(--trade);
+  border-radius: 4px;
+  background: color-mix(in srgb, var(--trade) 8%, var(--card));
+  color: inherit;
+  text-decoration: none;
+  overflow-wrap: anywhere;
+}
+.crew:hover { background: color-mix(in srgb, var(--trade) 16%, var(--card)) }
+.crew.finished { --trade: var(--muted-foreground) }
+.badges { display: flex; flex-wrap: wrap; gap: 0.25rem }
+.badges:not(:has(*)) { display: none }

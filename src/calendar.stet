@@ -1,7 +1,8 @@
 // What the page reads of the calendar.
 import time { Date }
-import server/backend { User }
+import server/backend { Now, User }
 import ../share/schedule { Schedule }
+import ../share/site_time { SiteTime }
 import ../share/work { Work }
 import ./access
 import ./account
@@ -24,7 +25,12 @@ pub data Entry {
 // `entries` has the schedule's bookings, earliest first.
 pub data Day { date: Date, schedule: Schedule, entries: List<Entry> }
 
-export query day(user: User, db: State, tomb_id: Text, date: Date) -> Day {
+// With no date, this is today.
+export query day(user: User, now: Now, db: State, tomb_id: Text, date: Date?) -> Day {
+  day_for(user, db, tomb_id, date else SiteTime(now).date)
+}
+
+fn day_for(user: User, db: State, tomb_id: Str, date: Date) -> Day {
   schedule = days.schedule(db, tomb_id, date)
   entries = schedule.bookings.map(booking => Entry {
     key: BookingKey { tomb_id, date, id: booking.id },

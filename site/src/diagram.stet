@@ -47,7 +47,12 @@ view Picture(plan: Plan, readings: Map<Text, Reading>, shape: Style, on.pick: Te
   // A small tomb is left some rock beside it, so that it isn't blown up to fill the screen.
   live width = max(@drawing.width, if shape is :spread { 900 } else { 340 })
 
-  <svg viewBox="0 0 {@width} {@drawing.height}" role="group" aria-label="Spaces">
+  // The zoom buttons are in the bottom right corner, and mustn't hide a space.
+  live is_corner_taken = shape is :spread
+    and @drawing.spaces.any(it => it.x > @width - 300 and it.y > @drawing.height - 130)
+  live height = @drawing.height + (if @is_corner_taken { 44 } else { 0 })
+
+  <svg viewBox="0 0 {@width} {@height}" role="group" aria-label="Spaces">
     for placed in @drawing.spaces { <path class="way" d={placed.way_in}/> }
     for placed in @drawing.spaces if readings.get(placed.id)?.is_on_route == true {
       <path class="route" d={placed.way_in}/>

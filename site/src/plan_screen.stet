@@ -7,6 +7,7 @@ import ../../share/wording { people }
 import ../../src/tombs
 import ./diagram { Diagram, Reading }
 import ./layout { Shell }
+import ./site_clock
 import ./space_forms { NewSpaceDialog, SpaceEditor }
 import ./tomb_header { TombHeader }
 import ./tomb_settings { TombSettings }
@@ -19,7 +20,12 @@ view PlanScreen(id: Text) at "/tombs/{id}/plan" in Shell {
   live space = @tomb.plan.spaces.get(@selected)
 
   <main class="flow">
-    <TombHeader tomb={@tomb} subtitle="Spaces and their limits">
+    <TombHeader
+      tomb={@tomb}
+      section={:plan}
+      date={site_clock.now.date}
+      subtitle="Spaces and their limits"
+    >
       if @tomb.may_plan {
         <button class="ghost" on.click={@is_renaming = true}>"Rename or remove"</button>
         <button on.click={@is_adding = true}><Icon name={icons.plus}/>"Add a space"</button>

@@ -1,5 +1,6 @@
 // The first screen, which lists the mission's tombs.
 import icons { Icon }
+import router
 import widgets/dialog
 import ../../src/account
 import ../../src/sample
@@ -33,15 +34,15 @@ view TombsScreen() at "/" in Shell {
 }
 
 view TombCard(tomb: ListedTomb) {
-  <article class="card tomb-card"><h2><a href="/tombs/{tomb.id}/plan">{tomb.name}</a></h2></article>
+  <article class="card tomb-card"><h2><a href="/tombs/{tomb.id}">{tomb.name}</a></h2></article>
 }
 
 view NewTombDialog(on.close) {
   <dialog.Dialog aria-label="New tomb" on.close={on.close()}>
     <form
       on.submit={
-        _ = await Server.tombs.add(form)
-        await on.close()
+        id = await Server.tombs.add(form)
+        router.push("/tombs/{id}/plan")
       }
     >
       <h2>"New tomb"</h2>

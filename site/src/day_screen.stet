@@ -1,0 +1,87 @@
+// One day in one tomb: the load on each space, and the crews that cause it.
+import time { Date }
+import ../../share/site_time { clock, long_date }
+import ../../share/work { Minute, minutes_per_day }
+import ../../src/calendar { Day }
+import ../../src/tombs
+import ./crew_card { CrewCard }
+import ./diagram { Diagram }
+import ./layout { Shell }
+import ./readings { readings }
+import ./site_clock
+import ./tomb_header { DateStepper, TombHeader }
+
+view DayScreen(id: Text, edit date: Date? = none) at "/tombs/{id}" in Shell {
+  live tomb = await Server.tombs.one(id)
+  live day = await Server.calendar.day(id, @date)
+
+  <main class="flow">
+    <TombHeader tomb={@tomb} section={:day} date={@day.date} subtitle={long_date(@day.date)}>
+      <DateStepper date={@day.date} on.pick={@date = value}/>
+    </TombHeader>
+    if @day.schedule.plan.spaces.size == 0 {
+      <div class="empty">
+        <h2>"No spaces yet"</h2>
+        <p>"Work can be booked once a director has listed them on the plan."</p>
+      </div>
+    } else {
+      <div class="with-panel">
+        <div class="stack"><Loads day={@day}/></div>
+        <aside class="card stack"><Crews day={@day}/></aside>
+      </div>
+    }
+  </main>
+}
+
+type Time = now | whole_day | at(Minute)
+
+// The diagram, at a time that the reader chooses.
+view Loads(day: Day, on.pick: Text) {
+  var chosen = Time.now
+  live is_today = day.date == site_clock.now.date
+  live minute: Minute? = match @chosen {
+    :now => if @is_today { site_clock.now.minute } else { none }
+    :whole_day => none
+    :at(picked) => picked
+  }
+
+  live shown = match @minute {
+    some(at) => readings(day.schedule, at, min(at + 1, minutes_per_day))
+    none => readings(day.schedule, 0, minutes_per_day)
+  }
+
+  <div class="row toolbar">
+    <h2>
+      if @minute is some(minute) { "Load at {clock(minute)}" } else { "The day's highest loads" }
+    </h2>
+    <input
+      type="range"
+      aria-label="Time of day"
+      aria-valuetext={clock(@minute else 0)}
+      min="0"
+      max="1425"
+      step="15"
+      value={@minute else 0}
+      on.input={@chosen = :at(value)}
+    />
+    <div class="segmented">
+      if @is_today {
+        <button aria-pressed={@chosen is :now} on.click={@chosen = :now}>"Now"</button>
+      }
+      <button aria-pressed={@minute is none} on.click={@chosen = :whole_day}>"Whole day"</button>
+    </div>
+  </div>
+  <Diagram plan={day.schedule.plan} readings={@shown} on.pick={on.pick(value)}/>
+  <small class="muted">
+    "Each figure counts everyone in that space or beyond it."
+    if day.entries.any(entry => entry.work.from < day.schedule.since) {
+      " The plan changed at {clock(day.schedule.since)}, and these limits apply from then."
+    }
+  </small>
+}
+
+view Crews(day: Day) {
+  <h2>{day.entries.size.with_noun("crew", "crews")}</h2>
+  if day.entries.is_empty() { <p class="muted">"Nobody has booked this day."</p> }
+  for entry in day.entries key entry.key.id { <CrewCard entry={entry}/> }
+}
