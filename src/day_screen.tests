@@ -54,3 +54,19 @@ test "an open day follows other people's bookings, and Egypt's clock wherever it
     expect tab.is_visible("Load at 12:00") and tab.is_visible("Annex, 2 of 5")
   })
 }
+
+test "the timeline has each passage's load through the day, and each crew in its own space" {
+  play(() => {
+    dig = small_dig()
+    _ = dig.book(dig.director, march(2), crew(3, "crypt", 9, 15))
+    _ = dig.book(dig.director, march(2), crew(5, "annex", 12, 16))
+    tab = dig.director.open_tab("/tombs/{dig.tomb_id}?date=2027-03-02")
+    expect tab.texts(css("[data-space=Hall] .load")) == ["3", "8", "5"]
+    expect tab.texts(css("[data-space=Hall] .load.full")) == ["8"]
+    expect tab.texts(css("[data-space=Shaft] .load")) == ["3"]
+    expect tab.texts(css("[data-space=Crypt] .bar")) == ["3 · Measuring"]
+    expect tab.count(css("a.bar")) == 2
+    placing = tab.attribute(css("[data-space=Crypt] .bar"), "style") else ""
+    expect placing.contains("left: 25%") and placing.contains("width: 50%")
+  })
+}

@@ -9,6 +9,7 @@ import ./diagram { Diagram }
 import ./layout { Shell }
 import ./readings { readings }
 import ./site_clock
+import ./timeline { Timeline }
 import ./tomb_header { DateStepper, TombHeader }
 
 view DayScreen(id: Text, edit date: Date? = none) at "/tombs/{id}" in Shell {
@@ -26,7 +27,7 @@ view DayScreen(id: Text, edit date: Date? = none) at "/tombs/{id}" in Shell {
       </div>
     } else {
       <div class="with-panel">
-        <div class="stack"><Loads day={@day}/></div>
+        <div class="stack"><Loads day={@day}/><Timeline day={@day}/></div>
         <aside class="card stack"><Crews day={@day}/></aside>
       </div>
     }

@@ -1,0 +1,121 @@
+// A day hour by hour. Each space has a row, with its load and the crews that work in it.
+import ../../share/schedule { Schedule }
+import ../../share/site_time { clock, hours_of }
+import ../../share/work { Minute, Trade, Work }
+import ../../src/calendar { Day, Entry }
+import ./crew_card { address_of }
+import ./diagram { fullness }
+import ./site_clock
+import ./timeline_layout { Hours, hours_around, lanes, stretches }
+
+// A space and a half hour that someone has pointed at.
+pub data Slot { space_id: Text, from: Minute }
+
+// `request` is work that isn't booked yet, which is outlined in each space that it would load.
+pub view Timeline(day: Day, request: Work? = none, on.pick: Slot) {
+  live works = day.entries.map(entry => entry.work)
+  live hours = hours_around(if request is some(work) { @works + [work] } else { @works })
+  live now = site_clock.now
+
+  <div class="card timeline" role="group" aria-label="Hour by hour">
+    <div class="rows" style.--hour="{@hours.percent_of(60)}%">
+      <div class="line">
+        <span class="label"></span>
+        <div class="hours">
+          for hour in @hours.first..@hours.last { <span>{hour.zero_pad(2)}</span> }
+        </div>
+      </div>
+      for id in day.schedule.plan.tour() {
+        <Row
+          day={day}
+          space_id={id}
+          hours={@hours}
+          on.pick={on.pick(Slot { space_id: id, from: value })}
+        >
+          if request is some(work) and day.schedule.plan.is_within(work.space_id, id) {
+            <span
+              class="request"
+              style.left="{@hours.percent_at(work.from)}%"
+              style.width="{@hours.percent_of(work.to - work.from)}%"
+            ></span>
+          }
+          if day.date == @now.date and @hours.first * 60 <= @now.minute < @hours.last * 60 {
+            <span class="now" style.left="{@hours.percent_at(@now.minute)}%"></span>
+          }
+        </Row>
+      }
+    </div>
+  </div>
+  <Legend/>
+}
+
+view Row(day: Day, space_id: Text, hours: Hours, on.pick: Minute, children: view()) {
+  live plan = day.schedule.plan
+  live here = day.entries.filter(entry => entry.work.space_id == space_id)
+  live lane_of = lanes(@here.map(entry => entry.work))
+  live lane_count = (@lane_of.max() else -1) + 1
+
+  <div class="line" data-space={@plan.name_of(space_id)}>
+    <span class="label" style.--depth="{min(@plan.way_out(space_id).size, 8)}">
+      <span>{@plan.name_of(space_id)}</span>
+      <small class="muted">"max {@plan.limit_of(space_id)}"</small>
+    </span>
+    <div
+      class="track"
+      style.--lanes="{@lane_count}"
+      on.click={
+        if not event.target_is_self { return }
+        halves = (hours.last - hours.first) * 2
+        half = (event.x / event.width * F64(halves)).floor().to_int_clamped(0, halves - 1)
+        on.pick(hours.first * 60 + half * 30)
+      }
+    >
+      <LoadStrip day={day.schedule} space_id={space_id} hours={hours}/>
+      for i, entry in @here key entry.key.id {
+        <Bar entry={entry} lane={@lane_of.get(i) else 0} hours={hours}/>
+      }
+      children()
+    </div>
+  </div>
+}
+
+view LoadStrip(day: Schedule, space_id: Text, hours: Hours) {
+  live limit = day.plan.limit_of(space_id)
+
+  for stretch in stretches(day, space_id) key stretch.from {
+    <span
+      class="load {fullness(stretch.load, @limit).name}"
+      role="img"
+      aria-label="{stretch.load} of {@limit} from {clock(stretch.from)} to {clock(stretch.to)}"
+      style.left="{hours.percent_at(stretch.from)}%"
+      style.width="{hours.percent_of(stretch.to - stretch.from)}%"
+    >
+      "{stretch.load}"
+    </span>
+  }
+}
+
+view Bar(entry: Entry, lane: Int, hours: Hours) {
+  live work = entry.work
+
+  <a
+    class="bar {@work.trade.name}"
+    class.blocks={@work.blocks}
+    href={address_of(entry.key)}
+    data-tip="{hours_of(@work)} · {@work.purpose} · {entry.leader}"
+    style.left="{hours.percent_at(@work.from)}%"
+    style.width="{hours.percent_of(@work.to - @work.from)}%"
+    style.--lane="{lane}"
+  >
+    "{@work.crew} · {@work.purpose}"
+  </a>
+}
+
+view Legend() {
+  <small class="row muted legend">
+    <span><i class="load used"></i>"In or beyond"</span>
+    <span><i class="load full"></i>"At its limit"</span>
+    for trade in Trade.all { <span><i class="bar {trade.name}"></i>{trade.label}</span> }
+    <span><i class="bar excavation blocks"></i>"Blocks the way"</span>
+  </small>
+}
