@@ -106,11 +106,8 @@ pub State is saved_state.Stored {
 
   // These run after every change too, and a new release tests them on the rows that it starts with.
   fn invariants(before: State, after: State, edit checks: saved_state.Checks) {
-    plans_are_sound = after.tombs.all_changes(before.tombs, (_, _, new_tomb) => {
-      tomb = new_tomb else return true
-      tomb.plan.is_sound()
-    })
-
+    plans_are_sound =
+      after.tombs.all_new_values(before.tombs, tomb => tomb.plan, plan => plan.is_sound())
     kept_ways_out = checks.keeps_rule("every space has a way out", plans_are_sound)
     proved require kept_ways_out
 
