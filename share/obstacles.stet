@@ -15,6 +15,15 @@ pub type Obstacle =
   | would_shut_in(Booking)
   | too_full(Bottleneck)
 
+// The id of the space where this work meets the obstacle.
+pub fn Obstacle.space_id(self, work: Work) -> Text {
+  match self {
+    :not_on_the_plan | :would_shut_in(_) => work.space_id
+    :blocked_by(other) => other.work.space_id
+    :too_full(full) => full.space_id
+  }
+}
+
 pub fn obstacle_to(day: Schedule, work: Work) -> Obstacle? {
   // Whatever is named really does prevent the work.
   claim if result is some(:blocked_by(other)) {

@@ -1,7 +1,7 @@
 // Puts an obstacle into words, which are the same on the page and in the server's refusal.
 import ./obstacles { Bottleneck, Obstacle }
 import ./plan { Plan }
-import ./site_time { clock }
+import ./site_time { SiteTime, clock, short_date }
 import ./work { Work }
 
 pub fn people(count: Int) -> Text { count.with_noun("person", "people") }
@@ -14,6 +14,10 @@ pub fn explain(plan: Plan, work: Work, obstacle: Obstacle) -> Text {
     :would_shut_in(other) => "Blocking {here} would shut in the crew that's in {plan.name_of(other.work.space_id)} {when_and_why(other.work)}."
     :too_full(full) => explain_limit(plan.name_of(full.space_id), full, work.crew)
   }
+}
+
+pub fn too_late(now: SiteTime) -> Text {
+  "That time has passed. In Egypt it's {clock(now.minute)} on {short_date(now.date)}."
 }
 
 fn when_and_why(work: Work) -> Text {

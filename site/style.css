@@ -30,7 +30,11 @@ fieldset[name=code] { display: contents }
 .with-panel { display: grid; grid-template-columns: minmax(0, 1fr); gap: 1.25rem; align-items: start }
 @media (min-width: 62rem) {
   .with-panel { grid-template-columns: minmax(0, 1fr) 22rem }
+
+  /* A panel that comes first is on top on a phone, and is still on the right here. */
+  .panel-first > :first-child { order: 1 }
 }
+.verdict:not(:has(*)) { display: none }
 
 .shell > main.flow:not(.narrow) { max-width: 100rem }
 .pair { display: grid; grid-template-columns: repeat(2, minmax(0, 1fr)); gap: 0.75rem; align-items: start }

@@ -5,16 +5,15 @@ import time { Date }
 import server/backend { Tx }
 import ../share/changes { without_booking }
 import ../share/schedule { Schedule }
-import ../share/site_time { SiteTime, clock, short_date }
+import ../share/site_time { SiteTime }
+import ../share/timing
+import ../share/wording
 import ../share/work { Booking, Work }
 import ./access
 import ./calendar { BookingKey }
 import ./days
 import ./notices
 import ./state { State }
-
-// Someone who books "now" takes a while to fill in the form.
-const minutes_of_grace = 15
 
 // Returns the new booking's id.
 export mutation book(edit db: State, edit tx: Tx, tomb_id: Text, date: Date, work: Work) -> Text {
@@ -87,21 +86,8 @@ fn continuing(begun: Work, wanted: Work, now: SiteTime) -> Work {
   wanted
 }
 
-// Returns the work, starting now if its start has only just passed.
 fn not_in_the_past(day: Schedule, date: Date, work: Work, now: SiteTime) -> Work {
-  claim if succeeds {
-    result.from >= now.elapsed(date) and result.from >= day.since
-  }
-
-  // `since` is later than now only if the clocks have gone back.
-  from = max(work.from, max(now.elapsed(date), day.since))
-  if from >= work.to or from - work.from > minutes_of_grace { fail time_has_passed(now) }
-
-  Work { ..work, from }
+  timing.timely(day, date, work, now) else fail time_has_passed(now)
 }
 
-fn time_has_passed(now: SiteTime) -> calls.CallError {
-  calls.invalid(
-    "That time has passed. In Egypt it's {clock(now.minute)} on {short_date(now.date)}."
-  )
-}
+fn time_has_passed(now: SiteTime) -> calls.CallError { calls.invalid(wording.too_late(now)) }

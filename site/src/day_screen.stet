@@ -1,37 +1,68 @@
 // One day in one tomb: the load on each space, and the crews that cause it.
+import icons { Icon }
 import time { Date }
+import ../../share/plan { Plan }
 import ../../share/site_time { clock, long_date }
 import ../../share/work { Minute, minutes_per_day }
 import ../../src/calendar { Day }
 import ../../src/tombs
+import ./booking_forms { NewBooking }
 import ./crew_card { CrewCard }
 import ./diagram { Diagram }
 import ./layout { Shell }
 import ./readings { readings }
 import ./site_clock
-import ./timeline { Timeline }
+import ./timeline { Slot, Timeline }
 import ./tomb_header { DateStepper, TombHeader }
 
 view DayScreen(id: Text, edit date: Date? = none) at "/tombs/{id}" in Shell {
   live tomb = await Server.tombs.one(id)
   live day = await Server.calendar.day(id, @date)
 
+  // Where the booking form starts, while it's open.
+  var slot: Slot? = none
+  live has_spaces = @day.schedule.plan.spaces.size > 0
+  live is_past = @day.date < site_clock.now.date
+
+  fn open_form(space_id: Str, from: Minute = usual_start) {
+    if @is_past { return }
+    @date = @day.date  // so that midnight doesn't move the form to another day
+    @slot = Slot { space_id, from }
+  }
+
   <main class="flow">
     <TombHeader tomb={@tomb} section={:day} date={@day.date} subtitle={long_date(@day.date)}>
       <DateStepper date={@day.date} on.pick={@date = value}/>
+      if @has_spaces and not @is_past and @slot is none {
+        <button class="primary" on.click={open_form(first_chamber(@day.schedule.plan))}>
+          <Icon name={icons.plus}/>"Book work"
+        </button>
+      }
     </TombHeader>
-    if @day.schedule.plan.spaces.size == 0 {
+    if not @has_spaces {
       <div class="empty">
         <h2>"No spaces yet"</h2>
         <p>"Work can be booked once a director has listed them on the plan."</p>
       </div>
+    } else if @slot is some(slot) {
+      <NewBooking tomb_id={id} day={@day} slot={slot} on.close={@slot = none}/>
     } else {
       <div class="with-panel">
-        <div class="stack"><Loads day={@day}/><Timeline day={@day}/></div>
+        <div class="stack">
+          <Loads day={@day} on.pick={open_form(value)}/>
+          <Timeline day={@day} on.pick={open_form(value.space_id, from: value.from)}/>
+        </div>
         <aside class="card stack"><Crews day={@day}/></aside>
       </div>
     }
   </main>
+}
+
+const usual_start = 8 * 60
+
+fn first_chamber(plan: Plan) -> Text {
+  ids = plan.tour()
+  ids.first_where(id => plan.spaces.get(id)?.kind == :chamber) else ids[0]
 }
 
 type Time = now | whole_day | at(Minute)
@@ -75,6 +106,7 @@ view Loads(day: Day, on.pick: Text) {
   <Diagram plan={day.schedule.plan} readings={@shown} on.pick={on.pick(value)}/>
   <small class="muted">
     "Each figure counts everyone in that space or beyond it."
+    if day.date >= site_clock.now.date { " Pick a space to book work in it." }
     if day.entries.any(entry => entry.work.from < day.schedule.since) {
       " The plan changed at {clock(day.schedule.since)}, and these limits apply from then."
     }

@@ -1,6 +1,7 @@
 // Works out what the diagram shows on each space.
+import ../../share/obstacles { obstacle_to }
 import ../../share/schedule { Schedule }
-import ../../share/work { Minute }
+import ../../share/work { Booking, Minute, Work }
 import ./diagram { Reading }
 
 // Each space at its fullest from `from` until just before `to`, with the way to `destination`
@@ -23,4 +24,13 @@ pub fn readings(
       },
     ),
   )
+}
+
+// Each space as it would be during this work, with the one that prevents it marked.
+pub fn readings_with(day: Schedule, work: Work) -> Map<Text, Reading> {
+  tried = Schedule { ..day, bookings: day.bookings + [Booking { id: "", leader_id: "", work }] }
+  var shown = readings(tried, work.from, work.to, destination: work.space_id)
+  obstacle = obstacle_to(day, work) else return shown
+  if edit shown.get(obstacle.space_id(work)) is some(reading) { reading.is_at_fault = true }
+  shown
 }

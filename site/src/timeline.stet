@@ -60,8 +60,10 @@ view Row(day: Day, space_id: Text, hours: Hours, on.pick: Minute, children: view
       <span>{@plan.name_of(space_id)}</span>
       <small class="muted">"max {@plan.limit_of(space_id)}"</small>
     </span>
+    // Pointing at a time is a shortcut. The booking form offers the same choice to a keyboard.
     <div
       class="track"
+      role="presentation"
       style.--lanes="{@lane_count}"
       on.click={
         if not event.target_is_self { return }

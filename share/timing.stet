@@ -1,0 +1,22 @@
+// Keeps new work out of the past. The server goes by its own clock, and the page by the device's.
+import time { Date }
+import ./schedule { Schedule }
+import ./site_time { SiteTime }
+import ./work { Minute, Work }
+
+// Someone who books "now" takes a while to fill in the form.
+const minutes_of_grace = 15
+
+// The day's `since` is later than now only if the clocks have gone back.
+pub fn earliest_start(day: Schedule, date: Date, now: SiteTime) -> Minute {
+  max(now.elapsed(date), day.since)
+}
+
+// Returns the work, starting now if its start has only just passed, or none if it's too late.
+pub fn timely(day: Schedule, date: Date, work: Work, now: SiteTime) -> Work? {
+  claim if result is some(it) { it.from >= now.elapsed(date) and it.from >= day.since }
+
+  from = max(work.from, earliest_start(day, date, now))
+  if from >= work.to or from - work.from > minutes_of_grace { return none }
+  Work { ..work, from }
+}

@@ -1,0 +1,101 @@
+import test_tabs { BrowserTab, css }
+import server/scenarios { becomes_true, wait }
+import ../share/schedule { crew }
+import ../share/site_time { march }
+import ./account { joined }
+import ./day_screen { figures }
+import ./main { play }
+import ./mission { small_dig }
+
+with scenarios, test_tabs
+
+pub fn verdict(tab: BrowserTab) -> Text { tab.texts(css(".verdict .alert")).join(" ") }
+
+fn at_fault(tab: BrowserTab) -> List<Text> { tab.texts(css(".at-fault .name")) }
+
+test "the form names the shaft that prevents a request, and books one that fits" {
+  play(() => {
+    dig = small_dig()
+    _ = dig.book(dig.director, march(2), crew(3, "crypt", 9, 11))
+    _ = dig.book(dig.director, march(2), crew(4, "annex", 10, 11))
+    tab = joined("ann").open_tab("/tombs/{dig.tomb_id}?date=2027-03-02")
+    tab.click("Crypt, 3 of 6")
+    expect verdict(tab)
+      == "Shaft allows 4 people in or beyond it. At 09:00 it already has 3, and this crew would make 5."
+    expect figures(tab) == "5 of 10, 5 of 8, 5 of 4, 5 of 6, 0 of 5"
+    expect at_fault(tab) == ["Shaft"] and tab.is_disabled("Book")
+    expect tab.count(css(".request")) == 4 and tab.count(css("[data-space=Annex] .request")) == 0
+
+    tab.type("Crew size", "1")
+    expect verdict(tab) == "This fits, and brings Shaft to its limit." and at_fault(tab).is_empty()
+    tab.type("From", "13:00")
+    expect verdict(tab) == "This fits. Shaft would have room for 3 more."
+    tab.type("What's the work?", "Tracing")
+    tab.click("Book")
+    expect tab.is_visible("3 crews")
+    expect dig.listed(march(2)).last() == "ann: 1 in Crypt, 13:00–15:00"
+  })
+}
+
+test "the form says who would be shut in, and follows the day that's shown" {
+  play(() => {
+    dig = small_dig()
+    _ = dig.book(dig.director, march(2), crew(1, "crypt", 9, 11))
+    _ = dig.book(dig.director, march(3), crew(1, "hall", 9, 11, blocks: true))
+    tab = joined("ann").open_tab("/tombs/{dig.tomb_id}?date=2027-03-02")
+    tab.click("Book work")
+    tab.type("What's the work?", "Scaffolding")
+    tab.type("Space", "Shaft")
+    tab.click("This work blocks the way through")
+    expect verdict(tab).starts_with("Blocking Shaft would shut in the crew that's in Crypt")
+    tab.click("Next day")
+    expect verdict(tab).starts_with("Hall is blocked from 09:00") and at_fault(tab) == ["Hall"]
+    tab.click("Next day")
+    tab.click("Book")
+    expect dig.listed(march(4)) == ["ann: 2 in Shaft, 08:00–10:00"]
+    expect dig.day(march(4)).entries[0].work.blocks
+  })
+}
+
+test "a request that someone else overtakes is refused, and stays in its form" {
+  play(() => {
+    dig = small_dig()
+    tab = joined("ann").open_tab("/tombs/{dig.tomb_id}?date=2027-03-02")
+    tab.click("Crypt, 0 of 6")
+    tab.type("What's the work?", "Tracing")
+    tab.set_network(:late_request(5s))
+    tab.click("Book")
+    _ = dig.book(dig.director, march(2), crew(1, "shaft", 9, 12, blocks: true))
+    tab.set_network(:ok)
+    wait(1m)
+    expect tab.has_text(css(".form-error"), "Shaft is blocked from 09:00 to 12:00")
+    expect tab.value("What's the work?") == "Tracing" and dig.listed(march(2)).size == 1
+  })
+}
+
+test "a crew can go in at once, and is booked once though the reply is lost" {
+  play(() => {
+    (dig, ann) = (small_dig(), joined("ann"))
+    wait(7m)
+    tab = ann.open_tab("/tombs/{dig.tomb_id}")
+    tab.click("Annex, 0 of 5")
+    tab.type("What's the work?", "Tracing")
+    tab.set_network(:lost_reply(1))
+    tab.click("Book")
+    expect becomes_true(30s, () => tab.is_visible("1 crew"))
+    expect dig.listed(march(1)) == ["ann: 2 in Annex, 11:07–13:00"]
+  })
+}
+
+test "a form that's left open says when its time has passed, and a past day has none" {
+  play(() => {
+    tab = joined("ann").open_tab("/tombs/{small_dig().tomb_id}")
+    tab.click("Book work")
+    wait(30m + 15s)
+    expect verdict(tab) == "That time has passed. In Egypt it's 11:30 on Mon 1 Mar."
+    tab.click("Cancel")
+    tab.click("Previous day")
+    tab.click("Annex, 0 of 5")
+    expect not tab.is_visible("Book work") and not tab.is_visible("Book")
+  })
+}
