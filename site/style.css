@@ -74,3 +74,8 @@ h1, h2 { overflow-wrap: anywhere }
 .crew.finished { --trade: var(--muted-foreground) }
 .badges { display: flex; flex-wrap: wrap; gap: 0.25rem }
 .badges:not(:has(*)) { display: none }
+
+.details-title { flex-wrap: nowrap; align-items: start }
+.facts { display: grid; grid-template-columns: auto minmax(0, 1fr); gap: 0.5rem 1rem; overflow-wrap: anywhere }
+.facts dt { color: var(--muted-foreground); font-weight: normal }
+.facts dt, .facts dd { margin: 0 }

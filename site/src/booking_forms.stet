@@ -1,17 +1,16 @@
-// The form that books work, beside a preview of what it would do.
+// The forms that book work and change a booking, each beside a preview of what it would do.
 import editing { Draft }
 import widgets/toasts
-import ../../share/obstacles { obstacle_to }
 import ../../share/site_time { short_date }
-import ../../share/timing { earliest_start, timely }
-import ../../share/wording
+import ../../share/timing { earliest_start }
 import ../../share/work { Minute, Work, minutes_per_day }
 import ../../src/bookings
-import ../../src/calendar { Day }
-import ./preview { Preview, Verdict }
+import ../../src/calendar { Day, Entry }
+import ./preview { Preview, without }
 import ./site_clock
 import ./timeline { Slot }
-import ./work_fields { WorkFields, step, wanted }
+import ./trial { Trial, Verdict }
+import ./work_fields { WorkFields, step }
 
 const usual_length = 120
 
@@ -25,8 +24,7 @@ pub view NewBooking(tomb_id: Text, day: Day, slot: Slot, on.close) {
     work.trade.set(:conservation)
   })
 
-  live asked = wanted(@draft)
-  live request = if @asked is some(work) { timely(day.schedule, day.date, work, site_clock.now) } else { none }
+  live trial = Trial(day, @draft, site_clock.now)
 
   <div class="with-panel panel-first">
     <form
@@ -41,24 +39,49 @@ pub view NewBooking(tomb_id: Text, day: Day, slot: Slot, on.close) {
     >
       <h2>"Book work on {short_date(day.date)}"</h2>
       <WorkFields work={edit @draft} plan={day.schedule.plan} earliest={current_step(day)}/>
-      <div class="stack verdict" role="status">
-        if @request is some(work) {
-          <Verdict day={day.schedule} work={work}/>
-        } else if @asked is not none {
-          <p class="alert warning">{wording.too_late(site_clock.now)}</p>
-        }
-      </div>
+      <Verdict day={day} trial={@trial}/>
       <footer>
-        <button
-          class="primary"
-          disabled={@request is some(work) and obstacle_to(day.schedule, work) is not none}
-        >
-          "Book"
-        </button>
+        <button class="primary" disabled={@trial is :prevented(_, _)}>"Book"</button>
         <button type="button" on.click={on.close()}>"Cancel"</button>
       </footer>
     </form>
-    <Preview day={day} request={@request} draft={edit @draft}/>
+    <Preview day={day} request={@trial.work()} draft={edit @draft}/>
+  </div>
+}
+
+pub view ChangeBooking(day: Day, entry: Entry, has_begun: Bool, on.close) {
+  var draft = Draft.of(entry.work)
+  live others = without(day, entry.key.id)
+  live trial = Trial(@others, @draft, site_clock.now, has_begun: has_begun)
+
+  <div class="with-panel panel-first">
+    <form
+      class="card"
+      edits={edit @draft}
+      key={entry.key.id}
+      on.submit={
+        await Server.bookings.change(entry.key, form)
+        toasts.show("Your booking has been changed.", kind: :success)
+        await on.close()
+      }
+    >
+      <h2>"Change this booking"</h2>
+      if has_begun {
+        <small class="muted">"The crew is inside, so its place, start and size are fixed."</small>
+      }
+      <WorkFields
+        work={edit @draft}
+        plan={day.schedule.plan}
+        earliest={current_step(day)}
+        has_begun={has_begun}
+      />
+      <Verdict day={@others} trial={@trial}/>
+      <footer>
+        <button class="primary" disabled={@trial is :prevented(_, _)}>"Save"</button>
+        <button type="button" on.click={on.close()}>"Leave as it was"</button>
+      </footer>
+    </form>
+    <Preview day={@others} request={@trial.work()} draft={edit @draft} has_begun={has_begun}/>
   </div>
 }
 

@@ -6,6 +6,7 @@ import ../../share/site_time { clock, long_date }
 import ../../share/work { Minute, minutes_per_day }
 import ../../src/calendar { Day }
 import ../../src/tombs
+import ./booking_details { BookingDetails }
 import ./booking_forms { NewBooking }
 import ./crew_card { CrewCard }
 import ./diagram { Diagram }
@@ -15,7 +16,7 @@ import ./site_clock
 import ./timeline { Slot, Timeline }
 import ./tomb_header { DateStepper, TombHeader }
 
-view DayScreen(id: Text, edit date: Date? = none) at "/tombs/{id}" in Shell {
+view DayScreen(id: Text, edit date: Date? = none, edit booking: Text = "") at "/tombs/{id}" in Shell {
   live tomb = await Server.tombs.one(id)
   live day = await Server.calendar.day(id, @date)
 
@@ -23,16 +24,23 @@ view DayScreen(id: Text, edit date: Date? = none) at "/tombs/{id}" in Shell {
   var slot: Slot? = none
   live has_spaces = @day.schedule.plan.spaces.size > 0
   live is_past = @day.date < site_clock.now.date
+  live chosen = @day.entries.first_where(entry => entry.key.id == @booking)
+
+  task close_form_for_a_booking {
+    restart on @booking
+
+    if not @booking.is_empty() { @slot = none }
+  }
 
   fn open_form(space_id: Str, from: Minute = usual_start) {
     if @is_past { return }
     @date = @day.date  // so that midnight doesn't move the form to another day
-    @slot = Slot { space_id, from }
+    (@slot, @booking) = (Slot { space_id, from }, "")
   }
 
   <main class="flow">
     <TombHeader tomb={@tomb} section={:day} date={@day.date} subtitle={long_date(@day.date)}>
-      <DateStepper date={@day.date} on.pick={@date = value}/>
+      <DateStepper date={@day.date} on.pick={(@date, @booking) = (value, "")}/>
       if @has_spaces and not @is_past and @slot is none {
         <button class="primary" on.click={open_form(first_chamber(@day.schedule.plan))}>
           <Icon name={icons.plus}/>"Book work"
@@ -46,7 +54,18 @@ view DayScreen(id: Text, edit date: Date? = none) at "/tombs/{id}" in Shell {
       </div>
     } else if @slot is some(slot) {
       <NewBooking tomb_id={id} day={@day} slot={slot} on.close={@slot = none}/>
+    } else if @chosen is some(entry) {
+      <BookingDetails
+        key={entry.key.id}
+        day={@day}
+        entry={entry}
+        on.pick={open_form(value.space_id, from: value.from)}
+        on.close={@booking = ""}
+      />
     } else {
+      if not @booking.is_empty() {
+        <p class="alert warning" role="status">"That booking has been canceled."</p>
+      }
       <div class="with-panel">
         <div class="stack">
           <Loads day={@day} on.pick={open_form(value)}/>

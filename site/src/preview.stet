@@ -1,10 +1,7 @@
-// Shows what a request would do to a day, while its form is being filled in.
+// Shows what some work does to the tomb, for a booking or for a form that's being filled in.
 import editing { Draft }
-import icons { Icon }
-import ../../share/obstacles { bottleneck, obstacle_to }
-import ../../share/schedule { Schedule }
+import ../../share/changes
 import ../../share/site_time { hours_of }
-import ../../share/wording
 import ../../share/work { Work }
 import ../../src/calendar { Day }
 import ./diagram { Diagram }
@@ -12,28 +9,18 @@ import ./readings { readings_with }
 import ./timeline { Timeline }
 import ./work_fields { move_to }
 
-// Picking a space or a time in either drawing changes the draft.
-pub view Preview(day: Day, request: Work?, edit draft: Draft<Work>) {
+// Picking a space or a time in either drawing changes the draft, unless the work `has_begun`.
+pub view Preview(day: Day, request: Work?, edit draft: Draft<Work>, has_begun: Bool = false) {
   <div class="stack">
-    <div class="row toolbar">
-      <h2>
-        if request is some(work) {
-          "Highest loads with this crew, {hours_of(work)}"
-        } else {
-          "The tomb's limits"
-        }
-      </h2>
-    </div>
-    <Diagram
-      plan={day.schedule.plan}
-      readings={if request is some(work) { readings_with(day.schedule, work) } else { Map() }}
-      on.pick={@draft.space_id.set(value)}
-    />
-    <small class="muted">"Pick another space above, or a space and a time below."</small>
+    <LoadsWith day={day} work={request} on.pick={if not has_begun { @draft.space_id.set(value) }}/>
+    if not has_begun {
+      <small class="muted">"Pick another space above, or a space and a time below."</small>
+    }
     <Timeline
       day={day}
       request={request}
       on.pick={
+        if has_begun { return }
         @draft.space_id.set(value.space_id)
         move_to(edit @draft, value.from)
       }
@@ -41,21 +28,25 @@ pub view Preview(day: Day, request: Work?, edit draft: Draft<Work>) {
   </div>
 }
 
-// Says whether the work fits, and if not, which space prevents it.
-pub view Verdict(day: Schedule, work: Work) {
-  if obstacle_to(day, work) is some(obstacle) {
-    <p class="alert danger">
-      <Icon name={icons.octagon_x}/>{wording.explain(day.plan, work, obstacle)}
-    </p>
-  } else if bottleneck(day, work) is some(tightest) {
-    (name, spare) = (day.plan.name_of(tightest.space_id), tightest.room() - work.crew)
-    <p class="alert success">
-      <Icon name={icons.circle_check}/>
-      if spare == 0 {
-        "This fits, and brings {name} to its limit."
-      } else {
-        "This fits. {name} would have room for {spare} more."
-      }
-    </p>
+// The diagram during some work, which `day` doesn't include.
+pub view LoadsWith(day: Day, work: Work?, on.pick: Text) {
+  <div class="row toolbar">
+    <h2>
+      if work is some(it) { "Highest loads with this crew, {hours_of(it)}" } else { "Limits" }
+    </h2>
+  </div>
+  <Diagram
+    plan={day.schedule.plan}
+    readings={if work is some(it) { readings_with(day.schedule, it) } else { Map() }}
+    on.pick={on.pick(value)}
+  />
+}
+
+// The day as it would be without one booking, so that it isn't in its own way.
+pub fn without(day: Day, id: Str) -> Day {
+  Day {
+    ..day,
+    schedule: changes.without_booking(day.schedule, id),
+    entries: day.entries.filter(entry => entry.key.id != id),
   }
 }

@@ -8,21 +8,6 @@ import ./layout { Field }
 // Times are offered by the quarter of an hour.
 pub const step = 15
 
-// What the fields ask for so far. It can be tried before it has been described.
-pub fn wanted(draft: Draft<Work>) -> Work? {
-  (from, to) = (try draft.from.value(), try draft.to.value())
-  if from >= to { return none }
-  Work {
-    space_id: try draft.space_id.value(),
-    from,
-    to,
-    crew: try draft.crew.value(),
-    blocks: try draft.blocks.value(),
-    trade: try draft.trade.value(),
-    purpose: draft.purpose.value() else "New work",
-  }
-}
-
 // Moves the work to another time of day, and keeps its length as far as midnight allows.
 pub fn move_to(edit draft: Draft<Work>, from: Minute) {
   length = (draft.to.value() else 0) - (draft.from.value() else 0)
@@ -31,21 +16,21 @@ pub fn move_to(edit draft: Draft<Work>, from: Minute) {
 }
 
 // No time before `earliest` is offered.
-pub view WorkFields(edit work: Draft<Work>, plan: Plan, earliest: Minute) {
+pub view WorkFields(edit work: Draft<Work>, plan: Plan, earliest: Minute, has_begun: Bool = false) {
   live from = @work.from.value() else 0
   live to = @work.to.value() else 0
 
   <Field label="What's the work?" value={edit @work.purpose} required autofocus autocomplete="off"/>
   <label>
     "Space"
-    <select value={edit @work.space_id}>
+    <select value={edit @work.space_id} disabled={has_begun}>
       for id in plan.tour() { <option value={id}>{plan.name_of(id)}</option> }
     </select>
   </label>
   <div class="pair">
     <label>
       "From"
-      <select value={@from} on.change={move_to(edit @work, value)}>
+      <select value={@from} disabled={has_begun} on.change={move_to(edit @work, value)}>
         <Times first={earliest} last={minutes_per_day - 1} chosen={@from}/>
       </select>
     </label>
@@ -55,7 +40,7 @@ pub view WorkFields(edit work: Draft<Work>, plan: Plan, earliest: Minute) {
         <Times first={max(@from, earliest) + 1} last={minutes_per_day} chosen={@to}/>
       </select>
     </label>
-    <Field label="Crew size" type="number" min="1" value={edit @work.crew} required/>
+    <Field label="Crew size" type="number" min="1" value={edit @work.crew} required disabled={has_begun}/>
     <label>
       "Trade"
       <select value={edit @work.trade}>
@@ -64,7 +49,7 @@ pub view WorkFields(edit work: Draft<Work>, plan: Plan, earliest: Minute) {
     </label>
   </div>
   <label>
-    <input type="checkbox" checked={edit @work.blocks}/>
+    <input type="checkbox" checked={edit @work.blocks} disabled={has_begun}/>
     "This work blocks the way through"
   </label>
 }

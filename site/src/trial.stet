@@ -1,0 +1,67 @@
+// Tries what's in a booking form against a day, by the same rules as the server.
+import editing { Draft }
+import icons { Icon }
+import ../../share/obstacles { Obstacle, bottleneck, obstacle_to }
+import ../../share/schedule { Schedule }
+import ../../share/site_time { SiteTime }
+import ../../share/timing { timely }
+import ../../share/wording
+import ../../share/work { Work }
+import ../../src/calendar { Day }
+import ./site_clock
+
+pub type Trial = incomplete | too_late | fits(Work) | prevented(Work, Obstacle)
+
+// Work that `has_begun` keeps its start, though that has passed.
+pub fn Trial.new(day: Day, draft: Draft<Work>, now: SiteTime, has_begun: Bool = false) -> Trial {
+  asked = wanted(draft) else return :incomplete
+  work = (if has_begun { some(asked) } else { timely(day.schedule, day.date, asked, now) })
+    else return :too_late
+  obstacle = obstacle_to(day.schedule, work) else return :fits(work)
+  :prevented(work, obstacle)
+}
+
+pub fn Trial.work(self) -> Work? {
+  match self {
+    :fits(work) | :prevented(work, _) => work
+    :incomplete | :too_late => none
+  }
+}
+
+// What the fields ask for so far. It can be tried before it has been described.
+fn wanted(draft: Draft<Work>) -> Work? {
+  (from, to) = (try draft.from.value(), try draft.to.value())
+  if from >= to { return none }
+  Work {
+    space_id: try draft.space_id.value(),
+    from,
+    to,
+    crew: try draft.crew.value(),
+    blocks: try draft.blocks.value(),
+    trade: try draft.trade.value(),
+    purpose: draft.purpose.value() else "New work",
+  }
+}
+
+// Says whether the work fits, and if not, which space prevents it.
+pub view Verdict(day: Day, trial: Trial) {
+  <div class="stack verdict" role="status">
+    match trial {
+      :incomplete => {}
+      :too_late => <p class="alert warning">{wording.too_late(site_clock.now)}</p>
+      :fits(work) => <p class="alert success">
+        <Icon name={icons.circle_check}/>{room_left(day.schedule, work)}
+      </p>
+      :prevented(work, obstacle) => <p class="alert danger">
+        <Icon name={icons.octagon_x}/>{wording.explain(day.schedule.plan, work, obstacle)}
+      </p>
+    }
+  </div>
+}
+
+fn room_left(day: Schedule, work: Work) -> Text {
+  tightest = bottleneck(day, work) else return "This fits."
+  (name, spare) = (day.plan.name_of(tightest.space_id), tightest.room() - work.crew)
+  if spare == 0 { return "This fits, and brings {name} to its limit." }
+  "This fits. {name} would have room for {spare} more."
+}
