@@ -1,8 +1,13 @@
-// Keeps new work out of the past. The server goes by its own clock, and the page by the device's.
+// When work may start. The server goes by its own clock, and the page by the device's.
 import time { Date }
 import ./schedule { Schedule }
 import ./site_time { SiteTime }
 import ./work { Minute, Work }
+
+// The page offers times by the quarter of an hour, and begins with the usual working day.
+pub const step = 15
+pub const day_begins = 6 * 60
+pub const day_ends = 18 * 60
 
 // Someone who books "now" takes a while to fill in the form.
 const minutes_of_grace = 15

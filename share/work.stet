@@ -31,3 +31,5 @@ pub data Work {
 pub data Booking { key id: Text, leader_id: Text, work: Work }
 
 pub fn Work.is_inside_at(self, minute: Int) -> Bool { @from <= minute < @to }
+
+pub fn Work.minutes(self) -> Int { @to - @from }

@@ -34,6 +34,8 @@ fieldset[name=code] { display: contents }
   /* A panel that comes first is on top on a phone, and is still on the right here. */
   .panel-first > :first-child { order: 1 }
 }
+.offers { --gap: 0.375rem }
+.offers small { flex-basis: 100% }
 .verdict:not(:has(*)) { display: none }
 
 .shell > main.flow:not(.narrow) { max-width: 100rem }

@@ -99,3 +99,22 @@ test "a form that's left open says when its time has passed, and a past day has 
     expect not tab.is_visible("Book work") and not tab.is_visible("Book")
   })
 }
+
+test "a request that's prevented can be moved or shrunk to fit with one press" {
+  play(() => {
+    dig = small_dig()
+    _ = dig.book(dig.director, march(2), crew(3, "crypt", 9, 11))
+    tab = dig.director.open_tab("/tombs/{dig.tomb_id}?date=2027-03-02")
+    tab.click("Crypt, 3 of 6")
+    tab.type("What's the work?", "Tracing")
+    expect tab.texts(css(".offers button")) == ["07:00–09:00", "11:00–13:00", "A crew of 1"]
+    (offer, booked) = each(
+      ("11:00–13:00", "Director: 2 in Crypt, 11:00–13:00"),
+      ("A crew of 1", "Director: 1 in Crypt, 08:00–10:00"),
+    )
+
+    tab.click(offer)
+    tab.click("Book")
+    expect dig.listed(march(2)).has(booked)
+  })
+}

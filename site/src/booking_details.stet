@@ -41,7 +41,9 @@ pub view BookingDetails(day: Day, entry: Entry, on.pick: Slot, on.close) {
           if entry.may_change and @stage is not :finished {
             <button on.click={@is_changing = true}><Icon name={icons.pencil}/>"Change"</button>
           }
-          if entry.may_stop { <StopButton entry={entry} stage={@stage} on.remove={on.close()}/> }
+          if entry.may_stop {
+            <StopButton entry={entry} stage={@stage} on.remove={on.close()}/>
+          }
         </div>
       </aside>
       <div class="stack">

@@ -2,15 +2,15 @@
 import editing { Draft }
 import widgets/toasts
 import ../../share/site_time { short_date }
-import ../../share/timing { earliest_start }
+import ../../share/timing { earliest_start, step }
 import ../../share/work { Minute, Work, minutes_per_day }
 import ../../src/bookings
 import ../../src/calendar { Day, Entry }
 import ./preview { Preview, without }
 import ./site_clock
 import ./timeline { Slot }
-import ./trial { Trial, Verdict }
-import ./work_fields { WorkFields, step }
+import ./trial { Offers, Trial, Verdict }
+import ./work_fields { WorkFields }
 
 const usual_length = 120
 
@@ -40,6 +40,7 @@ pub view NewBooking(tomb_id: Text, day: Day, slot: Slot, on.close) {
       <h2>"Book work on {short_date(day.date)}"</h2>
       <WorkFields work={edit @draft} plan={day.schedule.plan} earliest={current_step(day)}/>
       <Verdict day={day} trial={@trial}/>
+      <Offers day={day} trial={@trial} draft={edit @draft}/>
       <footer>
         <button class="primary" disabled={@trial is :prevented(_, _)}>"Book"</button>
         <button type="button" on.click={on.close()}>"Cancel"</button>
@@ -76,6 +77,9 @@ pub view ChangeBooking(day: Day, entry: Entry, has_begun: Bool, on.close) {
         has_begun={has_begun}
       />
       <Verdict day={@others} trial={@trial}/>
+      if not has_begun {
+        <Offers day={@others} trial={@trial} draft={edit @draft}/>
+      }
       <footer>
         <button class="primary" disabled={@trial is :prevented(_, _)}>"Save"</button>
         <button type="button" on.click={on.close()}>"Leave as it was"</button>

@@ -16,7 +16,11 @@ import ./site_clock
 import ./timeline { Slot, Timeline }
 import ./tomb_header { DateStepper, TombHeader }
 
-view DayScreen(id: Text, edit date: Date? = none, edit booking: Text = "") at "/tombs/{id}" in Shell {
+view DayScreen(
+  id: Text,
+  edit date: Date? = none,
+  edit booking: Text = "",
+) at "/tombs/{id}" in Shell {
   live tomb = await Server.tombs.one(id)
   live day = await Server.calendar.day(id, @date)
 

@@ -1,5 +1,6 @@
 // Where the timeline puts each booking, and each stretch of load.
 import ../../share/schedule { Schedule }
+import ../../share/timing { day_begins, day_ends }
 import ../../share/work { Work }
 
 // The whole hours that a timeline runs between.
@@ -7,7 +8,7 @@ pub data Hours { first: Int, last: Int }
 
 // The usual working day, widened to take in all of this work.
 pub fn hours_around(works: [Work]) -> Hours {
-  var hours = Hours { first: 6, last: 18 }
+  var hours = Hours { first: day_begins / 60, last: day_ends / 60 }
   for work in works {
     hours.first = min(hours.first, work.from / 60)
     hours.last = max(hours.last, (work.to + 59) / 60)

@@ -1,10 +1,11 @@
 // Tries what's in a booking form against a day, by the same rules as the server.
 import editing { Draft }
 import icons { Icon }
+import ../../share/alternatives { alternatives }
 import ../../share/obstacles { Obstacle, bottleneck, obstacle_to }
 import ../../share/schedule { Schedule }
-import ../../share/site_time { SiteTime }
-import ../../share/timing { timely }
+import ../../share/site_time { SiteTime, hours_of }
+import ../../share/timing { earliest_start, timely }
 import ../../share/wording
 import ../../share/work { Work }
 import ../../src/calendar { Day }
@@ -64,4 +65,30 @@ fn room_left(day: Schedule, work: Work) -> Text {
   (name, spare) = (day.plan.name_of(tightest.space_id), tightest.room() - work.crew)
   if spare == 0 { return "This fits, and brings {name} to its limit." }
   "This fits. {name} would have room for {spare} more."
+}
+
+// If the work is prevented, these buttons change it to something that fits.
+pub view Offers(day: Day, trial: Trial, edit draft: Draft<Work>) {
+  :prevented(work, _) = trial else return
+  earliest = min(work.from, earliest_start(day.schedule, day.date, site_clock.now))
+  offers = alternatives(day.schedule, work, earliest)
+
+  <div class="row offers">
+    <small class="muted">
+      if offers.is_empty() { "No other time in the working day fits." } else { "These would fit:" }
+    </small>
+    for offer in offers key (offer.from, offer.crew) {
+      <button
+        type="button"
+        class="small"
+        on.click={
+          @draft.from.set(offer.from)
+          @draft.to.set(offer.to)
+          @draft.crew.set(offer.crew)
+        }
+      >
+        if offer.crew == work.crew { {hours_of(offer)} } else { "A crew of {offer.crew}" }
+      </button>
+    }
+  </div>
 }

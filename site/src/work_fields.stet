@@ -2,11 +2,9 @@
 import editing { Draft }
 import ../../share/plan { Plan }
 import ../../share/site_time { clock }
+import ../../share/timing { step }
 import ../../share/work { Minute, Trade, Work, minutes_per_day }
 import ./layout { Field }
-
-// Times are offered by the quarter of an hour.
-pub const step = 15
 
 // Moves the work to another time of day, and keeps its length as far as midnight allows.
 pub fn move_to(edit draft: Draft<Work>, from: Minute) {
@@ -40,7 +38,14 @@ pub view WorkFields(edit work: Draft<Work>, plan: Plan, earliest: Minute, has_be
         <Times first={max(@from, earliest) + 1} last={minutes_per_day} chosen={@to}/>
       </select>
     </label>
-    <Field label="Crew size" type="number" min="1" value={edit @work.crew} required disabled={has_begun}/>
+    <Field
+      label="Crew size"
+      type="number"
+      min="1"
+      value={edit @work.crew}
+      required
+      disabled={has_begun}
+    />
     <label>
       "Trade"
       <select value={edit @work.trade}>
