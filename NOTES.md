@@ -26,5 +26,8 @@
 - Every time is Egypt's, wherever the reader is. A booking lies within one day.
 - Work can be booked in a shaft, on stairs or in a passage, as well as in a chamber.
 - Two bookings are two crews, even if one person leads both.
+- Work can be repeated on up to 14 later days at a time. If one of them doesn't fit, none is booked. Each copy is then a booking of its own.
+- A start that passed up to 15 minutes ago becomes now. Once a crew is inside, only its end and its description can change.
+- When a request is prevented, other times are offered between 06:00 and 18:00, or as early or late as the request was.
 - A limit of 0 closes a space and everything beyond it.
 - A tomb may have several entrances, but each space is entered from just one place.

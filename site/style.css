@@ -78,6 +78,6 @@ h1, h2 { overflow-wrap: anywhere }
 .badges:not(:has(*)) { display: none }
 
 .details-title { flex-wrap: nowrap; align-items: start }
-.facts { display: grid; grid-template-columns: auto minmax(0, 1fr); gap: 0.5rem 1rem; overflow-wrap: anywhere }
+.facts { display: grid; grid-template-columns: auto minmax(0, 1fr); align-items: baseline; gap: 0.5rem 1rem; overflow-wrap: anywhere }
 .facts dt { color: var(--muted-foreground); font-weight: normal }
 .facts dt, .facts dd { margin: 0 }

@@ -25,7 +25,7 @@ pub fn tomb_to_plan(db: State, tx: Tx, id: Str) -> Tomb {
 }
 
 // To stop a booking is to cancel it or to end it early.
-pub type BookingAction = change | stop
+pub type BookingAction = change | repeat | stop
 
 // Returns why someone may not do this to a booking, or none if they may. The calendar asks this
 // too, so the page offers only what the server would allow.
@@ -40,6 +40,7 @@ pub fn booking_refusal(user_id: Str, rank: Int, booking: Booking, action: Bookin
 table booking_rules(action: BookingAction, is_leader: Bool, is_staff: Bool) -> Str? {
   _       | true  | _     => none
   :change | false | _     => "Only the person who made a booking can change it."
+  :repeat | false | _     => "Only the person who made a booking can repeat it."
   :stop   | false | true  => none
   :stop   | false | false => "Only a deputy or a director can cancel or end someone else's booking."
 }

@@ -1,9 +1,14 @@
+import calls { Seen }
 import server/access_test { Customer }
 import server/scenarios { anonymous }
 import server/two_worlds
+import ../share/schedule { crew }
+import ../share/site_time { march }
 import ./account { joined, signed_in }
+import ./calendar { BookingKey }
 import ./main { play }
 import ./people { invited }
+import ./repeats
 
 // The mission shares one calendar, so this checks the roles: it calls every export as someone who
 // has signed out, someone who has been disabled, a member and a deputy.
@@ -24,6 +29,13 @@ test "only staff can tell what a member's email address is" with scenarios {
       () => admin.post_call(Server.people.invite("Ann", "ann@example.com", :member)),
       () => admin.post_call(Server.people.invite("Ann", "amy@example.com", :member)),
     )
+
+    // The test can't make up arguments for these.
+    (key, work) = (BookingKey { tomb_id: "a", date: march(2), id: "b" }, crew(1, "hall", 8, 9))
+    for outsider in [bo, anonymous()] {
+      _ = outsider.post_call(Server.repeats.openings(key))
+      _ = outsider.post_call(Server.repeats.repeat(key, Seen.of(work), [march(3)]))
+    }
   })
 }
 

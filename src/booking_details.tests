@@ -64,7 +64,7 @@ test "a crew that's inside can only stay longer or come out" {
     tab.click("End now")
     tab.click("Yes, end it")
     expect tab.is_visible("11:00–11:40") and not tab.is_visible("Inside now")
-    expect buttons(tab).is_empty()
+    expect buttons(tab) == ["Repeat"]
   })
 }
 

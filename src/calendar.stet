@@ -19,6 +19,7 @@ pub data Entry {
   space_name: Text,
   leader: Text,
   may_change: Bool,
+  may_repeat: Bool,
   may_stop: Bool,
 }
 
@@ -38,6 +39,7 @@ fn day_for(user: User, db: State, tomb_id: Str, date: Date) -> Day {
     space_name: schedule.plan.name_of(booking.work.space_id),
     leader: account.name_of(db, booking.leader_id),
     may_change: access.booking_refusal(user.id, user.role, booking, :change) is none,
+    may_repeat: access.booking_refusal(user.id, user.role, booking, :repeat) is none,
     may_stop: access.booking_refusal(user.id, user.role, booking, :stop) is none,
   })
 

@@ -31,8 +31,10 @@ pub fn admit(day: Schedule, booking: Booking) -> Schedule {
 }
 
 // What a loop that saves several days has to keep true.
-pub spec fn are_untouched_or_safe(before: Days, after: Days) -> Bool {
+pub spec fn stay_safe(before: Days, after: Days) -> Bool {
   every key: (Text, Date) {
-    if after.row(key) is some(day) { identical(after.row(key), before.row(key)) or is_safe(day) }
+    if after.row(key) is some(day) {
+      is_safe(day) or (before.row(key) is some(earlier) and not is_safe(earlier))
+    }
   }
 }

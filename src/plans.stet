@@ -86,7 +86,7 @@ fn save(edit db: State, now: SiteTime, tomb_id: Str, tomb: Tomb) {
 fn replan_days(edit db: State, now: SiteTime, tomb_id: Str, plan: Plan) {
   spec original = db.days
   for (_, date) in db.days.all().under(tomb_id).keys() {
-    invariant days.are_untouched_or_safe(original, db.days)
+    invariant days.stay_safe(original, db.days)
 
     if date < now.date { continue }
     day = days.schedule(db, tomb_id, date)

@@ -8,6 +8,7 @@ import ./calendar
 import ./notices
 import ./people
 import ./plans
+import ./repeats
 import ./reset
 import ./sample
 import ./state { database }
@@ -28,6 +29,7 @@ pub fn add(edit router: backend.Router) {
   notices.add_routes(edit router)
   people.add_routes(edit router)
   plans.add_routes(edit router)
+  repeats.add_routes(edit router)
   reset.add_routes(edit router)
   sample.add_routes(edit router)
   tombs.add_routes(edit router)

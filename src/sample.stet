@@ -76,7 +76,7 @@ fn add_site(edit db: State, edit tx: Tx, site: Site) {
 
   spec original = db.days
   for offset in 0..14 {
-    invariant days.are_untouched_or_safe(original, db.days)
+    invariant days.stay_safe(original, db.days)
 
     date = now.date.plus_days(offset) else break
     if offset > 0 and date.weekday() == friday { continue }

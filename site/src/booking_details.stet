@@ -10,11 +10,13 @@ import ../../src/calendar { Day, Entry }
 import ./booking_forms { ChangeBooking }
 import ./crew_card { Badges }
 import ./preview { LoadsWith, without }
+import ./repeat_dialog { RepeatDialog }
 import ./site_clock
 import ./timeline { Slot, Timeline }
 
 pub view BookingDetails(day: Day, entry: Entry, on.pick: Slot, on.close) {
   var is_changing = false
+  var is_repeating = false
   live stage = site_clock.now.stage(day.date, entry.work)
 
   if @is_changing and @stage is not :finished {
@@ -41,6 +43,9 @@ pub view BookingDetails(day: Day, entry: Entry, on.pick: Slot, on.close) {
           if entry.may_change and @stage is not :finished {
             <button on.click={@is_changing = true}><Icon name={icons.pencil}/>"Change"</button>
           }
+          if entry.may_repeat {
+            <button on.click={@is_repeating = true}><Icon name={icons.repeat}/>"Repeat"</button>
+          }
           if entry.may_stop {
             <StopButton entry={entry} stage={@stage} on.remove={on.close()}/>
           }
@@ -56,6 +61,7 @@ pub view BookingDetails(day: Day, entry: Entry, on.pick: Slot, on.close) {
       </div>
     </div>
   }
+  if @is_repeating { <RepeatDialog entry={entry} on.close={@is_repeating = false}/> }
 }
 
 view Facts(plan: Plan, entry: Entry) {

@@ -44,12 +44,12 @@ view DayScreen(
 
   <main class="flow">
     <TombHeader tomb={@tomb} section={:day} date={@day.date} subtitle={long_date(@day.date)}>
-      <DateStepper date={@day.date} on.pick={(@date, @booking) = (value, "")}/>
       if @has_spaces and not @is_past and @slot is none {
         <button class="primary" on.click={open_form(first_chamber(@day.schedule.plan))}>
           <Icon name={icons.plus}/>"Book work"
         </button>
       }
+      <DateStepper date={@day.date} on.pick={(@date, @booking) = (value, "")}/>
     </TombHeader>
     if not @has_spaces {
       <div class="empty">

@@ -1,0 +1,71 @@
+// Books the same work on more days. Each copy is a booking of its own from then on.
+import calls { Seen }
+import time { Date }
+import server/backend { Now, Tx, User }
+import ../share/obstacles { obstacle_to }
+import ../share/schedule { Schedule }
+import ../share/site_time { SiteTime, short_date }
+import ../share/wording
+import ../share/work { Booking, Work }
+import ./access
+import ./calendar { BookingKey }
+import ./days
+import ./state { State }
+
+const days_offered = 14
+
+pub type Dates = List<Date> where 1 <= it.size <= 14, "Tick at least one day, and at most 14."
+
+// `refusal` says why the work can't be repeated on that day.
+pub data Opening { key date: Date, refusal: Text? }
+
+// The fortnight after the booking, or after today if that's later. It's empty once the booking has
+// been canceled.
+export query openings(user: User, now: Now, db: State, key: BookingKey) -> List<Opening> {
+  bookings = days.schedule(db, key.tomb_id, key.date).bookings
+  original = bookings.first_where(it => it.id == key.id) else return []
+  var found = List<Opening>()
+  for offset in 1..=days_offered {
+    date = max(key.date, SiteTime(now).date).plus_days(offset) else break
+    day = days.schedule(db, key.tomb_id, date)
+    found.push(Opening { date, refusal: refusal(day, user.id, original.work) })
+  }
+
+  found
+}
+
+// If the work doesn't fit on one of the days, none of them is booked.
+export mutation repeat(
+  edit db: State,
+  edit tx: Tx,
+  key: BookingKey,
+  seen: Seen<Work>,
+  dates: Dates,
+) {
+  work = access.booking(days.schedule(db, key.tomb_id, key.date).bookings, tx, key.id, :repeat).work
+  seen.check_unchanged(work)
+  if dates.any(date => date <= SiteTime(tx.now).date) {
+    fail calls.invalid("Work can be repeated only on the days after today.")
+  }
+
+  spec original = db.days
+  for date in dates {
+    invariant days.stay_safe(original, db.days)
+
+    day = days.schedule(db, key.tomb_id, date)
+    if refusal(day, tx.user_id, work) is some(reason) {
+      fail calls.invalid("Nothing was booked, because of {short_date(date)}. {reason}")
+    }
+
+    copied = Booking { id: tx.new_id(), leader_id: tx.user_id, work }
+    days.save(edit db, key.tomb_id, date, days.admit(day, copied))
+  }
+}
+
+fn refusal(day: Schedule, leader_id: Str, work: Work) -> Text? {
+  if day.bookings.any(it => it.leader_id == leader_id and it.work == work) {
+    return "You've already booked this."
+  }
+
+  wording.explain(day.plan, work, try obstacle_to(day, work))
+}

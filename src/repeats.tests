@@ -1,0 +1,61 @@
+import test_tabs { css }
+import server/scenarios { wait }
+import ../share/schedule { crew }
+import ../share/site_time { march }
+import ./account { joined }
+import ./booking_details { open_booking }
+import ./main { play }
+import ./mission { small_dig }
+
+with scenarios, test_tabs
+
+test "a leader repeats work on each day where it fits, and sees what prevents the others" {
+  play(() => {
+    (dig, ann) = (small_dig(), joined("ann"))
+    key = dig.book(ann, march(2), crew(3, "crypt", 8, 10))
+    _ = dig.book(dig.director, march(4), crew(2, "shaft", 9, 11))
+    tab = open_booking(ann, key)
+    tab.click("Repeat")
+    expect tab.is_disabled("Thu 4 Mar") and tab.has_text(css(".opening small"), "Shaft allows 4")
+    tab.click("Tick all but Fridays")
+    tab.click("Sat 6 Mar")
+    tab.click("Fri 12 Mar")
+    tab.click("Book 11 days")
+    booked = march(1)
+      .through(march(20))
+      .filter(date => dig.listed(date) == ["ann: 3 in Crypt, 08:00–10:00"])
+    expect booked.map(date => Int(date.day)) == [2, 3, 7, 8, 9, 10, 11, 12, 13, 14, 15, 16]
+  })
+}
+
+test "one day that doesn't fit, has come or is named twice stops them all" {
+  play(() => {
+    (dig, ann) = (small_dig(), joined("ann"))
+    work = dig.placed(crew(2, "crypt", 14, 16))
+    key = dig.book(ann, march(2), work)
+    _ = dig.book(dig.director, march(4), crew(1, "hall", 15, 17, blocks: true))
+    refusals = [
+      (4, "Nothing was booked, because of Thu 4 Mar. Hall is blocked"),
+      (3, "Nothing was booked, because of Wed 3 Mar. You've already booked this."),
+      (1, "Work can be repeated only on the days after today."),
+    ]
+
+    for (day, refusal) in refusals {
+      expect ann.send(Server.repeats.repeat(key, Seen.of(work), [march(3), march(day)])) fails e
+        and e.message.starts_with(refusal)
+    }
+
+    expect dig.director.send(Server.repeats.repeat(key, Seen.of(work), [march(3)])) fails e
+      and e.kind is :forbidden
+    expect dig.listed(march(3)).is_empty()
+  })
+}
+
+test "work that's long over is offered from tomorrow" {
+  play(() => {
+    (dig, ann) = (small_dig(), joined("ann"))
+    key = dig.book(ann, march(1), crew(2, "crypt", 14, 16))
+    wait(48h)
+    expect ann.send(Server.repeats.openings(key)).map(it => it.date) == march(4).through(march(17))
+  })
+}
