@@ -29,6 +29,12 @@ pub fn SiteTime.stage(self, date: Date, work: Work) -> Stage {
   if work.to <= elapsed { :finished } else if work.from < elapsed { :under_way } else { :upcoming }
 }
 
+// An excavation's week begins after the day of rest. It's short only at the calendar's very ends.
+pub fn week_of(date: Date) -> List<Date> {
+  days_gone = (date.weekday() - friday - 1).floor_mod(7)
+  List.filled_by(7, i => date.plus_days(i - days_gone)).filter_map(day => day)
+}
+
 pub fn clock(minute: Int) -> Text { "{(minute / 60).zero_pad(2)}:{(minute % 60).zero_pad(2)}" }
 
 pub fn hours_of(work: Work) -> Text { "{clock(work.from)}–{clock(work.to)}" }

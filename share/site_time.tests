@@ -12,6 +12,8 @@ expect in_egypt("2027-03-01T09:05:59Z") == "Mon 1 Mar 11:05"
 expect in_egypt("2027-03-01T22:00:00Z") == "Tue 2 Mar 00:00"
 expect in_egypt("2027-07-01T09:00:00Z") == "Thu 1 Jul 12:00"
 
+expect week_of(march(each(6, 7, 12))) == march(6).through(march(12))
+
 test "work is upcoming, then under way, and then finished" {
   work = crew(1, "hall", 8, 10)
   stages =

@@ -60,6 +60,16 @@ h1, h2 { overflow-wrap: anywhere }
 .conservation { --trade: light-dark(#25705a, #6cc5a6) }
 .survey { --trade: light-dark(#2b5aa3, #8db4f2) }
 .excavation { --trade: light-dark(#a14a22, #ee9d76) }
+.blocks { background-image: repeating-linear-gradient(135deg, #0004 0 4px, transparent 4px 9px) }
+
+.week table { table-layout: fixed; width: 100%; min-width: 66rem }
+.week th:first-child { width: 12.5rem }
+.week td { padding: 0.3rem; vertical-align: top }
+@media (max-width: 40rem) {
+  .week table { min-width: 56rem }
+  .week th:first-child { width: 6.5rem }
+}
+.week td:has(.today) { background: color-mix(in srgb, var(--primary) 7%, transparent) }
 
 .crew {
   display: grid;

@@ -31,6 +31,14 @@ export query day(user: User, now: Now, db: State, tomb_id: Text, date: Date?) ->
   day_for(user, db, tomb_id, date else SiteTime(now).date)
 }
 
+// `date` is the day that was asked for, and `days` has its week, from Saturday to Friday.
+pub data Week { date: Date, days: List<Day> }
+
+export query week(user: User, now: Now, db: State, tomb_id: Text, date: Date?) -> Week {
+  asked = date else SiteTime(now).date
+  Week { date: asked, days: site_time.week_of(asked).map(it => day_for(user, db, tomb_id, it)) }
+}
+
 fn day_for(user: User, db: State, tomb_id: Str, date: Date) -> Day {
   schedule = days.schedule(db, tomb_id, date)
   entries = schedule.bookings.map(booking => Entry {

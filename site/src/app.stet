@@ -10,6 +10,7 @@ import ./plan_screen
 import ./reset_screens
 import ./sign_in { SignInForm }
 import ./tombs_screen
+import ./week_screen
 
 // The page's settings, which an ordinary app leaves as they are.
 const config = site.Config {}

@@ -58,7 +58,6 @@
   white-space: nowrap;
   overflow: hidden;
 }
-.blocks { background-image: repeating-linear-gradient(135deg, #0004 0 4px, transparent 4px 9px) }
 
 .request { inset-block: 0 -1px; border-inline: 2px dashed var(--primary-text); background: color-mix(in srgb, var(--primary) 12%, transparent) }
 .now { inset-block: 0 -1px; border-inline-start: 2px solid var(--over) }

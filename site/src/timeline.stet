@@ -113,7 +113,7 @@ view Bar(entry: Entry, lane: Int, hours: Hours) {
   </a>
 }
 
-view Legend() {
+pub view Legend() {
   <small class="row muted legend">
     <span><i class="load used"></i>"In or beyond"</span>
     <span><i class="load full"></i>"At its limit"</span>

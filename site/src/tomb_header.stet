@@ -4,7 +4,7 @@ import time { Date }
 import ../../src/tombs { TombDetails }
 import ./site_clock
 
-pub type Section = day | plan
+pub type Section = day | week | plan
 
 // `date` is where the other sections open.
 pub view TombHeader(
@@ -21,6 +21,9 @@ pub view TombHeader(
     <nav class="sections" aria-label="This tomb">
       <a href="/tombs/{tomb.id}?date={date}" aria-current={if section is :day { "page" }}>
         "Day"
+      </a>
+      <a href="/tombs/{tomb.id}/week?date={date}" aria-current={if section is :week { "page" }}>
+        "Week"
       </a>
       <a href="/tombs/{tomb.id}/plan" aria-current={if section is :plan { "page" }}>
         "Plan"
