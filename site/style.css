@@ -44,6 +44,8 @@ fieldset[name=code] { display: contents }
 .notice { margin: 0.75rem clamp(1rem, 3vw, 2.5rem) 0 }
 h1, h2 { overflow-wrap: anywhere }
 
+.tomb-cards { display: grid; grid-template-columns: repeat(auto-fit, minmax(min(24rem, 100%), 1fr)); gap: 1.25rem }
+
 .tomb-header { flex-wrap: wrap; gap: 0.75rem 1.5rem }
 .tomb-header .row { --gap: 0.375rem }
 .tomb-header input { width: 9.5rem; flex: none }
@@ -91,3 +93,6 @@ h1, h2 { overflow-wrap: anywhere }
 .facts { display: grid; grid-template-columns: auto minmax(0, 1fr); align-items: baseline; gap: 0.5rem 1rem; overflow-wrap: anywhere }
 .facts dt { color: var(--muted-foreground); font-weight: normal }
 .facts dt, .facts dd { margin: 0 }
+
+.my-work { --gap: 0.625rem }
+.my-work h3 { margin-top: 0.25rem; color: var(--muted-foreground); font-size: 0.875rem }

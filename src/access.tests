@@ -42,7 +42,7 @@ test "only staff can tell what a member's email address is" with scenarios {
 // List what a lower role may use after `except`, so that a route that's added later is refused too.
 const only_for_directors = """
   /_calls/tombs/* /_calls/plans/* /_calls/sample/* /_calls/people/*
-  except /_calls/tombs/list /_calls/tombs/one
+  except /_calls/tombs/one
   /_calls/people/list /_calls/people/invite /_calls/people/withdraw
   /_calls/people/set_disabled
   """

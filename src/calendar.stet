@@ -1,9 +1,10 @@
 // What the page reads of the calendar.
 import time { Date }
 import server/backend { Now, User }
+import ../share/plan { Plan }
 import ../share/schedule { Schedule }
 import ../share/site_time { SiteTime }
-import ../share/work { Work }
+import ../share/work { Booking, Work }
 import ./access
 import ./account
 import ./days
@@ -39,17 +40,27 @@ export query week(user: User, now: Now, db: State, tomb_id: Text, date: Date?) -
   Week { date: asked, days: site_time.week_of(asked).map(it => day_for(user, db, tomb_id, it)) }
 }
 
-fn day_for(user: User, db: State, tomb_id: Str, date: Date) -> Day {
+pub fn day_for(user: User, db: State, tomb_id: Str, date: Date) -> Day {
   schedule = days.schedule(db, tomb_id, date)
-  entries = schedule.bookings.map(booking => Entry {
+  entries = schedule.bookings.map(it => entry_for(user, db, tomb_id, date, schedule.plan, it))
+  Day { date, schedule, entries: entries.sorted_by(entry => (entry.work.from, entry.key.id[..])) }
+}
+
+pub fn entry_for(
+  user: User,
+  db: State,
+  tomb_id: Str,
+  date: Date,
+  plan: Plan,
+  booking: Booking,
+) -> Entry {
+  Entry {
     key: BookingKey { tomb_id, date, id: booking.id },
     work: booking.work,
-    space_name: schedule.plan.name_of(booking.work.space_id),
+    space_name: plan.name_of(booking.work.space_id),
     leader: account.name_of(db, booking.leader_id),
     may_change: access.booking_refusal(user.id, user.role, booking, :change) is none,
     may_repeat: access.booking_refusal(user.id, user.role, booking, :repeat) is none,
     may_stop: access.booking_refusal(user.id, user.role, booking, :stop) is none,
-  })
-
-  Day { date, schedule, entries: entries.sorted_by(entry => (entry.work.from, entry.key.id[..])) }
+  }
 }

@@ -6,6 +6,7 @@ import ./account_mail
 import ./bookings
 import ./calendar
 import ./notices
+import ./overview
 import ./people
 import ./plans
 import ./repeats
@@ -27,6 +28,7 @@ pub fn add(edit router: backend.Router) {
   bookings.add_routes(edit router)
   calendar.add_routes(edit router)
   notices.add_routes(edit router)
+  overview.add_routes(edit router)
   people.add_routes(edit router)
   plans.add_routes(edit router)
   repeats.add_routes(edit router)

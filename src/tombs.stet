@@ -8,12 +8,6 @@ import ./state { State, Tomb }
 
 pub type TombName = state.TombName
 
-pub data ListedTomb { key id: Text, name: TombName }
-
-export query list(_user: User, db: State) -> List<ListedTomb> {
-  db.tombs.all().map(row => ListedTomb { id: row.key(), name: row.value().name })
-}
-
 pub data TombDetails { id: Text, name: TombName, plan: Plan, may_plan: Bool }
 
 export query one(user: User, db: State, id: Text) -> TombDetails {

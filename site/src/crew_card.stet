@@ -13,7 +13,8 @@ pub fn is_inside_now(entry: Entry, now: site_time.SiteTime) -> Bool {
   entry.key.date == now.date and entry.work.is_inside_at(now.minute)
 }
 
-pub view CrewCard(entry: Entry) {
+// In a list of one person's work, a `tomb_name` takes the place of the leader's.
+pub view CrewCard(entry: Entry, tomb_name: Text? = none) {
   live work = entry.work
 
   <a
@@ -23,7 +24,7 @@ pub view CrewCard(entry: Entry) {
   >
     <strong>{@work.purpose}</strong>
     <span>"{hours_of(@work)} · {entry.space_name}"</span>
-    <small class="muted">"{people(@work.crew)} · {entry.leader}"</small>
+    <small class="muted">"{people(@work.crew)} · {tomb_name else entry.leader}"</small>
     <Badges entry={entry}/>
   </a>
 }

@@ -1,20 +1,29 @@
-// The first screen, which lists the mission's tombs.
+// The first screen, with who's inside each tomb, and the reader's own work.
 import icons { Icon }
 import router
 import widgets/dialog
+import ../../share/site_time { clock, long_date }
 import ../../src/account
+import ../../src/overview
 import ../../src/sample
-import ../../src/tombs { ListedTomb }
+import ../../src/tombs
 import ./layout { Field, Shell }
+import ./my_work { MyWork }
+import ./site_clock
+import ./tomb_card { TombCard }
 
 view TombsScreen() at "/" in Shell {
-  live listed = await Server.tombs.list()
+  live listed = await Server.overview.tombs_today()
+  live my_work = await Server.overview.my_work()
   live may_plan = await Server.account.is_director()
   var is_adding = false
 
   <main class="flow">
     <header>
-      <h1>"Tombs"</h1>
+      <hgroup>
+        <h1>"Tombs"</h1>
+        <p>"{long_date(site_clock.now.date)}, {clock(site_clock.now.minute)} in Egypt"</p>
+      </hgroup>
       if @may_plan {
         <button on.click={@is_adding = true}><Icon name={icons.plus}/>"Add a tomb"</button>
       }
@@ -27,14 +36,14 @@ view TombsScreen() at "/" in Shell {
           <button on.click={await Server.sample.load()}>"Load a sample excavation"</button>
         }
       </div>
+    } else {
+      <div class="with-panel">
+        <div class="tomb-cards">for tomb in @listed { <TombCard tomb={tomb}/> }</div>
+        <MyWork work={@my_work}/>
+      </div>
     }
-    for tomb in @listed { <TombCard tomb={tomb}/> }
   </main>
   if @is_adding { <NewTombDialog on.close={@is_adding = false}/> }
-}
-
-view TombCard(tomb: ListedTomb) {
-  <article class="card tomb-card"><h2><a href="/tombs/{tomb.id}">{tomb.name}</a></h2></article>
 }
 
 view NewTombDialog(on.close) {
