@@ -30,5 +30,6 @@
 - Work can be repeated on up to 14 later days at a time. If one of them doesn't fit, none is booked. Each copy is then a booking of its own.
 - A start that passed up to 15 minutes ago becomes now. Once a crew is inside, only its end and its description can change.
 - When a request is prevented, other times are offered between 06:00 and 18:00, or as early or late as the request was.
+- The logbook lists work once its booked time is over, and its totals follow the search and the filters. A canceled booking leaves no line.
 - A limit of 0 closes a space and everything beyond it.
 - A tomb may have several entrances, but each space is entered from just one place.

@@ -42,6 +42,7 @@ fieldset[name=code] { display: contents }
 .pair { display: grid; grid-template-columns: repeat(2, minmax(0, 1fr)); gap: 0.75rem; align-items: start }
 .shell > header { padding-inline: max(clamp(1rem, 3vw, 2.5rem), 50% - 47.5rem) }
 .notice { margin: 0.75rem clamp(1rem, 3vw, 2.5rem) 0 }
+.stats { margin-bottom: 1rem }
 h1, h2 { overflow-wrap: anywhere }
 
 .tomb-cards { display: grid; grid-template-columns: repeat(auto-fit, minmax(min(24rem, 100%), 1fr)); gap: 1.25rem }

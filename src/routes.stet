@@ -5,6 +5,7 @@ import ./account
 import ./account_mail
 import ./bookings
 import ./calendar
+import ./logbook
 import ./notices
 import ./overview
 import ./people
@@ -27,6 +28,7 @@ pub fn add(edit router: backend.Router) {
   account.add_routes(edit router)
   bookings.add_routes(edit router)
   calendar.add_routes(edit router)
+  logbook.add_routes(edit router)
   notices.add_routes(edit router)
   overview.add_routes(edit router)
   people.add_routes(edit router)

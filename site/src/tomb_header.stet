@@ -4,7 +4,21 @@ import time { Date }
 import ../../src/tombs { TombDetails }
 import ./site_clock
 
-pub type Section = day | week | plan
+pub table Section | label: Str {
+  day | "Day"
+  week | "Week"
+  logbook | "Logbook"
+  plan | "Plan"
+}
+
+fn address(tomb_id: Str, section: Section, date: Date) -> Href {
+  match section {
+    :day => "/tombs/{tomb_id}?date={date}"
+    :week => "/tombs/{tomb_id}/week?date={date}"
+    :logbook => "/tombs/{tomb_id}/logbook"
+    :plan => "/tombs/{tomb_id}/plan"
+  }
+}
 
 // `date` is where the other sections open.
 pub view TombHeader(
@@ -19,15 +33,11 @@ pub view TombHeader(
     <hgroup><h1>{tomb.name}</h1><p>{subtitle}</p></hgroup>
     <div class="row">children()</div>
     <nav class="sections" aria-label="This tomb">
-      <a href="/tombs/{tomb.id}?date={date}" aria-current={if section is :day { "page" }}>
-        "Day"
-      </a>
-      <a href="/tombs/{tomb.id}/week?date={date}" aria-current={if section is :week { "page" }}>
-        "Week"
-      </a>
-      <a href="/tombs/{tomb.id}/plan" aria-current={if section is :plan { "page" }}>
-        "Plan"
-      </a>
+      for other in Section.all {
+        <a href={address(tomb.id, other, date)} aria-current={if other == section { "page" }}>
+          {other.label}
+        </a>
+      }
     </nav>
   </header>
 }
