@@ -13,7 +13,7 @@
 4. A request that breaks neither rule isn't held up by them, and one that does is told which space prevents it.
 5. Every space has a way out.
 6. Today and every later day follow the tomb's current plan.
-7. Time that a crew has already spent inside is never added to, changed or erased.
+7. Time that a crew has already spent inside is never added to, changed or erased, unless it's in a sample tomb that a director removes.
 8. Only a director changes a tomb or its plan.
 9. Nobody books in someone else's name, or changes their booking. A deputy or a director may only cancel it or end it early.
 10. Only the mission's people see anything. Only deputies and directors see email addresses, and a notice is read only by the person that it's for.
@@ -31,5 +31,8 @@
 - A start that passed up to 15 minutes ago becomes now. Once a crew is inside, only its end and its description can change.
 - When a request is prevented, other times are offered between 06:00 and 18:00, or as early or late as the request was.
 - The logbook lists work once its booked time is over, and its totals follow the search and the filters. A canceled booking leaves no line.
+- A director of a mission with no tombs can load two samples, and remove them later with all their work. Any other tomb can be removed only if it has no bookings.
+- A space can be removed once nothing is entered from it, and it has no work today or later.
+- Disabling someone leaves their bookings in place, for a deputy to cancel.
 - A limit of 0 closes a space and everything beyond it.
 - A tomb may have several entrances, but each space is entered from just one place.

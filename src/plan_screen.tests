@@ -70,6 +70,7 @@ test "a tomb can be renamed, but removed only if it has no work" {
     expect tab.texts(css("h1")) == ["Sennefer"]
     for button in ["Rename or remove", "Remove this tomb", "Remove"] { tab.click(button) }
     expect tab.is_visible("No tombs yet") == not has_work
-    expect tab.is_visible("This tomb has work in the logbook, so it can't be removed.") == has_work
+    expect tab.is_visible("This tomb has work booked or in its logbook, so it can't be removed.")
+      == has_work
   })
 }

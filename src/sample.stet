@@ -72,7 +72,7 @@ export mutation load(edit db: State, edit tx: Tx) {
 fn add_site(edit db: State, edit tx: Tx, site: Site) {
   (plan, now) = (plan_of(site), SiteTime(tx.now))
   if not plan.is_sound() { panic("each sample space has a way out") }
-  db.tombs.put(site.name, Tomb { name: site.title, plan })
+  db.tombs.put(site.name, Tomb { name: site.title, plan, is_sample: true })
 
   spec original = db.days
   for offset in 0..14 {

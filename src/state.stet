@@ -20,7 +20,8 @@ pub type UserName = Text
 pub type TombName = Text
   where not it.is_blank() and it.char_count() <= 60, "Enter a name of up to 60 characters."
 
-pub data Tomb { name: TombName, plan: Plan = Plan {} }
+// A sample is invented, so it can be removed along with its work.
+pub data Tomb { name: TombName, plan: Plan = Plan {}, is_sample: Bool = false }
 
 pub type Days = store.Table<(Text, Date), Schedule>  // by tomb and date
 
@@ -79,11 +80,18 @@ pub State is saved_state.Stored {
     tx.guard_rule("a booking is its leader's, though staff may cancel or end it", only_own_bookings)
 
     site_time = SiteTime(tx.now)
-    past_is_kept = days.all_changes(before.days, ((_, date), was, now) => {
-      day_rules.keeps_the_past(bookings_of(was), bookings_of(now), site_time.elapsed(date))
+    past_is_kept = days.all_changes(before.days, ((id, date), was, now) => {
+      (before.tombs.get(id)?.is_sample == true and not tombs.has(id))
+        or day_rules.keeps_the_past(bookings_of(was), bookings_of(now), site_time.elapsed(date))
     })
 
     tx.guard_rule("time that's been spent inside is never rewritten", past_is_kept)
+
+    real_stays_real = tombs.all_changes(before.tombs, (_, was, now) => {
+      was?.is_sample != false or now?.is_sample != true
+    })
+
+    tx.guard_rule("a real tomb never becomes a sample", real_stays_real)
 
     plans_are_current = tombs.all_changes(before.tombs, (id, _, _) => {
       days.all().under(id).keys().all(((_, date)) => after.follows_its_plan(id, date, site_time))

@@ -8,9 +8,14 @@ import ../share/site_time { march }
 fn today() -> Schedule { day_of([crew(2, "crypt", 10, 13), crew(2, "annex", 14, 15)]) }
 
 // Returns whether the rules let `user_id` make this edit.
-fn is_allowed(user_id: Str, role: Int = 0, make_edit: fn(edit State)) -> Bool {
+fn is_allowed(
+  user_id: Str,
+  role: Int = 0,
+  is_sample: Bool = false,
+  make_edit: fn(edit State),
+) -> Bool {
   var before = State {}
-  before.tombs.insert("tomb", Tomb { name: "TT 99", plan: small_plan() })
+  before.tombs.insert("tomb", Tomb { name: "TT 99", plan: small_plan(), is_sample })
   before.days.insert(("tomb", march(1)), today())
   before.notices.insert(("ann", "1"), Private("ann", Notice { text: "Canceled" }))
   var after = copy before, tx = saved_state.fake_tx(user_id, march(1).start_of_day() + 9h, role)
@@ -82,6 +87,21 @@ test "today and every later day follow the tomb's current plan, which binds at o
 }
 
 expect not is_allowed("ann", Role.director.rank(), db => db.tombs.remove("tomb"))
+
+test "only a sample's past can be erased, and only with the sample itself" {
+  (is_sample, removes_tomb) = (each(false, true), each(false, true))
+  allowed = is_allowed("ann", Role.director.rank(), is_sample: is_sample, db => {
+    db.days.remove(("tomb", march(1)))
+    if removes_tomb { db.tombs.remove("tomb") }
+  })
+
+  expect allowed == (is_sample and removes_tomb)
+}
+
+test "a real tomb never becomes a sample" {
+  tomb = Tomb { name: "TT 99", plan: small_plan(), is_sample: true }
+  expect not is_allowed("ann", Role.director.rank(), db => db.tombs.put("tomb", tomb))
+}
 
 test "only its reader can dismiss a notice" {
   user_id = each("ann", "bo")

@@ -4,15 +4,16 @@ import unicode
 import server/backend { Tx, User }
 import ../share/plan { Plan }
 import ./access
+import ./days
 import ./state { State, Tomb }
 
 pub type TombName = state.TombName
 
-pub data TombDetails { id: Text, name: TombName, plan: Plan, may_plan: Bool }
+pub data TombDetails { id: Text, name: TombName, plan: Plan, is_sample: Bool, may_plan: Bool }
 
 export query one(user: User, db: State, id: Text) -> TombDetails {
-  Tomb { name, plan } = access.tomb(db, id)
-  TombDetails { id, name, plan, may_plan: access.may_plan(user.role) }
+  Tomb { name, plan, is_sample } = access.tomb(db, id)
+  TombDetails { id, name, plan, is_sample, may_plan: access.may_plan(user.role) }
 }
 
 // Returns the new tomb's id.
@@ -33,9 +34,17 @@ export mutation rename(edit db: State, edit tx: Tx, id: Text, change: Edit<TombN
 }
 
 export mutation remove(edit db: State, edit tx: Tx, id: Text, seen: Seen<Plan>) {
-  seen.check_unchanged(access.tomb_to_plan(db, tx, id).plan)
-  if db.days.count_under(id) > 0 {
-    fail calls.invalid("This tomb has work in the logbook, so it can't be removed.")
+  tomb = access.tomb_to_plan(db, tx, id)
+  seen.check_unchanged(tomb.plan)
+  if db.days.count_under(id) > 0 and not tomb.is_sample {
+    fail calls.invalid("This tomb has work booked or in its logbook, so it can't be removed.")
+  }
+
+  spec original = db.days
+  for key in db.days.all().under(id).keys() {
+    invariant days.stay_safe(original, db.days)
+
+    db.days.remove(key)
   }
 
   db.tombs.remove(id)

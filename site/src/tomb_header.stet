@@ -30,7 +30,7 @@ pub view TombHeader(
 ) {
   <title>"{tomb.name} · {subtitle}"</title>
   <header class="tomb-header">
-    <hgroup><h1>{tomb.name}</h1><p>{subtitle}</p></hgroup>
+    <hgroup><h1>{tomb.name}</h1><p class="row"><span>{subtitle}</span> if tomb.is_sample { <span class="badge warning">"Sample"</span> }</p></hgroup>
     <div class="row">children()</div>
     <nav class="sections" aria-label="This tomb">
       for other in Section.all {
