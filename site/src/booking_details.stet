@@ -61,7 +61,9 @@ pub view BookingDetails(day: Day, entry: Entry, on.pick: Slot, on.close) {
       </div>
     </div>
   }
-  if @is_repeating { <RepeatDialog entry={entry} on.close={@is_repeating = false}/> }
+  if @is_repeating {
+    <RepeatDialog entry={entry} on.close={@is_repeating = false}/>
+  }
 }
 
 view Facts(plan: Plan, entry: Entry) {

@@ -13,8 +13,11 @@ import ./layout { Shell }
 import ./site_clock
 import ./tomb_header { TombHeader }
 
-view LogbookScreen(id: Text, edit from: Date? = none, edit to: Date? = none)
-  at "/tombs/{id}/logbook" in Shell {
+view LogbookScreen(
+  id: Text,
+  edit from: Date? = none,
+  edit to: Date? = none,
+) at "/tombs/{id}/logbook" in Shell {
   live tomb = await Server.tombs.one(id)
   live book = await Server.logbook.of_tomb(id, @from, @to)
   live columns = [
@@ -27,7 +30,8 @@ view LogbookScreen(id: Text, edit from: Date? = none, edit to: Date? = none)
     data_table.column("crew", "Crew"),
     data_table.column("person_minutes", "Person-hours", searchable: false),
   ]
-  live table = data_table.table(@book.lines, line => line.id, @columns, default_sort: "-date,-hours")
+  live table =
+    data_table.table(@book.lines, line => line.id, @columns, default_sort: "-date,-hours")
   live matching = @table.matching_rows()
 
   <main class="flow">

@@ -12,11 +12,15 @@ pub view MyWork(work: List<OwnEntry>) {
 
   <aside class="card stack my-work">
     <h2>"Your work"</h2>
-    if work.is_empty() { <p class="muted">"You have nothing booked. Open a tomb to book a space."</p> }
+    if work.is_empty() {
+      <p class="muted">"You have nothing booked. Open a tomb to book a space."</p>
+    }
     for i, own in @shown key own.entry.key.id {
       date = own.entry.key.date
       if i == 0 or work[i - 1].entry.key.date != date {
-        <h3>if date == site_clock.now.date { "Today" } else { {short_date(date)} }</h3>
+        <h3>
+          if date == site_clock.now.date { "Today" } else { {short_date(date)} }
+        </h3>
       }
       <CrewCard entry={own.entry} tomb_name={own.tomb_name}/>
     }

@@ -54,7 +54,8 @@ pub view TombCard(tomb: TombToday) {
 view Occupancy(day: Day) {
   live works = day.entries.map(entry => entry.work)
   live hours = hours_around(@works)
-  live starts = List.filled_by((@hours.last - @hours.first) * 60 / step, i => @hours.first * 60 + i * step)
+  live starts =
+    List.filled_by((@hours.last - @hours.first) * 60 / step, i => @hours.first * 60 + i * step)
   live counts = @starts.map(at => @works.filter(it => it.is_inside_at(at)).sum(it => it.crew))
   live most = max(@counts.max() else 0, 1)
 

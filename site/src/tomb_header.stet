@@ -5,10 +5,10 @@ import ../../src/tombs { TombDetails }
 import ./site_clock
 
 pub table Section | label: Str {
-  day | "Day"
-  week | "Week"
-  logbook | "Logbook"
-  plan | "Plan"
+  day             | "Day"
+  week            | "Week"
+  logbook         | "Logbook"
+  plan            | "Plan"
 }
 
 fn address(tomb_id: Str, section: Section, date: Date) -> Href {
@@ -30,7 +30,12 @@ pub view TombHeader(
 ) {
   <title>"{tomb.name} · {subtitle}"</title>
   <header class="tomb-header">
-    <hgroup><h1>{tomb.name}</h1><p class="row"><span>{subtitle}</span> if tomb.is_sample { <span class="badge warning">"Sample"</span> }</p></hgroup>
+    <hgroup>
+      <h1>{tomb.name}</h1>
+      <p class="row">
+        <span>{subtitle}</span> if tomb.is_sample { <span class="badge warning">"Sample"</span> }
+      </p>
+    </hgroup>
     <div class="row">children()</div>
     <nav class="sections" aria-label="This tomb">
       for other in Section.all {

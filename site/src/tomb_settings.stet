@@ -30,7 +30,11 @@ pub view TombSettings(tomb: TombDetails, on.close) {
           on.click={
             if await dialog.confirm(
               "Remove {tomb.name} and its plan?",
-              detail: if tomb.is_sample { "It's a sample, so all of its work goes too." } else { "" },
+              detail: if tomb.is_sample {
+                "It's a sample, so all of its work goes too."
+              } else {
+                ""
+              },
               accept: "Remove",
               is_destructive: true,
             ) {

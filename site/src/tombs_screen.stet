@@ -38,7 +38,9 @@ view TombsScreen() at "/" in Shell {
       </div>
     } else {
       <div class="with-panel">
-        <div class="tomb-cards">for tomb in @listed { <TombCard tomb={tomb}/> }</div>
+        <div class="tomb-cards">
+          for tomb in @listed { <TombCard tomb={tomb}/> }
+        </div>
         <MyWork work={@my_work}/>
       </div>
     }

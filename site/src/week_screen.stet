@@ -22,9 +22,8 @@ view WeekScreen(id: Text, edit date: Date? = none) at "/tombs/{id}/week" in Shel
   live week = await Server.calendar.week(id, @date)
   live days = @week.days
   live span = "{short_date(@days[0].date)} to {short_date(@days[@days.size - 1].date)}"
-  live columns = @days.map(
-    day => data_table.column("{day.date}", short_date(day.date), has_data: false)
-  )
+  live columns =
+    @days.map(day => data_table.column("{day.date}", short_date(day.date), has_data: false))
   live table = data_table.table(
     rows_of(@days),
     row => row.id,
@@ -75,6 +74,7 @@ fn rows_of(days: [Day]) -> List<Row> {
 view Cell(tomb_id: Text, day: Day, space_id: Text) {
   space = day.schedule.plan.spaces.get(space_id) else return
   peak = day.schedule.peak(space_id, 0, minutes_per_day)
+
   <div class="cell" class.today={day.date == site_clock.now.date} data-date="{day.date}">
     <a
       class="peak {fullness(peak, space.limit).name}"
