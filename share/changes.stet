@@ -9,6 +9,12 @@ import ./work { Booking, Minute }
 pub data Misfit { booking: Booking, obstacle: Obstacle }
 
 pub fn with_booking(day: Schedule, booking: Booking) -> Schedule {
+  claim succeeds == (obstacle_to(day, booking.work) is none)
+  claim if succeeds { identical(result.bookings, day.bookings + [booking]) }
+  claim if succeeds {
+    identical(result.plan, day.plan) and result.since == day.since
+  }
+
   claim if succeeds and is_safe(day) { is_safe(result) }
 
   if obstacle_to(day, booking.work) is some(obstacle) { fail Misfit { booking, obstacle } }
@@ -20,6 +26,7 @@ pub fn with_booking(day: Schedule, booking: Booking) -> Schedule {
 
 pub fn without_booking(day: Schedule, id: Str) -> Schedule {
   claim if is_safe(day) { is_safe(result) }
+  claim every booking in day.bookings { booking.id == id or result.bookings.has(booking) }
 
   var emptier = copy day
   if day.bookings.find_where(booking => booking.id == id) is some(at) {

@@ -42,6 +42,11 @@ pub fn Plan.is_within(self, inner: Str, outer: Str) -> Bool { @way_out(inner).ha
 
 // Whether every space has a way out.
 pub fn Plan.is_sound(self) -> Bool {
+  claim result == every id, _ in @spaces {
+    way = @way_out(id)
+    @spaces.get(way[way.size - 1]) is some(last) and last.entered_from is none
+  }
+
   @spaces.all((id, _) => @way_out(id).last() is some(last) and @is_entrance(last))
 }
 

@@ -2,7 +2,7 @@
 // does, and share none of the shortcuts that the code takes.
 import ./plan { Plan }
 import ./schedule { Schedule }
-import ./work { Work, minutes_per_day }
+import ./work { Booking, Work, minutes_per_day }
 
 pub spec fn is_safe(day: Schedule) -> Bool {
   is_on_the_plan(day) and is_within_limits(day) and nobody_is_shut_in(day)
@@ -62,4 +62,31 @@ pub fn passes_inspection(day: Schedule) -> Bool {
     and day.bookings.all(
       outer => day.bookings.all(inner => not shuts_in(day, outer.work, inner.work))
     )
+}
+
+// The claims above lean on `load`, so this holds it to the brief: a crew counts against its own
+// space and each one on its way out, for as long as it's inside.
+pub proof fn load_counts_every_crew_beyond(day: Schedule, id: Str, minute: Int) {
+  claim day.load(id, minute) == day.bookings.sum(booking => {
+    work = booking.work
+    is_counted = work.from <= minute < work.to and day.plan.way_out(work.space_id).has(id)
+    if is_counted { work.crew } else { 0 }
+  })
+}
+
+// The harm, from a crew's side. On a safe day it can walk out at any minute: each space that it
+// crosses has room for all of it, and has no blocking work.
+pub proof fn a_crew_can_always_leave(day: Schedule, crew: Booking, minute: Int, crossed: Text) {
+  require is_safe(day) and day.bookings.has(crew)
+  require max(day.since, crew.work.from) <= minute < crew.work.to
+  require day.plan.way_out(crew.work.space_id).has(crossed)
+  claim crew.work.crew <= day.plan.limit_of(crossed)
+  claim every other in day.bookings {
+    if other.work.blocks and other.work.space_id == crossed and crossed != crew.work.space_id {
+      minute < other.work.from or other.work.to <= minute
+    }
+  }
+
+  prove day.load(crossed, minute) <= day.plan.limit_of(crossed)
+  prove crew.work.crew <= day.load(crossed, minute)
 }
