@@ -1,0 +1,132 @@
+#!/usr/bin/env node
+// Runs the built server with a tomb as large as KV 5, the largest in the Valley of the Kings. Crews
+// race for its days, and what was saved is then checked from scratch, before and after a crash.
+import assert from "node:assert/strict";
+import { spawn } from "node:child_process";
+import { randomUUID } from "node:crypto";
+import { once } from "node:events";
+import { setTimeout as sleep } from "node:timers/promises";
+
+const spaceCount = 130;
+const requestsADay = [200, ...Array(59).fill(15)];
+const director = { email: "director@example.com", password: "a-password" };
+const { PROGRAM, URL: address } = process.env;
+
+let server;
+let cookie = "";
+let seed = 5;
+
+function below(limit) {
+  seed = (seed * 48271) % 2147483647;
+  return seed % limit;
+}
+
+async function start() {
+  const env = { ...process.env, ADMIN_EMAIL: director.email, ADMIN_PASSWORD: director.password };
+  server = spawn(PROGRAM, { env, stdio: "ignore" });
+  for (let tries = 0; tries < 600; tries++) {
+    if (await fetch(`${address}/healthz`).then((reply) => reply.ok, () => false)) return;
+    await sleep(100);
+  }
+  assert.fail("the server didn't start");
+}
+
+function post(name, args) {
+  const headers = { "content-type": "application/json", "idempotency-key": randomUUID(), cookie };
+  return fetch(`${address}/_calls/${name}`, { method: "POST", headers, body: JSON.stringify(args) });
+}
+
+async function call(name, args) {
+  const reply = await post(name, args);
+  const body = await reply.text();
+  assert.equal(reply.status, 200, `${name}: ${body}`);
+  return JSON.parse(body);
+}
+
+async function timed(label, work) {
+  const began = performance.now();
+  const result = await work();
+  console.log(`${label}: ${Math.round(performance.now() - began)} ms`);
+  return result;
+}
+
+// Ten corridors lead one into the next, and the chambers open off them.
+async function listSpaces(tomb_id) {
+  const ids = [];
+  for (let i = 0; i < spaceCount; i++) {
+    const space = i < 10
+      ? { name: `Corridor ${i}`, kind: "passage", entered_from: ids[i - 1], limit: 60 - 5 * i }
+      : { name: `Chamber ${i}`, kind: "chamber", entered_from: ids[below(10)], limit: 2 + below(5) };
+    ids.push(await call("plans/add_space", { tomb_id, space }));
+  }
+  return ids;
+}
+
+// Returns how many of the requests were accepted.
+async function race(tomb_id, ids, date, count) {
+  const replies = await Promise.all(Array.from({ length: count }, () => {
+    const from = 360 + 15 * below(44);
+    const work = {
+      space_id: ids[below(ids.length)], from, to: from + 30 + 15 * below(8), crew: 1 + below(4),
+      blocks: below(3) === 0, trade: "survey", purpose: "Measuring",
+    };
+    return post("bookings/book", { tomb_id, date, work });
+  }));
+  for (const reply of replies.filter((it) => it.status !== 200)) {
+    assert.match((await reply.json()).message, /(Corridor|Chamber) \d+ (allows|is blocked|would shut)/);
+  }
+  return replies.filter((it) => it.status === 200).length;
+}
+
+function checkSafety({ plan: { spaces }, bookings }) {
+  for (let minute = 0; minute < 1440; minute += 15) {
+    const inside = bookings.map((it) => it.work).filter((it) => it.from <= minute && minute < it.to);
+    const blocked = new Set(inside.filter((it) => it.blocks).map((it) => it.space_id));
+    const loads = {};
+    for (const work of inside) {
+      for (let id = work.space_id; id; id = spaces[id].entered_from) {
+        loads[id] = (loads[id] ?? 0) + work.crew;
+        assert.ok(loads[id] <= spaces[id].limit, `${spaces[id].name} is over its limit`);
+        assert.ok(id === work.space_id || !blocked.has(id), `${spaces[id].name} shuts a crew in`);
+      }
+    }
+  }
+}
+
+async function checkDays(tomb_id, accepted) {
+  for (const [date, count] of accepted) {
+    const { schedule } = await call("calendar/day", { tomb_id, date });
+    assert.ok(count > 0);
+    assert.equal(schedule.bookings.length, count);
+    checkSafety(schedule);
+  }
+}
+
+try {
+  await start();
+  const signedIn = await post("account/sign_in", director);
+  cookie = signedIn.headers.getSetCookie().map((it) => it.split(";")[0]).join("; ");
+  const tomb_id = await call("tombs/add", { name: "KV 5" });
+  const ids = await timed("listing the spaces", () => listSpaces(tomb_id));
+
+  const accepted = new Map();
+  await timed("booking the season", async () => {
+    for (const [i, count] of requestsADay.entries()) {
+      const date = new Date(Date.now() + (i + 2) * 86_400_000).toISOString().slice(0, 10);
+      accepted.set(date, await race(tomb_id, ids, date, count));
+    }
+  });
+  console.log(`accepted: ${[...accepted.values()].reduce((sum, count) => sum + count)}`);
+
+  const space = { name: "New find", kind: "chamber", entered_from: ids[9], limit: 3 };
+  await timed("changing the plan", () => call("plans/add_space", { tomb_id, space }));
+  await timed("listing one's work", () => call("overview/my_work", {}));
+  await checkDays(tomb_id, accepted);
+
+  server.kill("SIGKILL");
+  await once(server, "exit");
+  await timed("restarting", start);
+  await checkDays(tomb_id, accepted);
+} finally {
+  server?.kill("SIGKILL");
+}
