@@ -19,8 +19,13 @@ fn counted(plan: Plan, work: Work, space_id: Str, minute: Int) -> Int {
   if work.is_inside_at(minute) and plan.is_within(work.space_id, space_id) { work.crew } else { 0 }
 }
 
+// Whether this booking's crew is in the space or beyond it.
+pub fn Schedule.passes_through(self, booking: Booking, space_id: Str) -> Bool {
+  @plan.is_within(booking.work.space_id, space_id)
+}
+
 // When a space's load first reaches its highest, from `from` until just before `to`. A load only
-// rises when a crew goes in, so no other minute has to be tried.
+// rises when a crew enters that space, so no other minute has to be tried.
 pub fn Schedule.busiest_minute(self, space_id: Str, from: Minute, to: Minute) -> Minute {
   claim if from < to { from <= result < to }
   claim every minute in from..to { @load(space_id, minute) <= @load(space_id, result) }
@@ -29,11 +34,13 @@ pub fn Schedule.busiest_minute(self, space_id: Str, from: Minute, to: Minute) ->
   for i, booking in @bookings {
     invariant highest == @load(space_id, busiest) and highest >= @load(space_id, from)
     invariant every earlier in @bookings[..i] {
-      if from < earlier.work.from < to { @load(space_id, earlier.work.from) <= highest }
+      if from < earlier.work.from < to and @passes_through(earlier, space_id) {
+        @load(space_id, earlier.work.from) <= highest
+      }
     }
 
     start = booking.work.from
-    if start <= from or start >= to { continue }
+    if start <= from or start >= to or not @passes_through(booking, space_id) { continue }
     load = @load(space_id, start)
     if load > highest or (load == highest and start < busiest) {
       (busiest, highest) = (start, load)
@@ -60,13 +67,16 @@ proof fn load_rises_only_at_starts(
 ) {
   require from <= minute and day.load(space_id, from) <= most
   require every booking in day.bookings {
-    if from < booking.work.from <= minute { day.load(space_id, booking.work.from) <= most }
+    if from < booking.work.from <= minute and day.passes_through(booking, space_id) {
+      day.load(space_id, booking.work.from) <= most
+    }
   }
 
   claim day.load(space_id, minute) <= most
   decreases minute
 
-  if minute > from and not day.bookings.any(booking => booking.work.from == minute) {
+  if minute > from
+      and not day.bookings.any(it => it.work.from == minute and day.passes_through(it, space_id)) {
     load_rises_only_at_starts(day, space_id, from, minute - 1, most)
     sum_le(
       day.bookings,

@@ -27,7 +27,8 @@ pub fn Hours.percent_of(self, minutes: Int) -> F64 {
 pub data Stretch { from: Int, to: Int, load: Int }
 
 pub fn stretches(day: Schedule, space_id: Str) -> List<Stretch> {
-  changes = day.bookings.flat_map(booking => [booking.work.from, booking.work.to]).sorted()
+  passing = day.bookings.filter(booking => day.passes_through(booking, space_id))
+  changes = passing.flat_map(booking => [booking.work.from, booking.work.to]).sorted()
   var found = List<Stretch>()
   for i in 1..changes.size {
     (from, to) = (changes[i - 1], changes[i])
