@@ -19,6 +19,7 @@
 .over { --load: var(--over) }
 
 .sign-in { width: 100%; max-width: 24rem; margin-inline: auto }
+.sign-in .emblem { display: flex; align-items: center; gap: 0.5rem; margin-bottom: 1rem; color: var(--primary-text); font: 600 1.125rem var(--font-heading) }
 .signed-out { visibility: hidden }
 .sign-in-again { width: 26rem; border: 0; background: none; box-shadow: none }
 .sign-in-again[open] { display: grid; gap: 1rem }
@@ -36,6 +37,12 @@ fieldset[name=code] { display: contents }
 }
 .offers { --gap: 0.375rem }
 .offers small { flex-basis: 100% }
+@media (min-width: 62rem) and (min-height: 50rem) {
+  .panel-first > :first-child { position: sticky; top: 4.5rem }
+}
+@media (min-width: 62rem) {
+  .space-editor { position: sticky; top: 4.5rem }
+}
 .verdict:not(:has(*)) { display: none }
 
 .shell > main.flow:not(.narrow) { max-width: 100rem }
@@ -43,6 +50,7 @@ fieldset[name=code] { display: contents }
 .shell > header { padding-inline: max(clamp(1rem, 3vw, 2.5rem), 50% - 47.5rem) }
 .notice { margin: 0.75rem clamp(1rem, 3vw, 2.5rem) 0 }
 .stats { margin-bottom: 1rem }
+h2[tabindex] { outline: none }
 h1, h2 { overflow-wrap: anywhere }
 
 .tomb-cards { display: grid; grid-template-columns: repeat(auto-fit, minmax(min(24rem, 100%), 1fr)); gap: 1.25rem }
@@ -50,6 +58,7 @@ h1, h2 { overflow-wrap: anywhere }
 .tomb-header { flex-wrap: wrap; gap: 0.75rem 1.5rem }
 .tomb-header .row { --gap: 0.375rem }
 .tomb-header input { width: 9.5rem; flex: none }
+.stepper { flex-wrap: nowrap }
 .sections { display: flex; border-bottom: 1px solid var(--border) }
 .sections a { padding: 0.5rem 1rem; color: var(--muted-foreground); font-weight: 600; text-decoration: none }
 .sections a:hover { color: var(--foreground) }
@@ -58,6 +67,10 @@ h1, h2 { overflow-wrap: anywhere }
 .toolbar { min-height: 2.25rem }
 .toolbar h2 { min-width: 12.5rem }
 .toolbar input[type=range] { flex: 1 1 8rem; width: auto }
+@media (max-width: 40rem) {
+  .toolbar h2 { flex: 1; min-width: 0 }
+  .toolbar input[type=range] { order: 1; flex-basis: 100% }
+}
 
 /* Each trade has one of the painters' pigments: malachite, Egyptian blue and red ochre. */
 .conservation { --trade: light-dark(#25705a, #6cc5a6) }

@@ -18,6 +18,8 @@ test "the diagram has every limit, and marks the way to a space that's picked" {
     expect tab.texts(css(".on-route .name")) == ["Stairs", "Hall", "Annex"]
     tab.click("Crypt, max 6")
     expect tab.is_visible("At most 4 people can work in Crypt, because of Shaft.")
+    tab.click(css("[role=treeitem][aria-level='3'][aria-posinset='2']"))
+    expect tab.texts(css(".on-route .name")) == ["Stairs", "Hall", "Annex"]
     expect not tab.is_visible("Add a space") and not tab.is_visible("Save")
   })
 }

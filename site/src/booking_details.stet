@@ -32,7 +32,8 @@ pub view BookingDetails(day: Day, entry: Entry, on.pick: Slot, on.close) {
     <div class="with-panel panel-first">
       <aside class="card stack">
         <header class="row details-title">
-          <h2>{entry.work.purpose}</h2>
+          // The focus brings this into view, since the booking may have been picked far below.
+          <h2 tabindex="-1" autofocus>{entry.work.purpose}</h2>
           <button class="ghost icon small end" aria-label="Back to all crews" on.click={on.close()}>
             <Icon name={icons.x}/>
           </button>

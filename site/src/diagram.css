@@ -14,7 +14,8 @@ svg { display: block; width: 100% }
 .space { cursor: pointer; outline: none }
 .walls { fill: var(--hollow); stroke: var(--rock-edge); stroke-width: 1 }
 .full .walls { fill: color-mix(in srgb, var(--load) 16%, var(--hollow)) }
-.on-route .walls, .space:hover .walls { stroke: var(--primary-text); stroke-width: 2.5 }
+.space:hover:not(.on-route, .blocked) .walls { stroke: var(--muted-foreground); stroke-width: 2 }
+.on-route .walls { stroke: var(--primary-text); stroke-width: 2.5 }
 .blocked .walls { stroke: var(--foreground); stroke-width: 3; stroke-dasharray: 7 5 }
 .space.at-fault .walls { fill: color-mix(in srgb, var(--over) 14%, var(--hollow)); stroke: var(--over); stroke-width: 4 }
 .space:focus-visible .walls { stroke: var(--foreground); stroke-width: 4 }

@@ -45,13 +45,13 @@ view PlanScreen(id: Text) at "/tombs/{id}/plan" in Shell {
             on.pick={@selected = value}
           />
           <p class="muted" role="status">{largest_crew(@tomb.plan, @selected)}</p>
-        </div>
-        <div class="stack">
-          if @tomb.may_plan and not @is_adding and @space is some(space) {
-            <SpaceEditor key={@selected} tomb={@tomb} id={@selected} space={space}/>
-          }
           <Outline plan={@tomb.plan} selected={edit @selected}/>
         </div>
+        if @tomb.may_plan and not @is_adding and @space is some(space) {
+          <SpaceEditor key={@selected} tomb={@tomb} id={@selected} space={space}/>
+        } else {
+          <HowLimitsWork may_plan={@tomb.may_plan}/>
+        }
       </div>
     }
   </main>
@@ -68,6 +68,19 @@ view PlanScreen(id: Text) at "/tombs/{id}/plan" in Shell {
   }
 }
 
+view HowLimitsWork(may_plan: Bool) {
+  <aside class="card stack">
+    <h2>"How limits work"</h2>
+    <p>
+      "A limit counts everyone in a space or beyond it, since they all have to leave through it."
+    </p>
+    <p>"Work that blocks a space keeps every other crew out of whatever lies beyond it."</p>
+    <p class="muted">
+      if may_plan { "Pick a space to change it." } else { "Only a director can change the plan." }
+    </p>
+  </aside>
+}
+
 view Outline(plan: Plan, edit selected: Text) {
   live outline = trees.from_records(
     plan.tour(),
@@ -75,12 +88,15 @@ view Outline(plan: Plan, edit selected: Text) {
     id => plan.spaces.get(id)?.entered_from,
   )
   var closed = List<Text>()
+
+  // The tree scrolls the page to its selection, so it isn't told of one that was made elsewhere.
+  var picked_here = ""
   live tree = tree_view.tree(
     @outline,
-    selected: @selected,
+    selected: if @picked_here == @selected { some(@selected[..]) } else { none },
     open: plan.tour().filter(id => not @closed.has(id)),
     selects_branches: true,
-    on.select: @selected = value,
+    on.select: (@selected, @picked_here) = (value, value),
     on.open: @closed = plan.tour().filter(id => not value.has(id)),
   )
 

@@ -40,7 +40,7 @@ pub view SpaceEditor(tomb: TombDetails, id: Text, space: Space) {
   live outers = tomb.plan.tour().filter(other => not tomb.plan.is_within(other, id))
 
   <form
-    class="card"
+    class="card space-editor"
     edits={edit @draft}
     key={id}
     on.submit={
@@ -48,7 +48,8 @@ pub view SpaceEditor(tomb: TombDetails, id: Text, space: Space) {
       toasts.show("The plan has been changed.", kind: :success)
     }
   >
-    <h2>{space.name}</h2>
+    // The focus brings this into view, since on a phone it's below the diagram.
+    <h2 tabindex="-1" autofocus>{space.name}</h2>
     <SpaceFields space={edit @draft} plan={tomb.plan} outers={@outers}/>
     <footer>
       <button class="primary">"Save"</button>

@@ -64,3 +64,12 @@
 
 .legend { gap: 0.25rem 1rem }
 .legend i { display: inline-block; width: 1.1rem; height: 0.7rem; margin-inline-end: 0.35rem; border-radius: 2px }
+
+/* On a phone each name goes above its row, so that the whole day fits. */
+@media (max-width: 40rem) {
+  .rows { min-width: 0 }
+  .line { grid-template-columns: minmax(0, 1fr) }
+  .label { position: static; padding-block: 0.25rem 0; font-weight: 600 }
+  .label:empty { display: none }
+  .hours { font-size: 0.6875rem }
+}

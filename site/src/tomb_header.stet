@@ -49,22 +49,28 @@ pub view TombHeader(
 
 // Moves by `days` at a time, which `unit` names.
 pub view DateStepper(date: Date, unit: Str = "day", days: Int = 1, on.pick: Date) {
-  <button
-    class="ghost"
-    disabled={date == site_clock.now.date}
-    on.click={on.pick(site_clock.now.date)}
-  >
-    "Today"
-  </button>
-  <button
-    class="icon"
-    aria-label="Previous {unit}"
-    on.click={on.pick(date.plus_days(-days) else date)}
-  >
-    <Icon name={icons.chevron_left}/>
-  </button>
-  <input type="date" aria-label="Date" value={date} on.change={on.pick(value)}/>
-  <button class="icon" aria-label="Next {unit}" on.click={on.pick(date.plus_days(days) else date)}>
-    <Icon name={icons.chevron_right}/>
-  </button>
+  <div class="row stepper">
+    <button
+      class="ghost"
+      disabled={date == site_clock.now.date}
+      on.click={on.pick(site_clock.now.date)}
+    >
+      "Today"
+    </button>
+    <button
+      class="icon"
+      aria-label="Previous {unit}"
+      on.click={on.pick(date.plus_days(-days) else date)}
+    >
+      <Icon name={icons.chevron_left}/>
+    </button>
+    <input type="date" aria-label="Date" value={date} on.change={on.pick(value)}/>
+    <button
+      class="icon"
+      aria-label="Next {unit}"
+      on.click={on.pick(date.plus_days(days) else date)}
+    >
+      <Icon name={icons.chevron_right}/>
+    </button>
+  </div>
 }
