@@ -1,12 +1,16 @@
 import calls { Seen }
 import server/access_test { Customer }
-import server/scenarios { anonymous }
+import server/scenarios { anonymous, wait }
 import server/two_worlds
 import ../share/schedule { crew }
 import ../share/site_time { march }
 import ./account { joined, signed_in }
+import ./bookings
 import ./calendar { BookingKey }
+import ./logbook
 import ./main { play }
+import ./mission { small_dig }
+import ./overview
 import ./people { invited }
 import ./repeats
 
@@ -17,7 +21,26 @@ test "each route refuses those whom it isn't for" with scenarios {
   access_test.run(play, set_up_users, [:shared("/*")])
 }
 
-// The test above lets a `:shared` route send anything. This one plays a scene twice, changing only
+// The test above can't make up a booking for these two to work on.
+test "a leader who has been disabled can't end or repeat their work" with scenarios {
+  play(() => {
+    (dig, (ann, ann_id)) = (small_dig(), invited("ann"))
+    work = dig.placed(crew(1, "hall", 11, 12))
+    key = dig.book(ann, march(1), work)
+    wait(5m)
+    dig.director.send(Server.people.set_disabled(ann_id, true))
+    for caller in [ann, anonymous()] {
+      expect caller.send(Server.bookings.end_now(key, Seen.of(work))) fails e
+        and e.kind is :signed_out
+      expect caller.send(Server.repeats.repeat(key, Seen.of(work), [march(2)])) fails e
+        and e.kind is :signed_out
+    }
+
+    expect dig.listed(march(1)) == ["ann: 1 in Hall, 11:00–12:00"]
+  })
+}
+
+// The first test lets a `:shared` route send anything. This one plays a scene twice, changing only
 // a secret, and fails if any route then sends an outsider something different.
 test "only staff can tell what a member's email address is" with scenarios {
   set_time_limit(5m)
@@ -36,6 +59,23 @@ test "only staff can tell what a member's email address is" with scenarios {
       _ = outsider.post_call(Server.repeats.openings(key))
       _ = outsider.post_call(Server.repeats.repeat(key, Seen.of(work), [march(3)]))
     }
+  })
+}
+
+// The scene above has no bookings, so this one reads each list that names a crew's leader.
+test "the calendar gives a leader's name, and not their address" with scenarios {
+  play(() => {
+    (dig, bo) = (small_dig(), joined("bo"))
+    _ = dig.book(dig.director, march(1), crew(1, "hall", 11, 12))
+    wait(1h)
+    replies = [
+      bo.post_call(Server.calendar.day(dig.tomb_id, none)),
+      bo.post_call(Server.calendar.week(dig.tomb_id, none)),
+      bo.post_call(Server.logbook.of_tomb(dig.tomb_id, none, none)),
+      bo.post_call(Server.overview.tombs_today()),
+    ]
+
+    expect replies.all(reply => reply.contains("Director") and not reply.contains("@"))
   })
 }
 

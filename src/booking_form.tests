@@ -118,3 +118,28 @@ test "a request that's prevented can be moved or shrunk to fit with one press" {
     expect dig.listed(march(2)).has(booked)
   })
 }
+
+// Presses a space's row in the timeline, which runs from 06:00 to 18:00.
+fn press_timeline(tab: BrowserTab, space: Str, hour: F64) {
+  track = css("[data-space={space}] .track")
+  tab.point_at(track, tab.bounding_box(track).width * (hour - 6.0) / 12.0, 10.0)
+  tab.pointer_down()
+  tab.pointer_up()
+}
+
+test "a time that's pointed at starts a booking or moves it, and the next form starts afresh" {
+  play(() => {
+    dig = small_dig()
+    tab = dig.director.open_tab("/tombs/{dig.tomb_id}?date=2027-03-02")
+    tab.resize(1400, 1200)
+    press_timeline(tab, "Annex", 13.7)
+    expect tab.is_visible("Highest loads with this crew, 13:30–15:30")
+    tab.type("What's the work?", "Tracing")
+    press_timeline(tab, "Shaft", 7.2)
+    tab.click("Book")
+    expect dig.listed(march(2)) == ["Director: 2 in Shaft, 07:00–09:00"]
+    tab.click("Book work")
+    expect tab.value("What's the work?") == ""
+    expect tab.is_visible("Highest loads with this crew, 08:00–10:00")
+  })
+}

@@ -147,3 +147,24 @@ test "another member can't touch a booking, and a deputy can only stop it" {
     expect deputy.send(canceling) fails e and e.message == "That booking has been canceled."
   })
 }
+
+test "of a crew that stays longer and a blocker who book at once, exactly one succeeds" {
+  play(() => {
+    (dig, ann) = (small_dig(), joined("ann"))
+    work = dig.placed(crew(2, "crypt", 8, 10))
+    staying = Server.bookings.change(
+      dig.book(ann, march(2), work),
+      Edit.of(work, Work { ..work, to: 11 * 60 }),
+    )
+
+    simulate(only: [], () => {
+      replies = tasks.map_index(2, i => {
+        if i == 0 { return ann.post_call(staying) }
+        dig.director.post_call(dig.request(march(2), crew(1, "hall", 10, 12, blocks: true)))
+      })
+
+      expect replies.count(reply => reply.status() == 200) == 1
+      expect replies.count(reply => reply.contains("shut in")) == 1
+    })
+  })
+}
