@@ -59,3 +59,24 @@ test "work that's long over is offered from tomorrow" {
     expect ann.send(Server.repeats.openings(key)).map(it => it.date) == march(4).through(march(17))
   })
 }
+
+test "a ticked day that someone else takes loses its tick, and the rest are booked" {
+  play(() => {
+    (dig, ann) = (small_dig(), joined("ann"))
+    tab = open_booking(ann, dig.book(ann, march(2), crew(3, "crypt", 8, 10)))
+    for label in ["Repeat", "Wed 3 Mar", "Thu 4 Mar"] { tab.click(label) }
+    _ = dig.book(dig.director, march(3), crew(2, "shaft", 9, 11))
+    wait(15s)
+    tab.click("Book 1 day")
+    expect dig.listed(march(4)) == ["ann: 3 in Crypt, 08:00–10:00"]
+  })
+}
+
+test "work isn't repeated from a screen that's out of date" {
+  play(() => {
+    (dig, ann) = (small_dig(), joined("ann"))
+    (saved, shown) = (crew(2, "crypt", 8, 10), dig.placed(crew(1, "crypt", 8, 10)))
+    repeating = Server.repeats.repeat(dig.book(ann, march(2), saved), Seen.of(shown), [march(3)])
+    expect ann.send(repeating) fails e and e.code == "changed_elsewhere"
+  })
+}
