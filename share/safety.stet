@@ -87,6 +87,7 @@ pub proof fn a_crew_can_always_leave(day: Schedule, crew: Booking, minute: Int, 
     }
   }
 
+  // The load is within the limit, and the crew is part of the load.
   prove day.load(crossed, minute) <= day.plan.limit_of(crossed)
   prove crew.work.crew <= day.load(crossed, minute)
 }

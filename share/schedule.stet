@@ -33,6 +33,8 @@ pub fn Schedule.busiest_minute(self, space_id: Str, from: Minute, to: Minute) ->
   var busiest = from, highest = @load(space_id, from)
   for i, booking in @bookings {
     invariant highest == @load(space_id, busiest) and highest >= @load(space_id, from)
+
+    // No crew that has been tried went in at a fuller moment.
     invariant every earlier in @bookings[..i] {
       if from < earlier.work.from < to and @passes_through(earlier, space_id) {
         @load(space_id, earlier.work.from) <= highest
@@ -78,10 +80,5 @@ proof fn load_rises_only_at_starts(
   if minute > from
       and not day.bookings.any(it => it.work.from == minute and day.passes_through(it, space_id)) {
     load_rises_only_at_starts(day, space_id, from, minute - 1, most)
-    sum_le(
-      day.bookings,
-      booking => counted(day.plan, booking.work, space_id, minute),
-      booking => counted(day.plan, booking.work, space_id, minute - 1),
-    )
   }
 }
