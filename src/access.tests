@@ -18,10 +18,14 @@ import ./repeats
 // has signed out, someone who has been disabled, a member and a deputy.
 test "each route refuses those whom it isn't for" with scenarios {
   set_time_limit(5m)
-  access_test.run(play, set_up_users, [:shared("/*")])
+  access_test.run(play, set_up_users, [
+    :shared("/*"),
+    // It can't make up a booking for these two to work on, so the next scene tests them.
+    :untested("POST /_calls/bookings/end_now"),
+    :untested("POST /_calls/repeats/repeat"),
+  ])
 }
 
-// The test above can't make up a booking for these two to work on.
 test "a leader who has been disabled can't end or repeat their work" with scenarios {
   play(() => {
     (dig, (ann, ann_id)) = (small_dig(), invited("ann"))
