@@ -1,29 +1,28 @@
-import calls { Seen }
+import calls { Edit, Seen }
 import server/access_test { Customer }
-import server/scenarios { anonymous, wait }
+import server/scenarios { TestClient, anonymous, wait }
 import server/two_worlds
+import ../share/plan { Space }
 import ../share/schedule { crew }
 import ../share/site_time { march }
+import ../share/work { Work }
 import ./account { joined, signed_in }
 import ./bookings
-import ./calendar { BookingKey }
+import ./calendar { BookingKey, Entry }
 import ./logbook
 import ./main { play }
 import ./mission { small_dig }
 import ./overview
 import ./people { invited }
+import ./plans
 import ./repeats
+import ./tombs
 
 // The mission shares one calendar, so this checks the roles: it calls every export as someone who
 // has signed out, someone who has been disabled, a member and a deputy.
 test "each route refuses those whom it isn't for" with scenarios {
   set_time_limit(5m)
-  access_test.run(play, set_up_users, [
-    :shared("/*"),
-    // It can't make up a booking for these two to work on, so the next scene tests them.
-    :untested("POST /_calls/bookings/end_now"),
-    :untested("POST /_calls/repeats/repeat"),
-  ])
+  access_test.run(play, set_up_users, [:shared("/*")])
 }
 
 test "a leader who has been disabled can't end or repeat their work" with scenarios {
@@ -103,6 +102,7 @@ fn set_up_users(name: Str) -> Customer {
   ((deputy, _), (leaver, leaver_id)) =
     (invited("deputy-{name}", :deputy), invited("left-{name}", :deputy))
   director.send(Server.people.set_disabled(leaver_id, true))
+  work_a_day(director, member, name)
   Customer {
     people: [member],
     staff: [director, copy deputy],
@@ -116,4 +116,17 @@ fn set_up_users(name: Str) -> Customer {
       (deputy, only_for_directors),
     ],
   }
+}
+
+// The test can't make up a booking that's under way, so this shows it requests that work.
+fn work_a_day(director: TestClient, leader: TestClient, name: Str) {
+  tomb_id = director.send(Server.tombs.add("Tomb of {name}"))
+  pit = Space { name: "Pit", kind: :shaft, entered_from: none, limit: 9 }
+  asked = crew(1, director.send(Server.plans.add_space(tomb_id, pit)), 11, 12)
+  _ = leader.send(Server.bookings.book(tomb_id, march(1), asked))
+  Entry { key, work, .. } = leader.send(Server.calendar.day(tomb_id, none)).entries[0]
+  longer = leader.send(Server.bookings.change(key, Edit.of(work, Work { ..work, to: 13 * 60 })))
+  leader.send(Server.repeats.repeat(key, Seen.of(longer), [march(2)]))
+  wait(1m)
+  leader.send(Server.bookings.end_now(key, Seen.of(longer)))
 }
