@@ -11,8 +11,15 @@ pub const friday = 5
 
 pub data SiteTime { date: Date, minute: Minute }
 
+// When the clocks go back, this stands still until they've caught up. Otherwise work that's over
+// would become upcoming again, and time that a crew had spent inside could be booked by another.
 pub fn SiteTime.new(moment: Moment) -> SiteTime {
-  local = egypt.to_local(moment)
+  var local = egypt.to_local(moment)
+  if egypt.to_moment(local) is :ambiguous(first, second) and moment >= second {
+    going_back = egypt.next_change(first) else panic("the clocks change between the two")
+    local = egypt.to_local(going_back - 1m)
+  }
+
   SiteTime { date: local.date, minute: local.time.hour * 60 + local.time.minute }
 }
 

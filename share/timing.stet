@@ -12,7 +12,7 @@ pub const day_ends = 18 * 60
 // Someone who books "now" takes a while to fill in the form.
 const minutes_of_grace = 15
 
-// The day's `since` is later than now only if the clocks have gone back.
+// The day's `since` is later than now only if the server's clock has been set back.
 pub fn earliest_start(day: Schedule, date: Date, now: SiteTime) -> Minute {
   max(now.elapsed(date), day.since)
 }

@@ -1,7 +1,7 @@
 // Sets up the small tomb of share/plan.tests on a running server, for scenes to use.
 import calls { Edit, ExportCall }
 import time { Date }
-import server/scenarios { TestClient }
+import server/scenarios { TestClient, checkpoint, move_clock }
 import ../share/plan { Plan, Space, small_plan }
 import ../share/site_time { hours_of }
 import ../share/work { Work }
@@ -10,6 +10,9 @@ import ./bookings
 import ./calendar { BookingKey, Day }
 import ./plans
 import ./tombs
+
+// Call this before anyone signs in, since a session doesn't last for months.
+pub fn set_clock(moment: Moment) { move_clock(Duration.from_ms(moment.ms() - checkpoint().at)) }
 
 // `ids` has the id that the server gave each space, by its id in the small plan.
 pub data Dig { director: TestClient, tomb_id: Text, ids: Map<Text, Text> = Map() }

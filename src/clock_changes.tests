@@ -1,0 +1,86 @@
+// Scenes on the two nights when Egypt's clocks change. In 2027 they go forward from 00:00 to 01:00
+// on Friday 30 April, and back from 24:00 to 23:00 on Thursday 28 October.
+import calls { Edit, Seen }
+import server/scenarios { move_clock, wait }
+import ../share/schedule { crew }
+import ../share/site_time { clocks_go_back, clocks_go_forward, date_of }
+import ../share/work { Work }
+import ./bookings
+import ./logbook
+import ./main { play }
+import ./mission { Dig, set_clock, small_dig }
+
+with scenarios
+
+fn logged_hours(dig: Dig) -> List<Text> {
+  dig.director.send(Server.logbook.of_tomb(dig.tomb_id, none, none)).lines.map(line => line.hours)
+}
+
+test "finished work doesn't come back when the clocks go back" {
+  play(() => {
+    set_clock(clocks_go_back - 1h)
+    (dig, thursday) = (small_dig(), date_of("2027-10-28"))
+    work = dig.placed(Work { ..crew(2, "crypt", 23, 24), from: 23 * 60 + 10, to: 23 * 60 + 40 })
+    key = dig.book(dig.director, thursday, work)
+
+    // A watch now shows 23:05 for the second time, and then 23:20.
+    for later in [65m, 15m] {
+      move_clock(later)
+      expect dig.director.send(Server.bookings.cancel(key, Seen.of(work))) fails e
+        and e.kind is :invalid
+      expect dig.director.send(Server.bookings.end_now(key, Seen.of(work))) fails e
+        and e.kind is :invalid
+      expect dig.book(dig.director, thursday, Work { ..work, from: 23 * 60 + 30 }) fails e
+        and e.message.starts_with("That time has passed.")
+      expect logged_hours(dig) == ["23:10–23:40"]
+    }
+  })
+}
+
+test "a crew that's booked until midnight is protected through the hour that comes twice" {
+  play(() => {
+    set_clock(clocks_go_back - 1h)
+    (dig, thursday) = (small_dig(), date_of("2027-10-28"))
+    _ = dig.book(dig.director, thursday, Work { ..crew(2, "crypt", 23, 24), from: 23 * 60 + 30 })
+    move_clock(1h)
+
+    // By the watch this is over before that crew goes in, but they've been inside for half an hour.
+    blocker = Work { ..crew(1, "shaft", 23, 24, blocks: true), to: 23 * 60 + 30 }
+    expect dig.book(dig.director, thursday, blocker) fails e and e.kind is :invalid
+    move_clock(59m)
+    expect logged_hours(dig).is_empty()
+    move_clock(1m)
+    expect logged_hours(dig) == ["23:30–24:00"]
+  })
+}
+
+test "a new plan still binds after the clocks go back" {
+  play(() => {
+    set_clock(clocks_go_back - 1h)
+    (dig, thursday) = (small_dig(), date_of("2027-10-28"))
+    work = dig.placed(Work { ..crew(2, "crypt", 23, 24), to: 23 * 60 + 20 })
+    key = dig.book(dig.director, thursday, work)
+    move_clock(50m)
+    dig.alter("shaft", (edit space) => space.limit = 0)
+    move_clock(20m)
+    staying = Edit.of(work, Work { ..work, to: 23 * 60 + 45 })
+    expect dig.director.send(Server.bookings.change(key, staying)) fails e and e.kind is :invalid
+  })
+}
+
+test "the hour that's skipped when the clocks go forward has passed at once" {
+  play(() => {
+    set_clock(clocks_go_forward - 1m)
+    (dig, friday) = (small_dig(), date_of("2027-04-30"))
+    work = dig.placed(crew(2, "crypt", 0, 3))
+    key = dig.book(dig.director, friday, work)
+    wait(1m)
+    expect dig.book(dig.director, friday, crew(1, "annex", 0, 2)) fails e
+      and e.message == "That time has passed. In Egypt it's 01:00 on Fri 30 Apr."
+    expect dig.book(dig.director, friday, crew(1, "hall", 1, 2, blocks: true)) fails e
+      and e.message.contains("would shut in")
+    wait(30m)
+    dig.director.send(Server.bookings.end_now(key, Seen.of(work)))
+    expect logged_hours(dig) == ["00:00–01:30"]
+  })
+}
