@@ -31,7 +31,7 @@
 - Work can be repeated on up to 14 later days at a time. If one of them doesn't fit, none is booked. Each copy is then a booking of its own.
 - A start that passed up to 15 minutes ago becomes now. Once a crew is inside, only its end and its description can change.
 - When a request is prevented, other times are offered between 06:00 and 18:00, or as early or late as the request was.
-- The logbook lists work once its booked time is over, and its totals follow the search and the filters. A canceled booking leaves no line.
+- The logbook lists work once its booked time is over, and its totals follow the search and the filters. A canceled booking leaves no line. Its person-hours are real ones, even on a night when the clocks change.
 - A director of a mission with no tombs can load two samples, and remove them later with all their work. Any other tomb can be removed only if it has no bookings.
 - A space can be removed once nothing is entered from it, and it has no work today or later.
 - Disabling someone leaves their bookings in place, for a deputy to cancel.

@@ -1,7 +1,7 @@
 // Dates and times as they are at the excavation, wherever the server or the reader is.
 import time { Date }
 import tzdata
-import zone
+import zone { Zone }
 import ./work { Minute, Work, minutes_per_day }
 
 const egypt = tzdata.load("Africa/Cairo") else panic("the database has Egypt's zone")
@@ -34,6 +34,19 @@ pub type Stage = upcoming | under_way | finished
 pub fn SiteTime.stage(self, date: Date, work: Work) -> Stage {
   elapsed = @elapsed(date)
   if work.to <= elapsed { :finished } else if work.from < elapsed { :under_way } else { :upcoming }
+}
+
+// How long work really lasts, which isn't what a watch says if the clocks change in the course of it.
+pub fn minutes_inside(date: Date, work: Work) -> Int {
+  (first_reaches(date, work.to) - first_reaches(date, work.from)).ms() / 60_000
+}
+
+fn first_reaches(date: Date, minute: Minute) -> Moment {
+  wall = Zone.new_utc().to_local(date.start_of_day() + 1m * minute)
+  match egypt.to_moment(wall) {
+    :unique(moment) | :ambiguous(moment, _) => moment
+    :skipped(earlier, _) => egypt.next_change(earlier) else panic("the clocks change after it")
+  }
 }
 
 // An excavation's week begins after the day of rest. It's short only at the calendar's very ends.

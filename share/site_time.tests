@@ -39,6 +39,21 @@ test "the site's time never runs backward, on any night in forty years when the 
   }
 }
 
+fn lasts(date: Str, from: Minute, to: Minute) -> Int {
+  minutes_inside(date_of(date), Work { ..crew(1, "hall", 0, 1), from, to })
+}
+
+test lasts {
+  "2027-03-01", 0, 1440    => 1440
+  "2027-04-29", 1380, 1440 => 60
+  "2027-04-30", 0, 1440    => 1380
+  "2027-04-30", 15, 45     => 0
+  "2027-04-30", 30, 90     => 30
+  "2027-10-28", 1320, 1410 => 90
+  "2027-10-28", 1410, 1440 => 90
+  "2027-10-29", 0, 60      => 60
+}
+
 expect week_of(march(each(6, 7, 12))) == march(6).through(march(12))
 
 test "work is upcoming, then under way, and then finished" {

@@ -13,7 +13,8 @@ import ./mission { Dig, set_clock, small_dig }
 with scenarios
 
 fn logged_hours(dig: Dig) -> List<Text> {
-  dig.director.send(Server.logbook.of_tomb(dig.tomb_id, none, none)).lines.map(line => line.hours)
+  dig.director.send(Server.logbook.of_tomb(dig.tomb_id, none, none)).lines
+    .map(line => "{line.hours}, {line.person_minutes / line.crew} minutes")
 }
 
 test "finished work doesn't come back when the clocks go back" {
@@ -32,7 +33,7 @@ test "finished work doesn't come back when the clocks go back" {
         and e.kind is :invalid
       expect dig.book(dig.director, thursday, Work { ..work, from: 23 * 60 + 30 }) fails e
         and e.message.starts_with("That time has passed.")
-      expect logged_hours(dig) == ["23:10–23:40"]
+      expect logged_hours(dig) == ["23:10–23:40, 30 minutes"]
     }
   })
 }
@@ -50,7 +51,7 @@ test "a crew that's booked until midnight is protected through the hour that com
     move_clock(59m)
     expect logged_hours(dig).is_empty()
     move_clock(1m)
-    expect logged_hours(dig) == ["23:30–24:00"]
+    expect logged_hours(dig) == ["23:30–24:00, 90 minutes"]
   })
 }
 
@@ -81,6 +82,6 @@ test "the hour that's skipped when the clocks go forward has passed at once" {
       and e.message.contains("would shut in")
     wait(30m)
     dig.director.send(Server.bookings.end_now(key, Seen.of(work)))
-    expect logged_hours(dig) == ["00:00–01:30"]
+    expect logged_hours(dig) == ["00:00–01:30, 30 minutes"]
   })
 }

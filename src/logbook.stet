@@ -2,7 +2,7 @@
 import fields
 import time { Date }
 import server/backend { Now, User }
-import ../share/site_time { SiteTime, hours_of }
+import ../share/site_time { SiteTime, hours_of, minutes_inside }
 import ./access
 import ./account
 import ./state { State }
@@ -56,7 +56,7 @@ export query of_tomb(
         leader: account.name_of(db, booking.leader_id),
         crew: work.crew,
         blocks: work.blocks,
-        person_minutes: work.crew * work.minutes(),
+        person_minutes: work.crew * minutes_inside(date, work),
       })
     }
   }
