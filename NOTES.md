@@ -13,7 +13,7 @@
 4. A request that breaks neither rule isn't held up by them, and one that does is told which space prevents it.
 5. Every space has a way out.
 6. Today and every later day follow the tomb's current plan.
-7. Time that a crew has already spent inside is never added to, changed or erased, unless it's in a sample tomb that a director removes.
+7. Time that a crew has already spent inside is never added to, changed or erased, unless it's in a sample tomb that a director removes. Finished work keeps its description, and a day that's over keeps its plan.
 8. Only a director changes a tomb or its plan.
 9. Nobody books in someone else's name, or changes their booking. A deputy or a director may only cancel it or end it early.
 10. Only the mission's people see anything. Only deputies and directors see email addresses, and a notice is read only by the person that it's for.

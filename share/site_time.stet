@@ -36,7 +36,8 @@ pub fn SiteTime.stage(self, date: Date, work: Work) -> Stage {
   if work.to <= elapsed { :finished } else if work.from < elapsed { :under_way } else { :upcoming }
 }
 
-// How long work really lasts, which isn't what a watch says if the clocks change in the course of it.
+// How long work really lasts, which isn't what a watch says if the clocks change in the course of
+// it.
 pub fn minutes_inside(date: Date, work: Work) -> Int {
   (first_reaches(date, work.to) - first_reaches(date, work.from)).ms() / 60_000
 }

@@ -18,9 +18,12 @@ fn is_cut_short(was: Booking, now: Booking) -> Bool {
     and now.work.to < was.work.to
 }
 
-// Whether the two agree on who was where in the day's first `elapsed` minutes.
+// Whether the two agree on who was where in the day's first `elapsed` minutes, and the work that
+// was over by then is just as it was.
 pub fn keeps_the_past(before: [Booking], after: [Booking], elapsed: Minute) -> Bool {
-  includes_the_past(before, after, elapsed) and includes_the_past(after, before, elapsed)
+  includes_the_past(before, after, elapsed)
+    and includes_the_past(after, before, elapsed)
+    and before.all(was => was.work.to > elapsed or after.has(was))
 }
 
 fn includes_the_past(these: [Booking], those: [Booking], elapsed: Minute) -> Bool {
@@ -36,4 +39,9 @@ fn includes_the_past(these: [Booking], those: [Booking], elapsed: Minute) -> Boo
 fn is_same_crew(a: Booking, b: Booking) -> Bool {
   (a.id, a.leader_id, a.work.space_id) == (b.id, b.leader_id, b.work.space_id)
     and (a.work.from, a.work.crew, a.work.blocks) == (b.work.from, b.work.crew, b.work.blocks)
+}
+
+// The rules above would take a copy of a booking for the original.
+pub fn have_their_own_ids(bookings: [Booking]) -> Bool {
+  Set.of(bookings.map(booking => booking.id)).size == bookings.size
 }

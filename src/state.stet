@@ -81,8 +81,11 @@ pub State is saved_state.Stored {
 
     site_time = SiteTime(tx.now)
     past_is_kept = days.all_changes(before.days, ((id, date), was, now) => {
-      (before.tombs.get(id)?.is_sample == true and not tombs.has(id))
-        or day_rules.keeps_the_past(bookings_of(was), bookings_of(now), site_time.elapsed(date))
+      if before.tombs.get(id)?.is_sample == true and not tombs.has(id) { return true }
+
+      // Nothing changes on a day that's over, not even its plan.
+      date >= site_time.date
+        and day_rules.keeps_the_past(bookings_of(was), bookings_of(now), site_time.elapsed(date))
     })
 
     tx.guard_rule("time that's been spent inside is never rewritten", past_is_kept)
@@ -128,6 +131,12 @@ pub State is saved_state.Stored {
 
     kept_safe = checks.keeps_rule("no limit is exceeded, and nobody is shut in", days_stay_safe)
     proved require kept_safe
+
+    ids_differ = after.days.all_changes(before.days, (_, _, day) => {
+      day_rules.have_their_own_ids(bookings_of(day))
+    })
+
+    checks.guard_rule("no two of a day's bookings share an id", ids_differ)
   }
 }
 

@@ -7,18 +7,20 @@ import ../share/site_time { march }
 // It's 11:00 on 1 March, and Ann has a crew inside and another still to come.
 fn today() -> Schedule { day_of([crew(2, "crypt", 10, 13), crew(2, "annex", 14, 15)]) }
 
-// Returns whether the rules let `user_id` make this edit.
+// Returns whether the rules let `user_id` make this edit, when the time is `later` than that.
 fn is_allowed(
   user_id: Str,
   role: Int = 0,
   is_sample: Bool = false,
+  later: Duration = 0s,
   make_edit: fn(edit State),
 ) -> Bool {
   var before = State {}
   before.tombs.insert("tomb", Tomb { name: "TT 99", plan: small_plan(), is_sample })
   before.days.insert(("tomb", march(1)), today())
   before.notices.insert(("ann", "1"), Private("ann", Notice { text: "Canceled" }))
-  var after = copy before, tx = saved_state.fake_tx(user_id, march(1).start_of_day() + 9h, role)
+  var after = copy before
+  var tx = saved_state.fake_tx(user_id, march(1).start_of_day() + 9h + later, role)
   make_edit(edit after)
   saved_state.run_rules(before, after, edit tx)
   tx.broken_rule is none  // It's an Error, whose text() is the rule's message, or else its name.
@@ -49,10 +51,15 @@ test "no limit is exceeded, and nobody is shut in" {
   expect is_allowed("ann", db => db.days.put(("tomb", march(2)), day)) == (size == 1 and not blocks)
 }
 
-fn may_edit_today(user_id: Str, role: Role, make_edit: fn(edit List<Booking>)) -> Bool {
+fn may_edit_today(
+  user_id: Str,
+  role: Role,
+  later: Duration = 0s,
+  make_edit: fn(edit List<Booking>),
+) -> Bool {
   var day = today()
   make_edit(edit day.bookings)
-  is_allowed(user_id, role.rank(), db => db.days.put(("tomb", march(1)), day))
+  is_allowed(user_id, role.rank(), later: later, db => db.days.put(("tomb", march(1)), day))
 }
 
 test "a booking is its leader's, though staff may cancel or end it" {
@@ -71,6 +78,38 @@ test "time that's been spent inside is never rewritten" {
   expect not may_edit_today("ann", :director, (edit it) => it[0].work.to = 11 * 60 - 1)
   expect not may_edit_today("ann", :director, (edit it) => it[1].work.from = 11 * 60 - 1)
   expect may_edit_today("ann", :member, (edit it) => it[1].work.from = 11 * 60)
+}
+
+test "work can be described anew or go on for longer, but only until it's over" {
+  later = each(119m, 2h)
+  is_over = later == 2h
+  expect may_edit_today("ann", :director, later: later, (edit it) => it[0].work.purpose = "Digging")
+    != is_over
+  expect may_edit_today("ann", :director, later: later, (edit it) => it[0].work.trade = :excavation)
+    != is_over
+  expect may_edit_today("ann", :director, later: later, (edit it) => it[0].work.to = 14 * 60)
+    != is_over
+}
+
+test "a day that's over keeps its plan" {
+  (later, plan) = (each(12h + 59m, 13h), altered("annex", (edit space) => space.name = "Store"))
+  allowed = is_allowed("ann", Role.director.rank(), later: later, db => {
+    db.tombs.put("tomb", Tomb { name: "TT 99", plan })
+    db.days.put(("tomb", march(1)), Schedule { ..today(), plan })
+  })
+
+  expect allowed == (later < 13h)
+}
+
+test "a day that's over can't be excused from its limits" {
+  day = Schedule { ..today(), since: 1440 }
+  expect not is_allowed("ann", later: 13h, db => db.days.put(("tomb", march(1)), day))
+}
+
+// The rules above find a booking by what's in it, so they would take a copy for the original.
+test "a booking can't be doubled, in the past or in someone else's name" {
+  (user_id, at) = (each("ann", "bo"), each(0, 1))
+  expect not may_edit_today(user_id, :member, (edit it) => it.push(today().bookings[at]))
 }
 
 test "today and every later day follow the tomb's current plan, which binds at once" {
