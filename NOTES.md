@@ -25,6 +25,7 @@
 - Nobody joins without an invitation, since the calendar shows when a tomb is empty.
 - Every time is Egypt's, wherever the reader is. A booking lies within one day.
 - When Egypt's clocks go back, the calendar stays at 23:59 through the hour that comes again. So a time from 23:00 on means the first one, and work that's booked until 24:00 lasts until the day really ends.
+- If the server's own clock is set back to before a change to the plan, no work can be added to the minutes before that change.
 - A week runs from Saturday to Friday, the day of rest. Work can still be booked on a Friday.
 - Work can be booked in a shaft, on stairs or in a passage, as well as in a chamber.
 - Two bookings are two crews, even if one person leads both.

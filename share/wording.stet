@@ -2,7 +2,7 @@
 import ./obstacles { Bottleneck, Obstacle }
 import ./plan { Plan }
 import ./site_time { SiteTime, clock, short_date }
-import ./work { Work }
+import ./work { Minute, Work }
 
 pub fn people(count: Int) -> Text { count.with_noun("person", "people") }
 
@@ -18,6 +18,11 @@ pub fn explain(plan: Plan, work: Work, obstacle: Obstacle) -> Text {
 
 pub fn too_late(now: SiteTime) -> Text {
   "That time has passed. In Egypt it's {clock(now.minute)} on {short_date(now.date)}."
+}
+
+// This is needed only after the server's clock has been set back.
+pub fn before_the_plan(since: Minute) -> Text {
+  "That day's plan was changed at {clock(since)}, so no work can be added before then."
 }
 
 fn when_and_why(work: Work) -> Text {

@@ -31,7 +31,7 @@ export mutation change(edit db: State, edit tx: Tx, key: BookingKey, edited: Edi
   wanted = edited.over(saved.work)
   work = match now.stage(key.date, saved.work) {
     :upcoming => not_in_the_past(day, key.date, wanted, now)
-    :under_way => continuing(saved.work, wanted, now)
+    :under_way => continuing(day, saved.work, wanted, now)
     :finished => fail calls.invalid(is_over)
   }
 
@@ -74,7 +74,7 @@ fn replace_booking(edit db: State, key: BookingKey, day: Schedule, booking: Book
 }
 
 // Returns the wanted work, if a crew that's already inside can go on with it.
-fn continuing(begun: Work, wanted: Work, now: SiteTime) -> Work {
+fn continuing(day: Schedule, begun: Work, wanted: Work, now: SiteTime) -> Work {
   if (wanted.space_id, wanted.from, wanted.crew, wanted.blocks)
       != (begun.space_id, begun.from, begun.crew, begun.blocks) {
     fail calls.invalid(
@@ -83,6 +83,7 @@ fn continuing(begun: Work, wanted: Work, now: SiteTime) -> Work {
   }
 
   if wanted.to < now.minute { fail time_has_passed(now) }
+  if begun.to < min(wanted.to, day.since) { fail calls.invalid(wording.before_the_plan(day.since)) }
   wanted
 }
 

@@ -1,13 +1,14 @@
-// Scenes on the two nights when Egypt's clocks change. In 2027 they go forward from 00:00 to 01:00
-// on Friday 30 April, and back from 24:00 to 23:00 on Thursday 28 October.
+// Scenes in which the time jumps. In 2027 Egypt's clocks go forward from 00:00 to 01:00 on Friday
+// 30 April, and back from 24:00 to 23:00 on Thursday 28 October.
 import calls { Edit, Seen }
 import server/scenarios { move_clock, wait }
 import ../share/schedule { crew }
-import ../share/site_time { clocks_go_back, clocks_go_forward, date_of }
+import ../share/site_time { clocks_go_back, clocks_go_forward, date_of, march }
 import ../share/work { Work }
 import ./bookings
 import ./logbook
 import ./main { play }
+import ./repeats
 import ./mission { Dig, set_clock, small_dig }
 
 with scenarios
@@ -83,5 +84,38 @@ test "the hour that's skipped when the clocks go forward has passed at once" {
     wait(30m)
     dig.director.send(Server.bookings.end_now(key, Seen.of(work)))
     expect logged_hours(dig) == ["00:00–01:30, 30 minutes"]
+  })
+}
+
+// ## When the server's own clock is set back
+// A day's limits bind from the minute when its plan changed, which is then still to come.
+
+test "a crew can't stay on into minutes that no plan binds" {
+  play(() => {
+    dig = small_dig()
+    work = dig.placed(crew(2, "crypt", 11, 12))
+    key = dig.book(dig.director, march(1), work)
+    _ = dig.book(dig.director, march(1), crew(1, "shaft", 12, 13, blocks: true))
+    move_clock(3h)
+    dig.alter("annex", (edit space) => space.limit = 4)
+    move_clock(-150m)
+    staying = Edit.of(work, Work { ..work, to: 13 * 60 })
+    expect dig.director.send(Server.bookings.change(key, staying)) fails e and e.kind is :invalid
+    dig.director.send(Server.bookings.end_now(key, Seen.of(work)))
+  })
+}
+
+test "work can't be booked or repeated in minutes that no plan binds" {
+  play(() => {
+    dig = small_dig()
+    work = dig.placed(crew(2, "crypt", 8, 10))
+    key = dig.book(dig.director, march(3), work)
+    _ = dig.book(dig.director, march(2), crew(1, "shaft", 8, 10, blocks: true))
+    move_clock(24h)
+    dig.alter("annex", (edit space) => space.limit = 4)
+    move_clock(-24h)
+    expect dig.book(dig.director, march(2), work) fails e and e.kind is :invalid
+    expect dig.director.send(Server.repeats.repeat(key, Seen.of(work), [march(2)])) fails e
+      and e.kind is :invalid
   })
 }

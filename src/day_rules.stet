@@ -36,6 +36,14 @@ fn includes_the_past(these: [Booking], those: [Booking], elapsed: Minute) -> Boo
   })
 }
 
+// Whether everyone who's inside before the minute `since` was already booked to be.
+pub fn adds_nobody_before(before: [Booking], after: [Booking], since: Minute) -> Bool {
+  after.all(now => {
+    now.work.from >= since
+      or before.any(was => is_same_crew(was, now) and min(now.work.to, since) <= was.work.to)
+  })
+}
+
 fn is_same_crew(a: Booking, b: Booking) -> Bool {
   (a.id, a.leader_id, a.work.space_id) == (b.id, b.leader_id, b.work.space_id)
     and (a.work.from, a.work.crew, a.work.blocks) == (b.work.from, b.work.crew, b.work.blocks)

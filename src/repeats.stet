@@ -67,5 +67,6 @@ fn refusal(day: Schedule, leader_id: Str, work: Work) -> Text? {
     return "You've already booked this."
   }
 
+  if work.from < day.since { return wording.before_the_plan(day.since) }
   wording.explain(day.plan, work, try obstacle_to(day, work))
 }

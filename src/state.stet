@@ -111,6 +111,13 @@ pub State is saved_state.Stored {
 
     tx.guard_rule("a new plan binds at once", plans_bind_at_once)
 
+    // The rule that keeps the past covers this too, unless the server's clock has been set back.
+    none_slip_in = days.all_changes(before.days, (_, was, now) => {
+      day_rules.adds_nobody_before(bookings_of(was), bookings_of(now), now?.since else 0)
+    })
+
+    tx.guard_rule("nobody is added to minutes that no plan binds", none_slip_in)
+
     only_own_notices = notices.all_old_rows(before.notices, notice => notice.owner == tx.user_id)
     tx.guard_rule("only its reader can dismiss a notice", only_own_notices)
   }

@@ -3,6 +3,7 @@
 import ../share/plan { altered, small_plan }
 import ../share/schedule { crew, day_of }
 import ../share/site_time { march }
+import ../share/work { Work }
 
 // It's 11:00 on 1 March, and Ann has a crew inside and another still to come.
 fn today() -> Schedule { day_of([crew(2, "crypt", 10, 13), crew(2, "annex", 14, 15)]) }
@@ -123,6 +124,20 @@ test "today and every later day follow the tomb's current plan, which binds at o
   })
 
   expect allowed == (changes_tomb == changes_day and not (changes_day and since > 660))
+}
+
+test "nobody is added to minutes that no plan binds, as after the server's clock is set back" {
+  var before = State {}
+  before.tombs.insert("tomb", Tomb { name: "TT 99", plan: small_plan() })
+  before.days.insert(("tomb", march(1)), Schedule { ..today(), since: 14 * 60 })
+  (at, from, to) = each((0, 10, 12), (0, 10, 14), (1, 13, 15), (1, 14, 16))
+  var after = copy before, tx = saved_state.fake_tx("ann", march(1).start_of_day() + 9h)
+  _ = after.days.update(("tomb", march(1)), day => {
+    day.bookings[at].work = Work { ..day.bookings[at].work, from: from * 60, to: to * 60 }
+  })
+
+  saved_state.run_rules(before, after, edit tx)
+  expect (tx.broken_rule is none) == (to == 12 or from == 14)
 }
 
 expect not is_allowed("ann", Role.director.rank(), db => db.tombs.remove("tomb"))
