@@ -1,0 +1,168 @@
+// A plain model of one tomb's calendar, written from NOTES.md. It shares no code with the real
+// rules: it has one list of crews and one plan, and checks all that's to come after every request.
+import time { Date }
+import ./work { Work }
+
+pub table Person | is_staff: Bool | is_director: Bool {
+  ann            | false          | false
+  bo             | false          | false
+  dee            | true           | false
+  admin          | true           | true
+}
+
+pub data Room { outer: Text?, limit: Int }
+pub type Rooms = Map<Text, Room>  // by name, which is also a work's `space_id` here
+
+pub data Crew { leader: Person, date: Date, work: Work }
+
+// A request names a crew or a room as it was seen, and is refused if that has changed since.
+pub type Request =
+  | book(date: Date, work: Work)
+  | change(crew: Crew, work: Work)
+  | cancel(crew: Crew)
+  | end(crew: Crew)
+  | repeat(crew: Crew, dates: List<Date>)
+  | add_room(name: Text, room: Room)
+  | change_room(name: Text, seen: Room, room: Room)
+  | remove_room(name: Text, seen: Room)
+
+pub data Model {
+  today: Date,
+  minute: Int,
+  rooms: Rooms,
+  crews: List<Crew> = [],
+  past_rooms: Map<Date, Rooms> = Map(),  // as each day that had work ended
+}
+
+// `at_fault` has the rooms that would be too full, or would shut a crew in.
+pub data Refused { at_fault: List<Text> = [] }
+
+// ## Counting
+
+// Whether someone in `inner` is in `outer` or beyond it. The rooms mustn't form a ring.
+pub fn is_behind(rooms: Rooms, inner: Str, outer: Str) -> Bool {
+  inner == outer or (rooms.get(inner)?.outer is some(next) and is_behind(rooms, next, outer))
+}
+
+pub fn heads(rooms: Rooms, works: [Work], name: Str, minute: Int) -> Int {
+  works
+    .filter(work => work.from <= minute < work.to and is_behind(rooms, work.space_id, name))
+    .sum(work => work.crew)
+}
+
+pub fn Model.works_on(self, date: Date) -> List<Work> {
+  @crews.filter(crew => crew.date == date).map(crew => crew.work)
+}
+
+pub fn Model.rooms_on(self, date: Date) -> Rooms { @past_rooms.get(date) else @rooms }
+
+// How many of a day's minutes have gone by.
+fn Model.gone(self, date: Date) -> Int {
+  if date == @today { @minute } else if date < @today { 24 * 60 } else { 0 }
+}
+
+pub fn Model.is_over(self, crew: Crew) -> Bool { crew.work.to <= @gone(crew.date) }
+
+fn Model.has_begun(self, crew: Crew) -> Bool { crew.work.from < @gone(crew.date) }
+
+// ## Changing
+
+pub fn Model.move_to(edit self, date: Date, minute: Int) {
+  for crew in @crews {
+    if @today <= crew.date < date { @past_rooms[crew.date] = @rooms }
+  }
+
+  (@today, @minute) = (date, minute)
+}
+
+pub fn Model.after(self, asker: Person, request: Request) -> Model {
+  var next = copy self
+  next.grant(asker, request)
+  next.check_ways_out()
+  next.check_safety()
+  next
+}
+
+fn need(condition: Bool) {
+  if not condition { fail Refused {} }
+}
+
+fn Model.grant(edit self, asker: Person, request: Request) {
+  match request {
+    :book(date, work) => @crews.push(Crew { leader: asker, date, work: @in_time(date, work) })
+    :change(crew, work) => {
+      need(crew.leader == asker and not @is_over(crew))
+      @take_out(crew)
+      if not @has_begun(crew) { return @grant(asker, :book(crew.date, work)) }
+      need(work.space_id == crew.work.space_id and work.from == crew.work.from)
+      need(work.crew == crew.work.crew and work.blocks == crew.work.blocks and work.to >= @minute)
+      @crews.push(Crew { ..crew, work })
+    }
+    :cancel(crew) => {
+      need((crew.leader == asker or asker.is_staff) and not @has_begun(crew))
+      @take_out(crew)
+    }
+    :end(crew) => {
+      need((crew.leader == asker or asker.is_staff) and @has_begun(crew) and not @is_over(crew))
+      @take_out(crew)
+      @crews.push(Crew { ..crew, work: Work { ..crew.work, to: @minute } })
+    }
+    :repeat(crew, dates) => {
+      need(crew.leader == asker and @crews.has(crew))
+      for date in dates {
+        need(date > @today and not @crews.has(Crew { ..crew, date }))
+        @crews.push(Crew { ..crew, date })
+      }
+    }
+    :add_room(name, room) => {
+      need(asker.is_director and not @rooms.has(name))
+      @rooms[name] = room
+    }
+    :change_room(name, seen, room) => {
+      need(asker.is_director and @rooms.get(name) == seen)
+      @rooms[name] = room
+    }
+    :remove_room(name, seen) => {
+      need(asker.is_director and @rooms.get(name) == seen)
+      @rooms.retain((other, _) => other != name)
+    }
+  }
+}
+
+fn Model.take_out(edit self, crew: Crew) { _ = @crews.remove(@crews.find(crew) else fail Refused {}) }
+
+// A start that passed up to 15 minutes ago becomes now.
+fn Model.in_time(self, date: Date, work: Work) -> Work {
+  gone = @gone(date)
+  need(work.from >= gone - 15 and work.to > gone)
+  Work { ..work, from: max(work.from, gone) }
+}
+
+// Floods the tomb from outside, and refuses a plan in which a room stays dry.
+fn Model.check_ways_out(self) {
+  var reached = Set<Text>()
+  for _ in 0..@rooms.size {
+    for name, room in @rooms {
+      if room.outer.map(outer => reached.has(outer)) else true { reached.add(name) }
+    }
+  }
+
+  need(reached.size == @rooms.size)
+}
+
+// A tomb gets no fuller, and nobody gets shut in, except when a crew goes in.
+fn Model.check_safety(self) {
+  var at_fault = List<Text>()
+  for crew in @crews.filter(crew => crew.date >= @today) {
+    need(@rooms.has(crew.work.space_id))
+    minute = max(crew.work.from, @gone(crew.date))
+    inside = @works_on(crew.date).filter(work => work.from <= minute < work.to)
+    for name, room in @rooms {
+      (here, all) = (inside.filter(work => work.space_id == name), heads(@rooms, inside, name, minute))
+      is_shut = here.any(work => work.blocks) and all > here.sum(work => work.crew)
+      if all > room.limit or is_shut { at_fault.push(name) }
+    }
+  }
+
+  if not at_fault.is_empty() { fail Refused { at_fault } }
+}

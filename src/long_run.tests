@@ -1,0 +1,231 @@
+// Four people use the real server through a night and beyond. Each request has to be accepted just
+// when share/model.tests accepts it, and the calendar then has to be the same as the model's.
+import calls { Edit, Seen }
+import random
+import time { Date }
+import server/scenarios { Reply, TestClient, kill, start }
+import ../share/model { Crew, Model, Person, Refused, Request, Room, Rooms }
+import ../share/plan { Plan, Space, small_plan }
+import ../share/site_time { clocks_go_back, clocks_go_forward, date_of, march }
+import ../share/work { Work }
+import ./account { joined }
+import ./bookings
+import ./calendar { BookingKey }
+import ./logbook
+import ./main { play }
+import ./mission { Dig, set_clock, small_dig }
+import ./overview
+import ./people { invited }
+import ./plans
+import ./repeats
+import ./requests { Asked, days_after, draw_request, draw_wait }
+
+with scenarios
+
+// ## The clock
+
+type Night = usual | short | long
+
+// The evening's date, and the first midnight at the end of it.
+fn Night.begins(self) -> (Date, Moment) {
+  match self {
+    :usual => (march(1), march(1).start_of_day() + 22h)
+    :short => (date_of("2027-04-29"), clocks_go_forward)
+    :long => (date_of("2027-10-28"), clocks_go_back)
+  }
+}
+
+// The calendar's date and minute, when this many real minutes have passed since that midnight.
+fn Night.time_at(self, passed: Int) -> (Date, Int) {
+  shown = match self {
+    :short if passed >= 0 => passed + 60
+    :long if passed >= 0 => max(passed - 60, -1)
+    else => passed
+  }
+
+  (days_after(@begins().0, 1 + shown.floor_div(1440)), shown.floor_mod(1440))
+}
+
+// ## The server, in the model's terms
+
+// `clients` are in the order of `Person.all`. `dig.ids` has each space's id by its name.
+data Run {
+  night: Night,
+  passed: Int,
+  dig: Dig,
+  clients: List<TestClient>,
+  model: Model,
+  keys: Map<Crew, BookingKey> = Map(),
+}
+
+fn Run.new(night: Night) -> Run {
+  passed = -120
+  set_clock(night.begins().1 + 1m * passed)
+  (dig, (today, minute)) = (small_dig(), night.time_at(passed))
+  clients = [joined("ann"), joined("bo"), invited("dee", :deputy).0, copy dig.director]
+  var run = Run { night, passed, dig, clients, model: Model { today, minute, rooms: Map() } }
+  run.model.rooms = run.look().rooms
+  run
+}
+
+fn Run.wait(edit self, minutes: Int) {
+  @passed += minutes
+  set_clock(@night.begins().1 + 1m * @passed)
+  (date, minute) = @night.time_at(@passed)
+  @model.move_to(date, minute)
+}
+
+fn Run.key(self, crew: Crew) -> BookingKey { @keys.get(crew) else panic("it has been listed") }
+
+// The model has no kinds of space, so this keeps the one that the small plan gave it.
+fn Run.space(self, name: Str, room: Room) -> Space {
+  kind = small_plan().spaces.get(name.lower_ascii())?.kind else :chamber
+  Space { name, kind, entered_from: room.outer.map(it => @dig.id(it)), limit: room.limit }
+}
+
+fn Run.send(self, asked: Asked) -> Reply {
+  (client, tomb_id) = (@clients[Int(asked.asker)], @dig.tomb_id)
+  match asked.request {
+    :book(date, work) => client.post_call(@dig.request(date, work))
+    :change(crew, work) => client.post_call(
+      Server.bookings.change(@key(crew), Edit.of(@dig.placed(crew.work), @dig.placed(work)))
+    )
+    :cancel(crew) => client.post_call(Server.bookings.cancel(@key(crew), @seen(crew)))
+    :end(crew) => client.post_call(Server.bookings.end_now(@key(crew), @seen(crew)))
+    :repeat(crew, dates) => client.post_call(Server.repeats.repeat(@key(crew), @seen(crew), dates))
+    :add_room(name, room) => client.post_call(Server.plans.add_space(tomb_id, @space(name, room)))
+    :change_room(name, seen, room) => {
+      edited = Edit.of(@space(name, seen), @space(name, room))
+      client.post_call(Server.plans.change_space(tomb_id, @dig.id(name), edited))
+    }
+    :remove_room(name, seen) => client.post_call(
+      Server.plans.remove_space(tomb_id, @dig.id(name), Seen.of(@space(name, seen)))
+    )
+  }
+}
+
+fn Run.seen(self, crew: Crew) -> Seen<Work> { Seen.of(@dig.placed(crew.work)) }
+
+fn rooms_of(plan: Plan) -> Rooms {
+  Map.of(plan.spaces.values(), space => {
+    outer = space.entered_from.map(id => plan.name_of(id))
+    (Text(space.name), Room { outer, limit: space.limit })
+  })
+}
+
+// Reads the whole calendar from the server, and learns the ids of whatever is new.
+fn Run.look(edit self) -> Model {
+  current = @dig.plan()
+  for id, space in current.spaces { @dig.ids[space.name] = id }
+  var shown = Model { today: @model.today, minute: @model.minute, rooms: rooms_of(current) }
+  for date in days_after(@night.begins().0, -1).through(days_after(shown.today, 2)) {
+    day = @dig.day(date)
+    if date < shown.today and not day.entries.is_empty() {
+      shown.past_rooms[date] = rooms_of(day.schedule.plan)
+    } else {
+      expect rooms_of(day.schedule.plan) == shown.rooms
+    }
+
+    for entry in day.entries {
+      leader = Person.from_name(entry.leader) else Person.admin
+      crew = Crew { leader, date, work: Work { ..entry.work, space_id: entry.space_name } }
+      shown.crews.push(crew)
+      @keys[crew] = entry.key
+    }
+  }
+
+  shown
+}
+
+fn in_order(model: Model) -> Model {
+  Model { ..model, crews: model.crews.sorted_by(it => (it.date, it.work.purpose[..], it.work.to)) }
+}
+
+// ## Comparing
+
+// Returns whether the request was accepted.
+fn Run.ask(edit self, asked: Asked) -> Bool {
+  reply = @send(asked)
+  @model = @model.after(asked.asker, asked.request) catch Refused { at_fault } {
+    expect 400 <= reply.status() < 500
+    if asked.request is :book(_, _) | :change(_, _) and not at_fault.is_empty() {
+      message = reply.text_at("message")
+      expect at_fault.any(
+        name => message.starts_with("{name} ") or message.starts_with("Blocking {name} ")
+      )
+    }
+
+    return false
+  }
+
+  expect 200 <= reply.status() < 300
+  true
+}
+
+fn Run.check_calendar(edit self) { expect in_order(@look()) == in_order(@model) }
+
+fn Run.check_logbook_and_own_work(self) {
+  lines = @dig.director.send(Server.logbook.of_tomb(@dig.tomb_id, none, none)).lines
+  expect lines.map(it => (it.date, it.purpose, it.space, it.crew)).sorted()
+    == @model.crews
+      .filter(crew => @model.is_over(crew))
+      .map(it => (it.date, Text(it.work.purpose), it.work.space_id, Int(it.work.crew)))
+      .sorted()
+
+  for person in Person.all {
+    expect @clients[Int(person)].send(Server.overview.my_work()).map(it => it.entry.key.id).sorted()
+      == @model.crews
+        .filter(crew => crew.leader == person and not @model.is_over(crew))
+        .map(crew => @key(crew).id)
+        .sorted()
+  }
+}
+
+// Returns each request, and whether it was accepted.
+fn long_run(night: Night, seed: u32) -> List<(Asked, Bool)> {
+  var run = Run(night), rng = random.new(seed), answers = List<(Asked, Bool)>()
+  for step in 0..300 {
+    match rng.below(100) {
+      0 => {
+        kill()
+        start([])
+      }
+      1..=20 => run.wait(draw_wait(edit rng, run.model))
+      else => {
+        asked = draw_request(edit rng, run.model, "{step}")
+        answers.push((asked, run.ask(asked)))
+      }
+    }
+
+    run.check_calendar()
+    if step % 20 == 19 { run.check_logbook_and_own_work() }
+  }
+
+  answers
+}
+
+test "each request in a long run is accepted just when it should be" (night: Night, seed: u32) {
+  set_time_limit(5m)
+  play(() => { _ = long_run(night, seed) })
+}
+
+// A run that only drew what's refused would agree with a server that refused everything.
+test "on each night, a run has every kind of request both accepted and refused" {
+  set_time_limit(5m)
+  night = each(Night.all)
+  play(() => {
+    kinds = long_run(night, 1).map(((asked, is_accepted)) => (kind_of(asked.request), is_accepted))
+    expect Set.of(kinds).size == 8 * 2
+  })
+}
+
+table kind_of(request: Request) -> Str {
+  :book(_, _)           => "book"
+  :change(_, _)         => "change"
+  :cancel(_)            => "cancel"
+  :end(_)               => "end"
+  :repeat(_, _)         => "repeat"
+  :add_room(_, _)       => "add a room"
+  :change_room(_, _, _) => "change a room"
+  :remove_room(_, _)    => "remove a room"
+}

@@ -1,0 +1,101 @@
+// Draws what the mission's people might ask for next. Times fall close to now and to each other, so
+// that requests often meet, and often land on the very minute when an answer changes.
+import random { Rng }
+import time { Date }
+import ../share/model { Crew, Model, Person, Request, Room }
+import ../share/work { Trade, Work }
+
+pub data Asked { asker: Person, request: Request }
+
+pub fn pick<T: Copy>(edit rng: Rng, choices: [T]) -> T {
+  rng.choice(choices) else panic("there's something to choose")
+}
+
+pub fn days_after(date: Date, days: Int) -> Date { date.plus_days(days) else panic("it's 2027") }
+
+// `label` makes the new work or room unlike any other.
+pub fn draw_request(edit rng: Rng, model: Model, label: Str) -> Asked {
+  roll = rng.below(22)
+  if roll < 4 { return draw_plan_change(edit rng, model, label) }
+  if roll < 11 or model.crews.is_empty() {
+    date = days_after(model.today, pick(edit rng, [-1, 0, 0, 0, 0, 0, 1, 1, 1, 2]))
+    work = draw_work(edit rng, model, date, label)
+    return Asked { asker: pick(edit rng, Person.all), request: :book(date, work) }
+  }
+
+  pressing = model.crews.filter(crew => crew.date == model.today and crew.work.to >= model.minute)
+  inside = pressing.filter(crew => crew.work.from <= model.minute)
+  group = pick(edit rng, [model.crews, pressing, inside].filter(crews => not crews.is_empty()))
+  crew = pick(edit rng, group)
+  asker = if rng.chance(0.7) { crew.leader } else { pick(edit rng, Person.all) }
+  request: Request = match roll {
+    11..=14 => :change(crew, draw_change(edit rng, model, crew, label))
+    15 | 16 => :cancel(crew)
+    17..=19 => :end(crew)
+    else => {
+      days = pick<List<Int>>(edit rng, [[1], [2], [2, 1], [1, 2], [1, 1], [1, 0]])
+      :repeat(crew, days.map(later => days_after(model.today, later)))
+    }
+  }
+
+  Asked { asker, request }
+}
+
+fn draw_room_name(edit rng: Rng, model: Model) -> Text { rng.choice(model.rooms.keys()) else "Gone" }
+
+fn draw_work(edit rng: Rng, model: Model, date: Date, label: Str) -> Work {
+  around = if date == model.today { model.minute } else if date < model.today { 1435 } else { 0 }
+  neighbors = model.works_on(date).filter(work => work.to >= around)
+  start = match rng.choice(neighbors) {
+    some(other) if rng.chance(0.4) => pick(edit rng, [other.from, other.to - 1, other.to])
+    else => around + pick(edit rng, [-16, -15, -1, 0, 0, 1, 10, 30, 60, 120])
+  }
+
+  from = start.clamp(0, 1439)
+  Work {
+    space_id: draw_room_name(edit rng, model),
+    from,
+    to: min(from + pick(edit rng, [1, 15, 30, 60, 120, 180, 240]), 1440),
+    crew: 1 + rng.below(4),
+    blocks: rng.chance(0.25),
+    trade: pick(edit rng, Trade.all),
+    purpose: "Job {label}",
+  }
+}
+
+// Changes the description, and one other thing or all of them.
+fn draw_change(edit rng: Rng, model: Model, crew: Crew, label: Str) -> Work {
+  other = draw_work(edit rng, model, crew.date, label)
+  work = Work { ..crew.work, trade: other.trade, purpose: other.purpose }
+  to = pick(edit rng, [model.minute - 1, model.minute, work.to + 1, work.to + 60])
+  match rng.below(8) {
+    0 => other
+    1 => Work { ..work, space_id: other.space_id }
+    2 => Work { ..work, crew: other.crew }
+    3 => Work { ..work, blocks: not work.blocks }
+    4 => Work { ..work, from: min(other.from, work.to - 1) }
+    else => Work { ..work, to: to.clamp(work.from + 1, 1440) }
+  }
+}
+
+fn draw_plan_change(edit rng: Rng, model: Model, label: Str) -> Asked {
+  asker = if rng.chance(0.85) { Person.admin } else { pick(edit rng, Person.all) }
+  outer = if rng.chance(0.1) { none } else { some(draw_room_name(edit rng, model)) }
+  (name, limit) = (draw_room_name(edit rng, model), pick(edit rng, [0, 2, 3, 4, 5, 6, 8, 10]))
+  request: Request = match (model.rooms.get(name), rng.below(9)) {
+    (some(seen), 0..=2) => :change_room(name, seen, Room { ..seen, limit })
+    (some(seen), 3 | 4) => :change_room(name, seen, Room { ..seen, outer })
+    (some(seen), 5 | 6) => :remove_room(name, seen)
+    else => :add_room(if rng.chance(0.25) { name } else { "Room {label}" }, Room { outer, limit })
+  }
+
+  Asked { asker, request }
+}
+
+// How many minutes to wait, which is often until a crew goes in or comes out.
+pub fn draw_wait(edit rng: Rng, model: Model) -> Int {
+  turns = model.works_on(model.today).flat_map(work => [work.from, work.from + 1, work.to])
+  next = turns.filter(minute => 0 < minute - model.minute <= 30).min()
+  if next is some(minute) and rng.chance(0.5) { return minute - model.minute }
+  if rng.chance(0.02) { 23 * 60 } else { pick(edit rng, [1, 1, 5, 10, 15, 30]) }
+}
