@@ -2,6 +2,7 @@
 // when share/model.tests accepts it, and the calendar then has to be the same as the model's.
 import calls { Edit, Seen }
 import random
+import tasks
 import time { Date }
 import server/scenarios { Reply, TestClient, kill, start }
 import ../share/model { Crew, Model, Person, Refused, Request, Room, Rooms }
@@ -18,7 +19,7 @@ import ./overview
 import ./people { invited }
 import ./plans
 import ./repeats
-import ./requests { Asked, days_after, draw_request, draw_wait }
+import ./requests { Asked, days_after, draw_request, draw_rivals, draw_wait }
 
 with scenarios
 
@@ -162,6 +163,29 @@ fn Run.ask(edit self, asked: Asked) -> Bool {
   true
 }
 
+// Sends these all at once. Their answers and the calendar have to be those of some one order.
+fn Run.race(edit self, rivals: [Asked]) {
+  statuses = tasks.map_index(rivals.size, i => @send(rivals[i]).status())
+  expect statuses.all(status => status < 500)
+  answers = List.filled_by(rivals.size, i => (rivals[i], statuses[i] < 300))
+  shown = in_order(@look())
+  expect can_lead_to(shown, @model, answers)
+  @model = shown
+}
+
+fn can_lead_to(goal: Model, model: Model, answers: [(Asked, Bool)]) -> Bool {
+  if answers.is_empty() { return in_order(model) == goal }
+  for i, (asked, is_accepted) in answers {
+    next = some(model.after(asked.asker, asked.request)) catch _ { none }
+    others = answers[..i] + answers[i + 1..]
+    if (next is not none) == is_accepted and can_lead_to(goal, next else model, others) {
+      return true
+    }
+  }
+
+  false
+}
+
 fn Run.check_calendar(edit self) { expect in_order(@look()) == in_order(@model) }
 
 fn Run.check_logbook_and_own_work(self) {
@@ -181,16 +205,17 @@ fn Run.check_logbook_and_own_work(self) {
   }
 }
 
-// Returns each request, and whether it was accepted.
+// Returns each request that was made alone, and whether it was accepted.
 fn long_run(night: Night, seed: u32) -> List<(Asked, Bool)> {
   var run = Run(night), rng = random.new(seed), answers = List<(Asked, Bool)>()
-  for step in 0..300 {
+  for step in 0..330 {
     match rng.below(100) {
       0 => {
         kill()
         start([])
       }
       1..=20 => run.wait(draw_wait(edit rng, run.model))
+      21..=30 => run.race(draw_rivals(edit rng, run.model, "{step}"))
       else => {
         asked = draw_request(edit rng, run.model, "{step}")
         answers.push((asked, run.ask(asked)))

@@ -41,6 +41,30 @@ pub fn draw_request(edit rng: Rng, model: Model, label: Str) -> Asked {
   Asked { asker, request }
 }
 
+// Two to four requests to make at once. Each would be accepted alone, and if the draws allow, some
+// earlier one is in its way.
+pub fn draw_rivals(edit rng: Rng, model: Model, label: Str) -> List<Asked> {
+  var rivals = List<Asked>(), outcomes = List<Model>()
+  wanted = 2 + rng.below(3)
+  for tries in 0..40 {
+    asked = draw_request(edit rng, model, "{label}.{tries}")
+    outcome = model.after(asked.asker, asked.request) catch _ { continue }
+    if rivals.is_empty() or tries >= 32 or outcomes.any(it => is_refused(it, asked)) {
+      rivals.push(asked)
+      outcomes.push(outcome)
+    }
+
+    if rivals.size == wanted { break }
+  }
+
+  rivals
+}
+
+fn is_refused(model: Model, asked: Asked) -> Bool {
+  _ = model.after(asked.asker, asked.request) catch _ { return true }
+  false
+}
+
 fn draw_room_name(edit rng: Rng, model: Model) -> Text { rng.choice(model.rooms.keys()) else "Gone" }
 
 fn draw_work(edit rng: Rng, model: Model, date: Date, label: Str) -> Work {
