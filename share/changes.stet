@@ -3,7 +3,7 @@ import ./obstacles { Obstacle, obstacle_to, obstacles_are_exact }
 import ./plan { Plan }
 import ./safety { is_safe }
 import ./schedule { Schedule }
-import ./work { Booking, Minute }
+import ./work { Booking, Minute, have_own_ids }
 
 // A booking that doesn't fit, and why.
 pub data Misfit { booking: Booking, obstacle: Obstacle }
@@ -26,7 +26,20 @@ pub fn with_booking(day: Schedule, booking: Booking) -> Schedule {
 
 pub fn without_booking(day: Schedule, id: Str) -> Schedule {
   claim if is_safe(day) { is_safe(result) }
+  claim identical(result.plan, day.plan) and result.since == day.since
   claim every booking in day.bookings { booking.id == id or result.bookings.has(booking) }
+  claim every booking in result.bookings { day.bookings.has(booking) }
+
+  // It takes out the first booking that has this id, and leaves the others in their order.
+  claim match day.bookings.find_where(booking => booking.id == id) {
+    some(at) => identical(result.bookings, day.bookings[..at] + day.bookings[at + 1..])
+    none => identical(result.bookings, day.bookings)
+  }
+
+  // No other has that id, so nothing of the booking is left.
+  claim if have_own_ids(day.bookings) {
+    every booking in result.bookings { booking.id != id }
+  }
 
   var emptier = copy day
   if day.bookings.find_where(booking => booking.id == id) is some(at) {
@@ -46,4 +59,14 @@ pub fn with_plan(day: Schedule, plan: Plan, since: Minute) -> Schedule {
   var rebooked = Schedule { plan, since }
   for booking in day.bookings { rebooked = with_booking(rebooked, booking) }
   rebooked
+}
+
+// What a cancellation is for: the crew no longer counts against any space.
+pub proof fn canceling_frees_the_room(day: Schedule, gone: Booking, space_id: Str, minute: Int) {
+  require day.bookings.first_where(booking => booking.id == gone.id) is some(it) and it == gone
+
+  spec is_counted =
+    gone.work.from <= minute < gone.work.to and day.plan.is_within(gone.work.space_id, space_id)
+  claim without_booking(day, gone.id).load(space_id, minute)
+    == day.load(space_id, minute) - (if is_counted { gone.work.crew } else { 0 })
 }

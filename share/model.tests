@@ -129,7 +129,9 @@ fn Model.grant(edit self, asker: Person, request: Request) {
   }
 }
 
-fn Model.take_out(edit self, crew: Crew) { _ = @crews.remove(@crews.find(crew) else fail Refused {}) }
+fn Model.take_out(edit self, crew: Crew) {
+  _ = @crews.remove(@crews.find(crew) else fail Refused {})
+}
 
 // A start that passed up to 15 minutes ago becomes now.
 fn Model.in_time(self, date: Date, work: Work) -> Work {
@@ -158,7 +160,8 @@ fn Model.check_safety(self) {
     minute = max(crew.work.from, @gone(crew.date))
     inside = @works_on(crew.date).filter(work => work.from <= minute < work.to)
     for name, room in @rooms {
-      (here, all) = (inside.filter(work => work.space_id == name), heads(@rooms, inside, name, minute))
+      (here, all) =
+        (inside.filter(work => work.space_id == name), heads(@rooms, inside, name, minute))
       is_shut = here.any(work => work.blocks) and all > here.sum(work => work.crew)
       if all > room.limit or is_shut { at_fault.push(name) }
     }

@@ -30,6 +30,18 @@ pub data Work {
 
 pub data Booking { key id: Text, leader_id: Text, work: Work }
 
+pub fn have_own_ids(bookings: [Booking]) -> Bool {
+  claim result == every i in 0..bookings.size {
+    every j in 0..i { bookings[i].id != bookings[j].id }
+  }
+
+  for i, booking in bookings {
+    if bookings[..i].any(earlier => earlier.id == booking.id) { return false }
+  }
+
+  true
+}
+
 pub fn Work.is_inside_at(self, minute: Int) -> Bool { @from <= minute < @to }
 
 pub fn Work.minutes(self) -> Int { @to - @from }

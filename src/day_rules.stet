@@ -48,8 +48,3 @@ fn is_same_crew(a: Booking, b: Booking) -> Bool {
   (a.id, a.leader_id, a.work.space_id) == (b.id, b.leader_id, b.work.space_id)
     and (a.work.from, a.work.crew, a.work.blocks) == (b.work.from, b.work.crew, b.work.blocks)
 }
-
-// The rules above would take a copy of a booking for the original.
-pub fn have_their_own_ids(bookings: [Booking]) -> Bool {
-  Set.of(bookings.map(booking => booking.id)).size == bookings.size
-}

@@ -65,7 +65,9 @@ fn is_refused(model: Model, asked: Asked) -> Bool {
   false
 }
 
-fn draw_room_name(edit rng: Rng, model: Model) -> Text { rng.choice(model.rooms.keys()) else "Gone" }
+fn draw_room_name(edit rng: Rng, model: Model) -> Text {
+  rng.choice(model.rooms.keys()) else "Gone"
+}
 
 fn draw_work(edit rng: Rng, model: Model, date: Date, label: Str) -> Work {
   around = if date == model.today { model.minute } else if date < model.today { 1435 } else { 0 }

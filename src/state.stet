@@ -9,7 +9,7 @@ import ../share/plan { Plan }
 import ../share/safety { passes_inspection }
 import ../share/schedule { Schedule }
 import ../share/site_time { SiteTime }
-import ../share/work { Booking }
+import ../share/work { Booking, have_own_ids }
 import ./day_rules
 import ./roles { Role }
 
@@ -139,10 +139,8 @@ pub State is saved_state.Stored {
     kept_safe = checks.keeps_rule("no limit is exceeded, and nobody is shut in", days_stay_safe)
     proved require kept_safe
 
-    ids_differ = after.days.all_changes(before.days, (_, _, day) => {
-      day_rules.have_their_own_ids(bookings_of(day))
-    })
-
+    // The rules about leaders and the past would take a copy of a booking for the original.
+    ids_differ = after.days.all_changes(before.days, (_, _, day) => have_own_ids(bookings_of(day)))
     checks.guard_rule("no two of a day's bookings share an id", ids_differ)
   }
 }
