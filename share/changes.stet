@@ -51,7 +51,7 @@ pub fn without_booking(day: Schedule, id: Str) -> Schedule {
 
 // Books the day all over again, under a plan that binds from the minute `since`.
 pub fn with_plan(day: Schedule, plan: Plan, since: Minute) -> Schedule {
-  claim if succeeds { is_safe(result) }
+  claim if succeeds and plan.is_sound() { is_safe(result) }
   claim if succeeds {
     identical(result, Schedule { plan, since, bookings: day.bookings })
   }

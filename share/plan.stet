@@ -79,3 +79,19 @@ pub fn Plan.name_of(self, id: Str) -> Text { @spaces.get(id)?.name else "" }
 
 // Nobody may be in a space that isn't on the plan.
 pub fn Plan.limit_of(self, id: Str) -> Limit { @spaces.get(id)?.limit else 0 }
+
+// The code and the rules of safety both lean on `way_out`, so this holds it to the plan itself. On
+// a sound plan, anyone who keeps leaving by the space that theirs is entered from is following it.
+pub proof fn way_out_misses_nothing(plan: Plan, walk: [Text]) {
+  require plan.is_sound() and walk.size > 0 and plan.spaces.has(walk[0])
+  require every i in 1..walk.size {
+    plan.spaces.get(walk[i - 1]) is some(inner) and inner.entered_from == walk[i]
+  }
+
+  spec way = plan.way_out(walk[0])
+  claim walk.size <= way.size and every i in 0..walk.size { way[i] == walk[i] }
+
+  decreases walk.size
+
+  if walk.size > 1 { way_out_misses_nothing(plan, walk[..walk.size - 1]) }
+}

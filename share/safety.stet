@@ -4,8 +4,9 @@ import ./plan { Plan }
 import ./schedule { Schedule }
 import ./work { Booking, Work, minutes_per_day }
 
+// On a plan that isn't sound, `way_out` may stop short, and the other three would say too little.
 pub spec fn is_safe(day: Schedule) -> Bool {
-  is_on_the_plan(day) and is_within_limits(day) and nobody_is_shut_in(day)
+  day.plan.is_sound() and is_on_the_plan(day) and is_within_limits(day) and nobody_is_shut_in(day)
 }
 
 pub spec fn is_on_the_plan(day: Schedule) -> Bool {
@@ -54,7 +55,8 @@ pub fn shuts_in(day: Schedule, outer: Work, inner: Work) -> Bool {
 pub fn passes_inspection(day: Schedule) -> Bool {
   claim result == is_safe(day)
 
-  day.bookings.all(booking => day.plan.spaces.has(booking.work.space_id))
+  day.plan.is_sound()
+    and day.bookings.all(booking => day.plan.spaces.has(booking.work.space_id))
     and (day.since == minutes_per_day
       or day.plan.spaces.all(
         (id, space) => day.peak(id, day.since, minutes_per_day) <= space.limit
@@ -74,12 +76,15 @@ pub proof fn load_counts_every_crew_beyond(day: Schedule, id: Str, minute: Int) 
   })
 }
 
-// The harm, from a crew's side. On a safe day it can walk out at any minute: each space that it
-// crosses has room for all of it, and has no blocking work.
+// The harm, from a crew's side. On a safe day it can walk out at any minute: its way ends at an
+// entrance, and each space that it crosses has room for all of it, and has no blocking work.
 pub proof fn a_crew_can_always_leave(day: Schedule, crew: Booking, minute: Int, crossed: Text) {
   require is_safe(day) and day.bookings.has(crew)
   require max(day.since, crew.work.from) <= minute < crew.work.to
   require day.plan.way_out(crew.work.space_id).has(crossed)
+
+  spec way = day.plan.way_out(crew.work.space_id)
+  claim day.plan.spaces.get(way[way.size - 1]) is some(last) and last.entered_from is none
   claim crew.work.crew <= day.plan.limit_of(crossed)
   claim every other in day.bookings {
     if other.work.blocks and other.work.space_id == crossed and crossed != crew.work.space_id {

@@ -7,7 +7,7 @@ import ../share/schedule { Schedule }
 import ../share/wording
 import ../share/work { Booking }
 import ./access
-import ./state { Days, State }
+import ./state { State }
 
 pub fn schedule(db: State, tomb_id: Str, date: Date) -> Schedule {
   db.days.get((tomb_id, date)) else Schedule { plan: access.tomb(db, tomb_id).plan }
@@ -27,14 +27,5 @@ pub fn admit(day: Schedule, booking: Booking) -> Schedule {
 
   changes.with_booking(day, booking) catch misfit {
     fail calls.invalid(wording.explain(day.plan, booking.work, misfit.obstacle))
-  }
-}
-
-// What a loop that saves several days has to keep true.
-pub spec fn stay_safe(before: Days, after: Days) -> Bool {
-  every key: (Text, Date) {
-    if after.row(key) is some(day) {
-      is_safe(day) or (before.row(key) is some(earlier) and not is_safe(earlier))
-    }
   }
 }

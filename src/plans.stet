@@ -10,6 +10,7 @@ import ../share/wording
 import ./access
 import ./days
 import ./state { State, Tomb }
+import ./validity { is_valid }
 
 // Returns the new space's id.
 export mutation add_space(edit db: State, edit tx: Tx, tomb_id: Text, space: Space) -> Text {
@@ -84,9 +85,11 @@ fn save(edit db: State, now: SiteTime, tomb_id: Str, tomb: Tomb) {
 
 // Applies a plan to the rest of today, and to every later day.
 fn replan_days(edit db: State, now: SiteTime, tomb_id: Str, plan: Plan) {
-  spec original = db.days
+  proved require plan.is_sound()
+
+  spec original = db
   for (_, date) in db.days.all().under(tomb_id).keys() {
-    invariant days.stay_safe(original, db.days)
+    invariant if is_valid(original) { is_valid(db) }
 
     if date < now.date { continue }
     day = days.schedule(db, tomb_id, date)

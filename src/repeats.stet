@@ -11,6 +11,7 @@ import ./access
 import ./calendar { BookingKey }
 import ./days
 import ./state { State }
+import ./validity { is_valid }
 
 const days_offered = 14
 
@@ -48,9 +49,9 @@ export mutation repeat(
     fail calls.invalid("Work can be repeated only on the days after today.")
   }
 
-  spec original = db.days
+  spec original = db
   for date in dates {
-    invariant days.stay_safe(original, db.days)
+    invariant if is_valid(original) { is_valid(db) }
 
     day = days.schedule(db, key.tomb_id, date)
     if refusal(day, tx.user_id, work) is some(reason) {

@@ -9,6 +9,7 @@ import ../share/work { Booking, CrewSize, Minute, Trade, Work }
 import ./access
 import ./days
 import ./state { State, Tomb }
+import ./validity { is_valid }
 
 table Site   | title: Str {
   nebseny    | "Tomb of Nebseny"
@@ -74,9 +75,9 @@ fn add_site(edit db: State, edit tx: Tx, site: Site) {
   if not plan.is_sound() { panic("each sample space has a way out") }
   db.tombs.put(site.name, Tomb { name: site.title, plan, is_sample: true })
 
-  spec original = db.days
+  spec original = db
   for offset in 0..14 {
-    invariant days.stay_safe(original, db.days)
+    invariant if is_valid(original) { is_valid(db) }
 
     date = now.date.plus_days(offset) else break
     if offset > 0 and date.weekday() == friday { continue }

@@ -12,6 +12,7 @@ import ../share/site_time { SiteTime }
 import ../share/work { Booking, have_own_ids }
 import ./day_rules
 import ./roles { Role }
+import ./validity { is_valid }
 
 // A form shows the message that follows each `where`.
 pub type UserName = Text
@@ -120,6 +121,12 @@ pub State is saved_state.Stored {
 
     only_own_notices = notices.all_old_rows(before.notices, notice => notice.owner == tx.user_id)
     tx.guard_rule("only its reader can dismiss a notice", only_own_notices)
+
+    // These are proved of every change, so none relies on a guard to keep them. Only the tests that
+    // break a rule on purpose skip them.
+    if not tx.skips_proof {
+      proved require if is_valid(before) { is_valid(after) }
+    }
   }
 
   // These run after every change too, and a new release tests them on the rows that it starts with.
@@ -129,19 +136,21 @@ pub State is saved_state.Stored {
     kept_ways_out = checks.keeps_rule("every space has a way out", plans_are_sound)
     proved require kept_ways_out
 
-    // A proof starts from any rows at all, so it can only show that a safe day stays safe. Every
-    // day is safe when it's first saved, and a release tests each as if it were new.
-    days_stay_safe = after.days.all_changes(before.days, (_, old_day, new_day) => {
-      day = new_day else return true
-      passes_inspection(day) or (old_day is some(earlier) and not passes_inspection(earlier))
-    })
+    days_are_safe =
+      after.days.all_new_values(before.days, day => day, day => passes_inspection(day))
 
-    kept_safe = checks.keeps_rule("no limit is exceeded, and nobody is shut in", days_stay_safe)
-    proved require kept_safe
+    checks.guard_rule("no limit is exceeded, and nobody is shut in", days_are_safe)
 
     // The rules about leaders and the past would take a copy of a booking for the original.
     ids_differ = after.days.all_changes(before.days, (_, _, day) => have_own_ids(bookings_of(day)))
     checks.guard_rule("no two of a day's bookings share an id", ids_differ)
+
+    // A start has an empty `before`. The prover can't follow the rules above to all of its rows.
+    checks.guard_rule(
+      "a release starts on valid rows",
+      before.tombs.size() > 0 or validity.inspect(after),
+    )
+    proved require if is_valid(before) and checks.have_passed() { is_valid(after) }
   }
 }
 

@@ -6,6 +6,7 @@ import ../share/plan { Plan }
 import ./access
 import ./days
 import ./state { State, Tomb }
+import ./validity { is_valid }
 
 pub type TombName = state.TombName
 
@@ -40,9 +41,9 @@ export mutation remove(edit db: State, edit tx: Tx, id: Text, seen: Seen<Plan>) 
     fail calls.invalid("This tomb has work booked or in its logbook, so it can't be removed.")
   }
 
-  spec original = db.days
+  spec original = db
   for key in db.days.all().under(id).keys() {
-    invariant days.stay_safe(original, db.days)
+    invariant if is_valid(original) { is_valid(db) }
 
     db.days.remove(key)
   }

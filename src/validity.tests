@@ -1,0 +1,16 @@
+import ../share/plan { altered, small_plan }
+import ../share/schedule { Schedule, crew, day_of }
+import ../share/site_time { march }
+import ./state { Tomb }
+
+type Flaw = nothing_wrong | ring_in_the_tomb | ring_in_the_day | too_full | no_tomb
+
+test "a release starts only on rows that have no flaw" {
+  (flaw, ring) = (each(Flaw.all), altered("shaft", (edit space) => space.entered_from = "crypt"))
+  var db = State {}, day = day_of([crew(if flaw is :too_full { 5 } else { 4 }, "crypt", 8, 10)])
+  if flaw is :ring_in_the_day { day = Schedule { ..day, plan: ring } }
+  plan = if flaw is :ring_in_the_tomb { ring } else { small_plan() }
+  if flaw is not :no_tomb { db.tombs.put("tomb", Tomb { name: "TT 99", plan }) }
+  db.days.put(("tomb", march(1)), day)
+  expect inspect(db) == (flaw is :nothing_wrong)
+}
