@@ -66,14 +66,18 @@ pub fn passes_inspection(day: Schedule) -> Bool {
     )
 }
 
-// The claims above lean on `load`, so this holds it to the brief: a crew counts against its own
-// space and each one on its way out, for as long as it's inside.
-pub proof fn load_counts_every_crew_beyond(day: Schedule, id: Str, minute: Int) {
-  claim day.load(id, minute) == day.bookings.sum(booking => {
+// A crew counts against its own space and each one on its way out, for as long as it's inside.
+pub spec fn heads(plan: Plan, bookings: [Booking], id: Str, minute: Int) -> Int {
+  bookings.sum(booking => {
     work = booking.work
-    is_counted = work.from <= minute < work.to and day.plan.way_out(work.space_id).has(id)
+    is_counted = work.from <= minute < work.to and plan.way_out(work.space_id).has(id)
     if is_counted { work.crew } else { 0 }
   })
+}
+
+// The claims above lean on `load`, so this holds it to the brief.
+pub proof fn load_counts_every_crew_beyond(day: Schedule, id: Str, minute: Int) {
+  claim day.load(id, minute) == heads(day.plan, day.bookings, id, minute)
 }
 
 // The harm, from a crew's side. On a safe day it can walk out at any minute: its way ends at an

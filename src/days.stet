@@ -24,6 +24,9 @@ pub fn save(edit db: State, tomb_id: Str, date: Date, take day: Schedule) {
 // Adds a booking to a day, or else tells the caller what prevents it.
 pub fn admit(day: Schedule, booking: Booking) -> Schedule {
   claim if succeeds and is_safe(day) { is_safe(result) }
+  claim if succeeds {
+    identical(result, Schedule { ..day, bookings: day.bookings + [booking] })
+  }
 
   changes.with_booking(day, booking) catch misfit {
     fail calls.invalid(wording.explain(day.plan, booking.work, misfit.obstacle))

@@ -5,12 +5,14 @@ import unicode
 import server/backend { Tx }
 import ../share/changes { Misfit }
 import ../share/plan { Plan, Space }
+import ../share/safety { is_safe }
+import ../share/schedule { Schedule }
 import ../share/site_time { SiteTime, hours_of, short_date }
 import ../share/wording
+import ../share/work { Minute }
 import ./access
 import ./days
 import ./state { State, Tomb }
-import ./validity { is_valid }
 
 // Returns the new space's id.
 export mutation add_space(edit db: State, edit tx: Tx, tomb_id: Text, space: Space) -> Text {
@@ -86,10 +88,25 @@ fn save(edit db: State, now: SiteTime, tomb_id: Str, tomb: Tomb) {
 // Applies a plan to the rest of today, and to every later day.
 fn replan_days(edit db: State, now: SiteTime, tomb_id: Str, plan: Plan) {
   proved require plan.is_sound()
+  claim if succeeds {
+    every key: (Text, Date) {
+      if key.0 == tomb_id and key.1 >= now.date {
+        is_replanned((old db).days.row(key), db.days.row(key), plan, now.elapsed(key.1))
+      } else {
+        identical(db.days.row(key), (old db).days.row(key))
+      }
+    }
+  }
 
-  spec original = db
-  for (_, date) in db.days.all().under(tomb_id).keys() {
-    invariant if is_valid(original) { is_valid(db) }
+  keys = db.days.keys_in(:under(tomb_id))
+  for done, (_, date) in keys {
+    invariant every key: (Text, Date) {
+      if keys[..done].has(key) and key.1 >= now.date {
+        is_replanned((old db).days.row(key), db.days.row(key), plan, now.elapsed(key.1))
+      } else {
+        identical(db.days.row(key), (old db).days.row(key))
+      }
+    }
 
     if date < now.date { continue }
     day = days.schedule(db, tomb_id, date)
@@ -99,6 +116,13 @@ fn replan_days(edit db: State, now: SiteTime, tomb_id: Str, plan: Plan) {
 
     db.days.put((tomb_id, date), replanned)
   }
+}
+
+spec fn is_replanned(was: Schedule?, now: Schedule?, plan: Plan, since: Minute) -> Bool {
+  day = was else return now is none
+  now is some(it)
+    and is_safe(it)
+    and identical(it, Schedule { plan, since, bookings: day.bookings })
 }
 
 fn objection(plan: Plan, date: Date, misfit: Misfit) -> Text {

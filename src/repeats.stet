@@ -11,7 +11,7 @@ import ./access
 import ./calendar { BookingKey }
 import ./days
 import ./state { State }
-import ./validity { is_valid }
+import ./validity { is_current, is_valid }
 
 const days_offered = 14
 
@@ -45,13 +45,15 @@ export mutation repeat(
 ) {
   work = access.booking(days.schedule(db, key.tomb_id, key.date).bookings, tx, key.id, :repeat).work
   seen.check_unchanged(work)
-  if dates.any(date => date <= SiteTime(tx.now).date) {
+  now = SiteTime(tx.now)
+  if dates.any(date => date <= now.date) {
     fail calls.invalid("Work can be repeated only on the days after today.")
   }
 
   spec original = db
   for date in dates {
     invariant if is_valid(original) { is_valid(db) }
+    invariant if is_current(original, now) { is_current(db, now) }
 
     day = days.schedule(db, key.tomb_id, date)
     if refusal(day, tx.user_id, work) is some(reason) {

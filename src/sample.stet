@@ -9,7 +9,7 @@ import ../share/work { Booking, CrewSize, Minute, Trade, Work }
 import ./access
 import ./days
 import ./state { State, Tomb }
-import ./validity { is_valid }
+import ./validity { is_current, is_valid }
 
 table Site   | title: Str {
   nebseny    | "Tomb of Nebseny"
@@ -78,13 +78,14 @@ fn add_site(edit db: State, edit tx: Tx, site: Site) {
   spec original = db
   for offset in 0..14 {
     invariant if is_valid(original) { is_valid(db) }
+    invariant if is_current(original, now) { is_current(db, now) }
 
     date = now.date.plus_days(offset) else break
     if offset > 0 and date.weekday() == friday { continue }
     jobs = Job.all.filter(job => job.room.site == site and offset % job.period == 0)
     var day = Schedule { plan }
     for work in jobs.filter_map(job => still_to_do(job, now.elapsed(date))) {
-      invariant is_safe(day)
+      invariant is_safe(day) and identical(day.plan, plan) and day.since == 0
 
       day = days.admit(day, Booking { id: tx.new_id(), leader_id: tx.user_id, work })
     }

@@ -12,7 +12,7 @@ import ../share/site_time { SiteTime }
 import ../share/work { Booking, have_own_ids }
 import ./day_rules
 import ./roles { Role }
-import ./validity { is_valid }
+import ./validity { is_current, is_valid }
 
 // A form shows the message that follows each `where`.
 pub type UserName = Text
@@ -126,6 +126,9 @@ pub State is saved_state.Stored {
     // break a rule on purpose skip them.
     if not tx.skips_proof {
       proved require if is_valid(before) { is_valid(after) }
+      proved require if is_valid(before) and is_current(before, site_time) {
+        is_current(after, site_time)
+      }
     }
   }
 

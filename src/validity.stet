@@ -1,6 +1,8 @@
 // What's true of all the saved rows at once. src/state.stet has every change prove it.
 import time { Date }
-import ../share/safety { is_safe, passes_inspection }
+import ../share/safety { heads, is_safe, is_shut_in_at, passes_inspection }
+import ../share/site_time { SiteTime }
+import ../share/work { minutes_per_day }
 import ./state { State }
 
 // Every space has a way out, and every day is a safe one in a tomb that's still there.
@@ -13,7 +15,54 @@ pub spec fn is_valid(db: State) -> Bool {
     }
 }
 
-pub proof fn a_new_server_is_valid() { claim is_valid(State {}) }
+// Today and every later day have their tomb's own plan, and it binds all that's left of them.
+pub spec fn is_current(db: State, now: SiteTime) -> Bool {
+  every key: (Text, Date) {
+    if key.1 >= now.date and db.days.row(key) is some(day) {
+      db.tombs.row(key.0) is some(tomb)
+        and identical(day.plan, tomb.plan)
+        and day.since <= (if key.1 == now.date { now.minute } else { 0 })
+    }
+  }
+}
+
+pub proof fn a_new_server_is_valid(now: SiteTime) {
+  claim is_valid(State {}) and is_current(State {}, now)
+}
+
+pub proof fn waiting_keeps_days_current(db: State, now: SiteTime, later: SiteTime) {
+  require is_current(db, now)
+  require now.date < later.date or (now.date == later.date and now.minute <= later.minute)
+  claim is_current(db, later)
+}
+
+// What the two add up to, with no word of a day's copy or its `since`: by the plan that the
+// director sees, no minute that's still to come has a space over its limit, or a crew beyond
+// blocking work.
+pub proof fn the_future_is_safe(db: State, now: SiteTime, tomb_id: Text, date: Date, minute: Int) {
+  require is_valid(db) and is_current(db, now) and 0 <= minute < minutes_per_day
+  require now.date < date or (now.date == date and now.minute <= minute)
+  claim if db.days.row((tomb_id, date)) is some(day) {
+    db.tombs.row(tomb_id) is some(tomb)
+      and tomb.plan.is_sound()
+      and (every id, space in tomb.plan.spaces {
+        heads(tomb.plan, day.bookings, id, minute) <= space.limit
+      })
+      and every inner in day.bookings {
+        tomb.plan.spaces.has(inner.work.space_id) and every outer in day.bookings {
+          not is_shut_in_at(tomb.plan, inner.work, outer.work, minute)
+        }
+      }
+  }
+
+  if db.days.row((tomb_id, date)) is some(day) {
+    prove every id, _ in day.plan.spaces {
+      day.load(id, minute) == heads(day.plan, day.bookings, id, minute)
+    } by {
+      safety.load_counts_every_crew_beyond(day, id, minute)
+    }
+  }
+}
 
 pub fn inspect(db: State) -> Bool {
   claim if result { is_valid(db) }
