@@ -11,6 +11,7 @@ import ../share/wording
 import ../share/work { Booking, Work }
 import ./access
 import ./calendar { BookingKey }
+import ./day_rules
 import ./days
 import ./notices
 import ./state { State }
@@ -64,6 +65,10 @@ export mutation end_now(edit db: State, edit tx: Tx, key: BookingKey, seen: Seen
   }
 
   replace_booking(edit db, key, day, Booking { ..saved, work })
+
+  // It's today, and the booking now ends at this very minute, so no time inside is lost.
+  prove db.days.row((key.tomb_id, key.date)) is some(it)
+    and day_rules.keeps_the_past(day.bookings, it.bookings, now.minute)
   notices.tell_leader(edit db, edit tx, key, saved, "cut short")
 }
 

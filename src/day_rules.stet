@@ -1,5 +1,5 @@
-// How a saved day's bookings may change. `State.rules` asks these, and no mutation does, so a slip
-// in a mutation isn't repeated here.
+// How a saved day's bookings may change. `State.rules` asks these, and no mutation's code does, so
+// a slip in a mutation isn't repeated here.
 import ../share/work { Booking, Minute }
 
 // Whether each booking that was added, changed or removed is this user's own. Staff may also remove

@@ -54,6 +54,12 @@ export mutation repeat(
   for date in dates {
     invariant if is_valid(original) { is_valid(db) }
     invariant if is_current(original, now) { is_current(db, now) }
+    invariant every day_key: (Text, Date) {
+      identical(db.days.row(day_key), original.days.row(day_key))
+        or (day_key.1 > now.date
+          and db.days.row(day_key) is some(fuller)
+          and only_gains(original.days.row(day_key), fuller, tx.user_id))
+    }
 
     day = days.schedule(db, key.tomb_id, date)
     if refusal(day, tx.user_id, work) is some(reason) {
@@ -72,4 +78,16 @@ fn refusal(day: Schedule, leader_id: Str, work: Work) -> Text? {
 
   if work.from < day.since { return wording.before_the_plan(day.since) }
   wording.explain(day.plan, work, try obstacle_to(day, work))
+}
+
+// The day has lost nothing, and whatever it has gained is this leader's, in minutes that its plan
+// binds.
+spec fn only_gains(was: Schedule?, day: Schedule, leader_id: Str) -> Bool {
+  (if was is some(earlier) {
+    every booking in earlier.bookings { day.bookings.has(booking) }
+  })
+    and every booking in day.bookings {
+      (was is some(earlier) and earlier.bookings.has(booking))
+        or (booking.leader_id == leader_id and booking.work.from >= day.since)
+    }
 }

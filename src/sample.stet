@@ -1,5 +1,6 @@
 // Two invented tombs and a fortnight of work, for a director who wants to try the app.
 import calls
+import time { Date }
 import server/backend { Tx }
 import ../share/plan { Kind, Limit, Plan, Space }
 import ../share/safety { is_safe }
@@ -79,6 +80,7 @@ fn add_site(edit db: State, edit tx: Tx, site: Site) {
   for offset in 0..14 {
     invariant if is_valid(original) { is_valid(db) }
     invariant if is_current(original, now) { is_current(db, now) }
+    invariant if is_all_to_come(original, tx.user_id, now) { is_all_to_come(db, tx.user_id, now) }
 
     date = now.date.plus_days(offset) else break
     if offset > 0 and date.weekday() == friday { continue }
@@ -86,11 +88,25 @@ fn add_site(edit db: State, edit tx: Tx, site: Site) {
     var day = Schedule { plan }
     for work in jobs.filter_map(job => still_to_do(job, now.elapsed(date))) {
       invariant is_safe(day) and identical(day.plan, plan) and day.since == 0
+      invariant every booking in day.bookings {
+        booking.leader_id == tx.user_id and booking.work.from >= now.elapsed(date)
+      }
 
       day = days.admit(day, Booking { id: tx.new_id(), leader_id: tx.user_id, work })
     }
 
     days.save(edit db, site.name, date, day)
+  }
+}
+
+// All the work that's saved is this leader's, and none of it has begun.
+spec fn is_all_to_come(db: State, leader_id: Str, now: SiteTime) -> Bool {
+  every key: (Text, Date) {
+    if db.days.row(key) is some(day) {
+      key.1 >= now.date and day.since == 0 and every booking in day.bookings {
+        booking.leader_id == leader_id and booking.work.from >= now.elapsed(key.1)
+      }
+    }
   }
 }
 

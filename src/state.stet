@@ -61,10 +61,11 @@ pub State is saved_state.Stored {
     State { names, tombs, days, notices } = after
 
     only_own_name = names.all_changes(before.names, (member_id, _, _) => member_id == tx.user_id)
-    tx.guard_rule(
+    kept_names = tx.keeps_rule(
       "only staff can set someone else's name",
       only_own_name or tx.role >= Role.deputy.rank(),
     )
+    proved require kept_names
 
     tombs_are_untouched = tombs.all_changes(before.tombs, (_, _, _) => false)
     kept_tombs = tx.keeps_rule(
@@ -95,7 +96,8 @@ pub State is saved_state.Stored {
       was?.is_sample != false or now?.is_sample != true
     })
 
-    tx.guard_rule("a real tomb never becomes a sample", real_stays_real)
+    kept_real = tx.keeps_rule("a real tomb never becomes a sample", real_stays_real)
+    proved require kept_real
 
     plans_are_current = tombs.all_changes(before.tombs, (id, _, _) => {
       days.all().under(id).keys().all(((_, date)) => after.follows_its_plan(id, date, site_time))
@@ -122,9 +124,12 @@ pub State is saved_state.Stored {
     only_own_notices = notices.all_old_rows(before.notices, notice => notice.owner == tx.user_id)
     tx.guard_rule("only its reader can dismiss a notice", only_own_notices)
 
-    // These are proved of every change, so none relies on a guard to keep them. Only the tests that
-    // break a rule on purpose skip them.
+    // These are proved of every change too, given the valid rows that it starts from. Only the
+    // tests that break a rule on purpose skip them.
     if not tx.skips_proof {
+      proved require if is_valid(before) { only_own_bookings }
+      proved require if is_valid(before) { past_is_kept }
+      proved require if is_valid(before) { none_slip_in }
       proved require if is_valid(before) { is_valid(after) }
       proved require if is_valid(before) and is_current(before, site_time) {
         is_current(after, site_time)

@@ -1,5 +1,6 @@
 // The mission's tombs.
 import calls { Edit, Seen }
+import time { Date }
 import unicode
 import server/backend { Tx, User }
 import ../share/plan { Plan }
@@ -44,6 +45,10 @@ export mutation remove(edit db: State, edit tx: Tx, id: Text, seen: Seen<Plan>) 
   spec original = db
   for key in db.days.all().under(id).keys() {
     invariant if is_valid(original) { is_valid(db) }
+    invariant every other: (Text, Date) {
+      identical(db.days.row(other), original.days.row(other))
+        or (other.0 == id and tomb.is_sample and db.days.row(other) is none)
+    }
 
     db.days.remove(key)
   }
