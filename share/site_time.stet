@@ -63,3 +63,10 @@ pub fn hours_of(work: Work) -> Text { "{clock(work.from)}–{clock(work.to)}" }
 pub fn short_date(date: Date) -> Text { zone.format("%a %-d %b", date.start_of_day()) }
 
 pub fn long_date(date: Date) -> Text { zone.format("%A %-d %B %Y", date.start_of_day()) }
+
+// The code and the rules about the past both lean on `elapsed`, so this says what it counts.
+pub proof fn elapsed_counts_what_is_past(now: SiteTime, date: Date, minute: Int) {
+  require 0 <= minute < minutes_per_day
+  claim (minute < now.elapsed(date))
+    == (date < now.date or (date == now.date and minute < now.minute))
+}

@@ -20,6 +20,12 @@ pub fn earliest_start(day: Schedule, date: Date, now: SiteTime) -> Minute {
 // Returns the work, starting now if its start has only just passed, or none if it's too late.
 pub fn timely(day: Schedule, date: Date, work: Work, now: SiteTime) -> Work? {
   claim if result is some(it) { it.from >= now.elapsed(date) and it.from >= day.since }
+  claim if result is some(it) {
+    it == Work { ..work, from: it.from } and work.from <= it.from <= work.from + 15
+  }
+
+  // Work that hasn't begun is never too late, and is never moved.
+  claim if work.from >= now.elapsed(date) and work.from >= day.since { result == work }
 
   from = max(work.from, earliest_start(day, date, now))
   if from >= work.to or from - work.from > minutes_of_grace { return none }

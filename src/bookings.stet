@@ -4,11 +4,12 @@ import calls { Edit, Seen }
 import time { Date }
 import server/backend { Tx }
 import ../share/changes { without_booking }
+import ../share/obstacles { obstacle_to }
 import ../share/schedule { Schedule }
 import ../share/site_time { SiteTime }
 import ../share/timing
 import ../share/wording
-import ../share/work { Booking, Work }
+import ../share/work { Booking, Minute, Work }
 import ./access
 import ./calendar { BookingKey }
 import ./day_rules
@@ -18,6 +19,22 @@ import ./state { State }
 
 // Returns the new booking's id.
 export mutation book(edit db: State, edit tx: Tx, tomb_id: Text, date: Date, work: Work) -> Text {
+  // Work that's in time and meets no obstacle is always booked, for the caller, and no other is.
+  claim if days.day_in(old db, tomb_id, date) is some(was)
+      and timing.timely(was, date, work, SiteTime(old tx.now)) is some(asked)
+      and obstacle_to(was, asked) is none {
+    succeeds
+      and days.become(
+        old db,
+        db,
+        tomb_id,
+        date,
+        was.bookings + [Booking { id: result, leader_id: tx.user_id, work: asked }],
+      )
+  } else {
+    fails
+  }
+
   day = days.schedule(db, tomb_id, date)
   timely = not_in_the_past(day, date, work, SiteTime(tx.now))
   booking = Booking { id: tx.new_id(), leader_id: tx.user_id, work: timely }
@@ -27,6 +44,9 @@ export mutation book(edit db: State, edit tx: Tx, tomb_id: Text, date: Date, wor
 
 // If the changed work doesn't fit, the booking stays as it was.
 export mutation change(edit db: State, edit tx: Tx, key: BookingKey, edited: Edit<Work>) -> Work {
+  claim if succeeds { is_replaced(old db, db, key, result) }
+  claim if succeeds { keeps_its_past(old db, db, key, SiteTime(tx.now)) }
+
   (day, now) = (days.schedule(db, key.tomb_id, key.date), SiteTime(tx.now))
   saved = access.booking(day.bookings, tx, key.id, :change)
   wanted = edited.over(saved.work)
@@ -36,11 +56,18 @@ export mutation change(edit db: State, edit tx: Tx, key: BookingKey, edited: Edi
     :finished => fail calls.invalid(is_over)
   }
 
+  proof replacing_keeps_the_past(day, saved, work, now.elapsed(key.date))
   replace_booking(edit db, key, day, Booking { ..saved, work })
   work
 }
 
 export mutation cancel(edit db: State, edit tx: Tx, key: BookingKey, seen: Seen<Work>) {
+  claim if succeeds {
+    days.day_in(old db, key.tomb_id, key.date) is some(was)
+      and was.bookings.any(it => it.id == key.id)
+      and days.become(old db, db, key.tomb_id, key.date, without_booking(was, key.id).bookings)
+  }
+
   day = days.schedule(db, key.tomb_id, key.date)
   saved = access.booking(day.bookings, tx, key.id, :stop)
   seen.check_unchanged(saved.work)
@@ -55,6 +82,13 @@ export mutation cancel(edit db: State, edit tx: Tx, key: BookingKey, seen: Seen<
 
 // For a crew that has come out early, which frees the rest of its time.
 export mutation end_now(edit db: State, edit tx: Tx, key: BookingKey, seen: Seen<Work>) {
+  claim if succeeds {
+    found(old db, key) is some(was)
+      and is_replaced(old db, db, key, Work { ..was.work, to: SiteTime(tx.now).minute })
+  }
+
+  claim if succeeds { keeps_its_past(old db, db, key, SiteTime(tx.now)) }
+
   (day, now) = (days.schedule(db, key.tomb_id, key.date), SiteTime(tx.now))
   saved = access.booking(day.bookings, tx, key.id, :stop)
   seen.check_unchanged(saved.work)
@@ -64,12 +98,50 @@ export mutation end_now(edit db: State, edit tx: Tx, key: BookingKey, seen: Seen
     :finished => fail calls.invalid(is_over)
   }
 
+  proof replacing_keeps_the_past(day, saved, work, now.elapsed(key.date))
   replace_booking(edit db, key, day, Booking { ..saved, work })
-
-  // It's today, and the booking now ends at this very minute, so no time inside is lost.
-  prove db.days.row((key.tomb_id, key.date)) is some(it)
-    and day_rules.keeps_the_past(day.bookings, it.bookings, now.minute)
   notices.tell_leader(edit db, edit tx, key, saved, "cut short")
+}
+
+spec fn found(db: State, key: BookingKey) -> Booking? {
+  (try days.day_in(db, key.tomb_id, key.date)).bookings.first_where(it => it.id == key.id)
+}
+
+// Whether the booking now has this work in place of what it had, and no other has changed.
+spec fn is_replaced(before: State, after: State, key: BookingKey, work: Work) -> Bool {
+  days.day_in(before, key.tomb_id, key.date) is some(day)
+    and found(before, key) is some(was)
+    and days.become(
+      before,
+      after,
+      key.tomb_id,
+      key.date,
+      without_booking(day, key.id).bookings + [Booking { ..was, work }],
+    )
+}
+
+spec fn keeps_its_past(before: State, after: State, key: BookingKey, now: SiteTime) -> Bool {
+  before.days.row((key.tomb_id, key.date)) is some(was)
+    and after.days.row((key.tomb_id, key.date)) is some(day)
+    and day_rules.keeps_the_past(was.bookings, day.bookings, now.elapsed(key.date))
+}
+
+proof fn replacing_keeps_the_past(day: Schedule, saved: Booking, work: Work, elapsed: Minute) {
+  require day.bookings.first_where(it => it.id == saved.id) is some(it) and identical(it, saved)
+
+  spec was = saved.work
+
+  require if was.from < elapsed {
+    was.to > elapsed
+      and work.to >= elapsed
+      and (work.space_id, work.from, work.crew, work.blocks)
+        == (was.space_id, was.from, was.crew, was.blocks)
+  } else {
+    work.from >= elapsed
+  }
+
+  spec after = without_booking(day, saved.id).bookings + [Booking { ..saved, work }]
+  claim day_rules.keeps_the_past(day.bookings, after, elapsed)
 }
 
 const is_over = "That work is over, and stays in the logbook as it was."

@@ -48,3 +48,24 @@ fn is_same_crew(a: Booking, b: Booking) -> Bool {
   (a.id, a.leader_id, a.work.space_id) == (b.id, b.leader_id, b.work.space_id)
     and (a.work.from, a.work.crew, a.work.blocks) == (b.work.from, b.work.crew, b.work.blocks)
 }
+
+// The harm, from the side of whoever reads the record later. Ask who was inside at any minute that
+// has gone by, and the answer is the same after the change as before it.
+pub proof fn the_past_has_one_answer(
+  before: [Booking],
+  after: [Booking],
+  elapsed: Minute,
+  minute: Int,
+  crew: Booking,
+) {
+  require keeps_the_past(before, after, elapsed) and minute < elapsed
+  claim was_inside(before, minute, crew) == was_inside(after, minute, crew)
+}
+
+spec fn was_inside(bookings: [Booking], minute: Int, crew: Booking) -> Bool {
+  any it in bookings {
+    (it.id, it.leader_id) == (crew.id, crew.leader_id)
+      and (it.work.space_id, it.work.crew) == (crew.work.space_id, crew.work.crew)
+      and it.work.from <= minute < it.work.to
+  }
+}

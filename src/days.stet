@@ -2,6 +2,7 @@
 import calls
 import time { Date }
 import ../share/changes
+import ../share/obstacles { obstacle_to }
 import ../share/safety { is_safe }
 import ../share/schedule { Schedule }
 import ../share/wording
@@ -11,6 +12,27 @@ import ./state { State }
 
 pub fn schedule(db: State, tomb_id: Str, date: Date) -> Schedule {
   db.days.get((tomb_id, date)) else Schedule { plan: access.tomb(db, tomb_id).plan }
+}
+
+// What `schedule` returns, or none if there's no such tomb.
+pub spec fn day_in(db: State, tomb_id: Str, date: Date) -> Schedule? {
+  if db.days.row((tomb_id, date)) is some(day) { return day }
+  Schedule { plan: (try db.tombs.row(tomb_id)).plan }
+}
+
+// Whether these are the day's bookings now, and every other day is as it was.
+pub spec fn become(
+  before: State,
+  after: State,
+  tomb_id: Str,
+  date: Date,
+  bookings: [Booking],
+) -> Bool {
+  after.days.differs_only_at(before.days, (tomb_id, date))
+    and match after.days.row((tomb_id, date)) {
+      some(day) => identical(day.bookings[..], bookings)
+      none => bookings.is_empty()
+    }
 }
 
 pub fn save(edit db: State, tomb_id: Str, date: Date, take day: Schedule) {
@@ -23,6 +45,7 @@ pub fn save(edit db: State, tomb_id: Str, date: Date, take day: Schedule) {
 
 // Adds a booking to a day, or else tells the caller what prevents it.
 pub fn admit(day: Schedule, booking: Booking) -> Schedule {
+  claim succeeds == (obstacle_to(day, booking.work) is none)
   claim if succeeds and is_safe(day) { is_safe(result) }
   claim if succeeds {
     identical(result, Schedule { ..day, bookings: day.bookings + [booking] })
