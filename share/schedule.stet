@@ -57,6 +57,11 @@ pub fn Schedule.busiest_minute(self, space_id: Str, from: Minute, to: Minute) ->
 }
 
 pub fn Schedule.peak(self, space_id: Str, from: Minute, to: Minute) -> Int {
+  claim every minute in from..to { @load(space_id, minute) <= result }
+  claim if from < to {
+    any minute in from..to { @load(space_id, minute) == result }
+  }
+
   @load(space_id, @busiest_minute(space_id, from, to))
 }
 
@@ -81,4 +86,16 @@ proof fn load_rises_only_at_starts(
       and not day.bookings.any(it => it.work.from == minute and day.passes_through(it, space_id)) {
     load_rises_only_at_starts(day, space_id, from, minute - 1, most)
   }
+}
+
+// A load stays the same until a crew enters that space or leaves it.
+pub proof fn load_is_steady(day: Schedule, space_id: Str, from: Int, minute: Int) {
+  require from <= minute
+  require every it in day.bookings {
+    if day.passes_through(it, space_id) {
+      not (from < it.work.from <= minute or from < it.work.to <= minute)
+    }
+  }
+
+  claim day.load(space_id, minute) == day.load(space_id, from)
 }

@@ -12,6 +12,13 @@ pub fn readings(
   to: Minute,
   destination: Str = "",
 ) -> Map<Text, Reading> {
+  claim every id, reading in result { reading.load == day.peak(id, from, to) }
+  claim every id, reading in result {
+    reading.is_blocked == any it in day.bookings {
+      it.work.blocks and it.work.space_id == id and it.work.from < to and from < it.work.to
+    }
+  }
+
   blockers = day.bookings.filter(it => it.work.blocks and it.work.from < to and from < it.work.to)
   Map.of(
     day.plan.tour(),
