@@ -25,7 +25,7 @@ with scenarios
 
 // ## The clock
 
-type Night = usual | short | long
+pub type Night = usual | short | long
 
 // The evening's date, and the first midnight at the end of it.
 fn Night.begins(self) -> (Date, Moment) {
@@ -50,7 +50,7 @@ fn Night.time_at(self, passed: Int) -> (Date, Int) {
 // ## The server, in the model's terms
 
 // `clients` are in the order of `Person.all`. `dig.ids` has each space's id by its name.
-data Run {
+pub data Run {
   night: Night,
   passed: Int,
   dig: Dig,
@@ -59,7 +59,7 @@ data Run {
   keys: Map<Crew, BookingKey> = Map(),
 }
 
-fn Run.new(night: Night) -> Run {
+pub fn Run.new(night: Night) -> Run {
   passed = -120
   set_clock(night.begins().1 + 1m * passed)
   (dig, (today, minute)) = (small_dig(), night.time_at(passed))
@@ -206,27 +206,32 @@ fn Run.check_logbook_and_own_work(self) {
 }
 
 // Returns each request that was made alone, and whether it was accepted.
-fn long_run(night: Night, seed: u32) -> List<(Asked, Bool)> {
-  var run = Run(night), rng = random.new(seed), answers = List<(Asked, Bool)>()
-  for step in 0..330 {
+pub fn Run.go_on(edit self, seed: u32, steps: Int) -> List<(Asked, Bool)> {
+  var rng = random.new(seed), answers = List<(Asked, Bool)>()
+  for step in 0..steps {
     match rng.below(100) {
       0 => {
         kill()
         start([])
       }
-      1..=20 => run.wait(draw_wait(edit rng, run.model))
-      21..=30 => run.race(draw_rivals(edit rng, run.model, "{step}"))
+      1..=20 => @wait(draw_wait(edit rng, @model))
+      21..=30 => @race(draw_rivals(edit rng, @model, "{step}"))
       else => {
-        asked = draw_request(edit rng, run.model, "{step}")
-        answers.push((asked, run.ask(asked)))
+        asked = draw_request(edit rng, @model, "{step}")
+        answers.push((asked, @ask(asked)))
       }
     }
 
-    run.check_calendar()
-    if step % 20 == 19 { run.check_logbook_and_own_work() }
+    @check_calendar()
+    if step % 20 == 19 { @check_logbook_and_own_work() }
   }
 
   answers
+}
+
+fn long_run(night: Night, seed: u32) -> List<(Asked, Bool)> {
+  var run = Run(night)
+  run.go_on(seed, 330)
 }
 
 test "each request in a long run is accepted just when it should be" (night: Night, seed: u32) {

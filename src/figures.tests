@@ -1,0 +1,118 @@
+// Reads every figure off the screens after a drawn run of requests, and compares it with a count
+// that share/model.tests makes minute by minute. By then spaces have been moved, added and removed.
+import test_tabs { BrowserTab, css }
+import time { Date }
+import server/scenarios
+import ../share/model { Model, heads }
+import ../share/site_time { clock, short_date }
+import ./long_run { Night, Run }
+import ./main { play }
+import ./requests { days_after }
+
+with scenarios, test_tabs
+
+// One room's load at each minute of a day.
+data Column { name: Text, limit: Int, loads: List<Int>, is_blocked: List<Bool> }
+
+fn columns(model: Model, date: Date) -> List<Column> {
+  (rooms, works) = (model.rooms_on(date), model.works_on(date))
+  rooms.map((name, room) => {
+    blockers = works.filter(work => work.blocks and work.space_id == name)
+    Column {
+      name,
+      limit: room.limit,
+      loads: List.filled_by(1440, minute => heads(rooms, works, name, minute)),
+      is_blocked: List.filled_by(1440, minute => blockers.any(it => it.from <= minute < it.to)),
+    }
+  })
+}
+
+fn Column.highest(self, from: Int, to: Int) -> Text {
+  "{@loads[from..to].max() else 0} of {@limit}"
+}
+
+fn check_diagram(tab: BrowserTab, day: [Column], from: Int, to: Int) {
+  expect tab.count(css("g.space")) == day.size
+  for it in day {
+    blocked = if it.is_blocked[from..to].has(true) { ", blocked" } else { "" }
+    label: Text = "{it.name}, {it.highest(from, to)}{blocked}"
+    expect tab.texts(css("g[aria-label='{label}'] .figure")) == [it.highest(from, to)]
+  }
+}
+
+fn check_timeline(tab: BrowserTab, day: [Column]) {
+  for it in day {
+    row: Text = "[data-space='{it.name}']"
+    var from = 0, stretches = 0
+    for to in 1..=1440 {
+      load = it.loads[from]
+      if it.loads.get(to) == load { continue }
+      if load > 0 {
+        label: Text = "{load} of {it.limit} from {clock(from)} to {clock(to)}"
+        expect tab.texts(css("{row} .load[aria-label='{label}']")) == ["{load}"]
+        stretches += 1
+      }
+
+      from = to
+    }
+
+    expect tab.count(css("{row} .load")) == stretches
+  }
+}
+
+fn check_day(run: Run, date: Date) {
+  (tab, day) =
+    (run.dig.director.open_tab("/tombs/{run.dig.tomb_id}?date={date}"), columns(run.model, date))
+  works = run.model.works_on(date)
+  check_timeline(tab, day)
+  expect tab.texts(css("a.bar")).sorted() == works.map(it => "{it.crew} · {it.purpose}").sorted()
+  if date == run.model.today {
+    check_diagram(tab, day, run.model.minute, run.model.minute + 1)
+  }
+
+  for minute in Set.of(works.map(work => min(work.to / 15 * 15, 1425))) {
+    tab.type("Time of day", "{minute}")
+    check_diagram(tab, day, minute, minute + 1)
+  }
+
+  tab.click("Whole day")
+  check_diagram(tab, day, 0, 1440)
+  tab.close()
+}
+
+fn check_week(run: Run, date: Date) {
+  (tab, day) = (
+    run.dig.director.open_tab("/tombs/{run.dig.tomb_id}/week?date={date}"),
+    columns(run.model, date),
+  )
+  expect tab.count(css("[data-date='{date}'] .peak")) == day.size
+  for it in day {
+    label: Text = "{it.name} on {short_date(date)}, {it.highest(0, 1440)}"
+    expect tab.texts(css(".peak[aria-label='{label}']")) == [it.highest(0, 1440)]
+  }
+
+  expect tab.texts(css("[data-date='{date}'] .job b")).sorted()
+    == run.model.works_on(date).map(it => "{clock(it.from)}–{clock(it.to)} · {it.crew}").sorted()
+  tab.close()
+}
+
+fn check_head_count(run: Run) {
+  (tab, now) = (run.dig.director.open_tab("/"), run.model.minute)
+  inside = run.model.works_on(run.model.today).filter(work => work.from <= now < work.to)
+  expect tab.texts(css(".head-count strong")) == ["{inside.sum(work => work.crew)}"]
+  tab.close()
+}
+
+test "every figure on the screens is the model's" {
+  set_time_limit(5m)
+  (night, seed) = (each(Night.all), each<u32>(2, 3))
+  play(() => {
+    var run = Run(night)
+    _ = run.go_on(seed, 150)
+    check_head_count(run)
+    for later in -1..=1 {
+      check_day(run, days_after(run.model.today, later))
+      check_week(run, days_after(run.model.today, later))
+    }
+  })
+}
