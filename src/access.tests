@@ -16,6 +16,7 @@ import ./overview
 import ./people { invited }
 import ./plans
 import ./repeats
+import ./sample
 import ./tombs
 
 // The mission shares one calendar, so this checks the roles: it calls every export as someone who
@@ -65,7 +66,32 @@ test "only staff can tell what a member's email address is" with scenarios {
   })
 }
 
-// The scene above has no bookings, so this one reads each list that names a crew's leader.
+// Everyone sees that the booking has gone, but only its leader is told who canceled it.
+test "not even a director can tell what someone's notice says" with scenarios {
+  set_time_limit(5m)
+  two_worlds.run(play, worlds => {
+    (dig, ann, bo) = (small_dig(), joined("ann"), joined("bo"))
+    ((dee, _), (eve, _)) = (invited("dee", :deputy), invited("eve", :deputy))
+    work = dig.placed(crew(1, "hall", 8, 9))
+    key = dig.book(ann, march(2), work)
+    _ = worlds.secretly_either(
+      owner: ann,
+      outsiders: [bo, dig.director, anonymous()],
+      () => dee.post_call(Server.bookings.cancel(key, Seen.of(work))),
+      () => eve.post_call(Server.bookings.cancel(key, Seen.of(work))),
+    )
+
+    // The test can't make up arguments for these.
+    for outsider in [bo, dig.director, anonymous()] {
+      _ = outsider.post_call(Server.repeats.openings(key))
+      _ = outsider.post_call(Server.repeats.repeat(key, Seen.of(work), [march(3)]))
+      _ = outsider.post_call(Server.sample.load())
+    }
+  })
+}
+
+// The scene about addresses has no bookings, so this one reads each list that names a crew's
+// leader.
 test "the calendar gives a leader's name, and not their address" with scenarios {
   play(() => {
     (dig, bo) = (small_dig(), joined("bo"))

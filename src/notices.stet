@@ -11,6 +11,10 @@ import ./state { State }
 pub data Notice { key id: Text, text: Text }
 
 export query mine(user: User, db: State) -> List<Notice> {
+  claim if succeeds {
+    every it in result { db.notices.row((user.id, it.id))?.owner == user.id }
+  }
+
   var notices = List<Notice>()
   for row in db.notices.all().under(user.id) {
     stored = row.value()

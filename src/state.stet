@@ -12,7 +12,7 @@ import ../share/site_time { SiteTime }
 import ../share/work { Booking, have_own_ids }
 import ./day_rules
 import ./roles { Role }
-import ./validity { is_current, is_valid }
+import ./validity { is_current, is_valid, notices_are_filed }
 
 // A form shows the message that follows each `where`.
 pub type UserName = Text
@@ -127,6 +127,7 @@ pub State is saved_state.Stored {
     // These are proved of every change too, given the valid rows that it starts from. Only the
     // tests that break a rule on purpose skip them.
     if not tx.skips_proof {
+      proved require if notices_are_filed(before) { only_own_notices }
       proved require if is_valid(before) { only_own_bookings }
       proved require if is_valid(before) { past_is_kept }
       proved require if is_valid(before) { none_slip_in }
@@ -152,6 +153,16 @@ pub State is saved_state.Stored {
     // The rules about leaders and the past would take a copy of a booking for the original.
     ids_differ = after.days.all_changes(before.days, (_, _, day) => have_own_ids(bookings_of(day)))
     checks.guard_rule("no two of a day's bookings share an id", ids_differ)
+
+    are_filed = after.notices.all_changes(before.notices, ((user_id, _), _, notice) => {
+      notice is none or notice?.owner == user_id
+    })
+
+    kept_filed = checks.keeps_rule("a notice is filed under its reader", are_filed)
+    proved require kept_filed
+    proved require if notices_are_filed(before) and checks.have_passed() {
+      notices_are_filed(after)
+    }
 
     // A start has an empty `before`. The prover can't follow the rules above to all of its rows.
     checks.guard_rule(

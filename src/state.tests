@@ -162,3 +162,8 @@ test "only its reader can dismiss a notice" {
   expect is_allowed(user_id, Role.director.rank(), db => db.notices.remove(("ann", "1")))
     == (user_id == "ann")
 }
+
+test "a notice is filed under its reader" {
+  (user_id, notice) = (each("ann", "bo"), Private("ann", Notice { text: "Cut short" }))
+  expect is_allowed("dee", db => db.notices.put((user_id, "2"), notice)) == (user_id == "ann")
+}

@@ -26,8 +26,15 @@ pub spec fn is_current(db: State, now: SiteTime) -> Bool {
   }
 }
 
+// Each notice is saved under the person that it's for, which is where they look for it.
+pub spec fn notices_are_filed(db: State) -> Bool {
+  every key: (Text, Text) {
+    if db.notices.row(key) is some(notice) { notice.owner == key.0 }
+  }
+}
+
 pub proof fn a_new_server_is_valid(now: SiteTime) {
-  claim is_valid(State {}) and is_current(State {}, now)
+  claim is_valid(State {}) and is_current(State {}, now) and notices_are_filed(State {})
 }
 
 pub proof fn waiting_keeps_days_current(db: State, now: SiteTime, later: SiteTime) {
