@@ -5,6 +5,7 @@
 - **Does a crew need time to get in and out?** We assume that its booking includes that, so one booking may begin at the minute when another ends.
 - **What if a crew stays late?** The calendar knows what was booked, and not who is really underground. A crew that needs longer has to extend its booking before that ends.
 - **What if a limit has to drop below what's booked?** The change is refused, and names a booking that's in the way. Nothing is canceled unless someone decides to cancel it.
+- **What does a time mean on the night when the clocks go back?** The hour from 23:00 comes twice, and a booking can't say which. We take the first, and the calendar then stays at 23:59 until the day really ends. So work that's booked until 24:00 lasts through both, and a crew that goes in during the second is booked from 23:59.
 
 ## Rules that always hold
 1. A crew counts against its own space and every space between that and the entrance.
@@ -24,7 +25,7 @@
 - A **director** also lists the tombs and their spaces, and gives out roles.
 - Nobody joins without an invitation, since the calendar shows when a tomb is empty.
 - Every time is Egypt's, wherever the reader is. A booking lies within one day.
-- When Egypt's clocks go back, the calendar stays at 23:59 through the hour that comes again. So a time from 23:00 on means the first one, and work that's booked until 24:00 lasts until the day really ends.
+- When Egypt's clocks go forward, the hour from 00:00 can be booked beforehand, but it passes at once.
 - If the server's own clock is set back to before a change to the plan, no work can be added to the minutes before that change.
 - A week runs from Saturday to Friday, the day of rest. Work can still be booked on a Friday.
 - Work can be booked in a shaft, on stairs or in a passage, as well as in a chamber.
@@ -32,7 +33,7 @@
 - Work can be repeated on up to 14 later days at a time. If one of them doesn't fit, none is booked. Each copy is then a booking of its own.
 - A start that passed up to 15 minutes ago becomes now. Once a crew is inside, only its end and its description can change.
 - When a request is prevented, other times are offered between 06:00 and 18:00, or as early or late as the request was.
-- The logbook lists work once its booked time is over, and its totals follow the search and the filters. A canceled booking leaves no line. Its person-hours are real ones, even on a night when the clocks change.
+- The logbook lists work once its booked time is over, and its totals follow the search and the filters. A canceled booking leaves no line, and a space has the name that it had when the day ended. Its person-hours are real ones, even on a night when the clocks change.
 - A director of a mission with no tombs can load two samples, and remove them later with all their work. Any other tomb can be removed only if it has no bookings.
 - A space can be removed once nothing is entered from it, and it has no work today or later.
 - Disabling someone leaves their bookings in place, for a deputy to cancel.

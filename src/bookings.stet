@@ -126,6 +126,7 @@ spec fn keeps_its_past(before: State, after: State, key: BookingKey, now: SiteTi
     and day_rules.keeps_the_past(was.bookings, day.bookings, now.elapsed(key.date))
 }
 
+// Work that has begun may be given another end from now on, and any other may be given any future.
 proof fn replacing_keeps_the_past(day: Schedule, saved: Booking, work: Work, elapsed: Minute) {
   require day.bookings.first_where(it => it.id == saved.id) is some(it) and identical(it, saved)
 
