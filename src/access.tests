@@ -5,7 +5,7 @@ import server/two_worlds
 import ../share/plan { Space }
 import ../share/schedule { crew }
 import ../share/site_time { march }
-import ../share/work { Work }
+import ../share/work { Trade, Work }
 import ./account { joined, signed_in }
 import ./bookings
 import ./calendar { BookingKey, Entry }
@@ -149,10 +149,22 @@ fn work_a_day(director: TestClient, leader: TestClient, name: Str) {
   tomb_id = director.send(Server.tombs.add("Tomb of {name}"))
   pit = Space { name: "Pit", kind: :shaft, entered_from: none, limit: 9 }
   asked = crew(1, director.send(Server.plans.add_space(tomb_id, pit)), 11, 12)
+  _ = director.send(Server.plans.add_space(tomb_id, Space {
+    ..pit,
+    name: "Niche",
+    entered_from: asked.space_id,
+  }))
+
   _ = leader.send(Server.bookings.book(tomb_id, march(1), asked))
   Entry { key, work, .. } = leader.send(Server.calendar.day(tomb_id, none)).entries[0]
-  longer = leader.send(Server.bookings.change(key, Edit.of(work, Work { ..work, to: 13 * 60 })))
+  var longer = copy work
+  for trade in Trade.all {
+    changed = Work { ..longer, to: longer.to + 15, trade }
+    longer = leader.send(Server.bookings.change(key, Edit.of(longer, changed)))
+  }
+
   leader.send(Server.repeats.repeat(key, Seen.of(longer), [march(2)]))
+  leader.send(Server.repeats.repeat(key, Seen.of(longer), [march(3), march(4)]))
   wait(1m)
   leader.send(Server.bookings.end_now(key, Seen.of(longer)))
 }
