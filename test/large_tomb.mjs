@@ -1,6 +1,7 @@
 #!/usr/bin/env node
 // Runs the built server with a tomb as large as KV 5, the largest in the Valley of the Kings. Crews
 // race for its days, and what was saved is then checked from scratch, before and after a crash.
+// One leader also books all the days that they can, which mustn't keep the plan from changing.
 import assert from "node:assert/strict";
 import { spawn } from "node:child_process";
 import { randomUUID } from "node:crypto";
@@ -62,6 +63,10 @@ async function listSpaces(tomb_id) {
   return ids;
 }
 
+function daysAhead(days) {
+  return new Date(Date.now() + days * 86_400_000).toISOString().slice(0, 10);
+}
+
 // Returns how many of the requests were accepted.
 async function race(tomb_id, ids, date, count) {
   const replies = await Promise.all(Array.from({ length: count }, () => {
@@ -76,6 +81,21 @@ async function race(tomb_id, ids, date, count) {
     assert.match((await reply.json()).message, /(Corridor|Chamber) \d+ (allows|is blocked|would shut)/);
   }
   return replies.filter((it) => it.status === 200).length;
+}
+
+// Each day has its own copy of the plan, so a booking costs most when it has a day to itself. This
+// stops when it's refused, or else after sixteen years of them.
+async function bookDayAfterDay(tomb_id, space_id) {
+  const work = {
+    space_id, from: 480, to: 540, crew: 1, blocks: false, trade: "survey", purpose: "Measuring",
+  };
+  const date = daysAhead(100);
+  const key = { tomb_id, date, id: await call("bookings/book", { tomb_id, date, work }) };
+  for (let first = 102; first < 6000; first += 14) {
+    const dates = Array.from({ length: 14 }, (_, i) => daysAhead(first + i));
+    const reply = await post("repeats/repeat", { key, seen: work, dates });
+    if (reply.status !== 200) return assert.equal(reply.status, 400, await reply.text());
+  }
 }
 
 function checkSafety({ plan: { spaces }, bookings }) {
@@ -112,7 +132,7 @@ try {
   const accepted = new Map();
   await timed("booking the season", async () => {
     for (const [i, count] of requestsADay.entries()) {
-      const date = new Date(Date.now() + (i + 2) * 86_400_000).toISOString().slice(0, 10);
+      const date = daysAhead(i + 2);
       accepted.set(date, await race(tomb_id, ids, date, count));
     }
   });
@@ -122,6 +142,10 @@ try {
   await timed("changing the plan", () => call("plans/add_space", { tomb_id, space }));
   await timed("listing one's work", () => call("overview/my_work", {}));
   await checkDays(tomb_id, accepted);
+
+  await timed("booking day after day", () => bookDayAfterDay(tomb_id, ids[9]));
+  const another = { ...space, name: "Newer find" };
+  await timed("changing the plan again", () => call("plans/add_space", { tomb_id, space: another }));
 
   server.kill("SIGKILL");
   await once(server, "exit");
