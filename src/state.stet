@@ -24,7 +24,19 @@ pub type TombName = Text
 // A sample is invented, so it can be removed along with its work.
 pub data Tomb { name: TombName, plan: Plan = Plan {}, is_sample: Bool = false }
 
-pub type Days = store.Table<(Text, Date), Schedule>  // by tomb and date
+pub type Days = store.Table<(Text, Date), Schedule, store.InMemory, DayIndexes>  // by tomb and date
+
+pub data DayIndexes { led: store.Index<(Text, Date, Text)> }  // by leader, date and booking
+
+pub DayIndexes is store.Indexes<(Text, Date), Schedule> {
+  fn add_keys(edit self, key: (Text, Date), day: Schedule) {
+    for booking in day.bookings { @led.add((booking.leader_id, key.1, booking.id)) }
+  }
+}
+
+// A change to a plan has to book today and every later day again, in one transaction. This keeps
+// any one person from making that too large, and still allows five crews a day for a year.
+pub const most_bookings_ahead = 2000
 
 pub data Notice { text: Text }
 
@@ -121,6 +133,12 @@ pub State is saved_state.Stored {
 
     tx.guard_rule("nobody is added to minutes that no plan binds", none_slip_in)
 
+    ahead = after.bookings_ahead(tx.user_id, site_time.date)
+    tx.guard_rule(
+      "nobody books more than their share of the days to come",
+      ahead <= max(most_bookings_ahead, before.bookings_ahead(tx.user_id, site_time.date)),
+    )
+
     only_own_notices = notices.all_old_rows(before.notices, notice => notice.owner == tx.user_id)
     tx.guard_rule("only its reader can dismiss a notice", only_own_notices)
 
@@ -171,6 +189,11 @@ pub State is saved_state.Stored {
     )
     proved require if is_valid(before) and checks.have_passed() { is_valid(after) }
   }
+}
+
+// How many bookings this person leads, today and later, in all the tombs.
+pub fn State.bookings_ahead(self, leader_id: Str, today: Date) -> Int {
+  @days.all_by(it => it.led).under(leader_id).from((leader_id, today, "")).count()
 }
 
 fn bookings_of(day: Schedule?) -> List<Booking> { day?.bookings else [] }

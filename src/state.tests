@@ -140,6 +140,37 @@ test "nobody is added to minutes that no plan binds, as after the server's clock
   expect (tx.broken_rule is none) == (to == 12 or from == 14)
 }
 
+// Gives Ann this many more bookings, with `a_day` of them on each day from 2 March.
+fn book_ahead(edit db: State, count: Int, a_day: Int) {
+  for first in 0..count by a_day {
+    works = List.filled_by(min(a_day, count - first), i => {
+      Work { ..crew(1, "hall", 0, 1), from: i, to: i + 1 }
+    })
+
+    date = march(2).plus_days(first / a_day) else panic("it's within a few years")
+    db.days.put(("tomb", date), day_of(works))
+  }
+}
+
+test "nobody books more than their share, however it's spread over the days to come" {
+  (total, a_day, later) = (each(2000, 2001, 2003), each(1, 7, 100), each(0s, 13h))
+
+  // Her two bookings on 1 March count until that day is over.
+  counted = if later == 0s { total } else { total - 2 }
+  expect is_allowed("ann", later: later, db => book_ahead(edit db, total - 2, a_day))
+    == (counted <= 2000)
+}
+
+test "someone who is already over their share can still cancel" {
+  var before = State {}
+  before.tombs.insert("tomb", Tomb { name: "TT 99", plan: small_plan() })
+  book_ahead(edit before, 2010, 1)
+  var after = copy before, tx = saved_state.fake_tx("ann", march(1).start_of_day())
+  after.days.remove(("tomb", march(2)))
+  saved_state.run_rules(before, after, edit tx)
+  expect tx.broken_rule is none
+}
+
 expect not is_allowed("ann", Role.director.rank(), db => db.tombs.remove("tomb"))
 
 test "only a sample's past can be erased, and only with the sample itself" {
