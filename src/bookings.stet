@@ -15,14 +15,16 @@ import ./calendar { BookingKey }
 import ./day_rules
 import ./days
 import ./notices
-import ./state { State }
+import ./state { State, most_bookings_ahead }
 
 // Returns the new booking's id.
 export mutation book(edit db: State, edit tx: Tx, tomb_id: Text, date: Date, work: Work) -> Text {
-  // Work that's in time and meets no obstacle is always booked, for the caller, and no other is.
+  // Work that's in time and meets no obstacle is always booked, for a caller who hasn't used up
+  // their share, and no other is.
   claim if days.day_in(old db, tomb_id, date) is some(was)
       and timing.timely(was, date, work, SiteTime(old tx.now)) is some(asked)
-      and obstacle_to(was, asked) is none {
+      and obstacle_to(was, asked) is none
+      and (old db).bookings_ahead(tx.user_id, SiteTime(old tx.now).date) < most_bookings_ahead {
     succeeds
       and days.become(
         old db,
@@ -35,8 +37,9 @@ export mutation book(edit db: State, edit tx: Tx, tomb_id: Text, date: Date, wor
     fails
   }
 
-  day = days.schedule(db, tomb_id, date)
-  timely = not_in_the_past(day, date, work, SiteTime(tx.now))
+  (day, now) = (days.schedule(db, tomb_id, date), SiteTime(tx.now))
+  timely = not_in_the_past(day, date, work, now)
+  days.check_share(db, tx.user_id, now.date, 1)
   booking = Booking { id: tx.new_id(), leader_id: tx.user_id, work: timely }
   days.save(edit db, tomb_id, date, days.admit(day, booking))
   booking.id

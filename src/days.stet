@@ -8,7 +8,7 @@ import ../share/schedule { Schedule }
 import ../share/wording
 import ../share/work { Booking }
 import ./access
-import ./state { State }
+import ./state { State, most_bookings_ahead }
 
 pub fn schedule(db: State, tomb_id: Str, date: Date) -> Schedule {
   db.days.get((tomb_id, date)) else Schedule { plan: access.tomb(db, tomb_id).plan }
@@ -40,6 +40,15 @@ pub fn save(edit db: State, tomb_id: Str, date: Date, take day: Schedule) {
     db.days.remove((tomb_id, date))
   } else {
     db.days.put((tomb_id, date), day)
+  }
+}
+
+// Refuses a leader who can't have this many more bookings.
+pub fn check_share(db: State, leader_id: Str, today: Date, more: Int) {
+  if db.bookings_ahead(leader_id, today) > most_bookings_ahead - more {
+    fail calls.invalid(
+      "One person can lead at most {most_bookings_ahead.with_commas()} bookings from today on. Cancel some, or book this nearer the time."
+    )
   }
 }
 

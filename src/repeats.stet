@@ -50,6 +50,8 @@ export mutation repeat(
     fail calls.invalid("Work can be repeated only on the days after today.")
   }
 
+  days.check_share(db, tx.user_id, now.date, dates.size)
+
   spec original = db
   for date in dates {
     invariant if is_valid(original) { is_valid(db) }

@@ -4,8 +4,10 @@ import ../share/schedule { crew }
 import ../share/site_time { march }
 import ./account { joined }
 import ./booking_details { open_booking }
+import ./bookings
 import ./main { play }
 import ./mission { small_dig }
+import ./requests { days_after }
 
 with scenarios, test_tabs
 
@@ -78,5 +80,32 @@ test "work isn't repeated from a screen that's out of date" {
     (saved, shown) = (crew(2, "crypt", 8, 10), dig.placed(crew(1, "crypt", 8, 10)))
     repeating = Server.repeats.repeat(dig.book(ann, march(2), saved), Seen.of(shown), [march(3)])
     expect ann.send(repeating) fails e and e.code == "changed_elsewhere"
+  })
+}
+
+test "a leader can book five crews a day for over a year, but no more than 2,000 in all" {
+  set_time_limit(2m)
+  play(() => {
+    (dig, ann) = (small_dig(), joined("ann"))
+    for hour in 12..17 {
+      work = dig.placed(crew(2, "crypt", hour, hour + 1))
+      key = dig.book(ann, march(1), work)
+      for dates in march(2).through(days_after(march(1), 399)).chunks(14) {
+        ann.send(Server.repeats.repeat(key, Seen.of(work), dates.list()))
+      }
+    }
+
+    (work, refusal) = (dig.placed(crew(1, "annex", 8, 9)), "One person can lead at most 2,000")
+    expect dig.book(ann, march(2), work) fails e and e.message.starts_with(refusal)
+    expect dig.book(dig.director, march(2), work) succeeds
+
+    // Five of hers are now in the past, which leaves room for five more.
+    wait(24h)
+    key = dig.book(ann, march(3), work)
+    repeating = Server.repeats.repeat(key, Seen.of(work), march(4).through(march(8)))
+    expect ann.send(repeating) fails e and e.message.starts_with(refusal)
+    ann.send(Server.repeats.repeat(key, Seen.of(work), march(4).through(march(7))))
+    ann.send(Server.bookings.cancel(key, Seen.of(work)))
+    expect dig.book(ann, march(3), work) succeeds
   })
 }
