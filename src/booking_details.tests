@@ -68,6 +68,33 @@ test "a crew that's inside can only stay longer or come out" {
   })
 }
 
+test "a later end that's been chosen is still saved if the crew goes in meanwhile" {
+  play(() => {
+    dig = small_dig()
+    key = dig.book(dig.director, march(1), crew(2, "annex", 12, 13))
+    wait(59m)
+    tab = open_booking(dig.director, key)
+    tab.click("Change")
+    tab.type("Until", "15:00")
+    wait(3m)
+    tab.click("Save")
+    expect dig.listed(march(1)) == ["Director: 2 in Annex, 12:00–15:00"]
+  })
+}
+
+test "a leader who was extending their work is told if it ends before they save" {
+  play(() => {
+    dig = small_dig()
+    key = dig.book(dig.director, march(1), crew(2, "annex", 11, 12))
+    wait(58m)
+    tab = open_booking(dig.director, key)
+    tab.click("Change")
+    tab.type("Until", "15:00")
+    wait(3m)
+    expect verdict(tab).starts_with("This booking ended at 12:00") and tab.is_disabled("Save")
+  })
+}
+
 test "a member can only read another's booking, and a deputy can cancel it" {
   play(() => {
     (dig, (deputy, _)) = (small_dig(), invited("dee", :deputy))
