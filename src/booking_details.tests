@@ -75,7 +75,13 @@ test "a later end that's been chosen is still saved if the crew goes in meanwhil
     wait(59m)
     tab = open_booking(dig.director, key)
     tab.click("Change")
+    tab.type("From", "12:30")
     tab.type("Until", "15:00")
+
+    // Like the start, these can't change once the crew is inside, so they go back to what's booked.
+    tab.type("Space", "Crypt")
+    tab.type("Crew size", "4")
+    tab.click("This work blocks the way through")
     wait(3m)
     tab.click("Save")
     expect dig.listed(march(1)) == ["Director: 2 in Annex, 12:00–15:00"]

@@ -19,15 +19,8 @@ pub view BookingDetails(day: Day, entry: Entry, on.pick: Slot, on.close) {
   var is_repeating = false
   live stage = site_clock.now.stage(day.date, entry.work)
 
-  if @is_changing and @stage is not :finished {
-    // The form starts over when the crew goes in, since most of its fields are then fixed.
-    <ChangeBooking
-      key={@stage}
-      day={day}
-      entry={entry}
-      has_begun={@stage is :under_way}
-      on.close={@is_changing = false}
-    />
+  if @is_changing {
+    <ChangeBooking day={day} entry={entry} stage={@stage} on.close={@is_changing = false}/>
   } else {
     <div class="with-panel panel-first">
       <aside class="card stack">

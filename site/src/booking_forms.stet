@@ -1,7 +1,7 @@
 // The forms that book work and change a booking, each beside a preview of what it would do.
 import editing { Draft }
 import widgets/toasts
-import ../../share/site_time { short_date }
+import ../../share/site_time { Stage, clock, short_date }
 import ../../share/timing { earliest_start, step }
 import ../../share/work { Minute, Work, minutes_per_day }
 import ../../src/bookings
@@ -50,10 +50,21 @@ pub view NewBooking(tomb_id: Text, day: Day, slot: Slot, on.close) {
   </div>
 }
 
-pub view ChangeBooking(day: Day, entry: Entry, has_begun: Bool, on.close) {
+pub view ChangeBooking(day: Day, entry: Entry, stage: Stage, on.close) {
   var draft = Draft.of(entry.work)
+  live has_begun = stage is not :upcoming
   live others = without(day, entry.key.id)
-  live trial = Trial(@others, @draft, site_clock.now, has_begun: has_begun)
+  live trial = Trial(@others, @draft, site_clock.now, has_begun: @has_begun)
+
+  // The crew may go in while the form is open. What's still open to change is left as it was typed.
+  task put_back_what_is_fixed {
+    run while @has_begun
+
+    @draft.space_id.set(entry.work.space_id)
+    @draft.from.set(entry.work.from)
+    @draft.crew.set(entry.work.crew)
+    @draft.blocks.set(entry.work.blocks)
+  }
 
   <div class="with-panel panel-first">
     <form
@@ -67,25 +78,35 @@ pub view ChangeBooking(day: Day, entry: Entry, has_begun: Bool, on.close) {
       }
     >
       <h2>"Change this booking"</h2>
-      if has_begun {
+      if stage is :under_way {
         <small class="muted">"The crew is inside, so its place, start and size are fixed."</small>
       }
       <WorkFields
         work={edit @draft}
         plan={day.schedule.plan}
         earliest={current_step(day)}
-        has_begun={has_begun}
+        has_begun={@has_begun}
       />
-      <Verdict day={@others} trial={@trial}/>
-      if not has_begun {
+      if stage is :finished {
+        <div class="verdict" role="alert">
+          <p class="alert danger">
+            "This booking ended at {clock(entry.work.to)}, so it can't be changed. If the crew is still inside, book again now."
+          </p>
+        </div>
+      } else {
+        <Verdict day={@others} trial={@trial}/>
+      }
+      if not @has_begun {
         <Offers day={@others} trial={@trial} draft={edit @draft}/>
       }
       <footer>
-        <button class="primary" disabled={@trial is :prevented(_, _)}>"Save"</button>
+        <button class="primary" disabled={stage is :finished or @trial is :prevented(_, _)}>
+          "Save"
+        </button>
         <button type="button" on.click={on.close()}>"Leave as it was"</button>
       </footer>
     </form>
-    <Preview day={@others} request={@trial.work()} draft={edit @draft} has_begun={has_begun}/>
+    <Preview day={@others} request={@trial.work()} draft={edit @draft} has_begun={@has_begun}/>
   </div>
 }
 
