@@ -1,5 +1,5 @@
 // Whatever happens around an open booking form, what its leader has entered stays in it.
-import test_tabs { BrowserTab }
+import test_tabs { BrowserTab, css }
 import server/scenarios { kill, move_clock, start, wait }
 import ../share/schedule { crew }
 import ../share/site_time { march }
@@ -51,5 +51,15 @@ test "a form keeps its entries through anything that its leader didn't do" {
     tab.type("Trade", "Excavation")
     event.happen(dig)
     expect entries(tab) == ["Tracing", "{15 * 60}", "excavation"]
+  })
+}
+
+test "a new booking isn't lost by a press that lands on another crew's bar" {
+  play(() => {
+    tab = open_form(small_dig(), :new_booking)
+    tab.type("What's the work?", "Tracing")
+    tab.click(css("[data-space=Annex] .bar"))
+    if tab.count(css("form")) == 0 { tab.click("Book work") }
+    expect tab.value("What's the work?") == "Tracing"
   })
 }
