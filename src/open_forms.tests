@@ -1,4 +1,4 @@
-// Whatever happens around an open booking form, what its leader has entered stays in it.
+// What's entered in a form isn't lost until it's saved or canceled.
 import test_tabs { BrowserTab, css }
 import server/scenarios { kill, move_clock, start, wait }
 import ../share/schedule { crew }
@@ -11,10 +11,15 @@ with scenarios, test_tabs
 
 type Form = new_booking | change
 
+table Form.opener(self) -> Str {
+  :new_booking => "Book work"
+  :change      => "Change"
+}
+
 // It's 11:00, and the leader has work booked from 12:00 to 13:00.
 fn open_form(dig: Dig, form: Form) -> BrowserTab {
   tab = open_booking(dig.director, dig.book(dig.director, march(1), crew(2, "annex", 12, 13)))
-  tab.click(if form is :change { "Change" } else { "Book work" })
+  tab.click(form.opener())
   tab
 }
 
@@ -36,8 +41,15 @@ fn Event.happen(self, dig: Dig) {
   wait(15s)
 }
 
-fn entries(tab: BrowserTab) -> List<Text> {
+fn fill_in(tab: BrowserTab) {
+  tab.type("What's the work?", "Tracing")
+  tab.type("Until", "15:00")
+  tab.type("Trade", "Excavation")
+}
+
+fn is_filled_in(tab: BrowserTab) -> Bool {
   ["What's the work?", "Until", "Trade"].map(field => tab.value(field))
+    == ["Tracing", "{15 * 60}", "excavation"]
 }
 
 test "a form keeps its entries through anything that its leader didn't do" {
@@ -46,11 +58,9 @@ test "a form keeps its entries through anything that its leader didn't do" {
   play(() => {
     dig = small_dig()
     tab = open_form(dig, form)
-    tab.type("What's the work?", "Tracing")
-    tab.type("Until", "15:00")
-    tab.type("Trade", "Excavation")
+    fill_in(tab)
     event.happen(dig)
-    expect entries(tab) == ["Tracing", "{15 * 60}", "excavation"]
+    expect is_filled_in(tab)
   })
 }
 
@@ -61,5 +71,71 @@ test "a new booking isn't lost by a press that lands on another crew's bar" {
     tab.click(css("[data-space=Annex] .bar"))
     if tab.count(css("form")) == 0 { tab.click("Book work") }
     expect tab.value("What's the work?") == "Tracing"
+  })
+}
+
+type Detour = other_booking | next_day | other_screen
+
+fn Detour.go_and_return(self, tab: BrowserTab) {
+  match self {
+    :other_booking => tab.click(css("[data-space=Hall] .bar"))
+    :next_day => {
+      tab.click("Next day")
+      tab.click("Previous day")
+    }
+    :other_screen => {
+      tab.click("Logbook")
+      tab.click("Day")
+    }
+  }
+}
+
+test "a form that's left for something else has its entries again, unless it was canceled" {
+  set_time_limit(2m)
+  (form, detour, is_canceled) = (each(Form.all), each(Detour.all), each(false, true))
+  play(() => {
+    dig = small_dig()
+    _ = dig.book(dig.director, march(1), crew(1, "hall", 16, 17))
+    tab = open_form(dig, form)
+    fill_in(tab)
+    if is_canceled {
+      tab.click(if form is :change { "Leave as it was" } else { "Cancel" })
+    }
+
+    detour.go_and_return(tab)
+    if tab.count(css("form")) == 0 {
+      tab.click(css("[data-space=Annex] .bar"))
+      tab.click(form.opener())
+    }
+
+    expect is_filled_in(tab) != is_canceled
+  })
+}
+
+test "a change that's come back to once the crew is inside has all that can still be saved" {
+  play(() => {
+    dig = small_dig()
+    tab = open_form(dig, :change)
+    fill_in(tab)
+    tab.type("Crew size", "4")
+    Detour.other_screen.go_and_return(tab)
+    Event.its_start.happen(dig)
+    tab.click(css("[data-space=Annex] .bar"))
+    tab.click("Change")
+    tab.click("Save")
+    expect dig.listed(march(1)) == ["Director: 2 in Annex, 12:00–15:00"]
+  })
+}
+
+test "a change to a space is still there after a look at another" {
+  play(() => {
+    dig = small_dig()
+    tab = dig.director.open_tab("/tombs/{dig.tomb_id}/plan")
+    tab.click("Shaft, max 4")
+    tab.type("Limit", "2")
+    tab.click("Crypt, max 6")
+    expect tab.value("Limit") == "6"
+    tab.click("Shaft, max 4")
+    expect tab.value("Limit") == "2"
   })
 }
