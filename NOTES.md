@@ -33,6 +33,7 @@
 - Work can be repeated on up to 14 later days at a time. If one of them doesn't fit, none is booked. Each copy is then a booking of its own.
 - One person can lead at most 2,000 bookings from today on, in all the tombs together.
 - A start that passed up to 15 minutes ago becomes now. Once a crew is inside, only its end and its description can change.
+- A booking or a change that's left half filled in stays on that device, for that account, until it's saved, canceled or discarded.
 - When a request is prevented, other times are offered between 06:00 and 18:00, or as early or late as the request was.
 - The logbook lists work once its booked time is over, and its totals follow the search and the filters. A canceled booking leaves no line, and a space has the name that it had when the day ended. Its person-hours are real ones, even on a night when the clocks change.
 - A director of a mission with no tombs can load two samples, and remove them later with all their work. Any other tomb can be removed only if it has no bookings.

@@ -49,6 +49,9 @@ fieldset[name=code] { display: contents }
 .pair { display: grid; grid-template-columns: repeat(2, minmax(0, 1fr)); gap: 0.75rem; align-items: start }
 .shell > header { padding-inline: max(clamp(1rem, 3vw, 2.5rem), 50% - 47.5rem) }
 .notice { margin: 0.75rem clamp(1rem, 3vw, 2.5rem) 0 }
+.unsaved:not(:has(a, button, dl)) { display: none }
+.unsaved dl { display: grid; grid-template-columns: auto 1fr; gap: 0.125rem 1rem; align-items: baseline }
+.unsaved :is(dt, dd) { margin: 0 }
 .stats { margin-bottom: 1rem }
 h2[tabindex] { outline: none }
 h1, h2 { overflow-wrap: anywhere }

@@ -112,16 +112,23 @@ test "a form that's left for something else has its entries again, unless it was
   })
 }
 
-test "a change that's come back to once the crew is inside has all that can still be saved" {
+test "once the crew is inside, a change that was left is back, or is listed if it's too late" {
+  is_too_late = each(false, true)
   play(() => {
     dig = small_dig()
     tab = open_form(dig, :change)
     fill_in(tab)
-    tab.type("Crew size", "4")
+    if is_too_late { tab.type("Crew size", "4") }
     Detour.other_screen.go_and_return(tab)
     Event.its_start.happen(dig)
     tab.click(css("[data-space=Annex] .bar"))
     tab.click("Change")
+    expect tab.has_text(css("form"), "These couldn't be put back") == is_too_late
+    if is_too_late {
+      expect tab.has_text(css("form"), "Tracing")
+      fill_in(tab)
+    }
+
     tab.click("Save")
     expect dig.listed(march(1)) == ["Director: 2 in Annex, 12:00–15:00"]
   })

@@ -1,4 +1,5 @@
 // The forms that book work and change a booking, each beside a preview of what it would do.
+import drafts
 import editing { Draft }
 import widgets/toasts
 import ../../share/site_time { Stage, clock, short_date }
@@ -41,9 +42,10 @@ pub view NewBooking(tomb_id: Text, day: Day, slot: Slot, on.close) {
       <WorkFields work={edit @draft} plan={day.schedule.plan} earliest={current_step(day)}/>
       <Verdict day={day} trial={@trial}/>
       <Offers day={day} trial={@trial} draft={edit @draft}/>
+      <drafts.Autosave name="new booking"/>
       <footer>
         <button class="primary" disabled={@trial is :prevented(_, _)}>"Book"</button>
-        <button type="button" on.click={on.close()}>"Cancel"</button>
+        <button type="button" on.click={form.reset(); on.close()}>"Cancel"</button>
       </footer>
     </form>
     <Preview day={day} request={@trial.work()} draft={edit @draft}/>
@@ -99,11 +101,12 @@ pub view ChangeBooking(day: Day, entry: Entry, stage: Stage, on.close) {
       if not @has_begun {
         <Offers day={@others} trial={@trial} draft={edit @draft}/>
       }
+      <drafts.Autosave name="change {entry.key.id}"/>
       <footer>
         <button class="primary" disabled={stage is :finished or @trial is :prevented(_, _)}>
           "Save"
         </button>
-        <button type="button" on.click={on.close()}>"Leave as it was"</button>
+        <button type="button" on.click={form.reset(); on.close()}>"Leave as it was"</button>
       </footer>
     </form>
     <Preview day={@others} request={@trial.work()} draft={edit @draft} has_begun={@has_begun}/>

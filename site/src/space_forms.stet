@@ -1,5 +1,6 @@
 // The director's forms for adding a space and changing one.
 import calls
+import drafts
 import editing { Draft }
 import widgets/dialog
 import widgets/toasts
@@ -51,6 +52,7 @@ pub view SpaceEditor(tomb: TombDetails, id: Text, space: Space) {
     // The focus brings this into view, since on a phone it's below the diagram.
     <h2 tabindex="-1" autofocus>{space.name}</h2>
     <SpaceFields space={edit @draft} plan={tomb.plan} outers={@outers}/>
+    <drafts.Autosave name="space {id}"/>
     <footer>
       <button class="primary">"Save"</button>
       <button
