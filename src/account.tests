@@ -1,4 +1,5 @@
 // Scenes get their users from `joined`, `signed_in` and `join_by_form`, and from people.tests.
+import calls { Edit }
 import test_tabs { BrowserTab, open_tab }
 import server/scenarios {
   Checkpoint, Reply, TestClient, anonymous, as_user, becomes_true, checkpoint, last_as_reply,
@@ -87,5 +88,16 @@ test "the first director gives their own name" with scenarios, test_tabs {
     tab.type("Name on your bookings", "Salima Farouk")
     tab.click("Change name")
     expect tab.has_text("Your account", "Salima Farouk")
+  })
+}
+
+test "nobody can take the name that's on someone else's bookings" with scenarios {
+  play(() => {
+    (ann, (deputy, _)) = (joined("ann"), invited("dee", :deputy))
+    expect ann.send(Server.account.rename(Edit.of("ann", "Director"))) fails e
+      and e.kind is :invalid
+    expect deputy.send(Server.people.invite(" ANN", "other@example.com", :member)) fails e
+      and e.kind is :invalid
+    expect ann.send(Server.account.rename(Edit.of("ann", "Ann"))) == "Ann"
   })
 }
