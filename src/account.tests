@@ -2,7 +2,7 @@
 import calls { Edit }
 import test_tabs { BrowserTab, open_tab }
 import server/scenarios {
-  Checkpoint, Reply, TestClient, anonymous, as_user, becomes_true, checkpoint, last_as_reply,
+  Checkpoint, Reply, TestClient, anonymous, as_user, becomes_true, checkpoint, last_as_reply, start,
 }
 import ./main { play }
 import ./people { invited }
@@ -99,5 +99,13 @@ test "nobody can take the name that's on someone else's bookings" with scenarios
     expect deputy.send(Server.people.invite(" ANN", "other@example.com", :member)) fails e
       and e.kind is :invalid
     expect ann.send(Server.account.rename(Edit.of("ann", "Ann"))) == "Ann"
+  })
+}
+
+test "each director who is added by the settings has a name of their own" with scenarios {
+  play(() => {
+    for name in ["second", "third"] { start(["ADMIN_EMAIL={name}@example.com"]) }
+    expect ["admin", "second", "third"].map(name => signed_in(name).send(Server.account.my_name()))
+      == ["Director", "Director 2", "Director 3"]
   })
 }

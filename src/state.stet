@@ -1,6 +1,7 @@
 // What the server saves, and the rules that it follows. Rows are held in memory, and each change is
 // synced to a log on disk before the reply is sent.
 import time { Date }
+import unicode
 import server/members
 import server/private_rows { Private }
 import server/saved_state
@@ -78,6 +79,13 @@ pub State is saved_state.Stored {
       only_own_name or tx.role >= Role.deputy.rank(),
     )
     proved require kept_names
+
+    // The screens tell leaders apart by name alone.
+    names_differ = names.all_changes(before.names, (member_id, _, now) => {
+      now is none or (now is some(name) and after.is_name_free(name, member_id))
+    })
+
+    tx.guard_rule("nobody takes someone else's name", names_differ)
 
     tombs_are_untouched = tombs.all_changes(before.tombs, (_, _, _) => false)
     kept_tombs = tx.keeps_rule(
@@ -189,6 +197,22 @@ pub State is saved_state.Stored {
     )
     proved require if is_valid(before) and checks.have_passed() { is_valid(after) }
   }
+}
+
+// Whether nobody but this user has a name that reads the same.
+pub fn State.is_name_free(self, name: Str, user_id: Str) -> Bool {
+  wanted = as_read(name)
+  @names.all().to_list().all(((id, other)) => id == user_id or as_read(other) != wanted)
+}
+
+// A name without its case, its spaces, or any characters that don't show.
+fn as_read(name: Str) -> Text {
+  var letters = ""
+  for letter in name.chars {
+    if not (letter.is_space() or unicode.is_default_ignorable(letter)) { letters.push_char(letter) }
+  }
+
+  unicode.name_key(letters)
 }
 
 // How many bookings this person leads, today and later, in all the tombs.

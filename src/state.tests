@@ -33,6 +33,18 @@ test "only staff can set someone else's name" {
   expect is_allowed("bo", Role.deputy.rank(), current => current.names.put("ann", "Ann"))
 }
 
+test "nobody takes someone else's name, or one that differs only in case or in what doesn't show" {
+  (role, taker) = (each(Role.deputy, Role.director), each("ann", "bo"))
+  name =
+    each("Zoë Ali", "ZOË ALI", " Zoë  Ali", "Zoe\u{308} Ali", "Zoë\u{a0}A\u{200b}li", "Zoë Aly")
+  allowed = is_allowed("dee", role.rank(), db => {
+    db.names.put("ann", "Zoë Ali")
+    db.names.put(taker, name)
+  })
+
+  expect allowed == (taker == "ann" or name == "Zoë Aly")
+}
+
 test "only a director changes a tomb or its plan" {
   role = each(Role.all)
   expect is_allowed("ann", role.rank(), db => db.tombs.put("new", Tomb { name: "KV 5" }))
