@@ -23,6 +23,7 @@
 - A **member** sees every tomb and booking, and books, changes, repeats, ends and cancels their own work. Each booking says whether it's conservation, survey or excavation, so one person can lead any of them.
 - A **deputy** also invites and disables members, and cancels or ends anyone's booking. Its leader gets a notice.
 - A **director** also lists the tombs and their spaces, and gives out roles.
+- No two people have the same name, whatever its case or spacing. A director who's added by the settings is "Director", or "Director 2" if that's taken.
 - Nobody joins without an invitation, since the calendar shows when a tomb is empty.
 - Every time is Egypt's, wherever the reader is. A booking lies within one day.
 - When Egypt's clocks go forward, the hour from 00:00 can be booked beforehand, but it passes at once.

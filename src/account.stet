@@ -1,5 +1,6 @@
 // Joining, signing in, and a user's own account.
 import calls { Edit }
+import error
 import server/backend { Password, Session, Tx, User }
 import ../share/joining { anyone_may_join }
 import ./account_mail
@@ -10,13 +11,22 @@ pub type UserName = state.UserName
 
 pub fn name_of(db: State, user_id: Str) -> Text { db.names.get(user_id) else "" }
 
+// The calendar shows only a leader's name, so no two people may share one.
+pub fn set_name(edit db: State, user_id: Str, name: UserName) {
+  if not db.is_name_free(name, user_id) {
+    fail error.bad_request("Someone else has that name. Add something that tells the two apart.")
+  }
+
+  db.names.put(user_id, name)
+}
+
 export query my_name(user: User, db: State) -> UserName {
   db.names.get(user.id) else fail calls.not_found()
 }
 
 export mutation rename(edit db: State, edit tx: Tx, change: Edit<UserName>) -> UserName {
   name = change.over(db.names.get(tx.user_id) else fail calls.not_found())
-  db.names.put(tx.user_id, name)
+  set_name(edit db, tx.user_id, name)
   name
 }
 
@@ -39,7 +49,7 @@ export mutation join(
   if not anyone_may_join { fail calls.forbidden("You need an invitation to join.") }
   account_mail.check_can_send()
   backend.sign_up_with_code(edit session, email, password, code, database, (draft, user) => {
-    draft.state.names.insert(user.id, name)
+    set_name(edit draft.state, user.id, name)
   })
 }
 

@@ -95,7 +95,7 @@ test "nobody can take the name that's on someone else's bookings" with scenarios
   play(() => {
     (ann, (deputy, _)) = (joined("ann"), invited("dee", :deputy))
     expect ann.send(Server.account.rename(Edit.of("ann", "Director"))) fails e
-      and e.kind is :invalid
+      and e.message == "Someone else has that name. Add something that tells the two apart."
     expect deputy.send(Server.people.invite(" ANN", "other@example.com", :member)) fails e
       and e.kind is :invalid
     expect ann.send(Server.account.rename(Edit.of("ann", "Ann"))) == "Ann"

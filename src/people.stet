@@ -23,8 +23,21 @@ pub fn add_first_admin() {
     "ADMIN_PASSWORD",
     database,
     Role.director.rank(),
-    (draft, admin) => { draft.state.names.insert(admin.id, "Director") },
+    (draft, admin) => {
+      draft.state.names.insert(admin.id, unused_title(draft.state))
+    },
   )
+}
+
+// "Director", or else "Director 2" and so on, until they give their own name.
+fn unused_title(db: State) -> UserName {
+  var title = "Director", number = 1
+  while not db.is_name_free(title, "") {
+    number += 1
+    title = "Director {number}"
+  }
+
+  title
 }
 
 pub data Person {
@@ -69,7 +82,7 @@ Invitation is backend.Change {
     if @role is not :member { roles.check_at_least(staff.role, :director) }
     member = password_reset.invite(edit tx, @email, members.as_staff(staff), database)
     members.set_role(edit tx, member.id, @role.rank(), members.as_staff(staff), database)
-    db.names.put(member.id, @name)
+    account.set_name(edit db, member.id, @name)
   }
 }
 
