@@ -1,7 +1,7 @@
 import tasks
 import server/scenarios { wait }
 import ../share/schedule { crew }
-import ../share/site_time { march }
+import ../share/site_time { date_of, march }
 import ./main { play }
 import ./mission { small_dig }
 import ./people { invited }
@@ -72,6 +72,15 @@ test "a limit can't drop below what's booked, and a lower one binds the days tha
     expect dig.day(march(2)).schedule.plan.limit_of(dig.id("shaft")) == 4
     dig.alter("shaft", (edit space) => space.limit = 3)
     expect dig.book(dig.director, march(9), crew(1, "crypt", 8, 10)) fails e and e.kind is :invalid
+  })
+}
+
+test "a booking that's in the way in another year is named with its year" {
+  play(() => {
+    dig = small_dig()
+    _ = dig.book(dig.director, date_of("2072-03-02"), crew(2, "crypt", 8, 10))
+    expect dig.alter("shaft", (edit space) => space.limit = 0) fails e
+      and e.message.starts_with("“Measuring” (Wed 2 Mar 2072, 08:00–10:00) would no longer fit.")
   })
 }
 
