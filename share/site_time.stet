@@ -62,6 +62,11 @@ pub fn hours_of(work: Work) -> Text { "{clock(work.from)}–{clock(work.to)}" }
 
 pub fn short_date(date: Date) -> Text { zone.format("%a %-d %b", date.start_of_day()) }
 
+// For a date that stands alone, which needs its year unless that's this one.
+pub fn SiteTime.name_day(self, date: Date) -> Text {
+  if date.year == @date.year { short_date(date) } else { "{short_date(date)} {date.year}" }
+}
+
 pub fn long_date(date: Date) -> Text { zone.format("%A %-d %B %Y", date.start_of_day()) }
 
 // The code and the rules about the past both lean on `elapsed`, so this says what it counts.

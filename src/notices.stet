@@ -1,7 +1,7 @@
 // Tells a crew's leader when someone else has stopped their booking.
 import server/backend { Tx, User }
 import server/private_rows { Private }
-import ../share/site_time { hours_of, short_date }
+import ../share/site_time { SiteTime, hours_of }
 import ../share/work { Booking }
 import ./access
 import ./account
@@ -35,7 +35,7 @@ pub fn tell_leader(edit db: State, edit tx: Tx, key: BookingKey, booking: Bookin
   Booking { leader_id, work, .. } = booking
   if leader_id == tx.user_id { return }
   (doer, tomb) = (account.name_of(db, tx.user_id), access.tomb(db, key.tomb_id))
-  when: Text = "{short_date(key.date)}, {hours_of(work)}"
+  when: Text = "{SiteTime(tx.now).name_day(key.date)}, {hours_of(work)}"
   text: Text = "{doer} {deed} your booking “{work.purpose}” in {tomb.name} ({when})."
   db.notices.insert((leader_id, tx.new_id()), Private(leader_id, state.Notice { text }))
 }

@@ -7,7 +7,7 @@ import ../share/changes { Misfit }
 import ../share/plan { Plan, Space }
 import ../share/safety { is_safe }
 import ../share/schedule { Schedule }
-import ../share/site_time { SiteTime, hours_of, short_date }
+import ../share/site_time { SiteTime, hours_of }
 import ../share/wording
 import ../share/work { Minute }
 import ./access
@@ -111,7 +111,7 @@ fn replan_days(edit db: State, now: SiteTime, tomb_id: Str, plan: Plan) {
     if date < now.date { continue }
     day = days.schedule(db, tomb_id, date)
     replanned = changes.with_plan(day, plan, now.elapsed(date)) catch misfit {
-      fail calls.invalid(objection(plan, date, misfit))
+      fail calls.invalid(objection(plan, now.name_day(date), misfit))
     }
 
     db.days.put((tomb_id, date), replanned)
@@ -125,9 +125,9 @@ spec fn is_replanned(was: Schedule?, now: Schedule?, plan: Plan, since: Minute) 
     and identical(it, Schedule { plan, since, bookings: day.bookings })
 }
 
-fn objection(plan: Plan, date: Date, misfit: Misfit) -> Text {
+fn objection(plan: Plan, day_name: Str, misfit: Misfit) -> Text {
   work = misfit.booking.work
-  booking: Text = "“{work.purpose}” ({short_date(date)}, {hours_of(work)})"
+  booking: Text = "“{work.purpose}” ({day_name}, {hours_of(work)})"
   if misfit.obstacle is :not_on_the_plan {
     return "{booking} is booked here. A space can be removed once it has no work today or later."
   }

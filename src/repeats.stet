@@ -4,7 +4,7 @@ import time { Date }
 import server/backend { Now, Tx, User }
 import ../share/obstacles { obstacle_to }
 import ../share/schedule { Schedule }
-import ../share/site_time { SiteTime, short_date }
+import ../share/site_time { SiteTime }
 import ../share/wording
 import ../share/work { Booking, Work }
 import ./access
@@ -65,7 +65,7 @@ export mutation repeat(
 
     day = days.schedule(db, key.tomb_id, date)
     if refusal(day, tx.user_id, work) is some(reason) {
-      fail calls.invalid("Nothing was booked, because of {short_date(date)}. {reason}")
+      fail calls.invalid("Nothing was booked, because of {now.name_day(date)}. {reason}")
     }
 
     copied = Booking { id: tx.new_id(), leader_id: tx.user_id, work }

@@ -1,5 +1,4 @@
 // The reader's own bookings that aren't over yet, by day.
-import ../../share/site_time { short_date }
 import ../../src/overview { OwnEntry }
 import ./crew_card { CrewCard }
 import ./site_clock
@@ -19,7 +18,7 @@ pub view MyWork(work: List<OwnEntry>) {
       date = own.entry.key.date
       if i == 0 or work[i - 1].entry.key.date != date {
         <h3>
-          if date == site_clock.now.date { "Today" } else { {short_date(date)} }
+          if date == site_clock.now.date { "Today" } else { {site_clock.now.name_day(date)} }
         </h3>
       }
       <CrewCard entry={own.entry} tomb_name={own.tomb_name}/>
