@@ -1,0 +1,44 @@
+// A scene's tabs share the server's clock, so these use a fake server that has its own.
+import test_server { TestRequest, TestResponse }
+import test_tabs { css, open_tab, wait }
+import ../../share/site_time { SiteTime }
+
+// Its clock is this far `ahead` of the device's. A crew of three is inside for this hour.
+type FakeServer { ahead: Duration }
+
+FakeServer is Server {
+  fn handle(edit self, request: TestRequest) -> TestResponse? {
+    server_time = Clock.now() + @ahead
+    body: Text = match request.path[..] {
+      "/_calls/account/my_name" => `"Ann"`
+      "/_calls/account/is_staff" | "/_calls/account/is_director" => "false"
+      "/_calls/notices/mine" | "/_calls/overview/my_work" => "[]"
+      "/_calls/overview/tombs_today" => tombs_at(SiteTime(server_time))
+      "/_calls/calendar/server_time" => "\"{server_time}\""
+      else => return none
+    }
+
+    TestResponse { status: 200, body, headers: [("content-type", "application/json")] }
+  }
+}
+
+const one_tomb = `
+  [{"id": "t", "name": "TT 99", "day": {"date": "DATE", "schedule": {"plan": {"spaces": {}}},
+    "entries": [{"key": {"tomb_id": "t", "date": "DATE", "id": "b"},
+      "work": {"space_id": "s", "from": FROM, "to": TO, "crew": 3, "blocks": false,
+        "trade": "survey", "purpose": "Measuring"},
+      "space_name": "Crypt", "leader": "Bo",
+      "may_change": false, "may_repeat": false, "may_stop": false}]}}]
+  `
+
+fn tombs_at(at: SiteTime) -> Text {
+  from = at.minute / 60 * 60
+  one_tomb.replace("DATE", "{at.date}").replace("FROM", "{from}").replace("TO", "{from + 60}")
+}
+
+test "a device that's an hour slow still shows who's inside" with test_tabs {
+  with Server = FakeServer { ahead: 1h } {
+    tab = open_tab("/")
+    expect tab.texts(css(".head-count strong")) == ["3"]
+  }
+}
