@@ -1,7 +1,7 @@
 // A scene's tabs share the server's clock, so these use a fake server that has its own.
 import test_server { TestRequest, TestResponse }
 import test_tabs { css, open_tab, wait }
-import ../../share/site_time { SiteTime }
+import ../../share/site_time { SiteTime, clock, long_date }
 
 // Its clock is this far `ahead` of the device's. A crew of three is inside for this hour.
 type FakeServer { ahead: Duration }
@@ -40,5 +40,21 @@ test "a device that's an hour slow still shows who's inside" with test_tabs {
   with Server = FakeServer { ahead: 1h } {
     tab = open_tab("/")
     expect tab.texts(css(".head-count strong")) == ["3"]
+  }
+}
+
+type MinutesAhead = Int where -3000 <= it <= 3000
+
+test "the page keeps the server's time, even once it's offline" (minutes: MinutesAhead)
+    with test_tabs {
+  with Server = FakeServer { ahead: 1m * minutes } {
+    tab = open_tab("/")
+    expect tab.texts(css(".head-count strong")) == ["3"]
+    tab.set_network(:offline)
+    for _ in 0..2 {
+      at = SiteTime(Clock.now() + 1m * minutes)
+      expect tab.is_visible("{long_date(at.date)}, {clock(at.minute)} in Egypt")
+      wait(2m + 15s)
+    }
   }
 }
