@@ -25,7 +25,7 @@
 - A **director** also lists the tombs and their spaces, and gives out roles.
 - No two people have the same name, whatever its case or spacing. A director who's added by the settings is "Director", or "Director 2" if that's taken.
 - Nobody joins without an invitation, since the calendar shows when a tomb is empty.
-- Every time is Egypt's, wherever the reader is. A booking lies within one day.
+- Every time is Egypt's, by the server's clock, wherever the reader is and whatever their device says. A booking lies within one day.
 - When Egypt's clocks go forward, the hour from 00:00 can be booked beforehand, but it passes at once.
 - If the server's own clock is set back to before a change to the plan, no work can be added to the minutes before that change.
 - A week runs from Saturday to Friday, the day of rest. Work can still be booked on a Friday.

@@ -1,4 +1,4 @@
-// When work may start. The server goes by its own clock, and the page by the device's.
+// When work may start.
 import time { Date }
 import ./schedule { Schedule }
 import ./site_time { SiteTime }

@@ -10,6 +10,11 @@ import ./account
 import ./days
 import ./state { State }
 
+// This is in whole minutes, so that a page which follows it hears from the server just once in each.
+export query server_time(_user: User, now: Now) -> Moment {
+  Moment.checked_from_ms(now.ms() / 60_000 * 60_000) else panic("it has only just gone by")
+}
+
 // Where a booking is saved.
 pub data BookingKey { tomb_id: Text, date: Date, id: Text }
 

@@ -3,6 +3,7 @@ import server/scenarios { wait }
 import ../share/schedule { crew }
 import ../share/site_time { march }
 import ./account { joined }
+import ./calendar
 import ./main { play }
 import ./mission { small_dig }
 
@@ -54,5 +55,13 @@ test "a member's own work is listed soonest first, without what's over or someon
     tab.click("Show all 6")
     expect tab.texts(css(".crew > span:not(.badges)")).map(line => Text(line.first_bytes(5)))
       == ["15:00", "08:00", "09:00", "10:00", "12:00", "07:00"]
+  })
+}
+
+test "the server's time stays the same through each minute" {
+  play(() => {
+    ann = joined("ann")
+    wait(each(61s, 100s))
+    expect ann.send(Server.calendar.server_time()) == march(1).start_of_day() + 9h + 1m
   })
 }

@@ -7,8 +7,10 @@ import widgets/dialog
 import widgets/toasts
 import widgets/tooltips
 import ../../src/account
+import ../../src/calendar
 import ../../src/notices
 import ./sign_in { SignInAgain }
+import ./site_clock
 
 // Goes around every screen, including those for visitors.
 pub view Layout(children: view()) {
@@ -27,9 +29,16 @@ pub view Shell(children: view()) in Layout {
   live name = await Server.account.my_name()
   live is_staff = await Server.account.is_staff()
   live my_notices = await Server.notices.mine()
+  live server_time = await Server.calendar.server_time()
   live section = router.segments().first() else "tombs"
 
   task live { await Server.follow_changes() }
+
+  task set_the_clock {
+    restart on @server_time
+
+    site_clock.set(@server_time)
+  }
 
   <div class="shell">
     <header>

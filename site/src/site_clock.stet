@@ -1,12 +1,19 @@
-// The time in Egypt, by this device's clock. It only chooses what's shown, since the server goes by
-// its own.
+// The time in Egypt. It's set by the server, since a device's clock may be wrong, and that clock
+// only keeps it going in between.
 import ../../share/site_time { SiteTime }
 
+var server_lead = 0s
+
 pub var now = SiteTime(Clock.now())
+
+pub fn set(server_time: Moment) {
+  @server_lead = server_time - Clock.now()
+  @now = SiteTime(server_time)
+}
 
 task tick {
   loop {
     await sleep(10s)
-    @now = SiteTime(Clock.now())
+    @now = SiteTime(Clock.now() + @server_lead)
   }
 }

@@ -1,6 +1,6 @@
 // A scene's tabs share the server's clock, so these use a fake server that has its own.
 import test_server { TestRequest, TestResponse }
-import test_tabs { css, open_tab, wait }
+import test_tabs { BrowserTab, css, open_tab, wait }
 import ../../share/site_time { SiteTime, clock, long_date }
 
 // Its clock is this far `ahead` of the device's. A crew of three is inside for this hour.
@@ -36,11 +36,16 @@ fn tombs_at(at: SiteTime) -> Text {
   one_tomb.replace("DATE", "{at.date}").replace("FROM", "{from}").replace("TO", "{from + 60}")
 }
 
-test "a device that's an hour slow still shows who's inside" with test_tabs {
-  with Server = FakeServer { ahead: 1h } {
+test "a device that's an hour slow or a minute fast still shows who's inside" with test_tabs {
+  with Server = FakeServer { ahead: each(1h, -1m) } {
     tab = open_tab("/")
     expect tab.texts(css(".head-count strong")) == ["3"]
   }
+}
+
+fn shows_time(tab: BrowserTab, moment: Moment) -> Bool {
+  at = SiteTime(moment)
+  tab.is_visible("{long_date(at.date)}, {clock(at.minute)} in Egypt")
 }
 
 type MinutesAhead = Int where -3000 <= it <= 3000
@@ -50,11 +55,9 @@ test "the page keeps the server's time, even once it's offline" (minutes: Minute
   with Server = FakeServer { ahead: 1m * minutes } {
     tab = open_tab("/")
     expect tab.texts(css(".head-count strong")) == ["3"]
+    expect shows_time(tab, Clock.now() + 1m * minutes)
     tab.set_network(:offline)
-    for _ in 0..2 {
-      at = SiteTime(Clock.now() + 1m * minutes)
-      expect tab.is_visible("{long_date(at.date)}, {clock(at.minute)} in Egypt")
-      wait(2m + 15s)
-    }
+    wait(1m + 15s)
+    expect shows_time(tab, Clock.now() + 1m * minutes)
   }
 }
