@@ -1,5 +1,6 @@
 // Scenes get their users from `joined`, `signed_in` and `join_by_form`, and from people.tests.
 import calls { Edit }
+import tasks
 import test_tabs { BrowserTab, open_tab }
 import server/scenarios {
   Checkpoint, Reply, TestClient, anonymous, as_user, becomes_true, checkpoint, last_as_reply, start,
@@ -99,6 +100,18 @@ test "nobody can take the name that's on someone else's bookings" with scenarios
     expect deputy.send(Server.people.invite(" ANN", "other@example.com", :member)) fails e
       and e.kind is :invalid
     expect ann.send(Server.account.rename(Edit.of("ann", "Ann"))) == "Ann"
+  })
+}
+
+test "of two people who take one name at once, exactly one gets it" with scenarios {
+  play(() => {
+    names = ["ann", "bo"]
+    clients = names.map(name => joined(name))
+    statuses = tasks.map_index(2, i => {
+      clients[i].post_call(Server.account.rename(Edit.of(names[i], "Salima"))).status()
+    })
+
+    expect statuses.sorted() == [200, 400]
   })
 }
 
