@@ -1,11 +1,16 @@
 # Notes
 
 ## Open questions
-- **Does blocking work shut in a crew in the same space?** We say no. It blocks the way *through* its space, so it shuts in only the crews beyond it. Work that blocks a chamber's own door should be booked in the passage that leads to it.
+- **Does blocking work shut in a crew in the same space?** We say no. It blocks the way *through* its space, so it shuts in only the crews beyond it. Work that blocks a chamber's own door should be booked in the passage that leads to it. So in a dead-end chamber, "blocks the way" keeps nobody out, though the diagram says "Blocked". The alternative is for blocking work to have its space to itself.
 - **Does a crew need time to get in and out?** We assume that its booking includes that, so one booking may begin at the minute when another ends.
-- **What if a crew stays late?** The calendar knows what was booked, and not who is really underground. A crew that needs longer has to extend its booking before that ends.
+- **What if a crew stays late?** The calendar knows what was booked, and not who is really underground. A crew that needs longer has to extend its booking before that ends. From that minute, others can book blocking work on its way out. The alternative is to count a crew as inside until someone says that it's out.
 - **What if a limit has to drop below what's booked?** The change is refused, and names a booking that's in the way. Nothing is canceled unless someone decides to cancel it.
-- **What does a time mean on the night when the clocks go back?** The hour from 23:00 comes twice, and a booking can't say which. We take the first, and the calendar then stays at 23:59 until the day really ends. So work that's booked until 24:00 lasts through both, and a crew that goes in during the second is booked from 23:59.
+- **What does a time mean on the night when the clocks go back?** The hour from 23:00 comes twice, and a booking can't say which. We take the first, and the calendar then stays at 23:59 until the day really ends. So work that's booked until 24:00 lasts through both, and a crew that goes in during the second is booked from 23:59. The record of that hour is therefore rough: a crew from 23:59 is logged for 61 minutes, one that's ended in that hour loses its time there, and one from 23:59 can still be moved or canceled. The alternative is to refuse every change in that hour.
+- **Should work be cancelable in its first minute?** It is, so that a booking for now can be taken back. The screen already says "Inside now", but nobody is asked whether the crew is out, and the logbook gets no line. The alternative is that it can only be ended.
+- **Should today's earlier hours keep the plan that they had?** They don't, since a day has one plan. After a space is moved or a limit is lowered, the morning's crews are drawn on the new plan, and may show as "5 of 4" in a shaft that they never crossed. The screen says when the plan changed. The alternative is to keep each of a day's plans.
+- **Should removing a sample erase work that people have booked in it?** It does, even a crew that's inside, and no leader gets a notice. The alternative is to refuse while anyone but the director has work there.
+- **What if the server's clock is set back?** The calendar believes it, so finished work can be changed again. If it goes back past midnight and the plan had changed since, that day shows its old plan, and saving work on it fails until a director saves any space again. The alternative, never to go back, would leave the calendar stuck in the future after a clock had jumped ahead.
+- **How much may be booked ahead?** We allow each person 2,000 bookings, on any dates. Three people who each used all of those on separate days could still keep a 130-space tomb's plan from being changed. A last date for bookings, such as two years ahead, would narrow that, and catch a mistyped year.
 
 ## Rules that always hold
 1. A crew counts against its own space and every space between that and the entrance.
@@ -14,16 +19,16 @@
 4. A request that breaks neither rule isn't held up by them, and one that does is told which space prevents it.
 5. Every space has a way out.
 6. Today and every later day follow the tomb's current plan.
-7. Time that a crew has already spent inside is never added to, changed or erased, unless it's in a sample tomb that a director removes. Finished work keeps its description, and a day that's over keeps its plan.
+7. A minute that has gone by on the calendar never gains or loses a crew, unless it's in a sample tomb that a director removes. Finished work keeps its description, and a day that's over keeps its plan if it had any work.
 8. Only a director changes a tomb or its plan.
 9. Nobody books in someone else's name, or changes their booking. A deputy or a director may only cancel it or end it early.
 10. Only the mission's people see anything. Only deputies and directors see email addresses, and a notice is read only by the person that it's for.
 
 ## Other rules
 - A **member** sees every tomb and booking, and books, changes, repeats, ends and cancels their own work. Each booking says whether it's conservation, survey or excavation, so one person can lead any of them.
-- A **deputy** also invites and disables members, and cancels or ends anyone's booking. Its leader gets a notice.
+- A **deputy** also invites and disables members, enables them again even if a director disabled them, and cancels or ends anyone's booking. Its leader gets a notice.
 - A **director** also lists the tombs and their spaces, and gives out roles.
-- No two people have the same name, whatever its case or spacing. A director who's added by the settings is "Director", or "Director 2" if that's taken.
+- Nobody can take a name that someone else has, whatever its case or spacing. A new name shows on all of that person's work, even in the logbook. A director who's added by the settings is "Director", or "Director 2" if that's taken.
 - Nobody joins without an invitation, since the calendar shows when a tomb is empty.
 - Every time is Egypt's, by the server's clock, wherever the reader is and whatever their device says. A booking lies within one day.
 - When Egypt's clocks go forward, the hour from 00:00 can be booked beforehand, but it passes at once.
@@ -31,7 +36,7 @@
 - A week runs from Saturday to Friday, the day of rest. Work can still be booked on a Friday.
 - Work can be booked in a shaft, on stairs or in a passage, as well as in a chamber.
 - Two bookings are two crews, even if one person leads both.
-- Work can be repeated on up to 14 later days at a time. If one of them doesn't fit, none is booked. Each copy is then a booking of its own.
+- Work can be repeated on up to 14 later days at a time. If one of them doesn't fit, none is booked. Each copy is then a booking of its own. It isn't repeated on a day where its leader already has the very same work.
 - One person can lead at most 2,000 bookings from today on, in all the tombs together.
 - A start that passed up to 15 minutes ago becomes now. Once a crew is inside, only its end and its description can change.
 - A booking or a change that's left half filled in stays on that device, for that account, until it's saved, canceled or discarded.

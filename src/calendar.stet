@@ -10,7 +10,7 @@ import ./account
 import ./days
 import ./state { State }
 
-// This is in whole minutes, so that a page which follows it hears from the server just once in each.
+// This is in whole minutes, so that a page that follows it is sent a new one only once a minute.
 export query server_time(_user: User, now: Now) -> Moment {
   Moment.checked_from_ms(now.ms() / 60_000 * 60_000) else panic("it has only just gone by")
 }

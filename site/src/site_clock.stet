@@ -1,5 +1,5 @@
-// The time in Egypt. It's set by the server, since a device's clock may be wrong, and that clock
-// only keeps it going in between.
+// The time in Egypt. The server sets it, since this device's clock may be wrong. The device only
+// keeps it going in between.
 import ../../share/site_time { SiteTime }
 
 var server_lead = 0s
