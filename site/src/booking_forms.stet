@@ -45,7 +45,15 @@ pub view NewBooking(tomb_id: Text, day: Day, slot: Slot, on.close) {
       <drafts.Autosave name="new booking"/>
       <footer>
         <button class="primary" disabled={@trial is :prevented(_, _)}>"Book"</button>
-        <button type="button" on.click={form.reset(); on.close()}>"Cancel"</button>
+        <button
+          type="button"
+          on.click={
+            form.reset()
+            on.close()
+          }
+        >
+          "Cancel"
+        </button>
       </footer>
     </form>
     <Preview day={day} request={@trial.work()} draft={edit @draft}/>
@@ -106,7 +114,15 @@ pub view ChangeBooking(day: Day, entry: Entry, stage: Stage, on.close) {
         <button class="primary" disabled={stage is :finished or @trial is :prevented(_, _)}>
           "Save"
         </button>
-        <button type="button" on.click={form.reset(); on.close()}>"Leave as it was"</button>
+        <button
+          type="button"
+          on.click={
+            form.reset()
+            on.close()
+          }
+        >
+          "Leave as it was"
+        </button>
       </footer>
     </form>
     <Preview day={@others} request={@trial.work()} draft={edit @draft} has_begun={@has_begun}/>
