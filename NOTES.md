@@ -1,16 +1,9 @@
 # Notes
 
 ## Open questions
-- **Does blocking work shut in a crew in the same space?** We say no. It blocks the way *through* its space, so it shuts in only the crews beyond it. Work that blocks a chamber's own door should be booked in the passage that leads to it. So in a dead-end chamber, "blocks the way" keeps nobody out, though the diagram says "Blocked". The alternative is for blocking work to have its space to itself.
-- **Does a crew need time to get in and out?** We assume that its booking includes that, so one booking may begin at the minute when another ends.
 - **What if a crew stays late?** The calendar knows what was booked, and not who is really underground. A crew that needs longer has to extend its booking before that ends. From that minute, others can book blocking work on its way out. The alternative is to count a crew as inside until someone says that it's out.
-- **What if a limit has to drop below what's booked?** The change is refused, and names a booking that's in the way. Nothing is canceled unless someone decides to cancel it.
-- **What does a time mean on the night when the clocks go back?** The hour from 23:00 comes twice, and a booking can't say which. We take the first, and the calendar then stays at 23:59 until the day really ends. So work that's booked until 24:00 lasts through both, and a crew that goes in during the second is booked from 23:59. The record of that hour is therefore rough: a crew from 23:59 is logged for 61 minutes, one that's ended in that hour loses its time there, and one from 23:59 can still be moved or canceled. The alternative is to refuse every change in that hour.
-- **Should work be cancelable in its first minute?** It is, so that a booking for now can be taken back. The screen already says "Inside now", but nobody is asked whether the crew is out, and the logbook gets no line. The alternative is that it can only be ended.
 - **Should today's earlier hours keep the plan that they had?** They don't, since a day has one plan. After a space is moved or a limit is lowered, the morning's crews are drawn on the new plan, and may show as "5 of 4" in a shaft that they never crossed. The screen says when the plan changed. The alternative is to keep each of a day's plans.
 - **Should removing a sample erase work that people have booked in it?** It does, even a crew that's inside, and no leader gets a notice. The alternative is to refuse while anyone but the director has work there.
-- **What if the server's clock is set back?** The calendar believes it, so finished work can be changed again. If it goes back past midnight and the plan had changed since, that day shows its old plan, and saving work on it fails until a director saves any space again. The alternative, never to go back, would leave the calendar stuck in the future after a clock had jumped ahead.
-- **How much may be booked ahead?** We allow each person 2,000 bookings, on any dates. Three people who each used all of those on separate days could still keep a 130-space tomb's plan from being changed. A last date for bookings, such as two years ahead, would narrow that, and catch a mistyped year.
 
 ## Rules that always hold
 1. A crew counts against its own space and every space between that and the entrance.
@@ -31,8 +24,13 @@
 - Nobody can take a name that someone else has, whatever its case or spacing. A new name shows on all of that person's work, even in the logbook. A director who's added by the settings is "Director", or "Director 2" if that's taken.
 - Nobody joins without an invitation, since the calendar shows when a tomb is empty.
 - Every time is Egypt's, by the server's clock, wherever the reader is and whatever their device says. A booking lies within one day.
+- A booking includes the time to get in and out, so one may begin at the minute when another ends.
+- Blocking work shuts in only the crews beyond its space, and keeps nobody out of that space itself. Work that blocks a chamber's own door should be booked in the passage that leads to it.
+- A limit can't drop below what's booked. The change is refused, names a booking that's in the way, and cancels nothing.
+- Work can be canceled in its first minute, though it already shows "Inside now". The logbook then gets no line.
+- When Egypt's clocks go back, the hour that comes twice means the first, and the calendar then stays at 23:59 until the day really ends. So work that's booked until 24:00 lasts through both, and a crew that goes in during the second is booked from 23:59.
 - When Egypt's clocks go forward, the hour from 00:00 can be booked beforehand, but it passes at once.
-- If the server's own clock is set back to before a change to the plan, no work can be added to the minutes before that change.
+- The calendar believes the server's clock, so if that's set back, finished work can be changed again. If it's set back to before a change to the plan, no work can be added to the minutes before that change.
 - A week runs from Saturday to Friday, the day of rest. Work can still be booked on a Friday.
 - Work can be booked in a shaft, on stairs or in a passage, as well as in a chamber.
 - Two bookings are two crews, even if one person leads both.
