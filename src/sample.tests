@@ -1,8 +1,14 @@
-import test_tabs { css }
-import server/scenarios { wait }
+import calls { Seen }
+import test_tabs { BrowserTab, css }
+import server/scenarios { TestClient, wait }
+import ../share/schedule { crew }
+import ../share/site_time { march }
 import ./account { joined, signed_in }
+import ./bookings
+import ./calendar { BookingKey }
 import ./logbook
 import ./main { play }
+import ./notices
 
 test "only the director loads the sample, and only once" with scenarios, test_tabs {
   play(() => {
@@ -30,5 +36,51 @@ test "a sample can be removed after it has been tried, and leaves no work"
 
     director.send(Server.sample.load())
     expect director.send(Server.logbook.of_tomb("nebseny", none, none)).lines.is_empty()
+  })
+}
+
+// Loads the sample, and has Ann book 2 in the shrine for 11:00–13:00, today and tomorrow.
+fn sample_with_ann_inside() -> (TestClient, TestClient, BookingKey) {
+  (director, ann) = (signed_in("admin"), joined("ann"))
+  director.send(Server.sample.load())
+  ids = [1, 2].map(day => ann.send(Server.bookings.book("nebseny", march(day), in_the_shrine())))
+  wait(30m)
+  (director, ann, BookingKey { tomb_id: "nebseny", date: march(1), id: ids[0] })
+}
+
+fn in_the_shrine() -> Work { crew(2, "shrine", 11, 13) }
+
+fn ask_to_remove(director: TestClient) -> BrowserTab {
+  tab = director.open_tab("/tombs/nebseny/plan")
+  for button in ["Rename or remove", "Remove this tomb"] { tab.click(button) }
+  tab
+}
+
+test "a sample isn't removed while someone else's crew is inside" with scenarios, test_tabs {
+  play(() => {
+    (director, ann, _) = sample_with_ann_inside()
+    week = director.send(Server.calendar.week("nebseny", none))
+    tab = ask_to_remove(director)
+    tab.click("Remove")
+    expect tab.is_visible(
+      "ann has a crew in Statue shrine until 13:00, so this tomb can't be removed yet."
+    )
+    expect director.send(Server.calendar.week("nebseny", none)) == week
+    expect ann.send(Server.notices.mine()).is_empty()
+  })
+}
+
+test "the director is told how much of other people's work will go, and its leader is told once"
+    with scenarios, test_tabs {
+  play(() => {
+    (director, ann, key) = sample_with_ann_inside()
+    ann.send(Server.bookings.end_now(key, Seen.of(in_the_shrine())))
+    tab = ask_to_remove(director)
+    expect tab.screen().contains("2 of other people's bookings will go")
+    tab.click("Remove")
+    expect tab.texts(css(".tomb-card h2")) == ["Shaft tomb 7"]
+    expect ann.send(Server.notices.mine()).map(it => it.text)
+      == ["Director removed Tomb of Nebseny, and with it 2 bookings of yours."]
+    expect director.send(Server.notices.mine()).is_empty()
   })
 }
