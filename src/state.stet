@@ -112,6 +112,23 @@ pub State is saved_state.Stored {
 
     tx.guard_rule("time that's been spent inside is never rewritten", past_is_kept)
 
+    crews_are_out = days.all_changes(before.days, ((id, date), was, _) => {
+      tombs.has(id) or date != site_time.date or bookings_of(was).all(it => {
+        it.leader_id == tx.user_id or not it.work.is_inside_at(site_time.minute)
+      })
+    })
+
+    tx.guard_rule("a tomb isn't removed with someone else's crew inside", crews_are_out)
+
+    leaders_are_told = days.all_changes(before.days, ((id, _), was, _) => {
+      tombs.has(id) or bookings_of(was).all(it => {
+        it.leader_id == tx.user_id
+          or notices.count_under(it.leader_id) > before.notices.count_under(it.leader_id)
+      })
+    })
+
+    tx.guard_rule("whoever loses work with a tomb gets a notice", leaders_are_told)
+
     real_stays_real = tombs.all_changes(before.tombs, (_, was, now) => {
       was?.is_sample != false or now?.is_sample != true
     })

@@ -195,6 +195,20 @@ test "only a sample's past can be erased, and only with the sample itself" {
   expect allowed == (is_sample and removes_tomb)
 }
 
+test "a tomb never goes with someone else's crew inside, or without a notice to its leader" {
+  (remover, told) = (each("ann", "dee"), each("ann", "bo"))
+
+  // It's the last minute of Ann's first crew, between the two, the first of her second, or Tuesday.
+  (later, is_inside) = each((119m, true), (2h, false), (3h, true), (24h, false))
+  allowed = is_allowed(remover, Role.director.rank(), is_sample: true, later: later, db => {
+    db.days.remove(("tomb", march(1)))
+    db.tombs.remove("tomb")
+    db.notices.put((told, "2"), Private(told, Notice { text: "Removed" }))
+  })
+
+  expect allowed == (remover == "ann" or (told == "ann" and not is_inside))
+}
+
 test "a real tomb never becomes a sample" {
   tomb = Tomb { name: "TT 99", plan: small_plan(), is_sample: true }
   expect not is_allowed("ann", Role.director.rank(), db => db.tombs.put("tomb", tomb))
