@@ -3,7 +3,6 @@
 ## Open questions
 - **What if a crew stays late?** The calendar knows what was booked, and not who is really underground. A crew that needs longer has to extend its booking before that ends. From that minute, others can book blocking work on its way out. The alternative is to count a crew as inside until someone says that it's out.
 - **Should today's earlier hours keep the plan that they had?** They don't, since a day has one plan. After a space is moved or a limit is lowered, the morning's crews are drawn on the new plan, and may show as "5 of 4" in a shaft that they never crossed. The screen says when the plan changed. The alternative is to keep each of a day's plans.
-- **Should removing a sample erase work that people have booked in it?** It does, even a crew that's inside, and no leader gets a notice. The alternative is to refuse while anyone but the director has work there.
 
 ## Rules that always hold
 1. A crew counts against its own space and every space between that and the entrance.
@@ -16,6 +15,7 @@
 8. Only a director changes a tomb or its plan.
 9. Nobody books in someone else's name, or changes their booking. A deputy or a director may only cancel it or end it early.
 10. Only the mission's people see anything. Only deputies and directors see email addresses, and a notice is read only by the person that it's for.
+11. Removing a tomb never erases someone else's crew while it's inside, or their work without telling them.
 
 ## Other rules
 - A **member** sees every tomb and booking, and books, changes, repeats, ends and cancels their own work. Each booking says whether it's conservation, survey or excavation, so one person can lead any of them.
@@ -41,6 +41,7 @@
 - When a request is prevented, other times are offered between 06:00 and 18:00, or as early or late as the request was.
 - The logbook lists work once its booked time is over, and its totals follow the search and the filters. A canceled booking leaves no line, and a space has the name that it had when the day ended. Its person-hours are real ones, even on a night when the clocks change.
 - A director of a mission with no tombs can load two samples, and remove them later with all their work. Any other tomb can be removed only if it has no bookings.
+- A sample isn't removed while a crew that anyone else leads is inside, even in its first minute, and the refusal names that leader and the space. The director is first told how many of other people's bookings will go, finished ones included, and has to be asked again if that number changes. Each of those leaders gets one notice, which names the tomb and who removed it.
 - A space can be removed once nothing is entered from it, and it has no work today or later.
 - Disabling someone leaves their bookings in place, for a deputy to cancel.
 - A limit of 0 closes a space and everything beyond it.

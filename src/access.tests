@@ -111,7 +111,7 @@ test "the calendar gives a leader's name, and not their address" with scenarios 
 // List what a lower role may use after `except`, so that a route that's added later is refused too.
 const only_for_directors = """
   /_calls/tombs/* /_calls/plans/* /_calls/sample/* /_calls/people/*
-  except /_calls/tombs/one
+  except /_calls/tombs/one /_calls/tombs/others_bookings
   /_calls/people/list /_calls/people/invite /_calls/people/withdraw
   /_calls/people/set_disabled
   """

@@ -1,4 +1,4 @@
-// Tells a crew's leader when someone else has stopped their booking.
+// Tells a crew's leader when someone else has stopped their booking, or removed it with its tomb.
 import server/backend { Tx, User }
 import server/private_rows { Private }
 import ../share/site_time { SiteTime, hours_of }
@@ -37,5 +37,18 @@ pub fn tell_leader(edit db: State, edit tx: Tx, key: BookingKey, booking: Bookin
   (doer, tomb) = (account.name_of(db, tx.user_id), access.tomb(db, key.tomb_id))
   when: Text = "{SiteTime(tx.now).name_day(key.date)}, {hours_of(work)}"
   text: Text = "{doer} {deed} your booking “{work.purpose}” in {tomb.name} ({when})."
-  db.notices.insert((leader_id, tx.new_id()), Private(leader_id, state.Notice { text }))
+  tell(edit db, edit tx, leader_id, text)
+}
+
+// `losers` has a leader's id once for each booking that they lose, and each gets one notice.
+pub fn tell_of_removal(edit db: State, edit tx: Tx, tomb_name: Str, losers: [Text]) {
+  doer = account.name_of(db, tx.user_id)
+  for leader_id in Set.of(losers) {
+    lost = losers.count(it => it == leader_id).with_noun("booking", "bookings")
+    tell(edit db, edit tx, leader_id, "{doer} removed {tomb_name}, and with it {lost} of yours.")
+  }
+}
+
+fn tell(edit db: State, edit tx: Tx, reader_id: Str, text: Text) {
+  db.notices.insert((reader_id, tx.new_id()), Private(reader_id, state.Notice { text }))
 }

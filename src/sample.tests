@@ -1,4 +1,5 @@
 import calls { Seen }
+import tasks
 import test_tabs { BrowserTab, css }
 import server/scenarios { TestClient, wait }
 import ../share/schedule { crew }
@@ -9,6 +10,7 @@ import ./calendar { BookingKey }
 import ./logbook
 import ./main { play }
 import ./notices
+import ./tombs
 
 test "only the director loads the sample, and only once" with scenarios, test_tabs {
   play(() => {
@@ -82,5 +84,47 @@ test "the director is told how much of other people's work will go, and its lead
     expect ann.send(Server.notices.mine()).map(it => it.text)
       == ["Director removed Tomb of Nebseny, and with it 2 bookings of yours."]
     expect director.send(Server.notices.mine()).is_empty()
+  })
+}
+
+test "a sample isn't removed if others have booked in it since the director was asked"
+    with scenarios, test_tabs {
+  play(() => {
+    (director, ann, _) = sample_with_ann_inside()
+    bo = joined("bo")
+    wait(48h)
+    tab = ask_to_remove(director)
+    _ = bo.send(Server.bookings.book("nebseny", march(20), in_the_shrine()))
+    tab.click("Remove")
+    expect tab.screen().contains("have changed since you were asked")
+    expect ann.send(Server.notices.mine()).is_empty()
+    tab.click("Remove this tomb")
+    expect tab.screen().contains("3 of other people's bookings will go")
+    tab.click("Remove")
+    expect [ann, bo].map(it => it.send(Server.notices.mine()).map(notice => notice.text)) == [
+      ["Director removed Tomb of Nebseny, and with it 2 bookings of yours."],
+      ["Director removed Tomb of Nebseny, and with it 1 booking of yours."],
+    ]
+  })
+}
+
+test "of a crew that goes in and a removal that arrive at once, exactly one succeeds"
+    with scenarios {
+  play(() => {
+    (director, ann) = (signed_in("admin"), joined("ann"))
+    director.send(Server.sample.load())
+    seen = Seen.of(director.send(Server.tombs.one("nebseny")).plan)
+    simulate(only: [], () => {
+      replies = tasks.map_index(2, i => {
+        if i == 0 {
+          return director.post_call(Server.tombs.remove("nebseny", seen, 0))
+        }
+
+        ann.post_call(Server.bookings.book("nebseny", march(1), in_the_shrine()))
+      })
+
+      expect replies.count(reply => reply.status() < 300) == 1
+      expect replies[1].status() == 404 or replies[0].contains("ann has a crew in Statue shrine")
+    })
   })
 }

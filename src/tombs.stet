@@ -4,8 +4,11 @@ import time { Date }
 import unicode
 import server/backend { Tx, User }
 import ../share/plan { Plan }
+import ../share/site_time { SiteTime, clock }
 import ./access
+import ./account
 import ./days
+import ./notices
 import ./state { State, Tomb }
 import ./validity { is_valid }
 
@@ -35,12 +38,29 @@ export mutation rename(edit db: State, edit tx: Tx, id: Text, change: Edit<TombN
   name
 }
 
-export mutation remove(edit db: State, edit tx: Tx, id: Text, seen: Seen<Plan>) {
+// How many bookings people other than the caller would lose with this tomb, finished or not.
+export query others_bookings(user: User, db: State, id: Text) -> Int {
+  _ = access.tomb(db, id)
+  other_leaders(db, id, user.id).size
+}
+
+// `agreed_to` is what `others_bookings` said when the director was asked.
+export mutation remove(edit db: State, edit tx: Tx, id: Text, seen: Seen<Plan>, agreed_to: Int) {
   tomb = access.tomb_to_plan(db, tx, id)
   seen.check_unchanged(tomb.plan)
   if db.days.count_under(id) > 0 and not tomb.is_sample {
     fail calls.invalid("This tomb has work booked or in its logbook, so it can't be removed.")
   }
+
+  check_others_are_out(db, tx, id)
+  losers = other_leaders(db, id, tx.user_id)
+  if losers.size != agreed_to {
+    fail calls.invalid(
+      "Other people's bookings here have changed since you were asked, so nothing was removed. Try again."
+    )
+  }
+
+  notices.tell_of_removal(edit db, edit tx, tomb.name, losers)
 
   spec original = db
   for key in db.days.all().under(id).keys() {
@@ -54,6 +74,27 @@ export mutation remove(edit db: State, edit tx: Tx, id: Text, seen: Seen<Plan>) 
   }
 
   db.tombs.remove(id)
+}
+
+// The leader of each of a tomb's bookings that isn't this user's.
+fn other_leaders(db: State, id: Str, user_id: Str) -> List<Text> {
+  db.days.all()
+    .under(id)
+    .values()
+    .flat_map(day => day.bookings.map(it => it.leader_id))
+    .filter(leader_id => leader_id != user_id)
+}
+
+fn check_others_are_out(db: State, tx: Tx, id: Str) {
+  now = SiteTime(tx.now)
+  day = days.schedule(db, id, now.date)
+  inside =
+    day.bookings.first_where(it => it.leader_id != tx.user_id and it.work.is_inside_at(now.minute))
+    else return
+  (leader, space) = (account.name_of(db, inside.leader_id), day.plan.name_of(inside.work.space_id))
+  fail calls.invalid(
+    "{leader} has a crew in {space} until {clock(inside.work.to)}, so this tomb can't be removed yet."
+  )
 }
 
 fn check_name_is_free(db: State, id: Str, name: Str) {

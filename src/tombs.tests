@@ -29,7 +29,7 @@ test "a member can't add, rename or remove a tomb" with scenarios, test_tabs {
     dig = small_dig()
     expect ann.send(Server.tombs.rename(dig.tomb_id, Edit.of("TT 99", "Mine"))) fails e
       and e.kind is :forbidden
-    expect ann.send(Server.tombs.remove(dig.tomb_id, Seen.of(dig.plan()))) fails e
+    expect ann.send(Server.tombs.remove(dig.tomb_id, Seen.of(dig.plan()), 0)) fails e
       and e.kind is :forbidden
   })
 }

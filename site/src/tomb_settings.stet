@@ -28,17 +28,18 @@ pub view TombSettings(tomb: TombDetails, on.close) {
           type="button"
           class="ghost danger"
           on.click={
+            going = await Server.tombs.others_bookings(tomb.id)
             if await dialog.confirm(
               "Remove {tomb.name} and its plan?",
               detail: if tomb.is_sample {
-                "It's a sample, so all of its work goes too."
+                "It's a sample, so all of its work goes too. {going} of other people's bookings will go, counting finished ones."
               } else {
                 ""
               },
               accept: "Remove",
               is_destructive: true,
             ) {
-              await Server.tombs.remove(tomb.id, @decision.seen)
+              await Server.tombs.remove(tomb.id, @decision.seen, going)
               router.push("/")
             }
           }
