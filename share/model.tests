@@ -26,12 +26,15 @@ pub type Request =
   | change_room(name: Text, seen: Room, room: Room)
   | remove_room(name: Text, seen: Room)
 
+// The rooms that were in force until this minute of this day.
+pub data Spell { date: Date, minute: Int, rooms: Rooms }
+
 pub data Model {
   today: Date,
   minute: Int,
   rooms: Rooms,
   crews: List<Crew> = [],
-  past_rooms: Map<Date, Rooms> = Map(),  // as each day that had work ended
+  spells: List<Spell> = [],  // oldest first
 }
 
 // `at_fault` has the rooms that would be too full, or would shut a crew in.
@@ -54,7 +57,12 @@ pub fn Model.works_on(self, date: Date) -> List<Work> {
   @crews.filter(crew => crew.date == date).map(crew => crew.work)
 }
 
-pub fn Model.rooms_on(self, date: Date) -> Rooms { @past_rooms.get(date) else @rooms }
+pub fn Model.rooms_at(self, date: Date, minute: Int) -> Rooms {
+  @spells.first_where(it => (date, minute) < (it.date, it.minute))?.rooms else @rooms
+}
+
+// A day is drawn with the rooms that it ends with.
+pub fn Model.rooms_on(self, date: Date) -> Rooms { @rooms_at(date, 24 * 60 - 1) }
 
 // How many of a day's minutes have gone by.
 fn Model.gone(self, date: Date) -> Int {
@@ -67,11 +75,9 @@ fn Model.has_begun(self, crew: Crew) -> Bool { crew.work.from < @gone(crew.date)
 
 // ## Changing
 
+// The minutes that go by keep the rooms that they had.
 pub fn Model.move_to(edit self, date: Date, minute: Int) {
-  for crew in @crews {
-    if @today <= crew.date < date { @past_rooms[crew.date] = @rooms }
-  }
-
+  @spells.push(Spell { date, minute, rooms: @rooms })
   (@today, @minute) = (date, minute)
 }
 

@@ -11,24 +11,29 @@ import ./requests { days_after }
 
 with scenarios, test_tabs
 
-// One room's load at each minute of a day.
-data Column { name: Text, limit: Int, loads: List<Int>, is_blocked: List<Bool> }
+// One room's load and limit at each minute of a day, by the plan that was in force in that minute.
+data Column { name: Text, limits: List<Int>, loads: List<Int>, is_blocked: List<Bool> }
 
 fn columns(model: Model, date: Date) -> List<Column> {
-  (rooms, works) = (model.rooms_on(date), model.works_on(date))
-  rooms.map((name, room) => {
+  (plans, works) = (List.filled_by(1440, it => model.rooms_at(date, it)), model.works_on(date))
+  model.rooms_on(date).keys().map(name => {
     blockers = works.filter(work => work.blocks and work.space_id == name)
     Column {
       name,
-      limit: room.limit,
-      loads: List.filled_by(1440, minute => heads(rooms, works, name, minute)),
+      limits: plans.map(rooms => rooms.get(name)?.limit else 0),
+      loads: List.filled_by(1440, minute => heads(plans[minute], works, name, minute)),
       is_blocked: List.filled_by(1440, minute => blockers.any(it => it.from <= minute < it.to)),
     }
   })
 }
 
 fn Column.highest(self, from: Int, to: Int) -> Text {
-  "{@loads[from..to].max() else 0} of {@limit}"
+  var last = from
+  for minute in from..to {
+    if @loads[minute] >= @loads[last] { last = minute }
+  }
+
+  "{@loads[last]} of {@limits[last]}"
 }
 
 fn check_diagram(tab: BrowserTab, day: [Column], from: Int, to: Int) {
@@ -45,10 +50,10 @@ fn check_timeline(tab: BrowserTab, day: [Column]) {
     row: Text = "[data-space='{it.name}']"
     var from = 0, stretches = 0
     for to in 1..=1440 {
-      load = it.loads[from]
-      if it.loads.get(to) == load { continue }
+      (load, limit) = (it.loads[from], it.limits[from])
+      if it.loads.get(to) == load and it.limits.get(to) == limit { continue }
       if load > 0 {
-        label: Text = "{load} of {it.limit} from {clock(from)} to {clock(to)}"
+        label: Text = "{load} of {limit} from {clock(from)} to {clock(to)}"
         expect tab.texts(css("{row} .load[aria-label='{label}']")) == ["{load}"]
         stretches += 1
       }
@@ -70,7 +75,10 @@ fn check_day(run: Run, date: Date) {
     check_diagram(tab, day, run.model.minute, run.model.minute + 1)
   }
 
-  for minute in Set.of(works.map(work => min(work.to / 15 * 15, 1425))) {
+  waits = run.model.spells.filter(it => it.date == date).map(it => it.minute)
+  for minute in Set.of(
+    (works.map(work => Int(work.to)) + waits).map(it => min(it / 15 * 15, 1425))
+  ) {
     tab.type("Time of day", "{minute}")
     check_diagram(tab, day, minute, minute + 1)
   }
@@ -91,6 +99,7 @@ fn check_week(run: Run, date: Date) {
     expect tab.texts(css(".peak[aria-label='{label}']")) == [it.highest(0, 1440)]
   }
 
+  expect tab.count(css(".over")) == 0
   expect tab.texts(css("[data-date='{date}'] .job b")).sorted()
     == run.model.works_on(date).map(it => "{clock(it.from)}–{clock(it.to)} · {it.crew}").sorted()
   tab.close()

@@ -65,6 +65,7 @@ pub fn Run.new(night: Night) -> Run {
   (dig, (today, minute)) = (small_dig(), night.time_at(passed))
   clients = [joined("ann"), joined("bo"), invited("dee", :deputy).0, copy dig.director]
   var run = Run { night, passed, dig, clients, model: Model { today, minute, rooms: Map() } }
+  run.model.move_to(today, minute)  // Until now the tomb had no rooms.
   run.model.rooms = run.look().rooms
   run
 }
@@ -118,15 +119,10 @@ fn rooms_of(plan: Plan) -> Rooms {
 fn Run.look(edit self) -> Model {
   current = @dig.plan()
   for id, space in current.spaces { @dig.ids[space.name] = id }
-  var shown = Model { today: @model.today, minute: @model.minute, rooms: rooms_of(current) }
+  var shown = Model { ..@model, rooms: rooms_of(current), crews: [] }
   for date in days_after(@night.begins().0, -1).through(days_after(shown.today, 2)) {
     day = @dig.day(date)
-    if date < shown.today and not day.entries.is_empty() {
-      shown.past_rooms[date] = rooms_of(day.schedule.plan)
-    } else {
-      expect rooms_of(day.schedule.plan) == shown.rooms
-    }
-
+    expect rooms_of(day.schedule.plan) == shown.rooms_on(date)
     for entry in day.entries {
       leader = Person.from_name(entry.leader) else Person.admin
       crew = Crew { leader, date, work: Work { ..entry.work, space_id: entry.space_name } }
