@@ -5,6 +5,7 @@ import ./work { Booking, Minute, Work }
 
 // A day has its own copy of the plan, so that a past one still shows the tomb as it was. If the
 // plan was changed in the course of the day, `since` says when, and it binds only from then on.
+// share/history.stet gives the plans of the minutes before that.
 pub data Schedule { plan: Plan, since: Minute = 0, bookings: List<Booking> = [] }
 
 // The page gets all of a day, so that it can try a request by the same rules as the server.

@@ -89,10 +89,12 @@ test "a crew can go in at once, and is booked once though the reply is lost" {
 
 test "a form that's left open says when its time has passed, and a past day has none" {
   play(() => {
-    tab = joined("ann").open_tab("/tombs/{small_dig().tomb_id}")
+    dig = small_dig()
+    wait(24h)
+    tab = joined("ann").open_tab("/tombs/{dig.tomb_id}")
     tab.click("Book work")
     wait(30m + 15s)
-    expect verdict(tab) == "That time has passed. In Egypt it's 11:30 on Mon 1 Mar."
+    expect verdict(tab) == "That time has passed. In Egypt it's 11:30 on Tue 2 Mar."
     tab.click("Cancel")
     tab.click("Previous day")
     tab.click("Annex, 0 of 5")

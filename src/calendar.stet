@@ -1,6 +1,7 @@
 // What the page reads of the calendar.
 import time { Date }
 import server/backend { Now, User }
+import ../share/history { FormerSpace }
 import ../share/plan { Plan }
 import ../share/schedule { Schedule }
 import ../share/site_time { SiteTime }
@@ -29,8 +30,14 @@ pub data Entry {
   may_stop: Bool,
 }
 
-// `entries` has the schedule's bookings, earliest first.
-pub data Day { date: Date, schedule: Schedule, entries: List<Entry> }
+// `entries` has the schedule's bookings, earliest first. The schedule has the day's latest plan,
+// and `formers` has what that day's changes replaced.
+pub data Day {
+  date: Date,
+  schedule: Schedule,
+  formers: List<FormerSpace> = [],
+  entries: List<Entry>,
+}
 
 // With no date, this is today.
 export query day(user: User, now: Now, db: State, tomb_id: Text, date: Date?) -> Day {
@@ -46,9 +53,15 @@ export query week(user: User, now: Now, db: State, tomb_id: Text, date: Date?) -
 }
 
 pub fn day_for(user: User, db: State, tomb_id: Str, date: Date) -> Day {
-  schedule = days.schedule(db, tomb_id, date)
+  tomb = access.tomb(db, tomb_id)
+  schedule = days.as_shown(db, tomb_id, tomb, date)
   entries = schedule.bookings.map(it => entry_for(user, db, tomb_id, date, schedule.plan, it))
-  Day { date, schedule, entries: entries.sorted_by(entry => (entry.work.from, entry.key.id[..])) }
+  Day {
+    date,
+    schedule,
+    formers: tomb.formers.filter(it => it.date == date),
+    entries: entries.sorted_by(entry => (entry.work.from, entry.key.id[..])),
+  }
 }
 
 pub fn entry_for(

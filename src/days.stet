@@ -2,22 +2,35 @@
 import calls
 import time { Date }
 import ../share/changes
+import ../share/history
 import ../share/obstacles { obstacle_to }
 import ../share/safety { is_safe }
 import ../share/schedule { Schedule }
 import ../share/wording
 import ../share/work { Booking }
 import ./access
-import ./state { State, most_bookings_ahead }
+import ./state { State, Tomb, most_bookings_ahead }
 
+// The day that work is booked into.
 pub fn schedule(db: State, tomb_id: Str, date: Date) -> Schedule {
-  db.days.get((tomb_id, date)) else Schedule { plan: access.tomb(db, tomb_id).plan }
+  if db.days.get((tomb_id, date)) is some(day) { return day }
+  tomb = access.tomb(db, tomb_id)
+  Schedule { plan: tomb.plan, since: tomb.last_change_on(date) }
+}
+
+// The day that's shown. If it isn't saved, it has the plan that the tomb had when it ended.
+pub fn as_shown(db: State, tomb_id: Str, tomb: Tomb, date: Date) -> Schedule {
+  db.days.get((tomb_id, date)) else Schedule {
+    plan: history.undone(tomb.plan, tomb.formers.filter(it => it.date > date)),
+    since: tomb.last_change_on(date),
+  }
 }
 
 // What `schedule` returns, or none if there's no such tomb.
 pub spec fn day_in(db: State, tomb_id: Str, date: Date) -> Schedule? {
   if db.days.row((tomb_id, date)) is some(day) { return day }
-  Schedule { plan: (try db.tombs.row(tomb_id)).plan }
+  tomb = try db.tombs.row(tomb_id)
+  Schedule { plan: tomb.plan, since: tomb.last_change_on(date) }
 }
 
 // Whether these are the day's bookings now, and every other day is as it was.

@@ -4,6 +4,7 @@ import time { Date }
 import unicode
 import server/backend { Tx }
 import ../share/changes { Misfit }
+import ../share/history
 import ../share/plan { Plan, Space }
 import ../share/safety { is_safe }
 import ../share/schedule { Schedule }
@@ -18,7 +19,7 @@ import ./state { State, Tomb }
 export mutation add_space(edit db: State, edit tx: Tx, tomb_id: Text, space: Space) -> Text {
   tomb = access.tomb_to_plan(db, tx, tomb_id)
   id = tx.new_id()
-  save(edit db, SiteTime(tx.now), tomb_id, Tomb { ..tomb, plan: with_space(tomb.plan, id, space) })
+  save(edit db, SiteTime(tx.now), tomb_id, tomb, with_space(tomb.plan, id, space))
   id
 }
 
@@ -31,7 +32,7 @@ export mutation change_space(
 ) -> Space {
   tomb = access.tomb_to_plan(db, tx, tomb_id)
   space = change.over(find_space(tomb.plan, id))
-  save(edit db, SiteTime(tx.now), tomb_id, Tomb { ..tomb, plan: with_space(tomb.plan, id, space) })
+  save(edit db, SiteTime(tx.now), tomb_id, tomb, with_space(tomb.plan, id, space))
   space
 }
 
@@ -42,7 +43,7 @@ export mutation remove_space(
   id: Text,
   seen: Seen<Space>,
 ) {
-  var tomb = access.tomb_to_plan(db, tx, tomb_id)
+  tomb = access.tomb_to_plan(db, tx, tomb_id)
   seen.check_unchanged(find_space(tomb.plan, id))
   if tomb.plan.branches(id).first() is some(inner) {
     fail calls.invalid(
@@ -50,8 +51,9 @@ export mutation remove_space(
     )
   }
 
-  tomb.plan.spaces.retain((other, _) => other != id)
-  save(edit db, SiteTime(tx.now), tomb_id, tomb)
+  var plan = copy tomb.plan
+  plan.spaces.retain((other, _) => other != id)
+  save(edit db, SiteTime(tx.now), tomb_id, tomb, plan)
 }
 
 fn find_space(plan: Plan, id: Str) -> Space {
@@ -73,16 +75,17 @@ fn with_space(take plan: Plan, id: Str, space: Space) -> Plan {
   plan
 }
 
-fn save(edit db: State, now: SiteTime, tomb_id: Str, tomb: Tomb) {
-  if not tomb.plan.is_sound() {
+fn save(edit db: State, now: SiteTime, tomb_id: Str, tomb: Tomb, plan: Plan) {
+  if not plan.is_sound() {
     fail calls.invalid(
       "A space can't be entered from itself or from beyond itself, since it would have no way out.",
       field: "entered_from",
     )
   }
 
-  replan_days(edit db, now, tomb_id, tomb.plan)
-  db.tombs.put(tomb_id, tomb)
+  replan_days(edit db, now, tomb_id, plan)
+  formers = history.with_change(tomb.formers, tomb.plan, plan, now)
+  db.tombs.put(tomb_id, Tomb { ..tomb, plan, formers })
 }
 
 // Applies a plan to the rest of today, and to every later day.

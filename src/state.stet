@@ -6,11 +6,12 @@ import server/members
 import server/private_rows { Private }
 import server/saved_state
 import server/store
+import ../share/history { FormerSpace }
 import ../share/plan { Plan }
 import ../share/safety { passes_inspection }
 import ../share/schedule { Schedule }
 import ../share/site_time { SiteTime }
-import ../share/work { Booking, have_own_ids }
+import ../share/work { Booking, Minute, have_own_ids }
 import ./day_rules
 import ./roles { Role }
 import ./validity { is_current, is_valid, notices_are_filed }
@@ -23,7 +24,17 @@ pub type TombName = Text
   where not it.is_blank() and it.char_count() <= 60, "Enter a name of up to 60 characters."
 
 // A sample is invented, so it can be removed along with its work.
-pub data Tomb { name: TombName, plan: Plan = Plan {}, is_sample: Bool = false }
+pub data Tomb {
+  name: TombName,
+  plan: Plan = Plan {},
+  is_sample: Bool = false,
+  formers: List<FormerSpace> = [],
+}
+
+// The minute when the plan last changed on this day, or 0 if it didn't.
+pub fn Tomb.last_change_on(self, date: Date) -> Minute {
+  @formers.last_where(it => it.date == date)?.until else 0
+}
 
 pub type Days = store.Table<(Text, Date), Schedule, store.InMemory, DayIndexes>  // by tomb and date
 
@@ -145,8 +156,9 @@ pub State is saved_state.Stored {
       )
     tx.guard_rule("today and every later day follow the tomb's current plan", plans_are_current)
 
-    plans_bind_at_once = days.all_changes(before.days, ((_, date), was, now) => {
-      (now?.since else 0) <= max(was?.since else 0, site_time.elapsed(date))
+    plans_bind_at_once = days.all_changes(before.days, ((id, date), was, now) => {
+      bound_from = was?.since else (before.tombs.get(id)?.last_change_on(date) else 0)
+      (now?.since else 0) <= max(bound_from, site_time.elapsed(date))
     })
 
     tx.guard_rule("a new plan binds at once", plans_bind_at_once)

@@ -17,7 +17,7 @@ pub type TombName = state.TombName
 pub data TombDetails { id: Text, name: TombName, plan: Plan, is_sample: Bool, may_plan: Bool }
 
 export query one(user: User, db: State, id: Text) -> TombDetails {
-  Tomb { name, plan, is_sample } = access.tomb(db, id)
+  Tomb { name, plan, is_sample, .. } = access.tomb(db, id)
   TombDetails { id, name, plan, is_sample, may_plan: access.may_plan(user.role) }
 }
 
@@ -88,9 +88,9 @@ fn other_leaders(db: State, id: Str, user_id: Str) -> List<Text> {
 fn check_others_are_out(db: State, tx: Tx, id: Str) {
   now = SiteTime(tx.now)
   day = days.schedule(db, id, now.date)
-  inside =
-    day.bookings.first_where(it => it.leader_id != tx.user_id and it.work.is_inside_at(now.minute))
-    else return
+  inside = day.bookings.first_where(
+    it => it.leader_id != tx.user_id and it.work.is_inside_at(now.minute)
+  ) else return
   (leader, space) = (account.name_of(db, inside.leader_id), day.plan.name_of(inside.work.space_id))
   fail calls.invalid(
     "{leader} has a crew in {space} until {clock(inside.work.to)}, so this tomb can't be removed yet."

@@ -54,7 +54,11 @@ view DayScreen(
     if not @has_spaces {
       <div class="empty">
         <h2>"No spaces yet"</h2>
-        <p>"Work can be booked once a director has listed them on the plan."</p>
+        if @is_past {
+          <p>"None had been listed by the end of this day."</p>
+        } else {
+          <p>"Work can be booked once a director has listed them on the plan."</p>
+        }
       </div>
     } else if @slot is some(slot) {
       <NewBooking tomb_id={id} day={@day} slot={slot} on.close={@slot = none}/>
