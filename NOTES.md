@@ -2,7 +2,6 @@
 
 ## Open questions
 - **What if a crew stays late?** The calendar knows what was booked, and not who is really underground. A crew that needs longer has to extend its booking before that ends. From that minute, others can book blocking work on its way out. The alternative is to count a crew as inside until someone says that it's out.
-- **Should today's earlier hours keep the plan that they had?** They don't, since a day has one plan. After a space is moved or a limit is lowered, the morning's crews are drawn on the new plan, and may show as "5 of 4" in a shaft that they never crossed. The screen says when the plan changed. The alternative is to keep each of a day's plans.
 
 ## Rules that always hold
 1. A crew counts against its own space and every space between that and the entrance.
@@ -11,7 +10,7 @@
 4. A request that breaks neither rule isn't held up by them, and one that does is told which space prevents it.
 5. Every space has a way out.
 6. Today and every later day follow the tomb's current plan.
-7. A minute that has gone by on the calendar never gains or loses a crew, unless it's in a sample tomb that a director removes. Finished work keeps its description, and a day that's over keeps its plan if it had any work.
+7. Time that a crew has already spent inside is never added to, changed or erased, unless it's in a sample tomb that a director removes. Finished work keeps its description, and a day that's over keeps its plan. No change to a plan alters the load or the limit that's shown for a minute that has gone by.
 8. Only a director changes a tomb or its plan.
 9. Nobody books in someone else's name, or changes their booking. A deputy or a director may only cancel it or end it early.
 10. Only the mission's people see anything. Only deputies and directors see email addresses, and a notice is read only by the person that it's for.
@@ -31,6 +30,9 @@
 - When Egypt's clocks go back, the hour that comes twice means the first, and the calendar then stays at 23:59 until the day really ends. So work that's booked until 24:00 lasts through both, and a crew that goes in during the second is booked from 23:59.
 - When Egypt's clocks go forward, the hour from 00:00 can be booked beforehand, but it passes at once.
 - The calendar believes the server's clock, so if that's set back, finished work can be changed again. If it's set back to before a change to the plan, no work can be added to the minutes before that change.
+- A change to a plan is in force from the minute when it's saved. Every load is counted by the plan that was in force at its minute, and set against that plan's limit. A figure for a stretch of time is its highest load, against the limit at the last minute when the load was that high.
+- A day is drawn with the spaces, the arrangement and the names of its latest plan, and its screen says when that last changed. The timeline lists each limit that a space had that day, and a booking's "Way in" is the one at its last minute.
+- A space shows as closed for the minutes before it was listed, and isn't drawn on the days before that.
 - A week runs from Saturday to Friday, the day of rest. Work can still be booked on a Friday.
 - Work can be booked in a shaft, on stairs or in a passage, as well as in a chamber.
 - Two bookings are two crews, even if one person leads both.

@@ -69,6 +69,8 @@ fn check_day(run: Run, date: Date) {
   (tab, day) =
     (run.dig.director.open_tab("/tombs/{run.dig.tomb_id}?date={date}"), columns(run.model, date))
   works = run.model.works_on(date)
+  expect tab.is_visible("No spaces yet") == day.is_empty()
+  if day.is_empty() { return tab.close() }
   check_timeline(tab, day)
   expect tab.texts(css("a.bar")).sorted() == works.map(it => "{it.crew} · {it.purpose}").sorted()
   if date == run.model.today {

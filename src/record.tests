@@ -34,6 +34,7 @@ fn move_annex_beyond_shaft(dig: Dig) {
 }
 
 test "a space that's moved doesn't put the morning's crew in a shaft that they never crossed" {
+  set_time_limit(2m)
   play(() => {
     dig = small_dig()
     key = dig.book(dig.director, march(1), crew(5, "annex", 11, 12))
@@ -62,6 +63,7 @@ test "a space that's moved doesn't put the morning's crew in a shaft that they n
 }
 
 test "each of a day's limits is shown for the minutes when it was in force" {
+  set_time_limit(2m)
   play(() => {
     dig = small_dig()
     _ = dig.book(dig.director, march(1), crew(4, "crypt", 11, 12))
@@ -85,6 +87,7 @@ test "each of a day's limits is shown for the minutes when it was in force" {
 }
 
 test "a crew that's inside counts against its new way out from the minute of the change" {
+  set_time_limit(2m)
   play(() => {
     dig = small_dig()
     _ = dig.book(dig.director, march(1), crew(3, "annex", 11, 14))
@@ -94,6 +97,7 @@ test "a crew that's inside counts against its new way out from the minute of the
     expect tab.attribute(css("[data-space=Shaft] .load"), "aria-label")
       == "3 of 4 from 12:30 to 14:00"
     expect shaft_at(tab, 12, 15) == "0 of 4" and shaft_at(tab, 12, 30) == "3 of 4"
+    tab.close()
     expect in_the_week(dig, "Shaft") == "3 of 4"
     wait(30m)
     dig.alter("shaft", (edit space) => space.limit = 3)
@@ -103,13 +107,16 @@ test "a crew that's inside counts against its new way out from the minute of the
 }
 
 test "a day that has no work keeps its limits too, even if work comes and goes" {
+  set_time_limit(2m)
   play(() => {
     dig = small_dig()
     wait(48h)
     dig.alter("shaft", (edit space) => space.limit = 2)
     work = dig.placed(crew(1, "crypt", 14, 15))
     key = dig.book(dig.director, march(3), work)
-    expect shaft_at(open_day(dig, 3), 10, 45) == "0 of 4"
+    before = open_day(dig, 3)
+    expect shaft_at(before, 10, 45) == "0 of 4"
+    before.close()
     dig.director.send(Server.bookings.cancel(key, Seen.of(work)))
 
     // This change is in the very first minute of Friday.

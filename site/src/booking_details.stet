@@ -2,6 +2,7 @@
 import calls
 import icons { Icon }
 import widgets/dialog
+import ../../share/history { plan_at }
 import ../../share/plan { Plan }
 import ../../share/site_time { Stage, hours_of }
 import ../../share/wording { people }
@@ -32,7 +33,7 @@ pub view BookingDetails(day: Day, entry: Entry, on.pick: Slot, on.close) {
           </button>
         </header>
         <Badges entry={entry}/>
-        <Facts plan={day.schedule.plan} entry={entry}/>
+        <Facts plan={plan_at(day.schedule.plan, day.formers, entry.work.to - 1)} entry={entry}/>
         <div class="row">
           if entry.may_change and @stage is not :finished {
             <button on.click={@is_changing = true}><Icon name={icons.pencil}/>"Change"</button>
@@ -60,6 +61,7 @@ pub view BookingDetails(day: Day, entry: Entry, on.pick: Slot, on.close) {
   }
 }
 
+// `plan` is the one that the crew comes out by.
 view Facts(plan: Plan, entry: Entry) {
   live work = entry.work
   live way_in = plan.way_out(@work.space_id).reversed().map(id => plan.name_of(id))

@@ -105,8 +105,8 @@ view Loads(day: Day, on.pick: Text) {
   }
 
   live shown = match @minute {
-    some(at) => readings(day.schedule, at, min(at + 1, minutes_per_day))
-    none => readings(day.schedule, 0, minutes_per_day)
+    some(at) => readings(day.schedule, day.formers, at, min(at + 1, minutes_per_day))
+    none => readings(day.schedule, day.formers, 0, minutes_per_day)
   }
 
   <div class="row toolbar">
@@ -134,7 +134,11 @@ view Loads(day: Day, on.pick: Text) {
   <small class="muted">
     "Each figure counts everyone in that space or beyond it."
     if day.date >= site_clock.now.date { " Pick a space to book work in it." }
-    if day.entries.any(entry => entry.work.from < day.schedule.since) {
+    if day.formers.last() is some(last) {
+      also = if day.formers.any(it => it.until != last.until) { " and earlier" } else { "" }
+      " The plan changed at {clock(last.until)}{also}. The spaces are drawn as they were left, but each figure goes by the plan that was in force at its time."
+    } else if day.entries.any(entry => entry.work.from < day.schedule.since) {
+      // An earlier release kept only the time of a change.
       " The plan changed at {clock(day.schedule.since)}, and these limits apply from then."
     }
   </small>

@@ -2,10 +2,11 @@
 import extra/zoomable { Zoomable }
 import ../../share/plan { Plan, Space }
 import ./diagram_layout { Placed, Style, draw, name_lines }
+import ./periods { Figure }
 
-// What's shown on one space. With no `load`, that's just its limit.
+// What's shown on one space. With no `figure`, that's just its limit on the plan that's drawn.
 pub data Reading {
-  load: Int? = none,
+  figure: Figure? = none,
   is_blocked: Bool = false,
   is_on_route: Bool = false,
   is_at_fault: Bool = false,
@@ -74,15 +75,12 @@ view Picture(plan: Plan, readings: Map<Text, Reading>, shape: Style, on.pick: Te
 }
 
 view SpaceBox(placed: Placed, space: Space, reading: Reading, shape: Style, on.pick) {
-  live figure = if reading.load is some(load) {
-    "{load} of {space.limit}"
-  } else {
-    "max {space.limit}"
-  }
+  live limit = reading.figure?.limit else space.limit
+  live figure = if reading.figure is some(it) { "{it.load} of {@limit}" } else { "max {@limit}" }
 
   live caption = if reading.is_blocked {
     "Blocked"
-  } else if space.limit == 0 {
+  } else if @limit == 0 {
     "Closed"
   } else {
     space.kind.label
@@ -92,8 +90,8 @@ view SpaceBox(placed: Placed, space: Space, reading: Reading, shape: Style, on.p
   live gauge = shape.box_width - 18
 
   <g
-    class="space {fullness(reading.load else 0, space.limit).name}"
-    class.blocked={reading.is_blocked or space.limit == 0}
+    class="space {fullness(reading.figure?.load else 0, @limit).name}"
+    class.blocked={reading.is_blocked or @limit == 0}
     class.on-route={reading.is_on_route}
     class.at-fault={reading.is_at_fault}
     transform="translate({placed.x} {placed.y})"
@@ -115,8 +113,8 @@ view SpaceBox(placed: Placed, space: Space, reading: Reading, shape: Style, on.p
     for i, line in @lines key i {
       <text class="name" x="9" y={49 - @lines.size * 7 + i * 15}>{line}</text>
     }
-    if reading.load is some(load) {
-      level = min(@gauge, @gauge * load / max(space.limit, 1))
+    if reading.figure is some(it) {
+      level = min(@gauge, @gauge * it.load / max(@limit, 1))
       <rect class="gauge" x="9" y="57" width={@gauge} height="6" rx="3"/>
       <rect class="level" x="9" y="57" width={level} height="6" rx="3"/>
     }

@@ -37,7 +37,7 @@ pub view LoadsWith(day: Day, work: Work?, on.pick: Text) {
   </div>
   <Diagram
     plan={day.schedule.plan}
-    readings={if work is some(it) { readings_with(day.schedule, it) } else { Map() }}
+    readings={if work is some(it) { readings_with(day.schedule, day.formers, it) } else { Map() }}
     on.pick={on.pick(value)}
   />
 }

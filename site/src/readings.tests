@@ -18,11 +18,11 @@ test "a form's diagram adds its crew to each load, and marks a space that preven
   for Wish { place, size, hour, hours, blocks } in wishes {
     (booked, work) =
       (model.works_on(march(2)), crew(size, place.name, hour, hour + hours, blocks: blocks))
-    shown = readings_with(day_of(booked), work)
+    shown = readings_with(day_of(booked), [], work)
     expect shown.size == rooms.size
     for id, reading in shown {
       loads = List.filled_by(hours, i => heads(rooms, booked + [work], id, (hour + i) * 60))
-      expect reading.load == loads.max()
+      expect reading.figure?.load == loads.max() and reading.figure?.limit == rooms.get(id)?.limit
       expect reading.is_on_route == is_behind(rooms, place.name, id)
     }
 

@@ -1,10 +1,11 @@
 // A day hour by hour. Each space has a row, with its load and the crews that work in it.
-import ../../share/schedule { Schedule }
+import ../../share/history { plan_at }
 import ../../share/site_time { clock, hours_of }
-import ../../share/work { Minute, Trade, Work }
+import ../../share/work { Minute, Trade, Work, minutes_per_day }
 import ../../src/calendar { Day, Entry }
 import ./crew_card { address_of }
 import ./diagram { fullness }
+import ./periods { Period, limits, periods }
 import ./site_clock
 import ./timeline_layout { Hours, hours_around, lanes, stretches }
 
@@ -16,6 +17,10 @@ pub view Timeline(day: Day, request: Work? = none, on.pick: Slot) {
   live works = day.entries.map(entry => entry.work)
   live hours = hours_around(if request is some(work) { @works + [work] } else { @works })
   live now = site_clock.now
+  live spans = periods(day.schedule, day.formers, 0, minutes_per_day)
+  live loaded = request.map(
+    work => plan_at(day.schedule.plan, day.formers, work.to - 1).way_out(work.space_id)
+  ) else []
 
   <div class="card timeline" role="group" aria-label="Hour by hour">
     <div class="rows" style.--hour="{@hours.percent_of(60)}%">
@@ -28,11 +33,12 @@ pub view Timeline(day: Day, request: Work? = none, on.pick: Slot) {
       for id in day.schedule.plan.tour() {
         <Row
           day={day}
+          spans={@spans}
           space_id={id}
           hours={@hours}
           on.pick={on.pick(Slot { space_id: id, from: value })}
         >
-          if request is some(work) and day.schedule.plan.is_within(work.space_id, id) {
+          if request is some(work) and @loaded.has(id) {
             <span
               class="request"
               style.left="{@hours.percent_at(work.from)}%"
@@ -49,7 +55,14 @@ pub view Timeline(day: Day, request: Work? = none, on.pick: Slot) {
   <Legend/>
 }
 
-view Row(day: Day, space_id: Text, hours: Hours, on.pick: Minute, children: view()) {
+view Row(
+  day: Day,
+  spans: List<Period>,
+  space_id: Text,
+  hours: Hours,
+  on.pick: Minute,
+  children: view(),
+) {
   live plan = day.schedule.plan
   live here = day.entries.filter(entry => entry.work.space_id == space_id)
   live lane_of = lanes(@here.map(entry => entry.work))
@@ -58,7 +71,7 @@ view Row(day: Day, space_id: Text, hours: Hours, on.pick: Minute, children: view
   <div class="line" data-space={@plan.name_of(space_id)}>
     <span class="label" style.--depth="{min(@plan.way_out(space_id).size, 8)}">
       <span>{@plan.name_of(space_id)}</span>
-      <small class="muted">"max {@plan.limit_of(space_id)}"</small>
+      <small class="muted">"max {limits(spans, space_id).map(it => "{it}").join(" → ")}"</small>
     </span>
     // Pointing at a time is a shortcut. The booking form offers the same choice to a keyboard.
     <div
@@ -72,7 +85,7 @@ view Row(day: Day, space_id: Text, hours: Hours, on.pick: Minute, children: view
         on.pick(hours.first * 60 + half * 30)
       }
     >
-      <LoadStrip day={day.schedule} space_id={space_id} hours={hours}/>
+      <LoadStrip spans={spans} space_id={space_id} hours={hours}/>
       for i, entry in @here key entry.key.id {
         <Bar entry={entry} lane={@lane_of.get(i) else 0} hours={hours}/>
       }
@@ -81,14 +94,12 @@ view Row(day: Day, space_id: Text, hours: Hours, on.pick: Minute, children: view
   </div>
 }
 
-view LoadStrip(day: Schedule, space_id: Text, hours: Hours) {
-  live limit = day.plan.limit_of(space_id)
-
-  for stretch in stretches(day, space_id) key stretch.from {
+view LoadStrip(spans: List<Period>, space_id: Text, hours: Hours) {
+  for stretch in stretches(spans, space_id) key stretch.from {
     <span
-      class="load {fullness(stretch.load, @limit).name}"
+      class="load {fullness(stretch.load, stretch.limit).name}"
       role="img"
-      aria-label="{stretch.load} of {@limit} from {clock(stretch.from)} to {clock(stretch.to)}"
+      aria-label="{stretch.load} of {stretch.limit} from {clock(stretch.from)} to {clock(stretch.to)}"
       style.left="{hours.percent_at(stretch.from)}%"
       style.width="{hours.percent_of(stretch.to - stretch.from)}%"
     >

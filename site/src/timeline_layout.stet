@@ -2,6 +2,7 @@
 import ../../share/schedule { Schedule }
 import ../../share/timing { day_begins, day_ends }
 import ../../share/work { Work, minutes_per_day }
+import ./periods { Period }
 
 // The whole hours that a timeline runs between.
 pub data Hours { first: Int, last: Int }
@@ -27,10 +28,32 @@ pub fn Hours.percent_of(self, minutes: Int) -> F64 {
   F64(minutes * 100) / F64((@last - @first) * 60)
 }
 
-// A time through which a space's load stays the same, and isn't 0.
-pub data Stretch { from: Int, to: Int, load: Int }
+// A time through which a space's load and its limit stay the same, and the load isn't 0.
+pub data Stretch { from: Int, to: Int, load: Int, limit: Int }
 
-pub fn stretches(day: Schedule, space_id: Str) -> List<Stretch> {
+pub fn stretches(spans: [Period], space_id: Str) -> List<Stretch> {
+  var found = List<Stretch>()
+  for period in spans {
+    for whole in stretches_by_one_plan(period.day, space_id) {
+      part = Stretch { ..whole, from: max(whole.from, period.from), to: min(whole.to, period.to) }
+      if part.from < part.to { add_stretch(edit found, part) }
+    }
+  }
+
+  found
+}
+
+// Joins it to the last one, if it just carries that on.
+fn add_stretch(edit found: List<Stretch>, next: Stretch) {
+  if found.last() is some(last)
+      and (last.to, last.load, last.limit) == (next.from, next.load, next.limit) {
+    found[found.size - 1].to = next.to
+  } else {
+    found.push(next)
+  }
+}
+
+fn stretches_by_one_plan(day: Schedule, space_id: Str) -> List<Stretch> {
   // A stretch is right at each of its minutes, and no minute with anyone inside is left out.
   claim every it in result {
     every minute in it.from..it.to { day.load(space_id, minute) == it.load }
@@ -66,10 +89,8 @@ pub fn stretches(day: Schedule, space_id: Str) -> List<Stretch> {
       schedule.load_is_steady(day, space_id, from, minute)
     }
 
-    if found.last() is some(last) and last.to == from and last.load == load {
-      found[found.size - 1].to = to
-    } else if load > 0 {
-      found.push(Stretch { from, to, load })
+    if load > 0 {
+      found.push(Stretch { from, to, load, limit: day.plan.limit_of(space_id) })
     }
   }
 

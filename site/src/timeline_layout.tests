@@ -1,4 +1,5 @@
 import ../../share/schedule { crew, day_of }
+import ./periods { periods }
 
 expect hours_around([]) == Hours { first: 6, last: 18 }
 
@@ -12,6 +13,8 @@ test "a stretch runs on through a handover, but not across a gap" {
     crew(2, "crypt", 8, 9), crew(2, "shaft", 9, 10), crew(2, "crypt", 11, 12),
     crew(1, "annex", 7, 14),
   ])
-  expect stretches(day, "shaft")
-    == [Stretch { from: 480, to: 600, load: 2 }, Stretch { from: 660, to: 720, load: 2 }]
+  expect stretches(periods(day, [], 0, 1440), "shaft") == [
+    Stretch { from: 480, to: 600, load: 2, limit: 4 },
+    Stretch { from: 660, to: 720, load: 2, limit: 4 },
+  ]
 }

@@ -9,6 +9,7 @@ import ../../src/tombs
 import ./crew_card { address_of }
 import ./diagram { fullness }
 import ./layout { Shell }
+import ./periods { Figure, Period, highest, periods }
 import ./site_clock
 import ./timeline { Legend }
 import ./tomb_header { DateStepper, TombHeader }
@@ -22,6 +23,7 @@ view WeekScreen(id: Text, edit date: Date? = none) at "/tombs/{id}/week" in Shel
   live week = await Server.calendar.week(id, @date)
   live days = @week.days
   live span = "{short_date(@days[0].date)} to {short_date(@days[@days.size - 1].date)}"
+  live spans = @days.map(day => periods(day.schedule, day.formers, 0, minutes_per_day))
   live columns =
     @days.map(day => data_table.column("{day.date}", short_date(day.date), has_data: false))
   live table = data_table.table(
@@ -43,8 +45,8 @@ view WeekScreen(id: Text, edit date: Date? = none) at "/tombs/{id}/week" in Shel
       class="week pin-first"
     >
       view cell(row, field) {
-        if @days.first_where(day => "{day.date}" == field) is some(day) {
-          <Cell tomb_id={id} day={day} space_id={row.id}/>
+        if @days.find_where(day => "{day.date}" == field) is some(i) {
+          <Cell tomb_id={id} day={@days[i]} spans={@spans[i]} space_id={row.id}/>
         } else {
           <span class="space-name" style.--depth="{min(row.depth, 6)}">{row.name}</span>
         }
@@ -52,7 +54,7 @@ view WeekScreen(id: Text, edit date: Date? = none) at "/tombs/{id}/week" in Shel
     </data_table.Table>
     <Legend/>
     <small class="muted">
-      "Each figure is that day's highest load, counting everyone in the space or beyond it. Pick one to open its day."
+      "Each figure is that day's highest load, counting everyone in the space or beyond it, against the limit at the time. Pick one to open its day."
     </small>
   </main>
 }
@@ -71,18 +73,18 @@ fn rows_of(days: [Day]) -> List<Row> {
   rows
 }
 
-view Cell(tomb_id: Text, day: Day, space_id: Text) {
+view Cell(tomb_id: Text, day: Day, spans: List<Period>, space_id: Text) {
   space = day.schedule.plan.spaces.get(space_id) else return
-  peak = day.schedule.peak(space_id, 0, minutes_per_day)
+  Figure { load, limit } = highest(spans, space_id)
 
   <div class="cell" class.today={day.date == site_clock.now.date} data-date="{day.date}">
     <a
-      class="peak {fullness(peak, space.limit).name}"
+      class="peak {fullness(load, limit).name}"
       href="/tombs/{tomb_id}?date={day.date}"
-      aria-label="{space.name} on {short_date(day.date)}, {peak} of {space.limit}"
-      data-tip={if peak > space.limit { "This was before the plan changed." }}
+      aria-label="{space.name} on {short_date(day.date)}, {load} of {limit}"
+      data-tip={if load > limit { "This was before the plan changed." }}
     >
-      "{peak} of {space.limit}"
+      "{load} of {limit}"
     </a>
     for entry in day.entries.filter(it => it.work.space_id == space_id) key entry.key.id {
       <a
