@@ -1,15 +1,20 @@
-// A message or a list that points to a booking has to say enough for its reader to find the day.
-import calls { Seen }
+// How far ahead work can be booked. A message or a list that points to a booking also has to say
+// enough for its reader to find the day.
+import calls { Edit, Seen }
 import test_tabs { css }
 import time { Date }
-import server/scenarios
+import server/scenarios { kill, start, wait }
 import ../share/schedule { crew }
-import ../share/site_time { march }
+import ../share/site_time { date_of, march }
+import ../share/work { Work }
 import ./account { joined }
+import ./booking_details { open_booking }
+import ./booking_form { verdict }
 import ./bookings
 import ./main { play }
-import ./mission { small_dig }
+import ./mission { dig_booked_far_ahead, small_dig }
 import ./notices
+import ./repeats
 import ./requests { days_after }
 
 with scenarios, test_tabs
@@ -39,5 +44,61 @@ test "a refusal, a notice and one's own list each lead to a booking's day" (ahea
     expect dig.alter("shaft", (edit space) => space.limit = 0) fails e and day_in(e.message) == date
     dig.director.send(Server.bookings.cancel(key, Seen.of(work)))
     expect ann.send(Server.notices.mine()).map(it => day_in(it.text)) == [some(date)]
+  })
+}
+
+const last_day = "Work can be booked only as far ahead as Tuesday 29 February 2028."
+
+test "work can be booked or repeated up to 365 days ahead, and no further" {
+  play(() => {
+    (dig, ann) = (small_dig(), joined("ann"))
+    work = dig.placed(crew(2, "crypt", 8, 10))
+    (leap_day, day_after) = (date_of("2028-02-29"), date_of("2028-03-01"))
+    _ = dig.book(ann, leap_day, crew(1, "annex", 8, 10))
+    for date in [day_after, date_of("2072-03-02")] {
+      expect dig.book(ann, date, work) fails e and e.message == last_day
+    }
+
+    key = dig.book(ann, date_of("2028-02-28"), work)
+    expect ann.send(Server.repeats.openings(key))[..2].map(it => it.refusal) == [none, last_day]
+    expect ann.send(Server.repeats.repeat(key, Seen.of(work), [leap_day, day_after])) fails e
+      and e.message == "Nothing was booked, because of Wed 1 Mar 2028. {last_day}"
+    expect dig.listed(leap_day).size == 1 and dig.listed(day_after).is_empty()
+
+    // It's now midnight in Egypt, though still 1 March in UTC.
+    wait(13h)
+    expect dig.book(ann, day_after, work) succeeds
+  })
+}
+
+test "the form gives the last date before it's sent" {
+  play(() => {
+    dig = small_dig()
+    tab = joined("ann").open_tab("/tombs/{dig.tomb_id}?date=2072-03-02")
+    tab.click("Book work")
+    tab.type("What's the work?", "Tracing")
+    expect verdict(tab) == last_day and tab.is_disabled("Book")
+    tab.type("Date", "2028-02-29")
+    expect verdict(tab).starts_with("This fits.")
+    tab.click("Book")
+    expect dig.listed(date_of("2028-02-29")).size == 1
+  })
+}
+
+test "a booking that's already further ahead stays, and can be changed or canceled" {
+  set_time_limit(2m)
+  play(() => {
+    (dig, ann, key) = dig_booked_far_ahead(date_of("2072-03-02"), crew(2, "crypt", 8, 10))
+    kill()
+    start([])
+    expect ann.open_tab("/").texts(css(".my-work h3")) == ["Wed 2 Mar 2072"]
+    dig.alter("annex", (edit space) => space.limit = 4)
+    tab = open_booking(ann, key)
+    tab.click("Change")
+    tab.type("Crew size", "3")
+    tab.click("Save")
+    expect dig.listed(key.date) == ["ann: 3 in Crypt, 08:00–10:00"]
+    for button in ["Cancel booking", "Yes, cancel it"] { tab.click(button) }
+    expect dig.listed(key.date).is_empty()
   })
 }

@@ -3,9 +3,9 @@ import calls { Edit, ExportCall }
 import time { Date }
 import server/scenarios { TestClient, checkpoint, move_clock }
 import ../share/plan { Plan, Space, small_plan }
-import ../share/site_time { hours_of }
+import ../share/site_time { hours_of, march }
 import ../share/work { Work }
-import ./account { signed_in }
+import ./account { joined, signed_in }
 import ./bookings
 import ./calendar { BookingKey, Day }
 import ./plans
@@ -61,4 +61,16 @@ pub fn Dig.day(self, date: Date) -> Day { @director.send(Server.calendar.day(@to
 pub fn Dig.listed(self, date: Date) -> List<Text> {
   @day(date).entries
     .map(it => "{it.leader}: {it.work.crew} in {it.space_name}, {hours_of(it.work)}")
+}
+
+// Gives Ann work on any date, as an earlier release allowed, by booking it on the day before. The
+// clock then goes back to 11:01 on 1 March 2027.
+pub fn dig_booked_far_ahead(date: Date, work: Work) -> (Dig, TestClient, BookingKey) {
+  began = march(1).start_of_day() + 9h
+  dig = small_dig()
+  _ = joined("ann")
+  set_clock(date.start_of_day() - 15h)
+  key = dig.book(signed_in("ann"), date, work)
+  set_clock(began + 1m)
+  (Dig { ..dig, director: signed_in("admin") }, signed_in("ann"), key)
 }
