@@ -95,7 +95,10 @@ fn need(condition: Bool) {
 
 fn Model.grant(edit self, asker: Person, request: Request) {
   match request {
-    :book(date, work) => @crews.push(Crew { leader: asker, date, work: @in_time(date, work) })
+    :book(date, work) => {
+      need(@today.plus_days(365) is some(last) and date <= last)
+      @crews.push(Crew { leader: asker, date, work: @in_time(date, work) })
+    }
     :change(crew, work) => {
       need(crew.leader == asker and not @is_over(crew))
       @take_out(crew)
@@ -117,7 +120,7 @@ fn Model.grant(edit self, asker: Person, request: Request) {
       need(crew.leader == asker and @crews.has(crew))
       for date in dates {
         need(date > @today and not @crews.has(Crew { ..crew, date }))
-        @crews.push(Crew { ..crew, date })
+        @grant(asker, :book(date, crew.work))
       }
     }
     :add_room(name, room) => {

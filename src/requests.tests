@@ -18,7 +18,7 @@ pub fn draw_request(edit rng: Rng, model: Model, label: Str) -> Asked {
   roll = rng.below(22)
   if roll < 4 { return draw_plan_change(edit rng, model, label) }
   if roll < 11 or model.crews.is_empty() {
-    date = days_after(model.today, pick(edit rng, [-1, 0, 0, 0, 0, 0, 1, 1, 1, 2]))
+    date = days_after(model.today, pick(edit rng, [-1, 0, 0, 0, 0, 0, 1, 1, 1, 2, 366]))
     work = draw_work(edit rng, model, date, label)
     return Asked { asker: pick(edit rng, Person.all), request: :book(date, work) }
   }
@@ -33,7 +33,7 @@ pub fn draw_request(edit rng: Rng, model: Model, label: Str) -> Asked {
     15 | 16 => :cancel(crew)
     17..=19 => :end(crew)
     else => {
-      days = pick<List<Int>>(edit rng, [[1], [2], [2, 1], [1, 2], [1, 1], [1, 0]])
+      days = pick<List<Int>>(edit rng, [[1], [2], [2, 1], [1, 2], [1, 1], [1, 0], [1, 366]])
       :repeat(crew, days.map(later => days_after(model.today, later)))
     }
   }

@@ -170,6 +170,14 @@ pub State is saved_state.Stored {
 
     tx.guard_rule("nobody is added to minutes that no plan binds", none_slip_in)
 
+    // Work that an earlier release booked further ahead can still be changed.
+    are_in_reach = days.all_changes(before.days, ((_, date), was, now) => {
+      Int(date.day_number()) - site_time.date.day_number() <= 365
+        or bookings_of(now).all(it => bookings_of(was).any(earlier => earlier.id == it.id))
+    })
+
+    tx.guard_rule("no work is booked more than 365 days ahead", are_in_reach)
+
     ahead = after.bookings_ahead(tx.user_id, site_time.date)
     tx.guard_rule(
       "nobody books more than their share of the days to come",

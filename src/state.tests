@@ -152,6 +152,13 @@ test "nobody is added to minutes that no plan binds, as after the server's clock
   expect (tx.broken_rule is none) == (to == 12 or from == 14)
 }
 
+test "no work is booked more than 365 days after today in Egypt" {
+  (days, later) = (each(365, 366, 367, 30_000), each(12h + 59m, 13h))
+  date = march(1).plus_days(days) else panic("it's within a century")
+  expect is_allowed("ann", later: later, db => db.days.put(("tomb", date), today()))
+    == (days == 365 or (days == 366 and later == 13h))
+}
+
 // Gives Ann this many more bookings, with `a_day` of them on each day from 2 March.
 fn book_ahead(edit db: State, count: Int, a_day: Int) {
   for first in 0..count by a_day {
@@ -165,7 +172,7 @@ fn book_ahead(edit db: State, count: Int, a_day: Int) {
 }
 
 test "nobody books more than their share, however it's spread over the days to come" {
-  (total, a_day, later) = (each(2000, 2001, 2003), each(1, 7, 100), each(0s, 13h))
+  (total, a_day, later) = (each(2000, 2001, 2003), each(6, 7, 100), each(0s, 13h))
 
   // Her two bookings on 1 March count until that day is over.
   counted = if later == 0s { total } else { total - 2 }
