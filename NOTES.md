@@ -37,6 +37,7 @@
 - Work can be booked in a shaft, on stairs or in a passage, as well as in a chamber.
 - Two bookings are two crews, even if one person leads both.
 - Work can be repeated on up to 14 later days at a time. If one of them doesn't fit, none is booked. Each copy is then a booking of its own. It isn't repeated on a day where its leader already has the very same work.
+- Work can be booked or repeated up to 365 days after today, that day included. A later date is refused with the last that's allowed, and the form says so before it's sent. A booking that's already saved beyond that stays, and can be changed or canceled.
 - One person can lead at most 2,000 bookings from today on, in all the tombs together.
 - A start that passed up to 15 minutes ago becomes now. Once a crew is inside, only its end and its description can change.
 - A booking or a change that's left half filled in stays on that device, for that account, until it's saved, canceled or discarded.

@@ -12,6 +12,14 @@ pub const day_ends = 18 * 60
 // Someone who books "now" takes a while to fill in the form.
 const minutes_of_grace = 15
 
+// Any later date is more likely to be a slip in the year than a plan.
+const most_days_ahead = 365
+
+// The last date on which new work can be booked.
+pub fn last_date(now: SiteTime) -> Date {
+  now.date.plus_days(most_days_ahead) else panic("the calendar has more than a year left")
+}
+
 // The day's `since` is later than now only if the server's clock has been set back.
 pub fn earliest_start(day: Schedule, date: Date, now: SiteTime) -> Minute {
   max(now.elapsed(date), day.since)

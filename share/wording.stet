@@ -1,7 +1,8 @@
 // Puts an obstacle into words, which are the same on the page and in the server's refusal.
 import ./obstacles { Bottleneck, Obstacle }
 import ./plan { Plan }
-import ./site_time { SiteTime, clock, short_date }
+import ./site_time { SiteTime, clock, long_date, short_date }
+import ./timing { last_date }
 import ./work { Minute, Work }
 
 pub fn people(count: Int) -> Text { count.with_noun("person", "people") }
@@ -18,6 +19,10 @@ pub fn explain(plan: Plan, work: Work, obstacle: Obstacle) -> Text {
 
 pub fn too_late(now: SiteTime) -> Text {
   "That time has passed. In Egypt it's {clock(now.minute)} on {short_date(now.date)}."
+}
+
+pub fn too_far_ahead(now: SiteTime) -> Text {
+  "Work can be booked only as far ahead as {long_date(last_date(now))}."
 }
 
 // This is needed only after the server's clock has been set back.

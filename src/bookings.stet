@@ -19,9 +19,10 @@ import ./state { State, most_bookings_ahead }
 
 // Returns the new booking's id.
 export mutation book(edit db: State, edit tx: Tx, tomb_id: Text, date: Date, work: Work) -> Text {
-  // Work that's in time and meets no obstacle is always booked, for a caller who hasn't used up
+  // Work that's in time, isn't too far ahead and meets no obstacle is always booked, for a caller who hasn't used up
   // their share, and no other is.
   claim if days.day_in(old db, tomb_id, date) is some(was)
+      and date <= timing.last_date(SiteTime(old tx.now))
       and timing.timely(was, date, work, SiteTime(old tx.now)) is some(asked)
       and obstacle_to(was, asked) is none
       and (old db).bookings_ahead(tx.user_id, SiteTime(old tx.now).date) < most_bookings_ahead {
@@ -38,6 +39,7 @@ export mutation book(edit db: State, edit tx: Tx, tomb_id: Text, date: Date, wor
   }
 
   (day, now) = (days.schedule(db, tomb_id, date), SiteTime(tx.now))
+  if date > timing.last_date(now) { fail calls.invalid(wording.too_far_ahead(now)) }
   timely = not_in_the_past(day, date, work, now)
   days.check_share(db, tx.user_id, now.date, 1)
   booking = Booking { id: tx.new_id(), leader_id: tx.user_id, work: timely }

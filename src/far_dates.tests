@@ -1,12 +1,11 @@
 // How far ahead work can be booked. A message or a list that points to a booking also has to say
 // enough for its reader to find the day.
-import calls { Edit, Seen }
+import calls { Seen }
 import test_tabs { css }
 import time { Date }
 import server/scenarios { kill, start, wait }
 import ../share/schedule { crew }
 import ../share/site_time { date_of, march }
-import ../share/work { Work }
 import ./account { joined }
 import ./booking_details { open_booking }
 import ./booking_form { verdict }
@@ -37,9 +36,9 @@ type DaysAhead = Int where 1 <= it <= 30_000
 test "a refusal, a notice and one's own list each lead to a booking's day" (ahead: DaysAhead) {
   set_time_limit(2m)
   play(() => {
-    (dig, ann, date) = (small_dig(), joined("ann"), days_after(march(1), ahead))
+    date = days_after(march(1), ahead)
+    (dig, ann, key) = dig_booked_far_ahead(date, crew(2, "crypt", 8, 10))
     work = dig.placed(crew(2, "crypt", 8, 10))
-    key = dig.book(ann, date, work)
     expect ann.open_tab("/").texts(css(".my-work h3")).map(it => day_meant(it)) == [some(date)]
     expect dig.alter("shaft", (edit space) => space.limit = 0) fails e and day_in(e.message) == date
     dig.director.send(Server.bookings.cancel(key, Seen.of(work)))

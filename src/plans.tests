@@ -3,7 +3,7 @@ import server/scenarios { wait }
 import ../share/schedule { crew }
 import ../share/site_time { date_of, march }
 import ./main { play }
-import ./mission { small_dig }
+import ./mission { dig_booked_far_ahead, small_dig }
 import ./people { invited }
 
 with scenarios
@@ -77,8 +77,7 @@ test "a limit can't drop below what's booked, and a lower one binds the days tha
 
 test "a booking that's in the way in another year is named with its year" {
   play(() => {
-    dig = small_dig()
-    _ = dig.book(dig.director, date_of("2072-03-02"), crew(2, "crypt", 8, 10))
+    (dig, _, _) = dig_booked_far_ahead(date_of("2072-03-02"), crew(2, "crypt", 8, 10))
     expect dig.alter("shaft", (edit space) => space.limit = 0) fails e
       and e.message.starts_with("“Measuring” (Wed 2 Mar 2072, 08:00–10:00) would no longer fit.")
   })

@@ -5,6 +5,7 @@ import server/backend { Now, Tx, User }
 import ../share/obstacles { obstacle_to }
 import ../share/schedule { Schedule }
 import ../share/site_time { SiteTime }
+import ../share/timing
 import ../share/wording
 import ../share/work { Booking, Work }
 import ./access
@@ -29,7 +30,7 @@ export query openings(user: User, now: Now, db: State, key: BookingKey) -> List<
   for offset in 1..=days_offered {
     date = max(key.date, SiteTime(now).date).plus_days(offset) else break
     day = days.schedule(db, key.tomb_id, date)
-    found.push(Opening { date, refusal: refusal(day, user.id, original.work) })
+    found.push(Opening { date, refusal: refusal(day, date, SiteTime(now), user.id, original.work) })
   }
 
   found
@@ -64,7 +65,7 @@ export mutation repeat(
     }
 
     day = days.schedule(db, key.tomb_id, date)
-    if refusal(day, tx.user_id, work) is some(reason) {
+    if refusal(day, date, now, tx.user_id, work) is some(reason) {
       fail calls.invalid("Nothing was booked, because of {now.name_day(date)}. {reason}")
     }
 
@@ -73,7 +74,8 @@ export mutation repeat(
   }
 }
 
-fn refusal(day: Schedule, leader_id: Str, work: Work) -> Text? {
+fn refusal(day: Schedule, date: Date, now: SiteTime, leader_id: Str, work: Work) -> Text? {
+  if date > timing.last_date(now) { return wording.too_far_ahead(now) }
   if day.bookings.any(it => it.leader_id == leader_id and it.work == work) {
     return "You've already booked this."
   }

@@ -83,14 +83,14 @@ test "work isn't repeated from a screen that's out of date" {
   })
 }
 
-test "a leader can book five crews a day for over a year, but no more than 2,000 in all" {
+test "a leader can book eight crews a day for 250 days, but no more than 2,000 in all" {
   set_time_limit(2m)
   play(() => {
     (dig, ann) = (small_dig(), joined("ann"))
-    for hour in 12..17 {
+    for hour in 12..20 {
       work = dig.placed(crew(2, "crypt", hour, hour + 1))
       key = dig.book(ann, march(1), work)
-      for dates in march(2).through(days_after(march(1), 399)).chunks(14) {
+      for dates in march(2).through(days_after(march(1), 249)).chunks(14) {
         ann.send(Server.repeats.repeat(key, Seen.of(work), dates.list()))
       }
     }
@@ -99,12 +99,12 @@ test "a leader can book five crews a day for over a year, but no more than 2,000
     expect dig.book(ann, march(2), work) fails e and e.message.starts_with(refusal)
     expect dig.book(dig.director, march(2), work) succeeds
 
-    // Five of hers are now in the past, which leaves room for five more.
+    // Eight of hers are now in the past, which leaves room for eight more.
     wait(24h)
     key = dig.book(ann, march(3), work)
-    repeating = Server.repeats.repeat(key, Seen.of(work), march(4).through(march(8)))
+    repeating = Server.repeats.repeat(key, Seen.of(work), march(4).through(march(11)))
     expect ann.send(repeating) fails e and e.message.starts_with(refusal)
-    ann.send(Server.repeats.repeat(key, Seen.of(work), march(4).through(march(7))))
+    ann.send(Server.repeats.repeat(key, Seen.of(work), march(4).through(march(10))))
     ann.send(Server.bookings.cancel(key, Seen.of(work)))
     expect dig.book(ann, march(3), work) succeeds
   })

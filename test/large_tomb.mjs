@@ -83,19 +83,23 @@ async function race(tomb_id, ids, date, count) {
   return replies.filter((it) => it.status === 200).length;
 }
 
-// Each day has its own copy of the plan, so a booking costs most when it has a day to itself. This
-// stops when it's refused, or else after sixteen years of them.
+// Each day has its own copy of the plan, so bookings cost most when they're spread out. This goes
+// through the rest of the year again and again, until the leader's share is used up.
 async function bookDayAfterDay(tomb_id, space_id) {
-  const work = {
-    space_id, from: 480, to: 540, crew: 1, blocks: false, trade: "survey", purpose: "Measuring",
-  };
-  const date = daysAhead(100);
-  const key = { tomb_id, date, id: await call("bookings/book", { tomb_id, date, work }) };
-  for (let first = 102; first < 6000; first += 14) {
-    const dates = Array.from({ length: 14 }, (_, i) => daysAhead(first + i));
-    const reply = await post("repeats/repeat", { key, seen: work, dates });
-    if (reply.status !== 200) return assert.equal(reply.status, 400, await reply.text());
+  for (let from = 0; from < 1440; from += 60) {
+    const work = {
+      space_id, from, to: from + 60, crew: 1, blocks: false, trade: "survey", purpose: "Measuring",
+    };
+    const date = daysAhead(68);
+    let reply = await post("bookings/book", { tomb_id, date, work });
+    const key = { tomb_id, date, id: await reply.clone().json() };
+    for (let first = 70; first + 14 <= 365 && reply.ok; first += 14) {
+      const dates = Array.from({ length: 14 }, (_, i) => daysAhead(first + i));
+      reply = await post("repeats/repeat", { key, seen: work, dates });
+    }
+    if (!reply.ok) return assert.match((await reply.json()).message, /at most 2,000 bookings/);
   }
+  assert.fail("the leader's share was never used up");
 }
 
 function checkSafety({ plan: { spaces }, bookings }) {

@@ -3,7 +3,8 @@ import drafts
 import editing { Draft }
 import widgets/toasts
 import ../../share/site_time { Stage, clock, short_date }
-import ../../share/timing { earliest_start, step }
+import ../../share/timing { earliest_start, last_date, step }
+import ../../share/wording
 import ../../share/work { Minute, Work, minutes_per_day }
 import ../../src/bookings
 import ../../src/calendar { Day, Entry }
@@ -26,6 +27,7 @@ pub view NewBooking(tomb_id: Text, day: Day, slot: Slot, on.close) {
   })
 
   live trial = Trial(day, @draft, site_clock.now)
+  live is_too_far = day.date > last_date(site_clock.now)
 
   <div class="with-panel panel-first">
     <form
@@ -40,11 +42,17 @@ pub view NewBooking(tomb_id: Text, day: Day, slot: Slot, on.close) {
     >
       <h2>"Book work on {short_date(day.date)}"</h2>
       <WorkFields work={edit @draft} plan={day.schedule.plan} earliest={current_step(day)}/>
-      <Verdict day={day} trial={@trial}/>
-      <Offers day={day} trial={@trial} draft={edit @draft}/>
+      if @is_too_far {
+        <div class="verdict" role="alert">
+          <p class="alert danger">{wording.too_far_ahead(site_clock.now)}</p>
+        </div>
+      } else {
+        <Verdict day={day} trial={@trial}/>
+        <Offers day={day} trial={@trial} draft={edit @draft}/>
+      }
       <drafts.Autosave name="new booking"/>
       <footer>
-        <button class="primary" disabled={@trial is :prevented(_, _)}>"Book"</button>
+        <button class="primary" disabled={@is_too_far or @trial is :prevented(_, _)}>"Book"</button>
         <button
           type="button"
           on.click={
