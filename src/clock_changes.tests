@@ -1,6 +1,7 @@
 // Scenes in which the time jumps. In 2027 Egypt's clocks go forward from 00:00 to 01:00 on Friday
 // 30 April, and back from 24:00 to 23:00 on Thursday 28 October.
 import calls { Edit, Seen }
+import test_tabs
 import server/scenarios { move_clock, wait }
 import ../share/schedule { crew }
 import ../share/site_time { clocks_go_back, clocks_go_forward, date_of, march }
@@ -11,7 +12,7 @@ import ./main { play }
 import ./repeats
 import ./mission { Dig, set_clock, small_dig }
 
-with scenarios
+with scenarios, test_tabs
 
 fn logged_hours(dig: Dig) -> List<Text> {
   dig.director.send(Server.logbook.of_tomb(dig.tomb_id, none, none)).lines
@@ -117,5 +118,30 @@ test "work can't be booked or repeated in minutes that no plan binds" {
     expect dig.book(dig.director, march(2), work) fails e and e.kind is :invalid
     expect dig.director.send(Server.repeats.repeat(key, Seen.of(work), [march(2)])) fails e
       and e.kind is :invalid
+  })
+}
+
+const gone_back = "The server's clock has gone back to before a change to this tomb's plan, so this can't be saved yet. A director can put it right by saving any space."
+
+test "a day that comes again with an old plan says so, until a director saves any space" {
+  set_time_limit(2m)
+  play(() => {
+    dig = small_dig()
+    _ = dig.book(dig.director, march(1), crew(2, "annex", 11, 12))
+    move_clock(14h)
+    dig.alter("annex", (edit space) => space.limit = 4)
+    move_clock(-10h)
+    expect dig.book(dig.director, march(1), crew(2, "annex", 16, 17)) fails e
+      and e.message == gone_back
+    tab = dig.director.open_tab("/tombs/{dig.tomb_id}/plan")
+    for button in ["Hall, max 8", "Save"] { tab.click(button) }
+    expect dig.book(dig.director, march(1), crew(2, "annex", 16, 17)) succeeds
+
+    // The lower limit is in force from that save, and the morning keeps its own.
+    tab.visit("/tombs/{dig.tomb_id}")
+    for (minute, figure) in [(690, "2 of 5"), (885, "0 of 5"), (900, "0 of 4"), (960, "2 of 4")] {
+      tab.type("Time of day", "{minute}")
+      expect tab.is_visible("Annex, {figure}")
+    }
   })
 }
