@@ -1,15 +1,18 @@
 // Scenes in which the time jumps. In 2027 Egypt's clocks go forward from 00:00 to 01:00 on Friday
 // 30 April, and back from 24:00 to 23:00 on Thursday 28 October.
 import calls { Edit, Seen }
-import test_tabs
-import server/scenarios { move_clock, wait }
+import test_tabs { css }
+import server/scenarios { Reply, move_clock, wait }
+import ../share/plan { Space }
 import ../share/schedule { crew }
 import ../share/site_time { clocks_go_back, clocks_go_forward, date_of, march }
 import ../share/work { Work }
 import ./bookings
 import ./logbook
 import ./main { play }
+import ./plans
 import ./repeats
+import ./tombs
 import ./mission { Dig, set_clock, small_dig }
 
 with scenarios, test_tabs
@@ -143,5 +146,84 @@ test "a day that comes again with an old plan says so, until a director saves an
       tab.type("Time of day", "{minute}")
       expect tab.is_visible("Annex, {figure}")
     }
+  })
+}
+
+type Deed = book | book_an_empty_day | repeat | change | cancel | end | rename_the_tomb
+type Replanning = lower | raise | move | add
+
+fn replan(dig: Dig, how: Replanning) {
+  match how {
+    :lower => dig.alter("annex", (edit space) => space.limit = 4)
+    :raise => dig.alter("annex", (edit space) => space.limit = 7)
+    :move => dig.alter("annex", (edit space) => space.entered_from = dig.id("shaft"))
+    :add => {
+      niche = Space { ..dig.space("annex"), name: "Niche" }
+      _ = dig.director.send(Server.plans.add_space(dig.tomb_id, niche))
+    }
+  }
+}
+
+test "whatever is saved after the clock has gone back is refused plainly, and can be put right" {
+  set_time_limit(2m)
+  (deed, how) = (each(Deed.all), each(Replanning.all))
+  play(() => {
+    dig = small_dig()
+    (early, late) = (dig.placed(crew(2, "annex", 11, 13)), dig.placed(crew(2, "annex", 16, 17)))
+    (inside, to_come) =
+      (dig.book(dig.director, march(1), early), dig.book(dig.director, march(1), late))
+
+    // The plan changes at 18:00, and again on Thursday. Then it's 12:00 on Monday again.
+    move_clock(7h)
+    dig.alter("crypt", (edit space) => space.limit = 5)
+    move_clock(72h)
+    replan(dig, how)
+    move_clock(-78h)
+    for is_put_right in [false, true] {
+      if is_put_right {
+        dig.alter("hall", (edit _) => {})
+      }
+
+      reply: Reply = match deed {
+        :book => dig.director.post_call(dig.request(march(1), late))
+        :book_an_empty_day => dig.director.post_call(dig.request(march(2), late))
+        :repeat => dig.director.post_call(Server.repeats.repeat(to_come, Seen.of(late), [march(3)]))
+        :change => dig.director.post_call(Server.bookings.change(to_come, Edit.of(late, Work {
+          ..late,
+          crew: 1,
+        })))
+        :cancel => dig.director.post_call(Server.bookings.cancel(to_come, Seen.of(late)))
+        :end => dig.director.post_call(Server.bookings.end_now(inside, Seen.of(early)))
+        :rename_the_tomb =>
+          dig.director.post_call(Server.tombs.rename(dig.tomb_id, Edit.of("TT 99", "Sennefer")))
+      }
+
+      if is_put_right {
+        expect reply.status() < 300
+      } else {
+        expect reply.status() == 400 and reply.text_at("message").ends_with(gone_back)
+      }
+    }
+  })
+}
+
+test "a day with no work takes none in the minutes before its plan changed" {
+  play(() => {
+    dig = small_dig()
+    move_clock(3h)
+    dig.alter("annex", (edit space) => space.limit = 7)
+    move_clock(-2h)
+    expect dig.book(dig.director, march(1), crew(7, "annex", 13, 15)) fails e
+      and e.message == "That day's plan was changed at 14:00, so no work can be added before then."
+    expect dig.book(dig.director, march(1), crew(7, "annex", 14, 15)) succeeds
+  })
+}
+
+test "a tomb that was listed while the clock was ahead says why it has no spaces" {
+  play(() => {
+    move_clock(48h)
+    dig = small_dig()
+    move_clock(-48h)
+    expect dig.director.open_tab("/tombs/{dig.tomb_id}").texts(css(".empty p")) == [gone_back]
   })
 }
