@@ -19,10 +19,11 @@ import ./state { State, most_bookings_ahead }
 
 // Returns the new booking's id.
 export mutation book(edit db: State, edit tx: Tx, tomb_id: Text, date: Date, work: Work) -> Text {
-  // Work that's in time, isn't too far ahead and meets no obstacle is always booked, for a caller who hasn't used up
-  // their share, and no other is.
+  // Work that's in time, isn't too far ahead and meets no obstacle is always booked, for a caller
+  // who hasn't used up their share, unless the clock has gone back. No other is.
   claim if days.day_in(old db, tomb_id, date) is some(was)
       and date <= timing.last_date(SiteTime(old tx.now))
+      and not days.is_outdated(old db, tomb_id, date, SiteTime(old tx.now))
       and timing.timely(was, date, work, SiteTime(old tx.now)) is some(asked)
       and obstacle_to(was, asked) is none
       and (old db).bookings_ahead(tx.user_id, SiteTime(old tx.now).date) < most_bookings_ahead {
@@ -40,6 +41,7 @@ export mutation book(edit db: State, edit tx: Tx, tomb_id: Text, date: Date, wor
 
   (day, now) = (days.schedule(db, tomb_id, date), SiteTime(tx.now))
   if date > timing.last_date(now) { fail calls.invalid(wording.too_far_ahead(now)) }
+  days.check_clock(db, tomb_id, date, now)
   timely = not_in_the_past(day, date, work, now)
   days.check_share(db, tx.user_id, now.date, 1)
   booking = Booking { id: tx.new_id(), leader_id: tx.user_id, work: timely }
@@ -54,6 +56,7 @@ export mutation change(edit db: State, edit tx: Tx, key: BookingKey, edited: Edi
 
   (day, now) = (days.schedule(db, key.tomb_id, key.date), SiteTime(tx.now))
   saved = access.booking(day.bookings, tx, key.id, :change)
+  days.check_clock(db, key.tomb_id, key.date, now)
   wanted = edited.over(saved.work)
   work = match now.stage(key.date, saved.work) {
     :upcoming => not_in_the_past(day, key.date, wanted, now)
@@ -73,10 +76,13 @@ export mutation cancel(edit db: State, edit tx: Tx, key: BookingKey, seen: Seen<
       and days.become(old db, db, key.tomb_id, key.date, without_booking(was, key.id).bookings)
   }
 
-  day = days.schedule(db, key.tomb_id, key.date)
+  (day, now) = (days.schedule(db, key.tomb_id, key.date), SiteTime(tx.now))
   saved = access.booking(day.bookings, tx, key.id, :stop)
   seen.check_unchanged(saved.work)
-  match SiteTime(tx.now).stage(key.date, saved.work) {
+
+  // A day's last booking takes the day's old plan with it.
+  if day.bookings.size > 1 { days.check_clock(db, key.tomb_id, key.date, now) }
+  match now.stage(key.date, saved.work) {
     :upcoming => days.save(edit db, key.tomb_id, key.date, without_booking(day, key.id))
     :under_way => fail calls.invalid("That work has begun. If the crew is out, end it instead.")
     :finished => fail calls.invalid(is_over)
@@ -97,6 +103,7 @@ export mutation end_now(edit db: State, edit tx: Tx, key: BookingKey, seen: Seen
   (day, now) = (days.schedule(db, key.tomb_id, key.date), SiteTime(tx.now))
   saved = access.booking(day.bookings, tx, key.id, :stop)
   seen.check_unchanged(saved.work)
+  days.check_clock(db, key.tomb_id, key.date, now)
   work = match now.stage(key.date, saved.work) {
     :upcoming => fail calls.invalid("That work hasn't begun. Cancel it instead.")
     :under_way => Work { ..saved.work, to: now.minute }
@@ -171,7 +178,9 @@ fn continuing(day: Schedule, begun: Work, wanted: Work, now: SiteTime) -> Work {
 }
 
 fn not_in_the_past(day: Schedule, date: Date, work: Work, now: SiteTime) -> Work {
-  timing.timely(day, date, work, now) else fail time_has_passed(now)
+  if timing.timely(day, date, work, now) is some(timely) { return timely }
+  if work.from < now.elapsed(date) { fail time_has_passed(now) }
+  fail calls.invalid(wording.before_the_plan(day.since))
 }
 
 fn time_has_passed(now: SiteTime) -> calls.CallError { calls.invalid(wording.too_late(now)) }

@@ -6,6 +6,7 @@ import ../share/history
 import ../share/obstacles { obstacle_to }
 import ../share/safety { is_safe }
 import ../share/schedule { Schedule }
+import ../share/site_time { SiteTime }
 import ../share/wording
 import ../share/work { Booking }
 import ./access
@@ -54,6 +55,18 @@ pub fn save(edit db: State, tomb_id: Str, date: Date, take day: Schedule) {
   } else {
     db.days.put((tomb_id, date), day)
   }
+}
+
+// Whether a day that isn't over has an old plan, as it does once the server's clock has gone back
+// past a change on a later day.
+pub fn is_outdated(db: State, tomb_id: Str, date: Date, now: SiteTime) -> Bool {
+  date >= now.date
+    and db.tombs.get(tomb_id) is some(tomb)
+    and as_shown(db, tomb_id, tomb, date).plan != tomb.plan
+}
+
+pub fn check_clock(db: State, tomb_id: Str, date: Date, now: SiteTime) {
+  if is_outdated(db, tomb_id, date, now) { fail calls.invalid(wording.clock_has_gone_back) }
 }
 
 // Refuses a leader who can't have this many more bookings.

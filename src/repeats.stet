@@ -29,8 +29,10 @@ export query openings(user: User, now: Now, db: State, key: BookingKey) -> List<
   var found = List<Opening>()
   for offset in 1..=days_offered {
     date = max(key.date, SiteTime(now).date).plus_days(offset) else break
-    day = days.schedule(db, key.tomb_id, date)
-    found.push(Opening { date, refusal: refusal(day, date, SiteTime(now), user.id, original.work) })
+    found.push(Opening {
+      date,
+      refusal: refusal(db, key.tomb_id, date, SiteTime(now), user.id, original.work),
+    })
   }
 
   found
@@ -64,18 +66,27 @@ export mutation repeat(
           and only_gains(original.days.row(day_key), fuller, tx.user_id))
     }
 
-    day = days.schedule(db, key.tomb_id, date)
-    if refusal(day, date, now, tx.user_id, work) is some(reason) {
+    if refusal(db, key.tomb_id, date, now, tx.user_id, work) is some(reason) {
       fail calls.invalid("Nothing was booked, because of {now.name_day(date)}. {reason}")
     }
 
+    day = days.schedule(db, key.tomb_id, date)
     copied = Booking { id: tx.new_id(), leader_id: tx.user_id, work }
     days.save(edit db, key.tomb_id, date, days.admit(day, copied))
   }
 }
 
-fn refusal(day: Schedule, date: Date, now: SiteTime, leader_id: Str, work: Work) -> Text? {
+fn refusal(
+  db: State,
+  tomb_id: Str,
+  date: Date,
+  now: SiteTime,
+  leader_id: Str,
+  work: Work,
+) -> Text? {
   if date > timing.last_date(now) { return wording.too_far_ahead(now) }
+  if days.is_outdated(db, tomb_id, date, now) { return wording.clock_has_gone_back }
+  day = days.schedule(db, tomb_id, date)
   if day.bookings.any(it => it.leader_id == leader_id and it.work == work) {
     return "You've already booked this."
   }

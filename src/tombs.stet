@@ -34,6 +34,7 @@ export mutation rename(edit db: State, edit tx: Tx, id: Text, change: Edit<TombN
   tomb = access.tomb_to_plan(db, tx, id)
   name = change.over(tomb.name)
   check_name_is_free(db, id, name)
+  for (_, date) in db.days.keys_in(:under(id)) { days.check_clock(db, id, date, SiteTime(tx.now)) }
   db.tombs.put(id, Tomb { ..tomb, name })
   name
 }

@@ -3,6 +3,7 @@ import icons { Icon }
 import time { Date }
 import ../../share/plan { Plan }
 import ../../share/site_time { clock, long_date }
+import ../../share/wording
 import ../../share/work { Minute, minutes_per_day }
 import ../../src/calendar { Day }
 import ../../src/tombs
@@ -56,6 +57,8 @@ view DayScreen(
         <h2>"No spaces yet"</h2>
         if @is_past {
           <p>"None had been listed by the end of this day."</p>
+        } else if @tomb.plan.spaces.size > 0 {
+          <p>{wording.clock_has_gone_back}</p>
         } else {
           <p>"Work can be booked once a director has listed them on the plan."</p>
         }
