@@ -15,6 +15,9 @@ pub fn with_change(
   plan: Plan,
   now: SiteTime,
 ) -> List<FormerSpace> {
+  claim are_all_made(result, now)
+  claim if are_all_made(formers, now) { records(formers, was, result, plan, now) }
+
   changed = (was.spaces.keys() + plan.spaces.keys().filter(id => not was.spaces.has(id))).filter(
     id => was.spaces.get(id) != plan.spaces.get(id)
   )
@@ -35,6 +38,8 @@ fn no_later_than(former: FormerSpace, now: SiteTime) -> FormerSpace {
 
 // The plan as it was before these changes.
 pub fn undone(plan: Plan, formers: [FormerSpace]) -> Plan {
+  claim every id: Text { result.spaces.get(id) == space_before(plan, formers, id) }
+
   var earlier = copy plan
   for former in reverse formers {
     match former.space {
@@ -48,5 +53,46 @@ pub fn undone(plan: Plan, formers: [FormerSpace]) -> Plan {
 
 // The plan that was in force at a minute, given a day's latest plan and that day's changes.
 pub fn plan_at(latest: Plan, formers: [FormerSpace], minute: Int) -> Plan {
+  claim every id: Text {
+    result.spaces.get(id) == space_at(latest, formers, id, minute)
+  }
+
   undone(latest, formers.filter(it => minute < it.until))
+}
+
+// What one space was at a minute: whatever the next change to it replaced.
+pub spec fn space_at(latest: Plan, formers: [FormerSpace], id: Str, minute: Int) -> Space? {
+  next =
+    formers.first_where(it => it.id == id and minute < it.until) else return latest.spaces.get(id)
+  next.space
+}
+
+// What one space was before these changes.
+spec fn space_before(plan: Plan, formers: [FormerSpace], id: Str) -> Space? {
+  former = formers.first_where(it => it.id == id) else return plan.spaces.get(id)
+  former.space
+}
+
+// Whether none of these changes is ahead of the clock.
+pub spec fn are_all_made(formers: [FormerSpace], now: SiteTime) -> Bool {
+  every it in formers {
+    it.date < now.date or (it.date == now.date and it.until <= now.minute)
+  }
+}
+
+// Whether `after` only adds to `before`, and what it adds leads back from `plan` to `was`, as of
+// now.
+pub spec fn records(
+  before: [FormerSpace],
+  was: Plan,
+  after: [FormerSpace],
+  plan: Plan,
+  now: SiteTime,
+) -> Bool {
+  after.size >= before.size
+    and identical(after[..before.size], before)
+    and (every it in after[before.size..] { it.date == now.date and it.until == now.minute })
+    and every id: Text {
+      space_before(plan, after[before.size..], id) == was.spaces.get(id)
+    }
 }

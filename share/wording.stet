@@ -25,8 +25,7 @@ pub fn too_far_ahead(now: SiteTime) -> Text {
   "Work can be booked only as far ahead as {long_date(last_date(now))}."
 }
 
-pub const clock_has_gone_back =
-  "The server's clock has gone back to before a change to this tomb's plan, so this can't be saved yet. A director can put it right by saving any space."
+pub const clock_has_gone_back = "The server's clock has gone back to before a change to this tomb's plan, so this can't be saved yet. A director can put it right by saving any space."
 
 // This is needed only after the server's clock has been set back.
 pub fn before_the_plan(since: Minute) -> Text {

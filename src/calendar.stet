@@ -1,7 +1,7 @@
 // What the page reads of the calendar.
 import time { Date }
 import server/backend { Now, User }
-import ../share/history { FormerSpace }
+import ../share/history { FormerSpace, space_at }
 import ../share/plan { Plan }
 import ../share/schedule { Schedule }
 import ../share/site_time { SiteTime }
@@ -10,6 +10,7 @@ import ./access
 import ./account
 import ./days
 import ./state { State }
+import ./validity { space_shown }
 
 // This is in whole minutes, so that a page that follows it is sent a new one only once a minute.
 export query server_time(_user: User, now: Now) -> Moment {
@@ -53,6 +54,15 @@ export query week(user: User, now: Now, db: State, tomb_id: Text, date: Date?) -
 }
 
 pub fn day_for(user: User, db: State, tomb_id: Str, date: Date) -> Day {
+  claim if succeeds {
+    every id: Text {
+      every minute: Int {
+        space_at(result.schedule.plan, result.formers, id, minute)
+          == space_shown(db, tomb_id, id, date, minute)
+      }
+    }
+  }
+
   tomb = access.tomb(db, tomb_id)
   schedule = days.as_shown(db, tomb_id, tomb, date)
   entries = schedule.bookings.map(it => entry_for(user, db, tomb_id, date, schedule.plan, it))

@@ -11,6 +11,8 @@ import ../share/wording
 import ../share/work { Booking }
 import ./access
 import ./state { State, Tomb, most_bookings_ahead }
+import ./validity
+import ./validity { is_current }
 
 // The day that work is booked into.
 pub fn schedule(db: State, tomb_id: Str, date: Date) -> Schedule {
@@ -21,6 +23,10 @@ pub fn schedule(db: State, tomb_id: Str, date: Date) -> Schedule {
 
 // The day that's shown. If it isn't saved, it has the plan that the tomb had when it ended.
 pub fn as_shown(db: State, tomb_id: Str, tomb: Tomb, date: Date) -> Schedule {
+  claim every id: Text {
+    result.plan.spaces.get(id) == validity.last_space(db, tomb_id, tomb, id, date)
+  }
+
   db.days.get((tomb_id, date)) else Schedule {
     plan: history.undone(tomb.plan, tomb.formers.filter(it => it.date > date)),
     since: tomb.last_change_on(date),
@@ -60,6 +66,8 @@ pub fn save(edit db: State, tomb_id: Str, date: Date, take day: Schedule) {
 // Whether a day that isn't over has an old plan, as it does once the server's clock has gone back
 // past a change on a later day.
 pub fn is_outdated(db: State, tomb_id: Str, date: Date, now: SiteTime) -> Bool {
+  claim if is_current(db, now) { not result }
+
   date >= now.date
     and db.tombs.get(tomb_id) is some(tomb)
     and as_shown(db, tomb_id, tomb, date).plan != tomb.plan

@@ -42,8 +42,17 @@ pub fn tell_leader(edit db: State, edit tx: Tx, key: BookingKey, booking: Bookin
 
 // `losers` has a leader's id once for each booking that they lose, and each gets one notice.
 pub fn tell_of_removal(edit db: State, edit tx: Tx, tomb_name: Str, losers: [Text]) {
+  claim every id: Text {
+    gained(old db, db, id) == (if losers.has(id) { 1 } else { 0 })
+  }
+
   doer = account.name_of(db, tx.user_id)
-  for leader_id in Set.of(losers) {
+  readers = Set.of(losers)
+  for leader_id in readers {
+    invariant every id: Text {
+      gained(old db, db, id) == (if losers.has(id) and not _rest.has(id) { 1 } else { 0 })
+    }
+
     lost = losers.count(it => it == leader_id).with_noun("booking", "bookings")
     tell(edit db, edit tx, leader_id, "{doer} removed {tomb_name}, and with it {lost} of yours.")
   }
@@ -51,4 +60,9 @@ pub fn tell_of_removal(edit db: State, edit tx: Tx, tomb_name: Str, losers: [Tex
 
 fn tell(edit db: State, edit tx: Tx, reader_id: Str, text: Text) {
   db.notices.insert((reader_id, tx.new_id()), Private(reader_id, state.Notice { text }))
+}
+
+// How many more notices this person has.
+spec fn gained(before: State, after: State, reader_id: Text) -> Int {
+  after.notices.count_in(:under(reader_id)) - before.notices.count_in(:under(reader_id))
 }

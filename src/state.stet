@@ -14,7 +14,7 @@ import ../share/site_time { SiteTime }
 import ../share/work { Booking, Minute, have_own_ids }
 import ./day_rules
 import ./roles { Role }
-import ./validity { is_current, is_valid, notices_are_filed }
+import ./validity { is_current, is_valid, keeps_the_record, notices_are_filed }
 
 // A form shows the message that follows each `where`.
 pub type UserName = Text
@@ -194,9 +194,15 @@ pub State is saved_state.Stored {
       proved require if is_valid(before) { only_own_bookings }
       proved require if is_valid(before) { past_is_kept }
       proved require if is_valid(before) { none_slip_in }
+      proved require if is_valid(before) { crews_are_out }
+      proved require if is_valid(before) { leaders_are_told }
       proved require if is_valid(before) { is_valid(after) }
       proved require if is_valid(before) and is_current(before, site_time) {
         is_current(after, site_time)
+      }
+
+      proved require if is_valid(before) and is_current(before, site_time) {
+        keeps_the_record(before, after, site_time)
       }
     }
   }

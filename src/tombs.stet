@@ -79,6 +79,12 @@ export mutation remove(edit db: State, edit tx: Tx, id: Text, seen: Seen<Plan>, 
 
 // The leader of each of a tomb's bookings that isn't this user's.
 fn other_leaders(db: State, id: Str, user_id: Str) -> List<Text> {
+  claim every date: Date {
+    if db.days.row((id, date)) is some(day) {
+      every it in day.bookings { it.leader_id == user_id or result.has(it.leader_id) }
+    }
+  }
+
   db.days.all()
     .under(id)
     .values()

@@ -1,9 +1,11 @@
 // What's true of all the saved rows at once. src/state.stet has every change prove it.
 import time { Date }
+import ../share/history { are_all_made, records }
+import ../share/plan { Space }
 import ../share/safety { heads, is_safe, is_shut_in_at, passes_inspection }
 import ../share/site_time { SiteTime }
 import ../share/work { minutes_per_day }
-import ./state { State }
+import ./state { State, Tomb }
 
 // Every space has a way out, and every day is a safe one in a tomb that's still there.
 pub spec fn is_valid(db: State) -> Bool {
@@ -17,13 +19,45 @@ pub spec fn is_valid(db: State) -> Bool {
 
 // Today and every later day have their tomb's own plan, and it binds all that's left of them.
 pub spec fn is_current(db: State, now: SiteTime) -> Bool {
-  every key: (Text, Date) {
-    if key.1 >= now.date and db.days.row(key) is some(day) {
-      db.tombs.row(key.0) is some(tomb)
-        and identical(day.plan, tomb.plan)
-        and day.since <= (if key.1 == now.date { now.minute } else { 0 })
+  (every id: Text {
+    if db.tombs.row(id) is some(tomb) { are_all_made(tomb.formers, now) }
+  })
+    and every key: (Text, Date) {
+      if key.1 >= now.date and db.days.row(key) is some(day) {
+        db.tombs.row(key.0) is some(tomb)
+          and identical(day.plan, tomb.plan)
+          and day.since <= (if key.1 == now.date { now.minute } else { 0 })
+      }
     }
-  }
+}
+
+// Each tomb that stays has saved whatever its plan has lost, and its days that are over are
+// untouched.
+pub spec fn keeps_the_record(before: State, after: State, now: SiteTime) -> Bool {
+  (every id: Text {
+    if before.tombs.row(id) is some(was) and after.tombs.row(id) is some(tomb) {
+      records(was.formers, was.plan, tomb.formers, tomb.plan, now)
+    }
+  })
+    and every key: (Text, Date) {
+      if key.1 < now.date and after.tombs.row(key.0) is not none {
+        after.days.row(key) == before.days.row(key)
+      }
+    }
+}
+
+// A space as the screens are told that it stood at this minute, or none if it wasn't on the plan.
+pub spec fn space_shown(db: State, tomb_id: Str, id: Str, date: Date, minute: Int) -> Space? {
+  tomb = try db.tombs.row(tomb_id)
+  replaced = tomb.formers.first_where(it => it.id == id and it.date == date and minute < it.until)
+  if replaced is some(former) { former.space } else { last_space(db, tomb_id, tomb, id, date) }
+}
+
+// A space as it was, or will be, at the end of a day.
+pub spec fn last_space(db: State, tomb_id: Str, tomb: Tomb, id: Str, date: Date) -> Space? {
+  if db.days.row((tomb_id, date)) is some(day) { return day.plan.spaces.get(id) }
+  later = tomb.formers.first_where(it => it.id == id and it.date > date)
+  if later is some(former) { former.space } else { tomb.plan.spaces.get(id) }
 }
 
 // Each notice is saved under the person that it's for, which is where they look for it.
@@ -68,6 +102,42 @@ pub proof fn the_future_is_safe(db: State, now: SiteTime, tomb_id: Text, date: D
     } by {
       safety.load_counts_every_crew_beyond(day, id, minute)
     }
+  }
+}
+
+// The harm, from an inspector's side. Ask what a space's limit was at any minute that has gone by,
+// or where it was entered from, and the answer is the same after a change as before it.
+pub proof fn the_past_has_one_plan(
+  before: State,
+  after: State,
+  now: SiteTime,
+  tomb_id: Text,
+  id: Text,
+  date: Date,
+  minute: Int,
+) {
+  require is_current(before, now)
+    and is_current(after, now)
+    and keeps_the_record(before, after, now)
+  require before.tombs.row(tomb_id) is not none and after.tombs.row(tomb_id) is not none
+  require date < now.date or (date == now.date and minute < now.minute)
+  claim space_shown(after, tomb_id, id, date, minute)
+    == space_shown(before, tomb_id, id, date, minute)
+}
+
+// And every minute that's still to come is shown with the plan that the director sees.
+pub proof fn the_future_has_the_current_plan(
+  db: State,
+  now: SiteTime,
+  tomb_id: Text,
+  id: Text,
+  date: Date,
+  minute: Int,
+) {
+  require is_current(db, now) and minute >= 0
+  require now.date < date or (now.date == date and now.minute <= minute)
+  claim if db.tombs.row(tomb_id) is some(tomb) {
+    space_shown(db, tomb_id, id, date, minute) == tomb.plan.spaces.get(id)
   }
 }
 

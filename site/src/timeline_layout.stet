@@ -32,9 +32,47 @@ pub fn Hours.percent_of(self, minutes: Int) -> F64 {
 pub data Stretch { from: Int, to: Int, load: Int, limit: Int }
 
 pub fn stretches(spans: [Period], space_id: Str) -> List<Stretch> {
+  // A stretch is right at each of its minutes, and no minute with anyone inside is left out.
+  claim every it in result {
+    every minute in it.from..it.to { is_in_a_period(spans, space_id, minute, it.load, it.limit) }
+  }
+
+  claim every period in spans {
+    every minute in period.from..period.to {
+      period.day.load(space_id, minute) == 0 or covers(result, minute)
+    }
+  }
+
   var found = List<Stretch>()
-  for period in spans {
-    for whole in stretches_by_one_plan(period.day, space_id) {
+  for done, period in spans {
+    invariant every it in found {
+      it.from < it.to and every minute in it.from..it.to {
+        is_in_a_period(spans, space_id, minute, it.load, it.limit)
+      }
+    }
+
+    invariant every earlier in spans[..done] {
+      every minute in earlier.from..earlier.to {
+        earlier.day.load(space_id, minute) == 0 or covers(found, minute)
+      }
+    }
+
+    spec so_far = found
+    wholes = stretches_by_one_plan(period.day, space_id)
+    for i, whole in wholes {
+      invariant every it in found {
+        it.from < it.to and every minute in it.from..it.to {
+          is_in_a_period(spans, space_id, minute, it.load, it.limit)
+        }
+      }
+
+      invariant every minute: Int {
+        if covers(so_far, minute)
+            or (period.from <= minute < period.to and covers(wholes[..i], minute)) {
+          covers(found, minute)
+        }
+      }
+
       part = Stretch { ..whole, from: max(whole.from, period.from), to: min(whole.to, period.to) }
       if part.from < part.to { add_stretch(edit found, part) }
     }
@@ -43,8 +81,26 @@ pub fn stretches(spans: [Period], space_id: Str) -> List<Stretch> {
   found
 }
 
+spec fn covers(drawn: [Stretch], minute: Int) -> Bool {
+  any it in drawn { it.from <= minute < it.to }
+}
+
+spec fn is_in_a_period(spans: [Period], id: Str, minute: Int, load: Int, limit: Int) -> Bool {
+  any it in spans {
+    it.from <= minute < it.to
+      and it.day.load(id, minute) == load
+      and it.day.plan.limit_of(id) == limit
+  }
+}
+
 // Joins it to the last one, if it just carries that on.
 fn add_stretch(edit found: List<Stretch>, next: Stretch) {
+  claim if next.from <= next.to and every it in old found { it.from <= it.to } {
+    every minute: Int {
+      if covers(old found, minute) or next.from <= minute < next.to { covers(found, minute) }
+    }
+  }
+
   if found.last() is some(last)
       and (last.to, last.load, last.limit) == (next.from, next.load, next.limit) {
     found[found.size - 1].to = next.to
@@ -54,7 +110,7 @@ fn add_stretch(edit found: List<Stretch>, next: Stretch) {
 }
 
 fn stretches_by_one_plan(day: Schedule, space_id: Str) -> List<Stretch> {
-  // A stretch is right at each of its minutes, and no minute with anyone inside is left out.
+  claim every it in result { it.limit == day.plan.limit_of(space_id) }
   claim every it in result {
     every minute in it.from..it.to { day.load(space_id, minute) == it.load }
   }
