@@ -31,9 +31,9 @@
 - When Egypt's clocks go back, the hour that comes twice means the first, and the calendar then stays at 23:59 until the day really ends. So work that's booked until 24:00 lasts through both, and a crew that goes in during the second is booked from 23:59.
 - When Egypt's clocks go forward, the hour from 00:00 can be booked beforehand, but it passes at once.
 - The calendar believes the server's clock, so if that's set back, finished work can be changed again. If it's set back to before a change to the plan, no work can be added to the minutes before that change.
-- If the clock goes back past midnight after a change to the plan, the days that come again show their old plan. Saving work on one is refused, in words that say that the clock has gone back, until a director saves any space. So is renaming the tomb, if one of them has work. A day's only booking can still be canceled. That save puts the current plan in force from its own minute.
+- If the clock goes back past midnight after a change to the plan, the days that come again show their old plan. Saving work on one is refused, in words that say that the clock has gone back, until a director saves any space, which puts the current plan in force from that minute. Until then the tomb can't be renamed either, if one of those days has work. A day's only booking can still be canceled.
 - A change to a plan is in force from the minute when it's saved. Every load is counted by the plan that was in force at its minute, and set against that plan's limit. A figure for a stretch of time is its highest load, against the limit at the last minute when the load was that high.
-- A day is drawn with the spaces, the arrangement and the names of its latest plan, and its screen says when that last changed. The timeline lists each limit that a space had that day, and a booking's "Way in" is the one at its last minute.
+- A day is drawn with the spaces, the arrangement and the names of its latest plan, so a space that was removed that day isn't drawn. Its screen says when the plan last changed. The timeline lists each limit that a space had that day, and a booking's "Way in" is the one at its last minute.
 - A space shows as closed for the minutes before it was listed, and isn't drawn on the days before that.
 - A week runs from Saturday to Friday, the day of rest. Work can still be booked on a Friday.
 - Work can be booked in a shaft, on stairs or in a passage, as well as in a chamber.

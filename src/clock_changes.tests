@@ -207,6 +207,19 @@ test "whatever is saved after the clock has gone back is refused plainly, and ca
   })
 }
 
+test "a day's only booking can be canceled though the day has an old plan" {
+  play(() => {
+    dig = small_dig()
+    work = dig.placed(crew(2, "annex", 16, 17))
+    key = dig.book(dig.director, march(1), work)
+    move_clock(14h)
+    dig.alter("annex", (edit space) => space.limit = 1)
+    move_clock(-10h)
+    dig.director.send(Server.bookings.cancel(key, Seen.of(work)))
+    expect dig.listed(march(1)).is_empty()
+  })
+}
+
 test "a day with no work takes none in the minutes before its plan changed" {
   play(() => {
     dig = small_dig()

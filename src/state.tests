@@ -138,6 +138,17 @@ test "today and every later day follow the tomb's current plan, which binds at o
   expect allowed == (changes_tomb == changes_day and not (changes_day and since > 660))
 }
 
+test "a day's first booking finds its plan bound from the tomb's last change, and no later" {
+  since = each(14 * 60, 14 * 60 + 1)
+  formers = [FormerSpace { id: "annex", space: none, date: march(1), until: 14 * 60 }]
+  var before = State {}
+  before.tombs.insert("tomb", Tomb { name: "TT 99", plan: small_plan(), formers })
+  var after = copy before, tx = saved_state.fake_tx("ann", march(1).start_of_day() + 9h)
+  after.days.put(("tomb", march(1)), Schedule { ..day_of([crew(2, "annex", 15, 16)]), since })
+  saved_state.run_rules(before, after, edit tx)
+  expect (tx.broken_rule is none) == (since == 14 * 60)
+}
+
 test "nobody is added to minutes that no plan binds, as after the server's clock is set back" {
   var before = State {}
   before.tombs.insert("tomb", Tomb { name: "TT 99", plan: small_plan() })
