@@ -81,7 +81,10 @@ fn check_day(run: Run, date: Date) {
   for minute in Set.of(
     (works.map(work => Int(work.to)) + waits).map(it => min(it / 15 * 15, 1425))
   ) {
+    // The slider may be resting on this step already, while it shows the very minute that it is.
+    if tab.value("Time of day") == "{minute}" { tab.type("Time of day", "{(minute + 15) % 1440}") }
     tab.type("Time of day", "{minute}")
+    expect tab.is_visible("Load at {clock(minute)}")
     check_diagram(tab, day, minute, minute + 1)
   }
 
