@@ -23,6 +23,11 @@ pub fn SiteTime.new(moment: Moment) -> SiteTime {
   SiteTime { date: local.date, minute: local.time.hour * 60 + local.time.minute }
 }
 
+// The start of the minute that this moment is in.
+pub fn whole_minute(moment: Moment) -> Moment {
+  Moment.checked_from_ms(moment.ms() / 60_000 * 60_000) else panic("it has only just gone by")
+}
+
 // How much of a day has gone by.
 pub fn SiteTime.elapsed(self, date: Date) -> Minute {
   if date < @date { minutes_per_day } else if date == @date { @minute } else { 0 }

@@ -1,4 +1,6 @@
 // Puts an obstacle into words, which are the same on the page and in the server's refusal.
+import ./changes { Misfit }
+import ./check_ins { Present }
 import ./obstacles { Bottleneck, Obstacle }
 import ./plan { Plan }
 import ./site_time { SiteTime, clock, long_date, short_date }
@@ -17,6 +19,31 @@ pub fn explain(plan: Plan, work: Work, obstacle: Obstacle) -> Text {
   }
 }
 
+// For an obstacle at this very minute, among crews that include those `inside`. If one of those is
+// overdue and in the way, this names its leader.
+pub fn explain_now(plan: Plan, misfit: Misfit, inside: [Present], now: SiteTime) -> Text {
+  (work, obstacle) = (misfit.booking.work, misfit.obstacle)
+  (here, there) = (plan.name_of(work.space_id), plan.name_of(obstacle.space_id(work)))
+  reason: Text = match obstacle {
+    :not_on_the_plan => explain(plan, work, obstacle)
+    :blocked_by(_) => "{there} is blocked by a crew that's checked in, so a crew in {here} would be shut in."
+    :would_shut_in(other) => "Blocking {here} would shut in the crew that's checked in to {plan.name_of(other.work.space_id)}."
+    :too_full(full) => explain_limit(there, Bottleneck { ..full, minute: now.minute }, work.crew)
+  }
+
+  late = inside.first_where(it => it.is_overdue(now) and is_in_the_way(plan, it, obstacle))
+    else return reason
+  "{reason} {late.leader}'s crew in {plan.name_of(late.booking.work.space_id)} is overdue."
+}
+
+fn is_in_the_way(plan: Plan, crew: Present, obstacle: Obstacle) -> Bool {
+  match obstacle {
+    :not_on_the_plan => false
+    :blocked_by(other) | :would_shut_in(other) => other.id == crew.booking.id
+    :too_full(full) => plan.is_within(crew.booking.work.space_id, full.space_id)
+  }
+}
+
 pub fn too_late(now: SiteTime) -> Text {
   "That time has passed. In Egypt it's {clock(now.minute)} on {short_date(now.date)}."
 }
@@ -26,6 +53,8 @@ pub fn too_far_ahead(now: SiteTime) -> Text {
 }
 
 pub const clock_has_gone_back = "The server's clock has gone back to before a change to this tomb's plan, so this can't be saved yet. A director can put it right by saving any space."
+
+pub const is_overdue = "That crew is overdue, so its booking can't be extended or changed. Check it out once it's out."
 
 // This is needed only after the server's clock has been set back.
 pub fn before_the_plan(since: Minute) -> Text {

@@ -24,8 +24,8 @@ pub fn tomb_to_plan(db: State, tx: Tx, id: Str) -> Tomb {
   tomb(db, id)
 }
 
-// To stop a booking is to cancel it or to end it early.
-pub type BookingAction = change | repeat | stop
+// To stop a booking is to cancel it or to end it early. To check is to check its crew in or out.
+pub type BookingAction = change | repeat | stop | check
 
 // Returns why someone may not do this to a booking, or none if they may. The calendar asks this
 // too, so the page offers only what the server would allow.
@@ -43,6 +43,8 @@ table booking_rules(action: BookingAction, is_leader: Bool, is_staff: Bool) -> S
   :repeat | false | _     => "Only the person who made a booking can repeat it."
   :stop   | false | true  => none
   :stop   | false | false => "Only a deputy or a director can cancel or end someone else's booking."
+  :check  | false | true  => none
+  :check  | false | false => "Only a deputy or a director can check someone else's crew in or out."
 }
 
 pub fn booking(bookings: [Booking], tx: Tx, id: Str, action: BookingAction) -> Booking {

@@ -12,6 +12,7 @@ import ../share/wording
 import ../share/work { Booking, Minute, Work }
 import ./access
 import ./calendar { BookingKey }
+import ./crews
 import ./day_rules
 import ./days
 import ./notices
@@ -58,9 +59,11 @@ export mutation change(edit db: State, edit tx: Tx, key: BookingKey, edited: Edi
   saved = access.booking(day.bookings, tx, key.id, :change)
   days.check_clock(db, key.tomb_id, key.date, now)
   wanted = edited.over(saved.work)
-  work = match now.stage(key.date, saved.work) {
+  attendance = crews.attendance(db, key)
+  work = match attendance.stage(key.date, saved.work, now) {
     :upcoming => not_in_the_past(day, key.date, wanted, now)
-    :under_way => continuing(day, saved.work, wanted, now)
+    :under_way => continuing(day, key.date, saved.work, wanted, now)
+    :finished if attendance is :checked_in(_) => fail calls.invalid(wording.is_overdue)
     :finished => fail calls.invalid(is_over)
   }
 
@@ -82,7 +85,12 @@ export mutation cancel(edit db: State, edit tx: Tx, key: BookingKey, seen: Seen<
 
   // A day's last booking takes the day's old plan with it.
   if day.bookings.size > 1 { days.check_clock(db, key.tomb_id, key.date, now) }
-  match now.stage(key.date, saved.work) {
+  attendance = crews.attendance(db, key)
+  if attendance is :checked_in(_) {
+    fail calls.invalid("That crew has checked in. Once it's out, check it out instead.")
+  }
+
+  match attendance.stage(key.date, saved.work, now) {
     :upcoming => days.save(edit db, key.tomb_id, key.date, without_booking(day, key.id))
     :under_way => fail calls.invalid("That work has begun. If the crew is out, end it instead.")
     :finished => fail calls.invalid(is_over)
@@ -164,7 +172,7 @@ fn replace_booking(edit db: State, key: BookingKey, day: Schedule, booking: Book
 }
 
 // Returns the wanted work, if a crew that's already inside can go on with it.
-fn continuing(day: Schedule, begun: Work, wanted: Work, now: SiteTime) -> Work {
+fn continuing(day: Schedule, date: Date, begun: Work, wanted: Work, now: SiteTime) -> Work {
   if (wanted.space_id, wanted.from, wanted.crew, wanted.blocks)
       != (begun.space_id, begun.from, begun.crew, begun.blocks) {
     fail calls.invalid(
@@ -172,7 +180,7 @@ fn continuing(day: Schedule, begun: Work, wanted: Work, now: SiteTime) -> Work {
     )
   }
 
-  if wanted.to < now.minute { fail time_has_passed(now) }
+  if wanted.to < now.elapsed(date) { fail time_has_passed(now) }
   if begun.to < min(wanted.to, day.since) { fail calls.invalid(wording.before_the_plan(day.since)) }
   wanted
 }

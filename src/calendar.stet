@@ -13,9 +13,7 @@ import ./state { State }
 import ./validity { space_shown }
 
 // This is in whole minutes, so that a page that follows it is sent a new one only once a minute.
-export query server_time(_user: User, now: Now) -> Moment {
-  Moment.checked_from_ms(now.ms() / 60_000 * 60_000) else panic("it has only just gone by")
-}
+export query server_time(_user: User, now: Now) -> Moment { site_time.whole_minute(now) }
 
 // Where a booking is saved.
 pub data BookingKey { tomb_id: Text, date: Date, id: Text }

@@ -44,7 +44,7 @@ pub fn adds_nobody_before(before: [Booking], after: [Booking], since: Minute) ->
   })
 }
 
-fn is_same_crew(a: Booking, b: Booking) -> Bool {
+pub fn is_same_crew(a: Booking, b: Booking) -> Bool {
   (a.id, a.leader_id, a.work.space_id) == (b.id, b.leader_id, b.work.space_id)
     and (a.work.from, a.work.crew, a.work.blocks) == (b.work.from, b.work.crew, b.work.blocks)
 }

@@ -1,5 +1,5 @@
 // Sets up the small tomb of share/plan.tests on a running server, for scenes to use.
-import calls { Edit, ExportCall }
+import calls { Edit, ExportCall, Seen }
 import time { Date }
 import server/scenarios { TestClient, checkpoint, move_clock }
 import ../share/plan { Plan, Space, small_plan }
@@ -8,6 +8,8 @@ import ../share/work { Work }
 import ./account { joined, signed_in }
 import ./bookings
 import ./calendar { BookingKey, Day }
+import ./crews
+import ./people { invited }
 import ./plans
 import ./tombs
 
@@ -61,6 +63,34 @@ pub fn Dig.day(self, date: Date) -> Day { @director.send(Server.calendar.day(@to
 pub fn Dig.listed(self, date: Date) -> List<Text> {
   @day(date).entries
     .map(it => "{it.leader}: {it.work.crew} in {it.space_name}, {hours_of(it.work)}")
+}
+
+// The small tomb, with two members and a deputy.
+pub fn small_mission() -> (Dig, TestClient, TestClient, TestClient) {
+  (small_dig(), joined("ann"), joined("bo"), invited("dee", :deputy).0)
+}
+
+// A booking's work as it's saved now.
+pub fn Dig.work(self, key: BookingKey) -> Work {
+  @day(key.date).entries.first_where(it => it.key == key)?.work else panic("it's booked")
+}
+
+pub fn Dig.check_in(self, asker: TestClient, key: BookingKey, heads: Int) {
+  asker.send(Server.crews.check_in(key, Seen.of(@work(key)), heads))
+}
+
+// Books work on 1 March that starts now, and checks all of its crew in.
+pub fn Dig.go_in(self, leader: TestClient, work: Work) -> BookingKey {
+  key = @book(leader, march(1), work)
+  @check_in(leader, key, work.crew)
+  key
+}
+
+pub fn Dig.change(self, leader: TestClient, key: BookingKey, alter: fn(edit Work)) {
+  saved = @work(key)
+  var changed = copy saved
+  alter(edit changed)
+  _ = leader.send(Server.bookings.change(key, Edit.of(saved, @placed(changed))))
 }
 
 // Gives Ann work on any date, as an earlier release allowed, by booking it on the day before. The

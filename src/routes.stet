@@ -5,6 +5,7 @@ import ./account
 import ./account_mail
 import ./bookings
 import ./calendar
+import ./crews
 import ./logbook
 import ./notices
 import ./overview
@@ -28,6 +29,7 @@ pub fn add(edit router: backend.Router) {
   account.add_routes(edit router)
   bookings.add_routes(edit router)
   calendar.add_routes(edit router)
+  crews.add_routes(edit router)
   logbook.add_routes(edit router)
   notices.add_routes(edit router)
   overview.add_routes(edit router)

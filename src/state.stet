@@ -6,12 +6,14 @@ import server/members
 import server/private_rows { Private }
 import server/saved_state
 import server/store
+import ../share/check_ins { CheckIn }
 import ../share/history { FormerSpace }
 import ../share/plan { Plan }
 import ../share/safety { passes_inspection }
 import ../share/schedule { Schedule }
 import ../share/site_time { SiteTime }
 import ../share/work { Booking, Minute, have_own_ids }
+import ./crew_rules
 import ./day_rules
 import ./roles { Role }
 import ./validity { is_current, is_valid, keeps_the_record, notices_are_filed }
@@ -58,6 +60,10 @@ pub type State {
   pub tombs: store.Table<Text, Tomb> = store.Table(),  // by id
   pub days: Days = store.Table(),
   pub notices: store.Table<(Text, Text), Private<Notice>> = store.Table(),  // by user and id
+
+  // The crews that are checked in, by tomb. They aren't kept with their days, since a crew may stay
+  // past midnight, and a day that's over never changes.
+  pub inside: store.Table<Text, List<CheckIn>> = store.Table(),
 }
 
 pub State is store.Tables
@@ -82,7 +88,7 @@ pub State is saved_state.Stored {
   // This runs after every change, whichever mutation, job or sign-up made it. If a rule is broken,
   // nothing is saved.
   fn rules(before: State, after: State, edit tx: saved_state.Tx) {
-    State { names, tombs, days, notices } = after
+    State { names, tombs, days, notices, inside } = after
 
     only_own_name = names.all_changes(before.names, (member_id, _, _) => member_id == tx.user_id)
     kept_names = tx.keeps_rule(
@@ -184,6 +190,21 @@ pub State is saved_state.Stored {
       ahead <= max(most_bookings_ahead, before.bookings_ahead(tx.user_id, site_time.date)),
     )
 
+    check_ins_are_fair = inside.all_changes(before.inside, (id, _, _) => {
+      crew_rules.are_fair_check_ins(before, after, id, tx.user_id, is_staff, tx.now)
+    })
+
+    tx.guard_rule(
+      "a crew checks in once, in its own time, by its leader or staff",
+      check_ins_are_fair,
+    )
+
+    bookings_stay = days.all_changes(before.days, ((id, date), _, _) => {
+      crew_rules.keeps_checked_in_work(before, after, id, date)
+    })
+
+    tx.guard_rule("a checked-in crew's work isn't canceled or moved", bookings_stay)
+
     only_own_notices = notices.all_old_rows(before.notices, notice => notice.owner == tx.user_id)
     tx.guard_rule("only its reader can dismiss a notice", only_own_notices)
 
@@ -261,6 +282,12 @@ fn as_read(name: Str) -> Text {
 // How many bookings this person leads, today and later, in all the tombs.
 pub fn State.bookings_ahead(self, leader_id: Str, today: Date) -> Int {
   @days.all_by(it => it.led).under(leader_id).from((leader_id, today, "")).count()
+}
+
+pub fn State.crews_in(self, tomb_id: Str) -> List<CheckIn> { @inside.get(tomb_id) else [] }
+
+pub fn State.booking(self, tomb_id: Str, date: Date, id: Str) -> Booking? {
+  bookings_of(@days.get((tomb_id, date))).first_where(it => it.id == id)
 }
 
 fn bookings_of(day: Schedule?) -> List<Booking> { day?.bookings else [] }

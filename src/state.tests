@@ -1,5 +1,6 @@
 // These tests break each rule in `State.rules` on purpose. The mutations never do, so nothing else
 // would notice if a rule were weakened or removed.
+import ../share/check_ins { Stamp }
 import ../share/plan { altered, small_plan }
 import ../share/schedule { crew, day_of }
 import ../share/site_time { march }
@@ -241,4 +242,70 @@ test "only its reader can dismiss a notice" {
 test "a notice is filed under its reader" {
   (user_id, notice) = (each("ann", "bo"), Private("ann", Notice { text: "Cut short" }))
   expect is_allowed("dee", db => db.notices.put((user_id, "2"), notice)) == (user_id == "ann")
+}
+
+// ## Checking in and out
+
+// Ann's crew in the crypt, checked in by her at 11:00.
+fn in_the_crypt() -> CheckIn {
+  CheckIn {
+    date: march(1),
+    id: "0",
+    leader_id: "ann",
+    space_id: "crypt",
+    blocks: false,
+    heads: 2,
+    entered: Stamp { at: march(1).start_of_day() + 9h, by_id: "ann" },
+  }
+}
+
+fn may_check_in(user_id: Str, role: Role = :member, alter: fn(edit CheckIn)) -> Bool {
+  var crew = in_the_crypt()
+  alter(edit crew)
+  is_allowed(user_id, role.rank(), db => db.inside.put("tomb", [crew]))
+}
+
+test "a crew checks in once, in its own time, by its leader or staff" {
+  role = each(Role.all)
+  expect may_check_in("ann", role, (edit it) => it.heads = 1)
+  expect may_check_in("bo", role, (edit it) => it.entered.by_id = "bo") == (role is not :member)
+  expect not may_check_in("bo", role, (edit _) => {})
+  expect not may_check_in("ann", role, (edit it) => it.heads = 3)
+  expect not may_check_in("ann", role, (edit it) => it.space_id = "annex")
+  expect not may_check_in("ann", role, (edit it) => it.blocks = true)
+  expect not may_check_in("ann", role, (edit it) => it.leader_id = "bo")
+  expect not may_check_in("ann", role, (edit it) => it.entered.at = it.entered.at - 1m)
+  expect not may_check_in("ann", role, (edit it) => (it.id, it.space_id) = ("1", "annex"))
+  expect not is_allowed("ann", db => db.inside.put("tomb", [in_the_crypt(), in_the_crypt()]))
+}
+
+// Like `is_allowed`, but Ann's only crew is booked from 11:00 to 13:00, and has checked in.
+fn is_allowed_once_in(
+  user_id: Str,
+  role: Role = :director,
+  later: Duration = 0s,
+  make_edit: fn(edit State),
+) -> Bool {
+  var before = State {}
+  before.tombs.insert("tomb", Tomb { name: "TT 99", plan: small_plan(), is_sample: true })
+  before.days.insert(("tomb", march(1)), day_of([crew(2, "crypt", 11, 13)]))
+  before.inside.insert("tomb", [in_the_crypt()])
+  var after = copy before
+  var tx = saved_state.fake_tx(user_id, march(1).start_of_day() + 9h + later, role.rank())
+  make_edit(edit after)
+  saved_state.run_rules(before, after, edit tx)
+  tx.broken_rule is none
+}
+
+test "a checked-in crew's work isn't canceled or moved, even in its first minute" {
+  (works, is_fair) = each<(List<Work>, Bool)>(
+    ([crew(2, "crypt", 11, 14)], true),
+    ([], false),
+    ([crew(2, "annex", 11, 13)], false),
+    ([crew(2, "crypt", 12, 13)], false),
+    ([crew(3, "crypt", 11, 13)], false),
+    ([crew(2, "crypt", 11, 13, blocks: true)], false),
+  )
+
+  expect is_allowed_once_in("ann", db => db.days.put(("tomb", march(1)), day_of(works))) == is_fair
 }

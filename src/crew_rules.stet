@@ -1,0 +1,45 @@
+// How the record of who's underground may change. `State.rules` asks these, and no mutation's code
+// does, so a slip in a mutation isn't repeated here.
+import time { Date }
+import ../share/check_ins { CheckIn, Stamp }
+import ../share/site_time { SiteTime, whole_minute }
+import ../share/work { Booking }
+import ./day_rules { is_same_crew }
+import ./state { State }
+
+// Whether each crew that's new in this tomb is one that this user may check in at this moment.
+pub fn are_fair_check_ins(
+  before: State,
+  after: State,
+  tomb_id: Str,
+  user_id: Str,
+  is_staff: Bool,
+  moment: Moment,
+) -> Bool {
+  (were_in, are_in, now) = (before.crews_in(tomb_id), after.crews_in(tomb_id), SiteTime(moment))
+  are_in.all(crew => {
+    were_in.has(crew)
+      or ((is_staff or crew.leader_id == user_id)
+        and crew.entered == Stamp { at: whole_minute(moment), by_id: user_id }
+        and are_in.count(it => it.is_for(crew.date, crew.id)) == 1
+        and after.booking(tomb_id, crew.date, crew.id) is some(booking)
+        and is_crew_of(booking, crew)
+        and crew.date == now.date
+        and booking.work.is_inside_at(now.minute))
+  })
+}
+
+fn is_crew_of(booking: Booking, crew: CheckIn) -> Bool {
+  (booking.leader_id, booking.work.space_id, booking.work.blocks)
+    == (crew.leader_id, crew.space_id, crew.blocks)
+    and crew.heads <= booking.work.crew
+}
+
+// Whether this day's work that had checked in has changed only its end and its description.
+pub fn keeps_checked_in_work(before: State, after: State, tomb_id: Str, date: Date) -> Bool {
+  was = before.days.get((tomb_id, date)) else return true
+  (were_in, kept) = (before.crews_in(tomb_id), after.days.get((tomb_id, date))?.bookings else [])
+  was.bookings.all(booking => {
+    not were_in.any(it => it.is_for(date, booking.id)) or kept.any(it => is_same_crew(booking, it))
+  })
+}

@@ -1,0 +1,78 @@
+// Checking crews in and out. Mutations take effect one at a time, so of two crews that can't both
+// be inside, the second always finds the first in its way.
+import calls { Seen }
+import time { Date }
+import server/backend { Tx }
+import ../share/changes
+import ../share/check_ins { Attendance, CheckIn, Present, Stamp, underground }
+import ../share/site_time { SiteTime, clock, whole_minute }
+import ../share/wording
+import ../share/work { Booking, CrewSize, Work }
+import ./access
+import ./account
+import ./calendar { BookingKey }
+import ./days
+import ./notices
+import ./state { State }
+
+export mutation check_in(edit db: State, edit tx: Tx, key: BookingKey, seen: Seen<Work>, heads: Int) {
+  (day, now) = (days.schedule(db, key.tomb_id, key.date), SiteTime(tx.now))
+  booking = access.booking(day.bookings, tx, key.id, :check)
+  seen.check_unchanged(booking.work)
+  if attendance(db, key) is not :not_checked_in {
+    fail calls.invalid("That crew has already checked in.")
+  }
+
+  check_in_time(key.date, booking.work, now)
+  if heads < 1 or heads > booking.work.crew {
+    fail calls.invalid("Enter a head count from 1 to {booking.work.crew}, the size that's booked.")
+  }
+
+  crew = CheckIn {
+    date: key.date,
+    id: key.id,
+    leader_id: booking.leader_id,
+    space_id: booking.work.space_id,
+    blocks: booking.work.blocks,
+    heads: CrewSize(heads),
+    entered: Stamp { at: whole_minute(tx.now), by_id: tx.user_id },
+  }
+
+  (plan, others) = (access.tomb(db, key.tomb_id).plan, db.crews_in(key.tomb_id))
+  _ = changes.with_booking(underground(plan, others), crew.as_booking()) catch misfit {
+    fail calls.invalid(wording.explain_now(plan, misfit, present(db, key.tomb_id), now))
+  }
+
+  db.inside.put(key.tomb_id, others + [crew])
+  notices.tell_leader(edit db, edit tx, key, booking, "checked in the crew of")
+}
+
+fn check_in_time(date: Date, work: Work, now: SiteTime) {
+  if now.stage(date, work) is :finished {
+    fail calls.invalid("That booking ended at {clock(work.to)}, so it's too late to check in.")
+  }
+
+  if date != now.date or now.minute < work.from {
+    fail calls.invalid("That crew can't check in until {clock(work.from)} on {now.name_day(date)}.")
+  }
+}
+
+pub fn attendance(db: State, key: BookingKey) -> Attendance {
+  crew = db.crews_in(key.tomb_id).first_where(it => it.is_for(key.date, key.id))
+    else return :not_checked_in
+  :checked_in(crew.heads)
+}
+
+// The crews that are checked in to a tomb, in the order that they went in.
+pub fn present(db: State, tomb_id: Str) -> List<Present> {
+  db.crews_in(tomb_id).map(crew => Present {
+    date: crew.date,
+    booking: booking_of(db, tomb_id, crew),
+    heads: crew.heads,
+    leader: account.name_of(db, crew.leader_id),
+  })
+}
+
+fn booking_of(db: State, tomb_id: Str, crew: CheckIn) -> Booking {
+  db.booking(tomb_id, crew.date, crew.id) else panic("a checked-in crew's booking stays")
+}
