@@ -1,9 +1,9 @@
-// The three ways in which a day's schedule changes. Each leaves a safe day safe.
+// The four ways in which a day's schedule changes. Each leaves a safe day safe.
 import ./obstacles { Obstacle, obstacle_to, obstacles_are_exact }
 import ./plan { Plan }
 import ./safety { is_safe }
 import ./schedule { Schedule }
-import ./work { Booking, Minute, have_own_ids }
+import ./work { Booking, Minute, Work, have_own_ids }
 
 // A booking that doesn't fit, and why.
 pub data Misfit { booking: Booking, obstacle: Obstacle }
@@ -47,6 +47,15 @@ pub fn without_booking(day: Schedule, id: Str) -> Schedule {
   }
 
   emptier
+}
+
+// Nothing can be in the way of an earlier end, so this never fails.
+pub fn with_earlier_end(day: Schedule, booking: Booking, to: Minute) -> Schedule {
+  require booking.work.from < to <= booking.work.to
+
+  var shorter = without_booking(day, booking.id)
+  shorter.bookings.push(Booking { ..booking, work: Work { ..booking.work, to } })
+  shorter
 }
 
 // Books the day all over again, under a plan that binds from the minute `since`.

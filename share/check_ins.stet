@@ -42,10 +42,14 @@ pub fn underground(plan: Plan, crews: [CheckIn]) -> Schedule {
   Schedule { plan, bookings: crews.map(crew => crew.as_booking()) }
 }
 
-pub type Attendance = not_checked_in | checked_in(heads: CrewSize)
+// A crew that has come out again.
+pub data Visit { check_in: CheckIn, left: Stamp, minutes_overdue: Int }
 
-// Checking in begins the work, even in its first minute.
+pub type Attendance = not_checked_in | checked_in(heads: CrewSize) | checked_out
+
+// Checking in begins the work, and checking out finishes it, even in its first minute.
 pub fn Attendance.stage(self, date: Date, work: Work, now: SiteTime) -> Stage {
+  if self is :checked_out { return :finished }
   stage = now.stage(date, work)
   if self is :checked_in(_) and stage is :upcoming { :under_way } else { stage }
 }

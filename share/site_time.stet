@@ -44,7 +44,15 @@ pub fn SiteTime.stage(self, date: Date, work: Work) -> Stage {
 // How long work really lasts, which isn't what a watch says if the clocks change in the course of
 // it.
 pub fn minutes_inside(date: Date, work: Work) -> Int {
-  (first_reaches(date, work.to) - first_reaches(date, work.from)).ms() / 60_000
+  minutes_between(first_reaches(date, work.from), first_reaches(date, work.to))
+}
+
+pub fn minutes_between(from: Moment, to: Moment) -> Int { (to - from).ms() / 60_000 }
+
+// How long ago this work's time really ran out, or 0 if it hasn't.
+pub fn minutes_past_end(date: Date, work: Work, moment: Moment) -> Int {
+  if SiteTime(moment).stage(date, work) is not :finished { return 0 }
+  minutes_between(first_reaches(date, work.to), moment)
 }
 
 fn first_reaches(date: Date, minute: Minute) -> Moment {

@@ -69,6 +69,12 @@ export mutation change(edit db: State, edit tx: Tx, key: BookingKey, edited: Edi
 
   proof replacing_keeps_the_past(day, saved, work, now.elapsed(key.date))
   replace_booking(edit db, key, day, Booking { ..saved, work })
+
+  // To end the work at this very minute is to say that the crew is out.
+  if work.to == now.elapsed(key.date) and crews.checked_in(db, key) is some(crew) {
+    crews.record_exit(edit db, tx, key, saved.work, crew)
+  }
+
   work
 }
 
@@ -99,7 +105,8 @@ export mutation cancel(edit db: State, edit tx: Tx, key: BookingKey, seen: Seen<
   notices.tell_leader(edit db, edit tx, key, saved, "canceled")
 }
 
-// For a crew that has come out early, which frees the rest of its time.
+// For a crew that has come out early, which frees the rest of its time. If it had checked in, this
+// checks it out.
 export mutation end_now(edit db: State, edit tx: Tx, key: BookingKey, seen: Seen<Work>) {
   claim if succeeds {
     found(old db, key) is some(was)
@@ -111,8 +118,12 @@ export mutation end_now(edit db: State, edit tx: Tx, key: BookingKey, seen: Seen
   (day, now) = (days.schedule(db, key.tomb_id, key.date), SiteTime(tx.now))
   saved = access.booking(day.bookings, tx, key.id, :stop)
   seen.check_unchanged(saved.work)
+  if crews.checked_in(db, key) is some(crew) {
+    return crews.let_out(edit db, edit tx, key, saved, crew)
+  }
+
   days.check_clock(db, key.tomb_id, key.date, now)
-  work = match now.stage(key.date, saved.work) {
+  work = match crews.attendance(db, key).stage(key.date, saved.work, now) {
     :upcoming => fail calls.invalid("That work hasn't begun. Cancel it instead.")
     :under_way => Work { ..saved.work, to: now.minute }
     :finished => fail calls.invalid(is_over)

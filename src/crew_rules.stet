@@ -1,10 +1,10 @@
 // How the record of who's underground may change. `State.rules` asks these, and no mutation's code
 // does, so a slip in a mutation isn't repeated here.
 import time { Date }
-import ../share/check_ins { CheckIn, Stamp }
+import ../share/check_ins { CheckIn, Stamp, Visit }
 import ../share/site_time { SiteTime, whole_minute }
 import ../share/work { Booking }
-import ./day_rules { is_same_crew }
+import ./day_rules { is_cut_short, is_same_crew }
 import ./state { State }
 
 // Whether each crew that's new in this tomb is one that this user may check in at this moment.
@@ -22,6 +22,7 @@ pub fn are_fair_check_ins(
       or ((is_staff or crew.leader_id == user_id)
         and crew.entered == Stamp { at: whole_minute(moment), by_id: user_id }
         and are_in.count(it => it.is_for(crew.date, crew.id)) == 1
+        and not before.visits.has((tomb_id, crew.date, crew.id))
         and after.booking(tomb_id, crew.date, crew.id) is some(booking)
         and is_crew_of(booking, crew)
         and crew.date == now.date
@@ -35,11 +36,53 @@ fn is_crew_of(booking: Booking, crew: CheckIn) -> Bool {
     and crew.heads <= booking.work.crew
 }
 
-// Whether this day's work that had checked in has changed only its end and its description.
+// Whether each crew that was in this tomb still is, or has been recorded as out, just as it went in.
+pub fn stay_until_checked_out(before: State, after: State, tomb_id: Str) -> Bool {
+  are_in = after.crews_in(tomb_id)
+  before.crews_in(tomb_id).all(crew => {
+    are_in.has(crew) or after.visits.get((tomb_id, crew.date, crew.id))?.check_in == crew
+  })
+}
+
+// Whether a new visit is that of a crew which this user may check out, and has, at this moment.
+pub fn is_fair_check_out(
+  before: State,
+  after: State,
+  key: (Text, Date, Text),
+  visit: Visit,
+  user_id: Str,
+  is_staff: Bool,
+  moment: Moment,
+) -> Bool {
+  ((tomb_id, date, id), crew) = (key, visit.check_in)
+  crew.is_for(date, id)
+    and before.crews_in(tomb_id).has(crew)
+    and not after.crews_in(tomb_id).has(crew)
+    and (is_staff or crew.leader_id == user_id)
+    and visit.left == Stamp { at: max(whole_minute(moment), crew.entered.at), by_id: user_id }
+}
+
+// Whether all that has happened to this day is that crews which have checked out end earlier.
+pub fn only_frees_time(before: State, after: State, tomb_id: Str, date: Date) -> Bool {
+  was = before.days.get((tomb_id, date)) else return false
+  day = after.days.get((tomb_id, date)) else return false
+  (day.plan, day.bookings.size) == (was.plan, was.bookings.size) and day.bookings.all(booking => {
+    was.bookings.has(booking)
+      or (after.visits.has((tomb_id, date, booking.id))
+        and was.bookings.any(it => is_cut_short(it, booking)))
+  })
+}
+
+// Whether this day's work that had checked in has changed only its end and its description, and
+// the work that had checked out hasn't changed at all.
 pub fn keeps_checked_in_work(before: State, after: State, tomb_id: Str, date: Date) -> Bool {
   was = before.days.get((tomb_id, date)) else return true
   (were_in, kept) = (before.crews_in(tomb_id), after.days.get((tomb_id, date))?.bookings else [])
   was.bookings.all(booking => {
-    not were_in.any(it => it.is_for(date, booking.id)) or kept.any(it => is_same_crew(booking, it))
+    if were_in.any(it => it.is_for(date, booking.id)) {
+      return kept.any(it => is_same_crew(booking, it))
+    }
+
+    not before.visits.has((tomb_id, date, booking.id)) or kept.has(booking)
   })
 }

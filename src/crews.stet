@@ -4,8 +4,8 @@ import calls { Seen }
 import time { Date }
 import server/backend { Tx }
 import ../share/changes
-import ../share/check_ins { Attendance, CheckIn, Present, Stamp, underground }
-import ../share/site_time { SiteTime, clock, whole_minute }
+import ../share/check_ins { Attendance, CheckIn, Present, Stamp, Visit, underground }
+import ../share/site_time { SiteTime, clock, minutes_past_end, whole_minute }
 import ../share/wording
 import ../share/work { Booking, CrewSize, Work }
 import ./access
@@ -57,10 +57,43 @@ fn check_in_time(date: Date, work: Work, now: SiteTime) {
   }
 }
 
+// This takes no `Seen`, since a crew that's out is out whatever its booking has become.
+export mutation check_out(edit db: State, edit tx: Tx, key: BookingKey) {
+  booking = access.booking(days.schedule(db, key.tomb_id, key.date).bookings, tx, key.id, :check)
+  crew = checked_in(db, key) else fail calls.invalid("That crew isn't checked in.")
+  let_out(edit db, edit tx, key, booking, crew)
+}
+
+// Records that the crew is out, and frees the rest of its time. Work lasts at least a minute.
+pub fn let_out(edit db: State, edit tx: Tx, key: BookingKey, booking: Booking, crew: CheckIn) {
+  end = max(booking.work.from + 1, SiteTime(tx.now).elapsed(key.date))
+  if end < booking.work.to {
+    day = days.schedule(db, key.tomb_id, key.date)
+    days.save(edit db, key.tomb_id, key.date, changes.with_earlier_end(day, booking, end))
+  }
+
+  record_exit(edit db, tx, key, booking.work, crew)
+  notices.tell_leader(edit db, edit tx, key, booking, "checked out the crew of")
+}
+
+// `work` is what was booked until now.
+pub fn record_exit(edit db: State, tx: Tx, key: BookingKey, work: Work, crew: CheckIn) {
+  others = db.crews_in(key.tomb_id).filter(it => it != crew)
+  if others.is_empty() { db.inside.remove(key.tomb_id) } else { db.inside.put(key.tomb_id, others) }
+
+  // The time in is the later only if the server's clock has been set back.
+  left = Stamp { at: max(whole_minute(tx.now), crew.entered.at), by_id: tx.user_id }
+  visit = Visit { check_in: crew, left, minutes_overdue: minutes_past_end(key.date, work, left.at) }
+  db.visits.insert((key.tomb_id, key.date, key.id), visit)
+}
+
+pub fn checked_in(db: State, key: BookingKey) -> CheckIn? {
+  db.crews_in(key.tomb_id).first_where(it => it.is_for(key.date, key.id))
+}
+
 pub fn attendance(db: State, key: BookingKey) -> Attendance {
-  crew = db.crews_in(key.tomb_id).first_where(it => it.is_for(key.date, key.id))
-    else return :not_checked_in
-  :checked_in(crew.heads)
+  if checked_in(db, key) is some(crew) { return :checked_in(crew.heads) }
+  if db.visits.has((key.tomb_id, key.date, key.id)) { :checked_out } else { :not_checked_in }
 }
 
 // The crews that are checked in to a tomb, in the order that they went in.

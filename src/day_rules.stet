@@ -12,7 +12,7 @@ pub fn respects_leaders(before: [Booking], after: [Booking], user_id: Str, is_st
   })
 }
 
-fn is_cut_short(was: Booking, now: Booking) -> Bool {
+pub fn is_cut_short(was: Booking, now: Booking) -> Bool {
   is_same_crew(was, now)
     and (was.work.trade, was.work.purpose) == (now.work.trade, now.work.purpose)
     and now.work.to < was.work.to

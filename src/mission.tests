@@ -79,6 +79,8 @@ pub fn Dig.check_in(self, asker: TestClient, key: BookingKey, heads: Int) {
   asker.send(Server.crews.check_in(key, Seen.of(@work(key)), heads))
 }
 
+pub fn check_out(asker: TestClient, key: BookingKey) { asker.send(Server.crews.check_out(key)) }
+
 // Books work on 1 March that starts now, and checks all of its crew in.
 pub fn Dig.go_in(self, leader: TestClient, work: Work) -> BookingKey {
   key = @book(leader, march(1), work)

@@ -6,7 +6,7 @@ import server/members
 import server/private_rows { Private }
 import server/saved_state
 import server/store
-import ../share/check_ins { CheckIn }
+import ../share/check_ins { CheckIn, Visit }
 import ../share/history { FormerSpace }
 import ../share/plan { Plan }
 import ../share/safety { passes_inspection }
@@ -64,6 +64,9 @@ pub type State {
   // The crews that are checked in, by tomb. They aren't kept with their days, since a crew may stay
   // past midnight, and a day that's over never changes.
   pub inside: store.Table<Text, List<CheckIn>> = store.Table(),
+
+  // The crews that have checked out, by tomb, date and booking.
+  pub visits: store.Table<(Text, Date, Text), Visit> = store.Table(),
 }
 
 pub State is store.Tables
@@ -88,7 +91,7 @@ pub State is saved_state.Stored {
   // This runs after every change, whichever mutation, job or sign-up made it. If a rule is broken,
   // nothing is saved.
   fn rules(before: State, after: State, edit tx: saved_state.Tx) {
-    State { names, tombs, days, notices, inside } = after
+    State { names, tombs, days, notices, inside, visits } = after
 
     only_own_name = names.all_changes(before.names, (member_id, _, _) => member_id == tx.user_id)
     kept_names = tx.keeps_rule(
@@ -156,10 +159,12 @@ pub State is saved_state.Stored {
     plans_are_current = tombs.all_changes(before.tombs, (id, _, _) => {
       days.all().under(id).keys().all(((_, date)) => after.follows_its_plan(id, date, site_time))
     })
-      and days.all_changes(
-        before.days,
-        ((id, date), _, _) => after.follows_its_plan(id, date, site_time),
-      )
+      and days.all_changes(before.days, ((id, date), _, _) => {
+        // A crew can check out even if the clock has gone back to a day with an old plan.
+        after.follows_its_plan(id, date, site_time)
+          or crew_rules.only_frees_time(before, after, id, date)
+      })
+
     tx.guard_rule("today and every later day follow the tomb's current plan", plans_are_current)
 
     plans_bind_at_once = days.all_changes(before.days, ((id, date), was, now) => {
@@ -199,8 +204,25 @@ pub State is saved_state.Stored {
       check_ins_are_fair,
     )
 
+    crews_stay = inside.all_changes(before.inside, (id, _, _) => {
+      crew_rules.stay_until_checked_out(before, after, id)
+    })
+
+    tx.guard_rule("a crew stays checked in until it's checked out", crews_stay)
+
+    visits_are_true = visits.all_changes(before.visits, (key, was, now) => {
+      visit = now else return before.tombs.get(key.0)?.is_sample == true and not tombs.has(key.0)
+      was is none
+        and crew_rules.is_fair_check_out(before, after, key, visit, tx.user_id, is_staff, tx.now)
+    })
+
+    tx.guard_rule(
+      "a check-out is recorded truly, by its leader or staff, and never changes",
+      visits_are_true,
+    )
+
     bookings_stay = days.all_changes(before.days, ((id, date), _, _) => {
-      crew_rules.keeps_checked_in_work(before, after, id, date)
+      not tombs.has(id) or crew_rules.keeps_checked_in_work(before, after, id, date)
     })
 
     tx.guard_rule("a checked-in crew's work isn't canceled or moved", bookings_stay)

@@ -309,3 +309,74 @@ test "a checked-in crew's work isn't canceled or moved, even in its first minute
 
   expect is_allowed_once_in("ann", db => db.days.put(("tomb", march(1)), day_of(works))) == is_fair
 }
+
+// Has `by_id` check that crew out at noon.
+fn check_out(edit db: State, by_id: Str, alter: fn(edit Visit)) {
+  left = Stamp { at: march(1).start_of_day() + 10h, by_id }
+  var visit = Visit { check_in: in_the_crypt(), left, minutes_overdue: 0 }
+  alter(edit visit)
+  db.inside.remove("tomb")
+  db.visits.put(("tomb", march(1), "0"), visit)
+}
+
+test "a crew stays checked in, just as it was, until it's checked out" {
+  later = each(0s, 48h)
+  expect not is_allowed_once_in("ann", later: later, db => db.inside.remove("tomb"))
+  expect not is_allowed_once_in("ann", later: later, db => {
+    db.inside.put("tomb", [CheckIn { ..in_the_crypt(), heads: 1 }])
+  })
+}
+
+fn may_check_out(user_id: Str, role: Role, alter: fn(edit Visit)) -> Bool {
+  is_allowed_once_in(user_id, role, later: 1h, db => check_out(edit db, user_id, alter))
+}
+
+test "a check-out is recorded truly, by its leader or staff" {
+  role = each(Role.all)
+  expect may_check_out("ann", role, (edit _) => {})
+  expect may_check_out("bo", role, (edit _) => {}) == (role is not :member)
+  expect not may_check_out("ann", role, (edit it) => it.left.by_id = "bo")
+  expect not may_check_out("ann", role, (edit it) => it.left.at = it.left.at - 1m)
+  expect not may_check_out("ann", role, (edit it) => it.check_in.heads = 1)
+}
+
+type Afterthought = nothing | erase | recount | go_in_again | cancel | extend
+
+// The clock has gone back to 11:00, so no rule about the past is in the way.
+test "once a crew is out, neither its record nor its booking changes" {
+  afterthought = each(Afterthought.all)
+  key: (Text, Date) = ("tomb", march(1))
+  var before = State {}
+  before.tombs.insert("tomb", Tomb { name: "TT 99", plan: small_plan() })
+  before.days.insert(key, day_of([crew(2, "crypt", 11, 12)]))
+  check_out(edit before, "ann", (edit _) => {})
+  var after = copy before, tx = saved_state.fake_tx("ann", march(1).start_of_day() + 9h)
+  match afterthought {
+    :nothing => {}
+    :erase => after.visits.remove(("tomb", march(1), "0"))
+    :recount => check_out(edit after, "ann", (edit it) => it.check_in.heads = 1)
+    :go_in_again => after.inside.put("tomb", [in_the_crypt()])
+    :cancel => after.days.remove(key)
+    :extend => after.days.put(key, day_of([crew(2, "crypt", 11, 13)]))
+  }
+
+  saved_state.run_rules(before, after, edit tx)
+  expect (tx.broken_rule is none) == (afterthought is :nothing)
+}
+
+test "a day with an old plan can change only by the time that a check-out frees" {
+  (to, checks_out) = (each(12, 14), each(false, true))
+  var before = State {}
+  plan = altered("annex", (edit space) => space.limit = 1)
+  before.tombs.insert("tomb", Tomb { name: "TT 99", plan })
+  before.days.insert(("tomb", march(1)), day_of([crew(2, "crypt", 11, 13)]))
+  before.inside.insert("tomb", [in_the_crypt()])
+  var after = copy before, tx = saved_state.fake_tx("ann", march(1).start_of_day() + 10h)
+  after.days.put(("tomb", march(1)), day_of([crew(2, "crypt", 11, to)]))
+  if checks_out {
+    check_out(edit after, "ann", (edit _) => {})
+  }
+
+  saved_state.run_rules(before, after, edit tx)
+  expect (tx.broken_rule is none) == (checks_out and to == 12)
+}

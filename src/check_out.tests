@@ -1,0 +1,103 @@
+import calls { Seen }
+import tasks
+import server/scenarios { move_clock, wait }
+import ../share/schedule { crew }
+import ../share/site_time { march }
+import ./bookings
+import ./crews
+import ./main { play }
+import ./mission { check_out, small_mission }
+import ./notices
+
+with scenarios
+
+test "checking out finishes the work, and frees the rest of its time" {
+  play(() => {
+    (dig, ann, bo, _) = small_mission()
+    key = dig.book(ann, march(1), crew(4, "crypt", 11, 13))
+    expect check_out(ann, key) fails e and e.message == "That crew isn't checked in."
+    dig.check_in(ann, key, 3)
+    wait(1h)
+    expect dig.book(bo, march(1), crew(1, "crypt", 12, 13)) fails e and e.kind is :invalid
+    expect check_out(bo, key) fails e and e.kind is :forbidden
+    check_out(ann, key)
+    expect dig.check_in(ann, key, 3) fails e and e.message == "That crew has already checked in."
+    _ = dig.go_in(bo, crew(4, "crypt", 12, 13))
+    expect dig.listed(march(1)) == ["ann: 4 in Crypt, 11:00–12:00", "bo: 4 in Crypt, 12:00–13:00"]
+    expect ann.send(Server.notices.mine()).is_empty()
+  })
+}
+
+test "a crew that's out in its first minute keeps that minute, and its work is over" {
+  play(() => {
+    (dig, ann, _, _) = small_mission()
+    key = dig.go_in(ann, crew(2, "annex", 11, 12))
+    check_out(ann, key)
+    (seen, over) =
+      (Seen.of(dig.work(key)), "That work is over, and stays in the logbook as it was.")
+    expect ann.send(Server.bookings.cancel(key, seen)) fails e and e.message == over
+    expect ann.send(Server.bookings.end_now(key, seen)) fails e and e.message == over
+    expect dig.change(ann, key, (edit it) => it.to = 12 * 60) fails e and e.message == over
+    expect dig.check_in(ann, key, 2) fails e and e.kind is :invalid
+    expect dig.listed(march(1)) == ["ann: 2 in Annex, 11:00–11:01"]
+  })
+}
+
+type Way = by_ending | by_ending_at_once | by_changing
+
+test "ending a checked-in crew's work early checks it out" {
+  way = each(Way.all)
+  play(() => {
+    (dig, ann, _, dee) = small_mission()
+    key = dig.go_in(ann, crew(2, "annex", 11, 12))
+    if way is not :by_ending_at_once { wait(1m) }
+    if way is :by_changing {
+      dig.change(ann, key, (edit it) => it.to = 11 * 60 + 1)
+    } else {
+      dee.send(Server.bookings.end_now(key, Seen.of(dig.work(key))))
+    }
+
+    expect check_out(ann, key) fails e and e.message == "That crew isn't checked in."
+    expect dig.listed(march(1)) == ["ann: 2 in Annex, 11:00–11:01"]
+    expect ann.send(Server.notices.mine()).size == (if way is :by_changing { 0 } else { 1 })
+  })
+}
+
+test "an overdue crew that's checked out keeps its booked time, and is out of the way" {
+  play(() => {
+    (dig, ann, bo, dee) = small_mission()
+    anns = dig.go_in(ann, crew(2, "crypt", 11, 12))
+    bos = dig.book(bo, march(1), crew(2, "shaft", 12, 13, blocks: true))
+    wait(90m)
+    check_out(dee, anns)
+    dig.check_in(bo, bos, 2)
+    expect dig.listed(march(1))[0] == "ann: 2 in Crypt, 11:00–12:00"
+    expect ann.send(Server.notices.mine()).map(it => it.text)
+      == ["dee checked out the crew of your booking “Measuring” in TT 99 (Mon 1 Mar, 11:00–12:00)."]
+  })
+}
+
+test "a crew that two people check out at once is checked out once" {
+  play(() => {
+    (dig, ann, _, dee) = small_mission()
+    (key, askers) = (dig.go_in(ann, crew(2, "crypt", 11, 12)), [dee, copy dig.director])
+    simulate(only: [], () => {
+      statuses = tasks.map_index(2, i => askers[i].post_call(Server.crews.check_out(key)).status())
+      expect statuses.count(it => it < 300) == 1 and statuses.has(400)
+      expect ann.send(Server.notices.mine()).size == 1
+    })
+  })
+}
+
+test "a crew can check out though the clock has gone back past a change to the plan" {
+  (back, hours) = each((15h, "11:00–12:00"), (17h, "11:00–11:01"), (40h, "11:00–11:01"))
+  play(() => {
+    (dig, ann, _, _) = small_mission()
+    key = dig.go_in(ann, crew(2, "crypt", 11, 13))
+    move_clock(16h)
+    dig.alter("annex", (edit space) => space.limit = 4)
+    move_clock(-back)
+    check_out(ann, key)
+    expect dig.listed(march(1)) == ["ann: 2 in Crypt, {hours}"]
+  })
+}
