@@ -4,6 +4,7 @@ import time { Date }
 import unicode
 import server/backend { Tx }
 import ../share/changes { Misfit }
+import ../share/check_ins { underground }
 import ../share/history
 import ../share/plan { Plan, Space }
 import ../share/safety { is_safe }
@@ -12,6 +13,7 @@ import ../share/site_time { SiteTime, hours_of }
 import ../share/wording
 import ../share/work { Minute }
 import ./access
+import ./account
 import ./days
 import ./state { State, Tomb }
 
@@ -84,8 +86,26 @@ fn save(edit db: State, now: SiteTime, tomb_id: Str, tomb: Tomb, plan: Plan) {
   }
 
   replan_days(edit db, now, tomb_id, plan)
+  check_crews_fit(db, now, tomb_id, plan)
   formers = history.with_change(tomb.formers, tomb.plan, plan, now)
   db.tombs.put(tomb_id, Tomb { ..tomb, plan, formers })
+}
+
+// An overdue crew is in no day's bookings any more, but is still underground.
+fn check_crews_fit(db: State, now: SiteTime, tomb_id: Str, plan: Plan) {
+  _ = changes.with_plan(underground(plan, db.crews_in(tomb_id)), plan, 0) catch misfit {
+    leader = account.name_of(db, misfit.booking.leader_id)
+    if misfit.obstacle is :not_on_the_plan {
+      fail calls.invalid(
+        "{leader}'s crew is checked in here. A space can be removed once it's out."
+      )
+    }
+
+    space = plan.name_of(misfit.booking.work.space_id)
+    fail calls.invalid(
+      "{leader}'s crew, which is checked in to {space}, would no longer fit. {wording.explain_now(plan, misfit, [], now)}"
+    )
+  }
 }
 
 // Applies a plan to the rest of today, and to every later day.

@@ -7,8 +7,10 @@ import ../share/site_time { march }
 import ./account { joined, signed_in }
 import ./bookings
 import ./calendar { BookingKey }
+import ./crews
 import ./logbook
 import ./main { play }
+import ./mission { check_out }
 import ./notices
 import ./tombs
 
@@ -126,5 +128,26 @@ test "of a crew that goes in and a removal that arrive at once, exactly one succ
       expect replies.count(reply => reply.status() < 300) == 1
       expect replies[1].status() == 404 or replies[0].contains("ann has a crew in Statue shrine")
     })
+  })
+}
+
+test "a sample isn't removed while anyone is checked in, even the director" with scenarios {
+  play(() => {
+    director = signed_in("admin")
+    director.send(Server.sample.load())
+    entry = director.send(Server.calendar.day("nebseny", none)).entries
+        .first_where(it => it.space_name == "Burial chamber")
+      else panic("the sample has it")
+    director.send(Server.crews.check_in(entry.key, Seen.of(entry.work), 3))
+    seen = Seen.of(director.send(Server.tombs.one("nebseny")).plan)
+    for later in [30m, 1h] {
+      wait(later)
+      expect director.send(Server.tombs.remove("nebseny", seen, 0)) fails e
+        and e.message
+          == "Director's crew is checked in to Burial chamber, so this tomb can't be removed yet."
+    }
+
+    check_out(director, entry.key)
+    director.send(Server.tombs.remove("nebseny", seen, 0))
   })
 }

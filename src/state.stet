@@ -6,7 +6,7 @@ import server/members
 import server/private_rows { Private }
 import server/saved_state
 import server/store
-import ../share/check_ins { CheckIn, Visit }
+import ../share/check_ins { CheckIn, Visit, underground }
 import ../share/history { FormerSpace }
 import ../share/plan { Plan }
 import ../share/safety { passes_inspection }
@@ -140,6 +140,12 @@ pub State is saved_state.Stored {
 
     tx.guard_rule("a tomb isn't removed with someone else's crew inside", crews_are_out)
 
+    nobody_is_checked_in = tombs.all_changes(before.tombs, (id, _, now) => {
+      now is not none or before.crews_in(id).is_empty()
+    })
+
+    tx.guard_rule("a tomb isn't removed while anyone is checked in", nobody_is_checked_in)
+
     leaders_are_told = days.all_changes(before.days, ((id, _), was, _) => {
       tombs.has(id) or bookings_of(was).all(it => {
         it.leader_id == tx.user_id
@@ -262,6 +268,10 @@ pub State is saved_state.Stored {
 
     checks.guard_rule("no limit is exceeded, and nobody is shut in", days_are_safe)
 
+    crews_fit = after.inside.all_changes(before.inside, (id, _, _) => after.has_room_for_crews(id))
+      and after.tombs.all_changes(before.tombs, (id, _, _) => after.has_room_for_crews(id))
+    checks.guard_rule("checked-in people exceed no limit, and aren't shut in", crews_fit)
+
     // The rules about leaders and the past would take a copy of a booking for the original.
     ids_differ = after.days.all_changes(before.days, (_, _, day) => have_own_ids(bookings_of(day)))
     checks.guard_rule("no two of a day's bookings share an id", ids_differ)
@@ -307,6 +317,11 @@ pub fn State.bookings_ahead(self, leader_id: Str, today: Date) -> Int {
 }
 
 pub fn State.crews_in(self, tomb_id: Str) -> List<CheckIn> { @inside.get(tomb_id) else [] }
+
+pub fn State.has_room_for_crews(self, tomb_id: Str) -> Bool {
+  crews = @inside.get(tomb_id) else return true
+  @tombs.get(tomb_id) is some(tomb) and passes_inspection(underground(tomb.plan, crews))
+}
 
 pub fn State.booking(self, tomb_id: Str, date: Date, id: Str) -> Booking? {
   bookings_of(@days.get((tomb_id, date))).first_where(it => it.id == id)

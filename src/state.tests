@@ -380,3 +380,44 @@ test "a day with an old plan can change only by the time that a check-out frees"
   saved_state.run_rules(before, after, edit tx)
   expect (tx.broken_rule is none) == (checks_out and to == 12)
 }
+
+test "checked-in people exceed no limit and aren't shut in, by a check-in or by a plan" {
+  (heads, blocks, limit) = (each(2, 3), each(false, true), each(4, 3))
+  second = CheckIn {
+    ..in_the_crypt(),
+    date: march(2),
+    space_id: "shaft",
+    blocks,
+    heads,
+    entered: Stamp { at: march(2).start_of_day() + 9h, by_id: "ann" },
+  }
+
+  plan = altered("shaft", (edit space) => space.limit = limit)
+  allowed = is_allowed_once_in("ann", later: 24h, db => {
+    db.tombs.put("tomb", Tomb { name: "TT 99", plan, is_sample: true })
+    day = day_of([crew(heads, "shaft", 11, 12, blocks: blocks)])
+    db.days.put(("tomb", march(2)), Schedule { ..day, plan })
+    db.inside.put("tomb", [in_the_crypt(), second])
+  })
+
+  expect allowed == (heads == 2 and not blocks and limit == 4)
+}
+
+test "a plan keeps room for a crew that has been inside since yesterday" {
+  limit = each(1, 2)
+  plan = altered("hall", (edit space) => space.limit = limit)
+  tomb = Tomb { name: "TT 99", plan, is_sample: true }
+  expect is_allowed_once_in("dee", later: 24h, db => db.tombs.put("tomb", tomb)) == (limit == 2)
+}
+
+test "a tomb isn't removed while anyone is checked in, even if they're checked out with it" {
+  checks_out = each(false, true)
+  expect not is_allowed_once_in("ann", later: 1h, db => {
+    if checks_out {
+      check_out(edit db, "ann", (edit _) => {})
+    }
+
+    db.days.remove(("tomb", march(1)))
+    db.tombs.remove("tomb")
+  })
+}
