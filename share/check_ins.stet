@@ -1,5 +1,6 @@
 // Who is really underground, as against what was booked.
 import time { Date }
+import ./obstacles { Obstacle, obstacle_to }
 import ./plan { Plan }
 import ./schedule { Schedule }
 import ./site_time { SiteTime, Stage }
@@ -59,4 +60,34 @@ pub data Present { date: Date, booking: Booking, heads: CrewSize, leader: Text }
 
 pub fn Present.is_overdue(self, now: SiteTime) -> Bool {
   now.stage(@date, @booking.work) is :finished
+}
+
+// The day with its overdue crews added, for this one minute, since they may be out by the next.
+pub fn with_overdue(day: Schedule, date: Date, inside: [Present], now: SiteTime) -> Schedule {
+  if date != now.date { return day }
+  overdue = inside.filter(it => it.is_overdue(now)).map(it => Booking {
+    ..it.booking,
+    work: Work { ..it.booking.work, from: now.minute, to: now.minute + 1, crew: it.heads },
+  })
+
+  Schedule { ..day, bookings: day.bookings + overdue }
+}
+
+// What keeps work from starting now, once the overdue crews are counted.
+pub fn obstacle_to_starting(
+  day: Schedule,
+  date: Date,
+  inside: [Present],
+  work: Work,
+  now: SiteTime,
+) -> Obstacle? {
+  if date != now.date or work.from != now.minute { return none }
+  obstacle_to(with_overdue(day, date, inside, now), work)
+}
+
+// Whether changed work starts with any room that it didn't hold already. If not, it stands.
+pub fn starts_anew(was: Work, work: Work) -> Bool {
+  (work.space_id, work.from) != (was.space_id, was.from)
+    or work.crew > was.crew
+    or (work.blocks and not was.blocks)
 }

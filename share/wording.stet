@@ -1,5 +1,4 @@
 // Puts an obstacle into words, which are the same on the page and in the server's refusal.
-import ./changes { Misfit }
 import ./check_ins { Present }
 import ./obstacles { Bottleneck, Obstacle }
 import ./plan { Plan }
@@ -21,8 +20,7 @@ pub fn explain(plan: Plan, work: Work, obstacle: Obstacle) -> Text {
 
 // For an obstacle at this very minute, among crews that include those `inside`. If one of those is
 // overdue and in the way, this names its leader.
-pub fn explain_now(plan: Plan, misfit: Misfit, inside: [Present], now: SiteTime) -> Text {
-  (work, obstacle) = (misfit.booking.work, misfit.obstacle)
+pub fn explain_now(plan: Plan, work: Work, obstacle: Obstacle, inside: [Present], now: SiteTime) -> Text {
   (here, there) = (plan.name_of(work.space_id), plan.name_of(obstacle.space_id(work)))
   reason: Text = match obstacle {
     :not_on_the_plan => explain(plan, work, obstacle)

@@ -4,6 +4,7 @@ import calls { Edit, Seen }
 import time { Date }
 import server/backend { Tx }
 import ../share/changes { without_booking }
+import ../share/check_ins { obstacle_to_starting, starts_anew }
 import ../share/obstacles { obstacle_to }
 import ../share/schedule { Schedule }
 import ../share/site_time { SiteTime }
@@ -27,6 +28,7 @@ export mutation book(edit db: State, edit tx: Tx, tomb_id: Text, date: Date, wor
       and not days.is_outdated(old db, tomb_id, date, SiteTime(old tx.now))
       and timing.timely(was, date, work, SiteTime(old tx.now)) is some(asked)
       and obstacle_to(was, asked) is none
+      and obstacle_to_starting(was, date, crews.present(old db, tomb_id), asked, SiteTime(old tx.now)) is none
       and (old db).bookings_ahead(tx.user_id, SiteTime(old tx.now).date) < most_bookings_ahead {
     succeeds
       and days.become(
@@ -46,7 +48,9 @@ export mutation book(edit db: State, edit tx: Tx, tomb_id: Text, date: Date, wor
   timely = not_in_the_past(day, date, work, now)
   days.check_share(db, tx.user_id, now.date, 1)
   booking = Booking { id: tx.new_id(), leader_id: tx.user_id, work: timely }
-  days.save(edit db, tomb_id, date, days.admit(day, booking))
+  fuller = days.admit(day, booking)
+  crews.check_start(db, tomb_id, date, day, timely, now)
+  days.save(edit db, tomb_id, date, fuller)
   booking.id
 }
 
@@ -69,6 +73,9 @@ export mutation change(edit db: State, edit tx: Tx, key: BookingKey, edited: Edi
 
   proof replacing_keeps_the_past(day, saved, work, now.elapsed(key.date))
   replace_booking(edit db, key, day, Booking { ..saved, work })
+  if starts_anew(saved.work, work) {
+    crews.check_start(db, key.tomb_id, key.date, without_booking(day, key.id), work, now)
+  }
 
   // To end the work at this very minute is to say that the crew is out.
   if work.to == now.elapsed(key.date) and crews.checked_in(db, key) is some(crew) {

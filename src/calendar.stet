@@ -1,6 +1,7 @@
 // What the page reads of the calendar.
 import time { Date }
 import server/backend { Now, User }
+import ../share/check_ins { Present }
 import ../share/history { FormerSpace, space_at }
 import ../share/plan { Plan }
 import ../share/schedule { Schedule }
@@ -8,6 +9,7 @@ import ../share/site_time { SiteTime }
 import ../share/work { Booking, Work }
 import ./access
 import ./account
+import ./crews
 import ./days
 import ./state { State }
 import ./validity { space_shown }
@@ -36,11 +38,14 @@ pub data Day {
   schedule: Schedule,
   formers: List<FormerSpace> = [],
   entries: List<Entry>,
+  inside: List<Present> = [],
 }
 
-// With no date, this is today.
+// With no date, this is today. Only this query fills in `inside`, with the crews that are checked
+// in now, whichever day they booked.
 export query day(user: User, now: Now, db: State, tomb_id: Text, date: Date?) -> Day {
-  day_for(user, db, tomb_id, date else SiteTime(now).date)
+  shown = day_for(user, db, tomb_id, date else SiteTime(now).date)
+  Day { ..shown, inside: crews.present(db, tomb_id) }
 }
 
 // `date` is the day that was asked for, and `days` has its week, from Saturday to Friday.

@@ -4,7 +4,8 @@ import calls { Seen }
 import time { Date }
 import server/backend { Tx }
 import ../share/changes
-import ../share/check_ins { Attendance, CheckIn, Present, Stamp, Visit, underground }
+import ../share/check_ins { Attendance, CheckIn, Present, Stamp, Visit, obstacle_to_starting, underground }
+import ../share/schedule { Schedule }
 import ../share/site_time { SiteTime, clock, minutes_past_end, whole_minute }
 import ../share/wording
 import ../share/work { Booking, CrewSize, Work }
@@ -40,7 +41,8 @@ export mutation check_in(edit db: State, edit tx: Tx, key: BookingKey, seen: See
 
   (plan, others) = (access.tomb(db, key.tomb_id).plan, db.crews_in(key.tomb_id))
   _ = changes.with_booking(underground(plan, others), crew.as_booking()) catch misfit {
-    fail calls.invalid(wording.explain_now(plan, misfit, present(db, key.tomb_id), now))
+    inside = present(db, key.tomb_id)
+    fail calls.invalid(wording.explain_now(plan, misfit.booking.work, misfit.obstacle, inside, now))
   }
 
   db.inside.put(key.tomb_id, others + [crew])
@@ -85,6 +87,13 @@ pub fn record_exit(edit db: State, tx: Tx, key: BookingKey, work: Work, crew: Ch
   left = Stamp { at: max(whole_minute(tx.now), crew.entered.at), by_id: tx.user_id }
   visit = Visit { check_in: crew, left, minutes_overdue: minutes_past_end(key.date, work, left.at) }
   db.visits.insert((key.tomb_id, key.date, key.id), visit)
+}
+
+// Refuses work that would start now if an overdue crew is in its way. `day` has the other bookings.
+pub fn check_start(db: State, tomb_id: Str, date: Date, day: Schedule, work: Work, now: SiteTime) {
+  inside = present(db, tomb_id)
+  obstacle = obstacle_to_starting(day, date, inside, work, now) else return
+  fail calls.invalid(wording.explain_now(day.plan, work, obstacle, inside, now))
 }
 
 pub fn checked_in(db: State, key: BookingKey) -> CheckIn? {

@@ -1,16 +1,19 @@
 // What a crew that stays past its end holds up.
 import calls { Edit, Seen }
 import tasks
+import test_tabs { css }
 import server/scenarios { kill, move_clock, start, wait }
 import ../share/plan { Space }
 import ../share/schedule { crew }
 import ../share/site_time { march }
+import ../share/work { Work }
+import ./booking_form { verdict }
 import ./crews
 import ./main { play }
 import ./mission { Dig, check_out, small_mission }
 import ./plans
 
-with scenarios
+with scenarios, test_tabs
 
 fn remove_space(dig: Dig, short_id: Str) {
   seen = Seen.of(dig.space(short_id))
@@ -68,5 +71,88 @@ test "of a check-in and a lower limit that arrive at once and don't both fit, on
 
       expect replies.count(it => it.status() < 300) == 1 and replies.any(it => it.status() == 400)
     })
+  })
+}
+
+fn from_a_quarter_past(work: Work) -> Work { Work { ..work, from: work.from + 15 } }
+
+test "work can't start now behind an overdue crew's blocking work, but can later or elsewhere" {
+  play(() => {
+    (dig, ann, bo, _) = small_mission()
+    anns = dig.go_in(ann, crew(1, "shaft", 11, 12, blocks: true))
+    wait(75m)
+
+    // A start that has only just passed becomes now.
+    for work in [from_a_quarter_past(crew(1, "crypt", 12, 13)), crew(1, "crypt", 12, 13)] {
+      expect dig.book(bo, march(1), work) fails e
+        and e.message
+          == "Shaft is blocked by a crew that's checked in, so a crew in Crypt would be shut in. ann's crew in Shaft is overdue."
+    }
+
+    _ = dig.book(bo, march(2), from_a_quarter_past(crew(1, "crypt", 12, 13)))
+    later = dig.book(bo, march(1), crew(1, "crypt", 13, 14))
+    _ = dig.go_in(bo, from_a_quarter_past(crew(5, "annex", 12, 14)))
+    expect dig.change(bo, later, (edit it) => it.from = 12 * 60 + 15) fails e
+      and e.message.ends_with("ann's crew in Shaft is overdue.")
+    wait(45m)
+    expect dig.check_in(bo, later, 1) fails e and e.message.starts_with("Shaft is blocked")
+    check_out(ann, anns)
+    dig.check_in(bo, later, 1)
+  })
+}
+
+test "an overdue crew's head count is added to the bookings, at this minute alone" {
+  play(() => {
+    (dig, ann, bo, dee) = small_mission()
+    dig.check_in(ann, dig.book(ann, march(1), crew(5, "annex", 11, 12)), 2)
+    _ = dig.book(dee, march(2), crew(1, "annex", 7, 8))
+    _ = dig.book(dee, march(2), crew(3, "annex", 8, 9))
+    move_clock(20h)
+    expect dig.book(bo, march(2), crew(3, "annex", 7, 8)) fails e
+      and e.message
+        == "Annex allows 5 people in or beyond it. At 07:00 it already has 3, and this crew would make 6. ann's crew in Annex is overdue."
+    expect dig.book(bo, march(2), crew(1, "hall", 7, 8, blocks: true)) fails e
+      and e.message.starts_with("Blocking Hall")
+    _ = dig.book(bo, march(2), crew(2, "annex", 7, 9))
+  })
+}
+
+test "a booking that starts now stands, unless it's changed to take more room" {
+  play(() => {
+    (dig, ann, bo, _) = small_mission()
+    _ = dig.go_in(ann, crew(3, "crypt", 11, 12))
+    key = dig.book(bo, march(1), crew(3, "shaft", 12, 13))
+    wait(1h)
+    dig.change(bo, key, (edit it) => (it.to, it.crew, it.purpose) = (14 * 60, 2, "Tracing"))
+    expect dig.change(bo, key, (edit it) => it.crew = 3) fails e and e.message.contains("overdue")
+    expect dig.change(bo, key, (edit it) => it.blocks = true) fails e
+      and e.message.contains("overdue")
+    expect dig.change(bo, key, (edit it) => it.space_id = "crypt") fails e
+      and e.message.contains("overdue")
+
+    tab = bo.open_tab("/tombs/{dig.tomb_id}?booking={key.id}")
+    tab.click("Change")
+    expect not tab.is_disabled("Save")
+    tab.type("Crew size", "3")
+    expect tab.is_disabled("Save")
+    dig.change(bo, key, (edit it) => it.space_id = "annex")
+  })
+}
+
+test "the form says that an overdue crew is in the way, and offers only what fits with it" {
+  play(() => {
+    (dig, ann, bo, _) = small_mission()
+    _ = dig.go_in(ann, crew(3, "crypt", 11, 12))
+    wait(65m)
+    tab = bo.open_tab("/tombs/{dig.tomb_id}")
+    tab.click("Book work")
+    tab.type("What's the work?", "Tracing")
+    expect verdict(tab)
+      == "Shaft allows 4 people in or beyond it. At 12:05 it already has 3, and this crew would make 5. ann's crew in Crypt is overdue."
+    expect tab.is_disabled("Book")
+    expect tab.texts(css(".offers button")) == ["12:15–14:10", "A crew of 1"]
+    tab.click("A crew of 1")
+    tab.click("Book")
+    expect dig.listed(march(1))[1] == "bo: 1 in Crypt, 12:05–14:00"
   })
 }

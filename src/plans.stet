@@ -101,9 +101,10 @@ fn check_crews_fit(db: State, now: SiteTime, tomb_id: Str, plan: Plan) {
       )
     }
 
-    space = plan.name_of(misfit.booking.work.space_id)
+    work = misfit.booking.work
+    reason = wording.explain_now(plan, work, misfit.obstacle, [], now)
     fail calls.invalid(
-      "{leader}'s crew, which is checked in to {space}, would no longer fit. {wording.explain_now(plan, misfit, [], now)}"
+      "{leader}'s crew, which is checked in to {plan.name_of(work.space_id)}, would no longer fit. {reason}"
     )
   }
 }

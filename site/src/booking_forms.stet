@@ -52,7 +52,7 @@ pub view NewBooking(tomb_id: Text, day: Day, slot: Slot, on.close) {
       }
       <drafts.Autosave name="new booking"/>
       <footer>
-        <button class="primary" disabled={@is_too_far or @trial is :prevented(_, _)}>"Book"</button>
+        <button class="primary" disabled={@is_too_far or @trial.has_obstacle()}>"Book"</button>
         <button
           type="button"
           on.click={
@@ -72,7 +72,7 @@ pub view ChangeBooking(day: Day, entry: Entry, stage: Stage, on.close) {
   var draft = Draft.of(entry.work)
   live has_begun = stage is not :upcoming
   live others = without(day, entry.key.id)
-  live trial = Trial(@others, @draft, site_clock.now, has_begun: @has_begun)
+  live trial = Trial(@others, @draft, site_clock.now, was: entry.work, has_begun: @has_begun)
 
   // The crew may go in while the form is open. What's still open to change is left as it was typed.
   task put_back_what_is_fixed {
@@ -119,7 +119,7 @@ pub view ChangeBooking(day: Day, entry: Entry, stage: Stage, on.close) {
       }
       <drafts.Autosave name="change {entry.key.id}"/>
       <footer>
-        <button class="primary" disabled={stage is :finished or @trial is :prevented(_, _)}>
+        <button class="primary" disabled={stage is :finished or @trial.has_obstacle()}>
           "Save"
         </button>
         <button

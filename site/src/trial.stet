@@ -2,6 +2,7 @@
 import editing { Draft }
 import icons { Icon }
 import ../../share/alternatives { alternatives }
+import ../../share/check_ins { obstacle_to_starting, starts_anew, with_overdue }
 import ../../share/obstacles { Obstacle, bottleneck, obstacle_to }
 import ../../share/schedule { Schedule }
 import ../../share/site_time { SiteTime, hours_of }
@@ -11,20 +12,25 @@ import ../../share/work { Work }
 import ../../src/calendar { Day }
 import ./site_clock
 
-pub type Trial = incomplete | too_late | fits(Work) | prevented(Work, Obstacle)
+// Work that's `held_up` fits with the bookings, but not with a crew that's overdue.
+pub type Trial = incomplete | too_late | fits(Work) | prevented(Work, Obstacle) | held_up(Work, Obstacle)
 
-// Work that `has_begun` keeps its start, though that has passed.
-pub fn Trial.new(day: Day, draft: Draft<Work>, now: SiteTime, has_begun: Bool = false) -> Trial {
+// Work that `has_begun` keeps its start, though that has passed. `was` is what it's a change to.
+pub fn Trial.new(day: Day, draft: Draft<Work>, now: SiteTime, was: Work? = none, has_begun: Bool = false) -> Trial {
   asked = wanted(draft) else return :incomplete
   work = (if has_begun { some(asked) } else { timely(day.schedule, day.date, asked, now) })
     else return :too_late
-  obstacle = obstacle_to(day.schedule, work) else return :fits(work)
-  :prevented(work, obstacle)
+  if obstacle_to(day.schedule, work) is some(obstacle) { return :prevented(work, obstacle) }
+  if was is some(saved) and not starts_anew(saved, work) { return :fits(work) }
+  obstacle = obstacle_to_starting(day.schedule, day.date, day.inside, work, now) else return :fits(work)
+  :held_up(work, obstacle)
 }
+
+pub fn Trial.has_obstacle(self) -> Bool { self is :prevented(_, _) | :held_up(_, _) }
 
 pub fn Trial.work(self) -> Work? {
   match self {
-    :fits(work) | :prevented(work, _) => work
+    :fits(work) | :prevented(work, _) | :held_up(work, _) => work
     :incomplete | :too_late => none
   }
 }
@@ -56,6 +62,10 @@ pub view Verdict(day: Day, trial: Trial) {
       :prevented(work, obstacle) => <p class="alert danger">
         <Icon name={icons.octagon_x}/>{wording.explain(day.schedule.plan, work, obstacle)}
       </p>
+      :held_up(work, obstacle) => <p class="alert danger">
+        <Icon name={icons.octagon_x}/>
+        {wording.explain_now(day.schedule.plan, work, obstacle, day.inside, site_clock.now)}
+      </p>
     }
   </div>
 }
@@ -69,9 +79,10 @@ fn room_left(day: Schedule, work: Work) -> Text {
 
 // If the work is prevented, these buttons change it to something that fits.
 pub view Offers(day: Day, trial: Trial, edit draft: Draft<Work>) {
-  :prevented(work, _) = trial else return
+  if not trial.has_obstacle() { return }
+  work = trial.work() else return
   earliest = min(work.from, earliest_start(day.schedule, day.date, site_clock.now))
-  offers = alternatives(day.schedule, work, earliest)
+  offers = alternatives(with_overdue(day.schedule, day.date, day.inside, site_clock.now), work, earliest)
 
   <div class="row offers">
     <small class="muted">
