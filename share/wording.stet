@@ -20,11 +20,18 @@ pub fn explain(plan: Plan, work: Work, obstacle: Obstacle) -> Text {
 
 // For an obstacle at this very minute, among crews that include those `inside`. If one of those is
 // overdue and in the way, this names its leader.
-pub fn explain_now(plan: Plan, work: Work, obstacle: Obstacle, inside: [Present], now: SiteTime) -> Text {
+pub fn explain_now(
+  plan: Plan,
+  work: Work,
+  obstacle: Obstacle,
+  inside: [Present],
+  now: SiteTime,
+) -> Text {
   (here, there) = (plan.name_of(work.space_id), plan.name_of(obstacle.space_id(work)))
   reason: Text = match obstacle {
     :not_on_the_plan => explain(plan, work, obstacle)
-    :blocked_by(_) => "{there} is blocked by a crew that's checked in, so a crew in {here} would be shut in."
+    :blocked_by(_) =>
+      "{there} is blocked by a crew that's checked in, so a crew in {here} would be shut in."
     :would_shut_in(other) => "Blocking {here} would shut in the crew that's checked in to {plan.name_of(other.work.space_id)}."
     :too_full(full) => explain_limit(there, Bottleneck { ..full, minute: now.minute }, work.crew)
   }
@@ -52,7 +59,8 @@ pub fn too_far_ahead(now: SiteTime) -> Text {
 
 pub const clock_has_gone_back = "The server's clock has gone back to before a change to this tomb's plan, so this can't be saved yet. A director can put it right by saving any space."
 
-pub const is_overdue = "That crew is overdue, so its booking can't be extended or changed. Check it out once it's out."
+pub const is_overdue =
+  "That crew is overdue, so its booking can't be extended or changed. Check it out once it's out."
 
 // This is needed only after the server's clock has been set back.
 pub fn before_the_plan(since: Minute) -> Text {

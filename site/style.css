@@ -113,3 +113,6 @@ h1, h2 { overflow-wrap: anywhere }
 
 .my-work { --gap: 0.625rem }
 .my-work h3 { margin-top: 0.25rem; color: var(--muted-foreground); font-size: 0.875rem }
+
+.tomb-card li { flex-wrap: wrap }
+.tomb-card li > :is(.check-in, .check-out) { flex: 1 0 100% }

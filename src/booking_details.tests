@@ -63,7 +63,7 @@ test "a crew that's inside can only stay longer or come out" {
     expect tab.is_visible("11:00–14:00")
     tab.click("End now")
     tab.click("Yes, end it")
-    expect tab.is_visible("11:00–11:40") and not tab.is_visible("Inside now")
+    expect tab.is_visible("11:00–11:40") and not tab.is_visible("Expected")
     expect buttons(tab) == ["Repeat"]
   })
 }

@@ -28,7 +28,13 @@ export mutation book(edit db: State, edit tx: Tx, tomb_id: Text, date: Date, wor
       and not days.is_outdated(old db, tomb_id, date, SiteTime(old tx.now))
       and timing.timely(was, date, work, SiteTime(old tx.now)) is some(asked)
       and obstacle_to(was, asked) is none
-      and obstacle_to_starting(was, date, crews.present(old db, tomb_id), asked, SiteTime(old tx.now)) is none
+      and obstacle_to_starting(
+        was,
+        date,
+        crews.present(old db, tomb_id),
+        asked,
+        SiteTime(old tx.now),
+      ) is none
       and (old db).bookings_ahead(tx.user_id, SiteTime(old tx.now).date) < most_bookings_ahead {
     succeeds
       and days.become(

@@ -1,7 +1,7 @@
 // What the page reads of the calendar.
 import time { Date }
 import server/backend { Now, User }
-import ../share/check_ins { Present }
+import ../share/check_ins { Attendance, Present }
 import ../share/history { FormerSpace, space_at }
 import ../share/plan { Plan }
 import ../share/schedule { Schedule }
@@ -26,9 +26,11 @@ pub data Entry {
   work: Work,
   space_name: Text,
   leader: Text,
+  attendance: Attendance,
   may_change: Bool,
   may_repeat: Bool,
   may_stop: Bool,
+  may_check: Bool,
 }
 
 // `entries` has the schedule's bookings, earliest first. The schedule has the day's latest plan,
@@ -85,13 +87,16 @@ pub fn entry_for(
   plan: Plan,
   booking: Booking,
 ) -> Entry {
+  key = BookingKey { tomb_id, date, id: booking.id }
   Entry {
-    key: BookingKey { tomb_id, date, id: booking.id },
+    key,
     work: booking.work,
     space_name: plan.name_of(booking.work.space_id),
     leader: account.name_of(db, booking.leader_id),
+    attendance: crews.attendance(db, key),
     may_change: access.booking_refusal(user.id, user.role, booking, :change) is none,
     may_repeat: access.booking_refusal(user.id, user.role, booking, :repeat) is none,
     may_stop: access.booking_refusal(user.id, user.role, booking, :stop) is none,
+    may_check: access.booking_refusal(user.id, user.role, booking, :check) is none,
   }
 }

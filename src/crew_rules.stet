@@ -32,11 +32,12 @@ pub fn are_fair_check_ins(
 
 fn is_crew_of(booking: Booking, crew: CheckIn) -> Bool {
   (booking.leader_id, booking.work.space_id, booking.work.blocks)
-    == (crew.leader_id, crew.space_id, crew.blocks)
+      == (crew.leader_id, crew.space_id, crew.blocks)
     and crew.heads <= booking.work.crew
 }
 
-// Whether each crew that was in this tomb still is, or has been recorded as out, just as it went in.
+// Whether each crew that was in this tomb still is, or has been recorded as out, just as it went
+// in.
 pub fn stay_until_checked_out(before: State, after: State, tomb_id: Str) -> Bool {
   are_in = after.crews_in(tomb_id)
   before.crews_in(tomb_id).all(crew => {

@@ -4,7 +4,9 @@ import calls { Seen }
 import time { Date }
 import server/backend { Tx }
 import ../share/changes
-import ../share/check_ins { Attendance, CheckIn, Present, Stamp, Visit, obstacle_to_starting, underground }
+import ../share/check_ins {
+  Attendance, CheckIn, Present, Stamp, Visit, obstacle_to_starting, underground,
+}
 import ../share/schedule { Schedule }
 import ../share/site_time { SiteTime, clock, minutes_past_end, whole_minute }
 import ../share/wording
@@ -16,7 +18,13 @@ import ./days
 import ./notices
 import ./state { State }
 
-export mutation check_in(edit db: State, edit tx: Tx, key: BookingKey, seen: Seen<Work>, heads: Int) {
+export mutation check_in(
+  edit db: State,
+  edit tx: Tx,
+  key: BookingKey,
+  seen: Seen<Work>,
+  heads: Int,
+) {
   (day, now) = (days.schedule(db, key.tomb_id, key.date), SiteTime(tx.now))
   booking = access.booking(day.bookings, tx, key.id, :check)
   seen.check_unchanged(booking.work)

@@ -22,7 +22,7 @@ test "the diagram shows each load now, at a chosen time, and at its highest" {
       == ["11:00–13:00 · Crypt", "12:00–15:00 · Annex", "14:00–15:00 · Shaft"]
     expect tab.texts(css(".crew small"))
       == ["3 people · ann", "5 people · Director", "1 person · ann"]
-    expect tab.texts(css(".crew .badge")) == ["Inside now", "Blocks the way"]
+    expect tab.texts(css(".crew .badge")) == ["Expected", "Blocks the way"]
     expect figures(tab) == "3 of 10, 3 of 8, 3 of 4, 3 of 6, 0 of 5"
     expect tab.attribute(css("[aria-label^=Crypt] .level"), "width") == "55"
 

@@ -113,7 +113,8 @@ fn check_week(run: Run, date: Date) {
 fn check_head_count(run: Run) {
   (tab, now) = (run.dig.director.open_tab("/"), run.model.minute)
   inside = run.model.works_on(run.model.today).filter(work => work.from <= now < work.to)
-  expect tab.texts(css(".head-count strong")) == ["{inside.sum(work => work.crew)}"]
+  expect tab.texts(css(".head-count strong")) == ["0"]
+  expect tab.count(css(".tomb-card .badge", text: "Expected")) == inside.size
   tab.close()
 }
 

@@ -1,35 +1,53 @@
 // What the first screen shows: today in every tomb, and the reader's own work.
 import server/backend { Now, User }
+import ../share/plan { Plan }
 import ../share/site_time { SiteTime }
 import ./access
 import ./calendar { Day, Entry }
+import ./crews
 import ./state { State }
 
-pub data TombToday { key id: Text, name: Text, day: Day }
+// `inside` has the crews that are checked in, whichever day they booked.
+pub data TombToday { key id: Text, name: Text, day: Day, inside: List<Entry> }
 
 export query tombs_today(user: User, now: Now, db: State) -> List<TombToday> {
-  db.tombs.all().keys().map(id => TombToday {
-    id,
-    name: access.tomb(db, id).name,
-    day: calendar.day_for(user, db, id, SiteTime(now).date),
+  db.tombs.all().keys().map(id => {
+    tomb = access.tomb(db, id)
+    TombToday {
+      id,
+      name: tomb.name,
+      day: calendar.day_for(user, db, id, SiteTime(now).date),
+      inside: entries_inside(user, db, id, tomb.plan),
+    }
   })
+}
+
+fn entries_inside(user: User, db: State, tomb_id: Str, plan: Plan) -> List<Entry> {
+  crews.present(db, tomb_id)
+    .map(it => calendar.entry_for(user, db, tomb_id, it.date, plan, it.booking))
 }
 
 pub data OwnEntry { tomb_name: Text, entry: Entry }
 
-// The reader's bookings that aren't over yet, soonest first.
+// The reader's bookings that aren't over yet, soonest first. An overdue crew's isn't over.
 export query my_work(user: User, now: Now, db: State) -> List<OwnEntry> {
   site_time = SiteTime(now)
   var found = List<OwnEntry>()
   for tomb in db.tombs.all() {
     (tomb_id, tomb_name) = (tomb.key(), tomb.value().name)
+    for crew in crews.present(db, tomb_id) {
+      if crew.booking.leader_id != user.id or not crew.is_overdue(site_time) { continue }
+      entry = calendar.entry_for(user, db, tomb_id, crew.date, tomb.value().plan, crew.booking)
+      found.push(OwnEntry { tomb_name, entry })
+    }
+
     for row in db.days.all().under(tomb_id).from((tomb_id, site_time.date)) {
       (date, day) = (row.key().1, row.value())
       for booking in day.bookings {
         is_over = site_time.stage(date, booking.work) is :finished
         if booking.leader_id != user.id or is_over { continue }
         entry = calendar.entry_for(user, db, tomb_id, date, day.plan, booking)
-        found.push(OwnEntry { tomb_name, entry })
+        if entry.attendance is not :checked_out { found.push(OwnEntry { tomb_name, entry }) }
       }
     }
   }

@@ -5,15 +5,17 @@ import ../share/site_time { march }
 import ./account { joined }
 import ./calendar
 import ./main { play }
-import ./mission { small_dig }
+import ./mission { check_out, small_dig }
 
 with scenarios, test_tabs
 
 test "the first screen counts who's inside now" {
   play(() => {
     (dig, ann) = (small_dig(), joined("ann"))
-    _ = dig.book(ann, march(1), crew(3, "crypt", 11, 12))
-    _ = dig.book(dig.director, march(1), crew(2, "annex", 11, 13))
+    keys = [
+      dig.go_in(ann, crew(3, "crypt", 11, 12)),
+      dig.go_in(dig.director, crew(2, "annex", 11, 13)),
+    ]
     _ = dig.book(ann, march(1), crew(5, "hall", 14, 15))
     _ = dig.book(ann, march(2), crew(4, "hall", 11, 12))
     tab = ann.open_tab("/")
@@ -25,11 +27,12 @@ test "the first screen counts who's inside now" {
     tab.close()
 
     wait(2h)
+    for key in keys { check_out(dig.director, key) }
     expect ann.open_tab("/").is_visible("The next crew goes in at 14:00.")
   })
 }
 
-test "the head count moves on to the next day at midnight" {
+test "the first screen moves on to the next day at midnight" {
   play(() => {
     dig = small_dig()
     _ = dig.book(dig.director, march(2), crew(4, "hall", 0, 1))
@@ -37,7 +40,9 @@ test "the head count moves on to the next day at midnight" {
     tab = dig.director.open_tab("/")
     expect tab.is_visible("No more work is booked today.")
     wait(2m)
-    expect tab.texts(css(".head-count strong")) == ["4"] and tab.is_visible("out by 01:00")
+    expect tab.texts(css(".tomb-card .badge")) == ["Expected"] and tab.is_visible("out by 01:00")
+    tab.click("Check in Director's crew in Hall")
+    expect tab.texts(css(".head-count strong")) == ["4"]
   })
 }
 

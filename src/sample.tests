@@ -22,6 +22,8 @@ test "only the director loads the sample, and only once" with scenarios, test_ta
     tab = director.open_tab("/")
     tab.click("Load a sample excavation")
     expect tab.texts(css(".tomb-card h2")) == ["Tomb of Nebseny", "Shaft tomb 7"]
+    expect tab.texts(css(".head-count strong")) == ["0", "0"]
+    expect tab.count(css(".tomb-card:first-child .badge", text: "Expected")) == 4
     expect director.send(Server.sample.load()) fails e and e.kind is :invalid
   })
 }

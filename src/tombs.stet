@@ -56,7 +56,9 @@ export mutation remove(edit db: State, edit tx: Tx, id: Text, seen: Seen<Plan>, 
   check_others_are_out(db, tx, id)
   if db.crews_in(id).first() is some(crew) {
     (leader, space) = (account.name_of(db, crew.leader_id), tomb.plan.name_of(crew.space_id))
-    fail calls.invalid("{leader}'s crew is checked in to {space}, so this tomb can't be removed yet.")
+    fail calls.invalid(
+      "{leader}'s crew is checked in to {space}, so this tomb can't be removed yet."
+    )
   }
 
   losers = other_leaders(db, id, tx.user_id)

@@ -9,7 +9,8 @@ import ../../share/wording { people }
 import ../../src/bookings
 import ../../src/calendar { Day, Entry }
 import ./booking_forms { ChangeBooking }
-import ./crew_card { Badges }
+import ./check_controls { CheckControls }
+import ./crew_card { Badges, stage_of }
 import ./preview { LoadsWith, without }
 import ./repeat_dialog { RepeatDialog }
 import ./site_clock
@@ -18,7 +19,7 @@ import ./timeline { Slot, Timeline }
 pub view BookingDetails(day: Day, entry: Entry, on.pick: Slot, on.close) {
   var is_changing = false
   var is_repeating = false
-  live stage = site_clock.now.stage(day.date, entry.work)
+  live stage = stage_of(entry, site_clock.now)
 
   if @is_changing {
     <ChangeBooking day={day} entry={entry} stage={@stage} on.close={@is_changing = false}/>
@@ -34,6 +35,7 @@ pub view BookingDetails(day: Day, entry: Entry, on.pick: Slot, on.close) {
         </header>
         <Badges entry={entry}/>
         <Facts plan={plan_at(day.schedule.plan, day.formers, entry.work.to - 1)} entry={entry}/>
+        <CheckControls entry={entry}/>
         <div class="row">
           if entry.may_change and @stage is not :finished {
             <button on.click={@is_changing = true}><Icon name={icons.pencil}/>"Change"</button>
@@ -41,7 +43,7 @@ pub view BookingDetails(day: Day, entry: Entry, on.pick: Slot, on.close) {
           if entry.may_repeat {
             <button on.click={@is_repeating = true}><Icon name={icons.repeat}/>"Repeat"</button>
           }
-          if entry.may_stop {
+          if entry.may_stop and entry.attendance is :not_checked_in {
             <StopButton entry={entry} stage={@stage} on.remove={on.close()}/>
           }
         </div>
@@ -71,6 +73,10 @@ view Facts(plan: Plan, entry: Entry) {
     <dd>{hours_of(@work)}</dd>
     <dt>"Crew"</dt>
     <dd>"{people(@work.crew)}, led by {entry.leader}"</dd>
+    if entry.attendance is :checked_in(heads) {
+      <dt>"Checked in"</dt>
+      <dd>{people(heads)}</dd>
+    }
     <dt>"Trade"</dt>
     <dd>{@work.trade.label}</dd>
     <dt>"Way in"</dt>

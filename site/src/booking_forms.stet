@@ -8,6 +8,7 @@ import ../../share/wording
 import ../../share/work { Minute, Work, minutes_per_day }
 import ../../src/bookings
 import ../../src/calendar { Day, Entry }
+import ./crew_card { is_overdue }
 import ./preview { Preview, without }
 import ./site_clock
 import ./timeline { Slot }
@@ -97,7 +98,7 @@ pub view ChangeBooking(day: Day, entry: Entry, stage: Stage, on.close) {
     >
       <h2>"Change this booking"</h2>
       if stage is :under_way {
-        <small class="muted">"The crew is inside, so its place, start and size are fixed."</small>
+        <small class="muted">"The work has begun, so its place, start and size are fixed."</small>
       }
       <WorkFields
         work={edit @draft}
@@ -105,11 +106,18 @@ pub view ChangeBooking(day: Day, entry: Entry, stage: Stage, on.close) {
         earliest={current_step(day)}
         has_begun={@has_begun}
       />
-      if stage is :finished {
+      if is_overdue(entry, site_clock.now) {
+        <div class="verdict" role="alert"><p class="alert danger">{wording.is_overdue}</p></div>
+      } else if stage is :finished {
         <div class="verdict" role="alert">
           <p class="alert danger">
             "This booking ended at {clock(entry.work.to)}, so it can't be changed. If the crew is still inside, book again now."
           </p>
+        </div>
+      } else if entry.attendance is :checked_in(_)
+          and @draft.to.value() == site_clock.now.elapsed(day.date) {
+        <div class="verdict" role="alert">
+          <p class="alert warning">"This ends the work now, so saving it checks the crew out."</p>
         </div>
       } else {
         <Verdict day={@others} trial={@trial}/>

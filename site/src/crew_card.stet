@@ -1,6 +1,6 @@
 // One booking in a list, as a link to its day.
 import icons { Icon }
-import ../../share/site_time { hours_of }
+import ../../share/site_time { SiteTime, Stage, hours_of }
 import ../../share/wording { people }
 import ../../src/calendar { BookingKey, Entry }
 import ./site_clock
@@ -9,8 +9,23 @@ pub fn address_of(key: BookingKey) -> Href {
   "/tombs/{key.tomb_id}?date={key.date}&booking={key.id}"
 }
 
-pub fn is_inside_now(entry: Entry, now: site_time.SiteTime) -> Bool {
-  entry.key.date == now.date and entry.work.is_inside_at(now.minute)
+pub fn stage_of(entry: Entry, now: SiteTime) -> Stage {
+  entry.attendance.stage(entry.key.date, entry.work, now)
+}
+
+pub fn is_expected(entry: Entry, now: SiteTime) -> Bool {
+  entry.attendance is :not_checked_in
+    and entry.key.date == now.date
+    and entry.work.is_inside_at(now.minute)
+}
+
+pub fn is_overdue(entry: Entry, now: SiteTime) -> Bool {
+  entry.attendance is :checked_in(_) and stage_of(entry, now) is :finished
+}
+
+// The people who are checked in, or until then, those who are booked.
+pub fn heads_of(entry: Entry) -> Int {
+  if entry.attendance is :checked_in(heads) { heads } else { entry.work.crew }
 }
 
 // In a list of one person's work, a `tomb_name` takes the place of the leader's.
@@ -19,7 +34,9 @@ pub view CrewCard(entry: Entry, tomb_name: Text? = none) {
 
   <a
     class="crew {@work.trade.name}"
-    class.finished={site_clock.now.stage(entry.key.date, @work) is :finished}
+    class.finished={
+      stage_of(entry, site_clock.now) is :finished and not is_overdue(entry, site_clock.now)
+    }
     href={address_of(entry.key)}
   >
     <strong>{@work.purpose}</strong>
@@ -31,7 +48,13 @@ pub view CrewCard(entry: Entry, tomb_name: Text? = none) {
 
 pub view Badges(entry: Entry) {
   <span class="badges">
-    if is_inside_now(entry, site_clock.now) { <span class="badge success">"Inside now"</span> }
+    if is_overdue(entry, site_clock.now) {
+      <span class="badge danger"><Icon name={icons.triangle_alert}/>"Overdue"</span>
+    } else if entry.attendance is :checked_in(_) {
+      <span class="badge success">"Inside now"</span>
+    } else if is_expected(entry, site_clock.now) {
+      <span class="badge warning">"Expected"</span>
+    }
     if entry.work.blocks {
       <span class="badge danger"><Icon name={icons.construction}/>"Blocks the way"</span>
     }

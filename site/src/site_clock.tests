@@ -3,7 +3,7 @@ import test_server { TestRequest, TestResponse }
 import test_tabs { BrowserTab, css, open_tab, wait }
 import ../../share/site_time { SiteTime, clock, long_date }
 
-// Its clock is this far `ahead` of the device's. A crew of three is inside for this hour.
+// Its clock is this far `ahead` of the device's. A crew of three is booked for this hour.
 type FakeServer { ahead: Duration }
 
 FakeServer is Server {
@@ -27,8 +27,9 @@ const one_tomb = `
     "entries": [{"key": {"tomb_id": "t", "date": "DATE", "id": "b"},
       "work": {"space_id": "s", "from": FROM, "to": TO, "crew": 3, "blocks": false,
         "trade": "survey", "purpose": "Measuring"},
-      "space_name": "Crypt", "leader": "Bo",
-      "may_change": false, "may_repeat": false, "may_stop": false}]}}]
+      "space_name": "Crypt", "leader": "Bo", "attendance": "not_checked_in",
+      "may_change": false, "may_repeat": false, "may_stop": false, "may_check": false}]},
+    "inside": []}]
   `
 
 fn tombs_at(at: SiteTime) -> Text {
@@ -36,10 +37,10 @@ fn tombs_at(at: SiteTime) -> Text {
   one_tomb.replace("DATE", "{at.date}").replace("FROM", "{from}").replace("TO", "{from + 60}")
 }
 
-test "a device that's an hour slow or a minute fast still shows who's inside" with test_tabs {
+test "a device that's an hour slow or a minute fast still shows who's expected" with test_tabs {
   with Server = FakeServer { ahead: each(1h, -1m) } {
     tab = open_tab("/")
-    expect tab.texts(css(".head-count strong")) == ["3"]
+    expect tab.texts(css(".tomb-card li :is(small, .badge)")) == ["3 people · Bo", "Expected"]
   }
 }
 
@@ -54,7 +55,7 @@ test "the page keeps the server's time, even once it's offline" (minutes: Minute
     with test_tabs {
   with Server = FakeServer { ahead: 1m * minutes } {
     tab = open_tab("/")
-    expect tab.texts(css(".head-count strong")) == ["3"]
+    expect tab.texts(css(".tomb-card li :is(small, .badge)")) == ["3 people · Bo", "Expected"]
     expect shows_time(tab, Clock.now() + 1m * minutes)
     tab.set_network(:offline)
     wait(1m + 15s)

@@ -1,17 +1,19 @@
-// One tomb today: how many people are inside through the day, and which crews are there now.
+// One tomb today: how many people are booked through the day, and which crews are inside or
+// expected now.
 import icons { Icon }
 import ../../share/site_time { clock }
 import ../../share/timing { step }
 import ../../share/wording { people }
-import ../../src/calendar { Day }
+import ../../src/calendar { Day, Entry }
 import ../../src/overview { TombToday }
-import ./crew_card { address_of, is_inside_now }
+import ./check_controls { CheckControls }
+import ./crew_card { Badges, address_of, heads_of, is_expected, is_overdue }
 import ./site_clock
 import ./timeline_layout { hours_around }
 
 pub view TombCard(tomb: TombToday) {
-  live inside = tomb.day.entries.filter(entry => is_inside_now(entry, site_clock.now))
-  live head_count = @inside.sum(entry => entry.work.crew)
+  live current = tomb.inside + tomb.day.entries.filter(entry => is_expected(entry, site_clock.now))
+  live head_count = tomb.inside.sum(entry => heads_of(entry))
   live spaces = tomb.day.schedule.plan.spaces.size.with_noun("space", "spaces")
   live next = tomb.day.entries.first_where(entry => entry.work.from > site_clock.now.minute)
 
@@ -24,18 +26,9 @@ pub view TombCard(tomb: TombToday) {
       <p class="head-count end"><strong>"{@head_count}"</strong><small>"inside now"</small></p>
     </header>
     <Occupancy day={tomb.day}/>
-    if not @inside.is_empty() {
+    if not @current.is_empty() {
       <ul class="list">
-        for entry in @inside key entry.key.id {
-          <li>
-            <div>
-              <a href={address_of(entry.key)}>{entry.space_name}</a>
-              <small>"{people(entry.work.crew)} · {entry.leader}"</small>
-            </div>
-            if entry.work.blocks { <span class="badge danger">"Blocks the way"</span> }
-            <span class="muted">"out by {clock(entry.work.to)}"</span>
-          </li>
-        }
+        for entry in @current key entry.key.id { <CurrentCrew entry={entry}/> }
       </ul>
     } else if @next is some(entry) {
       <p class="muted">"The next crew goes in at {clock(entry.work.from)}."</p>
@@ -50,7 +43,24 @@ pub view TombCard(tomb: TombToday) {
   </article>
 }
 
-// A column for each quarter of an hour, as tall as the number of people inside when it begins.
+view CurrentCrew(entry: Entry) {
+  live now = site_clock.now
+  live day = if entry.key.date == @now.date { "" } else { "{@now.name_day(entry.key.date)}, " }
+
+  <li>
+    <div>
+      <a href={address_of(entry.key)}>{entry.space_name}</a>
+      <small>"{people(heads_of(entry))} · {entry.leader}"</small>
+    </div>
+    <Badges entry={entry}/>
+    <span class="muted">
+      "{if is_overdue(entry, @now) { "due" } else { "out by" }} {@day}{clock(entry.work.to)}"
+    </span>
+    <CheckControls entry={entry}/>
+  </li>
+}
+
+// A column for each quarter of an hour, as tall as the number of people booked when it begins.
 view Occupancy(day: Day) {
   live works = day.entries.map(entry => entry.work)
   live hours = hours_around(@works)
@@ -65,7 +75,7 @@ view Occupancy(day: Day) {
         class.gone={@starts[i] + step <= site_clock.now.minute}
         class.current={@starts[i] <= site_clock.now.minute < @starts[i] + step}
         style.height="{count * 100 / @most}%"
-        data-tip="{people(count)} at {clock(@starts[i])}"
+        data-tip="{people(count)} booked at {clock(@starts[i])}"
       ></i>
     }
   </div>

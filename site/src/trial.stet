@@ -13,16 +13,28 @@ import ../../src/calendar { Day }
 import ./site_clock
 
 // Work that's `held_up` fits with the bookings, but not with a crew that's overdue.
-pub type Trial = incomplete | too_late | fits(Work) | prevented(Work, Obstacle) | held_up(Work, Obstacle)
+pub type Trial =
+  | incomplete
+  | too_late
+  | fits(Work)
+  | prevented(Work, Obstacle)
+  | held_up(Work, Obstacle)
 
 // Work that `has_begun` keeps its start, though that has passed. `was` is what it's a change to.
-pub fn Trial.new(day: Day, draft: Draft<Work>, now: SiteTime, was: Work? = none, has_begun: Bool = false) -> Trial {
+pub fn Trial.new(
+  day: Day,
+  draft: Draft<Work>,
+  now: SiteTime,
+  was: Work? = none,
+  has_begun: Bool = false,
+) -> Trial {
   asked = wanted(draft) else return :incomplete
   work = (if has_begun { some(asked) } else { timely(day.schedule, day.date, asked, now) })
     else return :too_late
   if obstacle_to(day.schedule, work) is some(obstacle) { return :prevented(work, obstacle) }
   if was is some(saved) and not starts_anew(saved, work) { return :fits(work) }
-  obstacle = obstacle_to_starting(day.schedule, day.date, day.inside, work, now) else return :fits(work)
+  obstacle =
+    obstacle_to_starting(day.schedule, day.date, day.inside, work, now) else return :fits(work)
   :held_up(work, obstacle)
 }
 
@@ -80,9 +92,11 @@ fn room_left(day: Schedule, work: Work) -> Text {
 // If the work is prevented, these buttons change it to something that fits.
 pub view Offers(day: Day, trial: Trial, edit draft: Draft<Work>) {
   if not trial.has_obstacle() { return }
+
   work = trial.work() else return
   earliest = min(work.from, earliest_start(day.schedule, day.date, site_clock.now))
-  offers = alternatives(with_overdue(day.schedule, day.date, day.inside, site_clock.now), work, earliest)
+  offers =
+    alternatives(with_overdue(day.schedule, day.date, day.inside, site_clock.now), work, earliest)
 
   <div class="row offers">
     <small class="muted">

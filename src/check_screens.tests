@@ -1,0 +1,104 @@
+// Checking in and out, as the mission's people see it.
+import test_tabs { BrowserTab, css }
+import server/scenarios { becomes_true, move_clock, wait }
+import ../share/schedule { crew }
+import ../share/site_time { march }
+import ../share/work { Work }
+import ./booking_details { open_booking }
+import ./booking_form { verdict }
+import ./main { play }
+import ./mission { small_mission }
+
+with scenarios, test_tabs
+
+fn inside_now(tab: BrowserTab) -> Text { tab.texts(css(".head-count strong")).join(", ") }
+
+fn badges(tab: BrowserTab, within: Str) -> List<Text> { tab.texts(css("{within} .badge")) }
+
+test "a leader checks in and out from the first screen, which counts only who's checked in" {
+  play(() => {
+    (dig, ann, bo, _) = small_mission()
+    _ = dig.book(ann, march(1), Work { ..crew(4, "crypt", 11, 13), from: 11 * 60 + 15 })
+    wait(14m)
+    (tab, watching) = (ann.open_tab("/"), bo.open_tab("/"))
+    expect tab.count(css(".check-in")) == 0
+    wait(65s)
+    expect inside_now(tab) == "0" and badges(tab, ".tomb-card") == ["Expected"]
+    expect badges(watching, ".tomb-card") == ["Expected"] and watching.count(css(".check-in")) == 0
+
+    expect tab.value("Head count of ann's crew in Crypt") == "4"
+    tab.type("Head count of ann's crew in Crypt", "3")
+    tab.click("Check in ann's crew in Crypt")
+    expect inside_now(tab) == "3" and badges(tab, ".tomb-card") == ["Inside now"]
+    expect tab.texts(css(".tomb-card li small")) == ["3 people · ann"]
+    expect becomes_true(15s, () => inside_now(watching) == "3")
+    expect watching.count(css(".check-out")) == 0
+
+    tab.click("Check out ann's crew in Crypt")
+    tab.click("Not yet")
+    expect inside_now(tab) == "3"
+    tab.click("Check out ann's crew in Crypt")
+    tab.click("Yes, check out")
+    expect inside_now(tab) == "0" and tab.count(css(".badge")) == 0
+    expect tab.is_visible("You have nothing booked. Open a tomb to book a space.")
+  })
+}
+
+test "a deputy checks a crew in and out from its booking, and sees why that's refused" {
+  play(() => {
+    (dig, ann, bo, dee) = small_mission()
+    _ = dig.go_in(ann, crew(3, "crypt", 11, 12))
+    key = dig.book(bo, march(1), crew(2, "shaft", 12, 13))
+    wait(1h)
+    tab = open_booking(dee, key)
+    tab.click("Check in bo's crew in Shaft")
+    expect tab.has_text(css(".check-in"), "ann's crew in Crypt is overdue.")
+    tab.type("Head count of bo's crew in Shaft", "1")
+    tab.click("Check in bo's crew in Shaft")
+    expect tab.texts(css(".facts dd"))[1..3] == ["2 people, led by bo", "1 person"]
+    expect tab.texts(css("aside button:not(.icon)")) == ["Check out"]
+    tab.click("Check out bo's crew in Shaft")
+    tab.click("Yes, check out")
+    expect tab.is_visible("12:00–12:01") and tab.texts(css("aside button:not(.icon)")).is_empty()
+  })
+}
+
+test "the head count that's offered follows the booking" {
+  play(() => {
+    (dig, ann, _, _) = small_mission()
+    key = dig.book(ann, march(1), crew(2, "annex", 11, 12))
+    tab = dig.director.open_tab("/")
+    dig.change(ann, key, (edit it) => it.crew = 4)
+    expect becomes_true(15s, () => tab.value("Head count of ann's crew in Annex") == "4")
+  })
+}
+
+test "a crew that has stayed overnight is still inside, and still its leader's work" {
+  play(() => {
+    (dig, ann, _, _) = small_mission()
+    _ = dig.go_in(ann, crew(3, "annex", 11, 12))
+    _ = dig.book(ann, march(2), crew(1, "hall", 8, 9))
+    move_clock(20h)
+    tab = ann.open_tab("/")
+    expect inside_now(tab) == "3" and tab.is_visible("due Mon 1 Mar, 12:00")
+    expect badges(tab, ".tomb-card") == ["Overdue"] and badges(tab, ".my-work") == ["Overdue"]
+    expect tab.texts(css(".my-work h3")) == ["Mon 1 Mar", "Today"]
+    tab.click("Check out ann's crew in Annex")
+    tab.click("Yes, check out")
+    expect inside_now(tab) == "0" and tab.texts(css(".my-work h3")) == ["Today"]
+  })
+}
+
+test "a change to a checked-in crew says when it would check it out, and when it's overdue" {
+  play(() => {
+    (dig, ann, _, _) = small_mission()
+    tab = open_booking(ann, dig.go_in(ann, crew(3, "annex", 11, 12)))
+    tab.click("Change")
+    expect ["Space", "From", "Crew size"].all(field => tab.is_disabled(field))
+    tab.type("Until", "11:15")
+    wait(15m + 15s)
+    expect verdict(tab) == "This ends the work now, so saving it checks the crew out."
+    wait(45m)
+    expect verdict(tab).starts_with("That crew is overdue") and tab.is_disabled("Save")
+  })
+}
