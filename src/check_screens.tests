@@ -1,13 +1,14 @@
 // Checking in and out, as the mission's people see it.
-import test_tabs { BrowserTab, css }
-import server/scenarios { becomes_true, move_clock, wait }
+import test_tabs { BrowserTab, css, open_tab }
+import server/scenarios { becomes_true, kill, move_clock, start, wait }
 import ../share/schedule { crew }
 import ../share/site_time { march }
 import ../share/work { Work }
 import ./booking_details { open_booking }
 import ./booking_form { verdict }
 import ./main { play }
-import ./mission { small_mission }
+import ./mission { check_out, small_dig, small_mission }
+import ./people { invited }
 
 with scenarios, test_tabs
 
@@ -100,5 +101,50 @@ test "a change to a checked-in crew says when it would check it out, and when it
     expect verdict(tab) == "This ends the work now, so saving it checks the crew out."
     wait(45m)
     expect verdict(tab).starts_with("That crew is overdue") and tab.is_disabled("Save")
+  })
+}
+
+fn warnings(tab: BrowserTab) -> List<Text> { tab.texts(css(".overdue-warning")) }
+
+const anns_warning =
+  "Overdue in TT 99: ann's crew in Crypt, 2 people, due out at 12:00 on Mon 1 Mar."
+
+test "every screen that's left open warns of an overdue crew, until it's checked out" {
+  set_time_limit(2m)
+  play(() => {
+    (dig, ann, bo, dee) = small_mission()
+    key = dig.book(ann, march(1), crew(3, "crypt", 11, 12))
+    dig.check_in(ann, key, 2)
+    _ = dig.go_in(dee, crew(1, "hall", 11, 13))
+    _ = dig.book(bo, march(1), crew(2, "annex", 11, 12))
+    wait(59m)
+    sections = ["", "/week", "/logbook", "/plan"].map(it => "/tombs/{dig.tomb_id}{it}")
+    tabs =
+      (sections + ["/", "/people", "/account", "/tombs/gone"]).map(it => dig.director.open_tab(it))
+
+    wait(45s)
+    expect tabs.all(tab => warnings(tab).is_empty())
+    wait(20s)
+    for tab in tabs { expect warnings(tab) == [anns_warning] }
+    expect warnings(open_tab("/", browser: "stranger")).is_empty()
+    check_out(dee, key)
+    expect becomes_true(15s, () => tabs.all(tab => warnings(tab).is_empty()))
+  })
+}
+
+test "the warning outlasts its leader's account, a restart and midnight, and leads to the booking" {
+  play(() => {
+    (dig, (ann, ann_id)) = (small_dig(), invited("ann"))
+    _ = dig.go_in(ann, crew(2, "crypt", 11, 12))
+    dig.director.send(Server.people.set_disabled(ann_id, true))
+    kill()
+    start([])
+    move_clock(20h)
+    tab = dig.director.open_tab("/")
+    expect warnings(tab) == [anns_warning] and inside_now(tab) == "2"
+    tab.click("ann's crew in Crypt")
+    tab.click("Check out ann's crew in Crypt")
+    tab.click("Yes, check out")
+    expect warnings(tab).is_empty()
   })
 }

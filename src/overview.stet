@@ -1,9 +1,11 @@
-// What the first screen shows: today in every tomb, and the reader's own work.
+// What the first screen shows: today in every tomb, and the reader's own work. Every screen shows
+// the crews that are overdue.
 import server/backend { Now, User }
 import ../share/plan { Plan }
 import ../share/site_time { SiteTime }
+import ../share/work { Minute }
 import ./access
-import ./calendar { Day, Entry }
+import ./calendar { BookingKey, Day, Entry }
 import ./crews
 import ./state { State }
 
@@ -25,6 +27,30 @@ export query tombs_today(user: User, now: Now, db: State) -> List<TombToday> {
 fn entries_inside(user: User, db: State, tomb_id: Str, plan: Plan) -> List<Entry> {
   crews.present(db, tomb_id)
     .map(it => calendar.entry_for(user, db, tomb_id, it.date, plan, it.booking))
+}
+
+// `due` is the end that it booked, on its key's date.
+pub data Overdue {
+  key: BookingKey,
+  tomb_name: Text,
+  space_name: Text,
+  leader: Text,
+  heads: Int,
+  due: Minute,
+}
+
+export query overdue(_user: User, now: Now, db: State) -> List<Overdue> {
+  db.inside.all().keys().flat_map(tomb_id => {
+    tomb = access.tomb(db, tomb_id)
+    crews.present(db, tomb_id).filter(it => it.is_overdue(SiteTime(now))).map(it => Overdue {
+      key: BookingKey { tomb_id, date: it.date, id: it.booking.id },
+      tomb_name: tomb.name,
+      space_name: tomb.plan.name_of(it.booking.work.space_id),
+      leader: it.leader,
+      heads: it.heads,
+      due: it.booking.work.to,
+    })
+  })
 }
 
 pub data OwnEntry { tomb_name: Text, entry: Entry }

@@ -9,6 +9,8 @@ import widgets/tooltips
 import ../../src/account
 import ../../src/calendar
 import ../../src/notices
+import ../../src/overview
+import ./overdue_warning { OverdueWarning }
 import ./sign_in { SignInAgain }
 import ./site_clock
 
@@ -29,6 +31,7 @@ pub view Shell(children: view()) in Layout {
   live name = await Server.account.my_name()
   live is_staff = await Server.account.is_staff()
   live my_notices = await Server.notices.mine()
+  live overdue = await Server.overview.overdue()
   live server_time = await Server.calendar.server_time()
   live section = router.segments().first() else "tombs"
 
@@ -67,6 +70,7 @@ pub view Shell(children: view()) in Layout {
         </button>
       </div>
     </header>
+    <OverdueWarning crews={@overdue}/>
     for notice in @my_notices {
       <div class="alert warning row notice" role="status">
         <p>{notice.text}</p>

@@ -12,7 +12,7 @@ FakeServer is Server {
     body: Text = match request.path[..] {
       "/_calls/account/my_name" => `"Ann"`
       "/_calls/account/is_staff" | "/_calls/account/is_director" => "false"
-      "/_calls/notices/mine" | "/_calls/overview/my_work" => "[]"
+      "/_calls/notices/mine" | "/_calls/overview/my_work" | "/_calls/overview/overdue" => "[]"
       "/_calls/overview/tombs_today" => tombs_at(SiteTime(server_time))
       "/_calls/calendar/server_time" => "\"{server_time}\""
       else => return none

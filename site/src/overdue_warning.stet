@@ -1,0 +1,19 @@
+// Warns of each crew that's still checked in past its booked end.
+import icons { Icon }
+import ../../share/site_time { clock, short_date }
+import ../../share/wording { people }
+import ../../src/overview { Overdue }
+import ./crew_card { address_of }
+
+pub view OverdueWarning(crews: List<Overdue>) {
+  for crew in crews key crew.key.id {
+    <p class="alert danger notice overdue-warning" role="alert">
+      <Icon name={icons.triangle_alert}/>
+      <span>
+        <strong>"Overdue in {crew.tomb_name}: "</strong>
+        <a href={address_of(crew.key)}>"{crew.leader}'s crew in {crew.space_name}"</a>
+        ", {people(crew.heads)}, due out at {clock(crew.due)} on {short_date(crew.key.date)}."
+      </span>
+    </p>
+  }
+}
