@@ -6,6 +6,7 @@ import ../share/site_time { march }
 import ../share/work { Work }
 import ./booking_details { open_booking }
 import ./booking_form { verdict }
+import ./day_screen { figures }
 import ./main { play }
 import ./mission { check_out, small_dig, small_mission }
 import ./people { invited }
@@ -146,5 +147,34 @@ test "the warning outlasts its leader's account, a restart and midnight, and lea
     tab.click("Check out ann's crew in Crypt")
     tab.click("Yes, check out")
     expect warnings(tab).is_empty()
+  })
+}
+
+test "today's diagram keeps its booked loads, and adds who's checked in and who's overdue" {
+  play(() => {
+    (dig, ann, bo, _) = small_mission()
+    key = dig.book(ann, march(1), crew(4, "crypt", 11, 12))
+    tab = bo.open_tab("/tombs/{dig.tomb_id}")
+    expect tab.count(css(".tag")) == 0 and tab.screen().contains("Nobody is checked in now.")
+    dig.check_in(ann, key, 3)
+    _ = dig.go_in(bo, crew(2, "annex", 11, 13))
+    expect becomes_true(15s, () => tab.is_visible("Annex, 2 of 5, 2 checked in"))
+    expect figures(tab) == "6 of 10, 6 of 8, 4 of 4, 4 of 6, 2 of 5"
+    expect tab.texts(css(".tag")) == [5, 5, 3, 3, 2].map(it => "{it} checked in")
+
+    move_clock(1h)
+    wait(15s)
+    expect figures(tab) == "2 of 10, 2 of 8, 0 of 4, 0 of 6, 2 of 5"
+    expect tab.texts(css(".tag.overdue")) == ["3 in · overdue"]
+    expect tab.is_visible("Crypt, 0 of 6, 3 checked in, a crew is overdue")
+    expect tab.texts(css("[data-space=Crypt] .load[aria-label$='11:00 to 12:00']")) == ["4"]
+    tab.click("Book work")
+    expect tab.count(css(".tag")) == 5
+    tab.click("Next day")
+    expect tab.count(css(".tag")) == 0
+
+    move_clock(19h)
+    wait(15s)
+    expect tab.texts(css(".tag.overdue")) == ["3 in · overdue", "2 in · overdue"]
   })
 }

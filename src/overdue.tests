@@ -149,7 +149,7 @@ test "the form says that an overdue crew is in the way, and offers only what fit
     tab.type("What's the work?", "Tracing")
     expect verdict(tab)
       == "Shaft allows 4 people in or beyond it. At 12:05 it already has 3, and this crew would make 5. ann's crew in Crypt is overdue."
-    expect tab.is_disabled("Book")
+    expect tab.is_disabled("Book") and tab.texts(css(".at-fault .name")) == ["Shaft"]
     expect tab.texts(css(".offers button")) == ["12:15–14:10", "A crew of 1"]
     tab.click("A crew of 1")
     tab.click("Book")

@@ -65,7 +65,7 @@ pub view NewBooking(tomb_id: Text, day: Day, slot: Slot, on.close) {
         </button>
       </footer>
     </form>
-    <Preview day={day} request={@trial.work()} draft={edit @draft}/>
+    <Preview day={day} trial={@trial} draft={edit @draft}/>
   </div>
 }
 
@@ -141,7 +141,7 @@ pub view ChangeBooking(day: Day, entry: Entry, stage: Stage, on.close) {
         </button>
       </footer>
     </form>
-    <Preview day={@others} request={@trial.work()} draft={edit @draft} has_begun={@has_begun}/>
+    <Preview day={@others} trial={@trial} draft={edit @draft} has_begun={@has_begun}/>
   </div>
 }
 

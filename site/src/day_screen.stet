@@ -10,8 +10,8 @@ import ../../src/tombs
 import ./booking_details { BookingDetails }
 import ./booking_forms { NewBooking }
 import ./crew_card { CrewCard }
-import ./diagram { Diagram }
 import ./layout { Shell }
+import ./preview { DayDiagram }
 import ./readings { readings }
 import ./site_clock
 import ./timeline { Slot, Timeline }
@@ -133,9 +133,16 @@ view Loads(day: Day, on.pick: Text) {
       <button aria-pressed={@minute is none} on.click={@chosen = :whole_day}>"Whole day"</button>
     </div>
   </div>
-  <Diagram plan={day.schedule.plan} readings={@shown} on.pick={on.pick(value)}/>
+  <DayDiagram day={day} readings={@shown} on.pick={on.pick(value)}/>
   <small class="muted">
-    "Each figure counts everyone in that space or beyond it."
+    "Each figure counts everyone who's booked in that space or beyond it."
+    if @is_today {
+      if day.inside.is_empty() {
+        " Nobody is checked in now."
+      } else {
+        " Each tag counts those who are checked in now."
+      }
+    }
     if day.date >= site_clock.now.date { " Pick a space to book work in it." }
     if day.formers.last() is some(last) {
       also = if day.formers.any(it => it.until != last.until) { " and earlier" } else { "" }

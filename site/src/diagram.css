@@ -29,3 +29,7 @@ text { fill: var(--foreground) }
 .name { font-size: 13.5px; font-weight: 600 }
 .gauge { fill: color-mix(in srgb, var(--foreground) 12%, transparent) }
 .level { fill: var(--load) }
+
+.tag rect { fill: var(--foreground) }
+.tag.overdue rect { fill: var(--over) }
+.tag text { fill: var(--hollow); font-size: 10.5px; font-weight: 700; text-anchor: middle }

@@ -10,6 +10,8 @@ pub data Reading {
   is_blocked: Bool = false,
   is_on_route: Bool = false,
   is_at_fault: Bool = false,
+  checked_in: Int = 0,  // at this space or beyond it
+  has_overdue: Bool = false,
 }
 
 pub type Fullness = vacant | used | full | over
@@ -86,6 +88,9 @@ view SpaceBox(placed: Placed, space: Space, reading: Reading, shape: Style, on.p
     space.kind.label
   }
 
+  live blocked = if reading.is_blocked { ", blocked" } else { "" }
+  live checked_in = if reading.checked_in > 0 { ", {reading.checked_in} checked in" } else { "" }
+  live overdue = if reading.has_overdue { ", a crew is overdue" } else { "" }
   live lines = name_lines(space.name, shape.letters)
   live gauge = shape.box_width - 18
 
@@ -97,7 +102,7 @@ view SpaceBox(placed: Placed, space: Space, reading: Reading, shape: Style, on.p
     transform="translate({placed.x} {placed.y})"
     role="button"
     tabindex="0"
-    aria-label="{space.name}, {@figure}{if reading.is_blocked { ", blocked" } else { "" }}"
+    aria-label="{space.name}, {@figure}{@blocked}{@checked_in}{@overdue}"
     on.click={on.pick()}
     on.keydown.enter={on.pick()}
     on.keydown.space.prevent={on.pick()}
@@ -117,6 +122,22 @@ view SpaceBox(placed: Placed, space: Space, reading: Reading, shape: Style, on.p
       level = min(@gauge, @gauge * it.load / max(@limit, 1))
       <rect class="gauge" x="9" y="57" width={@gauge} height="6" rx="3"/>
       <rect class="level" x="9" y="57" width={level} height="6" rx="3"/>
+    }
+    if reading.checked_in > 0 {
+      <g
+        class="tag"
+        class.overdue={reading.has_overdue}
+        transform="translate({shape.box_width - 107} 65)"
+      >
+        <rect width="98" height="15" rx="7.5"/>
+        <text x="49" y="11">
+          if reading.has_overdue {
+            "{reading.checked_in} in · overdue"
+          } else {
+            "{reading.checked_in} checked in"
+          }
+        </text>
+      </g>
     }
   </g>
 }

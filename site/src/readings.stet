@@ -1,7 +1,10 @@
 // Works out what the diagram shows on each space.
+import ../../share/check_ins { Present }
 import ../../share/history { FormerSpace }
 import ../../share/obstacles { obstacle_to }
+import ../../share/plan { Plan }
 import ../../share/schedule { Schedule }
+import ../../share/site_time { SiteTime }
 import ../../share/work { Booking, Minute, Work }
 import ./diagram { Reading }
 import ./periods { highest, periods }
@@ -46,5 +49,24 @@ pub fn readings_with(day: Schedule, formers: [FormerSpace], work: Work) -> Map<T
   var shown = readings(tried, formers, work.from, work.to, destination: work.space_id)
   obstacle = obstacle_to(day, work) else return shown
   if edit shown.get(obstacle.space_id(work)) is some(reading) { reading.is_at_fault = true }
+  shown
+}
+
+// Adds the people who are checked in now, whichever time the readings are for.
+pub fn with_crews(
+  take shown: Map<Text, Reading>,
+  plan: Plan,
+  inside: [Present],
+  now: SiteTime,
+) -> Map<Text, Reading> {
+  for crew in inside {
+    here = crew.booking.work.space_id
+    for id in plan.way_out(here) {
+      edit reading = shown.get_or_insert(id, Reading {})
+      reading.checked_in += crew.heads
+      if id == here and crew.is_overdue(now) { reading.has_overdue = true }
+    }
+  }
+
   shown
 }
