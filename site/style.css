@@ -116,3 +116,10 @@ h1, h2 { overflow-wrap: anywhere }
 
 .tomb-card li { flex-wrap: wrap }
 .tomb-card li > :is(.check-in, .check-out) { flex: 1 0 100% }
+
+/* The logbook has many columns, and its person-hours come last. */
+.logbook table { font-size: 0.8125rem }
+.logbook :is(th, td) { padding-inline: 0.375rem }
+.logbook th, .logbook th * { white-space: normal }
+.logbook td .row { flex-wrap: wrap; gap: 0.125rem 0.5rem }
+.recorded small { display: block }

@@ -13,7 +13,7 @@ import ./main { play }
 import ./plans
 import ./repeats
 import ./tombs
-import ./mission { Dig, set_clock, small_dig }
+import ./mission { Dig, check_out, set_clock, small_dig }
 
 with scenarios, test_tabs
 
@@ -91,8 +91,53 @@ test "the hour that's skipped when the clocks go forward has passed at once" {
   })
 }
 
+// The logbook's only line, as minutes inside and minutes overdue.
+fn recorded_minutes(dig: Dig) -> (Int, Int?) {
+  book = dig.director.send(Server.logbook.of_tomb(dig.tomb_id, none, none))
+  [line] = book.lines else panic("there's just one")
+  (line.person_minutes, line.minutes_overdue)
+}
+
+// It goes in at the first 23:00, and is out at the second 23:30.
+test "a crew's minutes inside and overdue are real ones when the clocks go back" {
+  (to, overdue) = each((23 * 60 + 45, 45), (24 * 60, 0))
+  play(() => {
+    set_clock(clocks_go_back - 1h)
+    dig = small_dig()
+    key = dig.book(dig.director, date_of("2027-10-28"), Work { ..crew(1, "crypt", 23, 24), to })
+    dig.check_in(dig.director, key, 1)
+    move_clock(90m)
+    check_out(dig.director, key)
+    expect recorded_minutes(dig) == (90, some(overdue))
+  })
+}
+
+test "a crew's minutes inside and overdue are real ones when the clocks go forward" {
+  play(() => {
+    set_clock(clocks_go_forward - 1h)
+    dig = small_dig()
+    key = dig.book(dig.director, date_of("2027-04-29"), crew(1, "crypt", 23, 24))
+    dig.check_in(dig.director, key, 1)
+    move_clock(90m)
+    check_out(dig.director, key)
+    expect recorded_minutes(dig) == (90, some(30))
+  })
+}
+
 // ## When the server's own clock is set back
 // A day's limits bind from the minute when its plan changed, which is then still to come.
+
+test "a crew is never recorded as out before it went in" {
+  play(() => {
+    dig = small_dig()
+    key = dig.book(dig.director, march(1), crew(1, "crypt", 11, 14))
+    move_clock(2h)
+    dig.check_in(dig.director, key, 1)
+    move_clock(-1h)
+    check_out(dig.director, key)
+    expect recorded_minutes(dig) == (0, some(0))
+  })
+}
 
 test "a crew can't stay on into minutes that no plan binds" {
   play(() => {

@@ -2,14 +2,18 @@
 import fields
 import time { Date }
 import server/backend { Now, User }
-import ../share/site_time { SiteTime, hours_of, minutes_inside }
+import ../share/check_ins { Visit }
+import ../share/site_time { SiteTime, hours_of, minutes_between, minutes_inside }
 import ./access
 import ./account
+import ./calendar { BookingKey }
+import ./crews
 import ./state { State }
 
 const usual_days = 90
 
-// One booking, with its space named as it was on the day.
+// One booking, with its space named as it was on the day. The optional fields are none if its crew
+// never checked in.
 pub data Line {
   key id: Text,
   date: Date,
@@ -21,6 +25,13 @@ pub data Line {
   crew: Int,
   blocks: Bool,
   person_minutes: Int,
+  is_checked_in: Bool = false,
+  heads: Int? = none,
+  entered: Moment? = none,
+  entered_by: Text? = none,
+  left: Moment? = none,
+  left_by: Text? = none,
+  minutes_overdue: Int? = none,
 }
 
 pub Line is fields.Fields
@@ -45,8 +56,12 @@ export query of_tomb(
     (date, day) = (row.key().1, row.value())
     for booking in day.bookings.sorted_by(it => it.work.from) {
       work = booking.work
-      if site_time.stage(date, work) is not :finished { continue }
-      lines.push(Line {
+      attendance = crews.attendance(db, BookingKey { tomb_id, date, id: booking.id })
+      if attendance is :checked_in(_) or attendance.stage(date, work, site_time) is not :finished {
+        continue
+      }
+
+      booked = Line {
         id: booking.id,
         date,
         hours: hours_of(work),
@@ -57,9 +72,27 @@ export query of_tomb(
         crew: work.crew,
         blocks: work.blocks,
         person_minutes: work.crew * minutes_inside(date, work),
-      })
+      }
+
+      visit = db.visits.get((tomb_id, date, booking.id))
+      lines.push(if visit is some(it) { as_recorded(db, booked, it) } else { booked })
     }
   }
 
   Logbook { first, last, lines }
+}
+
+fn as_recorded(db: State, booked: Line, visit: Visit) -> Line {
+  (heads, entered, left) = (visit.check_in.heads, visit.check_in.entered, visit.left)
+  Line {
+    ..booked,
+    person_minutes: heads * minutes_between(entered.at, left.at),
+    is_checked_in: true,
+    heads: Int(heads),
+    entered: entered.at,
+    entered_by: account.name_of(db, entered.by_id),
+    left: left.at,
+    left_by: account.name_of(db, left.by_id),
+    minutes_overdue: visit.minutes_overdue,
+  }
 }

@@ -3,8 +3,8 @@ import browser
 import csv
 import icons { Icon }
 import time { Date }
-import extra/data_table { DataTable }
-import ../../share/site_time { short_date }
+import extra/data_table { DataTable, FilterOption }
+import ../../share/site_time { SiteTime, clock, short_date }
 import ../../src/calendar { BookingKey }
 import ../../src/logbook { Line }
 import ../../src/tombs
@@ -12,6 +12,14 @@ import ./crew_card { address_of }
 import ./layout { Shell }
 import ./site_clock
 import ./tomb_header { TombHeader }
+
+fn mark(is_checked_in: Bool) -> Text {
+  if is_checked_in { "Checked in" } else { "Not checked in" }
+}
+
+// Both are always offered, so that either kind can be left out even when it's the only one.
+const check_in_options: List<FilterOption> =
+  [true, false].map(it => FilterOption { value: "{it}", label: mark(it) })
 
 view LogbookScreen(
   id: Text,
@@ -28,13 +36,18 @@ view LogbookScreen(
     data_table.column("trade", "Trade", filter: true),
     data_table.column("leader", "Leader", filter: true),
     data_table.column("crew", "Crew"),
+    data_table.column("is_checked_in", "Check-in", options: check_in_options, searchable: false),
+    data_table.column("heads", "Head count", searchable: false),
+    data_table.column("entered", "In", searchable: false),
+    data_table.column("left", "Out", searchable: false),
+    data_table.column("minutes_overdue", "Minutes overdue", searchable: false),
     data_table.column("person_minutes", "Person-hours", searchable: false),
   ]
   live table =
     data_table.table(@book.lines, line => line.id, @columns, default_sort: "-date,-hours")
   live matching = @table.matching_rows()
 
-  <main class="flow">
+  <main class="flow logbook">
     <TombHeader tomb={@tomb} section={:logbook} date={site_clock.now.date} subtitle="Finished work">
       <input type="date" aria-label="First day" value={@book.first} on.change={@from = value}/>
       <span class="muted">"to"</span>
@@ -59,12 +72,28 @@ view LogbookScreen(
             {line.purpose}
             if line.blocks { <span class="badge">"Blocked the way"</span> }
           </span>
+          "is_checked_in" => <span class="badge" class.warning={not line.is_checked_in}>
+            {mark(line.is_checked_in)}
+          </span>
+          "entered" => <Recorded date={line.date} at={line.entered} by_whom={line.entered_by}/>
+          "left" => <Recorded date={line.date} at={line.left} by_whom={line.left_by}/>
+          "minutes_overdue" => "{line.minutes_overdue.map(it => it.with_commas()) else ""}"
           "person_minutes" => "{in_hours(line.person_minutes, 1)}"
           else => "{@table.cell_text(line, field)}"
         }
       }
     </DataTable>
   </main>
+}
+
+// A time in or out, with its day if that isn't the booking's `date`.
+view Recorded(date: Date, at: Moment?, by_whom: Text?) {
+  then = SiteTime(at else return)
+  day = if then.date == date { "" } else { "{short_date(then.date)}, " }
+
+  <span class="recorded">
+    "{day}{clock(then.minute)} " <small class="muted">"by {by_whom else ""}"</small>
+  </span>
 }
 
 view Totals(lines: List<Line>) {
@@ -80,10 +109,20 @@ view Totals(lines: List<Line>) {
 
 fn in_hours(minutes: Int, places: u8) -> Text { (F64(minutes) / 60.0).to_fixed(places) }
 
+fn date_and_time(at: Moment) -> Text {
+  then = SiteTime(at)
+  "{then.date} {clock(then.minute)}"
+}
+
 fn sheet(lines: [Line]) -> Text {
-  var writer = csv.Writer.for_people(',', [:general, :general, :words, :words, :words, :words])
+  var writer = csv.Writer.for_people(',', [
+    :general, :general, :words, :words, :words, :words, :general, :general, :general, :general,
+    :general, :general, :words, :general, :words,
+  ])
+
   writer.write_row([
     "Date", "Time", "Work", "Space", "Trade", "Leader", "Crew", "Blocked the way", "Person-hours",
+    "Check-in", "Head count", "In", "Checked in by", "Out", "Checked out by", "Minutes overdue",
   ])
   for line in lines {
     writer.write_row([
@@ -96,6 +135,13 @@ fn sheet(lines: [Line]) -> Text {
       "{line.crew}",
       if line.blocks { "yes" } else { "no" },
       in_hours(line.person_minutes, 2),
+      mark(line.is_checked_in),
+      line.heads.map(it => "{it}") else "",
+      line.entered.map(date_and_time) else "",
+      line.entered_by else "",
+      line.left.map(date_and_time) else "",
+      line.left_by else "",
+      line.minutes_overdue.map(it => "{it}") else "",
     ])
   }
 
