@@ -114,12 +114,21 @@ h1, h2 { overflow-wrap: anywhere }
 .my-work { --gap: 0.625rem }
 .my-work h3 { margin-top: 0.25rem; color: var(--muted-foreground); font-size: 0.875rem }
 
-.tomb-card li { flex-wrap: wrap }
+.tomb-card .list > li { flex-wrap: wrap; align-items: center; gap: 0.5rem }
+.tomb-card .list > li > div { flex: 1 0 9rem }
 .tomb-card li > :is(.check-in, .check-out) { flex: 1 0 100% }
 
 /* The logbook has many columns, and its person-hours come last. */
-.logbook table { font-size: 0.8125rem }
-.logbook :is(th, td) { padding-inline: 0.375rem }
-.logbook th, .logbook th * { white-space: normal }
+@media (min-width: 62rem) {
+  .logbook table { font-size: 0.8125rem }
+  .logbook :is(th, td) { padding-inline: 0.375rem }
+  .logbook th, .logbook th * { white-space: normal }
+}
 .logbook td .row { flex-wrap: wrap; gap: 0.125rem 0.5rem }
 .recorded small { display: block }
+
+/* The warnings stay in view however far a screen is scrolled, so nothing else may stick under them. */
+.overdue-warnings { position: sticky; top: 3.25rem; z-index: 3; max-height: 30dvh; overflow-y: auto; background: var(--background) }
+.overdue-warnings > strong { display: block }
+.shell:has(.overdue-warnings) :is(.panel-first > :first-child, .space-editor) { position: static }
+html:has(.overdue-warnings) { scroll-padding-top: calc(3.25rem + 30dvh) }

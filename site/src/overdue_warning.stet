@@ -6,14 +6,20 @@ import ../../src/overview { Overdue }
 import ./crew_card { address_of }
 
 pub view OverdueWarning(crews: List<Overdue>) {
-  for crew in crews key crew.key.id {
-    <p class="alert danger notice overdue-warning" role="alert">
-      <Icon name={icons.triangle_alert}/>
-      <span>
-        <strong>"Overdue in {crew.tomb_name}: "</strong>
-        <a href={address_of(crew.key)}>"{crew.leader}'s crew in {crew.space_name}"</a>
-        ", {people(crew.heads)}, due out at {clock(crew.due)} on {short_date(crew.key.date)}."
-      </span>
-    </p>
-  }
+  if crews.is_empty() { return }
+
+  <div class="overdue-warnings">
+    // On a phone, the later ones may have to be scrolled to.
+    if crews.size > 1 { <strong class="notice danger">"{crews.size} crews are overdue"</strong> }
+    for crew in crews key crew.key.id {
+      <p class="alert danger notice overdue-warning" role="alert">
+        <Icon name={icons.triangle_alert}/>
+        <span>
+          <strong>"Overdue in {crew.tomb_name}: "</strong>
+          <a href={address_of(crew.key)}>"{crew.leader}'s crew in {crew.space_name}"</a>
+          ", {people(crew.heads)}, due out at {clock(crew.due)} on {short_date(crew.key.date)}."
+        </span>
+      </p>
+    }
+  </div>
 }
