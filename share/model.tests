@@ -13,14 +13,19 @@ pub table Person | is_staff: Bool | is_director: Bool {
 pub data Room { outer: Text?, limit: Int }
 pub type Rooms = Map<Text, Room>  // by name, which is also a work's `space_id` here
 
-pub data Crew { leader: Person, date: Date, work: Work }
+pub type Status = absent | inside(heads: Int) | out
 
-// A request names a crew or a room as it was seen, and is refused if that has changed since.
+pub data Crew { leader: Person, date: Date, work: Work, status: Status = :absent }
+
+// A request names a crew or a room as it was seen, and is refused if that has changed since. A
+// crew's status may have changed, though.
 pub type Request =
   | book(date: Date, work: Work)
   | change(crew: Crew, work: Work)
   | cancel(crew: Crew)
   | end(crew: Crew)
+  | check_in(crew: Crew, heads: Int)
+  | check_out(crew: Crew)
   | repeat(crew: Crew, dates: List<Date>)
   | add_room(name: Text, room: Room)
   | change_room(name: Text, seen: Room, room: Room)
@@ -69,9 +74,24 @@ fn Model.gone(self, date: Date) -> Int {
   if date == @today { @minute } else if date < @today { 24 * 60 } else { 0 }
 }
 
-pub fn Model.is_over(self, crew: Crew) -> Bool { crew.work.to <= @gone(crew.date) }
+pub fn Model.is_past_its_end(self, crew: Crew) -> Bool { crew.work.to <= @gone(crew.date) }
 
-fn Model.has_begun(self, crew: Crew) -> Bool { crew.work.from < @gone(crew.date) }
+pub fn Model.is_over(self, crew: Crew) -> Bool {
+  crew.status is :out or (crew.status is :absent and @is_past_its_end(crew))
+}
+
+// The work of each crew that's checked in, with its head count for its size, and lasting all day.
+pub fn Model.underground(self, only_overdue: Bool = false) -> List<Work> {
+  @crews.filter_map(crew => {
+    :inside(count) = crew.status else return none
+    if only_overdue and not @is_past_its_end(crew) { return none }
+    Work { ..crew.work, crew: count, from: 0, to: 24 * 60 }
+  })
+}
+
+fn Model.has_begun(self, crew: Crew) -> Bool {
+  crew.status is not :absent or crew.work.from < @gone(crew.date)
+}
 
 // ## Changing
 
@@ -86,6 +106,13 @@ pub fn Model.after(self, asker: Person, request: Request) -> Model {
   next.grant(asker, request)
   next.check_ways_out()
   next.check_safety()
+  next.check_underground()
+  match request {
+    :book(_, _) => next.check_newest_can_start(none)
+    :change(crew, _) => next.check_newest_can_start(crew.work)
+    else => {}
+  }
+
   next
 }
 
@@ -99,27 +126,42 @@ fn Model.grant(edit self, asker: Person, request: Request) {
       need(@today.plus_days(365) is some(last) and date <= last)
       @crews.push(Crew { leader: asker, date, work: @in_time(date, work) })
     }
-    :change(crew, work) => {
-      need(crew.leader == asker and not @is_over(crew))
-      @take_out(crew)
+    :change(seen, work) => {
+      crew = @take_out(seen)
+      need(crew.leader == asker and not @is_over(crew) and not @is_past_its_end(crew))
       if not @has_begun(crew) { return @grant(asker, :book(crew.date, work)) }
       need(work.space_id == crew.work.space_id and work.from == crew.work.from)
       need(work.crew == crew.work.crew and work.blocks == crew.work.blocks and work.to >= @minute)
-      @crews.push(Crew { ..crew, work })
+      is_out = crew.status is :inside(_) and work.to == @minute
+      @crews.push(Crew { ..crew, work, status: if is_out { :out } else { crew.status } })
     }
-    :cancel(crew) => {
+    :cancel(seen) => {
+      crew = @take_out(seen)
       need((crew.leader == asker or asker.is_staff) and not @has_begun(crew))
-      @take_out(crew)
     }
-    :end(crew) => {
+    :end(seen) => {
+      if @find(seen).status is :inside(_) { return @grant(asker, :check_out(seen)) }
+      crew = @take_out(seen)
       need((crew.leader == asker or asker.is_staff) and @has_begun(crew) and not @is_over(crew))
-      @take_out(crew)
       @crews.push(Crew { ..crew, work: Work { ..crew.work, to: @minute } })
     }
+    :check_in(seen, count) => {
+      crew = @take_out(seen)
+      need((crew.leader == asker or asker.is_staff) and crew.status is :absent)
+      need(crew.date == @today and crew.work.from <= @minute < crew.work.to)
+      need(1 <= count <= crew.work.crew)
+      @crews.push(Crew { ..crew, status: :inside(count) })
+    }
+    :check_out(seen) => {
+      crew = @take_out(seen)
+      need((crew.leader == asker or asker.is_staff) and crew.status is :inside(_))
+      to = @gone(crew.date).clamp(crew.work.from + 1, crew.work.to)
+      @crews.push(Crew { ..crew, work: Work { ..crew.work, to }, status: :out })
+    }
     :repeat(crew, dates) => {
-      need(crew.leader == asker and @crews.has(crew))
+      need(@find(crew).leader == asker)
       for date in dates {
-        need(date > @today and not @crews.has(Crew { ..crew, date }))
+        need(date > @today and not @crews.has(Crew { ..crew, date, status: :absent }))
         @grant(asker, :book(date, crew.work))
       }
     }
@@ -138,8 +180,12 @@ fn Model.grant(edit self, asker: Person, request: Request) {
   }
 }
 
-fn Model.take_out(edit self, crew: Crew) {
-  _ = @crews.remove(@crews.find(crew) else fail Refused {})
+fn Model.find(self, seen: Crew) -> Crew {
+  @crews.first_where(it => it == Crew { ..seen, status: it.status }) else fail Refused {}
+}
+
+fn Model.take_out(edit self, seen: Crew) -> Crew {
+  @crews.remove(@crews.find(@find(seen)) else panic("it has just been found"))
 }
 
 // A start that passed up to 15 minutes ago becomes now.
@@ -168,13 +214,46 @@ fn Model.check_safety(self) {
     need(@rooms.has(crew.work.space_id))
     minute = max(crew.work.from, @gone(crew.date))
     inside = @works_on(crew.date).filter(work => work.from <= minute < work.to)
-    for name, room in @rooms {
-      (here, all) =
-        (inside.filter(work => work.space_id == name), heads(@rooms, inside, name, minute))
-      is_shut = here.any(work => work.blocks) and all > here.sum(work => work.crew)
-      if all > room.limit or is_shut { at_fault.push(name) }
-    }
+    at_fault.append(@unsafe_rooms(inside, minute))
   }
 
+  if not at_fault.is_empty() { fail Refused { at_fault } }
+}
+
+fn Model.unsafe_rooms(self, inside: [Work], minute: Int) -> List<Text> {
+  var names = List<Text>()
+  for name, room in @rooms {
+    (here, all) =
+      (inside.filter(work => work.space_id == name), heads(@rooms, inside, name, minute))
+    is_shut = here.any(work => work.blocks) and all > here.sum(work => work.crew)
+    if all > room.limit or is_shut { names.push(name) }
+  }
+
+  names
+}
+
+fn Model.check_underground(self) {
+  need(@underground().all(work => @rooms.has(work.space_id)))
+  at_fault = @unsafe_rooms(@underground(), @minute)
+  if not at_fault.is_empty() { fail Refused { at_fault } }
+}
+
+// The crew that has just been booked, or changed from `was`, answers only for its own way out,
+// since the bookings that an overdue crew is already in the way of all stand.
+fn Model.check_newest_can_start(self, was: Work?) {
+  Crew { date, work, .. } = @crews[@crews.size - 1]
+  if (date, work.from) != (@today, @minute) { return }
+  if was is some(it) and it.from == work.from and it.space_id == work.space_id {
+    if work.crew <= it.crew and (it.blocks or not work.blocks) { return }
+  }
+
+  overdue = @underground(only_overdue: true)
+  too_full = @rooms.keys().filter(name => {
+    is_behind(@rooms, work.space_id, name)
+      and heads(@rooms, @works_on(@today) + overdue, name, @minute)
+        > (@rooms.get(name)?.limit else 0)
+  })
+
+  at_fault = too_full + overdue.flat_map(other => @unsafe_rooms([work, other], @minute))
   if not at_fault.is_empty() { fail Refused { at_fault } }
 }

@@ -1,4 +1,4 @@
-import calls { Seen }
+import calls { Edit, Seen }
 import tasks
 import server/scenarios { move_clock, wait }
 import ../share/schedule { crew }
@@ -99,5 +99,25 @@ test "a crew can check out though the clock has gone back past a change to the p
     move_clock(-back)
     check_out(ann, key)
     expect dig.listed(march(1)) == ["ann: 2 in Crypt, {hours}"]
+  })
+}
+
+test "a check-out works even if the booking is changed at the same moment" {
+  play(() => {
+    (dig, ann, _, dee) = small_mission()
+    key = dig.go_in(ann, crew(2, "crypt", 11, 12))
+    longer = Edit.of(dig.work(key), dig.placed(crew(2, "crypt", 11, 13)))
+    simulate(only: [], () => {
+      statuses = tasks.map_index(2, i => {
+        if i == 0 {
+          return ann.post_call(Server.bookings.change(key, longer)).status()
+        }
+
+        dee.post_call(Server.crews.check_out(key)).status()
+      })
+
+      expect statuses[0] < 500 and statuses[1] < 300
+      expect dig.listed(march(1)) == ["ann: 2 in Crypt, 11:00–11:01"]
+    })
   })
 }

@@ -12,7 +12,8 @@ import ./requests { days_after }
 with scenarios, test_tabs
 
 // One room's load and limit at each minute of a day, by the plan that was in force in that minute.
-data Column { name: Text, limits: List<Int>, loads: List<Int>, is_blocked: List<Bool> }
+// `tag` is what its label says of the people who are checked in.
+data Column { name: Text, limits: List<Int>, loads: List<Int>, is_blocked: List<Bool>, tag: Text }
 
 fn columns(model: Model, date: Date) -> List<Column> {
   (plans, works) = (List.filled_by(1440, it => model.rooms_at(date, it)), model.works_on(date))
@@ -23,8 +24,16 @@ fn columns(model: Model, date: Date) -> List<Column> {
       limits: plans.map(rooms => rooms.get(name)?.limit else 0),
       loads: List.filled_by(1440, minute => heads(plans[minute], works, name, minute)),
       is_blocked: List.filled_by(1440, minute => blockers.any(it => it.from <= minute < it.to)),
+      tag: if date == model.today { tag_of(model, name) } else { "" },
     }
   })
+}
+
+fn tag_of(model: Model, name: Str) -> Text {
+  count = heads(model.rooms, model.underground(), name, model.minute)
+  if count == 0 { return "" }
+  has_overdue = model.underground(only_overdue: true).any(work => work.space_id == name)
+  ", {count} checked in{if has_overdue { ", a crew is overdue" } else { "" }}"
 }
 
 fn Column.highest(self, from: Int, to: Int) -> Text {
@@ -40,7 +49,7 @@ fn check_diagram(tab: BrowserTab, day: [Column], from: Int, to: Int) {
   expect tab.count(css("g.space")) == day.size
   for it in day {
     blocked = if it.is_blocked[from..to].has(true) { ", blocked" } else { "" }
-    label: Text = "{it.name}, {it.highest(from, to)}{blocked}"
+    label: Text = "{it.name}, {it.highest(from, to)}{blocked}{it.tag}"
     expect tab.texts(css("g[aria-label='{label}'] .figure")) == [it.highest(from, to)]
   }
 }
@@ -112,9 +121,12 @@ fn check_week(run: Run, date: Date) {
 
 fn check_head_count(run: Run) {
   (tab, now) = (run.dig.director.open_tab("/"), run.model.minute)
-  inside = run.model.works_on(run.model.today).filter(work => work.from <= now < work.to)
-  expect tab.texts(css(".head-count strong")) == ["0"]
-  expect tab.count(css(".tomb-card .badge", text: "Expected")) == inside.size
+  expected = run.model.crews.count(
+    it => it.status is :absent and it.date == run.model.today and it.work.from <= now < it.work.to
+  )
+  expect tab.texts(css(".head-count strong"))
+    == ["{run.model.underground().sum(work => work.crew)}"]
+  expect tab.count(css(".tomb-card .badge", text: "Expected")) == expected
   tab.close()
 }
 

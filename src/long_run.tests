@@ -5,13 +5,14 @@ import random
 import tasks
 import time { Date }
 import server/scenarios { Reply, TestClient, kill, start }
-import ../share/model { Crew, Model, Person, Refused, Request, Room, Rooms }
+import ../share/model { Crew, Model, Person, Refused, Request, Room, Rooms, Status }
 import ../share/plan { Plan, Space, small_plan }
 import ../share/site_time { clocks_go_back, clocks_go_forward, date_of, march }
 import ../share/work { Work }
 import ./account { joined }
 import ./bookings
 import ./calendar { BookingKey }
+import ./crews
 import ./logbook
 import ./main { play }
 import ./mission { Dig, set_clock, small_dig }
@@ -57,6 +58,7 @@ pub data Run {
   clients: List<TestClient>,
   model: Model,
   keys: Map<Crew, BookingKey> = Map(),
+  held_up: List<Text> = [],  // the kind of each request that was refused for an overdue crew
 }
 
 pub fn Run.new(night: Night) -> Run {
@@ -94,6 +96,9 @@ fn Run.send(self, asked: Asked) -> Reply {
     )
     :cancel(crew) => client.post_call(Server.bookings.cancel(@key(crew), @seen(crew)))
     :end(crew) => client.post_call(Server.bookings.end_now(@key(crew), @seen(crew)))
+    :check_in(crew, heads) =>
+      client.post_call(Server.crews.check_in(@key(crew), @seen(crew), heads))
+    :check_out(crew) => client.post_call(Server.crews.check_out(@key(crew)))
     :repeat(crew, dates) => client.post_call(Server.repeats.repeat(@key(crew), @seen(crew), dates))
     :add_room(name, room) => client.post_call(Server.plans.add_space(tomb_id, @space(name, room)))
     :change_room(name, seen, room) => {
@@ -125,7 +130,13 @@ fn Run.look(edit self) -> Model {
     expect rooms_of(day.schedule.plan) == shown.rooms_on(date)
     for entry in day.entries {
       leader = Person.from_name(entry.leader) else Person.admin
-      crew = Crew { leader, date, work: Work { ..entry.work, space_id: entry.space_name } }
+      status: Status = match entry.attendance {
+        :not_checked_in => :absent
+        :checked_in(heads) => :inside(heads)
+        :checked_out => :out
+      }
+
+      crew = Crew { leader, date, work: Work { ..entry.work, space_id: entry.space_name }, status }
       shown.crews.push(crew)
       @keys[crew] = entry.key
     }
@@ -145,11 +156,16 @@ fn Run.ask(edit self, asked: Asked) -> Bool {
   reply = @send(asked)
   @model = @model.after(asked.asker, asked.request) catch Refused { at_fault } {
     expect 400 <= reply.status() < 500
-    if asked.request is :book(_, _) | :change(_, _) and not at_fault.is_empty() {
+    if asked.request is :book(_, _) | :change(_, _) | :check_in(_, _) and not at_fault.is_empty() {
       message = reply.text_at("message")
       expect at_fault.any(
         name => message.starts_with("{name} ") or message.starts_with("Blocking {name} ")
       )
+
+      if message.ends_with(" is overdue.") { @held_up.push(kind_of(asked.request)) }
+
+      // Crews that are in their own time fit together, so only an overdue one can be in the way.
+      if asked.request is :check_in(_, _) { expect message.ends_with(" is overdue.") }
     }
 
     return false
@@ -184,13 +200,24 @@ fn can_lead_to(goal: Model, model: Model, answers: [(Asked, Bool)]) -> Bool {
 
 fn Run.check_calendar(edit self) { expect in_order(@look()) == in_order(@model) }
 
-fn Run.check_logbook_and_own_work(self) {
+fn Run.check_lists(self) {
   lines = @dig.director.send(Server.logbook.of_tomb(@dig.tomb_id, none, none)).lines
-  expect lines.map(it => (it.date, it.purpose, it.space, it.crew)).sorted()
+  expect lines.map(it => (it.date, it.purpose, it.space, it.crew, it.is_checked_in)).sorted()
     == @model.crews
       .filter(crew => @model.is_over(crew))
-      .map(it => (it.date, Text(it.work.purpose), it.work.space_id, Int(it.work.crew)))
+      .map(
+        it => (
+          it.date,
+          Text(it.work.purpose),
+          it.work.space_id,
+          Int(it.work.crew),
+          it.status is :out,
+        )
+      )
       .sorted()
+
+  expect @dig.director.send(Server.overview.overdue()).map(it => (it.space_name, it.heads)).sorted()
+    == @model.underground(only_overdue: true).map(it => (it.space_id, Int(it.crew))).sorted()
 
   for person in Person.all {
     expect @clients[Int(person)].send(Server.overview.my_work()).map(it => it.entry.key.id).sorted()
@@ -219,20 +246,20 @@ pub fn Run.go_on(edit self, seed: u32, steps: Int) -> List<(Asked, Bool)> {
     }
 
     @check_calendar()
-    if step % 20 == 19 { @check_logbook_and_own_work() }
+    if step % 20 == 19 { @check_lists() }
   }
 
   answers
 }
 
-fn long_run(night: Night, seed: u32) -> List<(Asked, Bool)> {
-  var run = Run(night)
-  run.go_on(seed, 330)
-}
+const long_run = 480
 
 test "each request in a long run is accepted just when it should be" (night: Night, seed: u32) {
   set_time_limit(5m)
-  play(() => { _ = long_run(night, seed) })
+  play(() => {
+    var run = Run(night)
+    _ = run.go_on(seed, long_run)
+  })
 }
 
 // A run that only drew what's refused would agree with a server that refused everything.
@@ -240,8 +267,11 @@ test "on each night, a run has every kind of request both accepted and refused" 
   set_time_limit(5m)
   night = each(Night.all)
   play(() => {
-    kinds = long_run(night, 1).map(((asked, is_accepted)) => (kind_of(asked.request), is_accepted))
-    expect Set.of(kinds).size == 8 * 2
+    var run = Run(night)
+    kinds =
+      run.go_on(1, long_run).map(((asked, is_accepted)) => (kind_of(asked.request), is_accepted))
+    expect Set.of(kinds).size == 10 * 2
+    expect run.held_up.has("book") and run.held_up.has("check in")
   })
 }
 
@@ -250,6 +280,8 @@ table kind_of(request: Request) -> Str {
   :change(_, _)         => "change"
   :cancel(_)            => "cancel"
   :end(_)               => "end"
+  :check_in(_, _)       => "check in"
+  :check_out(_)         => "check out"
   :repeat(_, _)         => "repeat"
   :add_room(_, _)       => "add a room"
   :change_room(_, _, _) => "change a room"

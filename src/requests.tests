@@ -15,7 +15,8 @@ pub fn days_after(date: Date, days: Int) -> Date { date.plus_days(days) else pan
 
 // `label` makes the new work or room unlike any other.
 pub fn draw_request(edit rng: Rng, model: Model, label: Str) -> Asked {
-  roll = rng.below(22)
+  roll = rng.below(32)
+  if roll >= 22 { return draw_check(edit rng, model, label, is_in: roll < 31) }
   if roll < 4 { return draw_plan_change(edit rng, model, label) }
   if roll < 11 or model.crews.is_empty() {
     date = days_after(model.today, pick(edit rng, [-1, 0, 0, 0, 0, 0, 1, 1, 1, 2, 366]))
@@ -41,6 +42,31 @@ pub fn draw_request(edit rng: Rng, model: Model, label: Str) -> Asked {
   Asked { asker, request }
 }
 
+// Mostly for a crew that it suits. Otherwise it may book a short job that can check in soon, and so
+// soon be overdue.
+fn draw_check(edit rng: Rng, model: Model, label: Str, is_in: Bool) -> Asked {
+  suited = model.crews.filter(crew => {
+    if not is_in { return crew.status is :inside(_) }
+    crew.status is :absent
+      and crew.date == model.today
+      and crew.work.from <= model.minute < crew.work.to
+  })
+
+  near = model.crews.filter(
+    it => it.date == model.today and it.work.from - 1 <= model.minute <= it.work.to
+  )
+  crew = rng.choice(pick(edit rng, [suited, suited, suited, suited, near, []])) else {
+    from = min(model.minute + pick(edit rng, [0, 0, 1]), 1439)
+    work = Work { ..draw_work(edit rng, model, model.today, label), from, to: min(from + 20, 1440) }
+    return Asked { asker: pick(edit rng, Person.all), request: :book(model.today, work) }
+  }
+
+  asker = if rng.chance(0.7) { crew.leader } else { pick(edit rng, Person.all) }
+  size = Int(crew.work.crew)
+  heads = pick(edit rng, [size, size, size, size, size, size - 1, 1, size + 1])
+  Asked { asker, request: if is_in { :check_in(crew, heads) } else { :check_out(crew) } }
+}
+
 // Two to four requests to make at once. Each would be accepted alone, and if the draws allow, some
 // earlier one is in its way.
 pub fn draw_rivals(edit rng: Rng, model: Model, label: Str) -> List<Asked> {
@@ -48,6 +74,7 @@ pub fn draw_rivals(edit rng: Rng, model: Model, label: Str) -> List<Asked> {
   wanted = 2 + rng.below(3)
   for tries in 0..40 {
     asked = draw_request(edit rng, model, "{label}.{tries}")
+    if rivals.any(it => loses_track(it, asked) or loses_track(asked, it)) { continue }
     outcome = model.after(asked.asker, asked.request) catch _ { continue }
     if rivals.is_empty() or tries >= 32 or outcomes.any(it => is_refused(it, asked)) {
       rivals.push(asked)
@@ -58,6 +85,12 @@ pub fn draw_rivals(edit rng: Rng, model: Model, label: Str) -> List<Asked> {
   }
 
   rivals
+}
+
+// The model knows a crew by its work, and so couldn't follow a check-out past a change to that.
+// src/check_out.tests has this race.
+fn loses_track(first: Asked, second: Asked) -> Bool {
+  first.request is :change(changed, _) and second.request is :check_out(crew) and changed == crew
 }
 
 fn is_refused(model: Model, asked: Asked) -> Bool {

@@ -10,7 +10,9 @@ pub view OverdueWarning(crews: List<Overdue>) {
 
   <div class="overdue-warnings">
     // On a phone, the later ones may have to be scrolled to.
-    if crews.size > 1 { <strong class="notice danger">"{crews.size} crews are overdue"</strong> }
+    if crews.size > 1 {
+      <strong class="notice danger">"{crews.size} crews are overdue"</strong>
+    }
     for crew in crews key crew.key.id {
       <p class="alert danger notice overdue-warning" role="alert">
         <Icon name={icons.triangle_alert}/>
