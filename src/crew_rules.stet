@@ -59,7 +59,7 @@ pub fn is_fair_check_out(
   crew.is_for(date, id)
     and before.crews_in(tomb_id).has(crew)
     and not after.crews_in(tomb_id).has(crew)
-    and (is_staff or crew.leader_id == user_id)
+    and (is_staff or before.booking(tomb_id, date, id)?.leader_id == user_id)
     and visit.left == Stamp { at: max(whole_minute(moment), crew.entered.at), by_id: user_id }
 }
 
@@ -76,10 +76,15 @@ pub fn only_frees_time(before: State, after: State, tomb_id: Str, date: Date) ->
 
 // Whether this day's work that had checked in has changed only its end and its description, and
 // the work that had checked out hasn't changed at all.
-pub fn keeps_checked_in_work(before: State, after: State, tomb_id: Str, date: Date) -> Bool {
-  was = before.days.get((tomb_id, date)) else return true
-  (were_in, kept) = (before.crews_in(tomb_id), after.days.get((tomb_id, date))?.bookings else [])
-  was.bookings.all(booking => {
+pub fn keeps_checked_in_work(
+  before: State,
+  tomb_id: Str,
+  date: Date,
+  booked: [Booking],
+  kept: [Booking],
+) -> Bool {
+  were_in = before.crews_in(tomb_id)
+  booked.all(booking => {
     if were_in.any(it => it.is_for(date, booking.id)) {
       return kept.any(it => is_same_crew(booking, it))
     }

@@ -227,8 +227,9 @@ pub State is saved_state.Stored {
       visits_are_true,
     )
 
-    bookings_stay = days.all_changes(before.days, ((id, date), _, _) => {
-      not tombs.has(id) or crew_rules.keeps_checked_in_work(before, after, id, date)
+    bookings_stay = days.all_changes(before.days, ((id, date), was, now) => {
+      not tombs.has(id)
+        or crew_rules.keeps_checked_in_work(before, id, date, bookings_of(was), bookings_of(now))
     })
 
     tx.guard_rule("a checked-in crew's work isn't canceled or moved", bookings_stay)
@@ -324,7 +325,7 @@ pub fn State.has_room_for_crews(self, tomb_id: Str) -> Bool {
 }
 
 pub fn State.booking(self, tomb_id: Str, date: Date, id: Str) -> Booking? {
-  bookings_of(@days.get((tomb_id, date))).first_where(it => it.id == id)
+  try @days.read((tomb_id, date), day => day.bookings.first_where(it => it.id == id))
 }
 
 fn bookings_of(day: Schedule?) -> List<Booking> { day?.bookings else [] }

@@ -81,7 +81,7 @@ export mutation remove(edit db: State, edit tx: Tx, id: Text, seen: Seen<Plan>, 
     db.days.remove(key)
   }
 
-  _ = db.visits.remove_range(:under(id))
+  if tomb.is_sample { _ = db.visits.remove_range(:under(id)) }
   db.tombs.remove(id)
 }
 

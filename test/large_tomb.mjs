@@ -2,6 +2,7 @@
 // Runs the built server with a tomb as large as KV 5, the largest in the Valley of the Kings. Crews
 // race for its days, and what was saved is then checked from scratch, before and after a crash.
 // One leader also books all the days that they can, which mustn't keep the plan from changing.
+// A second tomb is filled with crews that are checked in, which have to outlast the crash.
 import assert from "node:assert/strict";
 import { spawn } from "node:child_process";
 import { randomUUID } from "node:crypto";
@@ -9,6 +10,7 @@ import { once } from "node:events";
 import { setTimeout as sleep } from "node:timers/promises";
 
 const spaceCount = 130;
+const crewCount = 200;
 const requestsADay = [200, ...Array(59).fill(15)];
 const director = { email: "director@example.com", password: "a-password" };
 const { PROGRAM, URL: address } = process.env;
@@ -102,6 +104,40 @@ async function bookDayAfterDay(tomb_id, space_id) {
   assert.fail("the leader's share was never used up");
 }
 
+// Egypt's date and minute, once there's time to check in before midnight.
+async function siteTime() {
+  const wall = (ago) => new Date(Date.now() - ago).toLocaleString("sv", { timeZone: "Africa/Cairo" });
+  while (wall(0).slice(11) > "23:59:15") await sleep(1000);
+  const [date, time] = wall(0).split(" ");
+  const [hour, minute] = time.split(":").map(Number);
+  const comesTwice = wall(3_600_000).startsWith(`${date} 23`) && hour === 23;
+  return { date, from: comesTwice ? 1439 : hour * 60 + minute };
+}
+
+// Each crew is checked in twice at once, of which one succeeds. Returns their keys.
+async function fillWithCrews(tomb_id) {
+  const space = { name: "Hall", kind: "chamber", limit: crewCount };
+  const space_id = await call("plans/add_space", { tomb_id, space });
+  const { date, from } = await siteTime();
+  const work = { space_id, from, to: 1440, crew: 1, blocks: false, trade: "survey", purpose: "Measuring" };
+  for (let i = 0; i < crewCount; i++) await call("bookings/book", { tomb_id, date, work });
+  const { entries } = await call("calendar/day", { tomb_id, date });
+  for (const { key, work: seen } of entries) {
+    const replies = await Promise.all([1, 2].map(() => post("crews/check_in", { key, seen, heads: 1 })));
+    assert.deepEqual(replies.map((it) => it.ok).sort(), [false, true]);
+  }
+  return entries.map((it) => it.key);
+}
+
+async function emptyOfCrews(tomb_id, keys) {
+  const inside = async () => (await call("calendar/day", { tomb_id })).inside.length;
+  assert.equal(await inside(), crewCount);
+  for (const key of keys) assert.ok((await post("crews/check_out", { key })).ok);
+  assert.equal(await inside(), 0);
+  const { lines } = await call("logbook/of_tomb", { tomb_id });
+  assert.equal(lines.filter((it) => it.heads === 1).length, crewCount);
+}
+
 function checkSafety({ plan: { spaces }, bookings }) {
   for (let minute = 0; minute < 1440; minute += 15) {
     const inside = bookings.map((it) => it.work).filter((it) => it.from <= minute && minute < it.to);
@@ -147,6 +183,10 @@ try {
   await timed("listing one's work", () => call("overview/my_work", {}));
   await checkDays(tomb_id, accepted);
 
+  const crowded = await call("tombs/add", { name: "KV 6" });
+  const keys = await timed("checking crews in", () => fillWithCrews(crowded));
+  await timed("listing who's inside", () => call("overview/tombs_today", {}));
+
   await timed("booking day after day", () => bookDayAfterDay(tomb_id, ids[9]));
   const another = { ...space, name: "Newer find" };
   await timed("changing the plan again", () => call("plans/add_space", { tomb_id, space: another }));
@@ -155,6 +195,7 @@ try {
   await once(server, "exit");
   await timed("restarting", start);
   await checkDays(tomb_id, accepted);
+  await timed("checking crews out", () => emptyOfCrews(crowded, keys));
 } finally {
   server?.kill("SIGKILL");
 }
