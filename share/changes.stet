@@ -30,6 +30,10 @@ pub fn without_booking(day: Schedule, id: Str) -> Schedule {
   claim every booking in day.bookings { booking.id == id or result.bookings.has(booking) }
   claim every booking in result.bookings { day.bookings.has(booking) }
 
+  claim every booking in day.bookings {
+    result.bookings.has(booking) or day.bookings.first_where(it => it.id == id) == booking
+  }
+
   // It takes out the first booking that has this id, and leaves the others in their order.
   claim match day.bookings.find_where(booking => booking.id == id) {
     some(at) => identical(result.bookings, day.bookings[..at] + day.bookings[at + 1..])
@@ -51,7 +55,15 @@ pub fn without_booking(day: Schedule, id: Str) -> Schedule {
 
 // Nothing can be in the way of an earlier end, so this never fails.
 pub fn with_earlier_end(day: Schedule, booking: Booking, to: Minute) -> Schedule {
+  proved require day.bookings.first_where(it => it.id == booking.id) is some(it)
+    and identical(it, booking)
   require booking.work.from < to <= booking.work.to
+  claim if is_safe(day) { is_safe(result) }
+  claim identical(result, Schedule {
+    ..day,
+    bookings: without_booking(day, booking.id).bookings
+      + [Booking { ..booking, work: Work { ..booking.work, to } }],
+  })
 
   var shorter = without_booking(day, booking.id)
   shorter.bookings.push(Booking { ..booking, work: Work { ..booking.work, to } })

@@ -2,6 +2,7 @@
 import time { Date }
 import ./obstacles { Obstacle, obstacle_to }
 import ./plan { Plan }
+import ./safety { is_safe }
 import ./schedule { Schedule }
 import ./site_time { SiteTime, Stage }
 import ./work { Booking, CrewSize, Work, minutes_per_day }
@@ -41,6 +42,59 @@ pub fn CheckIn.as_booking(self) -> Booking {
 // The checked-in crews as a day's schedule, so that the rules for a day hold among them too.
 pub fn underground(plan: Plan, crews: [CheckIn]) -> Schedule {
   Schedule { plan, bookings: crews.map(crew => crew.as_booking()) }
+}
+
+// Whoever is checked in to a space or beyond it, counted from the crews themselves.
+pub spec fn people_beyond(plan: Plan, crews: [CheckIn], id: Str) -> Int {
+  crews.sum(crew => if plan.way_out(crew.space_id).has(id) { crew.heads } else { 0 })
+}
+
+// Whether these crews are on the plan and within its limits, and none is beyond blocking work.
+pub spec fn have_room_and_a_way_out(plan: Plan, crews: [CheckIn]) -> Bool {
+  (every id, space in plan.spaces { people_beyond(plan, crews, id) <= space.limit })
+    and every inner in crews {
+      plan.spaces.has(inner.space_id) and every outer in crews {
+        not outer.blocks
+          or outer.space_id == inner.space_id
+          or not plan.way_out(inner.space_id).has(outer.space_id)
+      }
+    }
+}
+
+// The code and the store's rules both lean on `underground`, so this holds it to the crews.
+pub proof fn underground_is_exact(plan: Plan, crews: [CheckIn]) {
+  require plan.is_sound()
+  claim is_safe(underground(plan, crews)) == have_room_and_a_way_out(plan, crews)
+
+  spec day = underground(plan, crews)
+  prove every id: Text {
+    every minute in 0..minutes_per_day { day.load(id, minute) == people_beyond(plan, crews, id) }
+  }
+
+  prove every i in 0..crews.size { identical(day.bookings[i], crews[i].as_booking()) }
+  prove safety.is_on_the_plan(day) == every crew in crews { plan.spaces.has(crew.space_id) }
+  prove safety.is_within_limits(day)
+    == every id, space in plan.spaces { day.load(id, 0) <= space.limit }
+
+  prove safety.nobody_is_shut_in(day) == every outer in day.bookings {
+    every inner in day.bookings { not safety.is_shut_in_at(plan, inner.work, outer.work, 0) }
+  }
+}
+
+pub fn without_crew(crews: [CheckIn], gone: CheckIn) -> List<CheckIn> {
+  crews.filter(it => it != gone)
+}
+
+// Nobody is made unsafe by another crew's leaving.
+pub proof fn leaving_is_safe(plan: Plan, crews: [CheckIn], gone: CheckIn) {
+  require is_safe(underground(plan, crews))
+  claim is_safe(underground(plan, without_crew(crews, gone)))
+
+  underground_is_exact(plan, crews)
+  underground_is_exact(plan, without_crew(crews, gone))
+  prove every id: Text {
+    people_beyond(plan, without_crew(crews, gone), id) <= people_beyond(plan, crews, id)
+  }
 }
 
 // A crew that has come out again.

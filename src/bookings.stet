@@ -13,11 +13,13 @@ import ../share/wording
 import ../share/work { Booking, Minute, Work }
 import ./access
 import ./calendar { BookingKey }
+import ./crew_rules
 import ./crews
 import ./day_rules
 import ./days
 import ./notices
 import ./state { State, most_bookings_ahead }
+import ./validity { crews_are_safe }
 
 // Returns the new booking's id.
 export mutation book(edit db: State, edit tx: Tx, tomb_id: Text, date: Date, work: Work) -> Text {
@@ -64,6 +66,8 @@ export mutation book(edit db: State, edit tx: Tx, tomb_id: Text, date: Date, wor
 export mutation change(edit db: State, edit tx: Tx, key: BookingKey, edited: Edit<Work>) -> Work {
   claim if succeeds { is_replaced(old db, db, key, result) }
   claim if succeeds { keeps_its_past(old db, db, key, SiteTime(tx.now)) }
+  claim if succeeds { spares_its_crews(old db, db, key) }
+  claim if succeeds and crews_are_safe(old db) { crews_are_safe(db) }
 
   (day, now) = (days.schedule(db, key.tomb_id, key.date), SiteTime(tx.now))
   saved = access.booking(day.bookings, tx, key.id, :change)
@@ -78,6 +82,12 @@ export mutation change(edit db: State, edit tx: Tx, key: BookingKey, edited: Edi
   }
 
   proof replacing_keeps_the_past(day, saved, work, now.elapsed(key.date))
+  proof replacing_spares_checked_in_work(db, key, day, saved, work)
+  prove day_rules.adds_nobody_before(
+    day.bookings,
+    without_booking(day, key.id).bookings + [Booking { ..saved, work }],
+    day.since,
+  )
   replace_booking(edit db, key, day, Booking { ..saved, work })
   if starts_anew(saved.work, work) {
     crews.check_start(db, key.tomb_id, key.date, without_booking(day, key.id), work, now)
@@ -122,8 +132,10 @@ export mutation cancel(edit db: State, edit tx: Tx, key: BookingKey, seen: Seen<
 // checks it out.
 export mutation end_now(edit db: State, edit tx: Tx, key: BookingKey, seen: Seen<Work>) {
   claim if succeeds {
-    found(old db, key) is some(was)
-      and is_replaced(old db, db, key, Work { ..was.work, to: SiteTime(tx.now).minute })
+    found(old db, key) is some(was) and match crews.checked_in(old db, key) {
+      some(crew) => crews.is_let_out(old db, db, key, was, crew, SiteTime(tx.now))
+      none => is_replaced(old db, db, key, Work { ..was.work, to: SiteTime(tx.now).minute })
+    }
   }
 
   claim if succeeds { keeps_its_past(old db, db, key, SiteTime(tx.now)) }
@@ -143,16 +155,17 @@ export mutation end_now(edit db: State, edit tx: Tx, key: BookingKey, seen: Seen
   }
 
   proof replacing_keeps_the_past(day, saved, work, now.elapsed(key.date))
+  proof replacing_spares_checked_in_work(db, key, day, saved, work)
   replace_booking(edit db, key, day, Booking { ..saved, work })
   notices.tell_leader(edit db, edit tx, key, saved, "cut short")
 }
 
-spec fn found(db: State, key: BookingKey) -> Booking? {
+pub spec fn found(db: State, key: BookingKey) -> Booking? {
   (try days.day_in(db, key.tomb_id, key.date)).bookings.first_where(it => it.id == key.id)
 }
 
 // Whether the booking now has this work in place of what it had, and no other has changed.
-spec fn is_replaced(before: State, after: State, key: BookingKey, work: Work) -> Bool {
+pub spec fn is_replaced(before: State, after: State, key: BookingKey, work: Work) -> Bool {
   days.day_in(before, key.tomb_id, key.date) is some(day)
     and found(before, key) is some(was)
     and days.become(
@@ -170,8 +183,17 @@ spec fn keeps_its_past(before: State, after: State, key: BookingKey, now: SiteTi
     and day_rules.keeps_the_past(was.bookings, day.bookings, now.elapsed(key.date))
 }
 
+// Whether the day's checked-in work is where it was, and nobody is added to minutes that no plan
+// binds.
+spec fn spares_its_crews(before: State, after: State, key: BookingKey) -> Bool {
+  before.days.row((key.tomb_id, key.date)) is some(was)
+    and after.days.row((key.tomb_id, key.date)) is some(day)
+    and crew_rules.keeps_checked_in_work(before, key.tomb_id, key.date, was.bookings, day.bookings)
+    and day_rules.adds_nobody_before(was.bookings, day.bookings, day.since)
+}
+
 // Work that has begun may be given another end from now on, and any other may be given any future.
-proof fn replacing_keeps_the_past(day: Schedule, saved: Booking, work: Work, elapsed: Minute) {
+pub proof fn replacing_keeps_the_past(day: Schedule, saved: Booking, work: Work, elapsed: Minute) {
   require day.bookings.first_where(it => it.id == saved.id) is some(it) and identical(it, saved)
 
   spec was = saved.work
@@ -187,6 +209,26 @@ proof fn replacing_keeps_the_past(day: Schedule, saved: Booking, work: Work, ela
 
   spec after = without_booking(day, saved.id).bookings + [Booking { ..saved, work }]
   claim day_rules.keeps_the_past(day.bookings, after, elapsed)
+}
+
+// Work that's checked in may be given another end or description, and work that never was,
+// anything.
+pub proof fn replacing_spares_checked_in_work(
+  db: State,
+  key: BookingKey,
+  day: Schedule,
+  saved: Booking,
+  work: Work,
+) {
+  require day.bookings.first_where(it => it.id == key.id) is some(it) and identical(it, saved)
+  require match crews.attendance(db, key) {
+    :not_checked_in => true
+    :checked_in(_) => day_rules.is_same_crew(saved, Booking { ..saved, work })
+    :checked_out => false
+  }
+
+  spec after = without_booking(day, key.id).bookings + [Booking { ..saved, work }]
+  claim crew_rules.keeps_checked_in_work(db, key.tomb_id, key.date, day.bookings, after)
 }
 
 const is_over = "That work is over, and stays in the logbook as it was."

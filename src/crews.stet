@@ -13,10 +13,13 @@ import ../share/wording
 import ../share/work { Booking, CrewSize, Work }
 import ./access
 import ./account
+import ./bookings
 import ./calendar { BookingKey }
 import ./days
 import ./notices
+import ./roles { Role }
 import ./state { State }
+import ./validity { crews_are_safe, is_valid }
 
 export mutation check_in(
   edit db: State,
@@ -25,6 +28,13 @@ export mutation check_in(
   seen: Seen<Work>,
   heads: Int,
 ) {
+  claim if succeeds {
+    identical(db.days, (old db).days)
+      and checked_in(db, key) is some(it)
+      and it.heads == heads
+      and db.crews_in(key.tomb_id) == (old db).crews_in(key.tomb_id) + [it]
+  }
+
   (day, now) = (days.schedule(db, key.tomb_id, key.date), SiteTime(tx.now))
   booking = access.booking(day.bookings, tx, key.id, :check)
   seen.check_unchanged(booking.work)
@@ -69,6 +79,14 @@ fn check_in_time(date: Date, work: Work, now: SiteTime) {
 
 // This takes no `Seen`, since a crew that's out is out whatever its booking has become.
 export mutation check_out(edit db: State, edit tx: Tx, key: BookingKey) {
+  // Nothing else can keep a crew from checking out, not even a clock that has gone back.
+  claim if is_valid(old db)
+      and checked_in(old db, key) is some(crew)
+      and bookings.found(old db, key) is some(was)
+      and (was.leader_id == tx.user_id or tx.role >= Role.deputy.rank()) {
+    succeeds and is_let_out(old db, db, key, was, crew, SiteTime(tx.now))
+  }
+
   booking = access.booking(days.schedule(db, key.tomb_id, key.date).bookings, tx, key.id, :check)
   crew = checked_in(db, key) else fail calls.invalid("That crew isn't checked in.")
   let_out(edit db, edit tx, key, booking, crew)
@@ -76,9 +94,23 @@ export mutation check_out(edit db: State, edit tx: Tx, key: BookingKey) {
 
 // Records that the crew is out, and frees the rest of its time. Work lasts at least a minute.
 pub fn let_out(edit db: State, edit tx: Tx, key: BookingKey, booking: Booking, crew: CheckIn) {
+  proved require bookings.found(db, key) is some(it) and identical(it, booking)
+  proved require checked_in(db, key) == crew
+
   end = max(booking.work.from + 1, SiteTime(tx.now).elapsed(key.date))
   if end < booking.work.to {
     day = days.schedule(db, key.tomb_id, key.date)
+    proof bookings.replacing_keeps_the_past(
+      day,
+      booking,
+      Work { ..booking.work, to: end },
+      SiteTime(tx.now).elapsed(key.date),
+    )
+    proof bookings.replacing_spares_checked_in_work(db, key, day, booking, Work {
+      ..booking.work,
+      to: end,
+    })
+
     days.save(edit db, key.tomb_id, key.date, changes.with_earlier_end(day, booking, end))
   }
 
@@ -86,10 +118,40 @@ pub fn let_out(edit db: State, edit tx: Tx, key: BookingKey, booking: Booking, c
   notices.tell_leader(edit db, edit tx, key, booking, "checked out the crew of")
 }
 
+// Whether the crew is recorded as out, and its booking has lost just the time that was left after
+// its first minute.
+pub spec fn is_let_out(
+  before: State,
+  after: State,
+  key: BookingKey,
+  was: Booking,
+  crew: CheckIn,
+  now: SiteTime,
+) -> Bool {
+  elapsed = now.elapsed(key.date)
+  after.visits.row((key.tomb_id, key.date, key.id))?.check_in == crew
+    and not after.crews_in(key.tomb_id).has(crew)
+    and if was.work.to <= elapsed or was.work.minutes() == 1 {
+      identical(after.days, before.days)
+    } else {
+      to = if elapsed > was.work.from { elapsed } else { was.work.from + 1 }
+      bookings.is_replaced(before, after, key, Work { ..was.work, to })
+    }
+}
+
 // `work` is what was booked until now.
 pub fn record_exit(edit db: State, tx: Tx, key: BookingKey, work: Work, crew: CheckIn) {
-  others = db.crews_in(key.tomb_id).filter(it => it != crew)
-  if others.is_empty() { db.inside.remove(key.tomb_id) } else { db.inside.put(key.tomb_id, others) }
+  claim if crews_are_safe(old db) and (old db).inside.row(key.tomb_id) is not none {
+    crews_are_safe(db)
+  }
+
+  proof if crews_are_safe(db)
+      and db.tombs.row(key.tomb_id) is some(tomb)
+      and db.inside.row(key.tomb_id) is some(all) {
+    check_ins.leaving_is_safe(tomb.plan, all, crew)
+  }
+
+  db.inside.put(key.tomb_id, check_ins.without_crew(db.crews_in(key.tomb_id), crew))
 
   // The time in is the later only if the server's clock has been set back.
   left = Stamp { at: max(whole_minute(tx.now), crew.entered.at), by_id: tx.user_id }

@@ -16,7 +16,7 @@ import ../share/work { Booking, Minute, have_own_ids }
 import ./crew_rules
 import ./day_rules
 import ./roles { Role }
-import ./validity { is_current, is_valid, keeps_the_record, notices_are_filed }
+import ./validity { crews_are_safe, is_current, is_valid, keeps_the_record, notices_are_filed }
 
 // A form shows the message that follows each `where`.
 pub type UserName = Text
@@ -247,6 +247,12 @@ pub State is saved_state.Stored {
       proved require if is_valid(before) { crews_are_out }
       proved require if is_valid(before) { leaders_are_told }
       proved require if is_valid(before) { is_valid(after) }
+      proved require if is_valid(before) and crews_are_safe(before) { crews_are_safe(after) }
+      proved require if is_valid(before) { check_ins_are_fair }
+      proved require if is_valid(before) { crews_stay }
+      proved require if is_valid(before) { visits_are_true }
+      proved require if is_valid(before) { bookings_stay }
+      proved require if is_valid(before) { nobody_is_checked_in }
       proved require if is_valid(before) and is_current(before, site_time) {
         is_current(after, site_time)
       }
@@ -293,6 +299,9 @@ pub State is saved_state.Stored {
       before.tombs.size() > 0 or validity.inspect(after),
     )
     proved require if is_valid(before) and checks.have_passed() { is_valid(after) }
+    proved require if is_valid(before) and crews_are_safe(before) and checks.have_passed() {
+      crews_are_safe(after)
+    }
   }
 }
 

@@ -82,6 +82,7 @@ export mutation remove(edit db: State, edit tx: Tx, id: Text, seen: Seen<Plan>, 
   }
 
   if tomb.is_sample { _ = db.visits.remove_range(:under(id)) }
+  db.inside.remove(id)
   db.tombs.remove(id)
 }
 

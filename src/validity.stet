@@ -1,5 +1,6 @@
 // What's true of all the saved rows at once. src/state.stet has every change prove it.
 import time { Date }
+import ../share/check_ins { have_room_and_a_way_out, underground }
 import ../share/history { are_all_made, records }
 import ../share/plan { Space }
 import ../share/safety { heads, is_safe, is_shut_in_at, passes_inspection }
@@ -15,6 +16,15 @@ pub spec fn is_valid(db: State) -> Bool {
     and every key: (Text, Date) {
       if db.days.row(key) is some(day) { is_safe(day) and db.tombs.row(key.0) is not none }
     }
+}
+
+// The crews that are checked in are safe together, by their tomb's current plan.
+pub spec fn crews_are_safe(db: State) -> Bool {
+  every id: Text {
+    if db.inside.row(id) is some(crews) {
+      db.tombs.row(id) is some(tomb) and is_safe(underground(tomb.plan, crews))
+    }
+  }
 }
 
 // Today and every later day have their tomb's own plan, and it binds all that's left of them.
@@ -69,6 +79,7 @@ pub spec fn notices_are_filed(db: State) -> Bool {
 
 pub proof fn a_new_server_is_valid(now: SiteTime) {
   claim is_valid(State {}) and is_current(State {}, now) and notices_are_filed(State {})
+  claim crews_are_safe(State {})
 }
 
 pub proof fn waiting_keeps_days_current(db: State, now: SiteTime, later: SiteTime) {
@@ -102,6 +113,20 @@ pub proof fn the_future_is_safe(db: State, now: SiteTime, tomb_id: Text, date: D
     } by {
       safety.load_counts_every_crew_beyond(day, id, minute)
     }
+  }
+}
+
+// The harm, from the side of those who are underground, however long they've stayed.
+pub proof fn whoever_is_checked_in_can_leave(db: State, tomb_id: Text) {
+  require crews_are_safe(db)
+  claim if db.inside.row(tomb_id) is some(crews) {
+    db.tombs.row(tomb_id) is some(tomb)
+      and tomb.plan.is_sound()
+      and have_room_and_a_way_out(tomb.plan, crews)
+  }
+
+  if db.inside.row(tomb_id) is some(crews) and db.tombs.row(tomb_id) is some(tomb) {
+    check_ins.underground_is_exact(tomb.plan, crews)
   }
 }
 
@@ -142,10 +167,11 @@ pub proof fn the_future_has_the_current_plan(
 }
 
 pub fn inspect(db: State) -> Bool {
-  claim if result { is_valid(db) }
+  claim if result { is_valid(db) and crews_are_safe(db) }
 
   db.tombs.all().values().all(tomb => tomb.plan.is_sound())
     and db.days.all()
       .to_list()
       .all((((tomb_id, _), day)) => db.tombs.has(tomb_id) and passes_inspection(day))
+    and db.inside.all().keys().all(id => db.has_room_for_crews(id))
 }

@@ -1,9 +1,10 @@
+import ../share/check_ins { CheckIn, Stamp }
 import ../share/plan { altered, small_plan }
 import ../share/schedule { Schedule, crew, day_of }
 import ../share/site_time { march }
 import ./state { Tomb }
 
-type Flaw = nothing_wrong | ring_in_the_tomb | ring_in_the_day | too_full | no_tomb
+type Flaw = nothing_wrong | ring_in_the_tomb | ring_in_the_day | too_full | no_tomb | too_many_in
 
 test "a release starts only on rows that have no flaw" {
   (flaw, ring) = (each(Flaw.all), altered("shaft", (edit space) => space.entered_from = "crypt"))
@@ -12,5 +13,17 @@ test "a release starts only on rows that have no flaw" {
   plan = if flaw is :ring_in_the_tomb { ring } else { small_plan() }
   if flaw is not :no_tomb { db.tombs.put("tomb", Tomb { name: "TT 99", plan }) }
   db.days.put(("tomb", march(1)), day)
+  db.inside.put("tomb", [
+    CheckIn {
+      date: march(1),
+      id: "0",
+      leader_id: "ann",
+      space_id: "crypt",
+      blocks: false,
+      heads: if flaw is :too_many_in { 5 } else { 4 },
+      entered: Stamp { at: march(1).start_of_day() + 6h, by_id: "ann" },
+    },
+  ])
+
   expect inspect(db) == (flaw is :nothing_wrong)
 }
