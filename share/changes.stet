@@ -67,6 +67,26 @@ pub fn with_earlier_end(day: Schedule, booking: Booking, to: Minute) -> Schedule
 
   var shorter = without_booking(day, booking.id)
   shorter.bookings.push(Booking { ..booking, work: Work { ..booking.work, to } })
+  prove every id: Text {
+    every minute: Int { shorter.load(id, minute) <= day.load(id, minute) }
+  } by {
+    canceling_frees_the_room(day, booking, id, minute)
+  }
+
+  // Every crew that's left was in the same place for at least as long.
+  prove every it in shorter.bookings {
+    any was in day.bookings {
+      (it.work.space_id, it.work.from, it.work.blocks)
+          == (was.work.space_id, was.work.from, was.work.blocks)
+        and it.work.to <= was.work.to
+    }
+  }
+
+  proof if is_safe(day) {
+    prove safety.is_within_limits(shorter)
+    prove safety.nobody_is_shut_in(shorter)
+  }
+
   shorter
 }
 

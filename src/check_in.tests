@@ -138,6 +138,7 @@ test "of two crews that check in at once where there's room for one, exactly one
       [refusal] = replies.filter(it => it.status() >= 300) else panic("just one is refused")
       expect refusal.text_at("message").starts_with("Shaft allows 4 people")
       expect refusal.text_at("message").ends_with("ann's crew in Crypt is overdue.")
+      expect dig.day(march(1)).inside.sum(it => it.heads) == 4
     })
   })
 }

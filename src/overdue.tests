@@ -22,11 +22,12 @@ fn remove_space(dig: Dig, short_id: Str) {
 
 test "a plan keeps a checked-in crew's space and its room, past midnight and a restart" {
   play(() => {
-    (dig, ann, _, _) = small_mission()
+    (dig, ann, bo, _) = small_mission()
     key = dig.go_in(ann, crew(3, "annex", 11, 12))
     kill()
     start([])
     move_clock(20h)
+    expect dig.book(bo, march(2), crew(3, "annex", 7, 8)) fails e and e.message.starts_with("Annex")
     expect remove_space(dig, "annex") fails e
       and e.message == "ann's crew is checked in here. A space can be removed once it's out."
     expect dig.alter("hall", (edit it) => it.limit = 2) fails e
