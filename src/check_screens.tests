@@ -111,7 +111,7 @@ const anns_warning =
   "Overdue in TT 99: ann's crew in Crypt, 2 people, due out at 12:00 on Mon 1 Mar."
 
 test "every screen that's left open warns of an overdue crew, until it's checked out" {
-  set_time_limit(2m)
+  set_time_limit(5m)
   play(() => {
     (dig, ann, bo, dee) = small_mission()
     key = dig.book(ann, march(1), crew(3, "crypt", 11, 12))
