@@ -12,15 +12,17 @@ None.
 6. Today and every later day follow the tomb's current plan.
 7. Time that a crew has already spent inside is never added to, changed or erased, unless it's in a sample tomb that a director removes. Finished work keeps its description, and a day that's over keeps its plan. No change to a plan alters the load or the limit that's shown for a minute that has gone by.
 8. Only a director changes a tomb or its plan.
-9. Nobody books in someone else's name, or changes their booking. A deputy or a director may only cancel it, end it early, or check its crew in or out.
+9. Nobody books in someone else's name, or changes their booking. A deputy or a director may only cancel it, end it early, check its crew in or out, or add latecomers to it.
 10. Only the mission's people see anything. Only deputies and directors see email addresses, and a notice is read only by the person that it's for.
 11. Removing a tomb never erases someone else's crew while it's inside, or their work without telling them. No tomb is removed while anyone is checked in.
-12. The people who are checked in never exceed a limit, and no checked-in crew is beyond another's blocking work, even if both check in at once.
-13. A crew stays checked in until someone checks it out. Its recorded times and head count never change, though they go with a sample that's removed.
+12. The people who are checked in never exceed a limit, and no checked-in crew is beyond another's blocking work, even if both check in at once. Latecomers count as checked in.
+13. A crew stays checked in until someone checks it out. Its recorded times, head count and additions never change, though they go with a sample that's removed.
+14. A crew never has more people inside than it booked, even if two people add to it at once.
+15. Person-hours count each person from the minute when they went in, and no earlier.
 
 ## Other rules
-- A **member** sees every tomb and booking, and books, changes, repeats, ends and cancels their own work, and checks its crew in and out. Each booking says whether it's conservation, survey or excavation, so one person can lead any of them.
-- A **deputy** also invites and disables members, enables them again even if a director disabled them, cancels or ends anyone's booking, and checks anyone's crew in or out. Its leader gets a notice.
+- A **member** sees every tomb and booking, and books, changes, repeats, ends and cancels their own work, checks its crew in and out, and adds its latecomers. Each booking says whether it's conservation, survey or excavation, so one person can lead any of them.
+- A **deputy** also invites and disables members, enables them again even if a director disabled them, cancels or ends anyone's booking, checks anyone's crew in or out, and adds its latecomers. Its leader gets a notice.
 - A **director** also lists the tombs and their spaces, and gives out roles.
 - Nobody can take a name that someone else has, whatever its case or spacing. A new name shows on all of that person's work, even in the logbook. A director who's added by the settings is "Director", or "Director 2" if that's taken.
 - Nobody joins without an invitation, since the calendar shows when a tomb is empty.
@@ -59,10 +61,17 @@ None.
 - A check-in is refused if, among the crews that are checked in, it would exceed a limit, shut a crew in or be shut in. The refusal names the space, and the leader of one overdue crew that's in the way. The booking stays.
 - Checking out always works, and finishes the work. It frees whatever time is left, apart from the booking's first minute. Ending a checked-in crew's work checks it out, and so does changing its end to this very minute.
 - A crew that's still checked in at its booked end is overdue until it's checked out. Its booking can't be changed at all by then, and stays under "Your work".
-- Every screen warns of each overdue crew, with its tomb, space, leader and head count, and when it was due out.
-- Work can be booked or moved to start now only if it fits, at this minute, with the overdue crews' head counts added to the bookings. Work that already starts now counts as moved if it changes its space, grows or begins to block. Later work and existing bookings aren't held up.
+- Every screen warns of each overdue crew, with its tomb, space, leader and number of people inside, and when it was due out.
+- Work can be booked or moved to start now only if it fits, at this minute, with the overdue crews' people added to the bookings. Work that already starts now counts as moved if it changes its space, grows or begins to block. Later work and existing bookings aren't held up.
 - A change to the plan is refused, naming a crew, if it would remove a checked-in crew's space, shut that crew in, or put checked-in people over a limit.
 - "Inside now" counts only people who are checked in. Work that's under way and hasn't checked in is "Expected", and holds its room. A crew holds all the room that it booked, even if fewer check in.
 - The diagram, the timeline and the week show booked loads. Today's diagram also tags each space that has people checked in at or beyond it now, whichever time it's showing, and marks an overdue crew's own space.
-- A crew's line in the logbook is under its booking's date, with its head count, its times in and out, who recorded each, and its minutes overdue. Its person-hours go by that count and those times, in whole minutes. Other finished work is "Not checked in", counts as booked, and can be filtered out.
-- If the server's clock has been set back to before a crew went in, its time out is recorded as its time in.
+- A crew's line in the logbook is under its booking's date, with its head count, its times in and out, who recorded each, and its minutes overdue. Its person-hours go by that count, its latecomers and their times, in whole minutes. Other finished work is "Not checked in", counts as booked, and can be filtered out.
+- If the server's clock has been set back to before the last of a crew went in, its time out, or the time of its next addition, is recorded as that last time in.
+
+### Latecomers
+- While a crew is checked in with fewer people than it booked, "Add people" shows beside "Check out", until just before the booked end. It asks how many, from 1 up to the number that's missing, and can be used more than once.
+- Latecomers are part of the crew from that minute, wherever its people inside are counted, and are checked out with it. The booking's size and the booked loads don't change.
+- An addition is refused if it would put the checked-in people over a limit, as it can when an overdue crew has taken the room (rule 12). The refusal names the space and that crew's leader, as a check-in's does.
+- A checked-in crew that's short reads "3 of 4 people" in the day's list, under "Your work" and on the first screen, even once it's overdue. Once it's out, the day's list gives its booked size again.
+- The logbook's head count and time in are those of the check-in. "Joined later" lists each addition in order, as in "2 at 11:30 by Ann", and is the download's last column, with semicolons between additions.
