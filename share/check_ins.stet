@@ -10,7 +10,11 @@ import ./work { Booking, CrewSize, Work, minutes_per_day }
 // A time in whole minutes, and the id of whoever recorded it.
 pub data Stamp { at: Moment, by_id: Text }
 
-// A crew that has gone in. It has the parts of its booking that can no longer change.
+// Latecomers who joined their crew together.
+pub data Addition { heads: CrewSize, entered: Stamp }
+
+// A crew that has gone in. It has the parts of its booking that can no longer change. `heads` and
+// `entered` are those of its check-in, and `additions` has whoever came later, in order.
 pub data CheckIn {
   date: Date,
   id: Text,
@@ -19,9 +23,20 @@ pub data CheckIn {
   blocks: Bool,
   heads: CrewSize,
   entered: Stamp,
-}
+  additions: List<Addition> = [],
+} where heads + additions.sum(it => it.heads) <= 999
 
 pub fn CheckIn.is_for(self, date: Date, id: Str) -> Bool { @date == date and @id == id }
+
+// Everyone who has gone in, latecomers included.
+pub fn CheckIn.size(self) -> CrewSize { @heads + @additions.sum(it => it.heads) }
+
+// When the last of the crew went in.
+pub fn CheckIn.last_entry(self) -> Moment { @additions.last()?.entered.at else @entered.at }
+
+pub fn CheckIn.with_addition(self, addition: Addition) -> CheckIn {
+  CheckIn { ..self, additions: @additions + [addition] }
+}
 
 // The crew as work that never ends, since nobody knows when it will be out. Its description isn't
 // shown anywhere.
@@ -30,7 +45,7 @@ pub fn CheckIn.as_booking(self) -> Booking {
     space_id: @space_id,
     from: 0,
     to: minutes_per_day,
-    crew: @heads,
+    crew: @size(),
     blocks: @blocks,
     trade: :survey,
     purpose: "Checked in",
@@ -46,7 +61,7 @@ pub fn underground(plan: Plan, crews: [CheckIn]) -> Schedule {
 
 // Whoever is checked in to a space or beyond it, counted from the crews themselves.
 pub spec fn people_beyond(plan: Plan, crews: [CheckIn], id: Str) -> Int {
-  crews.sum(crew => if plan.way_out(crew.space_id).has(id) { crew.heads } else { 0 })
+  crews.sum(crew => if plan.way_out(crew.space_id).has(id) { crew.size() } else { 0 })
 }
 
 // Whether these crews are on the plan and within its limits, and none is beyond blocking work.
@@ -100,6 +115,7 @@ pub proof fn leaving_is_safe(plan: Plan, crews: [CheckIn], gone: CheckIn) {
 // A crew that has come out again.
 pub data Visit { check_in: CheckIn, left: Stamp, minutes_overdue: Int }
 
+// Here and in `Present`, `heads` includes the latecomers.
 pub type Attendance = not_checked_in | checked_in(heads: CrewSize) | checked_out
 
 // Checking in begins the work, and checking out finishes it, even in its first minute.

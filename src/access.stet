@@ -24,7 +24,8 @@ pub fn tomb_to_plan(db: State, tx: Tx, id: Str) -> Tomb {
   tomb(db, id)
 }
 
-// To stop a booking is to cancel it or to end it early. To check is to check its crew in or out.
+// To stop a booking is to cancel it or to end it early. To check is to check its crew in or out,
+// or to add its latecomers.
 pub type BookingAction = change | repeat | stop | check
 
 // Returns why someone may not do this to a booking, or none if they may. The calendar asks this

@@ -170,9 +170,11 @@ fn work_a_day(director: TestClient, leader: TestClient, name: Str) {
   wait(1m)
   leader.send(Server.bookings.end_now(key, Seen.of(longer)))
 
-  again = BookingKey { ..key, id: leader.send(Server.bookings.book(tomb_id, march(1), asked)) }
+  pair = Work { ..asked, crew: 2 }
+  again = BookingKey { ..key, id: leader.send(Server.bookings.book(tomb_id, march(1), pair)) }
   begun =
     leader.send(Server.overview.my_work()).first_where(it => it.entry.key == again)?.entry.work
   leader.send(Server.crews.check_in(again, Seen.of(begun else panic("it's booked")), 1))
+  leader.send(Server.crews.add_people(again, 1))
   leader.send(Server.crews.check_out(again))
 }

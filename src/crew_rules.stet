@@ -21,6 +21,7 @@ pub fn are_fair_check_ins(
     were_in.has(crew)
       or ((is_staff or crew.leader_id == user_id)
         and crew.entered == Stamp { at: whole_minute(moment), by_id: user_id }
+        and crew.additions.is_empty()
         and are_in.count(it => it.is_for(crew.date, crew.id)) == 1
         and not before.visits.has((tomb_id, crew.date, crew.id))
         and after.booking(tomb_id, crew.date, crew.id) is some(booking)
@@ -36,13 +37,50 @@ fn is_crew_of(booking: Booking, crew: CheckIn) -> Bool {
     and crew.heads <= booking.work.crew
 }
 
-// Whether each crew that was in this tomb still is, or has been recorded as out, just as it went
-// in.
+// Whether all that has happened in this tomb is that crews have gained latecomers, whom this user
+// may add at this moment.
+pub fn are_fair_additions(
+  before: State,
+  after: State,
+  tomb_id: Str,
+  user_id: Str,
+  is_staff: Bool,
+  moment: Moment,
+) -> Bool {
+  (were_in, are_in) = (before.crews_in(tomb_id), after.crews_in(tomb_id))
+  if are_in.size != were_in.size { return false }
+  for i, crew in are_in {
+    was = were_in[i]
+    if crew == was { continue }
+    key: (Text, Date, Text) = (tomb_id, crew.date, crew.id)
+    is_fair = has_gained_latecomers(was, crew)
+      and crew.additions.last()?.entered
+        == Stamp { at: max(whole_minute(moment), was.last_entry()), by_id: user_id }
+      and after.visits.get(key) == before.visits.get(key)
+      and after.booking(tomb_id, crew.date, crew.id) is some(booking)
+      and (is_staff or booking.leader_id == user_id)
+      and crew.size() <= booking.work.crew
+      and SiteTime(moment).elapsed(crew.date) < booking.work.to
+    if not is_fair { return false }
+  }
+
+  true
+}
+
+// Whether each crew that was in this tomb still is, or has been recorded as out, with all that was
+// recorded of its going in.
 pub fn stay_until_checked_out(before: State, after: State, tomb_id: Str) -> Bool {
   are_in = after.crews_in(tomb_id)
   before.crews_in(tomb_id).all(crew => {
-    are_in.has(crew) or after.visits.get((tomb_id, crew.date, crew.id))?.check_in == crew
+    are_in.has(crew)
+      or are_in.any(it => has_gained_latecomers(crew, it))
+      or after.visits.get((tomb_id, crew.date, crew.id))?.check_in == crew
   })
+}
+
+fn has_gained_latecomers(was: CheckIn, now: CheckIn) -> Bool {
+  now.additions.last() is some(added)
+    and now == CheckIn { ..was, additions: was.additions + [added] }
 }
 
 // Whether a new visit is that of a crew which this user may check out, and has, at this moment.
@@ -60,7 +98,7 @@ pub fn is_fair_check_out(
     and before.crews_in(tomb_id).has(crew)
     and not after.crews_in(tomb_id).has(crew)
     and (is_staff or before.booking(tomb_id, date, id)?.leader_id == user_id)
-    and visit.left == Stamp { at: max(whole_minute(moment), crew.entered.at), by_id: user_id }
+    and visit.left == Stamp { at: max(whole_minute(moment), crew.last_entry()), by_id: user_id }
 }
 
 // Whether all that has happened to this day is that crews which have checked out end earlier.

@@ -1,11 +1,11 @@
-// Checking crews in and out. Mutations take effect one at a time, so of two crews that can't both
-// be inside, the second always finds the first in its way.
+// Checking crews in and out, and adding their latecomers. Mutations take effect one at a time, so
+// of two crews that can't both be inside, the second always finds the first in its way.
 import calls { Seen }
 import time { Date }
 import server/backend { Tx }
 import ../share/changes
 import ../share/check_ins {
-  Attendance, CheckIn, Present, Stamp, Visit, obstacle_to_starting, underground,
+  Addition, Attendance, CheckIn, Present, Stamp, Visit, obstacle_to_starting, underground,
 }
 import ../share/schedule { Schedule }
 import ../share/site_time { SiteTime, clock, minutes_past_end, whole_minute }
@@ -77,6 +77,36 @@ fn check_in_time(date: Date, work: Work, now: SiteTime) {
   }
 }
 
+// This takes no `Seen`, since a checked-in crew's space and booked size can't change.
+export mutation add_people(edit db: State, edit tx: Tx, key: BookingKey, heads: Int) {
+  booking = access.booking(days.schedule(db, key.tomb_id, key.date).bookings, tx, key.id, :check)
+  var crews = db.crews_in(key.tomb_id)
+  at = crews.find_where(it => it.is_for(key.date, key.id)) else fail calls.invalid(is_not_in)
+  (work, now) = (booking.work, SiteTime(tx.now))
+  if now.stage(key.date, work) is :finished {
+    fail calls.invalid("That booking ended at {clock(work.to)}, so it's too late to add people.")
+  }
+
+  missing = work.crew - crews[at].size()
+  if missing < 1 { fail calls.invalid("The whole crew is already in.") }
+  if heads < 1 or heads > missing {
+    fail calls.invalid("Enter a number from 1 to {missing}, which is how many are still missing.")
+  }
+
+  addition = Addition { heads: CrewSize(heads), entered: next_stamp(tx, crews[at]) }
+  crews[at] = crews[at].with_addition(addition)
+  db.inside.put(key.tomb_id, crews)
+  deed: Text = "added {wording.people(heads)} to the crew of"
+  notices.tell_leader(edit db, edit tx, key, booking, deed)
+}
+
+const is_not_in = "That crew isn't checked in."
+
+// The crew's last time in is the later only if the server's clock has been set back.
+fn next_stamp(tx: Tx, crew: CheckIn) -> Stamp {
+  Stamp { at: max(whole_minute(tx.now), crew.last_entry()), by_id: tx.user_id }
+}
+
 // This takes no `Seen`, since a crew that's out is out whatever its booking has become.
 export mutation check_out(edit db: State, edit tx: Tx, key: BookingKey) {
   // Nothing else can keep a crew from checking out, not even a clock that has gone back.
@@ -88,7 +118,7 @@ export mutation check_out(edit db: State, edit tx: Tx, key: BookingKey) {
   }
 
   booking = access.booking(days.schedule(db, key.tomb_id, key.date).bookings, tx, key.id, :check)
-  crew = checked_in(db, key) else fail calls.invalid("That crew isn't checked in.")
+  crew = checked_in(db, key) else fail calls.invalid(is_not_in)
   let_out(edit db, edit tx, key, booking, crew)
 }
 
@@ -152,9 +182,7 @@ pub fn record_exit(edit db: State, tx: Tx, key: BookingKey, work: Work, crew: Ch
   }
 
   db.inside.put(key.tomb_id, check_ins.without_crew(db.crews_in(key.tomb_id), crew))
-
-  // The time in is the later only if the server's clock has been set back.
-  left = Stamp { at: max(whole_minute(tx.now), crew.entered.at), by_id: tx.user_id }
+  left = next_stamp(tx, crew)
   visit = Visit { check_in: crew, left, minutes_overdue: minutes_past_end(key.date, work, left.at) }
   db.visits.insert((key.tomb_id, key.date, key.id), visit)
 }
@@ -171,7 +199,7 @@ pub fn checked_in(db: State, key: BookingKey) -> CheckIn? {
 }
 
 pub fn attendance(db: State, key: BookingKey) -> Attendance {
-  if checked_in(db, key) is some(crew) { return :checked_in(crew.heads) }
+  if checked_in(db, key) is some(crew) { return :checked_in(crew.size()) }
   if db.visits.has((key.tomb_id, key.date, key.id)) { :checked_out } else { :not_checked_in }
 }
 
@@ -180,7 +208,7 @@ pub fn present(db: State, tomb_id: Str) -> List<Present> {
   db.crews_in(tomb_id).map(crew => Present {
     date: crew.date,
     booking: booking_of(db, tomb_id, crew),
-    heads: crew.heads,
+    heads: crew.size(),
     leader: account.name_of(db, crew.leader_id),
   })
 }

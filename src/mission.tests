@@ -79,12 +79,16 @@ pub fn Dig.check_in(self, asker: TestClient, key: BookingKey, heads: Int) {
   asker.send(Server.crews.check_in(key, Seen.of(@work(key)), heads))
 }
 
+pub fn add_people(asker: TestClient, key: BookingKey, heads: Int) {
+  asker.send(Server.crews.add_people(key, heads))
+}
+
 pub fn check_out(asker: TestClient, key: BookingKey) { asker.send(Server.crews.check_out(key)) }
 
-// Books work on 1 March that starts now, and checks all of its crew in.
-pub fn Dig.go_in(self, leader: TestClient, work: Work) -> BookingKey {
+// Books work on 1 March that starts now, and checks in all of its crew, or else `heads` of them.
+pub fn Dig.go_in(self, leader: TestClient, work: Work, heads: Int? = none) -> BookingKey {
   key = @book(leader, march(1), work)
-  @check_in(leader, key, work.crew)
+  @check_in(leader, key, heads else work.crew)
   key
 }
 

@@ -1,5 +1,5 @@
-// Tells a crew's leader when someone else has stopped their booking, checked its crew in or out, or
-// removed it with its tomb.
+// Tells a crew's leader when someone else has stopped their booking, checked its crew in or out,
+// added latecomers to it, or removed it with its tomb.
 import server/backend { Tx, User }
 import server/private_rows { Private }
 import ../share/site_time { SiteTime, hours_of }

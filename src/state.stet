@@ -203,10 +203,11 @@ pub State is saved_state.Stored {
 
     check_ins_are_fair = inside.all_changes(before.inside, (id, _, _) => {
       crew_rules.are_fair_check_ins(before, after, id, tx.user_id, is_staff, tx.now)
+        or crew_rules.are_fair_additions(before, after, id, tx.user_id, is_staff, tx.now)
     })
 
     tx.guard_rule(
-      "a crew checks in once, in its own time, by its leader or staff",
+      "a crew checks in once, and goes in within its booked time and size, by its leader or staff",
       check_ins_are_fair,
     )
 

@@ -1,10 +1,10 @@
 // These tests break each rule in `State.rules` on purpose. The mutations never do, so nothing else
 // would notice if a rule were weakened or removed.
-import ../share/check_ins { Stamp }
+import ../share/check_ins { Addition, Stamp }
 import ../share/plan { altered, small_plan }
 import ../share/schedule { crew, day_of }
 import ../share/site_time { march }
-import ../share/work { Work }
+import ../share/work { CrewSize, Work }
 
 // It's 11:00 on 1 March, and Ann has a crew inside and another still to come.
 fn today() -> Schedule { day_of([crew(2, "crypt", 10, 13), crew(2, "annex", 14, 15)]) }
@@ -420,4 +420,85 @@ test "a tomb isn't removed while anyone is checked in, even if they're checked o
     db.days.remove(("tomb", march(1)))
     db.tombs.remove("tomb")
   })
+}
+
+// ## Latecomers
+
+// People who join at this many minutes past 11:00.
+fn late(heads: CrewSize, minutes: Int, by_id: Text = "ann") -> Addition {
+  Addition { heads, entered: Stamp { at: march(1).start_of_day() + 9h + 1m * minutes, by_id } }
+}
+
+fn joined_by(additions: List<Addition>) -> CheckIn {
+  CheckIn { ..in_the_crypt(), heads: 1, additions }
+}
+
+expect not may_check_in("ann", (edit it) => it = joined_by([late(1, 0)]))
+
+// Ann booked 4 from 11:00 to 13:00, in a tomb with room for more. One went in at once, and another
+// at 11:30. The edit is made at `minutes` past 11:00.
+fn is_allowed_once_joined(
+  user_id: Str,
+  role: Role,
+  minutes: Int,
+  make_edit: fn(edit State),
+) -> Bool {
+  plan = altered("shaft", (edit space) => space.limit = 6)
+  var before = State {}
+  before.tombs.insert("tomb", Tomb { name: "TT 99", plan })
+  before.days.insert(("tomb", march(1)), Schedule { ..day_of([crew(4, "crypt", 11, 13)]), plan })
+  before.inside.insert("tomb", [joined_by([late(1, 30)])])
+  var after = copy before
+  var tx = saved_state.fake_tx(user_id, march(1).start_of_day() + 9h + 1m * minutes, role.rank())
+  make_edit(edit after)
+  saved_state.run_rules(before, after, edit tx)
+  tx.broken_rule is none
+}
+
+fn may_add(user_id: Str, role: Role, minutes: Int, addition: Addition) -> Bool {
+  is_allowed_once_joined(user_id, role, minutes, db => {
+    db.inside.put("tomb", [joined_by([late(1, 30), addition])])
+  })
+}
+
+test "latecomers join within the booked time and size, by the leader or staff, and at that minute" {
+  role = each(Role.all)
+  expect may_add("ann", role, 119, late(2, 119))
+  expect may_add("bo", role, 60, late(1, 60, "bo")) == (role is not :member)
+  expect not may_add("ann", role, 120, late(1, 120))
+  expect not may_add("ann", role, 60, late(3, 60))
+  expect not may_add("ann", role, 60, late(1, 59)) and not may_add("ann", role, 60, late(1, 61))
+  expect not may_add("ann", role, 60, late(1, 60, "bo"))
+
+  // The clock has gone back to before the last addition.
+  expect may_add("ann", role, 10, late(1, 30)) and not may_add("ann", role, 10, late(1, 10))
+}
+
+test "an addition changes nothing that was recorded before it, and doubles no crew" {
+  added = joined_by([late(1, 30), late(1, 60)])
+  crews = each<List<CheckIn>>(
+    [joined_by([])],
+    [joined_by([late(2, 60)])],
+    [joined_by([late(1, 20), late(1, 60)])],
+    [CheckIn { ..added, heads: 2 }],
+    [joined_by([late(1, 30)]), added],
+  )
+
+  expect not is_allowed_once_joined("ann", :director, 60, db => db.inside.put("tomb", crews))
+}
+
+test "a crew is checked out with all of its latecomers, and never before the last went in" {
+  (keeps_them, leaves_one_in, out_at) = (each(false, true), each(false, true), each(10, 30))
+  allowed = is_allowed_once_joined("ann", :director, 10, db => {
+    check_out(edit db, "ann", (edit visit) => {
+      visit.check_in = joined_by(if keeps_them { [late(1, 30)] } else { [] })
+      visit.left = late(1, out_at).entered
+    })
+
+    if leaves_one_in {
+      db.inside.put("tomb", [joined_by([late(1, 30), late(1, 30)])])
+    }
+  })
+
+  expect allowed == (keeps_them and not leaves_one_in and out_at == 30)
 }

@@ -1,0 +1,84 @@
+import tasks
+import server/scenarios { kill, start, wait }
+import ../share/schedule { crew }
+import ../share/site_time { march }
+import ./crews
+import ./main { play }
+import ./mission { Dig, add_people, check_out, small_mission }
+import ./notices
+import ./overview
+
+with scenarios
+
+// How many people each crew has inside, in the order that the crews went in.
+fn inside(dig: Dig) -> List<Int> { dig.day(march(1)).inside.map(it => Int(it.heads)) }
+
+test "a leader or a deputy adds up to the number that's missing, and that outlasts a restart" {
+  play(() => {
+    (dig, ann, bo, dee) = small_mission()
+    key = dig.go_in(ann, crew(5, "annex", 11, 14), heads: 1)
+    _ = dig.go_in(bo, crew(2, "hall", 11, 14), heads: 1)
+    wait(30m)
+    expect add_people(bo, key, 1) fails e and e.kind is :forbidden
+    for heads in [-1, 0, 5, 1000] {
+      expect add_people(dee, key, heads) fails e
+        and e.message == "Enter a number from 1 to 4, which is how many are still missing."
+    }
+
+    add_people(dee, key, 2)
+    wait(30m)
+    expect add_people(ann, key, 3) fails e and e.message.starts_with("Enter a number from 1 to 2,")
+    add_people(ann, key, 2)
+    kill()
+    start([])
+    expect inside(dig) == [5, 1]
+    expect ann.send(Server.notices.mine()).map(it => it.text) == [
+      "dee added 2 people to the crew of your booking “Measuring” in TT 99 (Mon 1 Mar, 11:00–14:00).",
+    ]
+
+    check_out(ann, key)
+    expect inside(dig) == [1]
+  })
+}
+
+test "of two people who add a crew's last member at once, exactly one succeeds" {
+  play(() => {
+    (dig, ann, _, dee) = small_mission()
+    (key, askers) = (dig.go_in(ann, crew(3, "annex", 11, 12), heads: 2), [ann, dee])
+    wait(10m)
+    simulate(only: [], () => {
+      replies = tasks.map_index(2, i => askers[i].post_call(Server.crews.add_people(key, 1)))
+      [refusal] = replies.filter(it => it.status() >= 300) else panic("just one is refused")
+      expect refusal.text_at("message") == "The whole crew is already in."
+      expect inside(dig) == [3]
+    })
+  })
+}
+
+test "people can be added until just before the booked end, and the warning counts them" {
+  play(() => {
+    (dig, ann, _, _) = small_mission()
+    key = dig.go_in(ann, crew(5, "annex", 11, 12), heads: 2)
+    wait(59m)
+    add_people(dig.director, key, 2)
+    for later in [1m, 23h + 30m] {
+      wait(later)
+      expect ann.send(Server.overview.overdue()).map(it => it.heads) == [4]
+      expect add_people(ann, key, 1) fails e
+        and e.message == "That booking ended at 12:00, so it's too late to add people."
+    }
+  })
+}
+
+test "nobody is added to a crew that's only expected, or that's out" {
+  minutes = each(0, 30)
+  play(() => {
+    (dig, _, bo, _) = small_mission()
+    key = dig.book(bo, march(1), crew(2, "hall", 11, 12))
+    expect add_people(bo, key, 1) fails e and e.message == "That crew isn't checked in."
+    dig.check_in(bo, key, 1)
+    wait(1m * minutes)
+    check_out(bo, key)
+    expect add_people(bo, key, 1) fails e and e.message == "That crew isn't checked in."
+  })
+}
