@@ -38,6 +38,11 @@ pub fn CheckIn.with_addition(self, addition: Addition) -> CheckIn {
   CheckIn { ..self, additions: @additions + [addition] }
 }
 
+// These latecomers as a crew of their own, on the same work.
+pub fn CheckIn.only(self, addition: Addition) -> CheckIn {
+  CheckIn { ..self, heads: addition.heads, entered: addition.entered, additions: [] }
+}
+
 // The crew as work that never ends, since nobody knows when it will be out. Its description isn't
 // shown anywhere.
 pub fn CheckIn.as_booking(self) -> Booking {

@@ -57,14 +57,19 @@ export mutation check_in(
     entered: Stamp { at: whole_minute(tx.now), by_id: tx.user_id },
   }
 
-  (plan, others) = (access.tomb(db, key.tomb_id).plan, db.crews_in(key.tomb_id))
-  _ = changes.with_booking(underground(plan, others), crew.as_booking()) catch misfit {
-    inside = present(db, key.tomb_id)
+  check_fit(db, key.tomb_id, crew, now)
+  db.inside.put(key.tomb_id, db.crews_in(key.tomb_id) + [crew])
+  notices.tell_leader(edit db, edit tx, key, booking, "checked in the crew of")
+}
+
+// Refuses people who don't fit among those who are checked in. The room that they booked may have
+// been taken by an overdue crew.
+fn check_fit(db: State, tomb_id: Str, arriving: CheckIn, now: SiteTime) {
+  (plan, others) = (access.tomb(db, tomb_id).plan, db.crews_in(tomb_id))
+  _ = changes.with_booking(underground(plan, others), arriving.as_booking()) catch misfit {
+    inside = present(db, tomb_id)
     fail calls.invalid(wording.explain_now(plan, misfit.booking.work, misfit.obstacle, inside, now))
   }
-
-  db.inside.put(key.tomb_id, others + [crew])
-  notices.tell_leader(edit db, edit tx, key, booking, "checked in the crew of")
 }
 
 fn check_in_time(date: Date, work: Work, now: SiteTime) {
@@ -94,6 +99,7 @@ export mutation add_people(edit db: State, edit tx: Tx, key: BookingKey, heads: 
   }
 
   addition = Addition { heads: CrewSize(heads), entered: next_stamp(tx, crews[at]) }
+  check_fit(db, key.tomb_id, crews[at].only(addition), now)
   crews[at] = crews[at].with_addition(addition)
   db.inside.put(key.tomb_id, crews)
   deed: Text = "added {wording.people(heads)} to the crew of"

@@ -1,3 +1,4 @@
+import calls { Seen }
 import tasks
 import server/scenarios { kill, start, wait }
 import ../share/schedule { crew }
@@ -80,5 +81,66 @@ test "nobody is added to a crew that's only expected, or that's out" {
     wait(1m * minutes)
     check_out(bo, key)
     expect add_people(bo, key, 1) fails e and e.message == "That crew isn't checked in."
+  })
+}
+
+test "latecomers wait for an overdue crew that has taken their room" {
+  play(() => {
+    (dig, ann, bo, _) = small_mission()
+    anns = dig.go_in(ann, crew(2, "crypt", 11, 12))
+    bos = dig.book(bo, march(1), crew(4, "crypt", 12, 13))
+    wait(65m)
+    dig.check_in(bo, bos, 1)
+    expect add_people(bo, bos, 2) fails e
+      and e.message
+        == "Shaft allows 4 people in or beyond it. At 12:05 it already has 3, and this crew would make 5. ann's crew in Crypt is overdue."
+    add_people(bo, bos, 1)
+    check_out(ann, anns)
+    add_people(bo, bos, 2)
+    expect inside(dig) == [4]
+  })
+}
+
+test "of latecomers and another crew that go in at once where there's room for one, one succeeds" {
+  play(() => {
+    (dig, ann, bo, dee) = small_mission()
+    _ = dig.go_in(ann, crew(2, "crypt", 11, 12))
+    work = dig.placed(crew(2, "crypt", 12, 13))
+    (bos, dees) = (dig.book(bo, march(1), work), dig.book(dee, march(1), work))
+    wait(65m)
+    dig.check_in(bo, bos, 1)
+    simulate(only: [], () => {
+      replies = tasks.map_index(2, i => {
+        if i == 0 { return bo.post_call(Server.crews.add_people(bos, 1)) }
+        dee.post_call(Server.crews.check_in(dees, Seen.of(work), 1))
+      })
+
+      [refusal] = replies.filter(it => it.status() >= 300) else panic("just one is refused")
+      expect refusal.text_at("message").starts_with("Shaft allows 4 people")
+      expect inside(dig).sum() == 4
+    })
+  })
+}
+
+test "an overdue crew's latecomers are in the way of new work, check-ins and lower limits" {
+  play(() => {
+    (dig, ann, bo, _) = small_mission()
+    add_people(ann, dig.go_in(ann, crew(4, "crypt", 11, 12), heads: 1), 2)
+    bos = dig.book(bo, march(1), crew(2, "shaft", 13, 14))
+    wait(1h)
+    expect dig.book(bo, march(1), crew(2, "shaft", 12, 13)) fails e
+      and e.message.contains("it already has 3")
+    expect dig.alter("crypt", (edit space) => space.limit = 2) fails e
+      and e.message.ends_with("this crew has 3.")
+    wait(1h)
+    expect dig.check_in(bo, bos, 2) fails e and e.message.contains("it already has 3")
+  })
+}
+
+test "latecomers aren't held up by their own crew's blocking work" {
+  play(() => {
+    (dig, ann, _, _) = small_mission()
+    add_people(ann, dig.go_in(ann, crew(4, "shaft", 11, 12, blocks: true), heads: 1), 3)
+    expect inside(dig) == [4]
   })
 }
