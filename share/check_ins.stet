@@ -4,7 +4,7 @@ import ./obstacles { Obstacle, obstacle_to }
 import ./plan { Plan }
 import ./safety { is_safe }
 import ./schedule { Schedule }
-import ./site_time { SiteTime, Stage }
+import ./site_time { SiteTime, Stage, minutes_between }
 import ./work { Booking, CrewSize, Work, minutes_per_day }
 
 // A time in whole minutes, and the id of whoever recorded it.
@@ -119,6 +119,11 @@ pub proof fn leaving_is_safe(plan: Plan, crews: [CheckIn], gone: CheckIn) {
 
 // A crew that has come out again.
 pub data Visit { check_in: CheckIn, left: Stamp, minutes_overdue: Int }
+
+pub fn Visit.person_minutes(self) -> Int {
+  @check_in.heads * minutes_between(@check_in.entered.at, @left.at)
+    + @check_in.additions.sum(it => it.heads * minutes_between(it.entered.at, @left.at))
+}
 
 // Here and in `Present`, `heads` includes the latecomers.
 pub type Attendance = not_checked_in | checked_in(heads: CrewSize) | checked_out

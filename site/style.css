@@ -126,6 +126,7 @@ h1, h2 { overflow-wrap: anywhere }
 }
 .logbook td .row { flex-wrap: wrap; gap: 0.125rem 0.5rem }
 .recorded small { display: block }
+.joined-later { margin: 0; padding: 0; list-style: none }
 
 /* The warnings stay in view however far a screen is scrolled, so nothing else may stick under them. */
 .overdue-warnings { position: sticky; top: 3.25rem; z-index: 3; max-height: 30dvh; overflow-y: auto; background: var(--background) }

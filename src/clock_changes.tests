@@ -13,7 +13,7 @@ import ./main { play }
 import ./plans
 import ./repeats
 import ./tombs
-import ./mission { Dig, check_out, set_clock, small_dig }
+import ./mission { Dig, add_people, check_out, set_clock, small_dig }
 
 with scenarios, test_tabs
 
@@ -124,6 +124,21 @@ test "a crew's minutes inside and overdue are real ones when the clocks go forwa
   })
 }
 
+// One goes in at the first 23:00, another at the second 23:10, and they're out at the second 23:30.
+test "a latecomer's minutes are real ones when the clocks go back" {
+  play(() => {
+    set_clock(clocks_go_back - 1h)
+    dig = small_dig()
+    key = dig.book(dig.director, date_of("2027-10-28"), crew(2, "crypt", 23, 24))
+    dig.check_in(dig.director, key, 1)
+    move_clock(70m)
+    add_people(dig.director, key, 1)
+    move_clock(20m)
+    check_out(dig.director, key)
+    expect recorded_minutes(dig) == (90 + 20, some(0))
+  })
+}
+
 // ## When the server's own clock is set back
 // A day's limits bind from the minute when its plan changed, which is then still to come.
 
@@ -136,6 +151,24 @@ test "a crew is never recorded as out before it went in" {
     move_clock(-1h)
     check_out(dig.director, key)
     expect recorded_minutes(dig) == (0, some(0))
+  })
+}
+
+// The first goes in at 12:00 and the second at 13:00, and then it's 12:30, or the day before.
+test "nobody is recorded as in, or as out, before those who had already gone in" {
+  back = each(30m, 24h)
+  play(() => {
+    dig = small_dig()
+    key = dig.book(dig.director, march(1), crew(3, "crypt", 11, 14))
+    move_clock(1h)
+    dig.check_in(dig.director, key, 1)
+    move_clock(1h)
+    add_people(dig.director, key, 1)
+    move_clock(-back)
+    add_people(dig.director, key, 1)
+    check_out(dig.director, key)
+    move_clock(back)
+    expect recorded_minutes(dig) == (60, some(0))
   })
 }
 

@@ -3,7 +3,7 @@ import fields
 import time { Date }
 import server/backend { Now, User }
 import ../share/check_ins { Visit }
-import ../share/site_time { SiteTime, hours_of, minutes_between, minutes_inside }
+import ../share/site_time { SiteTime, hours_of, minutes_inside }
 import ./access
 import ./account
 import ./calendar { BookingKey }
@@ -11,6 +11,9 @@ import ./crews
 import ./state { State }
 
 const usual_days = 90
+
+// Latecomers who went in together, and the name of whoever recorded it.
+pub data Joined { heads: Int, at: Moment, by_whom: Text }
 
 // One booking, with its space named as it was on the day. The optional fields are none if its crew
 // never checked in.
@@ -32,6 +35,7 @@ pub data Line {
   left: Moment? = none,
   left_by: Text? = none,
   minutes_overdue: Int? = none,
+  joined_later: List<Joined> = [],
 }
 
 pub Line is fields.Fields
@@ -86,7 +90,7 @@ fn as_recorded(db: State, booked: Line, visit: Visit) -> Line {
   (heads, entered, left) = (visit.check_in.heads, visit.check_in.entered, visit.left)
   Line {
     ..booked,
-    person_minutes: heads * minutes_between(entered.at, left.at),
+    person_minutes: visit.person_minutes(),
     is_checked_in: true,
     heads: Int(heads),
     entered: entered.at,
@@ -94,5 +98,10 @@ fn as_recorded(db: State, booked: Line, visit: Visit) -> Line {
     left: left.at,
     left_by: account.name_of(db, left.by_id),
     minutes_overdue: visit.minutes_overdue,
+    joined_later: visit.check_in.additions.map(it => Joined {
+      heads: it.heads,
+      at: it.entered.at,
+      by_whom: account.name_of(db, it.entered.by_id),
+    }),
   }
 }

@@ -6,7 +6,7 @@ import time { Date }
 import extra/data_table { DataTable, FilterOption }
 import ../../share/site_time { SiteTime, clock, short_date }
 import ../../src/calendar { BookingKey }
-import ../../src/logbook { Line }
+import ../../src/logbook { Joined, Line }
 import ../../src/tombs
 import ./crew_card { address_of }
 import ./layout { Shell }
@@ -39,6 +39,7 @@ view LogbookScreen(
     data_table.column("is_checked_in", "Check-in", options: check_in_options, searchable: false),
     data_table.column("heads", "Head count", searchable: false),
     data_table.column("entered", "In", searchable: false),
+    data_table.column("joined_later", "Joined later", sortable: false, searchable: false),
     data_table.column("left", "Out", searchable: false),
     data_table.column("minutes_overdue", "Minutes overdue", searchable: false),
     data_table.column("person_minutes", "Person-hours", searchable: false),
@@ -76,6 +77,7 @@ view LogbookScreen(
             {mark(line.is_checked_in)}
           </span>
           "entered" => <Recorded date={line.date} at={line.entered} by_whom={line.entered_by}/>
+          "joined_later" => <JoinedLater additions={line.joined_later}/>
           "left" => <Recorded date={line.date} at={line.left} by_whom={line.left_by}/>
           "minutes_overdue" => "{line.minutes_overdue.map(it => it.with_commas()) else ""}"
           "person_minutes" => "{in_hours(line.person_minutes, 1)}"
@@ -95,6 +97,19 @@ view Recorded(date: Date, at: Moment?, by_whom: Text?) {
     "{day}{clock(then.minute)} " <small class="muted">"by {by_whom else ""}"</small>
   </span>
 }
+
+view JoinedLater(additions: List<Joined>) {
+  if additions.is_empty() { return }
+
+  <ol class="joined-later">
+    for i, it in additions key i {
+      <li class="recorded">"{count_and_time(it)} " <small class="muted">"by {it.by_whom}"</small></li>
+    }
+  </ol>
+}
+
+// Latecomers join before the booked end, so it's always on the booking's own date.
+fn count_and_time(joined: Joined) -> Text { "{joined.heads} at {clock(SiteTime(joined.at).minute)}" }
 
 view Totals(lines: List<Line>) {
   <dl class="stats">
@@ -117,12 +132,13 @@ fn date_and_time(at: Moment) -> Text {
 fn sheet(lines: [Line]) -> Text {
   var writer = csv.Writer.for_people(',', [
     :general, :general, :words, :words, :words, :words, :general, :general, :general, :general,
-    :general, :general, :words, :general, :words,
+    :general, :general, :words, :general, :words, :general, :words,
   ])
 
   writer.write_row([
     "Date", "Time", "Work", "Space", "Trade", "Leader", "Crew", "Blocked the way", "Person-hours",
     "Check-in", "Head count", "In", "Checked in by", "Out", "Checked out by", "Minutes overdue",
+    "Joined later",
   ])
   for line in lines {
     writer.write_row([
@@ -142,6 +158,7 @@ fn sheet(lines: [Line]) -> Text {
       line.left.map(date_and_time) else "",
       line.left_by else "",
       line.minutes_overdue.map(it => "{it}") else "",
+      line.joined_later.map(it => "{count_and_time(it)} by {it.by_whom}").join("; "),
     ])
   }
 
