@@ -116,7 +116,7 @@ h1, h2 { overflow-wrap: anywhere }
 
 .tomb-card .list > li { flex-wrap: wrap; align-items: center; gap: 0.5rem }
 .tomb-card .list > li > div { flex: 1 0 9rem }
-.tomb-card li > :is(.check-in, .check-out) { flex: 1 0 100% }
+.tomb-card .list > li > :is(.check-in, .checked-in) { flex: 1 0 100% }
 
 /* The logbook has many columns, and its person-hours come last. */
 @media (min-width: 62rem) {

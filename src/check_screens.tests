@@ -8,7 +8,7 @@ import ./booking_details { open_booking }
 import ./booking_form { verdict }
 import ./day_screen { figures }
 import ./main { play }
-import ./mission { check_out, small_dig, small_mission }
+import ./mission { add_people, check_out, small_dig, small_mission }
 import ./people { invited }
 
 with scenarios, test_tabs
@@ -32,7 +32,7 @@ test "a leader checks in and out from the first screen, which counts only who's 
     tab.type("Head count of ann's crew in Crypt", "3")
     tab.click("Check in ann's crew in Crypt")
     expect inside_now(tab) == "3" and badges(tab, ".tomb-card") == ["Inside now"]
-    expect tab.texts(css(".tomb-card li small")) == ["3 people · ann"]
+    expect tab.texts(css(".tomb-card li small")) == ["3 of 4 people · ann"]
     expect becomes_true(15s, () => inside_now(watching) == "3")
     expect watching.count(css(".check-out")) == 0
 
@@ -58,7 +58,7 @@ test "a deputy checks a crew in and out from its booking, and sees why that's re
     tab.type("Head count of bo's crew in Shaft", "1")
     tab.click("Check in bo's crew in Shaft")
     expect tab.texts(css(".facts dd"))[1..3] == ["2 people, led by bo", "1 person"]
-    expect tab.texts(css("aside button:not(.icon)")) == ["Check out"]
+    expect tab.texts(css("aside button:not(.icon)")) == ["Add people", "Check out"]
     tab.click("Check out bo's crew in Shaft")
     tab.click("Yes, check out")
     expect tab.is_visible("12:00–12:01") and tab.texts(css("aside button:not(.icon)")).is_empty()
@@ -176,5 +176,99 @@ test "today's diagram keeps its booked loads, and adds who's checked in and who'
     move_clock(19h)
     wait(15s)
     expect tab.texts(css(".tag.overdue")) == ["3 in · overdue", "2 in · overdue"]
+  })
+}
+
+// ## Latecomers
+
+const how_many = "How many are going in now?"
+
+fn sizes(tab: BrowserTab) -> List<Text> { tab.texts(css(".tomb-card li small, .crew small")) }
+
+test "a leader adds a latecomer from the first screen, and every count follows" {
+  set_time_limit(2m)
+  play(() => {
+    (dig, ann, bo, _) = small_mission()
+    _ = dig.go_in(ann, crew(4, "crypt", 11, 13), heads: 3)
+    wait(30m)
+    (tab, day) = (ann.open_tab("/"), bo.open_tab("/tombs/{dig.tomb_id}"))
+    expect sizes(tab) == ["3 of 4 people · ann", "3 of 4 people · TT 99"]
+    expect sizes(day) == ["3 of 4 people · ann"]
+    expect bo.open_tab("/").count(css(".checked-in")) == 0
+
+    tab.click("Add people to ann's crew in Crypt")
+    expect tab.value(how_many) == "1" and tab.attribute(how_many, "max") == "1"
+    tab.click("Add")
+    expect inside_now(tab) == "4" and tab.count(css("dialog[open]")) == 0
+    expect sizes(tab) == ["4 people · ann", "4 people · TT 99"]
+    expect tab.texts(css(".checked-in button")) == ["Check out"]
+    expect becomes_true(15s, () => day.is_visible("Shaft, 4 of 4, 4 checked in"))
+    expect sizes(day) == ["4 people · ann"]
+
+    wait(1h)
+    tab.click("Check out ann's crew in Crypt")
+    tab.click("Yes, check out")
+    expect inside_now(tab) == "0"
+  })
+}
+
+test "a deputy adds people from the booking, more than once, until its end" {
+  set_time_limit(2m)
+  play(() => {
+    (dig, ann, _, dee) = small_mission()
+    key = dig.book(ann, march(1), crew(5, "annex", 11, 12))
+    tab = open_booking(dee, key)
+    expect tab.count(css(".checked-in")) == 0
+    dig.check_in(ann, key, 1)
+    wait(59m)
+    for (most, added, total) in [("4", "2", "3 people"), ("2", "1", "4 people")] {
+      tab.click("Add people to ann's crew in Annex")
+      expect tab.value(how_many) == "1" and tab.attribute(how_many, "max") == most
+      tab.type(how_many, added)
+      tab.click("Add")
+      expect tab.texts(css(".facts dd"))[1..3] == ["5 people, led by ann", total]
+    }
+
+    tab.click("Add people to ann's crew in Annex")
+    wait(75s)
+    tab.click("Add")
+    expect tab.has_text(css("dialog[open]"), "it's too late to add people.")
+    tab.click("Cancel")
+    expect tab.texts(css(".checked-in button")) == ["Check out"]
+    expect warnings(tab)
+      == ["Overdue in TT 99: ann's crew in Annex, 4 people, due out at 12:00 on Mon 1 Mar."]
+    tab.click("Back to all crews")
+    expect sizes(tab) == ["4 of 5 people · ann"]
+    check_out(ann, key)
+    expect becomes_true(15s, () => sizes(tab) == ["5 people · ann"])
+  })
+}
+
+test "whoever is second to add the last person is told so, whether or not their screen has caught up" {
+  delay = each(0s, 15s)
+  play(() => {
+    (dig, ann, _, dee) = small_mission()
+    key = dig.go_in(ann, crew(3, "annex", 11, 12), heads: 2)
+    tab = dee.open_tab("/")
+    tab.click("Add people to ann's crew in Annex")
+    add_people(ann, key, 1)
+    wait(delay)
+    tab.click("Add")
+    wait(15s)
+    expect tab.has_text(css("dialog[open]"), "The whole crew is already in.")
+    expect inside_now(tab) == "3"
+  })
+}
+
+test "an addition whose reply is lost is counted once" {
+  play(() => {
+    (dig, ann, _, _) = small_mission()
+    _ = dig.go_in(ann, crew(5, "annex", 11, 12), heads: 1)
+    tab = ann.open_tab("/")
+    tab.click("Add people to ann's crew in Annex")
+    tab.set_network(:lost_reply(1))
+    tab.click("Add")
+    wait(1m)
+    expect inside_now(tab) == "2" and tab.count(css("dialog[open]")) == 0
   })
 }

@@ -28,6 +28,12 @@ pub fn heads_of(entry: Entry) -> Int {
   if entry.attendance is :checked_in(heads) { heads } else { entry.work.crew }
 }
 
+// Such as "4 people", or "3 of 4 people" for a crew that's checked in with fewer than it booked.
+pub fn size_in_words(entry: Entry) -> Text {
+  (heads, booked) = (heads_of(entry), entry.work.crew)
+  if heads < booked { "{heads} of {people(booked)}" } else { people(booked) }
+}
+
 // In a list of one person's work, a `tomb_name` takes the place of the leader's.
 pub view CrewCard(entry: Entry, tomb_name: Text? = none) {
   live work = entry.work
@@ -41,7 +47,7 @@ pub view CrewCard(entry: Entry, tomb_name: Text? = none) {
   >
     <strong>{@work.purpose}</strong>
     <span>"{hours_of(@work)} · {entry.space_name}"</span>
-    <small class="muted">"{people(@work.crew)} · {tomb_name else entry.leader}"</small>
+    <small class="muted">"{size_in_words(entry)} · {tomb_name else entry.leader}"</small>
     <Badges entry={entry}/>
   </a>
 }

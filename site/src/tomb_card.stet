@@ -7,7 +7,7 @@ import ../../share/wording { people }
 import ../../src/calendar { Day, Entry }
 import ../../src/overview { TombToday }
 import ./check_controls { CheckControls }
-import ./crew_card { Badges, address_of, heads_of, is_expected, is_overdue }
+import ./crew_card { Badges, address_of, heads_of, is_expected, is_overdue, size_in_words }
 import ./site_clock
 import ./timeline_layout { hours_around }
 
@@ -50,7 +50,7 @@ view CurrentCrew(entry: Entry) {
   <li>
     <div>
       <a href={address_of(entry.key)}>{entry.space_name}</a>
-      <small>"{people(heads_of(entry))} · {entry.leader}"</small>
+      <small>"{size_in_words(entry)} · {entry.leader}"</small>
     </div>
     <Badges entry={entry}/>
     <span class="muted">
