@@ -25,6 +25,7 @@ pub type Request =
   | cancel(crew: Crew)
   | end(crew: Crew)
   | check_in(crew: Crew, heads: Int)
+  | add_people(crew: Crew, heads: Int)
   | check_out(crew: Crew)
   | repeat(crew: Crew, dates: List<Date>)
   | add_room(name: Text, room: Room)
@@ -80,7 +81,7 @@ pub fn Model.is_over(self, crew: Crew) -> Bool {
   crew.status is :out or (crew.status is :absent and @is_past_its_end(crew))
 }
 
-// The work of each crew that's checked in, with its head count for its size, and lasting all day.
+// The work of each crew that's checked in, with its people inside for its size, and lasting all day.
 pub fn Model.underground(self, only_overdue: Bool = false) -> List<Work> {
   @crews.filter_map(crew => {
     :inside(count) = crew.status else return none
@@ -151,6 +152,13 @@ fn Model.grant(edit self, asker: Person, request: Request) {
       need(crew.date == @today and crew.work.from <= @minute < crew.work.to)
       need(1 <= count <= crew.work.crew)
       @crews.push(Crew { ..crew, status: :inside(count) })
+    }
+    :add_people(seen, more) => {
+      crew = @take_out(seen)
+      :inside(count) = crew.status else fail Refused {}
+      need((crew.leader == asker or asker.is_staff) and not @is_past_its_end(crew))
+      need(more >= 1 and count + more <= crew.work.crew)
+      @crews.push(Crew { ..crew, status: :inside(count + more) })
     }
     :check_out(seen) => {
       crew = @take_out(seen)

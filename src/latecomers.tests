@@ -1,9 +1,11 @@
-import calls { Seen }
+import calls { Edit, Seen }
 import tasks
 import server/scenarios { kill, start, wait }
 import ../share/schedule { crew }
 import ../share/site_time { march }
+import ./bookings
 import ./crews
+import ./logbook
 import ./main { play }
 import ./mission { Dig, add_people, check_out, small_mission }
 import ./notices
@@ -142,5 +144,27 @@ test "latecomers aren't held up by their own crew's blocking work" {
     (dig, ann, _, _) = small_mission()
     add_people(ann, dig.go_in(ann, crew(4, "shaft", 11, 12, blocks: true), heads: 1), 3)
     expect inside(dig) == [4]
+  })
+}
+
+test "an addition that races a longer booking and a check-out is recorded just if it's accepted" {
+  play(() => {
+    (dig, ann, _, dee) = small_mission()
+    key = dig.go_in(ann, crew(3, "crypt", 11, 12), heads: 1)
+    longer = Edit.of(dig.work(key), dig.placed(crew(3, "crypt", 11, 13)))
+    simulate(only: [], () => {
+      replies = tasks.map_index(3, i => match i {
+        0 => dee.post_call(Server.crews.add_people(key, 2))
+        1 => ann.post_call(Server.bookings.change(key, longer))
+        else => dig.director.post_call(Server.crews.check_out(key))
+      })
+
+      is_added = replies[0].status() < 300
+      expect is_added or replies[0].text_at("message") == "That crew isn't checked in."
+      expect inside(dig).is_empty()
+      [line] = ann.send(Server.logbook.of_tomb(dig.tomb_id, none, none)).lines
+        else panic("it has one line")
+      expect line.joined_later.sum(it => it.heads) == (if is_added { 2 } else { 0 })
+    })
   })
 }

@@ -98,6 +98,7 @@ fn Run.send(self, asked: Asked) -> Reply {
     :end(crew) => client.post_call(Server.bookings.end_now(@key(crew), @seen(crew)))
     :check_in(crew, heads) =>
       client.post_call(Server.crews.check_in(@key(crew), @seen(crew), heads))
+    :add_people(crew, heads) => client.post_call(Server.crews.add_people(@key(crew), heads))
     :check_out(crew) => client.post_call(Server.crews.check_out(@key(crew)))
     :repeat(crew, dates) => client.post_call(Server.repeats.repeat(@key(crew), @seen(crew), dates))
     :add_room(name, room) => client.post_call(Server.plans.add_space(tomb_id, @space(name, room)))
@@ -156,7 +157,8 @@ fn Run.ask(edit self, asked: Asked) -> Bool {
   reply = @send(asked)
   @model = @model.after(asked.asker, asked.request) catch Refused { at_fault } {
     expect 400 <= reply.status() < 500
-    if asked.request is :book(_, _) | :change(_, _) | :check_in(_, _) and not at_fault.is_empty() {
+    goes_in = asked.request is :check_in(_, _) | :add_people(_, _)
+    if (goes_in or asked.request is :book(_, _) | :change(_, _)) and not at_fault.is_empty() {
       message = reply.text_at("message")
       expect at_fault.any(
         name => message.starts_with("{name} ") or message.starts_with("Blocking {name} ")
@@ -165,7 +167,7 @@ fn Run.ask(edit self, asked: Asked) -> Bool {
       if message.ends_with(" is overdue.") { @held_up.push(kind_of(asked.request)) }
 
       // Crews that are in their own time fit together, so only an overdue one can be in the way.
-      if asked.request is :check_in(_, _) { expect message.ends_with(" is overdue.") }
+      if goes_in { expect message.ends_with(" is overdue.") }
     }
 
     return false
@@ -252,7 +254,7 @@ pub fn Run.go_on(edit self, seed: u32, steps: Int) -> List<(Asked, Bool)> {
   answers
 }
 
-const long_run = 480
+const long_run = 600
 
 test "each request in a long run is accepted just when it should be" (night: Night, seed: u32) {
   set_time_limit(5m)
@@ -270,7 +272,7 @@ test "on each night, a run has every kind of request both accepted and refused" 
     var run = Run(night)
     kinds =
       run.go_on(1, long_run).map(((asked, is_accepted)) => (kind_of(asked.request), is_accepted))
-    expect Set.of(kinds).size == 10 * 2
+    expect Set.of(kinds).size == 11 * 2
     expect run.held_up.has("book") and run.held_up.has("check in")
   })
 }
@@ -281,6 +283,7 @@ table kind_of(request: Request) -> Str {
   :cancel(_)            => "cancel"
   :end(_)               => "end"
   :check_in(_, _)       => "check in"
+  :add_people(_, _)     => "add people"
   :check_out(_)         => "check out"
   :repeat(_, _)         => "repeat"
   :add_room(_, _)       => "add a room"

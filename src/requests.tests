@@ -15,7 +15,8 @@ pub fn days_after(date: Date, days: Int) -> Date { date.plus_days(days) else pan
 
 // `label` makes the new work or room unlike any other.
 pub fn draw_request(edit rng: Rng, model: Model, label: Str) -> Asked {
-  roll = rng.below(32)
+  roll = rng.below(38)
+  if roll >= 33 { return draw_addition(edit rng, model, label) }
   if roll >= 22 { return draw_check(edit rng, model, label, is_in: roll < 31) }
   if roll < 4 { return draw_plan_change(edit rng, model, label) }
   if roll < 11 or model.crews.is_empty() {
@@ -67,6 +68,22 @@ fn draw_check(edit rng: Rng, model: Model, label: Str, is_in: Bool) -> Asked {
   Asked { asker, request: if is_in { :check_in(crew, heads) } else { :check_out(crew) } }
 }
 
+// Mostly for a crew that's short of people. If there's none, it may check one in short.
+fn draw_addition(edit rng: Rng, model: Model, label: Str) -> Asked {
+  short = model.crews.filter(it => it.status is :inside(heads) and heads < it.work.crew)
+  in_time = short.filter(it => not model.is_past_its_end(it))
+  crew = rng.choice(if rng.chance(0.85) { in_time } else { pick(edit rng, [short, model.crews]) }) else {
+    asked = draw_check(edit rng, model, label, is_in: true)
+    :check_in(expected, _) = asked.request else return asked
+    return Asked { ..asked, request: :check_in(expected, 1) }
+  }
+
+  asker = if rng.chance(0.7) { crew.leader } else { pick(edit rng, Person.all) }
+  missing = crew.work.crew - (if crew.status is :inside(heads) { heads } else { 0 })
+  more = pick(edit rng, [1, 1, 1, missing, missing, missing + 1, 0])
+  Asked { asker, request: :add_people(crew, more) }
+}
+
 // Two to four requests to make at once. Each would be accepted alone, and if the draws allow, some
 // earlier one is in its way.
 pub fn draw_rivals(edit rng: Rng, model: Model, label: Str) -> List<Asked> {
@@ -87,10 +104,12 @@ pub fn draw_rivals(edit rng: Rng, model: Model, label: Str) -> List<Asked> {
   rivals
 }
 
-// The model knows a crew by its work, and so couldn't follow a check-out past a change to that.
-// src/check_out.tests has this race.
+// The model knows a crew by its work, and so couldn't follow a check-out or an addition past a change
+// to that. src/check_out.tests and src/latecomers.tests have these races.
 fn loses_track(first: Asked, second: Asked) -> Bool {
-  first.request is :change(changed, _) and second.request is :check_out(crew) and changed == crew
+  first.request is :change(changed, _)
+    and second.request is :check_out(crew) | :add_people(crew, _)
+    and changed == crew
 }
 
 fn is_refused(model: Model, asked: Asked) -> Bool {
