@@ -2,7 +2,8 @@
 // Runs the built server with a tomb as large as KV 5, the largest in the Valley of the Kings. Crews
 // race for its days, and what was saved is then checked from scratch, before and after a crash.
 // One leader also books all the days that they can, which mustn't keep the plan from changing.
-// A second tomb is filled with crews that are checked in, which have to outlast the crash.
+// A second tomb is filled with crews that are checked in, which have to outlast the crash. So does
+// the largest crew that can be booked, which goes in one person at a time.
 import assert from "node:assert/strict";
 import { spawn } from "node:child_process";
 import { randomUUID } from "node:crypto";
@@ -11,6 +12,7 @@ import { setTimeout as sleep } from "node:timers/promises";
 
 const spaceCount = 130;
 const crewCount = 200;
+const largestCrew = 999;
 const requestsADay = [200, ...Array(59).fill(15)];
 const director = { email: "director@example.com", password: "a-password" };
 const { PROGRAM, URL: address } = process.env;
@@ -104,10 +106,10 @@ async function bookDayAfterDay(tomb_id, space_id) {
   assert.fail("the leader's share was never used up");
 }
 
-// Egypt's date and minute, once there's time to check in before midnight.
-async function siteTime() {
+// Egypt's date and minute, once there's time to go in before midnight, which is until `latest`.
+async function siteTime(latest = "23:59:15") {
   const wall = (ago) => new Date(Date.now() - ago).toLocaleString("sv", { timeZone: "Africa/Cairo" });
-  while (wall(0).slice(11) > "23:59:15") await sleep(1000);
+  while (wall(0).slice(11) > latest) await sleep(1000);
   const [date, time] = wall(0).split(" ");
   const [hour, minute] = time.split(":").map(Number);
   const comesTwice = wall(3_600_000).startsWith(`${date} 23`) && hour === 23;
@@ -136,6 +138,32 @@ async function emptyOfCrews(tomb_id, keys) {
   assert.equal(await inside(), 0);
   const { lines } = await call("logbook/of_tomb", { tomb_id });
   assert.equal(lines.filter((it) => it.heads === 1).length, crewCount);
+}
+
+// The latecomers are added twenty at once, which comes to two too many. Returns the crew's key.
+async function goInOneByOne(tomb_id) {
+  const space = { name: "Hall", kind: "chamber", limit: largestCrew };
+  const space_id = await call("plans/add_space", { tomb_id, space });
+  const { date, from } = await siteTime("23:58:00");
+  const work = { space_id, from, to: 1440, crew: largestCrew, blocks: false, trade: "survey", purpose: "Measuring" };
+  await call("bookings/book", { tomb_id, date, work });
+  const [{ key, work: seen }] = (await call("calendar/day", { tomb_id, date })).entries;
+  assert.ok((await post("crews/check_in", { key, seen, heads: 1 })).ok);
+  const refusals = [];
+  for (let sent = 0; sent < 1000; sent += 20) {
+    const replies = await Promise.all(Array.from({ length: 20 }, () => post("crews/add_people", { key, heads: 1 })));
+    for (const reply of replies.filter((it) => !it.ok)) refusals.push((await reply.json()).message);
+  }
+  assert.deepEqual(refusals, Array(2).fill("The whole crew is already in."));
+  return key;
+}
+
+async function comeOutTogether(key) {
+  const { tomb_id } = key;
+  assert.deepEqual((await call("calendar/day", { tomb_id })).inside.map((it) => it.heads), [largestCrew]);
+  assert.ok((await post("crews/check_out", { key })).ok);
+  const { lines } = await call("logbook/of_tomb", { tomb_id });
+  assert.deepEqual(lines.map((it) => [it.heads, it.joined_later.length]), [[1, largestCrew - 1]]);
 }
 
 function checkSafety({ plan: { spaces }, bookings }) {
@@ -185,6 +213,8 @@ try {
 
   const crowded = await call("tombs/add", { name: "KV 6" });
   const keys = await timed("checking crews in", () => fillWithCrews(crowded));
+  const roomy = await call("tombs/add", { name: "KV 7" });
+  const largest = await timed("adding latecomers", () => goInOneByOne(roomy));
   await timed("listing who's inside", () => call("overview/tombs_today", {}));
 
   await timed("booking day after day", () => bookDayAfterDay(tomb_id, ids[9]));
@@ -196,6 +226,7 @@ try {
   await timed("restarting", start);
   await checkDays(tomb_id, accepted);
   await timed("checking crews out", () => emptyOfCrews(crowded, keys));
+  await timed("checking the largest crew out", () => comeOutTogether(largest));
 } finally {
   server?.kill("SIGKILL");
 }
