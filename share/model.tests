@@ -81,7 +81,8 @@ pub fn Model.is_over(self, crew: Crew) -> Bool {
   crew.status is :out or (crew.status is :absent and @is_past_its_end(crew))
 }
 
-// The work of each crew that's checked in, with its people inside for its size, and lasting all day.
+// The work of each crew that's checked in, with its people inside for its size, and lasting all
+// day.
 pub fn Model.underground(self, only_overdue: Bool = false) -> List<Work> {
   @crews.filter_map(crew => {
     :inside(count) = crew.status else return none

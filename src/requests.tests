@@ -72,7 +72,9 @@ fn draw_check(edit rng: Rng, model: Model, label: Str, is_in: Bool) -> Asked {
 fn draw_addition(edit rng: Rng, model: Model, label: Str) -> Asked {
   short = model.crews.filter(it => it.status is :inside(heads) and heads < it.work.crew)
   in_time = short.filter(it => not model.is_past_its_end(it))
-  crew = rng.choice(if rng.chance(0.85) { in_time } else { pick(edit rng, [short, model.crews]) }) else {
+  crew = rng.choice(
+    if rng.chance(0.85) { in_time } else { pick(edit rng, [short, model.crews]) }
+  ) else {
     asked = draw_check(edit rng, model, label, is_in: true)
     :check_in(expected, _) = asked.request else return asked
     return Asked { ..asked, request: :check_in(expected, 1) }
@@ -104,8 +106,8 @@ pub fn draw_rivals(edit rng: Rng, model: Model, label: Str) -> List<Asked> {
   rivals
 }
 
-// The model knows a crew by its work, and so couldn't follow a check-out or an addition past a change
-// to that. src/check_out.tests and src/latecomers.tests have these races.
+// The model knows a crew by its work, and so couldn't follow a check-out or an addition past a
+// change to that. src/check_out.tests and src/latecomers.tests have these races.
 fn loses_track(first: Asked, second: Asked) -> Bool {
   first.request is :change(changed, _)
     and second.request is :check_out(crew) | :add_people(crew, _)

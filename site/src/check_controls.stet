@@ -45,7 +45,12 @@ pub view CheckControls(entry: Entry) {
     // This stays open if someone else fills the crew, or its time runs out, so that the server's
     // refusal has somewhere to show.
     if @is_adding {
-      <AddPeopleDialog entry={entry} whose={whose} missing={@missing} on.close={@is_adding = false}/>
+      <AddPeopleDialog
+        entry={entry}
+        whose={whose}
+        missing={@missing}
+        on.close={@is_adding = false}
+      />
     }
   } else if is_expected(entry, site_clock.now) {
     <CheckInForm entry={entry} whose={whose}/>

@@ -103,13 +103,17 @@ view JoinedLater(additions: List<Joined>) {
 
   <ol class="joined-later">
     for i, it in additions key i {
-      <li class="recorded">"{count_and_time(it)} " <small class="muted">"by {it.by_whom}"</small></li>
+      <li class="recorded">
+        "{count_and_time(it)} " <small class="muted">"by {it.by_whom}"</small>
+      </li>
     }
   </ol>
 }
 
 // Latecomers join before the booked end, so it's always on the booking's own date.
-fn count_and_time(joined: Joined) -> Text { "{joined.heads} at {clock(SiteTime(joined.at).minute)}" }
+fn count_and_time(joined: Joined) -> Text {
+  "{joined.heads} at {clock(SiteTime(joined.at).minute)}"
+}
 
 view Totals(lines: List<Line>) {
   <dl class="stats">
