@@ -101,6 +101,27 @@ pub proof fn underground_is_exact(plan: Plan, crews: [CheckIn]) {
   }
 }
 
+// Latecomers who'd be safe as a crew of their own are as safe in theirs.
+pub proof fn joining_is_safe(
+  plan: Plan,
+  crews: [CheckIn],
+  at: Int,
+  addition: Addition,
+  after: [CheckIn],
+) {
+  require 0 <= at < crews.size and crews[at].size() + addition.heads <= 999
+  require is_safe(underground(plan, crews + [crews[at].only(addition)]))
+  require identical(after, crews[..at] + [crews[at].with_addition(addition)] + crews[at + 1..])
+  claim is_safe(underground(plan, after))
+
+  spec apart = crews + [crews[at].only(addition)]
+  underground_is_exact(plan, apart)
+  underground_is_exact(plan, after)
+  prove every id: Text {
+    people_beyond(plan, after, id) == people_beyond(plan, apart, id)
+  }
+}
+
 pub fn without_crew(crews: [CheckIn], gone: CheckIn) -> List<CheckIn> {
   crews.filter(it => it != gone)
 }
@@ -123,6 +144,42 @@ pub data Visit { check_in: CheckIn, left: Stamp, minutes_overdue: Int }
 pub fn Visit.person_minutes(self) -> Int {
   @check_in.heads * minutes_between(@check_in.entered.at, @left.at)
     + @check_in.additions.sum(it => it.heads * minutes_between(it.entered.at, @left.at))
+}
+
+// How many of the crew had gone in by this many minutes before it came out.
+spec fn Visit.people_in(self, minutes_before: Int) -> Int {
+  (crew, earlier) = (@check_in, 60_000 * minutes_before)
+  (if (@left.at - crew.entered.at).ms() >= earlier { crew.heads } else { 0 })
+    + crew.additions.sum(it => if (@left.at - it.entered.at).ms() >= earlier {
+      it.heads
+    } else {
+      0
+    })
+}
+
+// The harm, from the side of whoever reads the logbook. Count the people inside at each minute,
+// from any time before the first went in, and the total is the one that's reported.
+pub proof fn nobody_counts_before_going_in(visit: Visit, minutes: Size) {
+  spec (crew, left) = (visit.check_in, visit.left.at)
+
+  require crew.entered.at <= left and (left - crew.entered.at).ms() <= 60_000 * minutes
+  require every it in crew.additions { crew.entered.at <= it.entered.at <= left }
+
+  claim visit.person_minutes() == range_list(0, minutes).sum(it => visit.people_in(it + 1))
+
+  last_minutes_add_up(visit, minutes)
+}
+
+proof fn last_minutes_add_up(visit: Visit, minutes: Size) {
+  spec (crew, left) = (visit.check_in, visit.left.at)
+
+  require crew.entered.at <= left and every it in crew.additions { it.entered.at <= left }
+
+  claim range_list(0, minutes).sum(it => visit.people_in(it + 1))
+    == crew.heads * min(minutes, minutes_between(crew.entered.at, left))
+      + crew.additions.sum(it => it.heads * min(minutes, minutes_between(it.entered.at, left)))
+
+  if minutes > 0 { last_minutes_add_up(visit, minutes - 1) }
 }
 
 // Here and in `Present`, `heads` includes the latecomers.

@@ -84,6 +84,16 @@ fn check_in_time(date: Date, work: Work, now: SiteTime) {
 
 // This takes no `Seen`, since a checked-in crew's space and booked size can't change.
 export mutation add_people(edit db: State, edit tx: Tx, key: BookingKey, heads: Int) {
+  claim if succeeds {
+    identical(db.days, (old db).days)
+      and checked_in(old db, key) is some(was)
+      and checked_in(db, key) is some(it)
+      and it.size() == was.size() + heads
+      and it.additions.last()?.heads == heads
+  }
+
+  claim if succeeds and crews_are_safe(old db) { crews_are_safe(db) }
+
   booking = access.booking(days.schedule(db, key.tomb_id, key.date).bookings, tx, key.id, :check)
   var crews = db.crews_in(key.tomb_id)
   at = crews.find_where(it => it.is_for(key.date, key.id)) else fail calls.invalid(is_not_in)
@@ -101,6 +111,10 @@ export mutation add_people(edit db: State, edit tx: Tx, key: BookingKey, heads: 
   addition = Addition { heads: CrewSize(heads), entered: next_stamp(tx, crews[at]) }
   check_fit(db, key.tomb_id, crews[at].only(addition), now)
   crews[at] = crews[at].with_addition(addition)
+  proof if crews_are_safe(db) and db.tombs.row(key.tomb_id) is some(tomb) {
+    check_ins.joining_is_safe(tomb.plan, db.crews_in(key.tomb_id), at, addition, crews)
+  }
+
   db.inside.put(key.tomb_id, crews)
   deed: Text = "added {wording.people(heads)} to the crew of"
   notices.tell_leader(edit db, edit tx, key, booking, deed)

@@ -27,6 +27,16 @@ pub spec fn crews_are_safe(db: State) -> Bool {
   }
 }
 
+// No crew has more people inside than it booked.
+pub spec fn crews_fit_their_bookings(db: State) -> Bool {
+  every id: Text {
+    every crew in db.crews_in(id) {
+      db.booking(id, crew.date, crew.id) is some(booking)
+        and crew.heads + crew.additions.sum(it => it.heads) <= booking.work.crew
+    }
+  }
+}
+
 // Today and every later day have their tomb's own plan, and it binds all that's left of them.
 pub spec fn is_current(db: State, now: SiteTime) -> Bool {
   (every id: Text {
@@ -79,7 +89,7 @@ pub spec fn notices_are_filed(db: State) -> Bool {
 
 pub proof fn a_new_server_is_valid(now: SiteTime) {
   claim is_valid(State {}) and is_current(State {}, now) and notices_are_filed(State {})
-  claim crews_are_safe(State {})
+  claim crews_are_safe(State {}) and crews_fit_their_bookings(State {})
 }
 
 pub proof fn waiting_keeps_days_current(db: State, now: SiteTime, later: SiteTime) {
