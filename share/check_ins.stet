@@ -66,7 +66,10 @@ pub fn underground(plan: Plan, crews: [CheckIn]) -> Schedule {
 
 // Whoever is checked in to a space or beyond it, counted from the crews themselves.
 pub spec fn people_beyond(plan: Plan, crews: [CheckIn], id: Str) -> Int {
-  crews.sum(crew => if plan.way_out(crew.space_id).has(id) { crew.size() } else { 0 })
+  crews.sum(crew => {
+    people = crew.heads + crew.additions.sum(it => it.heads)
+    if plan.way_out(crew.space_id).has(id) { people } else { 0 }
+  })
 }
 
 // Whether these crews are on the plan and within its limits, and none is beyond blocking work.

@@ -6,6 +6,7 @@ import ../share/site_time { SiteTime, whole_minute }
 import ../share/work { Booking }
 import ./day_rules { is_cut_short, is_same_crew }
 import ./state { State }
+import ./validity { crews_are_safe, crews_fit_their_bookings }
 
 // Whether each crew that's new in this tomb is one that this user may check in at this moment.
 pub fn are_fair_check_ins(
@@ -129,4 +130,35 @@ pub fn keeps_checked_in_work(
 
     not before.visits.has((tomb_id, date, booking.id)) or kept.has(booking)
   })
+}
+
+// What the rules above add up to, whether it's the crews or their bookings that have changed.
+pub proof fn no_crew_outgrows_its_booking(
+  before: State,
+  after: State,
+  user_id: Str,
+  is_staff: Bool,
+  moment: Moment,
+) {
+  require crews_fit_their_bookings(before) and crews_are_safe(after)
+  require every id: Text {
+    after.inside.row(id) == before.inside.row(id)
+      or are_fair_check_ins(before, after, id, user_id, is_staff, moment)
+      or are_fair_additions(before, after, id, user_id, is_staff, moment)
+  }
+
+  require every key: (Text, Date) {
+    if before.days.row(key) is some(was) and after.tombs.has(key.0) {
+      after.days.row(key) == was
+        or keeps_checked_in_work(
+          before,
+          key.0,
+          key.1,
+          was.bookings,
+          after.days.row(key)?.bookings else [],
+        )
+    }
+  }
+
+  claim crews_fit_their_bookings(after)
 }

@@ -89,7 +89,9 @@ export mutation add_people(edit db: State, edit tx: Tx, key: BookingKey, heads: 
       and checked_in(old db, key) is some(was)
       and checked_in(db, key) is some(it)
       and it.size() == was.size() + heads
-      and it.additions.last()?.heads == heads
+      and it.additions.last() is some(added)
+      and added.heads == heads
+      and added.entered.at >= whole_minute(tx.now)
   }
 
   claim if succeeds and crews_are_safe(old db) { crews_are_safe(db) }

@@ -16,7 +16,10 @@ import ../share/work { Booking, Minute, have_own_ids }
 import ./crew_rules
 import ./day_rules
 import ./roles { Role }
-import ./validity { crews_are_safe, is_current, is_valid, keeps_the_record, notices_are_filed }
+import ./validity {
+  crews_are_safe, crews_fit_their_bookings, is_current, is_valid, keeps_the_record,
+  notices_are_filed,
+}
 
 // A form shows the message that follows each `where`.
 pub type UserName = Text
@@ -254,6 +257,16 @@ pub State is saved_state.Stored {
       proved require if is_valid(before) { visits_are_true }
       proved require if is_valid(before) { bookings_stay }
       proved require if is_valid(before) { nobody_is_checked_in }
+      proof if is_valid(before) and crews_are_safe(before) and crews_fit_their_bookings(before) {
+        crew_rules.no_crew_outgrows_its_booking(before, after, tx.user_id, is_staff, tx.now)
+      }
+
+      proved require if is_valid(before)
+          and crews_are_safe(before)
+          and crews_fit_their_bookings(before) {
+        crews_fit_their_bookings(after)
+      }
+
       proved require if is_valid(before) and is_current(before, site_time) {
         is_current(after, site_time)
       }

@@ -31,8 +31,10 @@ pub spec fn crews_are_safe(db: State) -> Bool {
 pub spec fn crews_fit_their_bookings(db: State) -> Bool {
   every id: Text {
     every crew in db.crews_in(id) {
-      db.booking(id, crew.date, crew.id) is some(booking)
-        and crew.heads + crew.additions.sum(it => it.heads) <= booking.work.crew
+      db.days.row((id, crew.date)) is some(day) and any booking in day.bookings {
+        booking.id == crew.id
+          and crew.heads + crew.additions.sum(it => it.heads) <= booking.work.crew
+      }
     }
   }
 }
