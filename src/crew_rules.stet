@@ -51,21 +51,30 @@ pub fn are_fair_additions(
   (were_in, are_in) = (before.crews_in(tomb_id), after.crews_in(tomb_id))
   if are_in.size != were_in.size { return false }
   for i, crew in are_in {
-    was = were_in[i]
-    if crew == was { continue }
+    if crew == were_in[i] { continue }
     key: (Text, Date, Text) = (tomb_id, crew.date, crew.id)
-    is_fair = has_gained_latecomers(was, crew)
-      and crew.additions.last()?.entered
-        == Stamp { at: max(whole_minute(moment), was.last_entry()), by_id: user_id }
-      and after.visits.get(key) == before.visits.get(key)
-      and after.booking(tomb_id, crew.date, crew.id) is some(booking)
-      and (is_staff or booking.leader_id == user_id)
-      and crew.size() <= booking.work.crew
-      and SiteTime(moment).elapsed(crew.date) < booking.work.to
-    if not is_fair { return false }
+    booking = after.booking(tomb_id, crew.date, crew.id) else return false
+    if after.visits.has(key) != before.visits.has(key) { return false }
+    if not is_fair_addition(booking, were_in[i], crew, user_id, is_staff, moment) { return false }
   }
 
   true
+}
+
+pub fn is_fair_addition(
+  booking: Booking,
+  was: CheckIn,
+  crew: CheckIn,
+  user_id: Str,
+  is_staff: Bool,
+  moment: Moment,
+) -> Bool {
+  has_gained_latecomers(was, crew)
+    and crew.additions.last()?.entered
+      == Stamp { at: max(whole_minute(moment), was.last_entry()), by_id: user_id }
+    and (is_staff or booking.leader_id == user_id)
+    and crew.size() <= booking.work.crew
+    and SiteTime(moment).elapsed(crew.date) < booking.work.to
 }
 
 // Whether each crew that was in this tomb still is, or has been recorded as out, with all that was

@@ -7,6 +7,7 @@ import ../share/changes
 import ../share/check_ins {
   Addition, Attendance, CheckIn, Present, Stamp, Visit, obstacle_to_starting, underground,
 }
+import ../share/safety { is_safe }
 import ../share/schedule { Schedule }
 import ../share/site_time { SiteTime, clock, minutes_past_end, whole_minute }
 import ../share/wording
@@ -15,6 +16,7 @@ import ./access
 import ./account
 import ./bookings
 import ./calendar { BookingKey }
+import ./crew_rules
 import ./days
 import ./notices
 import ./roles { Role }
@@ -65,6 +67,13 @@ export mutation check_in(
 // Refuses people who don't fit among those who are checked in. The room that they booked may have
 // been taken by an overdue crew.
 fn check_fit(db: State, tomb_id: Str, arriving: CheckIn, now: SiteTime) {
+  claim if succeeds {
+    db.tombs.row(tomb_id) is some(tomb)
+      and if is_safe(underground(tomb.plan, db.crews_in(tomb_id))) {
+        is_safe(underground(tomb.plan, db.crews_in(tomb_id) + [arriving]))
+      }
+  }
+
   (plan, others) = (access.tomb(db, tomb_id).plan, db.crews_in(tomb_id))
   _ = changes.with_booking(underground(plan, others), arriving.as_booking()) catch misfit {
     inside = present(db, tomb_id)
@@ -95,6 +104,16 @@ export mutation add_people(edit db: State, edit tx: Tx, key: BookingKey, heads: 
   }
 
   claim if succeeds and crews_are_safe(old db) { crews_are_safe(db) }
+  claim if succeeds {
+    crew_rules.are_fair_additions(
+      old db,
+      db,
+      key.tomb_id,
+      tx.user_id,
+      tx.role >= Role.deputy.rank(),
+      tx.now,
+    )
+  }
 
   booking = access.booking(days.schedule(db, key.tomb_id, key.date).bookings, tx, key.id, :check)
   var crews = db.crews_in(key.tomb_id)
@@ -116,6 +135,10 @@ export mutation add_people(edit db: State, edit tx: Tx, key: BookingKey, heads: 
   proof if crews_are_safe(db) and db.tombs.row(key.tomb_id) is some(tomb) {
     check_ins.joining_is_safe(tomb.plan, db.crews_in(key.tomb_id), at, addition, crews)
   }
+
+  spec (was, is_staff) = (db.crews_in(key.tomb_id)[at], tx.role >= Role.deputy.rank())
+  prove db.booking(key.tomb_id, key.date, key.id) == booking
+  prove crew_rules.is_fair_addition(booking, was, crews[at], tx.user_id, is_staff, tx.now)
 
   db.inside.put(key.tomb_id, crews)
   deed: Text = "added {wording.people(heads)} to the crew of"
