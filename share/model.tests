@@ -18,7 +18,7 @@ pub type Status = absent | inside(heads: Int) | out
 pub data Crew { leader: Person, date: Date, work: Work, status: Status = :absent }
 
 // A request names a crew or a room as it was seen, and is refused if that has changed since. A
-// crew's status may have changed, though.
+// crew's status may have changed, though, so long as nobody is checked out unawares.
 pub type Request =
   | book(date: Date, work: Work)
   | change(crew: Crew, work: Work)
@@ -135,6 +135,7 @@ fn Model.grant(edit self, asker: Person, request: Request) {
       need(work.space_id == crew.work.space_id and work.from == crew.work.from)
       need(work.crew == crew.work.crew and work.blocks == crew.work.blocks and work.to >= @minute)
       is_out = crew.status is :inside(_) and work.to == @minute
+      need(not is_out or seen.status is :inside(_))
       @crews.push(Crew { ..crew, work, status: if is_out { :out } else { crew.status } })
     }
     :cancel(seen) => {
@@ -142,8 +143,9 @@ fn Model.grant(edit self, asker: Person, request: Request) {
       need((crew.leader == asker or asker.is_staff) and not @has_begun(crew))
     }
     :end(seen) => {
-      if @find(seen).status is :inside(_) { return @grant(asker, :check_out(seen)) }
+      // Only a screen that doesn't show the crew as checked in offers this.
       crew = @take_out(seen)
+      need(crew.status is :absent)
       need((crew.leader == asker or asker.is_staff) and @has_begun(crew) and not @is_over(crew))
       @crews.push(Crew { ..crew, work: Work { ..crew.work, to: @minute } })
     }

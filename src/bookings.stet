@@ -62,8 +62,16 @@ export mutation book(edit db: State, edit tx: Tx, tomb_id: Text, date: Date, wor
   booking.id
 }
 
-// If the changed work doesn't fit, the booking stays as it was.
-export mutation change(edit db: State, edit tx: Tx, key: BookingKey, edited: Edit<Work>) -> Work {
+// If the changed work doesn't fit, the booking stays as it was. `seen_inside` is whether the
+// caller's screen showed the crew as checked in.
+export mutation change(
+  edit db: State,
+  edit tx: Tx,
+  key: BookingKey,
+  edited: Edit<Work>,
+  seen_inside: Bool = false,
+) -> Work {
+  claim if succeeds and not seen_inside { identical(db.inside, (old db).inside) }
   claim if succeeds { is_replaced(old db, db, key, result) }
   claim if succeeds { keeps_its_past(old db, db, key, SiteTime(tx.now)) }
   claim if succeeds { spares_its_crews(old db, db, key) }
@@ -131,6 +139,7 @@ export mutation cancel(edit db: State, edit tx: Tx, key: BookingKey, seen: Seen<
 // For a crew that has come out early, which frees the rest of its time. If it had checked in, this
 // checks it out.
 export mutation end_now(edit db: State, edit tx: Tx, key: BookingKey, seen: Seen<Work>) {
+  claim if succeeds { identical(db.inside, (old db).inside) }
   claim if succeeds {
     found(old db, key) is some(was) and match crews.checked_in(old db, key) {
       some(crew) => crews.is_let_out(old db, db, key, was, crew, SiteTime(tx.now))

@@ -79,7 +79,9 @@ fn Run.wait(edit self, minutes: Int) {
   @model.move_to(date, minute)
 }
 
-fn Run.key(self, crew: Crew) -> BookingKey { @keys.get(crew) else panic("it has been listed") }
+fn Run.key(self, crew: Crew) -> BookingKey {
+  @keys.get(Crew { ..crew, status: :absent }) else panic("it has been listed")
+}
 
 // The model has no kinds of space, so this keeps the one that the small plan gave it.
 fn Run.space(self, name: Str, room: Room) -> Space {
@@ -91,9 +93,10 @@ fn Run.send(self, asked: Asked) -> Reply {
   (client, tomb_id) = (@clients[Int(asked.asker)], @dig.tomb_id)
   match asked.request {
     :book(date, work) => client.post_call(@dig.request(date, work))
-    :change(crew, work) => client.post_call(
-      Server.bookings.change(@key(crew), Edit.of(@dig.placed(crew.work), @dig.placed(work)))
-    )
+    :change(crew, work) => {
+      edited = Edit.of(@dig.placed(crew.work), @dig.placed(work))
+      client.post_call(Server.bookings.change(@key(crew), edited, crew.status is :inside(_)))
+    }
     :cancel(crew) => client.post_call(Server.bookings.cancel(@key(crew), @seen(crew)))
     :end(crew) => client.post_call(Server.bookings.end_now(@key(crew), @seen(crew)))
     :check_in(crew, heads) =>
@@ -139,7 +142,7 @@ fn Run.look(edit self) -> Model {
 
       crew = Crew { leader, date, work: Work { ..entry.work, space_id: entry.space_name }, status }
       shown.crews.push(crew)
-      @keys[crew] = entry.key
+      @keys[Crew { ..crew, status: :absent }] = entry.key
     }
   }
 

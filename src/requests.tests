@@ -30,10 +30,13 @@ pub fn draw_request(edit rng: Rng, model: Model, label: Str) -> Asked {
   group = pick(edit rng, [model.crews, pressing, inside].filter(crews => not crews.is_empty()))
   crew = pick(edit rng, group)
   asker = if rng.chance(0.7) { crew.leader } else { pick(edit rng, Person.all) }
+
+  // The asker's screen may have missed a check-in.
+  seen = Crew { ..crew, status: pick(edit rng, [crew.status, :absent]) }
   request: Request = match roll {
-    11..=14 => :change(crew, draw_change(edit rng, model, crew, label))
-    15 | 16 => :cancel(crew)
-    17..=19 => :end(crew)
+    11..=14 => :change(seen, draw_change(edit rng, model, crew, label))
+    15 | 16 => :cancel(seen)
+    17..=19 => :end(seen)
     else => {
       days = pick<List<Int>>(edit rng, [[1], [2], [2, 1], [1, 2], [1, 1], [1, 0], [1, 366]])
       :repeat(crew, days.map(later => days_after(model.today, later)))
@@ -111,7 +114,7 @@ pub fn draw_rivals(edit rng: Rng, model: Model, label: Str) -> List<Asked> {
 fn loses_track(first: Asked, second: Asked) -> Bool {
   first.request is :change(changed, _)
     and second.request is :check_out(crew) | :add_people(crew, _)
-    and changed == crew
+    and changed == Crew { ..crew, status: changed.status }
 }
 
 fn is_refused(model: Model, asked: Asked) -> Bool {
