@@ -19,6 +19,7 @@ None.
 13. A crew stays checked in until someone checks it out. Its recorded times, head count and additions never change, though they go with a sample that's removed.
 14. A crew never has more people inside than it booked, even if two people add to it at once.
 15. Person-hours count each person from the minute when they went in, and no earlier.
+16. A crew is never checked out by someone whose screen showed that it hadn't checked in.
 
 ## Other rules
 - A **member** sees every tomb and booking, and books, changes, repeats, ends and cancels their own work, checks its crew in and out, and adds its latecomers. Each booking says whether it's conservation, survey or excavation, so one person can lead any of them.
@@ -59,7 +60,8 @@ None.
 ### Checking in and out
 - A crew checks in once, from its booked start until just before its end, with a head count from 1 to its booked size. It can't be canceled after that.
 - A check-in is refused if, among the crews that are checked in, it would exceed a limit, shut a crew in or be shut in. The refusal names the space, and the leader of one overdue crew that's in the way. The booking stays.
-- Checking out always works, and finishes the work. It frees whatever time is left, apart from the booking's first minute. Ending a checked-in crew's work checks it out, and so does changing its end to this very minute.
+- Checking out always works, and finishes the work. It frees whatever time is left, apart from the booking's first minute. Changing a checked-in crew's end to this very minute checks it out too.
+- "End now", or a change of the end to this minute, is refused if its screen didn't show the crew as checked in, and the crew is checked in when it arrives. The refusal says so, nothing changes, and no notice is sent.
 - A crew that's still checked in at its booked end is overdue until it's checked out. Its booking can't be changed at all by then, and stays under "Your work".
 - Every screen warns of each overdue crew, with its tomb, space, leader and number of people inside, and when it was due out.
 - Work can be booked or moved to start now only if it fits, at this minute, with the overdue crews' people added to the bookings. Work that already starts now counts as moved if it changes its space, grows or begins to block. Later work and existing bookings aren't held up.

@@ -166,7 +166,6 @@ fn work_a_day(director: TestClient, leader: TestClient, name: Str) {
 
   leader.send(Server.repeats.repeat(key, Seen.of(longer), [march(2)]))
   leader.send(Server.repeats.repeat(key, Seen.of(longer), [march(3), march(4)]))
-  leader.send(Server.crews.check_in(key, Seen.of(longer), 1))
   wait(1m)
   leader.send(Server.bookings.end_now(key, Seen.of(longer)))
 

@@ -82,6 +82,10 @@ export mutation change(
   days.check_clock(db, key.tomb_id, key.date, now)
   wanted = edited.over(saved.work)
   attendance = crews.attendance(db, key)
+
+  // To end the work at this very minute is to say that the crew is out.
+  checks_out = attendance is :checked_in(_) and wanted.to == now.elapsed(key.date)
+  if checks_out and not seen_inside { fail calls.invalid(has_checked_in) }
   work = match attendance.stage(key.date, saved.work, now) {
     :upcoming => not_in_the_past(day, key.date, wanted, now)
     :under_way => continuing(day, key.date, saved.work, wanted, now)
@@ -101,8 +105,7 @@ export mutation change(
     crews.check_start(db, key.tomb_id, key.date, without_booking(day, key.id), work, now)
   }
 
-  // To end the work at this very minute is to say that the crew is out.
-  if work.to == now.elapsed(key.date) and crews.checked_in(db, key) is some(crew) {
+  if checks_out and crews.checked_in(db, key) is some(crew) {
     crews.record_exit(edit db, tx, key, saved.work, crew)
   }
 
@@ -123,10 +126,7 @@ export mutation cancel(edit db: State, edit tx: Tx, key: BookingKey, seen: Seen<
   // A day's last booking takes the day's old plan with it.
   if day.bookings.size > 1 { days.check_clock(db, key.tomb_id, key.date, now) }
   attendance = crews.attendance(db, key)
-  if attendance is :checked_in(_) {
-    fail calls.invalid("That crew has checked in. Once it's out, check it out instead.")
-  }
-
+  if attendance is :checked_in(_) { fail calls.invalid(has_checked_in) }
   match attendance.stage(key.date, saved.work, now) {
     :upcoming => days.save(edit db, key.tomb_id, key.date, without_booking(day, key.id))
     :under_way => fail calls.invalid("That work has begun. If the crew is out, end it instead.")
@@ -136,28 +136,25 @@ export mutation cancel(edit db: State, edit tx: Tx, key: BookingKey, seen: Seen<
   notices.tell_leader(edit db, edit tx, key, saved, "canceled")
 }
 
-// For a crew that has come out early, which frees the rest of its time. If it had checked in, this
-// checks it out.
+// Frees the rest of the time of a crew that hasn't checked in. A screen offers this for no other,
+// so if the crew has checked in, the caller didn't know.
 export mutation end_now(edit db: State, edit tx: Tx, key: BookingKey, seen: Seen<Work>) {
   claim if succeeds { identical(db.inside, (old db).inside) }
   claim if succeeds {
-    found(old db, key) is some(was) and match crews.checked_in(old db, key) {
-      some(crew) => crews.is_let_out(old db, db, key, was, crew, SiteTime(tx.now))
-      none => is_replaced(old db, db, key, Work { ..was.work, to: SiteTime(tx.now).minute })
-    }
+    crews.checked_in(old db, key) is none
+      and found(old db, key) is some(was)
+      and is_replaced(old db, db, key, Work { ..was.work, to: SiteTime(tx.now).minute })
   }
 
   claim if succeeds { keeps_its_past(old db, db, key, SiteTime(tx.now)) }
 
   (day, now) = (days.schedule(db, key.tomb_id, key.date), SiteTime(tx.now))
   saved = access.booking(day.bookings, tx, key.id, :stop)
+  attendance = crews.attendance(db, key)
+  if attendance is :checked_in(_) { fail calls.invalid(has_checked_in) }
   seen.check_unchanged(saved.work)
-  if crews.checked_in(db, key) is some(crew) {
-    return crews.let_out(edit db, edit tx, key, saved, crew)
-  }
-
   days.check_clock(db, key.tomb_id, key.date, now)
-  work = match crews.attendance(db, key).stage(key.date, saved.work, now) {
+  work = match attendance.stage(key.date, saved.work, now) {
     :upcoming => fail calls.invalid("That work hasn't begun. Cancel it instead.")
     :under_way => Work { ..saved.work, to: now.minute }
     :finished => fail calls.invalid(is_over)
@@ -240,6 +237,7 @@ pub proof fn replacing_spares_checked_in_work(
   claim crew_rules.keeps_checked_in_work(db, key.tomb_id, key.date, day.bookings, after)
 }
 
+const has_checked_in = "That crew has checked in. Once it's out, check it out instead."
 const is_over = "That work is over, and stays in the logbook as it was."
 
 fn replace_booking(edit db: State, key: BookingKey, day: Schedule, booking: Booking) {

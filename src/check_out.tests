@@ -43,23 +43,48 @@ test "a crew that's out in its first minute keeps that minute, and its work is o
   })
 }
 
-type Way = by_ending | by_ending_at_once | by_changing
+test "changing a checked-in crew's end to this minute checks it out" {
+  play(() => {
+    (dig, ann, _, _) = small_mission()
+    key = dig.go_in(ann, crew(2, "annex", 11, 12))
+    wait(1m)
+    dig.change(ann, key, (edit it) => it.to = 11 * 60 + 1)
+    expect check_out(ann, key) fails e and e.message == "That crew isn't checked in."
+    expect dig.listed(march(1)) == ["ann: 2 in Annex, 11:00–11:01"]
+    expect ann.send(Server.notices.mine()).is_empty()
+  })
+}
 
-test "ending a checked-in crew's work early checks it out" {
-  way = each(Way.all)
+test "a checked-in crew's work isn't ended, whether it's new, changed since or overdue" {
+  (later, to) = (each(0m, 1m, 3h), each(12 * 60, 13 * 60))
   play(() => {
     (dig, ann, _, dee) = small_mission()
     key = dig.go_in(ann, crew(2, "annex", 11, 12))
-    if way is not :by_ending_at_once { wait(1m) }
-    if way is :by_changing {
-      dig.change(ann, key, (edit it) => it.to = 11 * 60 + 1)
-    } else {
-      dee.send(Server.bookings.end_now(key, Seen.of(dig.work(key))))
-    }
+    seen = Seen.of(dig.work(key))
+    dig.change(ann, key, (edit it) => it.to = to)
+    wait(later)
+    before = dig.day(march(1))
+    expect dee.send(Server.bookings.end_now(key, seen)) fails e
+      and e.message == "That crew has checked in. Once it's out, check it out instead."
+    expect dig.day(march(1)) == before and ann.send(Server.notices.mine()).is_empty()
+  })
+}
 
-    expect check_out(ann, key) fails e and e.message == "That crew isn't checked in."
-    expect dig.listed(march(1)) == ["ann: 2 in Annex, 11:00–11:01"]
-    expect ann.send(Server.notices.mine()).size == (if way is :by_changing { 0 } else { 1 })
+test "of a check-in and an end that arrive at once, just one succeeds" {
+  play(() => {
+    (dig, ann, _, dee) = small_mission()
+    key = dig.book(ann, march(1), crew(2, "annex", 11, 12))
+    seen = Seen.of(dig.work(key))
+    wait(5m)
+    simulate(only: [], () => {
+      replies = tasks.map_index(2, i => {
+        if i == 0 { return ann.post_call(Server.crews.check_in(key, seen, 2)) }
+        dee.post_call(Server.bookings.end_now(key, seen))
+      })
+
+      expect replies.count(it => it.status() < 300) == 1 and replies.all(it => it.status() < 500)
+      expect dig.day(march(1)).inside.size == (if replies[0].status() < 300 { 1 } else { 0 })
+    })
   })
 }
 

@@ -168,7 +168,7 @@ export mutation check_out(edit db: State, edit tx: Tx, key: BookingKey) {
 }
 
 // Records that the crew is out, and frees the rest of its time. Work lasts at least a minute.
-pub fn let_out(edit db: State, edit tx: Tx, key: BookingKey, booking: Booking, crew: CheckIn) {
+fn let_out(edit db: State, edit tx: Tx, key: BookingKey, booking: Booking, crew: CheckIn) {
   proved require bookings.found(db, key) is some(it) and identical(it, booking)
   proved require checked_in(db, key) == crew
 
@@ -195,7 +195,7 @@ pub fn let_out(edit db: State, edit tx: Tx, key: BookingKey, booking: Booking, c
 
 // Whether the crew is recorded as out, and its booking has lost just the time that was left after
 // its first minute.
-pub spec fn is_let_out(
+spec fn is_let_out(
   before: State,
   after: State,
   key: BookingKey,

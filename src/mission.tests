@@ -96,7 +96,8 @@ pub fn Dig.change(self, leader: TestClient, key: BookingKey, alter: fn(edit Work
   saved = @work(key)
   var changed = copy saved
   alter(edit changed)
-  _ = leader.send(Server.bookings.change(key, Edit.of(saved, @placed(changed))))
+  seen_inside = @day(key.date).inside.any(it => it.booking.id == key.id)
+  _ = leader.send(Server.bookings.change(key, Edit.of(saved, @placed(changed)), seen_inside))
 }
 
 // Gives Ann work on any date, as an earlier release allowed, by booking it on the day before. The

@@ -27,7 +27,8 @@ pub fn draw_request(edit rng: Rng, model: Model, label: Str) -> Asked {
 
   pressing = model.crews.filter(crew => crew.date == model.today and crew.work.to >= model.minute)
   inside = pressing.filter(crew => crew.work.from <= model.minute)
-  group = pick(edit rng, [model.crews, pressing, inside].filter(crews => not crews.is_empty()))
+  late = inside.filter(crew => crew.status is :absent and crew.work.from < model.minute)
+  group = pick(edit rng, [model.crews, pressing, inside, late].filter(it => not it.is_empty()))
   crew = pick(edit rng, group)
   asker = if rng.chance(0.7) { crew.leader } else { pick(edit rng, Person.all) }
 
@@ -168,8 +169,13 @@ fn draw_plan_change(edit rng: Rng, model: Model, label: Str) -> Asked {
   request: Request = match (model.rooms.get(name), rng.below(9)) {
     (some(seen), 0..=2) => :change_room(name, seen, Room { ..seen, limit })
     (some(seen), 3 | 4) => :change_room(name, seen, Room { ..seen, outer })
-    (some(seen), 5 | 6) => :remove_room(name, seen)
-    else => :add_room(if rng.chance(0.25) { name } else { "Room {label}" }, Room { outer, limit })
+    (some(seen), 5) => :remove_room(name, seen)
+    (some(_), 6) => {
+      // The newest is the likeliest to have no work, and nothing beyond it.
+      newest = model.rooms.size - 1
+      :remove_room(model.rooms.keys()[newest], model.rooms.values()[newest])
+    }
+    else => :add_room(if rng.chance(0.4) { name } else { "Room {label}" }, Room { outer, limit })
   }
 
   Asked { asker, request }

@@ -91,7 +91,11 @@ pub view ChangeBooking(day: Day, entry: Entry, stage: Stage, on.close) {
       edits={edit @draft}
       key={entry.key.id}
       on.submit={
-        await Server.bookings.change(entry.key, form, seen_inside: entry.attendance is :checked_in(_))
+        await Server.bookings.change(
+          entry.key,
+          form,
+          seen_inside: entry.attendance is :checked_in(_),
+        )
         toasts.show("Your booking has been changed.", kind: :success)
         await on.close()
       }
