@@ -8,6 +8,7 @@ import ../share/schedule { crew }
 import ../share/site_time { march }
 import ../share/work { Work }
 import ./booking_form { verdict }
+import ./calendar { BookingKey }
 import ./crews
 import ./main { play }
 import ./mission { Dig, check_out, small_mission }
@@ -72,6 +73,72 @@ test "of a check-in and a lower limit that arrive at once and don't both fit, on
 
       expect replies.count(it => it.status() < 300) == 1 and replies.any(it => it.status() == 400)
     })
+  })
+}
+
+// At 12:05, Ann's crew of 3 is overdue, and Bo's hasn't checked in.
+fn overdue_in(short_id: Str, bos_work: Work) -> (Dig, BookingKey) {
+  (dig, ann, bo, _) = small_mission()
+  key = dig.go_in(ann, crew(3, short_id, 11, 12))
+  _ = dig.book(bo, march(1), bos_work)
+  wait(65m)
+  (dig, key)
+}
+
+fn move_annex_behind_shaft(dig: Dig) {
+  dig.alter("annex", (edit it) => it.entered_from = dig.id("shaft"))
+}
+
+test "an overdue crew isn't moved behind blocking work that's under way" {
+  play(() => {
+    (dig, anns) = overdue_in("annex", crew(1, "shaft", 12, 14, blocks: true))
+    before = dig.plan()
+    expect move_annex_behind_shaft(dig) fails e
+      and e.message
+        == "Shaft is blocked now, so the crew in Annex would be shut in. ann's crew in Annex is overdue."
+    expect dig.plan() == before and dig.day(march(1)).schedule.plan == before
+    check_out(dig.director, anns)
+    move_annex_behind_shaft(dig)
+  })
+}
+
+test "a change to the plan doesn't set later work against an overdue crew" {
+  play(() => {
+    (dig, _) = overdue_in("annex", crew(1, "shaft", 13, 14, blocks: true))
+    expect move_annex_behind_shaft(dig) succeeds
+  })
+}
+
+test "an expected crew isn't moved behind blocking work that has been overdue since yesterday" {
+  play(() => {
+    (dig, ann, bo, _) = small_mission()
+    _ = dig.go_in(ann, crew(1, "shaft", 11, 12, blocks: true))
+    _ = dig.book(bo, march(2), crew(1, "annex", 7, 8))
+    move_clock(20h)
+    expect move_annex_behind_shaft(dig) fails e
+      and e.message
+        == "Shaft is blocked now, so the crew in Annex would be shut in. ann's crew in Shaft is overdue."
+  })
+}
+
+test "a limit isn't lowered below the overdue and the expected people together" {
+  play(() => {
+    (dig, _) = overdue_in("annex", crew(3, "shaft", 12, 14))
+    expect dig.alter("hall", (edit it) => it.limit = 5) fails e
+      and e.message
+        == "Hall would have 6 people in or beyond it now, and allow only 5. ann's crew in Annex is overdue."
+    dig.alter("hall", (edit it) => it.limit = 6)
+  })
+}
+
+test "a clash that's already there holds up only a change that makes it worse" {
+  play(() => {
+    (dig, _) = overdue_in("crypt", crew(2, "shaft", 12, 14, blocks: true))
+    dig.alter("annex", (edit it) => it.name = "Store")
+    expect dig.alter("shaft", (edit it) => it.limit = 3) fails e
+      and e.message
+        == "Shaft would have 5 people in or beyond it now, and allow only 3. ann's crew in Crypt is overdue."
+    dig.alter("shaft", (edit it) => it.limit = 5)
   })
 }
 
