@@ -112,6 +112,7 @@ pub fn Model.after(self, asker: Person, request: Request) -> Model {
   match request {
     :book(_, _) => next.check_newest_can_start(none)
     :change(crew, _) => next.check_newest_can_start(crew.work)
+    :change_room(_, _, _) => next.check_no_worse_than(@rooms)
     else => {}
   }
 
@@ -267,4 +268,25 @@ fn Model.check_newest_can_start(self, was: Work?) {
 
   at_fault = too_full + overdue.flat_map(other => @unsafe_rooms([work, other], @minute))
   if not at_fault.is_empty() { fail Refused { at_fault } }
+}
+
+// At this minute, with the overdue crews added, nobody is newly shut in, and no room is further
+// over its limit.
+fn Model.check_no_worse_than(self, were: Rooms) {
+  here = @works_on(@today).filter(work => work.from <= @minute < work.to)
+    + @underground(only_overdue: true)
+  at_fault = @rooms.keys().filter(name => {
+    is_blocked = here.any(it => it.blocks and it.space_id == name)
+    has_more_behind = here.any(
+      it => is_behind(@rooms, it.space_id, name) and not is_behind(were, it.space_id, name)
+    )
+    (is_blocked and has_more_behind)
+      or excess(@rooms, here, name, @minute) > excess(were, here, name, @minute)
+  })
+
+  if not at_fault.is_empty() { fail Refused { at_fault } }
+}
+
+fn excess(rooms: Rooms, works: [Work], name: Str, minute: Int) -> Int {
+  max(0, heads(rooms, works, name, minute) - (rooms.get(name)?.limit else 0))
 }

@@ -141,6 +141,24 @@ pub fn keeps_checked_in_work(
   })
 }
 
+// Whether each of this tomb's overdue crews was already beyond all the blocking work that it's
+// beyond now, of the work that's under way.
+pub fn shuts_in_no_overdue_crew(before: State, after: State, tomb_id: Str, now: SiteTime) -> Bool {
+  was = before.tombs.get(tomb_id) else return true
+  tomb = after.tombs.get(tomb_id) else return true
+  today = after.days.get((tomb_id, now.date)) else return true
+  after.crews_in(tomb_id).all(crew => {
+    booked = after.booking(tomb_id, crew.date, crew.id) else return true
+    here = booked.work.space_id
+    now.elapsed(crew.date) < booked.work.to or today.bookings.all(it => {
+      there = it.work.space_id
+      not (it.work.blocks and it.work.is_inside_at(now.minute) and there != here)
+        or not tomb.plan.is_within(here, there)
+        or was.plan.is_within(here, there)
+    })
+  })
+}
+
 // What the rules above add up to, whether it's the crews or their bookings that have changed.
 pub proof fn no_crew_outgrows_its_booking(
   before: State,

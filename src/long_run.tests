@@ -20,7 +20,9 @@ import ./overview
 import ./people { invited }
 import ./plans
 import ./repeats
-import ./requests { Asked, days_after, draw_request, draw_rivals, draw_wait }
+import ./requests {
+  Asked, days_after, draw_request, draw_rivals, draw_room_change, draw_shift, draw_wait, pick,
+}
 
 with scenarios
 
@@ -173,6 +175,12 @@ fn Run.ask(edit self, asked: Asked) -> Bool {
       if goes_in { expect message.ends_with(" is overdue.") }
     }
 
+    if asked.request is :change_room(_, _, _)
+        and reply.text_at("message").ends_with(" is overdue.") {
+      expect at_fault.any(name => reply.text_at("message").starts_with("{name} "))
+      @held_up.push(kind_of(asked.request))
+    }
+
     return false
   }
 
@@ -277,6 +285,44 @@ test "on each night, a run has every kind of request both accepted and refused" 
       run.go_on(1, long_run).map(((asked, is_accepted)) => (kind_of(asked.request), is_accepted))
     expect Set.of(kinds).size == 11 * 2
     expect run.held_up.has("book") and run.held_up.has("check in")
+  })
+}
+
+// A long run seldom changes the plan just when a crew is overdue and another is expected. Here one
+// shift goes in and stays, and the next, which was booked in good time, doesn't check in.
+fn Run.replan_around_overdue_crews(edit self, seed: u32) {
+  var rng = random.new(seed)
+  next_hour = Model { ..@model, minute: @model.minute + 60 }
+  for work in draw_shift(edit rng, @model, "A") + draw_shift(edit rng, next_hour, "B") {
+    _ = @ask(Asked { asker: pick(edit rng, Person.all), request: :book(@model.today, work) })
+  }
+
+  @check_calendar()
+  for crew in @model.crews.filter(it => it.work.from == @model.minute) {
+    expect @ask(Asked {
+      asker: crew.leader,
+      request: :check_in(crew, 1 + rng.below(crew.work.crew)),
+    })
+  }
+
+  @wait(pick(edit rng, [60, 65, 119]))
+  for _ in 0..60 { _ = @ask(draw_room_change(edit rng, @model)) }
+  @check_calendar()
+}
+
+test "with crews overdue, a plan is accepted just when it makes no clash worse" (seed: u32) {
+  set_time_limit(2m)
+  play(() => {
+    var run = Run(:usual)
+    run.replan_around_overdue_crews(seed)
+  })
+}
+
+test "such a run has changes that only an overdue crew holds up" {
+  play(() => {
+    var run = Run(:usual)
+    run.replan_around_overdue_crews(1)
+    expect run.held_up.has("change a room")
   })
 }
 

@@ -181,6 +181,32 @@ fn draw_plan_change(edit rng: Rng, model: Model, label: Str) -> Asked {
   Asked { asker, request }
 }
 
+// Up to three crews for this hour.
+pub fn draw_shift(edit rng: Rng, model: Model, label: Str) -> List<Work> {
+  List.filled_by(1 + rng.below(3), i => Work {
+    ..draw_work(edit rng, model, model.today, "{label}.{i}"),
+    from: model.minute,
+    to: model.minute + 60,
+    crew: 1 + rng.below(2),
+  })
+}
+
+// The director moves a room, or gives it a limit that's close to a small crew's size.
+pub fn draw_room_change(edit rng: Rng, model: Model) -> Asked {
+  name = draw_room_name(edit rng, model)
+  seen = model.rooms.get(name) else panic("no room is removed")
+  room = if rng.chance(0.5) {
+    Room { ..seen, limit: 1 + rng.below(8) }
+  } else {
+    Room {
+      ..seen,
+      outer: if rng.chance(0.1) { none } else { some(draw_room_name(edit rng, model)) },
+    }
+  }
+
+  Asked { asker: :admin, request: :change_room(name, seen, room) }
+}
+
 // How many minutes to wait, which is often until a crew goes in or comes out.
 pub fn draw_wait(edit rng: Rng, model: Model) -> Int {
   turns = model.works_on(model.today).flat_map(work => [work.from, work.from + 1, work.to])

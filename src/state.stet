@@ -238,6 +238,12 @@ pub State is saved_state.Stored {
 
     tx.guard_rule("a checked-in crew's work isn't canceled or moved", bookings_stay)
 
+    overdue_can_leave = tombs.all_changes(before.tombs, (id, _, _) => {
+      crew_rules.shuts_in_no_overdue_crew(before, after, id, site_time)
+    })
+
+    tx.guard_rule("no plan puts an overdue crew behind blocking work", overdue_can_leave)
+
     only_own_notices = notices.all_old_rows(before.notices, notice => notice.owner == tx.user_id)
     tx.guard_rule("only its reader can dismiss a notice", only_own_notices)
 
@@ -257,6 +263,7 @@ pub State is saved_state.Stored {
       proved require if is_valid(before) { visits_are_true }
       proved require if is_valid(before) { bookings_stay }
       proved require if is_valid(before) { nobody_is_checked_in }
+      proved require if is_valid(before) { overdue_can_leave }
       proof if is_valid(before) and crews_are_safe(before) and crews_fit_their_bookings(before) {
         crew_rules.no_crew_outgrows_its_booking(before, after, tx.user_id, is_staff, tx.now)
       }

@@ -410,6 +410,18 @@ test "a plan keeps room for a crew that has been inside since yesterday" {
   expect is_allowed_once_in("dee", later: 24h, db => db.tombs.put("tomb", tomb)) == (limit == 2)
 }
 
+test "no plan puts an overdue crew behind blocking work that's under way" {
+  (from, blocks, outer) = (each(11, 12), each(false, true), each("annex", "hall"))
+  plan = altered("crypt", (edit space) => space.entered_from = outer)
+  allowed = is_allowed_once_in("ann", later: 24h, db => {
+    db.tombs.put("tomb", Tomb { name: "TT 99", plan, is_sample: true })
+    day = day_of([crew(1, "annex", from, 13, blocks: blocks)])
+    db.days.put(("tomb", march(2)), Schedule { ..day, plan })
+  })
+
+  expect allowed == (from == 12 or not blocks or outer == "hall")
+}
+
 test "a tomb isn't removed while anyone is checked in, even if they're checked out with it" {
   checks_out = each(false, true)
   expect not is_allowed_once_in("ann", later: 1h, db => {
