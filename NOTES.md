@@ -20,6 +20,7 @@ None.
 14. A crew never has more people inside than it booked, even if two people add to it at once.
 15. Person-hours count each person from the minute when they went in, and no earlier.
 16. A crew is never checked out by someone whose screen showed that it hadn't checked in.
+17. No change to the plan puts an overdue crew behind blocking work that's under way.
 
 ## Other rules
 - A **member** sees every tomb and booking, and books, changes, repeats, ends and cancels their own work, checks its crew in and out, and adds its latecomers. Each booking says whether it's conservation, survey or excavation, so one person can lead any of them.
@@ -66,6 +67,7 @@ None.
 - Every screen warns of each overdue crew, with its tomb, space, leader and number of people inside, and when it was due out.
 - Work can be booked or moved to start now only if it fits, at this minute, with the overdue crews' people added to the bookings. Work that already starts now counts as moved if it changes its space, grows or begins to block. Later work and existing bookings aren't held up.
 - A change to the plan is refused, naming a crew, if it would remove a checked-in crew's space, shut that crew in, or put checked-in people over a limit.
+- A change to the plan is also judged at this minute, with the overdue crews' people added to the bookings. It's refused if a crew would be beyond blocking work that it wasn't beyond before, or a space would be over its limit by more than before. The refusal names the space, and the leader of one overdue crew that's involved. A clash that's already there holds up no change that leaves it no worse, and later work isn't set against overdue crews.
 - "Inside now" counts only people who are checked in. Work that's under way and hasn't checked in is "Expected", and holds its room. A crew holds all the room that it booked, even if fewer check in.
 - The diagram, the timeline and the week show booked loads. Today's diagram also tags each space that has people checked in at or beyond it now, whichever time it's showing, and marks an overdue crew's own space.
 - A crew's line in the logbook is under its booking's date, with its head count, its times in and out, who recorded each, and its minutes overdue. Its person-hours go by that count, its latecomers and their times, in whole minutes. Other finished work is "Not checked in", counts as booked, and can be filtered out.

@@ -1,5 +1,6 @@
 // Puts an obstacle into words, which are the same on the page and in the server's refusal.
 import ./check_ins { Present }
+import ./clashes { Clash }
 import ./obstacles { Bottleneck, Obstacle }
 import ./plan { Plan }
 import ./site_time { SiteTime, clock, long_date, short_date }
@@ -36,8 +37,21 @@ pub fn explain_now(
     :too_full(full) => explain_limit(there, Bottleneck { ..full, minute: now.minute }, work.crew)
   }
 
-  late = inside.first_where(it => it.is_overdue(now) and is_in_the_way(plan, it, obstacle))
-    else return reason
+  naming_overdue(reason, plan, inside.filter(it => is_in_the_way(plan, it, obstacle)), now)
+}
+
+// For a change that would give the tomb this plan.
+pub fn explain_clash(plan: Plan, clash: Clash, inside: [Present], now: SiteTime) -> Text {
+  reason: Text = match clash {
+    :shut_in(inner, outer) => "{plan.name_of(outer.work.space_id)} is blocked now, so the crew in {plan.name_of(inner.work.space_id)} would be shut in."
+    :too_full(full) => "{plan.name_of(full.space_id)} would have {people(full.load)} in or beyond it now, and allow only {full.limit}."
+  }
+
+  naming_overdue(reason, plan, inside.filter(it => clash.involves(plan, it.booking)), now)
+}
+
+fn naming_overdue(reason: Str, plan: Plan, involved: [Present], now: SiteTime) -> Text {
+  late = involved.first_where(it => it.is_overdue(now)) else return reason
   "{reason} {late.leader}'s crew in {plan.name_of(late.booking.work.space_id)} is overdue."
 }
 

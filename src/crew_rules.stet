@@ -2,6 +2,7 @@
 // does, so a slip in a mutation isn't repeated here.
 import time { Date }
 import ../share/check_ins { CheckIn, Stamp, Visit }
+import ../share/plan { Plan }
 import ../share/site_time { SiteTime, whole_minute }
 import ../share/work { Booking }
 import ./day_rules { is_cut_short, is_same_crew }
@@ -141,20 +142,24 @@ pub fn keeps_checked_in_work(
   })
 }
 
-// Whether each of this tomb's overdue crews was already beyond all the blocking work that it's
-// beyond now, of the work that's under way.
-pub fn shuts_in_no_overdue_crew(before: State, after: State, tomb_id: Str, now: SiteTime) -> Bool {
-  was = before.tombs.get(tomb_id) else return true
-  tomb = after.tombs.get(tomb_id) else return true
-  today = after.days.get((tomb_id, now.date)) else return true
-  after.crews_in(tomb_id).all(crew => {
-    booked = after.booking(tomb_id, crew.date, crew.id) else return true
+// Whether `plan` puts none of this tomb's overdue crews beyond blocking work that's under way,
+// unless the plan `was` had it there already.
+pub fn shuts_in_no_overdue_crew(
+  db: State,
+  tomb_id: Str,
+  was: Plan,
+  plan: Plan,
+  now: SiteTime,
+) -> Bool {
+  today = db.days.get((tomb_id, now.date)) else return true
+  db.crews_in(tomb_id).all(crew => {
+    booked = db.booking(tomb_id, crew.date, crew.id) else return true
     here = booked.work.space_id
     now.elapsed(crew.date) < booked.work.to or today.bookings.all(it => {
       there = it.work.space_id
       not (it.work.blocks and it.work.is_inside_at(now.minute) and there != here)
-        or not tomb.plan.is_within(here, there)
-        or was.plan.is_within(here, there)
+        or not plan.is_within(here, there)
+        or was.is_within(here, there)
     })
   })
 }

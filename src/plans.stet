@@ -4,7 +4,8 @@ import time { Date }
 import unicode
 import server/backend { Tx }
 import ../share/changes { Misfit }
-import ../share/check_ins { underground }
+import ../share/check_ins { underground, with_overdue }
+import ../share/clashes
 import ../share/history
 import ../share/plan { Plan, Space }
 import ../share/safety { is_safe }
@@ -14,6 +15,8 @@ import ../share/wording
 import ../share/work { Minute }
 import ./access
 import ./account
+import ./crew_rules
+import ./crews
 import ./days
 import ./state { State, Tomb }
 
@@ -87,6 +90,7 @@ fn save(edit db: State, now: SiteTime, tomb_id: Str, tomb: Tomb, plan: Plan) {
 
   replan_days(edit db, now, tomb_id, plan)
   check_crews_fit(db, now, tomb_id, plan)
+  check_no_worse_now(db, now, tomb_id, tomb.plan, plan)
   formers = history.with_change(tomb.formers, tomb.plan, plan, now)
   db.tombs.put(tomb_id, Tomb { ..tomb, plan, formers })
 }
@@ -107,6 +111,19 @@ fn check_crews_fit(db: State, now: SiteTime, tomb_id: Str, plan: Plan) {
       "{leader}'s crew, which is checked in to {plan.name_of(work.space_id)}, would no longer fit. {reason}"
     )
   }
+}
+
+// The bookings may fit, and the checked-in crews too, while an overdue crew and an expected one
+// don't fit together.
+fn check_no_worse_now(db: State, now: SiteTime, tomb_id: Str, was: Plan, plan: Plan) {
+  claim if succeeds {
+    crew_rules.shuts_in_no_overdue_crew(db, tomb_id, was, plan, now)
+  }
+
+  inside = crews.present(db, tomb_id)
+  today = with_overdue(days.schedule(db, tomb_id, now.date), now.date, inside, now)
+  clash = clashes.new_clash(was, plan, today.bookings, now.minute) else return
+  fail calls.invalid(wording.explain_clash(plan, clash, inside, now))
 }
 
 // Applies a plan to the rest of today, and to every later day.

@@ -238,8 +238,9 @@ pub State is saved_state.Stored {
 
     tx.guard_rule("a checked-in crew's work isn't canceled or moved", bookings_stay)
 
-    overdue_can_leave = tombs.all_changes(before.tombs, (id, _, _) => {
-      crew_rules.shuts_in_no_overdue_crew(before, after, id, site_time)
+    overdue_can_leave = tombs.all_changes(before.tombs, (id, was, now) => {
+      (some(earlier), some(tomb)) = (was, now) else return true
+      crew_rules.shuts_in_no_overdue_crew(after, id, earlier.plan, tomb.plan, site_time)
     })
 
     tx.guard_rule("no plan puts an overdue crew behind blocking work", overdue_can_leave)
