@@ -80,7 +80,12 @@ view Facts(plan: Plan, entry: Entry) {
     <dt>"Trade"</dt>
     <dd>{@work.trade.label}</dd>
     <dt>"Way in"</dt>
-    <dd>{@way_in.join(" → ")}</dd>
+    <dd>
+      for i, name in @way_in key i {
+        if i > 0 { " → " }
+        <span>{name}</span>
+      }
+    </dd>
   </dl>
 }
 

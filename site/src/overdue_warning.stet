@@ -17,9 +17,12 @@ pub view OverdueWarning(crews: List<Overdue>) {
       <p class="alert danger notice overdue-warning" role="alert">
         <Icon name={icons.triangle_alert}/>
         <span>
-          <strong>"Overdue in {crew.tomb_name}: "</strong>
-          <a href={address_of(crew.key)}>"{crew.leader}'s crew in {crew.space_name}"</a>
-          ", {people(crew.heads)}, due out at {clock(crew.due)} on {short_date(crew.key.date)}."
+          <strong>"Overdue in " <span>{crew.tomb_name}</span> ": "</strong>
+          <a href={address_of(crew.key)}>
+            <span>{crew.leader}</span> "'s crew in " <span>{crew.space_name}</span>
+          </a>
+          ", " <span>{people(crew.heads)}</span>
+          ", due out at {clock(crew.due)} on {short_date(crew.key.date)}."
         </span>
       </p>
     }

@@ -29,7 +29,11 @@ pub view RepeatDialog(entry: Entry, on.close) {
     >
       <hgroup>
         <h2>"Repeat “{entry.work.purpose}”"</h2>
-        <p>"{people(entry.work.crew)} in {entry.space_name}, {hours_of(entry.work)}"</p>
+        <p>
+          "{people(entry.work.crew)} in "
+          <span>{entry.space_name}</span> ", "
+          <span>{hours_of(entry.work)}</span>
+        </p>
       </hgroup>
       <div class="openings">
         for opening in @openings else [] {
