@@ -13,6 +13,7 @@ import ./account { joined }
 import ./bookings
 import ./calendar { BookingKey }
 import ./crews
+import ./isolation { loose_arabic, without_marks }
 import ./logbook
 import ./main { play }
 import ./mission { Dig, set_clock, small_dig }
@@ -162,9 +163,10 @@ fn Run.ask(edit self, asked: Asked) -> Bool {
   reply = @send(asked)
   @model = @model.after(asked.asker, asked.request) catch Refused { at_fault } {
     expect 400 <= reply.status() < 500
+    expect loose_arabic(reply.text_at("message")) == ""
+    message = without_marks(reply.text_at("message"))
     goes_in = asked.request is :check_in(_, _) | :add_people(_, _)
     if (goes_in or asked.request is :book(_, _) | :change(_, _)) and not at_fault.is_empty() {
-      message = reply.text_at("message")
       expect at_fault.any(
         name => message.starts_with("{name} ") or message.starts_with("Blocking {name} ")
       )
@@ -175,9 +177,8 @@ fn Run.ask(edit self, asked: Asked) -> Bool {
       if goes_in { expect message.ends_with(" is overdue.") }
     }
 
-    if asked.request is :change_room(_, _, _)
-        and reply.text_at("message").ends_with(" is overdue.") {
-      expect at_fault.any(name => reply.text_at("message").starts_with("{name} "))
+    if asked.request is :change_room(_, _, _) and message.ends_with(" is overdue.") {
+      expect at_fault.any(name => message.starts_with("{name} "))
       @held_up.push(kind_of(asked.request))
     }
 

@@ -13,7 +13,8 @@ pub fn pick<T: Copy>(edit rng: Rng, choices: [T]) -> T {
 
 pub fn days_after(date: Date, days: Int) -> Date { date.plus_days(days) else panic("it's 2027") }
 
-// `label` makes the new work or room unlike any other.
+// `label` makes the new work or room unlike any other. Those are named in Arabic, so that a refusal
+// shows whether it sets its names apart.
 pub fn draw_request(edit rng: Rng, model: Model, label: Str) -> Asked {
   roll = rng.below(38)
   if roll >= 33 { return draw_addition(edit rng, model, label) }
@@ -143,7 +144,7 @@ fn draw_work(edit rng: Rng, model: Model, date: Date, label: Str) -> Work {
     crew: 1 + rng.below(4),
     blocks: rng.chance(0.25),
     trade: pick(edit rng, Trade.all),
-    purpose: "Job {label}",
+    purpose: "عمل {label}",
   }
 }
 
@@ -175,7 +176,7 @@ fn draw_plan_change(edit rng: Rng, model: Model, label: Str) -> Asked {
       newest = model.rooms.size - 1
       :remove_room(model.rooms.keys()[newest], model.rooms.values()[newest])
     }
-    else => :add_room(if rng.chance(0.4) { name } else { "Room {label}" }, Room { outer, limit })
+    else => :add_room(if rng.chance(0.4) { name } else { "غرفة {label}" }, Room { outer, limit })
   }
 
   Asked { asker, request }

@@ -46,7 +46,7 @@ test "a sample can be removed after it has been tried, and leaves no work"
 }
 
 // Loads the sample, and has Ann book 2 in the shrine for 11:00–13:00, today and tomorrow.
-fn sample_with_ann_inside() -> (TestClient, TestClient, BookingKey) {
+pub fn sample_with_ann_inside() -> (TestClient, TestClient, BookingKey) {
   (director, ann) = (signed_in("admin"), joined("ann"))
   director.send(Server.sample.load())
   ids = [1, 2].map(day => ann.send(Server.bookings.book("nebseny", march(day), in_the_shrine())))
@@ -54,7 +54,7 @@ fn sample_with_ann_inside() -> (TestClient, TestClient, BookingKey) {
   (director, ann, BookingKey { tomb_id: "nebseny", date: march(1), id: ids[0] })
 }
 
-fn in_the_shrine() -> Work { crew(2, "shrine", 11, 13) }
+pub fn in_the_shrine() -> Work { crew(2, "shrine", 11, 13) }
 
 fn ask_to_remove(director: TestClient) -> BrowserTab {
   tab = director.open_tab("/tombs/nebseny/plan")
