@@ -27,6 +27,7 @@ None.
 - A **deputy** also invites and disables members, enables them again even if a director disabled them, cancels or ends anyone's booking, checks anyone's crew in or out, and adds its latecomers. Its leader gets a notice.
 - A **director** also lists the tombs and their spaces, and gives out roles.
 - Nobody can take a name that someone else has, whatever its case or spacing. A new name shows on all of that person's work, even in the logbook. A director who's added by the settings is "Director", or "Director 2" if that's taken.
+- On every screen, refusals and notices included, a name or a description reads in its own direction, which is that of its first letter, and moves nothing around it. Saved names, the search and the download have it just as it was typed.
 - Nobody joins without an invitation, since the calendar shows when a tomb is empty.
 - Every time is Egypt's, by the server's clock, wherever the reader is and whatever their device says. A booking lies within one day.
 - A booking includes the time to get in and out, so one may begin at the minute when another ends.

@@ -1,6 +1,7 @@
 // Puts an obstacle into words, which are the same on the page and in the server's refusal.
 import ./check_ins { Present }
 import ./clashes { Clash }
+import ./direction { isolated }
 import ./obstacles { Bottleneck, Obstacle }
 import ./plan { Plan }
 import ./site_time { SiteTime, clock, long_date, short_date }
@@ -9,13 +10,16 @@ import ./work { Minute, Work }
 
 pub fn people(count: Int) -> Text { count.with_noun("person", "people") }
 
+// A space's name as it goes into a sentence.
+pub fn space_name(plan: Plan, id: Str) -> Text { isolated(plan.name_of(id)) }
+
 pub fn explain(plan: Plan, work: Work, obstacle: Obstacle) -> Text {
-  here = plan.name_of(work.space_id)
+  here = space_name(plan, work.space_id)
   match obstacle {
     :not_on_the_plan => "That space is no longer on the plan."
-    :blocked_by(other) => "{plan.name_of(other.work.space_id)} is blocked {when_and_why(other.work)}, so a crew in {here} would be shut in."
-    :would_shut_in(other) => "Blocking {here} would shut in the crew that's in {plan.name_of(other.work.space_id)} {when_and_why(other.work)}."
-    :too_full(full) => explain_limit(plan.name_of(full.space_id), full, work.crew)
+    :blocked_by(other) => "{space_name(plan, other.work.space_id)} is blocked {when_and_why(other.work)}, so a crew in {here} would be shut in."
+    :would_shut_in(other) => "Blocking {here} would shut in the crew that's in {space_name(plan, other.work.space_id)} {when_and_why(other.work)}."
+    :too_full(full) => explain_limit(space_name(plan, full.space_id), full, work.crew)
   }
 }
 
@@ -28,12 +32,12 @@ pub fn explain_now(
   inside: [Present],
   now: SiteTime,
 ) -> Text {
-  (here, there) = (plan.name_of(work.space_id), plan.name_of(obstacle.space_id(work)))
+  (here, there) = (space_name(plan, work.space_id), space_name(plan, obstacle.space_id(work)))
   reason: Text = match obstacle {
     :not_on_the_plan => explain(plan, work, obstacle)
     :blocked_by(_) =>
       "{there} is blocked by a crew that's checked in, so a crew in {here} would be shut in."
-    :would_shut_in(other) => "Blocking {here} would shut in the crew that's checked in to {plan.name_of(other.work.space_id)}."
+    :would_shut_in(other) => "Blocking {here} would shut in the crew that's checked in to {space_name(plan, other.work.space_id)}."
     :too_full(full) => explain_limit(there, Bottleneck { ..full, minute: now.minute }, work.crew)
   }
 
@@ -43,8 +47,8 @@ pub fn explain_now(
 // For a change that would give the tomb this plan.
 pub fn explain_clash(plan: Plan, clash: Clash, inside: [Present], now: SiteTime) -> Text {
   reason: Text = match clash {
-    :shut_in(inner, outer) => "{plan.name_of(outer.work.space_id)} is blocked now, so the crew in {plan.name_of(inner.work.space_id)} would be shut in."
-    :too_full(full) => "{plan.name_of(full.space_id)} would have {people(full.load)} in or beyond it now, and allow only {full.limit}."
+    :shut_in(inner, outer) => "{space_name(plan, outer.work.space_id)} is blocked now, so the crew in {space_name(plan, inner.work.space_id)} would be shut in."
+    :too_full(full) => "{space_name(plan, full.space_id)} would have {people(full.load)} in or beyond it now, and allow only {full.limit}."
   }
 
   naming_overdue(reason, plan, inside.filter(it => clash.involves(plan, it.booking)), now)
@@ -52,7 +56,7 @@ pub fn explain_clash(plan: Plan, clash: Clash, inside: [Present], now: SiteTime)
 
 fn naming_overdue(reason: Str, plan: Plan, involved: [Present], now: SiteTime) -> Text {
   late = involved.first_where(it => it.is_overdue(now)) else return reason
-  "{reason} {late.leader}'s crew in {plan.name_of(late.booking.work.space_id)} is overdue."
+  "{reason} {isolated(late.leader)}'s crew in {space_name(plan, late.booking.work.space_id)} is overdue."
 }
 
 fn is_in_the_way(plan: Plan, crew: Present, obstacle: Obstacle) -> Bool {
@@ -82,7 +86,7 @@ pub fn before_the_plan(since: Minute) -> Text {
 }
 
 fn when_and_why(work: Work) -> Text {
-  "from {clock(work.from)} to {clock(work.to)} for “{work.purpose}”"
+  "from {clock(work.from)} to {clock(work.to)} for “{isolated(work.purpose)}”"
 }
 
 fn explain_limit(name: Str, full: Bottleneck, crew: Int) -> Text {

@@ -52,6 +52,15 @@ fieldset[name=code] { display: contents }
 .unsaved:not(:has(a, button, dl)) { display: none }
 .unsaved dl { display: grid; grid-template-columns: auto 1fr; gap: 0.125rem 1rem; align-items: baseline }
 .unsaved :is(dt, dd) { margin: 0 }
+
+/* As a block, a name that's too long loses its end, whichever way it reads. */
+:is(.week, .space-list) bdi { display: block; overflow: hidden; text-align: left; text-overflow: ellipsis }
+.job bdi, .space-list :is(bdi, small) { white-space: nowrap }
+.space-list bdi { flex: 1 }
+
+/* Stet draws these names itself: a draft's entries, and a filter's choices. */
+.unsaved dd, .logbook label > * { unicode-bidi: plaintext; text-align: left }
+
 .stats { margin-bottom: 1rem }
 h2[tabindex] { outline: none }
 h1, h2 { overflow-wrap: anywhere }

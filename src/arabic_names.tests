@@ -1,7 +1,7 @@
 // Names that are written from right to left, in the app's English sentences.
 import calls { Edit, Seen }
 import test_tabs { BrowserTab, css }
-import server/scenarios { TestClient, wait }
+import server/scenarios { TestClient, move_clock, wait }
 import ../share/schedule { crew }
 import ../share/site_time { march }
 import ../share/work { Work }
@@ -193,5 +193,24 @@ test "nor has the refusal to remove a sample, or the notice that it has gone" {
     check_out(ann, key)
     director.send(remove)
     expect ann.send(Server.notices.mine()).map(it => loose_arabic(it.text)) == [""]
+  })
+}
+
+test "what's saved, searched and downloaded has the names just as they were typed" {
+  play(() => {
+    (dig, ann, bo, _) = arabic_mission()
+    _ = dig.book(bo, march(1), crew(1, "annex", 11, 12))
+    tab = ann.open_tab("/tombs/{dig.tomb_id}")
+    tab.click("Book work")
+    tab.type("What's the work?", job)
+    tab.click("Book")
+    expect dig.listed(march(1))[1] == "{ahmed}: 2 in {crypt}, 11:00–13:00"
+    move_clock(2h)
+    tab.visit("/tombs/{dig.tomb_id}/logbook")
+    tab.type(css("input[type=search]"), crypt)
+    tab.click("Download")
+    expect tab.downloads()[0].text().trim().lines()[1..] == [
+      "2027-03-01,11:00–13:00,{job},{crypt},Conservation,{ahmed},2,no,4.00,Not checked in,,,,,,,",
+    ]
   })
 }

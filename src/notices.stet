@@ -2,6 +2,7 @@
 // added latecomers to it, or removed it with its tomb.
 import server/backend { Tx, User }
 import server/private_rows { Private }
+import ../share/direction { isolated }
 import ../share/site_time { SiteTime, hours_of }
 import ../share/work { Booking }
 import ./access
@@ -37,7 +38,7 @@ pub fn tell_leader(edit db: State, edit tx: Tx, key: BookingKey, booking: Bookin
   if leader_id == tx.user_id { return }
   (doer, tomb) = (account.name_of(db, tx.user_id), access.tomb(db, key.tomb_id))
   when: Text = "{SiteTime(tx.now).name_day(key.date)}, {hours_of(work)}"
-  text: Text = "{doer} {deed} your booking “{work.purpose}” in {tomb.name} ({when})."
+  text: Text = "{isolated(doer)} {deed} your booking “{isolated(work.purpose)}” in {isolated(tomb.name)} ({when})."
   tell(edit db, edit tx, leader_id, text)
 }
 
@@ -47,7 +48,7 @@ pub fn tell_of_removal(edit db: State, edit tx: Tx, tomb_name: Str, losers: [Tex
     gained(old db, db, id) == (if losers.has(id) { 1 } else { 0 })
   }
 
-  doer = account.name_of(db, tx.user_id)
+  (doer, tomb) = (isolated(account.name_of(db, tx.user_id)), isolated(tomb_name))
   readers = Set.of(losers)
   for leader_id in readers {
     invariant every id: Text {
@@ -55,7 +56,7 @@ pub fn tell_of_removal(edit db: State, edit tx: Tx, tomb_name: Str, losers: [Tex
     }
 
     lost = losers.count(it => it == leader_id).with_noun("booking", "bookings")
-    tell(edit db, edit tx, leader_id, "{doer} removed {tomb_name}, and with it {lost} of yours.")
+    tell(edit db, edit tx, leader_id, "{doer} removed {tomb}, and with it {lost} of yours.")
   }
 }
 

@@ -6,6 +6,7 @@ import server/backend { Tx }
 import ../share/changes { Misfit }
 import ../share/check_ins { underground, with_overdue }
 import ../share/clashes
+import ../share/direction { isolated }
 import ../share/history
 import ../share/plan { Plan, Space }
 import ../share/safety { is_safe }
@@ -52,7 +53,7 @@ export mutation remove_space(
   seen.check_unchanged(find_space(tomb.plan, id))
   if tomb.plan.branches(id).first() is some(inner) {
     fail calls.invalid(
-      "{tomb.plan.name_of(inner)} is entered from here. Move or remove that first."
+      "{wording.space_name(tomb.plan, inner)} is entered from here. Move or remove that first."
     )
   }
 
@@ -98,7 +99,7 @@ fn save(edit db: State, now: SiteTime, tomb_id: Str, tomb: Tomb, plan: Plan) {
 // An overdue crew is in no day's bookings any more, but is still underground.
 fn check_crews_fit(db: State, now: SiteTime, tomb_id: Str, plan: Plan) {
   _ = changes.with_plan(underground(plan, db.crews_in(tomb_id)), plan, 0) catch misfit {
-    leader = account.name_of(db, misfit.booking.leader_id)
+    leader = isolated(account.name_of(db, misfit.booking.leader_id))
     if misfit.obstacle is :not_on_the_plan {
       fail calls.invalid(
         "{leader}'s crew is checked in here. A space can be removed once it's out."
@@ -108,7 +109,7 @@ fn check_crews_fit(db: State, now: SiteTime, tomb_id: Str, plan: Plan) {
     work = misfit.booking.work
     reason = wording.explain_now(plan, work, misfit.obstacle, [], now)
     fail calls.invalid(
-      "{leader}'s crew, which is checked in to {plan.name_of(work.space_id)}, would no longer fit. {reason}"
+      "{leader}'s crew, which is checked in to {wording.space_name(plan, work.space_id)}, would no longer fit. {reason}"
     )
   }
 }
@@ -168,7 +169,7 @@ spec fn is_replanned(was: Schedule?, now: Schedule?, plan: Plan, since: Minute) 
 
 fn objection(plan: Plan, day_name: Str, misfit: Misfit) -> Text {
   work = misfit.booking.work
-  booking: Text = "“{work.purpose}” ({day_name}, {hours_of(work)})"
+  booking: Text = "“{isolated(work.purpose)}” ({day_name}, {hours_of(work)})"
   if misfit.obstacle is :not_on_the_plan {
     return "{booking} is booked here. A space can be removed once it has no work today or later."
   }

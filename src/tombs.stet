@@ -3,6 +3,7 @@ import calls { Edit, Seen }
 import time { Date }
 import unicode
 import server/backend { Tx, User }
+import ../share/direction { isolated }
 import ../share/plan { Plan }
 import ../share/site_time { SiteTime, clock }
 import ./access
@@ -57,7 +58,7 @@ export mutation remove(edit db: State, edit tx: Tx, id: Text, seen: Seen<Plan>, 
   if db.crews_in(id).first() is some(crew) {
     (leader, space) = (account.name_of(db, crew.leader_id), tomb.plan.name_of(crew.space_id))
     fail calls.invalid(
-      "{leader}'s crew is checked in to {space}, so this tomb can't be removed yet."
+      "{isolated(leader)}'s crew is checked in to {isolated(space)}, so this tomb can't be removed yet."
     )
   }
 
@@ -109,7 +110,7 @@ fn check_others_are_out(db: State, tx: Tx, id: Str) {
   ) else return
   (leader, space) = (account.name_of(db, inside.leader_id), day.plan.name_of(inside.work.space_id))
   fail calls.invalid(
-    "{leader} has a crew in {space} until {clock(inside.work.to)}, so this tomb can't be removed yet."
+    "{isolated(leader)} has a crew in {isolated(space)} until {clock(inside.work.to)}, so this tomb can't be removed yet."
   )
 }
 

@@ -55,7 +55,13 @@ view NameForm(name: account.UserName) {
       toasts.show("Your name has been changed.", kind: :success)
     }
   >
-    <Field label="Name on your bookings" value={edit @draft} required autocomplete="name"/>
+    <Field
+      label="Name on your bookings"
+      value={edit @draft}
+      dir="auto"
+      required
+      autocomplete="name"
+    />
     <button>"Change name"</button>
   </form>
 }

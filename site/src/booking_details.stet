@@ -2,6 +2,7 @@
 import calls
 import icons { Icon }
 import widgets/dialog
+import ../../share/direction { isolated }
 import ../../share/history { plan_at }
 import ../../share/plan { Plan }
 import ../../share/site_time { Stage, hours_of }
@@ -11,6 +12,7 @@ import ../../src/calendar { Day, Entry }
 import ./booking_forms { ChangeBooking }
 import ./check_controls { CheckControls }
 import ./crew_card { Badges, stage_of }
+import ./names { Name }
 import ./preview { LoadsWith, without }
 import ./repeat_dialog { RepeatDialog }
 import ./site_clock
@@ -28,7 +30,7 @@ pub view BookingDetails(day: Day, entry: Entry, on.pick: Slot, on.close) {
       <aside class="card stack">
         <header class="row details-title">
           // The focus brings this into view, since the booking may have been picked far below.
-          <h2 tabindex="-1" autofocus>{entry.work.purpose}</h2>
+          <h2 tabindex="-1" autofocus><Name text={entry.work.purpose}/></h2>
           <button class="ghost icon small end" aria-label="Back to all crews" on.click={on.close()}>
             <Icon name={icons.x}/>
           </button>
@@ -72,7 +74,7 @@ view Facts(plan: Plan, entry: Entry) {
     <dt>"Time"</dt>
     <dd>{hours_of(@work)}</dd>
     <dt>"Crew"</dt>
-    <dd>"{people(@work.crew)}, led by {entry.leader}"</dd>
+    <dd>"{people(@work.crew)}, led by " <Name text={entry.leader}/></dd>
     if entry.attendance is :checked_in(heads) {
       <dt>"Checked in"</dt>
       <dd>{people(heads)}</dd>
@@ -83,7 +85,7 @@ view Facts(plan: Plan, entry: Entry) {
     <dd>
       for i, name in @way_in key i {
         if i > 0 { " → " }
-        <span>{name}</span>
+        <Name text={name}/>
       }
     </dd>
   </dl>
@@ -97,7 +99,7 @@ view StopButton(entry: Entry, stage: Stage, on.remove) {
       class="ghost danger"
       on.click={
         if await dialog.confirm(
-          "Cancel “{entry.work.purpose}”?",
+          "Cancel “{isolated(entry.work.purpose)}”?",
           detail: "Others can then book its time.",
           accept: "Yes, cancel it",
           decline: "Keep it",

@@ -3,10 +3,12 @@
 import calls
 import icons { Icon }
 import widgets/dialog
+import ../../share/direction { isolated }
 import ../../share/wording { people }
 import ../../src/calendar { Entry }
 import ../../src/crews
 import ./crew_card { heads_of, is_expected, is_overdue }
+import ./names { Name }
 import ./site_clock
 
 pub view CheckControls(entry: Entry) {
@@ -15,7 +17,7 @@ pub view CheckControls(entry: Entry) {
 
   if not entry.may_check { return }
 
-  whose: Text = "{entry.leader}'s crew in {entry.space_name}"
+  whose: Text = "{entry.leader}'s crew in {entry.space_name}"  // for labels, which aren't drawn
 
   if entry.attendance is :checked_in(_) {
     <div class="checked-in">
@@ -29,7 +31,7 @@ pub view CheckControls(entry: Entry) {
         aria-label="Check out {whose}"
         on.click={
           if await dialog.confirm(
-            "Is all of {whose} out?",
+            "Is all of {isolated(entry.leader)}'s crew in {isolated(entry.space_name)} out?",
             detail: "Checking out finishes its work, and others can then fill or block its way out.",
             accept: "Yes, check out",
             decline: "Not yet",
@@ -45,12 +47,7 @@ pub view CheckControls(entry: Entry) {
     // This stays open if someone else fills the crew, or its time runs out, so that the server's
     // refusal has somewhere to show.
     if @is_adding {
-      <AddPeopleDialog
-        entry={entry}
-        whose={whose}
-        missing={@missing}
-        on.close={@is_adding = false}
-      />
+      <AddPeopleDialog entry={entry} missing={@missing} on.close={@is_adding = false}/>
     }
   } else if is_expected(entry, site_clock.now) {
     <CheckInForm entry={entry} whose={whose}/>
@@ -81,7 +78,7 @@ view CheckInForm(entry: Entry, whose: Text) {
   </form>
 }
 
-view AddPeopleDialog(entry: Entry, whose: Text, missing: Int, on.close) {
+view AddPeopleDialog(entry: Entry, missing: Int, on.close) {
   <dialog.Dialog aria-label="Add people" on.close={on.close()}>
     <form
       on.submit={
@@ -90,7 +87,9 @@ view AddPeopleDialog(entry: Entry, whose: Text, missing: Int, on.close) {
       }
     >
       <hgroup>
-        <h2>"Add people to {whose}"</h2>
+        <h2>
+          "Add people to " <Name text={entry.leader}/> "'s crew in " <Name text={entry.space_name}/>
+        </h2>
         <p>"It has {heads_of(entry)} of {people(entry.work.crew)} inside."</p>
       </hgroup>
       <label>

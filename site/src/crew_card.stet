@@ -3,6 +3,7 @@ import icons { Icon }
 import ../../share/site_time { SiteTime, Stage, hours_of }
 import ../../share/wording { people }
 import ../../src/calendar { BookingKey, Entry }
+import ./names { Name }
 import ./site_clock
 
 pub fn address_of(key: BookingKey) -> Href {
@@ -45,9 +46,11 @@ pub view CrewCard(entry: Entry, tomb_name: Text? = none) {
     }
     href={address_of(entry.key)}
   >
-    <strong>{@work.purpose}</strong>
-    <span>"{hours_of(@work)} · {entry.space_name}"</span>
-    <small class="muted">"{size_in_words(entry)} · {tomb_name else entry.leader}"</small>
+    <strong><Name text={@work.purpose}/></strong>
+    <span>"{hours_of(@work)} · " <Name text={entry.space_name}/></span>
+    <small class="muted">
+      "{size_in_words(entry)} · " <Name text={tomb_name else entry.leader}/>
+    </small>
     <Badges entry={entry}/>
   </a>
 }

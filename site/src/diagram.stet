@@ -1,5 +1,6 @@
 // Draws a tomb as a branching diagram, with each space's load against its limit.
 import extra/zoomable { Zoomable }
+import ../../share/direction { isolated_line }
 import ../../share/plan { Plan, Space }
 import ./diagram_layout { Placed, Style, draw, name_lines }
 import ./periods { Figure }
@@ -116,7 +117,9 @@ view SpaceBox(placed: Placed, space: Space, reading: Reading, shape: Style, on.p
     <text class="kind" x="9" y="18">{@caption}</text>
     <text class="figure" x={shape.box_width - 9} y="18">{@figure}</text>
     for i, line in @lines key i {
-      <text class="name" x="9" y={49 - @lines.size * 7 + i * 15}>{line}</text>
+      <text class="name" x="9" y={49 - @lines.size * 7 + i * 15}>
+        {isolated_line(line, space.name)}
+      </text>
     }
     if reading.figure is some(it) {
       level = min(@gauge, @gauge * it.load / max(@limit, 1))

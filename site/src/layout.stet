@@ -10,6 +10,7 @@ import ../../src/account
 import ../../src/calendar
 import ../../src/notices
 import ../../src/overview
+import ./names { Name }
 import ./overdue_warning { OverdueWarning }
 import ./sign_in { SignInAgain }
 import ./site_clock
@@ -58,7 +59,7 @@ pub view Shell(children: view()) in Layout {
       </nav>
       <div class="row">
         <a class="button ghost" href="/account" aria-label="Your account">
-          <Avatar name={@name}/><span class="wide-only">{@name}</span>
+          <Avatar name={@name}/><span class="wide-only"><Name text={@name}/></span>
         </a>
         <button
           class="ghost icon"

@@ -10,6 +10,7 @@ import ../../src/logbook { Joined, Line }
 import ../../src/tombs
 import ./crew_card { address_of }
 import ./layout { Shell }
+import ./names { Name }
 import ./site_clock
 import ./tomb_header { TombHeader }
 
@@ -70,9 +71,10 @@ view LogbookScreen(
             "{short_date(line.date)} {line.date.year}"
           </a>
           "purpose" => <span class="row">
-            {line.purpose}
+            <Name text={line.purpose}/>
             if line.blocks { <span class="badge">"Blocked the way"</span> }
           </span>
+          "space" | "leader" => <Name text={@table.cell_text(line, field)}/>
           "is_checked_in" => <span class="badge" class.warning={not line.is_checked_in}>
             {mark(line.is_checked_in)}
           </span>
@@ -94,7 +96,7 @@ view Recorded(date: Date, at: Moment?, by_whom: Text?) {
   day = if then.date == date { "" } else { "{short_date(then.date)}, " }
 
   <span class="recorded">
-    "{day}{clock(then.minute)} " <small class="muted">"by {by_whom else ""}"</small>
+    "{day}{clock(then.minute)} " <small class="muted">"by " <Name text={by_whom else ""}/></small>
   </span>
 }
 
@@ -104,7 +106,7 @@ view JoinedLater(additions: List<Joined>) {
   <ol class="joined-later">
     for i, it in additions key i {
       <li class="recorded">
-        "{count_and_time(it)} " <small class="muted">"by {it.by_whom}"</small>
+        "{count_and_time(it)} " <small class="muted">"by " <Name text={it.by_whom}/></small>
       </li>
     }
   </ol>

@@ -4,6 +4,7 @@ import ../../share/site_time { clock, short_date }
 import ../../share/wording { people }
 import ../../src/overview { Overdue }
 import ./crew_card { address_of }
+import ./names { Name }
 
 pub view OverdueWarning(crews: List<Overdue>) {
   if crews.is_empty() { return }
@@ -17,9 +18,9 @@ pub view OverdueWarning(crews: List<Overdue>) {
       <p class="alert danger notice overdue-warning" role="alert">
         <Icon name={icons.triangle_alert}/>
         <span>
-          <strong>"Overdue in " <span>{crew.tomb_name}</span> ": "</strong>
+          <strong>"Overdue in " <Name text={crew.tomb_name}/> ": "</strong>
           <a href={address_of(crew.key)}>
-            <span>{crew.leader}</span> "'s crew in " <span>{crew.space_name}</span>
+            <Name text={crew.leader}/> "'s crew in " <Name text={crew.space_name}/>
           </a>
           ", " <span>{people(crew.heads)}</span>
           ", due out at {clock(crew.due)} on {short_date(crew.key.date)}."

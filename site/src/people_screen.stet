@@ -8,6 +8,7 @@ import ../../src/account
 import ../../src/people { Person }
 import ../../src/roles { Role }
 import ./layout { Field, Shell }
+import ./names { Name }
 
 view PeopleScreen() at "/people" in Shell {
   live everyone = await Server.people.list()
@@ -28,7 +29,7 @@ view PeopleScreen() at "/people" in Shell {
         <data_table.Table table={@table} label="People">
           view cell(person, field) {
             match field {
-              "name" | "email" => "{@table.cell_text(person, field)}"
+              "name" | "email" => <Name text={@table.cell_text(person, field)}/>
               "role" => <Standing person={person}/>
               else => if person.may_change {
                 <PersonMenu person={person} is_director={@is_director}/>
@@ -80,7 +81,7 @@ view InviteForm(is_director: Bool) {
     }
   >
     <h2>"Invite someone"</h2>
-    <Field label="Their name" name="name" required autocomplete="off"/>
+    <Field label="Their name" name="name" dir="auto" required autocomplete="off"/>
     <Field label="Their email" name="email" type="email" required autocomplete="off"/>
     <label>
       "Their role"

@@ -3,10 +3,11 @@ import icons { Icon }
 import extra/tree_view
 import extra/viewers/trees
 import ../../share/plan { Plan }
-import ../../share/wording { people }
+import ../../share/wording { people, space_name }
 import ../../src/tombs
 import ./diagram { Diagram, Reading }
 import ./layout { Shell }
+import ./names { Name }
 import ./site_clock
 import ./space_forms { NewSpaceDialog, SpaceEditor }
 import ./tomb_header { TombHeader }
@@ -100,8 +101,14 @@ view Outline(plan: Plan, edit selected: Text) {
     on.open: @closed = plan.tour().filter(id => not value.has(id)),
   )
 
-  <div class="card">
-    <tree_view.Rows tree={@tree} label="List of spaces" style.max-height="26rem"/>
+  <div class="card space-list">
+    <tree_view.Rows tree={@tree} label="List of spaces" style.max-height="26rem">
+      view row(it) {
+        <tree_view.TreeRow tree={@tree} row={it}>
+          <Name text={it.label}/> " " <small class="muted">{it.detail}</small>
+        </tree_view.TreeRow>
+      }
+    </tree_view.Rows>
   </div>
 }
 
@@ -109,9 +116,9 @@ fn largest_crew(plan: Plan, id: Str) -> Text {
   way = plan.way_out(id)
   tightest =
     way.min_by(step => plan.limit_of(step)) else return "Pick a space to see the way to it."
-  (name, most) = (plan.name_of(id), people(plan.limit_of(tightest)))
+  (name, most) = (space_name(plan, id), people(plan.limit_of(tightest)))
   if tightest == id { return "At most {most} can work in {name}." }
-  "At most {most} can work in {name}, because of {plan.name_of(tightest)}."
+  "At most {most} can work in {name}, because of {space_name(plan, tightest)}."
 }
 
 fn route_to(plan: Plan, id: Str) -> Map<Text, Reading> {

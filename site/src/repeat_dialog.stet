@@ -7,6 +7,7 @@ import ../../share/site_time { friday, hours_of, short_date }
 import ../../share/wording { people }
 import ../../src/calendar { Entry }
 import ../../src/repeats { Opening }
+import ./names { Name }
 
 pub view RepeatDialog(entry: Entry, on.close) {
   live openings = Server.repeats.openings(entry.key)
@@ -28,10 +29,10 @@ pub view RepeatDialog(entry: Entry, on.close) {
       }
     >
       <hgroup>
-        <h2>"Repeat “{entry.work.purpose}”"</h2>
+        <h2>"Repeat “" <Name text={entry.work.purpose}/> "”"</h2>
         <p>
           "{people(entry.work.crew)} in "
-          <span>{entry.space_name}</span> ", "
+          <Name text={entry.space_name}/> ", "
           <span>{hours_of(entry.work)}</span>
         </p>
       </hgroup>

@@ -4,10 +4,13 @@ import drafts
 import editing { Draft }
 import widgets/dialog
 import widgets/toasts
+import ../../share/direction { isolated }
 import ../../share/plan { Kind, Plan, Space }
+import ../../share/wording { space_name }
 import ../../src/plans
 import ../../src/tombs { TombDetails }
 import ./layout { Field }
+import ./names { Name }
 
 // `outer` is where the new space is suggested to be entered from. `on.add` is given its id.
 pub view NewSpaceDialog(tomb: TombDetails, outer: Text?, on.add: Text, on.close) {
@@ -50,7 +53,7 @@ pub view SpaceEditor(tomb: TombDetails, id: Text, space: Space) {
     }
   >
     // The focus brings this into view, since on a phone it's below the diagram.
-    <h2 tabindex="-1" autofocus>{space.name}</h2>
+    <h2 tabindex="-1" autofocus><Name text={space.name}/></h2>
     <SpaceFields space={edit @draft} plan={tomb.plan} outers={@outers}/>
     <drafts.Autosave name="space {id}"/>
     <footer>
@@ -59,7 +62,11 @@ pub view SpaceEditor(tomb: TombDetails, id: Text, space: Space) {
         type="button"
         class="ghost danger"
         on.click={
-          if await dialog.confirm("Remove {space.name}?", accept: "Remove", is_destructive: true) {
+          if await dialog.confirm(
+            "Remove {isolated(space.name)}?",
+            accept: "Remove",
+            is_destructive: true,
+          ) {
             await Server.plans.remove_space(tomb.id, id, @decision.seen)
           }
         }
@@ -71,13 +78,13 @@ pub view SpaceEditor(tomb: TombDetails, id: Text, space: Space) {
 }
 
 view SpaceFields(edit space: Draft<Space>, plan: Plan, outers: List<Text>) {
-  <Field label="Name" value={edit @space.name} required autocomplete="off"/>
+  <Field label="Name" value={edit @space.name} dir="auto" required autocomplete="off"/>
   <div>
     <label>
       "Entered from"
       <select value={edit @space.entered_from}>
         <option value="">"Outside"</option>
-        for id in outers { <option value={id}>{plan.name_of(id)}</option> }
+        for id in outers { <option value={id}>{space_name(plan, id)}</option> }
       </select>
     </label>
   </div>

@@ -1,10 +1,12 @@
 // A day hour by hour. Each space has a row, with its load and the crews that work in it.
+import ../../share/direction { isolated }
 import ../../share/history { plan_at }
 import ../../share/site_time { clock, hours_of }
 import ../../share/work { Minute, Trade, Work, minutes_per_day }
 import ../../src/calendar { Day, Entry }
 import ./crew_card { address_of }
 import ./diagram { fullness }
+import ./names { Name }
 import ./periods { Period, limits, periods }
 import ./site_clock
 import ./timeline_layout { Hours, hours_around, lanes, stretches }
@@ -70,7 +72,7 @@ view Row(
 
   <div class="line" data-space={@plan.name_of(space_id)}>
     <span class="label" style.--depth="{min(@plan.way_out(space_id).size, 8)}">
-      <span>{@plan.name_of(space_id)}</span>
+      <Name text={@plan.name_of(space_id)}/>
       <small class="muted">"max {limits(spans, space_id).map(it => "{it}").join(" → ")}"</small>
     </span>
     // Pointing at a time is a shortcut. The booking form offers the same choice to a keyboard.
@@ -115,12 +117,12 @@ view Bar(entry: Entry, lane: Int, hours: Hours) {
     class="bar {@work.trade.name}"
     class.blocks={@work.blocks}
     href={address_of(entry.key)}
-    data-tip="{hours_of(@work)} · {@work.purpose} · {entry.leader}"
+    data-tip="{hours_of(@work)} · {isolated(@work.purpose)} · {isolated(entry.leader)}"
     style.left="{hours.percent_at(@work.from)}%"
     style.width="{hours.percent_of(@work.to - @work.from)}%"
     style.--lane="{lane}"
   >
-    "{@work.crew} · {@work.purpose}"
+    "{@work.crew} · " <Name text={@work.purpose}/>
   </a>
 }
 

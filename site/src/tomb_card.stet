@@ -8,6 +8,7 @@ import ../../src/calendar { Day, Entry }
 import ../../src/overview { TombToday }
 import ./check_controls { CheckControls }
 import ./crew_card { Badges, address_of, heads_of, is_expected, is_overdue, size_in_words }
+import ./names { Name }
 import ./site_clock
 import ./timeline_layout { hours_around }
 
@@ -20,7 +21,7 @@ pub view TombCard(tomb: TombToday) {
   <article class="card stack tomb-card">
     <header class="row">
       <hgroup>
-        <h2><a href="/tombs/{tomb.id}">{tomb.name}</a></h2>
+        <h2><a href="/tombs/{tomb.id}"><Name text={tomb.name}/></a></h2>
         <p>"{@spaces} · {tomb.day.entries.size.with_noun("crew", "crews")} today"</p>
       </hgroup>
       <p class="head-count end"><strong>"{@head_count}"</strong><small>"inside now"</small></p>
@@ -49,8 +50,8 @@ view CurrentCrew(entry: Entry) {
 
   <li>
     <div>
-      <a href={address_of(entry.key)}>{entry.space_name}</a>
-      <small>"{size_in_words(entry)} · {entry.leader}"</small>
+      <a href={address_of(entry.key)}><Name text={entry.space_name}/></a>
+      <small>"{size_in_words(entry)} · " <Name text={entry.leader}/></small>
     </div>
     <Badges entry={entry}/>
     <span class="muted">

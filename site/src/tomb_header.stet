@@ -1,7 +1,9 @@
 // The top of each of a tomb's screens.
 import icons { Icon }
 import time { Date }
+import ../../share/direction { isolated }
 import ../../src/tombs { TombDetails }
+import ./names { Name }
 import ./site_clock
 
 pub table Section | label: Str {
@@ -28,10 +30,10 @@ pub view TombHeader(
   subtitle: Str,
   children: view(),
 ) {
-  <title>"{tomb.name} · {subtitle}"</title>
+  <title>"{isolated(tomb.name)} · {subtitle}"</title>
   <header class="tomb-header">
     <hgroup>
-      <h1>{tomb.name}</h1>
+      <h1><Name text={tomb.name}/></h1>
       <p class="row">
         <span>{subtitle}</span> if tomb.is_sample { <span class="badge warning">"Sample"</span> }
       </p>

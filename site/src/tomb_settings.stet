@@ -3,6 +3,7 @@ import calls
 import editing { Draft }
 import router
 import widgets/dialog
+import ../../share/direction { isolated }
 import ../../src/tombs { TombDetails }
 import ./layout { Field }
 
@@ -20,7 +21,14 @@ pub view TombSettings(tomb: TombDetails, on.close) {
       }
     >
       <h2>"This tomb"</h2>
-      <Field label="Tomb's name" value={edit @draft} required autofocus autocomplete="off"/>
+      <Field
+        label="Tomb's name"
+        value={edit @draft}
+        dir="auto"
+        required
+        autofocus
+        autocomplete="off"
+      />
       <footer>
         <button class="primary">"Rename"</button>
         <button type="button" on.click={on.close()}>"Cancel"</button>
@@ -30,7 +38,7 @@ pub view TombSettings(tomb: TombDetails, on.close) {
           on.click={
             going = await Server.tombs.others_bookings(tomb.id)
             if await dialog.confirm(
-              "Remove {tomb.name} and its plan?",
+              "Remove {isolated(tomb.name)} and its plan?",
               detail: if tomb.is_sample {
                 "It's a sample, so all of its work goes too. {going} of other people's bookings will go, counting finished ones."
               } else {

@@ -57,7 +57,7 @@ view NewTombDialog(on.close) {
       }
     >
       <h2>"New tomb"</h2>
-      <Field label="Name" name="name" required autofocus autocomplete="off"/>
+      <Field label="Name" name="name" dir="auto" required autofocus autocomplete="off"/>
       <footer>
         <button class="primary">"Add"</button>
         <button type="button" on.click={on.close()}>"Cancel"</button>

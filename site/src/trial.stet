@@ -84,7 +84,7 @@ pub view Verdict(day: Day, trial: Trial) {
 
 fn room_left(day: Schedule, work: Work) -> Text {
   tightest = bottleneck(day, work) else return "This fits."
-  (name, spare) = (day.plan.name_of(tightest.space_id), tightest.room() - work.crew)
+  (name, spare) = (wording.space_name(day.plan, tightest.space_id), tightest.room() - work.crew)
   if spare == 0 { return "This fits, and brings {name} to its limit." }
   "This fits. {name} would have room for {spare} more."
 }

@@ -1,6 +1,6 @@
-.space-name { padding-inline-start: calc(var(--depth) * 0.5rem); font-weight: 600 }
+.space-name { display: block; padding-inline-start: calc(var(--depth) * 0.5rem); font-weight: 600 }
 @media (max-width: 40rem) {
-  .space-name { display: block; padding: 0; font-size: 0.8125rem; white-space: normal }
+  .space-name { padding: 0; font-size: 0.8125rem; white-space: normal }
 }
 
 .cell { display: grid; grid-template-columns: minmax(0, 1fr); gap: 0.2rem; font-size: 0.75rem }
@@ -12,4 +12,4 @@
 .peak:hover { outline: 1px solid var(--primary-text) }
 
 .job { display: grid; background-color: var(--trade); color: var(--card) }
-.job > * { overflow: hidden; text-overflow: ellipsis; white-space: nowrap }
+.job > b { overflow: hidden; text-overflow: ellipsis; white-space: nowrap }

@@ -2,6 +2,7 @@
 import fields
 import time { Date }
 import extra/data_table
+import ../../share/direction { isolated }
 import ../../share/site_time { hours_of, short_date }
 import ../../share/work { minutes_per_day }
 import ../../src/calendar { Day }
@@ -9,6 +10,7 @@ import ../../src/tombs
 import ./crew_card { address_of }
 import ./diagram { fullness }
 import ./layout { Shell }
+import ./names { Name }
 import ./periods { Figure, Period, highest, periods }
 import ./site_clock
 import ./timeline { Legend }
@@ -48,7 +50,9 @@ view WeekScreen(id: Text, edit date: Date? = none) at "/tombs/{id}/week" in Shel
         if @days.find_where(day => "{day.date}" == field) is some(i) {
           <Cell tomb_id={id} day={@days[i]} spans={@spans[i]} space_id={row.id}/>
         } else {
-          <span class="space-name" style.--depth="{min(row.depth, 6)}">{row.name}</span>
+          <span class="space-name" style.--depth="{min(row.depth, 6)}">
+            <Name text={row.name}/>
+          </span>
         }
       }
     </data_table.Table>
@@ -91,10 +95,10 @@ view Cell(tomb_id: Text, day: Day, spans: List<Period>, space_id: Text) {
         class="job {entry.work.trade.name}"
         class.blocks={entry.work.blocks}
         href={address_of(entry.key)}
-        data-tip="{entry.work.purpose} · {entry.leader}"
+        data-tip="{isolated(entry.work.purpose)} · {isolated(entry.leader)}"
       >
         <b>"{hours_of(entry.work)} · {entry.work.crew}"</b>
-        <span>{entry.work.purpose}</span>
+        <Name text={entry.work.purpose}/>
       </a>
     }
   </div>

@@ -3,6 +3,7 @@ import editing { Draft }
 import ../../share/plan { Plan }
 import ../../share/site_time { clock }
 import ../../share/timing { step }
+import ../../share/wording { space_name }
 import ../../share/work { Minute, Trade, Work, minutes_per_day }
 import ./layout { Field }
 
@@ -18,11 +19,18 @@ pub view WorkFields(edit work: Draft<Work>, plan: Plan, earliest: Minute, has_be
   live from = @work.from.value() else 0
   live to = @work.to.value() else 0
 
-  <Field label="What's the work?" value={edit @work.purpose} required autofocus autocomplete="off"/>
+  <Field
+    label="What's the work?"
+    value={edit @work.purpose}
+    dir="auto"
+    required
+    autofocus
+    autocomplete="off"
+  />
   <label>
     "Space"
     <select value={edit @work.space_id} disabled={has_begun}>
-      for id in plan.tour() { <option value={id}>{plan.name_of(id)}</option> }
+      for id in plan.tour() { <option value={id}>{space_name(plan, id)}</option> }
     </select>
   </label>
   <div class="pair">
