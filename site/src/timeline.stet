@@ -105,7 +105,7 @@ view LoadStrip(spans: List<Period>, space_id: Text, hours: Hours) {
       style.left="{hours.percent_at(stretch.from)}%"
       style.width="{hours.percent_of(stretch.to - stretch.from)}%"
     >
-      "{stretch.load}"
+      <span>"{stretch.load}"</span>
     </span>
   }
 }
