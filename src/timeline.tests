@@ -3,9 +3,9 @@ import test_tabs { BoundingBox, BrowserTab, css }
 import server/scenarios
 import ../share/schedule { crew }
 import ../share/site_time { march }
-import ../share/work { Work }
+import ../share/work { Minute, Work }
 import ./main { play }
-import ./mission { small_mission }
+import ./mission { Dig, small_dig, small_mission }
 
 with scenarios, test_tabs
 
@@ -40,5 +40,50 @@ test "a quarter of an hour at the limit has its color, and its number only where
       and tab.bounding_box(css("{row}.full")).width > 5.0
     tab.resize(1600, 800)
     expect numbers(tab, row, "span") == [:whole, :whole, :whole]
+  })
+}
+
+// Crews of one, two and three digits follow each other, each for longer than the last. Their
+// descriptions are numbers too.
+fn book_every_length(dig: Dig, start: Minute) {
+  for short_id in ["stairs", "hall", "annex"] { dig.alter(short_id, (edit it) => it.limit = 999) }
+  var from = start
+  for minutes in [2, 5, 10, 15, 20, 30, 45, 75] {
+    for size in [7, 48, 999] {
+      work = Work {
+        ..crew(size, "annex", 0, 1),
+        from,
+        to: from + minutes,
+        purpose: "{size}{minutes}",
+      }
+
+      _ = dig.book(dig.director, march(2), work)
+      from += minutes
+    }
+  }
+}
+
+test "at any width, each number on the timeline is whole or hidden" {
+  set_time_limit(3m)
+  is_long_day = each(false, true)
+  play(() => {
+    dig = small_dig()
+    book_every_length(dig, if is_long_day { 14 * 60 - 6 } else { 7 * 60 })
+    if is_long_day { _ = dig.book(dig.director, march(2), crew(1, "hall", 0, 1)) }
+    tab = dig.director.open_tab("/tombs/{dig.tomb_id}?date=2027-03-02")
+    for width in [240, 280, 320, 360, 390, 430, 640, 641, 768, 992, 1024, 1280, 1920] {
+      tab.resize(width, 800)
+      for (box, number) in [
+        (".track .load", "span"), (".track .bar", ".size"), (".track .bar", "bdi"),
+        (".hour", "span"),
+      ] {
+        shown = numbers(tab, box, number)
+        expect not shown.has(:cut) and (shown.has(:whole) or (number == "bdi" and width < 640))
+      }
+
+      // A timeline that scrolled would cut whichever number was at its edge.
+      card = tab.bounding_box(css(".timeline"))
+      expect tab.bounding_boxes(css(".track, .label small")).all(it => showing(it, card) is :whole)
+    }
   })
 }

@@ -20,7 +20,7 @@
 }
 
 .hours { display: flex; color: var(--muted-foreground); font-size: 0.75rem }
-.hours span { flex: 1 1 0; min-width: 0; padding-block: 0.35rem }
+.hour { flex: 1 1 0; min-width: 0; padding-block: 0.35rem }
 
 .track {
   position: relative;

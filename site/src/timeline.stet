@@ -29,7 +29,7 @@ pub view Timeline(day: Day, request: Work? = none, on.pick: Slot) {
       <div class="line">
         <span class="label"></span>
         <div class="hours">
-          for hour in @hours.first..@hours.last { <span>{hour.zero_pad(2)}</span> }
+          for hour in @hours.first..@hours.last { <span class="hour"><span>{hour.zero_pad(2)}</span></span> }
         </div>
       </div>
       for id in day.schedule.plan.tour() {
@@ -122,7 +122,7 @@ view Bar(entry: Entry, lane: Int, hours: Hours) {
     style.width="{hours.percent_of(@work.to - @work.from)}%"
     style.--lane="{lane}"
   >
-    "{@work.crew} · " <Name text={@work.purpose}/>
+    <span class="size">"{@work.crew}"</span> " · " <Name text={@work.purpose}/>
   </a>
 }
 
