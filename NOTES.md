@@ -41,6 +41,7 @@ None.
 - If the work that comes again doesn't fit the newer plan, saving a space is refused too, and names that booking. Unless undoing one change makes it fit, the director waits for that booking to pass.
 - A change to a plan is in force from the minute when it's saved. Every load is counted by the plan that was in force at its minute, and set against that plan's limit. A figure for a stretch of time is its highest load, against the limit at the last minute when the load was that high.
 - A day is drawn with the spaces, the arrangement and the names of its latest plan, so a space that was removed that day isn't drawn. Its screen says when the plan last changed. The timeline lists each limit that a space had that day, and a booking's "Way in" is the one at its last minute.
+- At any width, each number on the timeline is shown whole or not at all, and a stretch with no room for its number keeps its color. So a bar cuts a description that has a number only between words, the timeline never scrolls sideways, and on a small phone a long day has every other hour numbered.
 - A space shows as closed for the minutes before it was listed, and isn't drawn on the days before that.
 - A week runs from Saturday to Friday, the day of rest. Work can still be booked on a Friday.
 - Work can be booked in a shaft, on stairs or in a passage, as well as in a chamber.

@@ -49,7 +49,7 @@ fn book_every_length(dig: Dig, start: Minute) {
   for short_id in ["stairs", "hall", "annex"] { dig.alter(short_id, (edit it) => it.limit = 999) }
   var from = start
   for minutes in [2, 5, 10, 15, 20, 30, 45, 75] {
-    for size in [7, 48, 999] {
+    for size in [7, 48, 998] {
       work = Work {
         ..crew(size, "annex", 0, 1),
         from,
@@ -69,7 +69,10 @@ test "at any width, each number on the timeline is whole or hidden" {
   play(() => {
     dig = small_dig()
     book_every_length(dig, if is_long_day { 14 * 60 - 6 } else { 7 * 60 })
-    if is_long_day { _ = dig.book(dig.director, march(2), crew(1, "hall", 0, 1)) }
+
+    // This has room for its numbers at any width, so hiding them all won't do.
+    long = Work { ..crew(1, "hall", if is_long_day { 0 } else { 6 }, 18), purpose: "12" }
+    _ = dig.book(dig.director, march(2), long)
     tab = dig.director.open_tab("/tombs/{dig.tomb_id}?date=2027-03-02")
     for width in [240, 280, 320, 360, 390, 430, 640, 641, 768, 992, 1024, 1280, 1920] {
       tab.resize(width, 800)
@@ -78,7 +81,7 @@ test "at any width, each number on the timeline is whole or hidden" {
         (".hour", "span"),
       ] {
         shown = numbers(tab, box, number)
-        expect not shown.has(:cut) and (shown.has(:whole) or (number == "bdi" and width < 640))
+        expect not shown.has(:cut) and shown.has(:whole)
       }
 
       // A timeline that scrolled would cut whichever number was at its edge.

@@ -1,4 +1,5 @@
 // A day hour by hour. Each space has a row, with its load and the crews that work in it.
+import unicode
 import ../../share/direction { isolated }
 import ../../share/history { plan_at }
 import ../../share/site_time { clock, hours_of }
@@ -25,11 +26,13 @@ pub view Timeline(day: Day, request: Work? = none, on.pick: Slot) {
   ) else []
 
   <div class="card timeline" role="group" aria-label="Hour by hour">
-    <div class="rows" style.--hour="{@hours.percent_of(60)}%">
+    <div style.--hour="{@hours.percent_of(60)}%">
       <div class="line">
         <span class="label"></span>
         <div class="hours">
-          for hour in @hours.first..@hours.last { <span class="hour"><span>{hour.zero_pad(2)}</span></span> }
+          for hour in @hours.first..@hours.last {
+            <span class="hour"><span>{hour.zero_pad(2)}</span></span>
+          }
         </div>
       </div>
       for id in day.schedule.plan.tour() {
@@ -122,8 +125,13 @@ view Bar(entry: Entry, lane: Int, hours: Hours) {
     style.width="{hours.percent_of(@work.to - @work.from)}%"
     style.--lane="{lane}"
   >
-    <span class="size">"{@work.crew}"</span> " · " <Name text={@work.purpose}/>
+    <span class="size">"{@work.crew}"</span> " " <span class="dot">"· "</span>
+    <span class.only-words={not has_digit(@work.purpose)}><Name text={@work.purpose}/></span>
   </a>
+}
+
+fn has_digit(text: Str) -> Bool {
+  unicode.split_prefix_where(text, it => not unicode.is_digit(it)).1 != ""
 }
 
 pub view Legend() {
