@@ -7,9 +7,11 @@ import ../share/plan { Space }
 import ../share/schedule { crew }
 import ../share/site_time { march }
 import ../share/work { Work }
+import ./booking_details { open_booking }
 import ./booking_form { verdict }
 import ./calendar { BookingKey }
 import ./crews
+import ./day_screen { figures }
 import ./main { play }
 import ./mission { Dig, check_out, small_mission }
 import ./plans
@@ -222,5 +224,54 @@ test "the form says that an overdue crew is in the way, and offers only what fit
     tab.click("A crew of 1")
     tab.click("Book")
     expect dig.listed(march(1))[1] == "bo: 1 in Crypt, 12:05–14:00"
+  })
+}
+
+test "the form allows for an overdue crew in the room that it states, if the work starts now" {
+  play(() => {
+    (dig, ann, bo, _) = small_mission()
+    _ = dig.go_in(ann, crew(3, "crypt", 11, 12))
+    wait(65m)
+    tab = bo.open_tab("/tombs/{dig.tomb_id}")
+    tab.click("Book work")
+    tab.type("Crew size", "1")
+    expect verdict(tab) == "This fits, and brings Shaft to its limit."
+    expect figures(tab) == "1 of 10, 1 of 8, 1 of 4, 1 of 6, 0 of 5"
+    tab.type("From", "12:15")
+    expect verdict(tab) == "This fits. Shaft would have room for 3 more."
+    tab.type("From", "12:00")
+    tab.type("Space", "Stairs")
+    expect verdict(tab) == "This fits. Stairs would have room for 6 more."
+
+    // By the bookings alone, Annex would be the tightest.
+    dig.alter("hall", (edit it) => it.limit = 6)
+    wait(15s)
+    tab.type("Space", "Annex")
+    expect verdict(tab) == "This fits. Hall would have room for 2 more."
+  })
+}
+
+test "a booking that stands in an overdue crew's way isn't said to fit, or to have room" {
+  (anns, reason) = each(
+    (
+      crew(3, "crypt", 11, 12),
+      "Shaft allows 4 people in or beyond it. At 12:00 it already has 3, and this crew would make 5. ann's crew in Crypt is overdue.",
+    ),
+    (
+      crew(1, "hall", 11, 12, blocks: true),
+      "Hall is blocked by a crew that's checked in, so a crew in Shaft would be shut in. ann's crew in Hall is overdue.",
+    ),
+  )
+  play(() => {
+    (dig, ann, bo, _) = small_mission()
+    _ = dig.go_in(ann, anns)
+    key = dig.book(bo, march(1), crew(2, "shaft", 12, 13))
+    wait(1h)
+    tab = open_booking(bo, key)
+    tab.click("Change")
+    tab.type("Until", "14:00")
+    expect verdict(tab) == "This can be saved, since it's already booked. {reason}"
+    tab.click("Save")
+    expect dig.listed(march(1))[1] == "bo: 2 in Shaft, 12:00–14:00"
   })
 }
