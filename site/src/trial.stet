@@ -3,8 +3,8 @@ import editing { Draft }
 import icons { Icon }
 import ../../share/alternatives { alternatives }
 import ../../share/check_ins { obstacle_to_starting, starts_anew, with_overdue }
-import ../../share/obstacles { Obstacle, bottleneck, obstacle_to }
-import ../../share/schedule { Schedule }
+import ../../share/obstacles { Bottleneck, Obstacle, bottleneck, obstacle_to }
+import ../../share/safety { heads }
 import ../../share/site_time { SiteTime, hours_of }
 import ../../share/timing { earliest_start, timely }
 import ../../share/wording
@@ -69,7 +69,7 @@ pub view Verdict(day: Day, trial: Trial) {
       :incomplete => {}
       :too_late => <p class="alert warning">{wording.too_late(site_clock.now)}</p>
       :fits(work) => <p class="alert success">
-        <Icon name={icons.circle_check}/>{room_left(day.schedule, work)}
+        <Icon name={icons.circle_check}/>{room_left(day, work, site_clock.now)}
       </p>
       :prevented(work, obstacle) => <p class="alert danger">
         <Icon name={icons.octagon_x}/>{wording.explain(day.schedule.plan, work, obstacle)}
@@ -82,9 +82,35 @@ pub view Verdict(day: Day, trial: Trial) {
   </div>
 }
 
-fn room_left(day: Schedule, work: Work) -> Text {
-  tightest = bottleneck(day, work) else return "This fits."
-  (name, spare) = (wording.space_name(day.plan, tightest.space_id), tightest.room() - work.crew)
+// The space whose room the form states.
+fn tightest_space(day: Day, work: Work, now: SiteTime) -> Bottleneck? {
+  // Whoever is told of room for work that starts now finds that much free, all the way out.
+  claim if result is some(tightest)
+      and day.date == now.date
+      and day.schedule.since <= work.from == now.minute {
+    every id in day.schedule.plan.way_out(work.space_id) {
+      tightest.room() <= free_now(day, id, now)
+    }
+  }
+
+  bottleneck(day.schedule, work)
+}
+
+// A space's limit, less whoever is booked in it or beyond it now, or is there past their end.
+spec fn free_now(day: Day, id: Str, now: SiteTime) -> Int {
+  plan = day.schedule.plan
+  overdue = day.inside.sum(it => {
+    is_late = it.date < now.date or (it.date == now.date and it.booking.work.to <= now.minute)
+    if is_late and plan.way_out(it.booking.work.space_id).has(id) { it.heads } else { 0 }
+  })
+
+  plan.limit_of(id) - heads(plan, day.schedule.bookings, id, now.minute) - overdue
+}
+
+fn room_left(day: Day, work: Work, now: SiteTime) -> Text {
+  tightest = tightest_space(day, work, now) else return "This fits."
+  name = wording.space_name(day.schedule.plan, tightest.space_id)
+  spare = tightest.room() - work.crew
   if spare == 0 { return "This fits, and brings {name} to its limit." }
   "This fits. {name} would have room for {spare} more."
 }
