@@ -21,6 +21,7 @@ None.
 15. Person-hours count each person from the minute when they went in, and no earlier.
 16. A crew is never checked out by someone whose screen showed that it hadn't checked in.
 17. No change to the plan puts an overdue crew behind blocking work that's under way.
+18. For work that starts now, the form never overstates the room.
 
 ## Other rules
 - A **member** sees every tomb and booking, and books, changes, repeats, ends and cancels their own work, checks its crew in and out, and adds its latecomers. Each booking says whether it's conservation, survey or excavation, so one person can lead any of them.
@@ -68,6 +69,7 @@ None.
 - A crew that's still checked in at its booked end is overdue until it's checked out. Its booking can't be changed at all by then, and stays under "Your work".
 - Every screen warns of each overdue crew, with its tomb, space, leader and number of people inside, and when it was due out.
 - Work can be booked or moved to start now only if it fits, at this minute, with the overdue crews' people added to the bookings. Work that already starts now counts as moved if it changes its space, grows or begins to block. Later work and existing bookings aren't held up.
+- For work that starts now, the space and the room that the form states allow for overdue crews too. If a booking that already starts now doesn't fit with them, its form says what's in the way and states no room, though it can still be saved. For work that starts later or began earlier, the form goes by the bookings alone.
 - A change to the plan is refused, naming a crew, if it would remove a checked-in crew's space, shut that crew in, or put checked-in people over a limit.
 - A change to the plan is also judged at this minute, with the overdue crews' people added to the bookings. It's refused if a crew would be beyond blocking work that it wasn't beyond before, or a space would be over its limit by more than before. The refusal names the space, and the leader of one overdue crew that's involved. A clash that's already there holds up no change that leaves it no worse, and later work isn't set against overdue crews.
 - "Inside now" counts only people who are checked in. Work that's under way and hasn't checked in is "Expected", and holds its room. A crew holds all the room that it booked, even if fewer check in.

@@ -204,6 +204,14 @@ pub fn Present.is_overdue(self, now: SiteTime) -> Bool {
 
 // The day with its overdue crews added, for this one minute, since they may be out by the next.
 pub fn with_overdue(day: Schedule, date: Date, inside: [Present], now: SiteTime) -> Schedule {
+  claim identical(result.plan, day.plan) and result.since == day.since
+  claim if date == now.date {
+    every id: Text {
+      result.load(id, now.minute)
+        == day.load(id, now.minute) + overdue_beyond(day.plan, inside, id, now)
+    }
+  }
+
   if date != now.date { return day }
   overdue = inside.filter(it => it.is_overdue(now)).map(it => Booking {
     ..it.booking,
@@ -211,6 +219,14 @@ pub fn with_overdue(day: Schedule, date: Date, inside: [Present], now: SiteTime)
   })
 
   Schedule { ..day, bookings: day.bookings + overdue }
+}
+
+// Whoever is in a space or beyond it past their booked end.
+pub spec fn overdue_beyond(plan: Plan, inside: [Present], id: Str, now: SiteTime) -> Int {
+  inside.sum(it => {
+    is_late = it.date < now.date or (it.date == now.date and it.booking.work.to <= now.minute)
+    if is_late and plan.way_out(it.booking.work.space_id).has(id) { it.heads } else { 0 }
+  })
 }
 
 // What keeps work from starting now, once the overdue crews are counted.

@@ -2,7 +2,7 @@
 import editing { Draft }
 import icons { Icon }
 import ../../share/alternatives { alternatives }
-import ../../share/check_ins { obstacle_to_starting, starts_anew, with_overdue }
+import ../../share/check_ins { obstacle_to_starting, overdue_beyond, starts_anew, with_overdue }
 import ../../share/obstacles { Bottleneck, Obstacle, bottleneck, obstacle_to }
 import ../../share/safety { heads }
 import ../../share/site_time { SiteTime, hours_of }
@@ -12,13 +12,15 @@ import ../../share/work { Work }
 import ../../src/calendar { Day }
 import ./site_clock
 
-// Work that's `held_up` fits with the bookings, but not with a crew that's overdue.
+// Work that's `held_up` fits with the bookings, but not with a crew that's overdue. The same goes
+// for work that `stands`, but that's already booked, and may be saved.
 pub type Trial =
   | incomplete
   | too_late
   | fits(Work)
   | prevented(Work, Obstacle)
   | held_up(Work, Obstacle)
+  | stands(Work, Obstacle)
 
 // Work that `has_begun` keeps its start, though that has passed. `was` is what it's a change to.
 pub fn Trial.new(
@@ -32,9 +34,9 @@ pub fn Trial.new(
   work = (if has_begun { some(asked) } else { timely(day.schedule, day.date, asked, now) })
     else return :too_late
   if obstacle_to(day.schedule, work) is some(obstacle) { return :prevented(work, obstacle) }
-  if was is some(saved) and not starts_anew(saved, work) { return :fits(work) }
   obstacle =
     obstacle_to_starting(day.schedule, day.date, day.inside, work, now) else return :fits(work)
+  if was is some(saved) and not starts_anew(saved, work) { return :stands(work, obstacle) }
   :held_up(work, obstacle)
 }
 
@@ -42,7 +44,7 @@ pub fn Trial.has_obstacle(self) -> Bool { self is :prevented(_, _) | :held_up(_,
 
 pub fn Trial.work(self) -> Work? {
   match self {
-    :fits(work) | :prevented(work, _) | :held_up(work, _) => work
+    :fits(work) | :prevented(work, _) | :held_up(work, _) | :stands(work, _) => work
     :incomplete | :too_late => none
   }
 }
@@ -78,6 +80,9 @@ pub view Verdict(day: Day, trial: Trial) {
         <Icon name={icons.octagon_x}/>
         {wording.explain_now(day.schedule.plan, work, obstacle, day.inside, site_clock.now)}
       </p>
+      :stands(work, obstacle) => <p class="alert warning">
+        "This can be saved, since it's already booked. {wording.explain_now(day.schedule.plan, work, obstacle, day.inside, site_clock.now)}"
+      </p>
     }
   </div>
 }
@@ -93,18 +98,16 @@ fn tightest_space(day: Day, work: Work, now: SiteTime) -> Bottleneck? {
     }
   }
 
-  bottleneck(day.schedule, work)
+  if work.from != now.minute { return bottleneck(day.schedule, work) }
+  bottleneck(with_overdue(day.schedule, day.date, day.inside, now), work)
 }
 
 // A space's limit, less whoever is booked in it or beyond it now, or is there past their end.
 spec fn free_now(day: Day, id: Str, now: SiteTime) -> Int {
   plan = day.schedule.plan
-  overdue = day.inside.sum(it => {
-    is_late = it.date < now.date or (it.date == now.date and it.booking.work.to <= now.minute)
-    if is_late and plan.way_out(it.booking.work.space_id).has(id) { it.heads } else { 0 }
-  })
-
-  plan.limit_of(id) - heads(plan, day.schedule.bookings, id, now.minute) - overdue
+  plan.limit_of(id)
+    - heads(plan, day.schedule.bookings, id, now.minute)
+    - overdue_beyond(plan, day.inside, id, now)
 }
 
 fn room_left(day: Day, work: Work, now: SiteTime) -> Text {
