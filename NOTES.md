@@ -43,14 +43,14 @@ None.
 - A change to a plan is in force from the minute when it's saved. Every load is counted by the plan that was in force at its minute, and set against that plan's limit. A figure for a stretch of time is its highest load, against the limit at the last minute when the load was that high.
 - A day is drawn with the spaces, the arrangement and the names of its latest plan, so a space that was removed that day isn't drawn. Its screen says when the plan last changed. The timeline lists each limit that a space had that day, and a booking's "Way in" is the one at its last minute.
 - At any width, each number on the timeline is shown whole or not at all, and a stretch with no room for its number keeps its color. So a bar cuts a description that has a number only between words, the timeline never scrolls sideways, and on a small phone a long day has every other hour numbered.
-- A space shows as closed for the minutes before it was listed, and isn't drawn on the days before that.
+- A space shows as closed for the minutes before it was listed, and isn't drawn on the days before that. A sample's spaces may be drawn on days before it was loaded.
 - A week runs from Saturday to Friday, the day of rest. Work can still be booked on a Friday.
 - Work can be booked in a shaft, on stairs or in a passage, as well as in a chamber.
 - Two bookings are two crews, even if one person leads both.
 - Work can be repeated on up to 14 later days at a time. If one of them doesn't fit, none is booked. Each copy is then a booking of its own. It isn't repeated on a day where its leader already has the very same work.
 - Work can be booked or repeated up to 365 days after today, that day included. A later date is refused with the last that's allowed, and the form says so before it's sent. A booking that's already saved beyond that stays, and can be changed or canceled.
 - One person can lead at most 2,000 bookings from today on, in all the tombs together.
-- A start that passed up to 15 minutes ago becomes now. Once work is past its first minute, or has checked in, only its end and its description can change.
+- A start that passed up to 15 minutes ago becomes now. Once work is past its first minute, or has checked in, only its end, its description and its trade can change, until it's finished. A corrected trade goes for the whole booking.
 - A booking or a change that's left half filled in stays on that device, for that account, until it's saved, canceled or discarded.
 - When a request is prevented, other times are offered between 06:00 and 18:00, or as early or late as the request was.
 - The logbook lists a crew that checked in once it's out, and other work once its booked time is over. Its totals follow the search and the filters. A canceled booking leaves no line, and a space has the name that it had when the day ended. Its person-hours are real ones, even on a night when the clocks change.
@@ -67,7 +67,7 @@ None.
 - Checking out always works, and finishes the work. It frees whatever time is left, apart from the booking's first minute. Changing a checked-in crew's end to this very minute checks it out too.
 - "End now", or a change of the end to this minute, is refused if its screen didn't show the crew as checked in, and the crew is checked in when it arrives. The refusal says so, nothing changes, and no notice is sent.
 - A crew that's still checked in at its booked end is overdue until it's checked out. Its booking can't be changed at all by then, and stays under "Your work".
-- Every screen warns of each overdue crew, with its tomb, space, leader and number of people inside, and when it was due out.
+- Every screen warns of each overdue crew, with its tomb, space, leader and number of people inside, and when it was due out. The screen for an unknown address is the exception.
 - Work can be booked or moved to start now only if it fits, at this minute, with the overdue crews' people added to the bookings. Work that already starts now counts as moved if it changes its space, grows or begins to block. Later work and existing bookings aren't held up.
 - For work that starts now, the space and the room that the form states allow for overdue crews too. If a booking that already starts now doesn't fit with them, its form says what's in the way and states no room, though it can still be saved. For work that starts later or began earlier, the form goes by the bookings alone.
 - A change to the plan is refused, naming a crew, if it would remove a checked-in crew's space, shut that crew in, or put checked-in people over a limit.
