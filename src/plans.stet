@@ -123,6 +123,17 @@ fn check_no_worse_now(db: State, now: SiteTime, tomb_id: Str, was: Plan, plan: P
 
   inside = crews.present(db, tomb_id)
   today = with_overdue(days.schedule(db, tomb_id, now.date), now.date, inside, now)
+
+  // Each overdue crew is among today's, in its own space and at this minute.
+  prove every crew in db.crews_in(tomb_id) {
+    if db.booking(tomb_id, crew.date, crew.id) is some(booked)
+        and booked.work.to <= now.elapsed(crew.date) {
+      any it in today.bookings {
+        it.work.space_id == booked.work.space_id and it.work.is_inside_at(now.minute)
+      }
+    }
+  }
+
   clash = clashes.new_clash(was, plan, today.bookings, now.minute) else return
   fail calls.invalid(wording.explain_clash(plan, clash, inside, now))
 }
