@@ -6,7 +6,6 @@ import ../share/schedule { crew }
 import ../share/site_time { march }
 import ../share/work { Work }
 import ./account
-import ./booking_details { open_booking }
 import ./bookings
 import ./crews
 import ./isolation { loose_arabic, without_marks }
@@ -15,6 +14,7 @@ import ./mission { Dig, add_people, check_out, small_mission }
 import ./notices
 import ./plans
 import ./sample { in_the_shrine, sample_with_ann_inside }
+import ./screens { open_booking }
 import ./tombs
 
 with scenarios, test_tabs

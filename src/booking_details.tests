@@ -1,22 +1,16 @@
 import calls { Edit }
 import test_tabs { BrowserTab, css }
-import server/scenarios { TestClient, becomes_true, wait }
+import server/scenarios { becomes_true, wait }
 import ../share/schedule { crew }
 import ../share/site_time { march }
 import ./account { joined }
-import ./booking_form { verdict }
 import ./bookings
-import ./calendar { BookingKey }
-import ./day_screen { figures }
 import ./main { play }
 import ./mission { small_dig }
 import ./people { invited }
+import ./screens { figures, open_booking, verdict }
 
 with scenarios, test_tabs
-
-pub fn open_booking(reader: TestClient, key: BookingKey) -> BrowserTab {
-  reader.open_tab("/tombs/{key.tomb_id}?date={key.date}&booking={key.id}")
-}
 
 fn buttons(tab: BrowserTab) -> List<Text> { tab.texts(css("aside > div button")) }
 

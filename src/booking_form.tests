@@ -3,13 +3,11 @@ import server/scenarios { becomes_true, wait }
 import ../share/schedule { crew }
 import ../share/site_time { march }
 import ./account { joined }
-import ./day_screen { figures }
 import ./main { play }
 import ./mission { small_dig }
+import ./screens { figures, offers, verdict }
 
 with scenarios, test_tabs
-
-pub fn verdict(tab: BrowserTab) -> Text { tab.texts(css(".verdict .alert")).join(" ") }
 
 fn at_fault(tab: BrowserTab) -> List<Text> { tab.texts(css(".at-fault .name")) }
 
@@ -109,7 +107,7 @@ test "a request that's prevented can be moved or shrunk to fit with one press" {
     tab = dig.director.open_tab("/tombs/{dig.tomb_id}?date=2027-03-02")
     tab.click("Crypt, 3 of 6")
     tab.type("What's the work?", "Tracing")
-    expect tab.texts(css(".offers button")) == ["07:00–09:00", "11:00–13:00", "A crew of 1"]
+    expect offers(tab) == ["07:00–09:00", "11:00–13:00", "A crew of 1"]
     (offer, booked) = each(
       ("11:00–13:00", "Director: 2 in Crypt, 11:00–13:00"),
       ("A crew of 1", "Director: 1 in Crypt, 08:00–10:00"),

@@ -4,16 +4,12 @@ import server/scenarios { becomes_true, kill, move_clock, start, wait }
 import ../share/schedule { crew }
 import ../share/site_time { march }
 import ../share/work { Work }
-import ./booking_details { open_booking }
-import ./booking_form { verdict }
-import ./day_screen { figures }
 import ./main { play }
 import ./mission { add_people, check_out, small_dig, small_mission }
 import ./people { invited }
+import ./screens { figures, inside_now, open_booking, verdict, warnings }
 
 with scenarios, test_tabs
-
-fn inside_now(tab: BrowserTab) -> Text { tab.texts(css(".head-count strong")).join(", ") }
 
 fn badges(tab: BrowserTab, within: Str) -> List<Text> { tab.texts(css("{within} .badge")) }
 
@@ -104,8 +100,6 @@ test "a change to a checked-in crew says when it would check it out, and when it
     expect verdict(tab).starts_with("That crew is overdue") and tab.is_disabled("Save")
   })
 }
-
-fn warnings(tab: BrowserTab) -> List<Text> { tab.texts(css(".overdue-warning")) }
 
 const anns_warning =
   "Overdue in TT 99: ann's crew in Crypt, 2 people, due out at 12:00 on Mon 1 Mar."

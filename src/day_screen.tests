@@ -1,15 +1,13 @@
-import test_tabs { BrowserTab, css, open_blank_tab }
+import test_tabs { css, open_blank_tab }
 import server/scenarios { becomes_true, wait }
 import ../share/schedule { crew }
 import ../share/site_time { march }
 import ./account { join_by_form, joined }
 import ./main { play }
 import ./mission { small_dig }
+import ./screens { figures }
 
 with scenarios, test_tabs
-
-// The diagram's figures, for the stairs, the hall, the shaft, the crypt and the annex.
-pub fn figures(tab: BrowserTab) -> Text { tab.texts(css(".space .figure")).join(", ") }
 
 test "the diagram shows each load now, at a chosen time, and at its highest" {
   play(() => {

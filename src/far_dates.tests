@@ -7,14 +7,13 @@ import server/scenarios { kill, start, wait }
 import ../share/schedule { crew }
 import ../share/site_time { date_of, march }
 import ./account { joined }
-import ./booking_details { open_booking }
-import ./booking_form { verdict }
 import ./bookings
 import ./main { play }
 import ./mission { dig_booked_far_ahead, small_dig }
 import ./notices
 import ./repeats
 import ./requests { days_after }
+import ./screens { open_booking, verdict }
 
 with scenarios, test_tabs
 

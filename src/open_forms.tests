@@ -3,9 +3,9 @@ import test_tabs { BrowserTab, css }
 import server/scenarios { kill, move_clock, start, wait }
 import ../share/schedule { crew }
 import ../share/site_time { march }
-import ./booking_details { open_booking }
 import ./main { play }
 import ./mission { Dig, small_dig }
+import ./screens { open_booking }
 
 with scenarios, test_tabs
 

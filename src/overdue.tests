@@ -7,14 +7,12 @@ import ../share/plan { Space }
 import ../share/schedule { crew }
 import ../share/site_time { march }
 import ../share/work { Work }
-import ./booking_details { open_booking }
-import ./booking_form { verdict }
 import ./calendar { BookingKey }
 import ./crews
-import ./day_screen { figures }
 import ./main { play }
 import ./mission { Dig, check_out, small_mission }
 import ./plans
+import ./screens { figures, offers, open_booking, verdict }
 
 with scenarios, test_tabs
 
@@ -220,7 +218,7 @@ test "the form says that an overdue crew is in the way, and offers only what fit
     expect verdict(tab)
       == "Shaft allows 4 people in or beyond it. At 12:05 it already has 3, and this crew would make 5. ann's crew in Crypt is overdue."
     expect tab.is_disabled("Book") and tab.texts(css(".at-fault .name")) == ["Shaft"]
-    expect tab.texts(css(".offers button")) == ["12:15–14:10", "A crew of 1"]
+    expect offers(tab) == ["12:15–14:10", "A crew of 1"]
     tab.click("A crew of 1")
     tab.click("Book")
     expect dig.listed(march(1))[1] == "bo: 1 in Crypt, 12:05–14:00"

@@ -4,11 +4,10 @@ import test_tabs { BrowserTab, css }
 import server/scenarios { kill, start, wait }
 import ../share/schedule { crew }
 import ../share/site_time { march }
-import ./booking_details { open_booking }
 import ./bookings
-import ./day_screen { figures }
 import ./main { play }
 import ./mission { Dig, small_dig }
+import ./screens { figures, open_booking }
 
 with scenarios, test_tabs
 

@@ -3,11 +3,11 @@ import server/scenarios { wait }
 import ../share/schedule { crew }
 import ../share/site_time { march }
 import ./account { joined }
-import ./booking_details { open_booking }
 import ./bookings
 import ./main { play }
 import ./mission { small_dig }
 import ./requests { days_after }
+import ./screens { open_booking }
 
 with scenarios, test_tabs
 

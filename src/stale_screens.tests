@@ -4,11 +4,11 @@ import server/scenarios { TestClient, becomes_true, wait }
 import ../share/schedule { crew }
 import ../share/site_time { march }
 import ../share/work { Work }
-import ./booking_details { open_booking }
 import ./calendar { BookingKey }
 import ./main { play }
 import ./mission { Dig, small_mission }
 import ./notices
+import ./screens { open_booking }
 
 with scenarios, test_tabs
 
