@@ -112,6 +112,19 @@ test "a crew's minutes inside and overdue are real ones when the clocks go back"
   })
 }
 
+// Its new end of 23:59 first came 31 minutes earlier, but it was booked until 24:00.
+test "a crew whose end is changed to now isn't made overdue by the hour that comes twice" {
+  play(() => {
+    set_clock(clocks_go_back - 1h)
+    dig = small_dig()
+    key = dig.book(dig.director, date_of("2027-10-28"), crew(1, "crypt", 23, 24))
+    dig.check_in(dig.director, key, 1)
+    move_clock(90m)
+    dig.change(dig.director, key, (edit it) => it.to = 23 * 60 + 59)
+    expect recorded_minutes(dig) == (90, some(0))
+  })
+}
+
 test "a crew's minutes inside and overdue are real ones when the clocks go forward" {
   play(() => {
     set_clock(clocks_go_forward - 1h)
