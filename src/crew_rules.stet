@@ -1,16 +1,32 @@
-// How the record of who's underground may change. `State.rules` asks these, and no mutation's code
-// does, so a slip in a mutation isn't repeated here.
+// How the record of who's underground may change. No mutation's code uses any of this, so a slip in
+// a mutation isn't repeated here.
 import time { Date }
+import server/saved_state { Tx }
 import ../share/check_ins { CheckIn, Stamp, Visit }
 import ../share/plan { Plan }
 import ../share/site_time { SiteTime, whole_minute }
 import ../share/work { Booking }
 import ./day_rules { is_cut_short, is_same_crew }
-import ./state { State }
-import ./validity { crews_are_safe, crews_fit_their_bookings }
+import ./roles { Role }
+import ./state { State, bookings_of }
+import ./validity { crews_are_safe, crews_fit_their_bookings, starts_valid }
+
+pub fn guard_going_in(before: State, after: State, edit tx: Tx) {
+  is_staff = tx.role >= Role.deputy.rank()
+  holds = after.inside.all_changes(before.inside, (id, _, _) => {
+    are_fair_check_ins(before, after, id, tx.user_id, is_staff, tx.now)
+      or are_fair_additions(before, after, id, tx.user_id, is_staff, tx.now)
+  })
+
+  tx.guard_rule(
+    "a crew checks in once, and goes in within its booked time and size, by its leader or staff",
+    holds,
+  )
+  proved require if starts_valid(before, tx) { holds }
+}
 
 // Whether each crew that's new in this tomb is one that this user may check in at this moment.
-pub fn are_fair_check_ins(
+fn are_fair_check_ins(
   before: State,
   after: State,
   tomb_id: Str,
@@ -78,9 +94,18 @@ pub fn is_fair_addition(
     and SiteTime(moment).elapsed(crew.date) < booking.work.to
 }
 
+pub fn guard_staying_in(before: State, after: State, edit tx: Tx) {
+  holds = after.inside.all_changes(before.inside, (id, _, _) => {
+    stay_until_checked_out(before, after, id)
+  })
+
+  tx.guard_rule("a crew stays checked in until it's checked out", holds)
+  proved require if starts_valid(before, tx) { holds }
+}
+
 // Whether each crew that was in this tomb still is, or has been recorded as out, with all that was
 // recorded of its going in.
-pub fn stay_until_checked_out(before: State, after: State, tomb_id: Str) -> Bool {
+fn stay_until_checked_out(before: State, after: State, tomb_id: Str) -> Bool {
   are_in = after.crews_in(tomb_id)
   before.crews_in(tomb_id).all(crew => {
     are_in.has(crew)
@@ -94,8 +119,20 @@ fn has_gained_latecomers(was: CheckIn, now: CheckIn) -> Bool {
     and now == CheckIn { ..was, additions: was.additions + [added] }
 }
 
+pub fn guard_coming_out(before: State, after: State, edit tx: Tx) {
+  is_staff = tx.role >= Role.deputy.rank()
+  holds = after.visits.all_changes(before.visits, (key, was, now) => {
+    visit =
+      now else return before.tombs.get(key.0)?.is_sample == true and not after.tombs.has(key.0)
+    was is none and is_fair_check_out(before, after, key, visit, tx.user_id, is_staff, tx.now)
+  })
+
+  tx.guard_rule("a check-out is recorded truly, by its leader or staff, and never changes", holds)
+  proved require if starts_valid(before, tx) { holds }
+}
+
 // Whether a new visit is that of a crew which this user may check out, and has, at this moment.
-pub fn is_fair_check_out(
+fn is_fair_check_out(
   before: State,
   after: State,
   key: (Text, Date, Text),
@@ -112,15 +149,14 @@ pub fn is_fair_check_out(
     and visit.left == Stamp { at: max(whole_minute(moment), crew.last_entry()), by_id: user_id }
 }
 
-// Whether all that has happened to this day is that crews which have checked out end earlier.
-pub fn only_frees_time(before: State, after: State, tomb_id: Str, date: Date) -> Bool {
-  was = before.days.get((tomb_id, date)) else return false
-  day = after.days.get((tomb_id, date)) else return false
-  (day.plan, day.bookings.size) == (was.plan, was.bookings.size) and day.bookings.all(booking => {
-    was.bookings.has(booking)
-      or (after.visits.has((tomb_id, date, booking.id))
-        and was.bookings.any(it => is_cut_short(it, booking)))
+pub fn guard_checked_in_work(before: State, after: State, edit tx: Tx) {
+  holds = after.days.all_changes(before.days, ((id, date), was, day) => {
+    not after.tombs.has(id)
+      or keeps_checked_in_work(before, id, date, bookings_of(was), bookings_of(day))
   })
+
+  tx.guard_rule("a checked-in crew's work isn't canceled or moved", holds)
+  proved require if starts_valid(before, tx) { holds }
 }
 
 // Whether this day's work that had checked in has changed only its end and its description, and
@@ -139,28 +175,6 @@ pub fn keeps_checked_in_work(
     }
 
     not before.visits.has((tomb_id, date, booking.id)) or kept.has(booking)
-  })
-}
-
-// Whether `plan` puts none of this tomb's overdue crews beyond blocking work that's under way,
-// unless the plan `was` had it there already.
-pub fn shuts_in_no_overdue_crew(
-  db: State,
-  tomb_id: Str,
-  was: Plan,
-  plan: Plan,
-  now: SiteTime,
-) -> Bool {
-  today = db.days.get((tomb_id, now.date)) else return true
-  db.crews_in(tomb_id).all(crew => {
-    booked = db.booking(tomb_id, crew.date, crew.id) else return true
-    here = booked.work.space_id
-    now.elapsed(crew.date) < booked.work.to or today.bookings.all(it => {
-      there = it.work.space_id
-      not (it.work.blocks and it.work.is_inside_at(now.minute) and there != here)
-        or not plan.is_within(here, there)
-        or was.is_within(here, there)
-    })
   })
 }
 

@@ -16,10 +16,10 @@ import ../share/wording
 import ../share/work { Minute }
 import ./access
 import ./account
-import ./crew_rules
 import ./crews
 import ./days
 import ./state { State, Tomb }
+import ./tomb_rules
 
 // Returns the new space's id.
 export mutation add_space(edit db: State, edit tx: Tx, tomb_id: Text, space: Space) -> Text {
@@ -118,7 +118,7 @@ fn check_crews_fit(db: State, now: SiteTime, tomb_id: Str, plan: Plan) {
 // don't fit together.
 fn check_no_worse_now(db: State, now: SiteTime, tomb_id: Str, was: Plan, plan: Plan) {
   claim if succeeds {
-    crew_rules.shuts_in_no_overdue_crew(db, tomb_id, was, plan, now)
+    tomb_rules.shuts_in_no_overdue_crew(db, tomb_id, was, plan, now)
   }
 
   inside = crews.present(db, tomb_id)

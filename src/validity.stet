@@ -1,11 +1,14 @@
 // What's true of all the saved rows at once. src/state.stet has every change prove it.
 import time { Date }
+import server/saved_state { Tx }
 import ../share/check_ins { have_room_and_a_way_out, underground }
 import ../share/history { are_all_made, records }
 import ../share/plan { Space }
 import ../share/safety { heads, is_safe, is_shut_in_at, passes_inspection }
 import ../share/site_time { SiteTime }
 import ../share/work { minutes_per_day }
+import ./crew_rules
+import ./roles { Role }
 import ./state { State, Tomb }
 
 // Every space has a way out, and every day is a safe one in a tomb that's still there.
@@ -87,6 +90,31 @@ pub spec fn notices_are_filed(db: State) -> Bool {
   every key: (Text, Text) {
     if db.notices.row(key) is some(notice) { notice.owner == key.0 }
   }
+}
+
+// What most rules' proofs start from. The prover would otherwise begin with any rows at all, and
+// would take in the tests that break a rule on purpose, which are all that skip their proofs.
+pub spec fn starts_valid(before: State, tx: Tx) -> Bool { not tx.skips_proof and is_valid(before) }
+
+// Has every change prove that it keeps these, as well as `is_valid`. Nothing here runs, but it
+// can't be a lemma, since it follows from each mutation's own code, and not from the rules alone.
+pub fn prove_the_rest_is_kept(before: State, after: State, tx: Tx) {
+  spec now = SiteTime(tx.now)
+  spec was_current = starts_valid(before, tx) and is_current(before, now)
+  spec crews_were_safe = starts_valid(before, tx) and crews_are_safe(before)
+  spec crews_did_fit = crews_were_safe and crews_fit_their_bookings(before)
+
+  proved require if was_current { is_current(after, now) }
+  proved require if was_current { keeps_the_record(before, after, now) }
+  proved require if crews_were_safe { crews_are_safe(after) }
+
+  // This lemma rests on the line above and on the proofs in crew_rules.stet, so it comes last.
+  proof if crews_did_fit {
+    is_staff = tx.role >= Role.deputy.rank()
+    crew_rules.no_crew_outgrows_its_booking(before, after, tx.user_id, is_staff, tx.now)
+  }
+
+  proved require if crews_did_fit { crews_fit_their_bookings(after) }
 }
 
 pub proof fn a_new_server_is_valid(now: SiteTime) {
