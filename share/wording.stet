@@ -1,5 +1,5 @@
 // Puts an obstacle into words, which are the same on the page and in the server's refusal.
-import ./check_ins { Present }
+import ./attendance { Present }
 import ./clashes { Clash }
 import ./direction { isolated }
 import ./obstacles { Bottleneck, Obstacle }

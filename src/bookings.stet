@@ -4,8 +4,8 @@ import calls { Edit, Seen }
 import time { Date }
 import server/backend { Tx }
 import ../share/changes { without_booking }
-import ../share/check_ins { obstacle_to_starting, starts_anew }
 import ../share/obstacles { obstacle_to }
+import ../share/overdue { obstacle_to_starting, starts_anew }
 import ../share/schedule { Schedule }
 import ../share/site_time { SiteTime }
 import ../share/timing

@@ -1,7 +1,7 @@
 // What the page reads of the calendar.
 import time { Date }
 import server/backend { Now, User }
-import ../share/check_ins { Attendance, Present }
+import ../share/attendance { Attendance, Present }
 import ../share/history { FormerSpace, space_at }
 import ../share/plan { Plan }
 import ../share/schedule { Schedule }

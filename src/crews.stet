@@ -3,13 +3,14 @@
 import calls { Seen }
 import time { Date }
 import server/backend { Tx }
+import ../share/attendance { Attendance, Present }
 import ../share/changes
-import ../share/check_ins {
-  Addition, Attendance, CheckIn, Present, Stamp, Visit, obstacle_to_starting, underground,
-}
+import ../share/check_ins { Addition, CheckIn, Stamp, Visit }
+import ../share/overdue { obstacle_to_starting }
 import ../share/safety { is_safe }
 import ../share/schedule { Schedule }
 import ../share/site_time { SiteTime, clock, minutes_past_end, whole_minute }
+import ../share/underground { as_booking, joining_is_safe, leaving_is_safe, underground, without_crew }
 import ../share/wording
 import ../share/work { Booking, CrewSize, Work }
 import ./access
@@ -75,7 +76,7 @@ fn check_fit(db: State, tomb_id: Str, arriving: CheckIn, now: SiteTime) {
   }
 
   (plan, others) = (access.tomb(db, tomb_id).plan, db.crews_in(tomb_id))
-  _ = changes.with_booking(underground(plan, others), arriving.as_booking()) catch misfit {
+  _ = changes.with_booking(underground(plan, others), as_booking(arriving)) catch misfit {
     inside = present(db, tomb_id)
     fail calls.invalid(wording.explain_now(plan, misfit.booking.work, misfit.obstacle, inside, now))
   }
@@ -133,7 +134,7 @@ export mutation add_people(edit db: State, edit tx: Tx, key: BookingKey, heads: 
   check_fit(db, key.tomb_id, crews[at].only(addition), now)
   crews[at] = crews[at].with_addition(addition)
   proof if crews_are_safe(db) and db.tombs.row(key.tomb_id) is some(tomb) {
-    check_ins.joining_is_safe(tomb.plan, db.crews_in(key.tomb_id), at, addition, crews)
+    joining_is_safe(tomb.plan, db.crews_in(key.tomb_id), at, addition, crews)
   }
 
   spec (was, is_staff) = (db.crews_in(key.tomb_id)[at], tx.role >= Role.deputy.rank())
@@ -223,10 +224,10 @@ pub fn record_exit(edit db: State, tx: Tx, key: BookingKey, work: Work, crew: Ch
   proof if crews_are_safe(db)
       and db.tombs.row(key.tomb_id) is some(tomb)
       and db.inside.row(key.tomb_id) is some(all) {
-    check_ins.leaving_is_safe(tomb.plan, all, crew)
+    leaving_is_safe(tomb.plan, all, crew)
   }
 
-  db.inside.put(key.tomb_id, check_ins.without_crew(db.crews_in(key.tomb_id), crew))
+  db.inside.put(key.tomb_id, without_crew(db.crews_in(key.tomb_id), crew))
   left = next_stamp(tx, crew)
   visit = Visit { check_in: crew, left, minutes_overdue: minutes_past_end(key.date, work, left.at) }
   db.visits.insert((key.tomb_id, key.date, key.id), visit)

@@ -3,6 +3,7 @@ import fields
 import time { Date }
 import server/backend { Now, User }
 import ../share/check_ins { Visit }
+import ../share/person_hours { person_minutes }
 import ../share/site_time { SiteTime, hours_of, minutes_inside }
 import ./access
 import ./account
@@ -90,7 +91,7 @@ fn as_recorded(db: State, booked: Line, visit: Visit) -> Line {
   (heads, entered, left) = (visit.check_in.heads, visit.check_in.entered, visit.left)
   Line {
     ..booked,
-    person_minutes: visit.person_minutes(),
+    person_minutes: person_minutes(visit),
     is_checked_in: true,
     heads: Int(heads),
     entered: entered.at,

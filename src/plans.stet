@@ -4,14 +4,15 @@ import time { Date }
 import unicode
 import server/backend { Tx }
 import ../share/changes { Misfit }
-import ../share/check_ins { underground, with_overdue }
 import ../share/clashes
 import ../share/direction { isolated }
 import ../share/history
+import ../share/overdue { with_overdue }
 import ../share/plan { Plan, Space }
 import ../share/safety { is_safe }
 import ../share/schedule { Schedule }
 import ../share/site_time { SiteTime, hours_of }
+import ../share/underground { underground }
 import ../share/wording
 import ../share/work { Minute }
 import ./access

@@ -6,11 +6,12 @@ import server/members
 import server/private_rows { Private }
 import server/saved_state
 import server/store
-import ../share/check_ins { CheckIn, Visit, underground }
+import ../share/check_ins { CheckIn, Visit }
 import ../share/history { FormerSpace }
 import ../share/plan { Plan }
 import ../share/safety { passes_inspection }
 import ../share/schedule { Schedule }
+import ../share/underground { underground }
 import ../share/work { Booking, Minute, have_own_ids }
 import ./crew_rules
 import ./day_rules

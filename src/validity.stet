@@ -1,11 +1,11 @@
 // What's true of all the saved rows at once. src/state.stet has every change prove it.
 import time { Date }
 import server/saved_state { Tx }
-import ../share/check_ins { have_room_and_a_way_out, underground }
 import ../share/history { are_all_made, records }
 import ../share/plan { Space }
 import ../share/safety { heads, is_safe, is_shut_in_at, passes_inspection }
 import ../share/site_time { SiteTime }
+import ../share/underground { have_room_and_a_way_out, underground, underground_is_exact }
 import ../share/work { minutes_per_day }
 import ./crew_rules
 import ./roles { Role }
@@ -166,7 +166,7 @@ pub proof fn whoever_is_checked_in_can_leave(db: State, tomb_id: Text) {
   }
 
   if db.inside.row(tomb_id) is some(crews) and db.tombs.row(tomb_id) is some(tomb) {
-    check_ins.underground_is_exact(tomb.plan, crews)
+    underground_is_exact(tomb.plan, crews)
   }
 }
 

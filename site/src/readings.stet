@@ -1,5 +1,5 @@
 // Works out what the diagram shows on each space.
-import ../../share/check_ins { Present }
+import ../../share/attendance { Present }
 import ../../share/history { FormerSpace }
 import ../../share/obstacles { obstacle_to }
 import ../../share/plan { Plan }

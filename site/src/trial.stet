@@ -2,8 +2,8 @@
 import editing { Draft }
 import icons { Icon }
 import ../../share/alternatives { alternatives }
-import ../../share/check_ins { obstacle_to_starting, overdue_beyond, starts_anew, with_overdue }
 import ../../share/obstacles { Bottleneck, Obstacle, bottleneck, obstacle_to }
+import ../../share/overdue { obstacle_to_starting, overdue_beyond, starts_anew, with_overdue }
 import ../../share/safety { heads }
 import ../../share/site_time { SiteTime, hours_of }
 import ../../share/timing { earliest_start, timely }
