@@ -1,4 +1,5 @@
 // What's saved of a crew's going in and coming out.
+import bytes { Bytes }
 import time { Date }
 import ./work { CrewSize }
 
@@ -8,23 +9,25 @@ pub data Stamp { at: Moment, by_id: Text }
 // Latecomers who joined their crew together.
 pub data Addition { heads: CrewSize, entered: Stamp }
 
-// A crew that has gone in. It has the parts of its booking that can no longer change. `heads` and
-// `entered` are those of its check-in, and `additions` has whoever came later, in order.
+// A crew that has gone in. It has the parts of its booking that can no longer change. `first_heads`
+// and `entered` are those of its check-in, and `additions` has whoever came later, in order.
 pub data CheckIn {
   date: Date,
   id: Text,
   leader_id: Text,
   space_id: Text,
   blocks: Bool,
-  heads: CrewSize,
+  first_heads: CrewSize,
   entered: Stamp,
   additions: List<Addition> = [],
-} where heads + additions.sum(it => it.heads) <= 999
+} where first_heads + additions.sum(it => it.heads) <= 999
+
+pub CheckIn is Bytes { first_heads as "heads" }  // the name that it was first saved under
 
 pub fn CheckIn.is_for(self, date: Date, id: Str) -> Bool { @date == date and @id == id }
 
 // Everyone who has gone in, latecomers included.
-pub fn CheckIn.size(self) -> CrewSize { @heads + @additions.sum(it => it.heads) }
+pub fn CheckIn.heads(self) -> CrewSize { @first_heads + @additions.sum(it => it.heads) }
 
 // When the last of the crew went in.
 pub fn CheckIn.last_entry(self) -> Moment { @additions.last()?.entered.at else @entered.at }
@@ -35,7 +38,7 @@ pub fn CheckIn.with_addition(self, addition: Addition) -> CheckIn {
 
 // These latecomers as a crew of their own, on the same work.
 pub fn CheckIn.only(self, addition: Addition) -> CheckIn {
-  CheckIn { ..self, heads: addition.heads, entered: addition.entered, additions: [] }
+  CheckIn { ..self, first_heads: addition.heads, entered: addition.entered, additions: [] }
 }
 
 // A crew that has come out again.

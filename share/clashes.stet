@@ -2,7 +2,7 @@
 // leave this minute safe. It only has to leave it no worse.
 import ./obstacles { Bottleneck }
 import ./plan { Plan }
-import ./safety { heads, is_shut_in_at, shuts_in }
+import ./safety { booked_load, is_shut_in_at, shuts_in }
 import ./schedule { Schedule }
 import ./work { Booking, Minute }
 
@@ -24,8 +24,8 @@ pub fn new_clash(was: Plan, plan: Plan, crews: [Booking], minute: Minute) -> Cla
   here = crews.filter(it => it.work.is_inside_at(minute))
   (before, after) = (Schedule { plan: was, bookings: here }, Schedule { plan, bookings: here })
   prove every id: Text {
-    before.load(id, minute) == heads(was, crews, id, minute)
-      and after.load(id, minute) == heads(plan, crews, id, minute)
+    before.load(id, minute) == booked_load(was, crews, id, minute)
+      and after.load(id, minute) == booked_load(plan, crews, id, minute)
   }
 
   for outer in here {
@@ -58,7 +58,7 @@ spec fn shuts_in_nobody_new(was: Plan, plan: Plan, crews: [Booking], minute: Int
 
 spec fn overfills_no_more(was: Plan, plan: Plan, crews: [Booking], minute: Int) -> Bool {
   every id, space in plan.spaces {
-    heads(plan, crews, id, minute) - space.limit
-      <= max(0, heads(was, crews, id, minute) - was.limit_of(id))
+    booked_load(plan, crews, id, minute) - space.limit
+      <= max(0, booked_load(was, crews, id, minute) - was.limit_of(id))
   }
 }

@@ -4,14 +4,14 @@ import ./site_time { minutes_between }
 
 pub fn person_minutes(visit: Visit) -> Int {
   (crew, left) = (visit.check_in, visit.left.at)
-  crew.heads * minutes_between(crew.entered.at, left)
+  crew.first_heads * minutes_between(crew.entered.at, left)
     + crew.additions.sum(it => it.heads * minutes_between(it.entered.at, left))
 }
 
 // How many of the crew had gone in by this many minutes before it came out.
 spec fn people_in(visit: Visit, minutes_before: Int) -> Int {
   (crew, left, earlier) = (visit.check_in, visit.left.at, 60_000 * minutes_before)
-  (if (left - crew.entered.at).ms() >= earlier { crew.heads } else { 0 })
+  (if (left - crew.entered.at).ms() >= earlier { crew.first_heads } else { 0 })
     + crew.additions.sum(it => if (left - it.entered.at).ms() >= earlier { it.heads } else { 0 })
 }
 
@@ -34,7 +34,7 @@ proof fn last_minutes_add_up(visit: Visit, minutes: Size) {
   require crew.entered.at <= left and every it in crew.additions { it.entered.at <= left }
 
   claim range_list(0, minutes).sum(it => people_in(visit, it + 1))
-    == crew.heads * min(minutes, minutes_between(crew.entered.at, left))
+    == crew.first_heads * min(minutes, minutes_between(crew.entered.at, left))
       + crew.additions.sum(it => it.heads * min(minutes, minutes_between(it.entered.at, left)))
 
   if minutes > 0 { last_minutes_add_up(visit, minutes - 1) }

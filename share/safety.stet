@@ -67,7 +67,7 @@ pub fn passes_inspection(day: Schedule) -> Bool {
 }
 
 // A crew counts against its own space and each one on its way out, for as long as it's inside.
-pub spec fn heads(plan: Plan, bookings: [Booking], id: Str, minute: Int) -> Int {
+pub spec fn booked_load(plan: Plan, bookings: [Booking], id: Str, minute: Int) -> Int {
   bookings.sum(booking => {
     work = booking.work
     is_counted = work.from <= minute < work.to and plan.way_out(work.space_id).has(id)
@@ -77,7 +77,7 @@ pub spec fn heads(plan: Plan, bookings: [Booking], id: Str, minute: Int) -> Int 
 
 // The claims above lean on `load`, so this holds it to the brief.
 pub proof fn load_counts_every_crew_beyond(day: Schedule, id: Str, minute: Int) {
-  claim day.load(id, minute) == heads(day.plan, day.bookings, id, minute)
+  claim day.load(id, minute) == booked_load(day.plan, day.bookings, id, minute)
 }
 
 // The harm, from a crew's side. On a safe day it can walk out at any minute: its way ends at an

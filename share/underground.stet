@@ -12,7 +12,7 @@ pub fn as_booking(crew: CheckIn) -> Booking {
     space_id: crew.space_id,
     from: 0,
     to: minutes_per_day,
-    crew: crew.size(),
+    crew: crew.heads(),
     blocks: crew.blocks,
     trade: :survey,
     purpose: "Checked in",
@@ -29,7 +29,7 @@ pub fn underground(plan: Plan, crews: [CheckIn]) -> Schedule {
 // Whoever is checked in to a space or beyond it, counted from the crews themselves.
 pub spec fn people_beyond(plan: Plan, crews: [CheckIn], id: Str) -> Int {
   crews.sum(crew => {
-    people = crew.heads + crew.additions.sum(it => it.heads)
+    people = crew.first_heads + crew.additions.sum(it => it.heads)
     if plan.way_out(crew.space_id).has(id) { people } else { 0 }
   })
 }
@@ -74,7 +74,7 @@ pub proof fn joining_is_safe(
   addition: Addition,
   after: [CheckIn],
 ) {
-  require 0 <= at < crews.size and crews[at].size() + addition.heads <= 999
+  require 0 <= at < crews.size and crews[at].heads() + addition.heads <= 999
   require is_safe(underground(plan, crews + [crews[at].only(addition)]))
   require identical(after, crews[..at] + [crews[at].with_addition(addition)] + crews[at + 1..])
   claim is_safe(underground(plan, after))

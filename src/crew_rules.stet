@@ -52,7 +52,7 @@ fn are_fair_check_ins(
 fn is_crew_of(booking: Booking, crew: CheckIn) -> Bool {
   (booking.leader_id, booking.work.space_id, booking.work.blocks)
       == (crew.leader_id, crew.space_id, crew.blocks)
-    and crew.heads <= booking.work.crew
+    and crew.first_heads <= booking.work.crew
 }
 
 // Whether all that has happened in this tomb is that crews have gained latecomers, whom this user
@@ -90,7 +90,7 @@ pub fn is_fair_addition(
     and crew.additions.last()?.entered
       == Stamp { at: max(whole_minute(moment), was.last_entry()), by_id: user_id }
     and (is_staff or booking.leader_id == user_id)
-    and crew.size() <= booking.work.crew
+    and crew.heads() <= booking.work.crew
     and SiteTime(moment).elapsed(crew.date) < booking.work.to
 }
 

@@ -34,7 +34,7 @@ export mutation check_in(
   claim if succeeds {
     identical(db.days, (old db).days)
       and checked_in(db, key) is some(it)
-      and it.heads == heads
+      and it.first_heads == heads
       and db.crews_in(key.tomb_id) == (old db).crews_in(key.tomb_id) + [it]
   }
 
@@ -56,7 +56,7 @@ export mutation check_in(
     leader_id: booking.leader_id,
     space_id: booking.work.space_id,
     blocks: booking.work.blocks,
-    heads: CrewSize(heads),
+    first_heads: CrewSize(heads),
     entered: Stamp { at: whole_minute(tx.now), by_id: tx.user_id },
   }
 
@@ -98,7 +98,7 @@ export mutation add_people(edit db: State, edit tx: Tx, key: BookingKey, heads: 
     identical(db.days, (old db).days)
       and checked_in(old db, key) is some(was)
       and checked_in(db, key) is some(it)
-      and it.size() == was.size() + heads
+      and it.heads() == was.heads() + heads
       and it.additions.last() is some(added)
       and added.heads == heads
       and added.entered.at >= whole_minute(tx.now)
@@ -124,7 +124,7 @@ export mutation add_people(edit db: State, edit tx: Tx, key: BookingKey, heads: 
     fail calls.invalid("That booking ended at {clock(work.to)}, so it's too late to add people.")
   }
 
-  missing = work.crew - crews[at].size()
+  missing = work.crew - crews[at].heads()
   if missing < 1 { fail calls.invalid("The whole crew is already in.") }
   if heads < 1 or heads > missing {
     fail calls.invalid("Enter a number from 1 to {missing}, which is how many are still missing.")
@@ -245,7 +245,7 @@ pub fn checked_in(db: State, key: BookingKey) -> CheckIn? {
 }
 
 pub fn attendance(db: State, key: BookingKey) -> Attendance {
-  if checked_in(db, key) is some(crew) { return :checked_in(crew.size()) }
+  if checked_in(db, key) is some(crew) { return :checked_in(crew.heads()) }
   if db.visits.has((key.tomb_id, key.date, key.id)) { :checked_out } else { :not_checked_in }
 }
 
@@ -254,7 +254,7 @@ pub fn present(db: State, tomb_id: Str) -> List<Present> {
   db.crews_in(tomb_id).map(crew => Present {
     date: crew.date,
     booking: booking_of(db, tomb_id, crew),
-    heads: crew.size(),
+    heads: crew.heads(),
     leader: account.name_of(db, crew.leader_id),
   })
 }

@@ -1,5 +1,6 @@
 // The record of a tomb's finished work, for the season's report.
 import fields
+import json { Json }
 import time { Date }
 import server/backend { Now, User }
 import ../share/check_ins { Visit }
@@ -30,7 +31,7 @@ pub data Line {
   blocks: Bool,
   person_minutes: Int,
   is_checked_in: Bool = false,
-  heads: Int? = none,
+  first_heads: Int? = none,
   entered: Moment? = none,
   entered_by: Text? = none,
   left: Moment? = none,
@@ -39,7 +40,9 @@ pub data Line {
   joined_later: List<Joined> = [],
 }
 
-pub Line is fields.Fields
+// Open tabs and the table's columns know the head count as "heads".
+pub Line is Json { first_heads as "heads" }
+pub Line is fields.Fields { first_heads as "heads" }
 
 // `lines` has the work from the day `first` through the day `last`, oldest first.
 pub data Logbook { first: Date, last: Date, lines: List<Line> }
@@ -88,12 +91,12 @@ export query of_tomb(
 }
 
 fn as_recorded(db: State, booked: Line, visit: Visit) -> Line {
-  (heads, entered, left) = (visit.check_in.heads, visit.check_in.entered, visit.left)
+  (entered, left) = (visit.check_in.entered, visit.left)
   Line {
     ..booked,
     person_minutes: person_minutes(visit),
     is_checked_in: true,
-    heads: Int(heads),
+    first_heads: Int(visit.check_in.first_heads),
     entered: entered.at,
     entered_by: account.name_of(db, entered.by_id),
     left: left.at,

@@ -254,7 +254,7 @@ fn in_the_crypt() -> CheckIn {
     leader_id: "ann",
     space_id: "crypt",
     blocks: false,
-    heads: 2,
+    first_heads: 2,
     entered: Stamp { at: march(1).start_of_day() + 9h, by_id: "ann" },
   }
 }
@@ -267,10 +267,10 @@ fn may_check_in(user_id: Str, role: Role = :member, alter: fn(edit CheckIn)) -> 
 
 test "a crew checks in once, in its own time, by its leader or staff" {
   role = each(Role.all)
-  expect may_check_in("ann", role, (edit it) => it.heads = 1)
+  expect may_check_in("ann", role, (edit it) => it.first_heads = 1)
   expect may_check_in("bo", role, (edit it) => it.entered.by_id = "bo") == (role is not :member)
   expect not may_check_in("bo", role, (edit _) => {})
-  expect not may_check_in("ann", role, (edit it) => it.heads = 3)
+  expect not may_check_in("ann", role, (edit it) => it.first_heads = 3)
   expect not may_check_in("ann", role, (edit it) => it.space_id = "annex")
   expect not may_check_in("ann", role, (edit it) => it.blocks = true)
   expect not may_check_in("ann", role, (edit it) => it.leader_id = "bo")
@@ -323,7 +323,7 @@ test "a crew stays checked in, just as it was, until it's checked out" {
   later = each(0s, 48h)
   expect not is_allowed_once_in("ann", later: later, db => db.inside.remove("tomb"))
   expect not is_allowed_once_in("ann", later: later, db => {
-    db.inside.put("tomb", [CheckIn { ..in_the_crypt(), heads: 1 }])
+    db.inside.put("tomb", [CheckIn { ..in_the_crypt(), first_heads: 1 }])
   })
 }
 
@@ -337,7 +337,7 @@ test "a check-out is recorded truly, by its leader or staff" {
   expect may_check_out("bo", role, (edit _) => {}) == (role is not :member)
   expect not may_check_out("ann", role, (edit it) => it.left.by_id = "bo")
   expect not may_check_out("ann", role, (edit it) => it.left.at = it.left.at - 1m)
-  expect not may_check_out("ann", role, (edit it) => it.check_in.heads = 1)
+  expect not may_check_out("ann", role, (edit it) => it.check_in.first_heads = 1)
 }
 
 type Afterthought = nothing | erase | recount | go_in_again | cancel | extend
@@ -354,7 +354,7 @@ test "once a crew is out, neither its record nor its booking changes" {
   match afterthought {
     :nothing => {}
     :erase => after.visits.remove(("tomb", march(1), "0"))
-    :recount => check_out(edit after, "ann", (edit it) => it.check_in.heads = 1)
+    :recount => check_out(edit after, "ann", (edit it) => it.check_in.first_heads = 1)
     :go_in_again => after.inside.put("tomb", [in_the_crypt()])
     :cancel => after.days.remove(key)
     :extend => after.days.put(key, day_of([crew(2, "crypt", 11, 13)]))
@@ -388,7 +388,7 @@ test "checked-in people exceed no limit and aren't shut in, by a check-in or by 
     date: march(2),
     space_id: "shaft",
     blocks,
-    heads,
+    first_heads: heads,
     entered: Stamp { at: march(2).start_of_day() + 9h, by_id: "ann" },
   }
 
@@ -442,7 +442,7 @@ fn late(heads: CrewSize, minutes: Int, by_id: Text = "ann") -> Addition {
 }
 
 fn joined_by(additions: List<Addition>) -> CheckIn {
-  CheckIn { ..in_the_crypt(), heads: 1, additions }
+  CheckIn { ..in_the_crypt(), first_heads: 1, additions }
 }
 
 expect not may_check_in("ann", (edit it) => it = joined_by([late(1, 0)]))
@@ -492,7 +492,7 @@ test "an addition changes nothing that was recorded before it, and doubles no cr
     [joined_by([])],
     [joined_by([late(2, 60)])],
     [joined_by([late(1, 20), late(1, 60)])],
-    [CheckIn { ..added, heads: 2 }],
+    [CheckIn { ..added, first_heads: 2 }],
     [joined_by([late(1, 30)]), added],
   )
 

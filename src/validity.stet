@@ -3,7 +3,7 @@ import time { Date }
 import server/saved_state { Tx }
 import ../share/history { are_all_made, records }
 import ../share/plan { Space }
-import ../share/safety { heads, is_safe, is_shut_in_at, passes_inspection }
+import ../share/safety { booked_load, is_safe, is_shut_in_at, passes_inspection }
 import ../share/site_time { SiteTime }
 import ../share/underground { have_room_and_a_way_out, underground, underground_is_exact }
 import ../share/work { minutes_per_day }
@@ -36,7 +36,7 @@ pub spec fn crews_fit_their_bookings(db: State) -> Bool {
     every crew in db.crews_in(id) {
       db.days.row((id, crew.date)) is some(day) and any booking in day.bookings {
         booking.id == crew.id
-          and crew.heads + crew.additions.sum(it => it.heads) <= booking.work.crew
+          and crew.first_heads + crew.additions.sum(it => it.heads) <= booking.work.crew
       }
     }
   }
@@ -138,7 +138,7 @@ pub proof fn the_future_is_safe(db: State, now: SiteTime, tomb_id: Text, date: D
     db.tombs.row(tomb_id) is some(tomb)
       and tomb.plan.is_sound()
       and (every id, space in tomb.plan.spaces {
-        heads(tomb.plan, day.bookings, id, minute) <= space.limit
+        booked_load(tomb.plan, day.bookings, id, minute) <= space.limit
       })
       and every inner in day.bookings {
         tomb.plan.spaces.has(inner.work.space_id) and every outer in day.bookings {
@@ -149,7 +149,7 @@ pub proof fn the_future_is_safe(db: State, now: SiteTime, tomb_id: Text, date: D
 
   if db.days.row((tomb_id, date)) is some(day) {
     prove every id, _ in day.plan.spaces {
-      day.load(id, minute) == heads(day.plan, day.bookings, id, minute)
+      day.load(id, minute) == booked_load(day.plan, day.bookings, id, minute)
     } by {
       safety.load_counts_every_crew_beyond(day, id, minute)
     }

@@ -20,7 +20,7 @@ test "a release starts only on rows that have no flaw" {
       leader_id: "ann",
       space_id: "crypt",
       blocks: false,
-      heads: if flaw is :too_many_in { 5 } else { 4 },
+      first_heads: if flaw is :too_many_in { 5 } else { 4 },
       entered: Stamp { at: march(1).start_of_day() + 6h, by_id: "ann" },
     },
   ])

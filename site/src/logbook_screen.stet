@@ -158,7 +158,7 @@ fn sheet(lines: [Line]) -> Text {
       if line.blocks { "yes" } else { "no" },
       in_hours(line.person_minutes, 2),
       mark(line.is_checked_in),
-      line.heads.map(it => "{it}") else "",
+      line.first_heads.map(it => "{it}") else "",
       line.entered.map(date_and_time) else "",
       line.entered_by else "",
       line.left.map(date_and_time) else "",

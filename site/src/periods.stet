@@ -1,6 +1,6 @@
 // Divides a day at each change to its plan, so that every load is counted by the plan of its time.
 import ../../share/history { FormerSpace, plan_at, space_at }
-import ../../share/safety { heads }
+import ../../share/safety { booked_load }
 import ../../share/schedule { Schedule }
 import ../../share/work { Booking, Minute }
 
@@ -51,7 +51,7 @@ spec fn divides(spans: [Period], from: Int, to: Int) -> Bool {
 spec fn is_right_at(part: Schedule, day: Schedule, formers: [FormerSpace], minute: Int) -> Bool {
   every id: Text {
     part.plan.spaces.get(id) == space_at(day.plan, formers, id, minute)
-      and part.load(id, minute) == heads(part.plan, day.bookings, id, minute)
+      and part.load(id, minute) == booked_load(part.plan, day.bookings, id, minute)
   }
 }
 
@@ -59,7 +59,7 @@ spec fn is_right_at(part: Schedule, day: Schedule, formers: [FormerSpace], minut
 proof fn others_add_nothing(all: [Booking], part: Schedule, from: Int, to: Int, minute: Int) {
   require identical(part.bookings, all.filter(it => it.work.from < to and from < it.work.to))
   require from <= minute < to
-  claim every id: Text { part.load(id, minute) == heads(part.plan, all, id, minute) }
+  claim every id: Text { part.load(id, minute) == booked_load(part.plan, all, id, minute) }
 }
 
 fn next_change(formers: [FormerSpace], after: Minute, at_latest: Minute) -> Minute {

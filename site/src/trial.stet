@@ -4,7 +4,7 @@ import icons { Icon }
 import ../../share/alternatives { alternatives }
 import ../../share/obstacles { Bottleneck, Obstacle, bottleneck, obstacle_to }
 import ../../share/overdue { obstacle_to_starting, overdue_beyond, starts_anew, with_overdue }
-import ../../share/safety { heads }
+import ../../share/safety { booked_load }
 import ../../share/site_time { SiteTime, hours_of }
 import ../../share/timing { earliest_start, timely }
 import ../../share/wording
@@ -106,7 +106,7 @@ fn tightest_space(day: Day, work: Work, now: SiteTime) -> Bottleneck? {
 spec fn free_now(day: Day, id: Str, now: SiteTime) -> Int {
   plan = day.schedule.plan
   plan.limit_of(id)
-    - heads(plan, day.schedule.bookings, id, now.minute)
+    - booked_load(plan, day.schedule.bookings, id, now.minute)
     - overdue_beyond(plan, day.inside, id, now)
 }
 
