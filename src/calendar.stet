@@ -35,30 +35,39 @@ pub data Entry {
 
 // `entries` has the schedule's bookings, earliest first. The schedule has the day's latest plan,
 // and `formers` has what that day's changes replaced.
-pub data Day {
+pub data BookedDay {
   date: Date,
   schedule: Schedule,
   formers: List<FormerSpace> = [],
   entries: List<Entry>,
-  inside: List<Present> = [],
 }
 
-// With no date, this is today. Only this query fills in `inside`, with the crews that are checked
-// in now, whichever day they booked.
+// A `BookedDay` for the day's own screen, which also needs the crews that are checked in now,
+// whichever day they booked.
+pub data Day {
+  date: Date,
+  schedule: Schedule,
+  formers: List<FormerSpace>,
+  entries: List<Entry>,
+  inside: List<Present>,
+}
+
+// With no date, this is today.
 export query day(user: User, now: Now, db: State, tomb_id: Text, date: Date?) -> Day {
-  shown = day_for(user, db, tomb_id, date else SiteTime(now).date)
-  Day { ..shown, inside: crews.present(db, tomb_id) }
+  asked = date else SiteTime(now).date
+  BookedDay { schedule, formers, entries, .. } = take booked_day(user, db, tomb_id, asked)
+  Day { date: asked, schedule, formers, entries, inside: crews.present(db, tomb_id) }
 }
 
 // `date` is the day that was asked for, and `days` has its week, from Saturday to Friday.
-pub data Week { date: Date, days: List<Day> }
+pub data Week { date: Date, days: List<BookedDay> }
 
 export query week(user: User, now: Now, db: State, tomb_id: Text, date: Date?) -> Week {
   asked = date else SiteTime(now).date
-  Week { date: asked, days: site_time.week_of(asked).map(it => day_for(user, db, tomb_id, it)) }
+  Week { date: asked, days: site_time.week_of(asked).map(it => booked_day(user, db, tomb_id, it)) }
 }
 
-pub fn day_for(user: User, db: State, tomb_id: Str, date: Date) -> Day {
+pub fn booked_day(user: User, db: State, tomb_id: Str, date: Date) -> BookedDay {
   claim if succeeds {
     every id: Text {
       every minute: Int {
@@ -71,7 +80,7 @@ pub fn day_for(user: User, db: State, tomb_id: Str, date: Date) -> Day {
   tomb = access.tomb(db, tomb_id)
   schedule = days.as_shown(db, tomb_id, tomb, date)
   entries = schedule.bookings.map(it => entry_for(user, db, tomb_id, date, schedule.plan, it))
-  Day {
+  BookedDay {
     date,
     schedule,
     formers: tomb.formers.filter(it => it.date == date),

@@ -1,16 +1,19 @@
 // What the first screen shows: today in every tomb, and the reader's own work. Every screen shows
 // the crews that are overdue.
+import json { Json }
 import server/backend { Now, User }
 import ../share/plan { Plan }
 import ../share/site_time { SiteTime }
 import ../share/work { Minute }
 import ./access
-import ./calendar { BookingKey, Day, Entry }
+import ./calendar { BookedDay, BookingKey, Entry }
 import ./crews
 import ./state { State }
 
-// `inside` has the crews that are checked in, whichever day they booked.
-pub data TombToday { key id: Text, name: Text, day: Day, inside: List<Entry> }
+// `checked_in` lists the bookings whose crews are inside, whichever day those are for.
+pub data TombToday { key id: Text, name: Text, day: BookedDay, checked_in: List<Entry> }
+
+pub TombToday is Json { checked_in as "inside" }  // as open tabs know it
 
 export query tombs_today(user: User, now: Now, db: State) -> List<TombToday> {
   db.tombs.all().keys().map(id => {
@@ -18,13 +21,13 @@ export query tombs_today(user: User, now: Now, db: State) -> List<TombToday> {
     TombToday {
       id,
       name: tomb.name,
-      day: calendar.day_for(user, db, id, SiteTime(now).date),
-      inside: entries_inside(user, db, id, tomb.plan),
+      day: calendar.booked_day(user, db, id, SiteTime(now).date),
+      checked_in: checked_in_entries(user, db, id, tomb.plan),
     }
   })
 }
 
-fn entries_inside(user: User, db: State, tomb_id: Str, plan: Plan) -> List<Entry> {
+fn checked_in_entries(user: User, db: State, tomb_id: Str, plan: Plan) -> List<Entry> {
   crews.present(db, tomb_id)
     .map(it => calendar.entry_for(user, db, tomb_id, it.date, plan, it.booking))
 }

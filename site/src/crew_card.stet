@@ -21,7 +21,7 @@ pub fn is_expected(entry: Entry, now: SiteTime) -> Bool {
 }
 
 pub fn is_overdue(entry: Entry, now: SiteTime) -> Bool {
-  entry.attendance is :checked_in(_) and stage_of(entry, now) is :finished
+  entry.attendance.is_overdue(entry.key.date, entry.work, now)
 }
 
 // The people who are checked in, or until then, those who are booked.

@@ -4,7 +4,7 @@ import icons { Icon }
 import ../../share/site_time { clock }
 import ../../share/timing { step }
 import ../../share/wording { people }
-import ../../src/calendar { Day, Entry }
+import ../../src/calendar { BookedDay, Entry }
 import ../../src/overview { TombToday }
 import ./check_controls { CheckControls }
 import ./crew_card { Badges, address_of, heads_of, is_expected, is_overdue, size_in_words }
@@ -13,8 +13,8 @@ import ./site_clock
 import ./timeline_layout { hours_around }
 
 pub view TombCard(tomb: TombToday) {
-  live current = tomb.inside + tomb.day.entries.filter(entry => is_expected(entry, site_clock.now))
-  live head_count = tomb.inside.sum(entry => heads_of(entry))
+  live current = tomb.checked_in + tomb.day.entries.filter(entry => is_expected(entry, site_clock.now))
+  live head_count = tomb.checked_in.sum(entry => heads_of(entry))
   live spaces = tomb.day.schedule.plan.spaces.size.with_noun("space", "spaces")
   live next = tomb.day.entries.first_where(entry => entry.work.from > site_clock.now.minute)
 
@@ -62,7 +62,7 @@ view CurrentCrew(entry: Entry) {
 }
 
 // A column for each quarter of an hour, as tall as the number of people booked when it begins.
-view Occupancy(day: Day) {
+view Occupancy(day: BookedDay) {
   live works = day.entries.map(entry => entry.work)
   live hours = hours_around(@works)
   live starts =

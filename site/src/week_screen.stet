@@ -5,7 +5,7 @@ import extra/data_table
 import ../../share/direction { isolated }
 import ../../share/site_time { hours_of, short_date }
 import ../../share/work { minutes_per_day }
-import ../../src/calendar { Day }
+import ../../src/calendar { BookedDay }
 import ../../src/tombs
 import ./crew_card { address_of }
 import ./diagram { fullness }
@@ -64,7 +64,7 @@ view WeekScreen(id: Text, edit date: Date? = none) at "/tombs/{id}/week" in Shel
 }
 
 // The spaces on the newest plan, and then any that an earlier day had, which have been removed.
-fn rows_of(days: [Day]) -> List<Row> {
+fn rows_of(days: [BookedDay]) -> List<Row> {
   var rows = List<Row>()
   for day in reverse days {
     plan = day.schedule.plan
@@ -77,7 +77,7 @@ fn rows_of(days: [Day]) -> List<Row> {
   rows
 }
 
-view Cell(tomb_id: Text, day: Day, spans: List<Period>, space_id: Text) {
+view Cell(tomb_id: Text, day: BookedDay, spans: List<Period>, space_id: Text) {
   space = day.schedule.plan.spaces.get(space_id) else return
   Figure { load, limit } = highest(spans, space_id)
 
