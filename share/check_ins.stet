@@ -1,6 +1,7 @@
 // What's saved of a crew's going in and coming out.
 import bytes { Bytes }
 import time { Date }
+import ./site_time { whole_minute }
 import ./work { CrewSize }
 
 // A time in whole minutes, and the id of whoever recorded it.
@@ -31,6 +32,11 @@ pub fn CheckIn.heads(self) -> CrewSize { @first_heads + @additions.sum(it => it.
 
 // When the last of the crew went in.
 pub fn CheckIn.last_entry(self) -> Moment { @additions.last()?.entered.at else @entered.at }
+
+// The crew's last time in is the later only if the server's clock has been set back.
+pub fn CheckIn.next_stamp(self, now: Moment, by_id: Str) -> Stamp {
+  Stamp { at: max(whole_minute(now), @last_entry()), by_id }
+}
 
 pub fn CheckIn.with_addition(self, addition: Addition) -> CheckIn {
   CheckIn { ..self, additions: @additions + [addition] }

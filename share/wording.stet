@@ -77,7 +77,10 @@ pub fn too_far_ahead(now: SiteTime) -> Text {
 
 pub const clock_has_gone_back = "The server's clock has gone back to before a change to this tomb's plan, so this can't be saved yet. A director can put it right by saving any space."
 
-pub const is_overdue =
+pub const checked_in_refusal = "That crew has checked in. Once it's out, check it out instead."
+pub const not_checked_in_refusal = "That crew isn't checked in."
+pub const finished_refusal = "That work is over, and stays in the logbook as it was."
+pub const overdue_refusal =
   "That crew is overdue, so its booking can't be extended or changed. Check it out once it's out."
 
 // This is needed only after the server's clock has been set back.

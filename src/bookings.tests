@@ -126,9 +126,10 @@ test "work that's over stays as it was" {
     key = dig.book(ann, march(1), work)
     wait(1h)
     longer = Edit.of(work, Work { ..work, to: 14 * 60 })
-    expect ann.send(Server.bookings.change(key, longer)) fails e and e.message == is_over
-    expect ann.send(Server.bookings.cancel(key, Seen.of(work))) fails e and e.message == is_over
-    expect ann.send(Server.bookings.end_now(key, Seen.of(work))) fails e and e.message == is_over
+    refusal = "That work is over, and stays in the logbook as it was."
+    expect ann.send(Server.bookings.change(key, longer)) fails e and e.message == refusal
+    expect ann.send(Server.bookings.cancel(key, Seen.of(work))) fails e and e.message == refusal
+    expect ann.send(Server.bookings.end_now(key, Seen.of(work))) fails e and e.message == refusal
   })
 }
 

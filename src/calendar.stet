@@ -9,8 +9,8 @@ import ../share/site_time { SiteTime }
 import ../share/work { Booking, Work }
 import ./access
 import ./account
-import ./crews
 import ./days
+import ./presence
 import ./state { State }
 import ./validity { space_shown }
 
@@ -56,7 +56,7 @@ pub data Day {
 export query day(user: User, now: Now, db: State, tomb_id: Text, date: Date?) -> Day {
   asked = date else SiteTime(now).date
   BookedDay { schedule, formers, entries, .. } = take booked_day(user, db, tomb_id, asked)
-  Day { date: asked, schedule, formers, entries, inside: crews.present(db, tomb_id) }
+  Day { date: asked, schedule, formers, entries, inside: presence.present(db, tomb_id) }
 }
 
 // `date` is the day that was asked for, and `days` has its week, from Saturday to Friday.
@@ -102,7 +102,7 @@ pub fn entry_for(
     work: booking.work,
     space_name: plan.name_of(booking.work.space_id),
     leader: account.name_of(db, booking.leader_id),
-    attendance: crews.attendance(db, key),
+    attendance: presence.attendance(db, key),
     may_change: access.booking_refusal(user.id, user.role, booking, :change) is none,
     may_repeat: access.booking_refusal(user.id, user.role, booking, :repeat) is none,
     may_stop: access.booking_refusal(user.id, user.role, booking, :stop) is none,

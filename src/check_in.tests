@@ -71,7 +71,7 @@ test "a crew that has been moved since a deputy looked isn't checked in" {
   })
 }
 
-test "once a crew is checked in, even in its first minute, only its end and description change" {
+test "once a crew is checked in, even in its first minute, its place, start and size stay" {
   play(() => {
     (dig, ann, bo, _) = small_mission()
     key = dig.go_in(ann, crew(2, "annex", 11, 12))

@@ -3,10 +3,9 @@
 import time { Date }
 import server/saved_state { Tx }
 import ../share/check_ins { CheckIn, Stamp, Visit }
-import ../share/plan { Plan }
 import ../share/site_time { SiteTime, whole_minute }
 import ../share/work { Booking }
-import ./day_rules { is_cut_short, is_same_crew }
+import ./day_rules { is_same_crew }
 import ./roles { Role }
 import ./state { State, bookings_of }
 import ./validity { crews_are_safe, crews_fit_their_bookings, starts_valid }
@@ -159,8 +158,8 @@ pub fn guard_checked_in_work(before: State, after: State, edit tx: Tx) {
   proved require if starts_valid(before, tx) { holds }
 }
 
-// Whether this day's work that had checked in has changed only its end and its description, and
-// the work that had checked out hasn't changed at all.
+// Whether this day's work that had checked in has changed only its end, its description and its
+// trade, and the work that had checked out hasn't changed at all.
 pub fn keeps_checked_in_work(
   before: State,
   tomb_id: Str,

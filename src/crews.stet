@@ -3,23 +3,21 @@
 import calls { Seen }
 import time { Date }
 import server/backend { Tx }
-import ../share/attendance { Attendance, Present }
 import ../share/changes
-import ../share/check_ins { Addition, CheckIn, Stamp, Visit }
-import ../share/overdue { obstacle_to_starting }
+import ../share/check_ins { Addition, CheckIn, Stamp }
 import ../share/safety { is_safe }
-import ../share/schedule { Schedule }
-import ../share/site_time { SiteTime, clock, minutes_past_end, whole_minute }
-import ../share/underground { as_booking, joining_is_safe, leaving_is_safe, underground, without_crew }
+import ../share/site_time { SiteTime, clock, whole_minute }
+import ../share/underground { as_booking, joining_is_safe, underground }
 import ../share/wording
-import ../share/work { Booking, CrewSize, Work }
+import ../share/work { CrewSize, Work }
 import ./access
-import ./account
-import ./bookings
 import ./calendar { BookingKey }
 import ./crew_rules
 import ./days
+import ./endings
 import ./notices
+import ./presence { attendance, checked_in, present }
+import ./revisions
 import ./roles { Role }
 import ./state { State }
 import ./validity { crews_are_safe, is_valid }
@@ -118,7 +116,7 @@ export mutation add_people(edit db: State, edit tx: Tx, key: BookingKey, heads: 
 
   booking = access.booking(days.schedule(db, key.tomb_id, key.date).bookings, tx, key.id, :check)
   var crews = db.crews_in(key.tomb_id)
-  at = crews.find_where(it => it.is_for(key.date, key.id)) else fail calls.invalid(is_not_in)
+  at = crews.find_where(it => it.is_for(key.date, key.id)) else fail calls.invalid(wording.not_checked_in_refusal)
   (work, now) = (booking.work, SiteTime(tx.now))
   if now.stage(key.date, work) is :finished {
     fail calls.invalid("That booking ended at {clock(work.to)}, so it's too late to add people.")
@@ -130,7 +128,7 @@ export mutation add_people(edit db: State, edit tx: Tx, key: BookingKey, heads: 
     fail calls.invalid("Enter a number from 1 to {missing}, which is how many are still missing.")
   }
 
-  addition = Addition { heads: CrewSize(heads), entered: next_stamp(tx, crews[at]) }
+  addition = Addition { heads: CrewSize(heads), entered: crews[at].next_stamp(tx.now, tx.user_id) }
   check_fit(db, key.tomb_id, crews[at].only(addition), now)
   crews[at] = crews[at].with_addition(addition)
   proof if crews_are_safe(db) and db.tombs.row(key.tomb_id) is some(tomb) {
@@ -146,119 +144,16 @@ export mutation add_people(edit db: State, edit tx: Tx, key: BookingKey, heads: 
   notices.tell_leader(edit db, edit tx, key, booking, deed)
 }
 
-const is_not_in = "That crew isn't checked in."
-
-// The crew's last time in is the later only if the server's clock has been set back.
-fn next_stamp(tx: Tx, crew: CheckIn) -> Stamp {
-  Stamp { at: max(whole_minute(tx.now), crew.last_entry()), by_id: tx.user_id }
-}
-
 // This takes no `Seen`, since a crew that's out is out whatever its booking has become.
 export mutation check_out(edit db: State, edit tx: Tx, key: BookingKey) {
   // Nothing else can keep a crew from checking out, not even a clock that has gone back.
   claim if is_valid(old db)
       and checked_in(old db, key) is some(crew)
-      and bookings.found(old db, key) is some(was)
+      and revisions.found(old db, key) is some(was)
       and (was.leader_id == tx.user_id or tx.role >= Role.deputy.rank()) {
-    succeeds and is_let_out(old db, db, key, was, crew, SiteTime(tx.now))
+    succeeds and endings.is_let_out(old db, db, key, was, crew, SiteTime(tx.now))
   }
 
-  booking = access.booking(days.schedule(db, key.tomb_id, key.date).bookings, tx, key.id, :check)
-  crew = checked_in(db, key) else fail calls.invalid(is_not_in)
-  let_out(edit db, edit tx, key, booking, crew)
-}
-
-// Records that the crew is out, and frees the rest of its time. Work lasts at least a minute.
-fn let_out(edit db: State, edit tx: Tx, key: BookingKey, booking: Booking, crew: CheckIn) {
-  proved require bookings.found(db, key) is some(it) and identical(it, booking)
-  proved require checked_in(db, key) == crew
-
-  end = max(booking.work.from + 1, SiteTime(tx.now).elapsed(key.date))
-  if end < booking.work.to {
-    day = days.schedule(db, key.tomb_id, key.date)
-    proof bookings.replacing_keeps_the_past(
-      day,
-      booking,
-      Work { ..booking.work, to: end },
-      SiteTime(tx.now).elapsed(key.date),
-    )
-    proof bookings.replacing_spares_checked_in_work(db, key, day, booking, Work {
-      ..booking.work,
-      to: end,
-    })
-
-    days.save(edit db, key.tomb_id, key.date, changes.with_earlier_end(day, booking, end))
-  }
-
-  record_exit(edit db, tx, key, booking.work, crew)
-  notices.tell_leader(edit db, edit tx, key, booking, "checked out the crew of")
-}
-
-// Whether the crew is recorded as out, and its booking has lost just the time that was left after
-// its first minute.
-spec fn is_let_out(
-  before: State,
-  after: State,
-  key: BookingKey,
-  was: Booking,
-  crew: CheckIn,
-  now: SiteTime,
-) -> Bool {
-  elapsed = now.elapsed(key.date)
-  after.visits.row((key.tomb_id, key.date, key.id))?.check_in == crew
-    and not after.crews_in(key.tomb_id).has(crew)
-    and if was.work.to <= elapsed or was.work.minutes() == 1 {
-      identical(after.days, before.days)
-    } else {
-      to = if elapsed > was.work.from { elapsed } else { was.work.from + 1 }
-      bookings.is_replaced(before, after, key, Work { ..was.work, to })
-    }
-}
-
-// `work` is what was booked until now.
-pub fn record_exit(edit db: State, tx: Tx, key: BookingKey, work: Work, crew: CheckIn) {
-  claim if crews_are_safe(old db) and (old db).inside.row(key.tomb_id) is not none {
-    crews_are_safe(db)
-  }
-
-  proof if crews_are_safe(db)
-      and db.tombs.row(key.tomb_id) is some(tomb)
-      and db.inside.row(key.tomb_id) is some(all) {
-    leaving_is_safe(tomb.plan, all, crew)
-  }
-
-  db.inside.put(key.tomb_id, without_crew(db.crews_in(key.tomb_id), crew))
-  left = next_stamp(tx, crew)
-  visit = Visit { check_in: crew, left, minutes_overdue: minutes_past_end(key.date, work, left.at) }
-  db.visits.insert((key.tomb_id, key.date, key.id), visit)
-}
-
-// Refuses work that would start now if an overdue crew is in its way. `day` has the other bookings.
-pub fn check_start(db: State, tomb_id: Str, date: Date, day: Schedule, work: Work, now: SiteTime) {
-  inside = present(db, tomb_id)
-  obstacle = obstacle_to_starting(day, date, inside, work, now) else return
-  fail calls.invalid(wording.explain_now(day.plan, work, obstacle, inside, now))
-}
-
-pub fn checked_in(db: State, key: BookingKey) -> CheckIn? {
-  db.crews_in(key.tomb_id).first_where(it => it.is_for(key.date, key.id))
-}
-
-pub fn attendance(db: State, key: BookingKey) -> Attendance {
-  if checked_in(db, key) is some(crew) { return :checked_in(crew.heads()) }
-  if db.visits.has((key.tomb_id, key.date, key.id)) { :checked_out } else { :not_checked_in }
-}
-
-// The crews that are checked in to a tomb, in the order that they went in.
-pub fn present(db: State, tomb_id: Str) -> List<Present> {
-  db.crews_in(tomb_id).map(crew => Present {
-    date: crew.date,
-    booking: booking_of(db, tomb_id, crew),
-    heads: crew.heads(),
-    leader: account.name_of(db, crew.leader_id),
-  })
-}
-
-fn booking_of(db: State, tomb_id: Str, crew: CheckIn) -> Booking {
-  db.booking(tomb_id, crew.date, crew.id) else panic("a checked-in crew's booking stays")
+  saved = revisions.open(db, tx, key, :check)
+  endings.check_out(edit db, edit tx, saved)
 }

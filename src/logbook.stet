@@ -9,7 +9,7 @@ import ../share/site_time { SiteTime, hours_of, minutes_inside }
 import ./access
 import ./account
 import ./calendar { BookingKey }
-import ./crews
+import ./presence
 import ./state { State }
 
 const usual_days = 90
@@ -64,7 +64,7 @@ export query of_tomb(
     (date, day) = (row.key().1, row.value())
     for booking in day.bookings.sorted_by(it => it.work.from) {
       work = booking.work
-      attendance = crews.attendance(db, BookingKey { tomb_id, date, id: booking.id })
+      attendance = presence.attendance(db, BookingKey { tomb_id, date, id: booking.id })
       if attendance is :checked_in(_) or attendance.stage(date, work, site_time) is not :finished {
         continue
       }

@@ -15,6 +15,7 @@ import server/saved_state
 import ./access
 import ./bookings
 import ./crews
+import ./endings
 import ./people
 import ./routes
 import ./state { database }
@@ -24,7 +25,7 @@ claim never uses private_rows.read_as except [access.own]
 
 // No other request can check a crew out. A screen offers the first only for a crew that it shows as
 // checked in, and the second claims to do it only for such a screen.
-claim never uses crews.record_exit except [crews.check_out, bookings.change]
+claim never uses endings.record_exit except [crews.check_out, bookings.change]
 
 fn main() {
   system.private_file_modes()  // so that this machine's other users can't read what it saves

@@ -7,7 +7,7 @@ import ../share/site_time { SiteTime }
 import ../share/work { Minute }
 import ./access
 import ./calendar { BookedDay, BookingKey, Entry }
-import ./crews
+import ./presence
 import ./state { State }
 
 // `checked_in` lists the bookings whose crews are inside, whichever day those are for.
@@ -28,7 +28,7 @@ export query tombs_today(user: User, now: Now, db: State) -> List<TombToday> {
 }
 
 fn checked_in_entries(user: User, db: State, tomb_id: Str, plan: Plan) -> List<Entry> {
-  crews.present(db, tomb_id)
+  presence.present(db, tomb_id)
     .map(it => calendar.entry_for(user, db, tomb_id, it.date, plan, it.booking))
 }
 
@@ -45,7 +45,7 @@ pub data Overdue {
 export query overdue(_user: User, now: Now, db: State) -> List<Overdue> {
   db.inside.all().keys().flat_map(tomb_id => {
     tomb = access.tomb(db, tomb_id)
-    crews.present(db, tomb_id).filter(it => it.is_overdue(SiteTime(now))).map(it => Overdue {
+    presence.present(db, tomb_id).filter(it => it.is_overdue(SiteTime(now))).map(it => Overdue {
       key: BookingKey { tomb_id, date: it.date, id: it.booking.id },
       tomb_name: tomb.name,
       space_name: tomb.plan.name_of(it.booking.work.space_id),
@@ -64,7 +64,7 @@ export query my_work(user: User, now: Now, db: State) -> List<OwnEntry> {
   var found = List<OwnEntry>()
   for tomb in db.tombs.all() {
     (tomb_id, tomb_name) = (tomb.key(), tomb.value().name)
-    for crew in crews.present(db, tomb_id) {
+    for crew in presence.present(db, tomb_id) {
       if crew.booking.leader_id != user.id or not crew.is_overdue(site_time) { continue }
       entry = calendar.entry_for(user, db, tomb_id, crew.date, tomb.value().plan, crew.booking)
       found.push(OwnEntry { tomb_name, entry })

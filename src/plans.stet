@@ -17,8 +17,8 @@ import ../share/wording
 import ../share/work { Minute }
 import ./access
 import ./account
-import ./crews
 import ./days
+import ./presence
 import ./state { State, Tomb }
 import ./tomb_rules
 
@@ -122,7 +122,7 @@ fn check_no_worse_now(db: State, now: SiteTime, tomb_id: Str, was: Plan, plan: P
     tomb_rules.shuts_in_no_overdue_crew(db, tomb_id, was, plan, now)
   }
 
-  inside = crews.present(db, tomb_id)
+  inside = presence.present(db, tomb_id)
   today = with_overdue(days.schedule(db, tomb_id, now.date), now.date, inside, now)
 
   // Each overdue crew is among today's, in its own space and at this minute.

@@ -12,7 +12,7 @@ import ./screens { open_booking }
 
 with scenarios, test_tabs
 
-const has_checked_in = "That crew has checked in. Once it's out, check it out instead."
+const checked_in_refusal = "That crew has checked in. Once it's out, check it out instead."
 
 fn people_inside(dig: Dig) -> Int { dig.day(march(1)).inside.sum(it => it.heads) }
 
@@ -44,7 +44,7 @@ test "ending what looks like a no-show doesn't check out a crew that has gone in
     key = dig.book(ann, march(1), crew(3, "crypt", 11, 13))
     tab = end_from_a_cut_off_screen(dee, key, () => dig.check_in(ann, key, 3))
     expect people_inside(dig) == 3 and dig.listed(march(1)) == ["ann: 3 in Crypt, 11:00–13:00"]
-    expect tab.screen().contains(has_checked_in) and ann.send(Server.notices.mine()).is_empty()
+    expect tab.screen().contains(checked_in_refusal) and ann.send(Server.notices.mine()).is_empty()
     blocking = Work { ..crew(1, "shaft", 11, 12, blocks: true), from: 11 * 60 + 30 }
     expect dig.book(bo, march(1), blocking) fails e and e.message.starts_with("Blocking Shaft")
 
@@ -91,7 +91,7 @@ test "a change from a screen that missed the check-in is saved, unless it ends t
     wait(1m + 10s)
     press_and_reconnect(tab, "Save")
     expect people_inside(dig) == 3 and dig.listed(march(1)) == ["ann: 3 in Crypt, 11:00–{saved}"]
-    expect tab.screen().contains(has_checked_in) == (until != saved)
+    expect tab.screen().contains(checked_in_refusal) == (until != saved)
   })
 }
 
