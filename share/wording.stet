@@ -80,6 +80,7 @@ pub const clock_has_gone_back = "The server's clock has gone back to before a ch
 pub const checked_in_refusal = "That crew has checked in. Once it's out, check it out instead."
 pub const not_checked_in_refusal = "That crew isn't checked in."
 pub const finished_refusal = "That work is over, and stays in the logbook as it was."
+
 pub const overdue_refusal =
   "That crew is overdue, so its booking can't be extended or changed. Check it out once it's out."
 

@@ -25,7 +25,7 @@ pub fn guard_going_in(before: State, after: State, edit tx: Tx) {
 }
 
 // Whether each crew that's new in this tomb is one that this user may check in at this moment.
-fn are_fair_check_ins(
+pub fn are_fair_check_ins(
   before: State,
   after: State,
   tomb_id: Str,

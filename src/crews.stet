@@ -36,6 +36,15 @@ export mutation check_in(
       and db.crews_in(key.tomb_id) == (old db).crews_in(key.tomb_id) + [it]
   }
 
+  claim if succeeds and is_valid(old db) and crews_are_safe(old db) { crews_are_safe(db) }
+  claim if succeeds {
+    is_staff = tx.role >= Role.deputy.rank()
+    every id: Text {
+      db.inside.row(id) == (old db).inside.row(id)
+        or crew_rules.are_fair_check_ins(old db, db, id, tx.user_id, is_staff, tx.now)
+    }
+  }
+
   (day, now) = (days.schedule(db, key.tomb_id, key.date), SiteTime(tx.now))
   booking = access.booking(day.bookings, tx, key.id, :check)
   seen.check_unchanged(booking.work)
@@ -116,7 +125,8 @@ export mutation add_people(edit db: State, edit tx: Tx, key: BookingKey, heads: 
 
   booking = access.booking(days.schedule(db, key.tomb_id, key.date).bookings, tx, key.id, :check)
   var crews = db.crews_in(key.tomb_id)
-  at = crews.find_where(it => it.is_for(key.date, key.id)) else fail calls.invalid(wording.not_checked_in_refusal)
+  at = crews.find_where(it => it.is_for(key.date, key.id))
+    else fail calls.invalid(wording.not_checked_in_refusal)
   (work, now) = (booking.work, SiteTime(tx.now))
   if now.stage(key.date, work) is :finished {
     fail calls.invalid("That booking ended at {clock(work.to)}, so it's too late to add people.")

@@ -1,5 +1,6 @@
-// The three ways to end work: "End now", "Check out", and a change of the end to this minute. Their exports, which have the claims, stay in bookings.stet and
-// crews.stet, since an export's file is part of the address that open tabs call.
+// The three ways to end work: "End now", "Check out", and a change of the end to this minute. Their
+// exports, which have the claims, stay in bookings.stet and crews.stet, since an export's file is
+// part of the address that open tabs call.
 import calls { Seen }
 import server/backend { Tx }
 import ../share/check_ins { CheckIn, Visit }
@@ -66,7 +67,13 @@ pub spec fn is_let_out(
 
 // Saves a change that ends a checked-in crew's work at this very minute, which is to say that the
 // crew is out.
-pub fn check_out_by_change(edit db: State, tx: Tx, saved: Saved, wanted: Work, crew: CheckIn) -> Work {
+pub fn check_out_by_change(
+  edit db: State,
+  tx: Tx,
+  saved: Saved,
+  wanted: Work,
+  crew: CheckIn,
+) -> Work {
   work = revisions.revise(edit db, saved, wanted, SiteTime(tx.now))
   record_exit(edit db, tx, saved.key, saved.booking.work, crew)
   work

@@ -48,12 +48,16 @@ pub fn tell_of_removal(edit db: State, edit tx: Tx, tomb_name: Str, losers: [Tex
     gained(old db, db, id) == (if losers.has(id) { 1 } else { 0 })
   }
 
+  claim only_files_more(old db, db)
+
   (doer, tomb) = (isolated(account.name_of(db, tx.user_id)), isolated(tomb_name))
   readers = Set.of(losers)
   for leader_id in readers {
     invariant every id: Text {
       gained(old db, db, id) == (if losers.has(id) and not _rest.has(id) { 1 } else { 0 })
     }
+
+    invariant only_files_more(old db, db)
 
     lost = losers.count(it => it == leader_id).with_noun("booking", "bookings")
     tell(edit db, edit tx, leader_id, "{doer} removed {tomb}, and with it {lost} of yours.")
@@ -67,4 +71,12 @@ fn tell(edit db: State, edit tx: Tx, reader_id: Str, text: Text) {
 // How many more notices this person has.
 spec fn gained(before: State, after: State, reader_id: Text) -> Int {
   after.notices.count_in(:under(reader_id)) - before.notices.count_in(:under(reader_id))
+}
+
+// Every notice is as it was, and each new one is filed under its reader.
+spec fn only_files_more(before: State, after: State) -> Bool {
+  every key: (Text, Text) {
+    identical(after.notices.row(key), before.notices.row(key))
+      or (before.notices.row(key) is none and after.notices.row(key)?.owner == key.0)
+  }
 }

@@ -18,7 +18,11 @@ import ./presence
 import ./state { State }
 
 // A booking as it's saved, with its day.
-pub type Saved { pub readonly key: BookingKey, pub readonly day: Schedule, pub readonly booking: Booking }
+pub type Saved {
+  pub readonly key: BookingKey,
+  pub readonly day: Schedule,
+  pub readonly booking: Booking,
+}
   claim @day.bookings.first_where(it => it.id == @key.id) is some(it) and identical(it, @booking)
 
 // Returns the booking, if the caller may do this to it.

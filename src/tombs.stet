@@ -72,7 +72,9 @@ export mutation remove(edit db: State, edit tx: Tx, id: Text, seen: Seen<Plan>, 
   notices.tell_of_removal(edit db, edit tx, tomb.name, losers)
 
   spec original = db
-  for key in db.days.all().under(id).keys() {
+  keys = db.days.keys_in(:under(id))
+  for done, key in keys {
+    invariant every gone in keys[..done] { db.days.row(gone) is none }
     invariant if is_valid(original) { is_valid(db) }
     invariant every other: (Text, Date) {
       identical(db.days.row(other), original.days.row(other))
@@ -82,6 +84,7 @@ export mutation remove(edit db: State, edit tx: Tx, id: Text, seen: Seen<Plan>, 
     db.days.remove(key)
   }
 
+  prove every date: Date { db.days.row((id, date)) is none }
   if tomb.is_sample { _ = db.visits.remove_range(:under(id)) }
   db.inside.remove(id)
   db.tombs.remove(id)

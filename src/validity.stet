@@ -96,10 +96,12 @@ pub spec fn notices_are_filed(db: State) -> Bool {
 // would take in the tests that break a rule on purpose, which are all that skip their proofs.
 pub spec fn starts_valid(before: State, tx: Tx) -> Bool { not tx.skips_proof and is_valid(before) }
 
-// Has every change prove that it keeps these, as well as `is_valid`. Nothing here runs, but it
-// can't be a lemma, since it follows from each mutation's own code, and not from the rules alone.
+// Has every change prove that it keeps the rest of the above, as well as `is_valid`. This can't be
+// a lemma, since it follows from each mutation's own code, and not from the rules alone.
 pub fn prove_the_rest_is_kept(before: State, after: State, tx: Tx) {
-  spec now = SiteTime(tx.now)
+  // A statement has to come first. At the top of a body, a `proved require` would be asked of
+  // `State.rules` itself, and not of each mutation.
+  now = SiteTime(tx.now)
   spec was_current = starts_valid(before, tx) and is_current(before, now)
   spec crews_were_safe = starts_valid(before, tx) and crews_are_safe(before)
   spec crews_did_fit = crews_were_safe and crews_fit_their_bookings(before)
@@ -108,8 +110,7 @@ pub fn prove_the_rest_is_kept(before: State, after: State, tx: Tx) {
   proved require if was_current { keeps_the_record(before, after, now) }
   proved require if crews_were_safe { crews_are_safe(after) }
 
-  // This lemma rests on the line above and on the proofs in crew_rules.stet, so it comes last.
-  proof if crews_did_fit {
+  proof if crews_did_fit and crews_are_safe(after) {
     is_staff = tx.role >= Role.deputy.rank()
     crew_rules.no_crew_outgrows_its_booking(before, after, tx.user_id, is_staff, tx.now)
   }

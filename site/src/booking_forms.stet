@@ -111,7 +111,9 @@ pub view ChangeBooking(day: Day, entry: Entry, stage: Stage, on.close) {
         has_begun={@has_begun}
       />
       if is_overdue(entry, site_clock.now) {
-        <div class="verdict" role="alert"><p class="alert danger">{wording.overdue_refusal}</p></div>
+        <div class="verdict" role="alert">
+          <p class="alert danger">{wording.overdue_refusal}</p>
+        </div>
       } else if stage is :finished {
         <div class="verdict" role="alert">
           <p class="alert danger">

@@ -59,7 +59,9 @@ spec fn is_right_at(part: Schedule, day: Schedule, formers: [FormerSpace], minut
 proof fn others_add_nothing(all: [Booking], part: Schedule, from: Int, to: Int, minute: Int) {
   require identical(part.bookings, all.filter(it => it.work.from < to and from < it.work.to))
   require from <= minute < to
-  claim every id: Text { part.load(id, minute) == booked_load(part.plan, all, id, minute) }
+  claim every id: Text {
+    part.load(id, minute) == booked_load(part.plan, all, id, minute)
+  }
 }
 
 fn next_change(formers: [FormerSpace], after: Minute, at_latest: Minute) -> Minute {

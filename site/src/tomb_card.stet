@@ -13,7 +13,8 @@ import ./site_clock
 import ./timeline_layout { hours_around }
 
 pub view TombCard(tomb: TombToday) {
-  live current = tomb.checked_in + tomb.day.entries.filter(entry => is_expected(entry, site_clock.now))
+  live current =
+    tomb.checked_in + tomb.day.entries.filter(entry => is_expected(entry, site_clock.now))
   live head_count = tomb.checked_in.sum(entry => heads_of(entry))
   live spaces = tomb.day.schedule.plan.spaces.size.with_noun("space", "spaces")
   live next = tomb.day.entries.first_where(entry => entry.work.from > site_clock.now.minute)
