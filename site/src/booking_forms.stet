@@ -2,17 +2,16 @@
 import drafts
 import editing { Draft }
 import widgets/toasts
-import ../../share/site_time { Stage, clock, short_date }
-import ../../share/timing { earliest_start, last_date, step }
-import ../../share/wording
+import ../../share/site_time { Stage, short_date }
+import ../../share/timing { earliest_start, step }
 import ../../share/work { Minute, Work, minutes_per_day }
 import ../../src/bookings
 import ../../src/calendar { Day, Entry }
-import ./crew_card { is_overdue }
 import ./preview { Preview, without }
 import ./site_clock
 import ./timeline { Slot }
-import ./trial { Offers, Trial, Verdict }
+import ./trial { Trial }
+import ./verdict { Offers, VerdictNote }
 import ./work_fields { WorkFields }
 
 const usual_length = 120
@@ -28,7 +27,6 @@ pub view NewBooking(tomb_id: Text, day: Day, slot: Slot, on.close) {
   })
 
   live trial = Trial(day, @draft, site_clock.now)
-  live is_too_far = day.date > last_date(site_clock.now)
 
   <div class="with-panel panel-first">
     <form
@@ -43,17 +41,11 @@ pub view NewBooking(tomb_id: Text, day: Day, slot: Slot, on.close) {
     >
       <h2>"Book work on {short_date(day.date)}"</h2>
       <WorkFields work={edit @draft} plan={day.schedule.plan} earliest={current_step(day)}/>
-      if @is_too_far {
-        <div class="verdict" role="alert">
-          <p class="alert danger">{wording.too_far_ahead(site_clock.now)}</p>
-        </div>
-      } else {
-        <Verdict day={day} trial={@trial}/>
-        <Offers day={day} trial={@trial} draft={edit @draft}/>
-      }
+      <VerdictNote day={day} verdict={@trial.verdict}/>
+      <Offers day={day} verdict={@trial.verdict} draft={edit @draft}/>
       <drafts.Autosave name="new booking"/>
       <footer>
-        <button class="primary" disabled={@is_too_far or @trial.has_obstacle()}>"Book"</button>
+        <button class="primary" disabled={not @trial.verdict.may_be_sent()}>"Book"</button>
         <button
           type="button"
           on.click={
@@ -73,7 +65,7 @@ pub view ChangeBooking(day: Day, entry: Entry, stage: Stage, on.close) {
   var draft = Draft.of(entry.work)
   live has_begun = stage is not :upcoming
   live others = without(day, entry.key.id)
-  live trial = Trial(@others, @draft, site_clock.now, was: entry.work, has_begun: @has_begun)
+  live trial = Trial(@others, @draft, site_clock.now, changing: entry)
 
   // The crew may go in while the form is open. What's still open to change is left as it was typed.
   task put_back_what_is_fixed {
@@ -110,32 +102,13 @@ pub view ChangeBooking(day: Day, entry: Entry, stage: Stage, on.close) {
         earliest={current_step(day)}
         has_begun={@has_begun}
       />
-      if is_overdue(entry, site_clock.now) {
-        <div class="verdict" role="alert">
-          <p class="alert danger">{wording.overdue_refusal}</p>
-        </div>
-      } else if stage is :finished {
-        <div class="verdict" role="alert">
-          <p class="alert danger">
-            "This booking ended at {clock(entry.work.to)}, so it can't be changed. If the crew is still inside, book again now."
-          </p>
-        </div>
-      } else if entry.attendance is :checked_in(_)
-          and @draft.to.value() == site_clock.now.elapsed(day.date) {
-        <div class="verdict" role="alert">
-          <p class="alert warning">"This ends the work now, so saving it checks the crew out."</p>
-        </div>
-      } else {
-        <Verdict day={@others} trial={@trial}/>
-      }
+      <VerdictNote day={@others} verdict={@trial.verdict}/>
       if not @has_begun {
-        <Offers day={@others} trial={@trial} draft={edit @draft}/>
+        <Offers day={@others} verdict={@trial.verdict} draft={edit @draft}/>
       }
       <drafts.Autosave name="change {entry.key.id}"/>
       <footer>
-        <button class="primary" disabled={stage is :finished or @trial.has_obstacle()}>
-          "Save"
-        </button>
+        <button class="primary" disabled={not @trial.verdict.may_be_sent()}>"Save"</button>
         <button
           type="button"
           on.click={

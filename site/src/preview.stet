@@ -13,8 +13,8 @@ import ./work_fields { move_to }
 
 // Picking a space or a time in either drawing changes the draft, unless the work `has_begun`.
 pub view Preview(day: Day, trial: Trial, edit draft: Draft<Work>, has_begun: Bool = false) {
-  live request = trial.work()
-  live held_at = if trial is :held_up(work, obstacle) {
+  live request = trial.work
+  live held_at = if trial.verdict is :refused_for_overdue_crew(work, obstacle) {
     some(obstacle.space_id(work))
   } else {
     none

@@ -1,52 +1,77 @@
-// Tries what's in a booking form against a day, by the same rules as the server.
+// Decides what a booking form says of the work that's in it, by the same rules as the server.
 import editing { Draft }
-import icons { Icon }
-import ../../share/alternatives { alternatives }
-import ../../share/obstacles { Bottleneck, Obstacle, bottleneck, obstacle_to }
-import ../../share/overdue { obstacle_to_starting, overdue_beyond, starts_anew, with_overdue }
-import ../../share/safety { booked_load }
-import ../../share/site_time { SiteTime, hours_of }
-import ../../share/timing { earliest_start, timely }
-import ../../share/wording
-import ../../share/work { Work }
-import ../../src/calendar { Day }
-import ./site_clock
+import ../../share/obstacles { Obstacle, obstacle_to }
+import ../../share/overdue { obstacle_to_starting, starts_anew }
+import ../../share/site_time { SiteTime }
+import ../../share/timing { last_date, timely }
+import ../../share/work { Minute, Work }
+import ../../src/calendar { Day, Entry }
+import ./crew_card { is_overdue, stage_of }
 
-// Work that's `held_up` fits with the bookings, but not with a crew that's overdue. The same goes
-// for work that `stands`, but that's already booked, and may be saved.
-pub type Trial =
+pub type Verdict =
+  // These come first, whether or not the work would fit.
+  | too_far_ahead
+  | own_crew_is_overdue
+  | already_ended(at: Minute)
+  | checks_the_crew_out
+  // There's no work to try.
   | incomplete
   | too_late
+  // It doesn't fit the day's plan and bookings.
+  | refused_by_schedule(Work, Obstacle)
+  // It fits those, but starts now, with an overdue crew in its way.
+  | refused_for_overdue_crew(Work, Obstacle)
+  // The same, but it takes no room that it hadn't booked already, so it may be saved.
+  | allowed_despite_overdue_crew(Work, Obstacle)
   | fits(Work)
-  | prevented(Work, Obstacle)
-  | held_up(Work, Obstacle)
-  | stands(Work, Obstacle)
 
-// Work that `has_begun` keeps its start, though that has passed. `was` is what it's a change to.
-pub fn Trial.new(
-  day: Day,
-  draft: Draft<Work>,
-  now: SiteTime,
-  was: Work? = none,
-  has_begun: Bool = false,
-) -> Trial {
-  asked = wanted(draft) else return :incomplete
-  work = (if has_begun { some(asked) } else { timely(day.schedule, day.date, asked, now) })
-    else return :too_late
-  if obstacle_to(day.schedule, work) is some(obstacle) { return :prevented(work, obstacle) }
-  obstacle =
-    obstacle_to_starting(day.schedule, day.date, day.inside, work, now) else return :fits(work)
-  if was is some(saved) and not starts_anew(saved, work) { return :stands(work, obstacle) }
-  :held_up(work, obstacle)
+// Work that's incomplete or too late can still be sent, and the form then shows what's wrong.
+pub table Verdict.may_be_sent(self) -> Bool {
+  :too_far_ahead or :own_crew_is_overdue or :already_ended(_)   => false
+  :refused_by_schedule(_, _) or :refused_for_overdue_crew(_, _) => false
+  :incomplete or :too_late                                      => true
+  :checks_the_crew_out or :allowed_despite_overdue_crew(_, _) or :fits(_) => true
 }
 
-pub fn Trial.has_obstacle(self) -> Bool { self is :prevented(_, _) | :held_up(_, _) }
+// `work` is what would be saved, which the preview draws whatever the verdict.
+pub data Trial { work: Work?, verdict: Verdict }
 
-pub fn Trial.work(self) -> Work? {
-  match self {
-    :fits(work) | :prevented(work, _) | :held_up(work, _) | :stands(work, _) => work
-    :incomplete | :too_late => none
+// `changing` is the booking that the form changes, which `day` leaves out, or none for a new one.
+pub fn Trial.new(day: Day, draft: Draft<Work>, now: SiteTime, changing: Entry? = none) -> Trial {
+  work = as_it_would_be_saved(day, draft, now, changing)
+  Trial { work, verdict: judge(day, draft, work, now, changing) }
+}
+
+fn judge(day: Day, draft: Draft<Work>, tried: Work?, now: SiteTime, changing: Entry?) -> Verdict {
+  if changing is some(entry) {
+    if is_overdue(entry, now) { return :own_crew_is_overdue }
+    if stage_of(entry, now) is :finished { return :already_ended(entry.work.to) }
+    if entry.attendance is :checked_in(_) and draft.to.value() == now.elapsed(day.date) {
+      return :checks_the_crew_out
+    }
+  } else if day.date > last_date(now) {
+    return :too_far_ahead
   }
+
+  work = tried else return if wanted(draft) is none { :incomplete } else { :too_late }
+  if obstacle_to(day.schedule, work) is some(obstacle) {
+    return :refused_by_schedule(work, obstacle)
+  }
+
+  obstacle =
+    obstacle_to_starting(day.schedule, day.date, day.inside, work, now) else return :fits(work)
+  if changing is some(entry) and not starts_anew(entry.work, work) {
+    return :allowed_despite_overdue_crew(work, obstacle)
+  }
+
+  :refused_for_overdue_crew(work, obstacle)
+}
+
+// Work that has begun keeps its start, though that has passed.
+fn as_it_would_be_saved(day: Day, draft: Draft<Work>, now: SiteTime, changing: Entry?) -> Work? {
+  asked = try wanted(draft)
+  if changing is some(entry) and stage_of(entry, now) is not :upcoming { return asked }
+  timely(day.schedule, day.date, asked, now)
 }
 
 // What the fields ask for so far. It can be tried before it has been described.
@@ -62,87 +87,4 @@ fn wanted(draft: Draft<Work>) -> Work? {
     trade: try draft.trade.value(),
     purpose: draft.purpose.value() else "New work",
   }
-}
-
-// Says whether the work fits, and if not, which space prevents it.
-pub view Verdict(day: Day, trial: Trial) {
-  <div class="stack verdict" role="status">
-    match trial {
-      :incomplete => {}
-      :too_late => <p class="alert warning">{wording.too_late(site_clock.now)}</p>
-      :fits(work) => <p class="alert success">
-        <Icon name={icons.circle_check}/>{room_left(day, work, site_clock.now)}
-      </p>
-      :prevented(work, obstacle) => <p class="alert danger">
-        <Icon name={icons.octagon_x}/>{wording.explain(day.schedule.plan, work, obstacle)}
-      </p>
-      :held_up(work, obstacle) => <p class="alert danger">
-        <Icon name={icons.octagon_x}/>
-        {wording.explain_now(day.schedule.plan, work, obstacle, day.inside, site_clock.now)}
-      </p>
-      :stands(work, obstacle) => <p class="alert warning">
-        "This can be saved, since it's already booked. {wording.explain_now(day.schedule.plan, work, obstacle, day.inside, site_clock.now)}"
-      </p>
-    }
-  </div>
-}
-
-// The space whose room the form states.
-fn tightest_space(day: Day, work: Work, now: SiteTime) -> Bottleneck? {
-  // Whoever is told of room for work that starts now finds that much free, all the way out.
-  claim if result is some(tightest)
-      and day.date == now.date
-      and day.schedule.since <= work.from == now.minute {
-    every id in day.schedule.plan.way_out(work.space_id) {
-      tightest.room() <= free_now(day, id, now)
-    }
-  }
-
-  if work.from != now.minute { return bottleneck(day.schedule, work) }
-  bottleneck(with_overdue(day.schedule, day.date, day.inside, now), work)
-}
-
-// A space's limit, less whoever is booked in it or beyond it now, or is there past their end.
-spec fn free_now(day: Day, id: Str, now: SiteTime) -> Int {
-  plan = day.schedule.plan
-  plan.limit_of(id)
-    - booked_load(plan, day.schedule.bookings, id, now.minute)
-    - overdue_beyond(plan, day.inside, id, now)
-}
-
-fn room_left(day: Day, work: Work, now: SiteTime) -> Text {
-  tightest = tightest_space(day, work, now) else return "This fits."
-  name = wording.space_name(day.schedule.plan, tightest.space_id)
-  spare = tightest.room() - work.crew
-  if spare == 0 { return "This fits, and brings {name} to its limit." }
-  "This fits. {name} would have room for {spare} more."
-}
-
-// If the work is prevented, these buttons change it to something that fits.
-pub view Offers(day: Day, trial: Trial, edit draft: Draft<Work>) {
-  if not trial.has_obstacle() { return }
-
-  work = trial.work() else return
-  earliest = min(work.from, earliest_start(day.schedule, day.date, site_clock.now))
-  offers =
-    alternatives(with_overdue(day.schedule, day.date, day.inside, site_clock.now), work, earliest)
-
-  <div class="row offers">
-    <small class="muted">
-      if offers.is_empty() { "No other time in the working day fits." } else { "These would fit:" }
-    </small>
-    for offer in offers key (offer.from, offer.crew) {
-      <button
-        type="button"
-        class="small"
-        on.click={
-          @draft.from.set(offer.from)
-          @draft.to.set(offer.to)
-          @draft.crew.set(offer.crew)
-        }
-      >
-        if offer.crew == work.crew { {hours_of(offer)} } else { "A crew of {offer.crew}" }
-      </button>
-    }
-  </div>
 }
