@@ -1,12 +1,12 @@
 // Scenes get their users from `joined`, `signed_in` and `join_by_form`, and from people.tests.
 import calls { Edit }
-import tasks
 import test_tabs { BrowserTab, open_tab }
 import server/scenarios {
   Checkpoint, Reply, TestClient, anonymous, as_user, becomes_true, checkpoint, last_as_reply, start,
 }
 import ./main { play }
 import ./people { invited }
+import ./races { race, rival }
 
 // `Server.FILE.NAME(…)` makes the call that the page would. A client's `send` sends it and returns
 // the result, or fails as it would on the page. `post_call` returns the whole reply.
@@ -105,13 +105,9 @@ test "nobody can take the name that's on someone else's bookings" with scenarios
 
 test "of two people who take one name at once, exactly one gets it" with scenarios {
   play(() => {
-    names = ["ann", "bo"]
-    clients = names.map(name => joined(name))
-    statuses = tasks.map_index(2, i => {
-      clients[i].post_call(Server.account.rename(Edit.of(names[i], "Salima"))).status()
-    })
-
-    expect statuses.sorted() == [200, 400]
+    rivals =
+      ["ann", "bo"].map(it => rival(joined(it), Server.account.rename(Edit.of(it, "Salima"))))
+    expect race(rivals).map(it => it.status()).sorted() == [200, 400]
   })
 }
 

@@ -1,4 +1,3 @@
-import tasks
 import server/scenarios { kill, start, wait }
 import ../share/schedule { crew }
 import ../share/site_time { march }
@@ -6,6 +5,7 @@ import ./account { joined }
 import ./main { play }
 import ./mission { small_dig }
 import ./people { invited }
+import ./races { race, rival }
 
 with scenarios
 
@@ -45,13 +45,13 @@ test "the past can't be booked, but a start that has only just passed becomes no
 
 test "of a blocker and a crew beyond it who book at once, exactly one succeeds" {
   play(() => {
-    (dig, leaders) = (small_dig(), [joined("ann"), joined("bo")])
-    wanted = [crew(1, "shaft", 8, 12, blocks: true), crew(1, "crypt", 9, 10)]
-    simulate(only: [], () => {
-      replies = tasks.map_index(2, i => leaders[i].post_call(dig.request(march(2), wanted[i])))
-      expect replies.count(reply => reply.status() == 200) == 1
-      expect replies.count(reply => reply.contains("shut in")) == 1
-    })
+    (dig, ann, bo) = (small_dig(), joined("ann"), joined("bo"))
+    replies = race([
+      rival(ann, dig.request(march(2), crew(1, "shaft", 8, 12, blocks: true))),
+      rival(bo, dig.request(march(2), crew(1, "crypt", 9, 10))),
+    ])
+    expect replies.count(reply => reply.status() == 200) == 1
+    expect replies.count(reply => reply.contains("shut in")) == 1
 
     expect dig.listed(march(2)).size == 1
   })
@@ -61,10 +61,8 @@ test "of four pairs who race for a shaft that holds four people, two get in" {
   play(() => {
     (dig, leaders) = (small_dig(), ["ann", "bo", "cy", "di"].map(name => joined(name)))
     request = dig.request(march(2), crew(2, "crypt", 8, 12))
-    simulate(only: [], () => {
-      replies = tasks.map_index(4, i => leaders[i].post_call(request))
-      expect replies.count(reply => reply.status() == 200) == 2
-    })
+    replies = race(leaders.map(it => rival(it, request)))
+    expect replies.count(reply => reply.status() == 200) == 2
 
     expect dig.listed(march(2)).size == 2
   })
@@ -158,14 +156,11 @@ test "of a crew that stays longer and a blocker who book at once, exactly one su
       Edit.of(work, Work { ..work, to: 11 * 60 }),
     )
 
-    simulate(only: [], () => {
-      replies = tasks.map_index(2, i => {
-        if i == 0 { return ann.post_call(staying) }
-        dig.director.post_call(dig.request(march(2), crew(1, "hall", 10, 12, blocks: true)))
-      })
-
-      expect replies.count(reply => reply.status() == 200) == 1
-      expect replies.count(reply => reply.contains("shut in")) == 1
-    })
+    replies = race([
+      rival(ann, staying),
+      rival(dig.director, dig.request(march(2), crew(1, "hall", 10, 12, blocks: true))),
+    ])
+    expect replies.count(reply => reply.status() == 200) == 1
+    expect replies.count(reply => reply.contains("shut in")) == 1
   })
 }

@@ -1,5 +1,4 @@
 import calls { Seen }
-import tasks
 import server/scenarios { wait }
 import ../share/schedule { crew }
 import ../share/site_time { march }
@@ -9,6 +8,7 @@ import ./crews
 import ./main { play }
 import ./mission { small_mission }
 import ./notices
+import ./races { only_refusal, race, rival }
 
 with scenarios
 
@@ -127,18 +127,16 @@ test "of two crews that check in at once where there's room for one, exactly one
   play(() => {
     (dig, ann, bo, dee) = small_mission()
     _ = dig.go_in(ann, crew(2, "crypt", 11, 12))
-    (leaders, work) = ([bo, dee], dig.placed(crew(2, "crypt", 12, 13)))
-    keys = leaders.map(it => dig.book(it, march(1), work))
+    work = dig.placed(crew(2, "crypt", 12, 13))
+    (bos, dees) = (dig.book(bo, march(1), work), dig.book(dee, march(1), work))
     wait(65m)
-    simulate(only: [], () => {
-      replies = tasks.map_index(
-        2,
-        i => leaders[i].post_call(Server.crews.check_in(keys[i], Seen.of(work), 2)),
-      )
-      [refusal] = replies.filter(it => it.status() >= 300) else panic("just one is refused")
-      expect refusal.text_at("message").starts_with("Shaft allows 4 people")
-      expect refusal.text_at("message").ends_with("ann's crew in Crypt is overdue.")
-      expect dig.day(march(1)).inside.sum(it => it.heads) == 4
-    })
+    replies = race([
+      rival(bo, Server.crews.check_in(bos, Seen.of(work), 2)),
+      rival(dee, Server.crews.check_in(dees, Seen.of(work), 2)),
+    ])
+    refusal = only_refusal(replies)
+    expect refusal.starts_with("Shaft allows 4 people")
+    expect refusal.ends_with("ann's crew in Crypt is overdue.")
+    expect dig.day(march(1)).inside.sum(it => it.heads) == 4
   })
 }

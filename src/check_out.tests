@@ -1,5 +1,4 @@
 import calls { Edit, Seen }
-import tasks
 import server/scenarios { move_clock, wait }
 import ../share/schedule { crew }
 import ../share/site_time { march }
@@ -8,6 +7,7 @@ import ./crews
 import ./main { play }
 import ./mission { check_out, small_mission }
 import ./notices
+import ./races { race, rival }
 
 with scenarios
 
@@ -76,15 +76,12 @@ test "of a check-in and an end that arrive at once, just one succeeds" {
     key = dig.book(ann, march(1), crew(2, "annex", 11, 12))
     seen = Seen.of(dig.work(key))
     wait(5m)
-    simulate(only: [], () => {
-      replies = tasks.map_index(2, i => {
-        if i == 0 { return ann.post_call(Server.crews.check_in(key, seen, 2)) }
-        dee.post_call(Server.bookings.end_now(key, seen))
-      })
-
-      expect replies.count(it => it.status() < 300) == 1 and replies.all(it => it.status() < 500)
-      expect dig.day(march(1)).inside.size == (if replies[0].status() < 300 { 1 } else { 0 })
-    })
+    replies = race([
+      rival(ann, Server.crews.check_in(key, seen, 2)),
+      rival(dee, Server.bookings.end_now(key, seen)),
+    ])
+    expect replies.count(it => it.status() < 300) == 1 and replies.all(it => it.status() < 500)
+    expect dig.day(march(1)).inside.size == (if replies[0].status() < 300 { 1 } else { 0 })
   })
 }
 
@@ -106,11 +103,9 @@ test "a crew that two people check out at once is checked out once" {
   play(() => {
     (dig, ann, _, dee) = small_mission()
     (key, askers) = (dig.go_in(ann, crew(2, "crypt", 11, 12)), [dee, copy dig.director])
-    simulate(only: [], () => {
-      statuses = tasks.map_index(2, i => askers[i].post_call(Server.crews.check_out(key)).status())
-      expect statuses.count(it => it < 300) == 1 and statuses.has(400)
-      expect ann.send(Server.notices.mine()).size == 1
-    })
+    replies = race(askers.map(it => rival(it, Server.crews.check_out(key))))
+    expect replies.count(it => it.status() < 300) == 1 and replies.any(it => it.status() == 400)
+    expect ann.send(Server.notices.mine()).size == 1
   })
 }
 
@@ -132,17 +127,11 @@ test "a check-out works even if the booking is changed at the same moment" {
     (dig, ann, _, dee) = small_mission()
     key = dig.go_in(ann, crew(2, "crypt", 11, 12))
     longer = Edit.of(dig.work(key), dig.placed(crew(2, "crypt", 11, 13)))
-    simulate(only: [], () => {
-      statuses = tasks.map_index(2, i => {
-        if i == 0 {
-          return ann.post_call(Server.bookings.change(key, longer)).status()
-        }
-
-        dee.post_call(Server.crews.check_out(key)).status()
-      })
-
-      expect statuses[0] < 500 and statuses[1] < 300
-      expect dig.listed(march(1)) == ["ann: 2 in Crypt, 11:00–11:01"]
-    })
+    replies = race([
+      rival(ann, Server.bookings.change(key, longer)),
+      rival(dee, Server.crews.check_out(key)),
+    ])
+    expect replies[0].status() < 500 and replies[1].status() < 300
+    expect dig.listed(march(1)) == ["ann: 2 in Crypt, 11:00–11:01"]
   })
 }

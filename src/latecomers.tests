@@ -1,5 +1,4 @@
 import calls { Edit, Seen }
-import tasks
 import server/scenarios { kill, start, wait }
 import ../share/schedule { crew }
 import ../share/site_time { march }
@@ -10,6 +9,7 @@ import ./main { play }
 import ./mission { Dig, add_people, check_out, small_mission }
 import ./notices
 import ./overview
+import ./races { only_refusal, race, rival }
 
 with scenarios
 
@@ -49,12 +49,9 @@ test "of two people who add a crew's last member at once, exactly one succeeds" 
     (dig, ann, _, dee) = small_mission()
     (key, askers) = (dig.go_in(ann, crew(3, "annex", 11, 12), heads: 2), [ann, dee])
     wait(10m)
-    simulate(only: [], () => {
-      replies = tasks.map_index(2, i => askers[i].post_call(Server.crews.add_people(key, 1)))
-      [refusal] = replies.filter(it => it.status() >= 300) else panic("just one is refused")
-      expect refusal.text_at("message") == "The whole crew is already in."
-      expect inside(dig) == [3]
-    })
+    replies = race(askers.map(it => rival(it, Server.crews.add_people(key, 1))))
+    expect only_refusal(replies) == "The whole crew is already in."
+    expect inside(dig) == [3]
   })
 }
 
@@ -111,16 +108,13 @@ test "of latecomers and another crew that go in at once where there's room for o
     (bos, dees) = (dig.book(bo, march(1), work), dig.book(dee, march(1), work))
     wait(65m)
     dig.check_in(bo, bos, 1)
-    simulate(only: [], () => {
-      replies = tasks.map_index(2, i => {
-        if i == 0 { return bo.post_call(Server.crews.add_people(bos, 1)) }
-        dee.post_call(Server.crews.check_in(dees, Seen.of(work), 1))
-      })
-
-      [refusal] = replies.filter(it => it.status() >= 300) else panic("just one is refused")
-      expect refusal.text_at("message").starts_with("Shaft allows 4 people")
-      expect inside(dig).sum() == 4
-    })
+    replies = race([
+      rival(bo, Server.crews.add_people(bos, 1)),
+      rival(dee, Server.crews.check_in(dees, Seen.of(work), 1)),
+    ])
+    refusal = only_refusal(replies)
+    expect refusal.starts_with("Shaft allows 4 people")
+    expect inside(dig).sum() == 4
   })
 }
 
@@ -152,19 +146,16 @@ test "an addition that races a longer booking and a check-out is recorded just i
     (dig, ann, _, dee) = small_mission()
     key = dig.go_in(ann, crew(3, "crypt", 11, 12), heads: 1)
     longer = Edit.of(dig.work(key), dig.placed(crew(3, "crypt", 11, 13)))
-    simulate(only: [], () => {
-      replies = tasks.map_index(3, i => match i {
-        0 => dee.post_call(Server.crews.add_people(key, 2))
-        1 => ann.post_call(Server.bookings.change(key, longer))
-        else => dig.director.post_call(Server.crews.check_out(key))
-      })
-
-      is_added = replies[0].status() < 300
-      expect is_added or replies[0].text_at("message") == "That crew isn't checked in."
-      expect inside(dig).is_empty()
-      [line] = ann.send(Server.logbook.of_tomb(dig.tomb_id, none, none)).lines
-        else panic("it has one line")
-      expect line.joined_later.sum(it => it.heads) == (if is_added { 2 } else { 0 })
-    })
+    replies = race([
+      rival(dee, Server.crews.add_people(key, 2)),
+      rival(ann, Server.bookings.change(key, longer)),
+      rival(dig.director, Server.crews.check_out(key)),
+    ])
+    is_added = replies[0].status() < 300
+    expect is_added or replies[0].text_at("message") == "That crew isn't checked in."
+    expect inside(dig).is_empty()
+    [line] =
+      ann.send(Server.logbook.of_tomb(dig.tomb_id, none, none)).lines else panic("it has one line")
+    expect line.joined_later.sum(it => it.heads) == (if is_added { 2 } else { 0 })
   })
 }

@@ -1,6 +1,5 @@
 // What a crew that stays past its end holds up.
 import calls { Edit, Seen }
-import tasks
 import test_tabs { css }
 import server/scenarios { kill, move_clock, start, wait }
 import ../share/plan { Space }
@@ -12,6 +11,7 @@ import ./crews
 import ./main { play }
 import ./mission { Dig, check_out, small_mission }
 import ./plans
+import ./races { race, rival }
 import ./screens { figures, offers, open_booking, verdict }
 
 with scenarios, test_tabs
@@ -62,17 +62,11 @@ test "of a check-in and a lower limit that arrive at once and don't both fit, on
     key = dig.book(bo, march(1), work)
     lower = Edit.of(annex, Space { ..annex, limit: 3 })
     wait(1h)
-    simulate(only: [], () => {
-      replies = tasks.map_index(2, i => {
-        if i == 0 {
-          return bo.post_call(Server.crews.check_in(key, Seen.of(work), 2))
-        }
-
-        dig.director.post_call(Server.plans.change_space(dig.tomb_id, dig.id("annex"), lower))
-      })
-
-      expect replies.count(it => it.status() < 300) == 1 and replies.any(it => it.status() == 400)
-    })
+    replies = race([
+      rival(bo, Server.crews.check_in(key, Seen.of(work), 2)),
+      rival(dig.director, Server.plans.change_space(dig.tomb_id, dig.id("annex"), lower)),
+    ])
+    expect replies.count(it => it.status() < 300) == 1 and replies.any(it => it.status() == 400)
   })
 }
 

@@ -1,10 +1,10 @@
-import tasks
 import server/scenarios { wait }
 import ../share/schedule { crew }
 import ../share/site_time { date_of, march }
 import ./main { play }
 import ./mission { dig_booked_far_ahead, small_dig }
 import ./people { invited }
+import ./races { race, rival }
 
 with scenarios
 
@@ -106,16 +106,10 @@ test "of a booking and a lower limit that arrive at once, exactly one succeeds" 
   play(() => {
     dig = small_dig()
     narrowing = Edit.of(dig.space("shaft"), Space { ..dig.space("shaft"), limit: 2 })
-    simulate(only: [], () => {
-      replies = tasks.map_index(2, i => {
-        if i == 0 {
-          return dig.director.post_call(dig.request(march(2), crew(4, "crypt", 8, 10)))
-        }
-
-        dig.director.post_call(Server.plans.change_space(dig.tomb_id, dig.id("shaft"), narrowing))
-      })
-
-      expect replies.count(reply => reply.status() == 200) == 1
-    })
+    replies = race([
+      rival(dig.director, dig.request(march(2), crew(4, "crypt", 8, 10))),
+      rival(dig.director, Server.plans.change_space(dig.tomb_id, dig.id("shaft"), narrowing)),
+    ])
+    expect replies.count(reply => reply.status() == 200) == 1
   })
 }

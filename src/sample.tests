@@ -1,5 +1,4 @@
 import calls { Seen }
-import tasks
 import test_tabs { BrowserTab, css }
 import server/scenarios { TestClient, wait }
 import ../share/schedule { crew }
@@ -12,6 +11,7 @@ import ./logbook
 import ./main { play }
 import ./mission { check_out }
 import ./notices
+import ./races { race, rival }
 import ./tombs
 
 test "only the director loads the sample, and only once" with scenarios, test_tabs {
@@ -118,18 +118,12 @@ test "of a crew that goes in and a removal that arrive at once, exactly one succ
     (director, ann) = (signed_in("admin"), joined("ann"))
     director.send(Server.sample.load())
     seen = Seen.of(director.send(Server.tombs.one("nebseny")).plan)
-    simulate(only: [], () => {
-      replies = tasks.map_index(2, i => {
-        if i == 0 {
-          return director.post_call(Server.tombs.remove("nebseny", seen, 0))
-        }
-
-        ann.post_call(Server.bookings.book("nebseny", march(1), in_the_shrine()))
-      })
-
-      expect replies.count(reply => reply.status() < 300) == 1
-      expect replies[1].status() == 404 or replies[0].contains("ann has a crew in Statue shrine")
-    })
+    replies = race([
+      rival(director, Server.tombs.remove("nebseny", seen, 0)),
+      rival(ann, Server.bookings.book("nebseny", march(1), in_the_shrine())),
+    ])
+    expect replies.count(reply => reply.status() < 300) == 1
+    expect replies[1].status() == 404 or replies[0].contains("ann has a crew in Statue shrine")
   })
 }
 
