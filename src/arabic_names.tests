@@ -12,7 +12,6 @@ import ./isolation { loose_arabic, without_marks }
 import ./main { play }
 import ./mission { Dig, add_people, check_out, small_mission }
 import ./notices
-import ./plans
 import ./sample { in_the_shrine, sample_with_ann_inside }
 import ./screens { open_booking }
 import ./tombs
@@ -170,12 +169,7 @@ test "no refusal has a name loose in it" {
       check_refusal(() => dig.alter("shaft", (edit it) => it.limit = limit))
     }
 
-    for short_id in ["shaft", "crypt", "annex"] {
-      seen = Seen.of(dig.space(short_id))
-      check_refusal(
-        () => dig.director.send(Server.plans.remove_space(dig.tomb_id, dig.id(short_id), seen))
-      )
-    }
+    for short_id in ["shaft", "crypt", "annex"] { check_refusal(() => dig.remove_space(short_id)) }
   })
 }
 

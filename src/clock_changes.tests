@@ -247,7 +247,7 @@ fn replan(dig: Dig, how: Replanning) {
   match how {
     :lower => dig.alter("annex", (edit space) => space.limit = 4)
     :raise => dig.alter("annex", (edit space) => space.limit = 7)
-    :move => dig.alter("annex", (edit space) => space.entered_from = dig.id("shaft"))
+    :move => dig.move_space("annex", beyond: "shaft")
     :add => {
       niche = Space { ..dig.space("annex"), name: "Niche" }
       _ = dig.director.send(Server.plans.add_space(dig.tomb_id, niche))

@@ -46,6 +46,18 @@ pub fn Dig.alter(self, short_id: Str, alter: fn(edit Space)) {
   _ = @director.send(Server.plans.change_space(@tomb_id, @id(short_id), Edit.of(saved, changed)))
 }
 
+// Has the director make one space entered from another.
+pub fn Dig.move_space(self, short_id: Str, beyond: Str) {
+  @alter(short_id, (edit space) => space.entered_from = @id(beyond))
+}
+
+// A request to remove a space, from a screen that shows it as it's saved now, or else as `seen`.
+pub fn Dig.removal(self, short_id: Str, seen: Space? = none) -> ExportCall<()> {
+  Server.plans.remove_space(@tomb_id, @id(short_id), Seen.of(seen else @space(short_id)))
+}
+
+pub fn Dig.remove_space(self, short_id: Str) { @director.send(@removal(short_id)) }
+
 // The same work, in the server's copy of its space.
 pub fn Dig.placed(self, work: Work) -> Work { Work { ..work, space_id: @id(work.space_id) } }
 

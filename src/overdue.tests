@@ -16,11 +16,6 @@ import ./screens { figures, offers, open_booking, verdict }
 
 with scenarios, test_tabs
 
-fn remove_space(dig: Dig, short_id: Str) {
-  seen = Seen.of(dig.space(short_id))
-  dig.director.send(Server.plans.remove_space(dig.tomb_id, dig.id(short_id), seen))
-}
-
 test "a plan keeps a checked-in crew's space and its room, past midnight and a restart" {
   play(() => {
     (dig, ann, bo, _) = small_mission()
@@ -29,14 +24,14 @@ test "a plan keeps a checked-in crew's space and its room, past midnight and a r
     start([])
     move_clock(20h)
     expect dig.book(bo, march(2), crew(3, "annex", 7, 8)) fails e and e.message.starts_with("Annex")
-    expect remove_space(dig, "annex") fails e
+    expect dig.remove_space("annex") fails e
       and e.message == "ann's crew is checked in here. A space can be removed once it's out."
     expect dig.alter("hall", (edit it) => it.limit = 2) fails e
       and e.message
         == "ann's crew, which is checked in to Annex, would no longer fit. Hall allows 2 people in or beyond it, and this crew has 3."
     dig.alter("hall", (edit it) => it.limit = 3)
     check_out(dig.director, key)
-    remove_space(dig, "annex")
+    dig.remove_space("annex")
   })
 }
 
@@ -46,11 +41,11 @@ test "a checked-in crew's space isn't moved behind another's blocking work" {
     blocker = dig.go_in(bo, crew(1, "shaft", 11, 12, blocks: true))
     _ = dig.go_in(ann, crew(2, "annex", 11, 12))
     wait(1h)
-    expect dig.alter("annex", (edit it) => it.entered_from = dig.id("shaft")) fails e
+    expect dig.move_space("annex", beyond: "shaft") fails e
       and e.message
         == "ann's crew, which is checked in to Annex, would no longer fit. Shaft is blocked by a crew that's checked in, so a crew in Annex would be shut in."
     check_out(bo, blocker)
-    dig.alter("annex", (edit it) => it.entered_from = dig.id("shaft"))
+    dig.move_space("annex", beyond: "shaft")
   })
 }
 
@@ -79,27 +74,23 @@ fn overdue_in(short_id: Str, bos_work: Work) -> (Dig, BookingKey) {
   (dig, key)
 }
 
-fn move_annex_behind_shaft(dig: Dig) {
-  dig.alter("annex", (edit it) => it.entered_from = dig.id("shaft"))
-}
-
 test "an overdue crew isn't moved behind blocking work that's under way" {
   play(() => {
     (dig, anns) = overdue_in("annex", crew(1, "shaft", 12, 14, blocks: true))
     before = dig.plan()
-    expect move_annex_behind_shaft(dig) fails e
+    expect dig.move_space("annex", beyond: "shaft") fails e
       and e.message
         == "Shaft is blocked now, so the crew in Annex would be shut in. ann's crew in Annex is overdue."
     expect dig.plan() == before and dig.day(march(1)).schedule.plan == before
     check_out(dig.director, anns)
-    move_annex_behind_shaft(dig)
+    dig.move_space("annex", beyond: "shaft")
   })
 }
 
 test "a change to the plan doesn't set later work against an overdue crew" {
   play(() => {
     (dig, _) = overdue_in("annex", crew(1, "shaft", 13, 14, blocks: true))
-    expect move_annex_behind_shaft(dig) succeeds
+    expect dig.move_space("annex", beyond: "shaft") succeeds
   })
 }
 
@@ -109,7 +100,7 @@ test "an expected crew isn't moved behind blocking work that has been overdue si
     _ = dig.go_in(ann, crew(1, "shaft", 11, 12, blocks: true))
     _ = dig.book(bo, march(2), crew(1, "annex", 7, 8))
     move_clock(20h)
-    expect move_annex_behind_shaft(dig) fails e
+    expect dig.move_space("annex", beyond: "shaft") fails e
       and e.message
         == "Shaft is blocked now, so the crew in Annex would be shut in. ann's crew in Shaft is overdue."
   })

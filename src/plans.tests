@@ -11,7 +11,7 @@ with scenarios
 test "a space that's moved takes what's beyond it along" {
   play(() => {
     dig = small_dig()
-    dig.alter("shaft", (edit space) => space.entered_from = dig.id("annex"))
+    dig.move_space("shaft", beyond: "annex")
     plan = dig.plan()
     expect plan.way_out(dig.id("crypt")).map(id => plan.name_of(id))
       == ["Crypt", "Shaft", "Annex", "Hall", "Stairs"]
@@ -22,14 +22,12 @@ test "no change leaves a space without a way out, or two with one name" {
   play(() => {
     dig = small_dig()
     before = dig.plan()
-    expect dig.alter("hall", (edit space) => space.entered_from = dig.id("crypt")) fails e
-      and e.message.contains("no way out")
+    expect dig.move_space("hall", beyond: "crypt") fails e and e.message.contains("no way out")
     expect dig.alter("hall", (edit space) => space.entered_from = "gone") fails e
       and e.message == "That space is no longer on the plan."
     expect dig.alter("hall", (edit space) => space.name = "CRYPT ") fails e
       and e.message == "Another space in this tomb has that name."
-    removal = Server.plans.remove_space(dig.tomb_id, dig.id("shaft"), Seen.of(dig.space("shaft")))
-    expect dig.director.send(removal) fails e
+    expect dig.remove_space("shaft") fails e
       and e.message.starts_with("Crypt is entered from here.")
     expect dig.plan() == before
   })
@@ -42,8 +40,8 @@ test "a space isn't changed or removed from a screen that's out of date" {
     dig.alter("annex", (edit space) => space.limit = 2)
     renaming = Edit.of(stale, Space { ..stale, name: "Store" })
     expect dig.director.send(Server.plans.change_space(dig.tomb_id, id, renaming)) fails _
-    expect dig.director.send(Server.plans.remove_space(dig.tomb_id, id, Seen.of(stale))) fails _
-    dig.director.send(Server.plans.remove_space(dig.tomb_id, id, Seen.of(dig.space("annex"))))
+    expect dig.director.send(dig.removal("annex", seen: stale)) fails _
+    dig.remove_space("annex")
     expect not dig.plan().spaces.has(id)
   })
 }
@@ -56,8 +54,7 @@ test "not even a deputy can change the plan" {
     expect deputy.send(Server.plans.add_space(dig.tomb_id, annex)) fails e and e.kind is :forbidden
     expect deputy.send(Server.plans.change_space(dig.tomb_id, id, wider)) fails e
       and e.kind is :forbidden
-    expect deputy.send(Server.plans.remove_space(dig.tomb_id, id, Seen.of(annex))) fails e
-      and e.kind is :forbidden
+    expect deputy.send(dig.removal("annex")) fails e and e.kind is :forbidden
   })
 }
 
@@ -94,10 +91,9 @@ test "a space can be closed as soon as its crew is out, and removed the next day
     expect dig.book(dig.director, march(1), crew(1, "annex", 12, 13)) fails e
       and e.message.starts_with("Annex is closed")
 
-    removal = Server.plans.remove_space(dig.tomb_id, dig.id("annex"), Seen.of(dig.space("annex")))
-    expect dig.director.send(removal) fails e and e.message.contains("is booked here")
+    expect dig.remove_space("annex") fails e and e.message.contains("is booked here")
     wait(24h)
-    dig.director.send(removal)
+    dig.remove_space("annex")
     expect dig.listed(march(1)) == ["Director: 3 in Annex, 11:00–12:00"]
   })
 }

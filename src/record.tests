@@ -28,17 +28,13 @@ fn shaft_at(tab: BrowserTab, hour: Int, minute: Int) -> Text {
   tab.texts(css("g[aria-label^=Shaft] .figure")).join(", ")
 }
 
-fn move_annex_beyond_shaft(dig: Dig) {
-  dig.alter("annex", (edit space) => space.entered_from = dig.id("shaft"))
-}
-
 test "a space that's moved doesn't put the morning's crew in a shaft that they never crossed" {
   set_time_limit(2m)
   play(() => {
     dig = small_dig()
     key = dig.book(dig.director, march(1), crew(5, "annex", 11, 12))
     wait(90m)
-    move_annex_beyond_shaft(dig)
+    dig.move_space("annex", beyond: "shaft")
     for visit in ["at once", "the next day", "after a restart"] {
       if visit == "the next day" { wait(24h) }
       if visit == "after a restart" {
@@ -91,7 +87,7 @@ test "a crew that's inside counts against its new way out from the minute of the
     dig = small_dig()
     _ = dig.book(dig.director, march(1), crew(3, "annex", 11, 14))
     wait(90m)
-    move_annex_beyond_shaft(dig)
+    dig.move_space("annex", beyond: "shaft")
     tab = open_day(dig, 1)
     expect tab.attribute(css("[data-space=Shaft] .load"), "aria-label")
       == "3 of 4 from 12:30 to 14:00"

@@ -1,11 +1,9 @@
-import calls { Seen }
 import test_tabs { css }
 import server/scenarios { wait }
 import ../share/schedule { crew }
 import ../share/site_time { march }
 import ./main { play }
 import ./mission { small_dig }
-import ./plans
 
 with scenarios, test_tabs
 
@@ -35,9 +33,7 @@ test "a space that has been removed still shows on the day when it was worked in
     dig = small_dig()
     _ = dig.book(dig.director, march(1), crew(2, "annex", 12, 13))
     wait(24h)
-    dig.director.send(
-      Server.plans.remove_space(dig.tomb_id, dig.id("annex"), Seen.of(dig.space("annex")))
-    )
+    dig.remove_space("annex")
     tab = dig.director.open_tab("/tombs/{dig.tomb_id}/week")
     expect tab.texts(css("[aria-label^=Annex].peak")) == ["2 of 5"]
   })
