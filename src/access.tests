@@ -6,7 +6,7 @@ import ../share/plan { Space }
 import ../share/schedule { crew }
 import ../share/site_time { march }
 import ../share/work { Trade, Work }
-import ./account { joined, signed_in }
+import ./account { signed_in }
 import ./bookings
 import ./calendar { BookingKey, Entry }
 import ./crews
@@ -14,7 +14,7 @@ import ./logbook
 import ./main { play }
 import ./mission { small_dig }
 import ./overview
-import ./people { invited }
+import ./people { invited, invited_member }
 import ./plans
 import ./repeats
 import ./sample
@@ -71,7 +71,7 @@ test "only staff can tell what a member's email address is" with scenarios {
 test "not even a director can tell what someone's notice says" with scenarios {
   set_time_limit(5m)
   two_worlds.run(play, worlds => {
-    (dig, ann, bo) = (small_dig(), joined("ann"), joined("bo"))
+    (dig, ann, bo) = (small_dig(), invited_member("ann"), invited_member("bo"))
     ((dee, _), (eve, _)) = (invited("dee", :deputy), invited("eve", :deputy))
     work = dig.placed(crew(1, "hall", 8, 9))
     key = dig.book(ann, march(2), work)
@@ -95,7 +95,7 @@ test "not even a director can tell what someone's notice says" with scenarios {
 // leader.
 test "the calendar gives a leader's name, and not their address" with scenarios {
   play(() => {
-    (dig, bo) = (small_dig(), joined("bo"))
+    (dig, bo) = (small_dig(), invited_member("bo"))
     _ = dig.book(dig.director, march(1), crew(1, "hall", 11, 12))
     wait(1h)
     replies = [
@@ -124,7 +124,8 @@ const only_for_the_mission = """
 
 // This is called for each of two users, on one server.
 fn set_up_users(name: Str) -> Customer {
-  (member, signed_out, director) = (joined(name), joined("old-{name}"), signed_in("admin"))
+  (member, signed_out, director) =
+    (invited_member(name), invited_member("old-{name}"), signed_in("admin"))
   expect signed_out.post("/_calls/sign_out", "").status() == 204
   ((deputy, _), (leaver, leaver_id)) =
     (invited("deputy-{name}", :deputy), invited("left-{name}", :deputy))

@@ -1,9 +1,7 @@
-// Joining, signing in, and a user's own account.
+// Signing in, and a user's own account.
 import calls { Edit }
 import error
 import server/backend { Password, Session, Tx, User }
-import ../share/joining { anyone_may_join }
-import ./account_mail
 import ./roles { Role }
 import ./state { database, State }
 
@@ -33,12 +31,10 @@ export mutation rename(edit db: State, edit tx: Tx, change: Edit<UserName>) -> U
 export query is_staff(user: User) -> Bool { user.role >= Role.deputy.rank() }
 export query is_director(user: User) -> Bool { user.role >= Role.director.rank() }
 
-// The page calls this twice: the first call mails a code, and the second brings it. Without that, a
-// stranger could take someone's address, and be given their records by staff who go by it. The
-// function that's passed last runs in the transaction that adds the user. It can refuse them or
-// save rows.
+// The calendar shows when each tomb is empty, so everyone who reads it has to be invited. No screen
+// sends this, and it's here only to tell that to whoever does.
 export mutation join(
-  edit session: Session,
+  edit _session: Session,
   name: UserName,
   email: Text,
   password: Password,
@@ -46,11 +42,8 @@ export mutation join(
 ) by anyone {
   safe to repeat
 
-  if not anyone_may_join { fail calls.forbidden("You need an invitation to join.") }
-  account_mail.check_can_send()
-  backend.sign_up_with_code(edit session, email, password, code, database, (draft, user) => {
-    set_name(edit draft.state, user.id, name)
-  })
+  _ = (name, email, password, code)  // These stay, since a request is read by their names.
+  fail calls.forbidden("You need an invitation to join.")
 }
 
 export mutation sign_in(edit session: Session, email: Text, password: Password) by anyone {

@@ -1,25 +1,15 @@
-// Scenes get their users from `joined`, `signed_in` and `join_by_form`, and from people.tests.
+// Scenes get their users from `signed_in`, and invite new ones through people.tests.
+//
+// `Server.FILE.NAME(…)` makes the call that the page would. A client's `send` sends it and returns
+// the result, or fails as it would on the page. `post_call` returns the whole reply.
 import calls { Edit }
 import test_tabs { BrowserTab, open_tab }
 import server/scenarios {
-  Checkpoint, Reply, TestClient, anonymous, as_user, becomes_true, checkpoint, last_as_reply, start,
+  Checkpoint, TestClient, anonymous, as_user, becomes_true, last_as_reply, start,
 }
 import ./main { play }
-import ./people { invited }
+import ./people { invited, invited_member }
 import ./races { race, rival }
-
-// `Server.FILE.NAME(…)` makes the call that the page would. A client's `send` sends it and returns
-// the result, or fails as it would on the page. `post_call` returns the whole reply.
-pub fn joined(name: Str) -> TestClient {
-  if not anyone_may_join { return invited(name).0 }
-  since = checkpoint()
-  _ = post_join(name, none)
-  as_user(name).with_login(post_join(name, mailed_code(name, since)))
-}
-
-fn post_join(name: Str, code: Text?) -> Reply {
-  anonymous().post_call(Server.account.join(name, "{name}@example.com", "a-password", code))
-}
 
 // Returns the code in the newest mail to them, which starts with that or with a link that ends in
 // it.
@@ -36,22 +26,6 @@ pub fn signed_in(name: Str) -> TestClient {
   as_user(name).with_login(anonymous().post_call(signing_in))
 }
 
-pub fn join_by_form(tab: BrowserTab, name: Str) {
-  if not anyone_may_join {
-    _ = invited(name)
-    return sign_in_by_form(tab, name, "a-password")
-  }
-
-  tab.click("Create an account")
-  tab.type("Email", "{name}@example.com")
-  tab.type("Name", name)
-  tab.type("Password", "a-password")
-  since = checkpoint()
-  tab.click("Join")
-  tab.type("Code", mailed_code(name, since))
-  tab.click("Join")
-}
-
 pub fn sign_in_by_form(tab: BrowserTab, name: Str, password: Str) {
   tab.type("Email", "{name}@example.com")
   tab.type("Password", password)
@@ -60,7 +34,7 @@ pub fn sign_in_by_form(tab: BrowserTab, name: Str, password: Str) {
 
 test "signing in takes the right password, which its owner can change" with scenarios, test_tabs {
   play(() => {
-    (_, tab) = (joined("ann"), open_tab("/"))
+    (_, tab) = (invited_member("ann"), open_tab("/"))
     sign_in_by_form(tab, "ann", "a-wrong-one")
     expect tab.is_visible("Those details don't match an account.")
     sign_in_by_form(tab, "ann", "a-password")
@@ -72,13 +46,12 @@ test "signing in takes the right password, which its owner can change" with scen
   })
 }
 
-test "nobody joins without the code that was mailed to their address" with scenarios {
+test "nobody joins without an invitation, with a code or without one" with scenarios {
+  code = each<Text?>(none, "", "123456")
   play(() => {
-    since = checkpoint()
-    _ = post_join("ann", none)
-    code = if anyone_may_join { mailed_code("ann", since) } else { "" }
-    refusal = if anyone_may_join { "That code is wrong" } else { "You need an invitation" }
-    expect post_join("bo", code).contains(refusal)
+    expect anonymous().send(Server.account.join("bo", "bo@example.com", "a-password", code)) fails e
+      and e.kind is :forbidden
+      and e.message == "You need an invitation to join."
     expect anonymous().send(Server.account.sign_in("bo@example.com", "a-password")) fails _
   })
 }
@@ -94,7 +67,7 @@ test "the first director gives their own name" with scenarios, test_tabs {
 
 test "nobody can take the name that's on someone else's bookings" with scenarios {
   play(() => {
-    (ann, (deputy, _)) = (joined("ann"), invited("dee", :deputy))
+    (ann, (deputy, _)) = (invited_member("ann"), invited("dee", :deputy))
     expect ann.send(Server.account.rename(Edit.of("ann", "Director"))) fails e
       and e.message == "Someone else has that name. Add something that tells the two apart."
     expect deputy.send(Server.people.invite(" ANN", "other@example.com", :member)) fails e
@@ -105,8 +78,9 @@ test "nobody can take the name that's on someone else's bookings" with scenarios
 
 test "of two people who take one name at once, exactly one gets it" with scenarios {
   play(() => {
-    rivals =
-      ["ann", "bo"].map(it => rival(joined(it), Server.account.rename(Edit.of(it, "Salima"))))
+    rivals = ["ann", "bo"].map(
+      it => rival(invited_member(it), Server.account.rename(Edit.of(it, "Salima")))
+    )
     expect race(rivals).map(it => it.status()).sorted() == [200, 400]
   })
 }

@@ -3,11 +3,10 @@ import test_tabs { BrowserTab, css }
 import server/scenarios { becomes_true, wait }
 import ../share/schedule { crew }
 import ../share/site_time { march }
-import ./account { joined }
 import ./bookings
 import ./main { play }
 import ./mission { small_dig }
-import ./people { invited }
+import ./people { invited, invited_member }
 import ./screens { figures, open_booking, verdict }
 
 with scenarios, test_tabs
@@ -16,7 +15,7 @@ fn buttons(tab: BrowserTab) -> List<Text> { tab.texts(css("aside > div button"))
 
 test "a booking shows its way in, and its leader can enlarge it without being in their own way" {
   play(() => {
-    (dig, ann) = (small_dig(), joined("ann"))
+    (dig, ann) = (small_dig(), invited_member("ann"))
     _ = dig.book(ann, march(2), crew(3, "crypt", 9, 11))
     _ = dig.book(dig.director, march(2), crew(2, "annex", 10, 12))
     tab = ann.open_tab("/tombs/{dig.tomb_id}?date=2027-03-02")
@@ -43,7 +42,7 @@ test "a booking shows its way in, and its leader can enlarge it without being in
 
 test "a crew that's inside can only stay longer or come out" {
   play(() => {
-    (dig, ann) = (small_dig(), joined("ann"))
+    (dig, ann) = (small_dig(), invited_member("ann"))
     key = dig.book(ann, march(1), crew(3, "crypt", 11, 13))
     _ = dig.book(dig.director, march(1), crew(1, "shaft", 14, 15, blocks: true))
     wait(40m)
@@ -99,7 +98,7 @@ test "a member can only read another's booking, and a deputy can cancel it" {
   play(() => {
     (dig, (deputy, _)) = (small_dig(), invited("dee", :deputy))
     key = dig.book(dig.director, march(2), crew(3, "crypt", 9, 11))
-    (reading, deciding) = (open_booking(joined("bo"), key), open_booking(deputy, key))
+    (reading, deciding) = (open_booking(invited_member("bo"), key), open_booking(deputy, key))
     expect buttons(reading).is_empty() and buttons(deciding) == ["Cancel booking"]
     deciding.click("Cancel booking")
     deciding.click("Yes, cancel it")
@@ -109,7 +108,7 @@ test "a member can only read another's booking, and a deputy can cancel it" {
 
 test "a booking that changes while a deputy is deciding isn't canceled" {
   play(() => {
-    (dig, ann) = (small_dig(), joined("ann"))
+    (dig, ann) = (small_dig(), invited_member("ann"))
     (work, moved) = (dig.placed(crew(3, "crypt", 9, 11)), dig.placed(crew(3, "annex", 9, 11)))
     key = dig.book(ann, march(2), work)
     tab = open_booking(dig.director, key)

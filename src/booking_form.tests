@@ -2,9 +2,9 @@ import test_tabs { BrowserTab, css }
 import server/scenarios { becomes_true, wait }
 import ../share/schedule { crew }
 import ../share/site_time { march }
-import ./account { joined }
 import ./main { play }
 import ./mission { small_dig }
+import ./people { invited_member }
 import ./screens { figures, offers, verdict }
 
 with scenarios, test_tabs
@@ -16,7 +16,7 @@ test "the form names the shaft that prevents a request, and books one that fits"
     dig = small_dig()
     _ = dig.book(dig.director, march(2), crew(3, "crypt", 9, 11))
     _ = dig.book(dig.director, march(2), crew(4, "annex", 10, 11))
-    tab = joined("ann").open_tab("/tombs/{dig.tomb_id}?date=2027-03-02")
+    tab = invited_member("ann").open_tab("/tombs/{dig.tomb_id}?date=2027-03-02")
     tab.click("Crypt, 3 of 6")
     expect verdict(tab)
       == "Shaft allows 4 people in or beyond it. At 09:00 it already has 3, and this crew would make 5."
@@ -40,7 +40,7 @@ test "the form says who would be shut in, and follows the day that's shown" {
     dig = small_dig()
     _ = dig.book(dig.director, march(2), crew(1, "crypt", 9, 11))
     _ = dig.book(dig.director, march(3), crew(1, "hall", 9, 11, blocks: true))
-    tab = joined("ann").open_tab("/tombs/{dig.tomb_id}?date=2027-03-02")
+    tab = invited_member("ann").open_tab("/tombs/{dig.tomb_id}?date=2027-03-02")
     tab.click("Book work")
     tab.type("What's the work?", "Scaffolding")
     tab.type("Space", "Shaft")
@@ -58,7 +58,7 @@ test "the form says who would be shut in, and follows the day that's shown" {
 test "a request that someone else overtakes is refused, and stays in its form" {
   play(() => {
     dig = small_dig()
-    tab = joined("ann").open_tab("/tombs/{dig.tomb_id}?date=2027-03-02")
+    tab = invited_member("ann").open_tab("/tombs/{dig.tomb_id}?date=2027-03-02")
     tab.click("Crypt, 0 of 6")
     tab.type("What's the work?", "Tracing")
     tab.set_network(:late_request(5s))
@@ -73,7 +73,7 @@ test "a request that someone else overtakes is refused, and stays in its form" {
 
 test "a crew can go in at once, and is booked once though the reply is lost" {
   play(() => {
-    (dig, ann) = (small_dig(), joined("ann"))
+    (dig, ann) = (small_dig(), invited_member("ann"))
     wait(7m)
     tab = ann.open_tab("/tombs/{dig.tomb_id}")
     tab.click("Annex, 0 of 5")
@@ -89,7 +89,7 @@ test "a form that's left open says when its time has passed, and a past day has 
   play(() => {
     dig = small_dig()
     wait(24h)
-    tab = joined("ann").open_tab("/tombs/{dig.tomb_id}")
+    tab = invited_member("ann").open_tab("/tombs/{dig.tomb_id}")
     tab.click("Book work")
     wait(30m + 15s)
     expect verdict(tab) == "That time has passed. In Egypt it's 11:30 on Tue 2 Mar."

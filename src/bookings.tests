@@ -1,17 +1,16 @@
 import server/scenarios { kill, start, wait }
 import ../share/schedule { crew }
 import ../share/site_time { march }
-import ./account { joined }
 import ./main { play }
 import ./mission { small_dig }
-import ./people { invited }
+import ./people { invited, invited_member }
 import ./races { race, rival }
 
 with scenarios
 
 test "the server names the shaft that prevents a booking, on that day alone" {
   play(() => {
-    (dig, ann, bo) = (small_dig(), joined("ann"), joined("bo"))
+    (dig, ann, bo) = (small_dig(), invited_member("ann"), invited_member("bo"))
     _ = dig.book(ann, march(2), crew(3, "crypt", 9, 11))
     expect dig.book(bo, march(2), crew(2, "crypt", 8, 10)) fails e
       and e.message.starts_with("Shaft allows 4 people in or beyond it. At 09:00")
@@ -23,7 +22,7 @@ test "the server names the shaft that prevents a booking, on that day alone" {
 
 test "work can't be booked in a space or a tomb that isn't there" {
   play(() => {
-    (dig, ann) = (small_dig(), joined("ann"))
+    (dig, ann) = (small_dig(), invited_member("ann"))
     expect dig.book(ann, march(2), crew(1, "nowhere", 8, 9)) fails e and e.kind is :invalid
     expect ann.send(Server.bookings.book("gone", march(2), crew(1, dig.id("hall"), 8, 9))) fails e
       and e.kind is :not_found
@@ -32,7 +31,7 @@ test "work can't be booked in a space or a tomb that isn't there" {
 
 test "the past can't be booked, but a start that has only just passed becomes now" {
   play(() => {
-    (dig, ann) = (small_dig(), joined("ann"))
+    (dig, ann) = (small_dig(), invited_member("ann"))
     wait(24h + 15m)
     expect dig.book(ann, march(1), crew(1, "hall", 12, 24)) fails e
       and e.message == "That time has passed. In Egypt it's 11:15 on Tue 2 Mar."
@@ -45,7 +44,7 @@ test "the past can't be booked, but a start that has only just passed becomes no
 
 test "of a blocker and a crew beyond it who book at once, exactly one succeeds" {
   play(() => {
-    (dig, ann, bo) = (small_dig(), joined("ann"), joined("bo"))
+    (dig, ann, bo) = (small_dig(), invited_member("ann"), invited_member("bo"))
     replies = race([
       rival(ann, dig.request(march(2), crew(1, "shaft", 8, 12, blocks: true))),
       rival(bo, dig.request(march(2), crew(1, "crypt", 9, 10))),
@@ -59,7 +58,7 @@ test "of a blocker and a crew beyond it who book at once, exactly one succeeds" 
 
 test "of four pairs who race for a shaft that holds four people, two get in" {
   play(() => {
-    (dig, leaders) = (small_dig(), ["ann", "bo", "cy", "di"].map(name => joined(name)))
+    (dig, leaders) = (small_dig(), ["ann", "bo", "cy", "di"].map(name => invited_member(name)))
     request = dig.request(march(2), crew(2, "crypt", 8, 12))
     replies = race(leaders.map(it => rival(it, request)))
     expect replies.count(reply => reply.status() == 200) == 2
@@ -70,7 +69,7 @@ test "of four pairs who race for a shaft that holds four people, two get in" {
 
 test "a booking is saved once through crashes and lost replies, and holds after a restart" {
   play(() => {
-    (dig, ann) = (small_dig(), joined("ann"))
+    (dig, ann) = (small_dig(), invited_member("ann"))
     (same_call, request) =
       (ann.with_header("idempotency-key", "k1"), dig.request(march(2), crew(2, "crypt", 8, 9)))
     _ = simulate(() => same_call.post_call(request))
@@ -86,7 +85,7 @@ test "a booking is saved once through crashes and lost replies, and holds after 
 
 test "a changed booking isn't in its own way, and stays as it was if the change doesn't fit" {
   play(() => {
-    (dig, ann) = (small_dig(), joined("ann"))
+    (dig, ann) = (small_dig(), invited_member("ann"))
     [three, four, five] = [3, 4, 5].map(size => dig.placed(crew(size, "crypt", 8, 10))) else never
     key = dig.book(ann, march(2), three)
     _ = ann.send(Server.bookings.change(key, Edit.of(three, four)))
@@ -99,7 +98,7 @@ test "a changed booking isn't in its own way, and stays as it was if the change 
 
 test "a crew that's inside can stay longer or come out early, but can't be moved or erased" {
   play(() => {
-    (dig, ann) = (small_dig(), joined("ann"))
+    (dig, ann) = (small_dig(), invited_member("ann"))
     (work, longer) = (dig.placed(crew(4, "crypt", 11, 13)), dig.placed(crew(4, "crypt", 11, 15)))
     key = dig.book(ann, march(1), work)
     expect ann.send(Server.bookings.end_now(key, Seen.of(work))) fails e and e.kind is :invalid
@@ -119,7 +118,7 @@ test "a crew that's inside can stay longer or come out early, but can't be moved
 
 test "work that's over stays as it was" {
   play(() => {
-    (dig, ann) = (small_dig(), joined("ann"))
+    (dig, ann) = (small_dig(), invited_member("ann"))
     work = dig.placed(crew(4, "crypt", 11, 12))
     key = dig.book(ann, march(1), work)
     wait(1h)
@@ -133,9 +132,9 @@ test "work that's over stays as it was" {
 
 test "another member can't touch a booking, and a deputy can only stop it" {
   play(() => {
-    (dig, bo, (deputy, _)) = (small_dig(), joined("bo"), invited("dee", :deputy))
+    (dig, bo, (deputy, _)) = (small_dig(), invited_member("bo"), invited("dee", :deputy))
     work = dig.placed(crew(2, "crypt", 8, 10))
-    key = dig.book(joined("ann"), march(2), work)
+    key = dig.book(invited_member("ann"), march(2), work)
     canceling = Server.bookings.cancel(key, Seen.of(work))
     changing = Server.bookings.change(key, Edit.of(work, Work { ..work, crew: 1 }))
     expect bo.send(canceling) fails e and e.kind is :forbidden
@@ -149,7 +148,7 @@ test "another member can't touch a booking, and a deputy can only stop it" {
 
 test "of a crew that stays longer and a blocker who book at once, exactly one succeeds" {
   play(() => {
-    (dig, ann) = (small_dig(), joined("ann"))
+    (dig, ann) = (small_dig(), invited_member("ann"))
     work = dig.placed(crew(2, "crypt", 8, 10))
     staying = Server.bookings.change(
       dig.book(ann, march(2), work),

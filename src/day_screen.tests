@@ -2,16 +2,17 @@ import test_tabs { css, open_blank_tab }
 import server/scenarios { becomes_true, wait }
 import ../share/schedule { crew }
 import ../share/site_time { march }
-import ./account { join_by_form, joined }
+import ./account { sign_in_by_form }
 import ./main { play }
 import ./mission { small_dig }
+import ./people { invited_member }
 import ./screens { figures }
 
 with scenarios, test_tabs
 
 test "the diagram shows each load now, at a chosen time, and at its highest" {
   play(() => {
-    (dig, ann) = (small_dig(), joined("ann"))
+    (dig, ann) = (small_dig(), invited_member("ann"))
     _ = dig.book(ann, march(1), crew(1, "shaft", 14, 15, blocks: true))
     _ = dig.book(ann, march(1), crew(3, "crypt", 11, 13))
     _ = dig.book(dig.director, march(1), crew(5, "annex", 12, 15))
@@ -44,7 +45,8 @@ test "an open day follows other people's bookings, and Egypt's clock wherever it
     tab = open_blank_tab()
     tab.set_time_zone("America/Chicago")
     tab.visit("/")
-    join_by_form(tab, "ann")
+    _ = invited_member("ann")
+    sign_in_by_form(tab, "ann", "a-password")
     tab.click("TT 99")
     _ = dig.book(dig.director, march(1), crew(2, "annex", 12, 13))
     expect becomes_true(15s, () => tab.is_visible("1 crew"))

@@ -6,11 +6,11 @@ import time { Date }
 import server/scenarios { kill, start, wait }
 import ../share/schedule { crew }
 import ../share/site_time { date_of, march }
-import ./account { joined }
 import ./bookings
 import ./main { play }
 import ./mission { dig_booked_far_ahead, small_dig }
 import ./notices
+import ./people { invited_member }
 import ./repeats
 import ./requests { days_after }
 import ./screens { open_booking, verdict }
@@ -49,7 +49,7 @@ const last_day = "Work can be booked only as far ahead as Tuesday 29 February 20
 
 test "work can be booked or repeated up to 365 days ahead, and no further" {
   play(() => {
-    (dig, ann) = (small_dig(), joined("ann"))
+    (dig, ann) = (small_dig(), invited_member("ann"))
     work = dig.placed(crew(2, "crypt", 8, 10))
     (leap_day, day_after) = (date_of("2028-02-29"), date_of("2028-03-01"))
     _ = dig.book(ann, leap_day, crew(1, "annex", 8, 10))
@@ -72,7 +72,7 @@ test "work can be booked or repeated up to 365 days ahead, and no further" {
 test "the form gives the last date before it's sent" {
   play(() => {
     dig = small_dig()
-    tab = joined("ann").open_tab("/tombs/{dig.tomb_id}?date=2072-03-02")
+    tab = invited_member("ann").open_tab("/tombs/{dig.tomb_id}?date=2072-03-02")
     tab.click("Book work")
     tab.type("What's the work?", "Tracing")
     expect verdict(tab) == last_day and tab.is_disabled("Book")

@@ -3,9 +3,9 @@ import server/scenarios { kill, move_clock, start, wait }
 import ../share/schedule { crew }
 import ../share/site_time { march }
 import ../share/work { Work }
-import ./account { joined }
 import ./main { play }
 import ./mission { add_people, check_out, small_dig, small_mission }
+import ./people { invited_member }
 import ./tombs
 
 with scenarios, test_tabs
@@ -14,7 +14,7 @@ fn totals(tab: BrowserTab) -> List<Text> { tab.texts(css(".stats dd")) }
 
 test "the logbook adds up finished work, for the days and the words that are asked for" {
   play(() => {
-    (dig, ann) = (small_dig(), joined("ann"))
+    (dig, ann) = (small_dig(), invited_member("ann"))
     _ = dig.book(ann, march(1), Work { ..crew(3, "crypt", 12, 13), to: 13 * 60 + 30 })
     _ = dig.book(dig.director, march(1), crew(2, "annex", 14, 17))
     _ = dig.book(ann, march(2), crew(4, "crypt", 7, 9))

@@ -9,7 +9,6 @@ import ../share/model { Crew, Model, Person, Refused, Request, Room, Rooms, Stat
 import ../share/plan { Plan, Space, small_plan }
 import ../share/site_time { clocks_go_back, clocks_go_forward, date_of, march }
 import ../share/work { Work }
-import ./account { joined }
 import ./bookings
 import ./calendar { BookingKey }
 import ./crews
@@ -18,7 +17,7 @@ import ./logbook
 import ./main { play }
 import ./mission { Dig, set_clock, small_dig }
 import ./overview
-import ./people { invited }
+import ./people { invited, invited_member }
 import ./plans
 import ./repeats
 import ./requests {
@@ -68,7 +67,12 @@ pub fn Run.new(night: Night) -> Run {
   passed = -120
   set_clock(night.begins().1 + 1m * passed)
   (dig, (today, minute)) = (small_dig(), night.time_at(passed))
-  clients = [joined("ann"), joined("bo"), invited("dee", :deputy).0, copy dig.director]
+  clients = [
+    invited_member("ann"),
+    invited_member("bo"),
+    invited("dee", :deputy).0,
+    copy dig.director,
+  ]
   var run = Run { night, passed, dig, clients, model: Model { today, minute, rooms: Map() } }
   run.model.move_to(today, minute)  // Until now the tomb had no rooms.
   run.model.rooms = run.look().rooms

@@ -5,11 +5,11 @@ import server/scenarios { TestClient, checkpoint, move_clock }
 import ../share/plan { Plan, Space, small_plan }
 import ../share/site_time { hours_of, march }
 import ../share/work { Work }
-import ./account { joined, signed_in }
+import ./account { signed_in }
 import ./bookings
 import ./calendar { BookingKey, Day }
 import ./crews
-import ./people { invited }
+import ./people { invited, invited_member }
 import ./plans
 import ./tombs
 
@@ -79,7 +79,7 @@ pub fn Dig.listed(self, date: Date) -> List<Text> {
 
 // The small tomb, with two members and a deputy.
 pub fn small_mission() -> (Dig, TestClient, TestClient, TestClient) {
-  (small_dig(), joined("ann"), joined("bo"), invited("dee", :deputy).0)
+  (small_dig(), invited_member("ann"), invited_member("bo"), invited("dee", :deputy).0)
 }
 
 // A booking's work as it's saved now.
@@ -117,7 +117,7 @@ pub fn Dig.change(self, leader: TestClient, key: BookingKey, alter: fn(edit Work
 pub fn dig_booked_far_ahead(date: Date, work: Work) -> (Dig, TestClient, BookingKey) {
   began = march(1).start_of_day() + 9h
   dig = small_dig()
-  _ = joined("ann")
+  _ = invited_member("ann")
   set_clock(date.start_of_day() - 15h)
   key = dig.book(signed_in("ann"), date, work)
   set_clock(began + 1m)

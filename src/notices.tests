@@ -3,14 +3,14 @@ import test_tabs
 import server/scenarios { becomes_true }
 import ../share/schedule { crew }
 import ../share/site_time { march }
-import ./account { joined }
 import ./main { play }
 import ./mission { small_dig }
 import ./bookings
+import ./people { invited_member }
 
 test "a leader alone is told that someone else canceled their booking" with scenarios, test_tabs {
   play(() => {
-    (dig, ann) = (small_dig(), joined("ann"))
+    (dig, ann) = (small_dig(), invited_member("ann"))
     (tab, work) = (ann.open_tab("/"), dig.placed(crew(2, "crypt", 8, 10)))
     for canceler in [copy ann, copy dig.director] {
       canceler.send(Server.bookings.cancel(dig.book(ann, march(2), work), Seen.of(work)))

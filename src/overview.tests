@@ -2,16 +2,16 @@ import test_tabs { css }
 import server/scenarios { wait }
 import ../share/schedule { crew }
 import ../share/site_time { march }
-import ./account { joined }
 import ./calendar
 import ./main { play }
 import ./mission { check_out, small_dig }
+import ./people { invited_member }
 
 with scenarios, test_tabs
 
 test "the first screen counts who's inside now" {
   play(() => {
-    (dig, ann) = (small_dig(), joined("ann"))
+    (dig, ann) = (small_dig(), invited_member("ann"))
     keys = [
       dig.go_in(ann, crew(3, "crypt", 11, 12)),
       dig.go_in(dig.director, crew(2, "annex", 11, 13)),
@@ -48,7 +48,7 @@ test "the first screen moves on to the next day at midnight" {
 
 test "a member's own work is listed soonest first, without what's over or someone else's" {
   play(() => {
-    (dig, ann) = (small_dig(), joined("ann"))
+    (dig, ann) = (small_dig(), invited_member("ann"))
     for (day, hour) in [(9, 7), (1, 11), (2, 9), (2, 8), (1, 15), (3, 10), (4, 12)] {
       _ = dig.book(ann, march(day), crew(1, "crypt", hour, hour + 1))
     }
@@ -65,7 +65,7 @@ test "a member's own work is listed soonest first, without what's over or someon
 
 test "the server's time stays the same through each minute" {
   play(() => {
-    ann = joined("ann")
+    ann = invited_member("ann")
     wait(each(61s, 100s))
     expect ann.send(Server.calendar.server_time()) == march(1).start_of_day() + 9h + 1m
   })

@@ -2,16 +2,17 @@ import test_tabs { css }
 import server/scenarios
 import ../share/schedule { crew }
 import ../share/site_time { march }
-import ./account { joined, signed_in }
+import ./account { signed_in }
 import ./main { play }
 import ./mission { small_dig }
+import ./people { invited_member }
 import ./tombs
 
 with scenarios, test_tabs
 
 test "the diagram has every limit, and marks the way to a space that's picked" {
   play(() => {
-    tab = joined("ann").open_tab("/tombs/{small_dig().tomb_id}/plan")
+    tab = invited_member("ann").open_tab("/tombs/{small_dig().tomb_id}/plan")
     expect tab.texts(css(".space .name")) == ["Stairs", "Hall", "Shaft", "Crypt", "Annex"]
     expect tab.texts(css(".space .figure")) == ["max 10", "max 8", "max 4", "max 6", "max 5"]
     tab.click("Annex, max 5")

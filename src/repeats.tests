@@ -2,10 +2,10 @@ import test_tabs { css }
 import server/scenarios { wait }
 import ../share/schedule { crew }
 import ../share/site_time { march }
-import ./account { joined }
 import ./bookings
 import ./main { play }
 import ./mission { small_dig }
+import ./people { invited_member }
 import ./requests { days_after }
 import ./screens { open_booking }
 
@@ -13,7 +13,7 @@ with scenarios, test_tabs
 
 test "a leader repeats work on each day where it fits, and sees what prevents the others" {
   play(() => {
-    (dig, ann) = (small_dig(), joined("ann"))
+    (dig, ann) = (small_dig(), invited_member("ann"))
     key = dig.book(ann, march(2), crew(3, "crypt", 8, 10))
     _ = dig.book(dig.director, march(4), crew(2, "shaft", 9, 11))
     tab = open_booking(ann, key)
@@ -32,7 +32,7 @@ test "a leader repeats work on each day where it fits, and sees what prevents th
 
 test "one day that doesn't fit, has come or is named twice stops them all" {
   play(() => {
-    (dig, ann) = (small_dig(), joined("ann"))
+    (dig, ann) = (small_dig(), invited_member("ann"))
     work = dig.placed(crew(2, "crypt", 14, 16))
     key = dig.book(ann, march(2), work)
     _ = dig.book(dig.director, march(4), crew(1, "hall", 15, 17, blocks: true))
@@ -55,7 +55,7 @@ test "one day that doesn't fit, has come or is named twice stops them all" {
 
 test "work that's long over is offered from tomorrow" {
   play(() => {
-    (dig, ann) = (small_dig(), joined("ann"))
+    (dig, ann) = (small_dig(), invited_member("ann"))
     key = dig.book(ann, march(1), crew(2, "crypt", 14, 16))
     wait(48h)
     expect ann.send(Server.repeats.openings(key)).map(it => it.date) == march(4).through(march(17))
@@ -64,7 +64,7 @@ test "work that's long over is offered from tomorrow" {
 
 test "a ticked day that someone else takes loses its tick, and the rest are booked" {
   play(() => {
-    (dig, ann) = (small_dig(), joined("ann"))
+    (dig, ann) = (small_dig(), invited_member("ann"))
     tab = open_booking(ann, dig.book(ann, march(2), crew(3, "crypt", 8, 10)))
     for label in ["Repeat", "Wed 3 Mar", "Thu 4 Mar"] { tab.click(label) }
     _ = dig.book(dig.director, march(3), crew(2, "shaft", 9, 11))
@@ -76,7 +76,7 @@ test "a ticked day that someone else takes loses its tick, and the rest are book
 
 test "work isn't repeated from a screen that's out of date" {
   play(() => {
-    (dig, ann) = (small_dig(), joined("ann"))
+    (dig, ann) = (small_dig(), invited_member("ann"))
     (saved, shown) = (crew(2, "crypt", 8, 10), dig.placed(crew(1, "crypt", 8, 10)))
     repeating = Server.repeats.repeat(dig.book(ann, march(2), saved), Seen.of(shown), [march(3)])
     expect ann.send(repeating) fails e and e.code == "changed_elsewhere"
@@ -86,7 +86,7 @@ test "work isn't repeated from a screen that's out of date" {
 test "a leader can book eight crews a day for 250 days, but no more than 2,000 in all" {
   set_time_limit(2m)
   play(() => {
-    (dig, ann) = (small_dig(), joined("ann"))
+    (dig, ann) = (small_dig(), invited_member("ann"))
     for hour in 12..20 {
       work = dig.placed(crew(2, "crypt", hour, hour + 1))
       key = dig.book(ann, march(1), work)

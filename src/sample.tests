@@ -3,7 +3,7 @@ import test_tabs { BrowserTab, css }
 import server/scenarios { TestClient, wait }
 import ../share/schedule { crew }
 import ../share/site_time { march }
-import ./account { joined, signed_in }
+import ./account { signed_in }
 import ./bookings
 import ./calendar { BookingKey }
 import ./crews
@@ -11,12 +11,13 @@ import ./logbook
 import ./main { play }
 import ./mission { check_out }
 import ./notices
+import ./people { invited_member }
 import ./races { race, rival }
 import ./tombs
 
 test "only the director loads the sample, and only once" with scenarios, test_tabs {
   play(() => {
-    (director, ann) = (signed_in("admin"), joined("ann"))
+    (director, ann) = (signed_in("admin"), invited_member("ann"))
     expect not ann.open_tab("/").is_visible("Load a sample excavation")
     expect ann.send(Server.sample.load()) fails e and e.kind is :forbidden
     tab = director.open_tab("/")
@@ -47,7 +48,7 @@ test "a sample can be removed after it has been tried, and leaves no work"
 
 // Loads the sample, and has Ann book 2 in the shrine for 11:00–13:00, today and tomorrow.
 pub fn sample_with_ann_inside() -> (TestClient, TestClient, BookingKey) {
-  (director, ann) = (signed_in("admin"), joined("ann"))
+  (director, ann) = (signed_in("admin"), invited_member("ann"))
   director.send(Server.sample.load())
   ids = [1, 2].map(day => ann.send(Server.bookings.book("nebseny", march(day), in_the_shrine())))
   wait(30m)
@@ -95,7 +96,7 @@ test "a sample isn't removed if others have booked in it since the director was 
     with scenarios, test_tabs {
   play(() => {
     (director, ann, _) = sample_with_ann_inside()
-    bo = joined("bo")
+    bo = invited_member("bo")
     wait(48h)
     tab = ask_to_remove(director)
     _ = bo.send(Server.bookings.book("nebseny", march(20), in_the_shrine()))
@@ -115,7 +116,7 @@ test "a sample isn't removed if others have booked in it since the director was 
 test "of a crew that goes in and a removal that arrive at once, exactly one succeeds"
     with scenarios {
   play(() => {
-    (director, ann) = (signed_in("admin"), joined("ann"))
+    (director, ann) = (signed_in("admin"), invited_member("ann"))
     director.send(Server.sample.load())
     seen = Seen.of(director.send(Server.tombs.one("nebseny")).plan)
     replies = race([

@@ -1,8 +1,9 @@
 import test_tabs { css }
 import server/scenarios
-import ./account { joined, signed_in }
+import ./account { signed_in }
 import ./main { play }
 import ./mission { small_dig }
+import ./people { invited_member }
 
 test "the director adds a tomb, but not a second of the same name" with scenarios, test_tabs {
   play(() => {
@@ -23,7 +24,7 @@ test "the director adds a tomb, but not a second of the same name" with scenario
 
 test "a member can't add, rename or remove a tomb" with scenarios, test_tabs {
   play(() => {
-    ann = joined("ann")
+    ann = invited_member("ann")
     expect not ann.open_tab("/").is_visible("Add a tomb")
     expect ann.send(Server.tombs.add("TT 99")) fails e and e.kind is :forbidden
     dig = small_dig()

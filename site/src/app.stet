@@ -1,5 +1,4 @@
-// The page. Each screen is a view with an address. To add one, write it in a file of its own and
-// import that file here.
+// The calendar's page. A screen has its address only if its file is imported here.
 import calls { CallError }
 import site
 import ./layout { Layout }
@@ -13,7 +12,6 @@ import ./sign_in { SignInForm }
 import ./tombs_screen
 import ./week_screen
 
-// The page's settings, which an ordinary app leaves as they are.
 const config = site.Config {}
 
 // This takes a screen's place if there's no such address, or if a query that the screen awaits is
