@@ -13,7 +13,7 @@ import ./state { State }
 // `checked_in` lists the bookings whose crews are inside, whichever day those are for.
 pub data TombToday { key id: Text, name: Text, day: BookedDay, checked_in: List<Entry> }
 
-pub TombToday is Json { checked_in as "inside" }  // as open tabs know it
+pub TombToday is Json { checked_in as "inside" }  // its name in the reply
 
 export query tombs_today(user: User, now: Now, db: State) -> List<TombToday> {
   db.tombs.all().keys().map(id => {
